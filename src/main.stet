@@ -1,0 +1,50 @@
+// wholeworks EXPORT
+//
+// Shows the tracks of a library's export.
+import cli
+import io
+import screen_io { ScreenIo }
+import system
+import terminal
+import extra/term_ui as ui
+import ./export { Track }
+import ./view
+
+// Finds whole works among the tracks in EXPORT, a CSV file.
+data Options { export: cli.File }
+
+Options is cli.Cli { export as "EXPORT" }
+
+// How long the program has to finish after a signal such as SIGTERM.
+const time_to_stop = 5s
+
+// Takes over the terminal, runs the view until it ends, and then puts the terminal back.
+fn run_on_screen(edit tracks: List<Track>) -> ui.Ending {
+  (ending, received) = terminal.full_screen(time_to_stop, screen => with ScreenIo = screen.io() {
+    ui.run(edit tracks, (edit draft, edit provider) => with ui.View = edit provider {
+      view.show(draft)
+    })
+  })
+
+  // If a signal stopped the program, it exits by that signal once main has returned.
+  if received is some(signal) { Signals.exit_with_signal(signal) }
+  ending
+}
+
+fn main() -> u8 {
+  options = cli.read<Options>("wholeworks") catch e { return cli.report(e) }
+  file = io.read(options.export.path()) catch e { return io.report(1, "wholeworks: {e}") }
+  var tracks = export.read_tracks(file) catch refused {
+    for mistake in refused.mistakes { Log.line("wholeworks: {system.unquoted_line(mistake)}") }
+    return 1
+  }
+
+  ending = run_on_screen(edit tracks) catch e {
+    return io.report(1, "wholeworks: can't use the terminal: {e}")
+  }
+
+  match ending {
+    :quit => 0
+    :interrupted => 130  // as a shell reports Ctrl-C
+  }
+}
