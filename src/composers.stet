@@ -1,0 +1,89 @@
+// Works out which spellings of a composer's name mean the same person.
+import text_search
+import unicode
+import ./spelling
+
+// `name` has the surname first, as in "Dvořák, Antonín". Composers are listed in order of `key`.
+pub data Composer { key: Text, name: Text }
+
+// `given` has the other words in order, and `suffix` tells a son from his father.
+type Name { surname: Text, given: List<Text>, suffix: Text, shown: Text }
+
+const particles = ["van", "von", "de", "di", "da", "du", "des", "d"]
+
+table suffix_of(word: Str) -> Str? {
+  "i" or "sr" or "pere" or "vater" => "i"
+  "ii" or "jr" or "fils" or "sohn" => "ii"
+  else                             => none
+}
+
+// Maps each of the export's spellings to its composer.
+pub fn identify(spellings: [Text]) -> Map<Text, Composer> {
+  names = Map.of(spellings, written => (written, read_name(written)))
+  families = names.values().group_by(name => name.surname)
+  var composers = Map<Text, Composer>()
+  for written, name in names {
+    family = families.get(name.surname) else panic("every name is in a family")
+    composers[written] = composer_of(name, family)
+  }
+
+  composers
+}
+
+// Of "Mozart; Süssmayr", only the first counts, since albums don't agree on whom to add.
+fn read_name(written: Str) -> Name {
+  first = spelling.without_brackets(written).cut(';').0.cut('/').0.trim().text()
+  (before_comma, after_comma) = first.cut(',')
+  rest = spelling.name_words(after_comma else "")
+  is_inverted = rest.any(word => suffix_of(word) is none)
+
+  var family = spelling.name_words(before_comma), given = rest, suffix = ""
+  if family.size > 1 and suffix_of(family[family.size - 1]) is some(found) {
+    suffix = found
+    _ = family.pop()
+  } else if given.last() is some(last)
+      and suffix_of(last) is some(found)
+      and not first.ends_with("I.") {
+    suffix = found
+    _ = given.pop()
+  }
+
+  surname = family.pop()
+    else return Name { surname: "", given: [], suffix: "", shown: "(no composer)" }
+  given = (given + family).filter(word => not particles.has(word))
+  Name { surname, given, suffix, shown: if is_inverted { first } else { surname_first(first) } }
+}
+
+fn surname_first(name: Str) -> Text {
+  var words = unicode.words(name.replace(",", "")).map(word => word.text())
+  at = words.find_last_where(word => suffix_of(text_search.fold(word).trim_suffix(".")) is none)
+    else 0
+  if at == 0 { return name }
+  surname = words.split_off(at)
+  "{surname.join(" ")}, {words.join(" ")}"
+}
+
+// "J.S. Bach" and "Bach" are short for Johann Sebastian Bach, but "Bach" stays apart if the library
+// also has Carl Philipp Emanuel. A suffix is never supplied: Johann Strauss may be the father.
+fn composer_of(name: Name, family: [Name]) -> Composer {
+  longer = family.filter(other => name.is_short_for(other))
+  fullest = longer.max_by(other => other.given.join(" ").size) else panic("a name fits itself")
+  meant = if longer.all(other => other.is_short_for(fullest)) { fullest } else { name }
+
+  same = family.filter(other => other.given == meant.given and other.suffix == meant.suffix)
+  Composer {
+    key: "{meant.surname} {meant.given.join(" ")} {meant.suffix}",
+    name: spelling.best(same.map(other => other.shown)),
+  }
+}
+
+// Words may be left out or cut to an initial, as in Joseph or F. J. for Franz Joseph Haydn.
+fn Name.is_short_for(self, other: Name) -> Bool {
+  var matched = 0
+  for full in other.given {
+    word = @given.get(matched) else break
+    if word == full or (word.char_count() == 1 and full.starts_with(word)) { matched += 1 }
+  }
+
+  matched == @given.size and @suffix == other.suffix
+}
