@@ -1,0 +1,131 @@
+// Recognizes catalog numbers, such as Op. 27 No. 2, BWV 1007, KV 331 and Hob. XVI:52.
+import ./tokens { Tokens }
+
+// When a title has numbers from several catalogs, the one that's first here names the work. An opus
+// is last, because one may cover a whole set, as Vivaldi's Op. 8 does.
+pub table Catalog | prefixes: Str {
+  bwv             | "bwv"
+  hwv             | "hwv"
+  twv             | "twv"
+  buxwv           | "buxwv"
+  swv             | "swv"
+  wwv             | "wwv"
+  mwv             | "mwv"
+  fwv             | "fwv"
+  jw              | "jw"
+  rv              | "rv"
+  rct             | "rct"
+  k               | "k kv kk"
+  d               | "d"
+  hob             | "hob"
+  wq              | "wq"
+  wab             | "wab"
+  wd              | "wd"
+  woo             | "woo"
+  trv             | "trv"
+  th              | "th"
+  sz              | "sz"
+  bb              | "bb"
+  fp              | "fp"
+  sv              | "sv"
+  l               | "l"
+  cd              | "cd"
+  m               | "m"
+  s               | "s"
+  h               | "h"
+  b               | "b"
+  g               | "g"
+  p               | "p"
+  z               | "z"
+  opus            | "op opus"
+}
+
+const by_prefix: Map<Text, Catalog> = Map.of_pairs(
+  Catalog.all.flat_map(catalog => catalog.prefixes.words().map(word => (word.text(), catalog)))
+)
+
+// `number` has one form however it was punctuated: "27/2" for Op. 27 No. 2, "16:52" for Hob.
+// XVI:52. It was written in the tokens `start..end`.
+pub data Mention { catalog: Catalog, number: Text, start: Int, end: Int }
+
+pub fn find_all(title: Tokens) -> List<Mention> {
+  var found = List<Mention>(), at = 0
+  while at < title.size() {
+    if read_mention(title, at) is some(mention) {
+      at = mention.end
+      found.push(mention)
+    } else {
+      at += 1
+    }
+  }
+
+  found
+}
+
+fn read_mention(title: Tokens, start: Int) -> Mention? {
+  catalog = try by_prefix.get(title.text(start))
+  if title.text(start).size == 1 and not is_catalog_letter(title, start) { return none }
+
+  var number = "", at = title.skip(start + 1, ".")
+  if title.text(at) is "posth" | "post" | "anh" {
+    number.add(if title.text(at) == "anh" { "anh" } else { "" })
+    at = title.skip(at + 1, ".")
+  }
+
+  if read_group(title, catalog, at) is some((group, after)) {
+    number.add("{group}:")
+    at = after
+  }
+
+  number.add("{try title.arabic(at)}")
+  at += 1
+  if title.is_attached(at) and title.is_word(at) {
+    number.add(title.text(at))
+    at += 1
+  }
+
+  if read_member(title, catalog, at) is some((member, after)) {
+    number.add("/{member}")
+    at = after
+  } else if title.is_attached(at)
+      and title.is_attached(at + 1)
+      and title.arabic(at + 1) is some(last) {
+    // BWV 846-869 is a whole book and not its first piece. K. 331/300i is one work's two numbers.
+    if title.text(at) == "-" { number.add("-{last}") }
+    if title.text(at) is "-" | "/" {
+      at += if title.is_attached(at + 2) and title.is_word(at + 2) { 3 } else { 2 }
+    }
+  }
+
+  Mention { catalog, number, start, end: at }
+}
+
+// The D of "Sonata in D 1st movement" is a key, and the s of "Beethoven's 5th" is neither.
+fn is_catalog_letter(title: Tokens, at: Int) -> Bool { title.text(at - 1) is not ("in" | "'") }
+
+// Reads the XVI of Hob. XVI:52, the 55:a of TWV 55:a2, or the N of MWV N 16.
+fn read_group(title: Tokens, catalog: Catalog, at: Int) -> (Text, Int)? {
+  if catalog is :twv and title.text(at + 1) == ":" and title.is_word(at + 2) {
+    // A capital letter is a major key there, and a small one is a minor key.
+    mode = if title.items[at + 2].is_capitalized { "+" } else { "" }
+    return ("{title.text(at)}{title.text(at + 2)}{mode}", at + 3)
+  }
+
+  if catalog is :mwv and title.is_word(at) { return (title.text(at), at + 1) }
+  if catalog is not (:hob | :jw | :twv) { return none }
+  group =
+    title.arabic(at).map(digits => tokens.format_roman(digits).lower_ascii()) else title.text(at)
+  if title.arabic(at) is not none and title.is_attached(at + 1) and title.is_word(at + 1) {
+    return ("{group}{title.text(at + 1)}", title.skip(title.skip(at + 2, ":"), "/"))
+  }
+
+  after = if title.text(at + 1) is ":" | "/" | "." | "-" { at + 2 } else { at + 1 }
+  if title.arabic(after) is none { none } else { (group, after) }
+}
+
+// Reads which member of a set this is: the 2 of Op. 27 No. 2, "Op. 27, n° 2" or Op. 27/2.
+fn read_member(title: Tokens, catalog: Catalog, at: Int) -> (Int, Int)? {
+  if title.ordinal(title.skip(at, ",")) is some(found) { return found }
+  is_joined = title.text(at) == "/" and title.is_attached(at) and title.is_attached(at + 1)
+  if is_joined and catalog is not :k { (try title.arabic(at + 1), at + 2) } else { none }
+}
