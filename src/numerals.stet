@@ -1,0 +1,185 @@
+// Finds the numeral that says which movement a track is.
+import ./catalogs { Mention }
+import ./tokens { Tokens }
+
+// A number of four digits is a year.
+pub type Count = Int where 1 <= it <= 999
+
+// One track may hold several movements (III-IV), or a part of one (IVb, whose `part` is 2).
+pub data Numeral { first: Count, last: Count, part: Count? = none } where first <= last
+
+// The numeral is written from the token `start`, and the movement's name from `end`.
+pub data Found { numeral: Numeral, start: Int, end: Int }
+
+const movement_nouns = "movement mouvement mvt mvmt mov satz movimento variation variatio var"
+const section_nouns = "act acte akt atto part partie parte pt teil"
+const book_nouns = "book livre cahier heft"
+
+table ordinal_word(word: Str) -> Int? {
+  "first" or "premier" or "premiere"  => 1
+  "second" or "seconde" or "deuxieme" => 2
+  "third" or "troisieme"              => 3
+  "fourth" or "quatrieme"             => 4
+  "fifth" or "cinquieme"              => 5
+  "sixth" or "sixieme"                => 6
+  else                                => none
+}
+
+pub fn find(title: Tokens, mentions: [Mention]) -> Found? {
+  for at in 0..title.size() {
+    if mentions.any(mention => mention.start <= at < mention.end) { continue }
+    if read_numeral(title, at) is some(found) { return with_what_follows(title, found) }
+  }
+
+  // "No. 3" is the last resort, since in "Concertos: No. 3, BWV 1048: I. Allegro" it's the work.
+  for at in (mentions.last()?.end else 0)..title.size() {
+    if title.is_divider(at - 1) and read_ordinal(title, at) is some(found) {
+      return with_what_follows(title, found)
+    }
+  }
+
+  none
+}
+
+// Finds "Act II" or "2e partie", and returns its number and where it starts. A book only counts
+// after a catalog number, since Debussy's two books of Préludes are two works.
+pub fn find_section(title: Tokens, mentions: [Mention]) -> (Count, Int)? {
+  for at in 1..title.size() {
+    is_after_catalog = mentions.last() is some(last) and last.end <= at
+    found = read_counted(title, at, section_nouns)
+      else if is_after_catalog { read_counted(title, at, book_nouns) } else { none }
+    if found is some(section) { return (section.numeral.first, at) }
+  }
+
+  none
+}
+
+fn single(number: Int, start: Int, end: Int, part: Count? = none) -> Found? {
+  count = try Count.of(number)
+  Found { numeral: Numeral { first: count, last: count, part }, start, end }
+}
+
+fn read_numeral(title: Tokens, at: Int) -> Found? {
+  if at > 0 and read_counted(title, at, movement_nouns) is some(found) { return found }
+  read_roman(title, at) else read_arabic(title, at)
+}
+
+fn read_ordinal(title: Tokens, at: Int) -> Found? {
+  (number, after) = try title.ordinal(at)
+  with_letter(title, try single(number, at, after))
+}
+
+// Reads "Movement 2", "Mvt. II", "2nd movement", "2e mouvement" or "deuxième mouvement".
+fn read_counted(title: Tokens, at: Int, nouns: Str) -> Found? {
+  if nouns.words().has(title.text(at)) {
+    number_at = title.skip(at + 1, ".")
+    (number, after) = title.ordinal(number_at)
+      else (try (title.arabic(number_at) else title.roman(number_at)), number_at + 1)
+    return single(number, at, after)
+  }
+
+  (number, noun_at) = match title.arabic(at) {
+    some(digits) if title.is_attached(at + 1) => (digits, at + 2)
+    else => (try ordinal_word(title.text(at)), at + 1)
+  }
+
+  // "Op. 35, Book 1" and "No. 5: Part I" have a number before the noun too, but it's not theirs.
+  is_ordinal = noun_at == at + 1 or title.is_word(at + 1) or title.text(at + 1) == "."
+  has_own_number = title.arabic(title.skip(noun_at + 1, ".")) is not none
+    or title.roman(title.skip(noun_at + 1, ".")) is not none
+  if not is_ordinal or has_own_number or not nouns.words().has(title.text(noun_at)) { return none }
+  single(number, at, noun_at + 1)
+}
+
+fn read_roman(title: Tokens, at: Int) -> Found? {
+  is_after_divider = title.is_divider(at - 1)
+  next = title.text(at + 1)
+  number = title.roman(at) else {
+    return if is_after_divider and next is "." | ")" { read_lettered(title, at) } else { none }
+  }
+
+  // Initials look like numerals, as in "(arr. I. Stravinsky)", and so do the I of "I know that my
+  // Redeemer liveth" and the II of "Menuet I - II".
+  is_numeral = if next == "." {
+    is_after_divider or (number != 50 and can_end_work(title, at - 1))
+  } else if not is_after_divider or next == "'" {
+    false
+  } else if title.text(at - 1) != ":" and title.roman(at - 2) is not none {
+    false
+  } else {
+    number != 1 or not title.is_word(at + 1) or title.items[at + 1].is_capitalized
+  }
+
+  if is_numeral { single(number, at, at + 1) } else { none }
+}
+
+fn can_end_work(title: Tokens, at: Int) -> Bool {
+  title.arabic(at) is not none
+    or title.text(at) is "" | "," | "\"" | "(" | ")" | "major" | "minor" | "majeur" | "mineur"
+}
+
+// Reads IVb, which is one word.
+fn read_lettered(title: Tokens, at: Int) -> Found? {
+  word = title.text(at)
+  if not word.is_ascii() or word.size < 2 or word.starts_with("l") { return none }
+  number = try tokens.parse_roman(word[..word.size - 1])
+  single(number, at, at + 1, try letter_number(word[word.size - 1..]))
+}
+
+fn letter_number(word: Str) -> Count? {
+  if word.size == 1 and word[0] is 'a'..='h' { Count.of(Int(word[0] - 'a') + 1) } else { none }
+}
+
+// Digits need punctuation after them, or "Album: 3 Songs" would be a third movement.
+fn read_arabic(title: Tokens, at: Int) -> Found? {
+  if not title.is_divider(at - 1) { return none }
+  found = with_letter(title, try single(try title.arabic(at), at, at + 1))
+  if title.text(found.end) is "" | "." | ")" | "-" | ":" { found } else { none }
+}
+
+// Adds the b of 4b.
+fn with_letter(title: Tokens, take found: Found) -> Found {
+  if not title.is_attached(found.end) { return found }
+  part = letter_number(title.text(found.end)) else return found
+  Found { ..found, numeral: Numeral { ..found.numeral, part }, end: found.end + 1 }
+}
+
+// Adds the rest of a range, as in "III-IV." and "III. Allegro - IV. Presto", or a part that has
+// its own number, as in "III. Sequentia: 2. Tuba mirum" and "IV. b) Presto".
+fn with_what_follows(title: Tokens, found: Found) -> Found {
+  if found.numeral.part is not none { return found }
+  first = found.numeral.first
+  var last = first, end = found.end
+
+  joint = title.skip(end, ".")
+  if title.text(joint) is "&" | "+" | "et" | "and"
+      or (title.text(joint) is "-" | "/" and title.is_attached(joint + 1)) {
+    number = title.roman(joint + 1) else title.arabic(joint + 1)
+    if number is some(n) and Count.of(n) is some(count) and count > first {
+      (last, end) = (count, joint + 2)
+    }
+  }
+
+  for at in end..title.size() {
+    if last == first and read_part(title, at, is_first: at == joint) is some(part) {
+      return Found { ..found, numeral: Numeral { first, last, part } }
+    }
+
+    is_next = title.roman(at) == last + 1 and title.text(at + 1) == "."
+    if is_next and title.text(at - 1) is "-" | "/" | "&" | ";" | "," { last += 1 }
+  }
+
+  Found { numeral: Numeral { first, last }, start: found.start, end }
+}
+
+fn read_part(title: Tokens, at: Int, is_first: Bool) -> Count? {
+  is_after_colon = title.text(at - 1) == ":"
+  if (is_first or is_after_colon) and not title.items[at].is_capitalized {
+    if title.text(at + 1) is "." | ")" and letter_number(title.text(at)) is some(part) {
+      return part
+    }
+  }
+
+  if not is_after_colon { return none }
+  (read_numeral(title, at) else read_ordinal(title, at))?.numeral.first
+}
