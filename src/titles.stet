@@ -1,0 +1,137 @@
+// Takes a track's title apart into a work, a movement and remarks about the recording.
+import unicode
+import ./catalogs
+import ./export { Track }
+import ./numerals { Count, Numeral }
+import ./spelling
+import ./tokens { Tokens }
+
+pub data Title {
+  work: Text,
+  section: Count? = none,  // the act or the part that the movement is in
+  numeral: Numeral? = none,
+  // The movement's name. A title with neither this nor a numeral names only a work.
+  name: Text = "",
+  // Remarks that tell one performance from another, such as "live 1962", in plain words.
+  occasion: Text = "",
+  is_excerpt: Bool = false,
+}
+
+type Remark = occasion | excerpt | applause | packaging
+
+table remark_of(word: Str) -> Remark? {
+  "live" or "recorded" or "recording" or "enregistre" or "enregistrement" => :occasion
+  "public" or "mono" or "alternate" or "alternative" or "encore" => :occasion
+  "excerpt" or "excerpts" or "extrait" or "extraits" or "extract" => :excerpt
+  "abridged" or "abrege" or "opening" or "beginning" or "debut" or "edit" => :excerpt
+  "highlights" or "rehearsal" or "repetition" => :excerpt
+  "applause" or "applaudissements"     => :applause
+  "remaster" or "remastered" or "remasterise" or "remasterisee" => :packaging
+  "remastering" or "bonus" or "stereo" => :packaging
+  _                                    => none
+}
+
+pub fn of_track(track: Track) -> Title {
+  title = parse(track.title, track.composer)
+
+  // A title such as "II. Andante" leaves it to the album to name the work.
+  if title.work.is_empty() { Title { ..title, work: track.album.title } } else { title }
+}
+
+fn parse(written: Str, composer: Str) -> Title {
+  var text = without_composer(unicode.nfkc(written), composer), remarks = List<List<Text>>()
+  while find_remark(text) is some((start, end)) {
+    remarks.push(plain_words(text[start..end]))
+    text = text[..start].trim_end() + text[end..]
+  }
+
+  title = split(text)
+  has_movement = title.numeral is not none or not title.name.is_empty()
+  is_applause = remarks.any(remark => says(remark, :applause)) and not has_movement
+  Title {
+    ..title,
+    occasion: remarks.filter(remark => says(remark, :occasion)).flatten().join(" "),
+    is_excerpt: is_applause or remarks.any(remark => says(remark, :excerpt)),
+  }
+}
+
+// The words and numbers of a text, without case, accents or punctuation.
+pub fn plain_words(text: Str) -> List<Text> {
+  Tokens(text).items.filter(token => token.kind is not :mark).map(token => token.text)
+}
+
+fn says(remark: [Text], kind: Remark) -> Bool { remark.any(word => remark_of(word) == kind) }
+
+// Drops the start of "Beethoven: Symphony No. 5".
+fn without_composer(title: Str, composer: Str) -> Text {
+  (prefix, some(rest)) = title.cut(':') else return title
+  names = spelling.name_words(composer)
+  words = spelling.name_words(prefix).filter(word => word.char_count() > 1)
+  is_composer = not words.is_empty() and words.all(word => names.has(word))
+  if is_composer and not rest.is_blank() { rest.trim() } else { title }
+}
+
+// Returns the bytes of a remark in brackets, or of one that ends the title, as "- Live" does.
+fn find_remark(text: Str) -> (Size, Size)? {
+  title = Tokens(text)
+  var open: Int? = none, has_remark = false
+  for at, token in title.items {
+    match token.text {
+      "(" => (open, has_remark) = (at, false)
+      ")" if open is some(first) and first > 0 and has_remark => {
+        return (title.items[first].start, token.start + 1)
+      }
+      ")" => open = none
+      else => has_remark = has_remark or remark_of(token.text) is not none
+    }
+  }
+
+  for at in reverse 1..title.size() {
+    if not title.is_divider(at) and title.text(at) != "," { continue }
+    word_at = if title.arabic(at + 1) is not none { at + 2 } else { title.skip(at + 1, "en") }
+    if remark_of(title.text(word_at)) is none { return none }
+    return (title.items[at].start, text.size)
+  }
+
+  none
+}
+
+fn split(text: Str) -> Title {
+  title = Tokens(text)
+  mentions = catalogs.find_all(title)
+  found = numerals.find(title, mentions)
+  limit = found?.start else title.size()
+  of_work = mentions.filter(mention => mention.end <= limit)
+
+  var work_end = limit, section: Count? = none
+  if numerals.find_section(title, of_work) is some((number, start)) and start < limit {
+    // In "Part I, Op. 5" the catalog number is the part's own, so the part is a work.
+    if of_work.all(mention => mention.end <= start) { (work_end, section) = (start, number) }
+  }
+
+  if found is some(numbered) {
+    work = between(text, title, 0, work_end)
+    name = between(text, title, numbered.end, title.size())
+    return Title { work, section, numeral: numbered.numeral, name }
+  }
+
+  // With no numeral, a movement's name comes after the catalog numbers and a divider.
+  for at in (of_work.last()?.end else 1)..work_end {
+    if title.is_divider(at) and title.ordinal(at + 1) is none {
+      work_end = at
+      break
+    }
+  }
+
+  Title { work: between(text, title, 0, work_end), name: between(text, title, work_end, limit) }
+}
+
+// The text of these tokens, without the punctuation that joined it to its neighbors.
+fn between(text: Str, title: Tokens, start: Int, end: Int) -> Text {
+  first = title.items.get(start) else return ""
+  part = text[first.start..(title.items.get(end)?.start else text.size)]
+  (_, rest) = unicode.split_prefix_where(part, char => is_joint(char) or char is '.' | ')')
+  unicode.split_suffix_where(rest, char => is_joint(char) or char == '(').0
+}
+
+fn is_joint(char: Char) -> Bool { char is ' ' | ':' | ',' | ';' | '-' | '–' | '—' | '/' | '|' }

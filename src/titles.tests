@@ -1,0 +1,51 @@
+fn parts_of(written: Str) -> Text {
+  title = parse(written, "Johann Sebastian Bach")
+  "{title.work} | {title.numeral?.first else 0} | {title.name}"
+}
+
+test parts_of {
+  "Suite No. 1, BWV 1007: II. Allemande"        => "Suite No. 1, BWV 1007 | 2 | Allemande"
+  "Suite n° 1 – 2. Allemande"                   => "Suite n° 1 | 2 | Allemande"
+  "Suite n° 1 (2e mouvement)"                   => "Suite n° 1 | 2 | "
+  "Suite No. 1: Ⅱ. Allemande"                   => "Suite No. 1 | 2 | Allemande"
+  "J.S. Bach: Suite No. 1: Allemande"           => "Suite No. 1 | 0 | Allemande"
+  "Suite: II. Air (2015 Remaster) [Live]"       => "Suite | 2 | Air"
+  "Suite: II. Air - Remastered 2015"            => "Suite | 2 | Air"
+  "Suite (Live): II. Air (Lento)"               => "Suite | 2 | Air (Lento)"
+  "Toccata and Fugue, BWV 565"                  => "Toccata and Fugue, BWV 565 | 0 | "
+  "Book 1: Prelude in C, BWV 846"               => "Book 1: Prelude in C, BWV 846 | 0 | "
+  "Oratorio, BWV 248, Part II: No. 10 Sinfonia" => "Oratorio, BWV 248 | 10 | Sinfonia"
+  "Oratorio, Part II: Sinfonia"                 => "Oratorio | 0 | Part II: Sinfonia"
+  "Après-midi"                                  => "Après-midi | 0 | "
+}
+
+test "remarks say which occasion it was, and whether it's only an excerpt" {
+  expect parse("Boléro (Live, 1962) (Remastered)", "").occasion == "live 1962"
+  expect parse("Boléro - en public", "").occasion == "en public"
+  expect parse(each("Boléro (extrait)", "Boléro, excerpt", "Boléro: Applause"), "").is_excerpt
+  expect not parse("Symphony: IV. Finale (with applause)", "").is_excerpt
+}
+
+test "the album names the work if the title doesn't" {
+  track = Track {
+    album: export.Album { title: "La Mer" },
+    number: 2,
+    composer: "Debussy",
+    title: "II. Jeux de vagues",
+    performers: "",
+    seconds: 400,
+  }
+
+  expect of_track(track).work == "La Mer"
+}
+
+const fragments = [
+  "Op", "BWV", "Hob", "TWV", "No", "n°", "I", "IV", "IVb", "é", "a", "1", "2", "1000", "Act", "Mvt",
+  "Live", "extrait", ".", ",", ":", "-", "–", "/", "&", "(", ")", "[", "]", " ", " ", " - ", ": ",
+]
+
+test "any text can be taken apart" (text: Text) { _ = parse(text, "") }
+
+test "any jumble of a title's parts can be taken apart" (choices: List<u8>) {
+  _ = parse(choices.map(choice => fragments[choice % fragments.size].text()).join(""), "")
+}
