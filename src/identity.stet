@@ -1,0 +1,138 @@
+// Works out which of one composer's titles name the same work.
+//
+// A title gives several clues, from its catalog numbers down to its words. Its work is named by its
+// best clue. A title that only has a poorer clue joins a work if no other work shares that clue, so
+// "Symphony No. 5" joins "Symphonie n° 5, op. 67", but "Sonata in D" doesn't choose between two.
+import ./catalogs { Catalog, Mention }
+import ./tokens { Tokens }
+
+// A lower rank is a better clue.
+pub data Clue { rank: Int, text: Text }
+
+// Maps each title, which has no movement in it, to the clue that stands for its work.
+pub fn identify(titles: [Text]) -> Map<Text, Clue> {
+  var best = Map<Text, Clue>(), leads_to = Map<Clue, Set<Clue>>(), sets = Set<Clue>()
+  for title in titles {
+    if best.has(title) { continue }
+    words = Tokens(title)
+    clues = clues_in(words)
+    best[title] = clues[0]
+    if names_a_set(words) { sets.add(clues[0]) }
+    for clue in clues[1..] { leads_to.get_or_insert(clue, Set()).add(clues[0]) }
+  }
+
+  // Each clue leads to better ones, so those are settled before it.
+  var meanings = Map<Clue, Clue>()
+  for clue in leads_to.keys().sorted_by(clue => clue.rank) {
+    works = Set.of(leads_to[clue].map(better => meanings.get(better) else better)).keys()
+    if works is [only] and not sets.has(clue) { meanings[clue] = only }
+  }
+
+  for _, edit clue in best { clue = copy meanings.get(clue) else continue }
+  best
+}
+
+// Returns at least one clue, best first. The number of "Arabesque No. 2, L. 66" is part of its
+// catalog clue, because a set's pieces may share a catalog number.
+fn clues_in(title: Tokens) -> List<Clue> {
+  mentions = catalogs.find_all(title)
+  outside = List
+    .filled_by(title.size(), at => at)
+    .filter(at => mentions.all(mention => at < mention.start or mention.end <= at))
+  ordinal = outside.filter_map(at => title.ordinal(at)).last()?.0
+
+  var clues = List<Clue>()
+  for catalog in Catalog.all {
+    mention = mentions.last_where(each => each.catalog == catalog) else continue
+    rank = 3 * Int(catalog)
+    (number, member) = mention.number.cut('/')
+    if member is not none { clues.push(Clue { rank, text: mention.number }) }
+    if (ordinal.map(n => "{n}") else member.map(text => text.text())) is some(piece) {
+      clues.push(Clue { rank: rank + 1, text: "{number} no {piece}" })
+    }
+
+    if member is none { clues.push(Clue { rank: rank + 2, text: number }) }
+  }
+
+  clues.push(Clue { rank: 3 * Catalog.all.size, text: name_of(title, outside, ordinal) })
+  clues
+}
+
+// The title's words in English and in alphabetical order, so that "Concerto pour piano n° 2" is
+// "Piano Concerto No. 2". A work with a number is known without its key and its nickname.
+fn name_of(title: Tokens, positions: [Int], ordinal: Int?) -> Text {
+  var words = List<Text>(), resume_at = 0, is_aside = false
+  for at in positions {
+    word = title.text(at)
+    if word is "\"" | "(" | ")" { is_aside = word == "(" or (word == "\"" and not is_aside) }
+    if at < resume_at or title.items[at].kind is :mark { continue }
+
+    if title.ordinal(at) is some((number, after)) {
+      words.push("no{number}")
+      resume_at = after
+    } else if read_key(title, at) is some((key, after)) {
+      if ordinal is none { words.push(key) }
+      resume_at = after
+    } else if not (is_aside and ordinal is not none) and not filler.words().has(word) {
+      words.push(in_english(word) else word)
+    }
+  }
+
+  // A title such as "?" or "A" has nothing else to go by.
+  if words.is_empty() { words = positions.map(at => title.text(at).text()) }
+  words.sorted().join(" ")
+}
+
+const filler = "the le la les l a de du d of for pour and et"
+
+table in_english(word: Str) -> Str? {
+  "symphonie" or "sinfonie" => "symphony"
+  "sonate"                  => "sonata"
+  "quatuor"                 => "quartet"
+  "quintette"               => "quintet"
+  "cordes" or "strings"     => "string"
+  "violon"                  => "violin"
+  "violoncelle"             => "cello"
+  "orchestre"               => "orchestra"
+  "ouverture"               => "overture"
+  "messe"                   => "mass"
+  _                         => none
+}
+
+table note_of(word: Str) -> Str? {
+  "c" or "ut" or "do" => "c"
+  "d" or "re"         => "d"
+  "e" or "mi"         => "e"
+  "f" or "fa"         => "f"
+  "g" or "sol"        => "g"
+  "a" or "la"         => "a"
+  "b" or "si"         => "b"
+  _                   => none
+}
+
+// Reads "in E-flat major" or "en mi bémol", and returns one form of it and the position after it.
+fn read_key(title: Tokens, start: Int) -> (Text, Int)? {
+  if title.text(start) is not ("in" | "en") { return none }
+  var key = "in-{try note_of(title.text(start + 1))}", at = start + 2
+
+  accidental_at = title.skip(at, "-")
+  match title.text(accidental_at) {
+    "flat" | "bemol" | "♭" => (key, at) = (key + "b", accidental_at + 1)
+    "sharp" | "diese" | "#" => (key, at) = (key + "#", accidental_at + 1)
+    else => {}
+  }
+
+  match title.text(at) {
+    "minor" | "mineur" => (key + "m", at + 1)
+    "major" | "majeur" => (key, at + 1)
+    else => (key, at)
+  }
+}
+
+const plurals = """
+  arabesques ballades concertos dances danses etudes impromptus mazurkas nocturnes pieces
+  polonaises preludes quartets quatuors rhapsodies romances sonatas sonates songs valses waltzes
+  """
+
+// "Deux Arabesques, L. 66" isn't "Arabesque No. 1, L. 66", even if the library lacks No. 2.
+fn names_a_set(title: Tokens) -> Bool { title.items.any(token => plurals.words().has(token.text)) }
