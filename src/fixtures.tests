@@ -1,0 +1,20 @@
+// Tracks for the tests of several modules.
+import ./export { Album, Track }
+
+// An album of Beethoven with these titles, numbered from 1, each five minutes long.
+pub fn album(name: Str, performers: Str, titles: [Str]) -> List<Track> {
+  List.filled_by(titles.size, at => Track {
+    album: Album { title: name },
+    number: at + 1,
+    composer: "Ludwig van Beethoven",
+    title: titles[at],
+    performers,
+    seconds: 300,
+  })
+}
+
+// An album with these movements of a symphony, such as "I. Allegro | II | Finale".
+pub fn symphony(name: Str, performers: Str, movements: Str) -> List<Track> {
+  titles = movements.split('|').map(movement => "Symphony No. 5, Op. 67: {movement.trim()}")
+  album(name, performers, titles.map(title => title[..]))
+}

@@ -1,0 +1,162 @@
+// Splits a work's tracks into takes. A take is the tracks of one performance on one album.
+import ./credits
+import ./export { Track }
+import ./titles { Title }
+
+// A track, and what was read from its title and its credits.
+pub data Entry { track: Track, title: Title, names: List<Text> }
+
+pub fn Entry.new(take track: Track) -> Entry {
+  Entry { title: titles.of_track(track), names: credits.parse(track.performers), track }
+}
+
+pub type Take { pub readonly entries: List<Entry> }
+  // Movements from different performances are never mixed.
+  claim is_one_performance(@entries)
+
+// The tracks are side by side on one album, from one year and one occasion, and have the same
+// performers. Others may join an ensemble for some movements, as a choir does for a finale.
+pub spec fn is_one_performance(entries: [Entry]) -> Bool {
+  (every at in 1..entries.size { is_next(entries[at - 1].track, entries[at].track) })
+    and (every entry in entries {
+      entry.track.album == entries[0].track.album
+        and entry.track.year == entries[0].track.year
+        and entry.title.occasion == entries[0].title.occasion
+    })
+    and (any core in entries {
+      every entry in entries {
+        entry.names == core.names
+          or (core.names.size >= 2 and every name in core.names { entry.names.has(name) })
+      }
+    })
+}
+
+spec fn is_next(before: Track, after: Track) -> Bool {
+  (after.disc == before.disc and after.number == before.number + 1)
+    or (after.disc == before.disc + 1 and (after.number == 1 or after.number == before.number + 1))
+}
+
+// Returns none unless the tracks are one performance.
+pub fn Take.of(take entries: List<Entry>) -> Take? {
+  claim (result is not none) == is_one_performance(old entries)
+  claim if result is some(made) { made.entries == old entries }
+
+  for at in 1..entries.size {
+    if not follows(entries[at - 1], entries[at]) { return none }
+  }
+
+  has_core = entries.any(core => entries.all(entry => includes(entry.names, core.names)))
+  if has_core { Take { entries } } else { none }
+}
+
+// Whether `names` is `core`, or is that ensemble with guests. One name is too few for an ensemble:
+// an orchestra under two conductors gives two performances.
+pub fn includes(names: [Text], core: [Text]) -> Bool {
+  names == core or (core.size >= 2 and core.all(name => names.has(name)))
+}
+
+// Some albums go on counting their tracks on the next disc.
+fn follows(before: Entry, after: Entry) -> Bool {
+  step = after.track.number - before.track.number
+  is_adjacent = match after.track.disc - before.track.disc {
+    0 => step == 1
+    1 => step == 1 or after.track.number == 1
+    else => false
+  }
+
+  is_adjacent
+    and after.track.album == before.track.album
+    and after.track.year == before.track.year
+    and after.title.occasion == before.title.occasion
+}
+
+// The entries all belong to one work. A row that the export repeats counts once.
+pub fn split(entries: [Entry]) -> List<Take> {
+  var takes = List<Take>()
+  albums = entries
+    .sorted_by(entry => (entry.track.album.title[..], entry.track.album.id[..]))
+    .group_by(entry => entry.track.album)
+  for _, album in albums {
+    for run in chains(album)
+        .flat_map(chain => split_repeats(chain))
+        .flat_map(run => split_restarts(run)) {
+      if Take.of(run) is some(made) {
+        takes.push(made)
+        continue
+      }
+
+      // Guests come and go, but no track has just the ensemble, so these may be rival soloists.
+      for part in run.chunks_by(entry => entry.names) {
+        takes.push(Take.of(part) else panic("adjacent tracks with equal credits are one take"))
+      }
+    }
+  }
+
+  takes
+}
+
+// Links each track to the one before it. Two albums with one title and no id share track numbers,
+// and then a link is only made where there's no other that it could be.
+fn chains(album: [Entry]) -> List<List<Entry>> {
+  var all = List<List<Entry>>(), open = List<Size>()
+  sorted = album.sorted_by(entry => (entry.track.disc, entry.track.number))
+  for rows in sorted.chunks_by(entry => (entry.track.disc, entry.track.number)) {
+    here = rows.group_by(entry => Track { ..entry.track, id: "" }).map((_, same) => same[0])
+    links = here.map(entry => open.filter(at => can_link(all[at][all[at].size - 1], entry)))
+    claimed = links.flatten()
+    open.clear()
+    for position, entry in here {
+      if links[position] is [at] and claimed.count(other => other == at) == 1 {
+        all[at].push(entry)
+        open.push(at)
+      } else {
+        open.push(all.size)
+        all.push([entry])
+      }
+    }
+  }
+
+  all
+}
+
+fn can_link(before: Entry, after: Entry) -> Bool {
+  follows(before, after)
+    and not before.title.is_excerpt
+    and not after.title.is_excerpt
+    and (before.names == after.names or before.names.count(name => after.names.has(name)) >= 2)
+}
+
+// Splits a run of titles that's played several times over, even if they have no numerals.
+fn split_repeats(run: [Entry]) -> List<List<Entry>> {
+  labels = run.map(entry => (entry.title.section, entry.title.numeral, entry.title.name))
+  period = List
+      .filled_by(run.size, at => at + 1)
+      .find_where(size => run.size % size == 0 and labels[size..] == labels[..run.size - size])
+      .map(at => at + 1)
+    else panic("a run repeats after its own length")
+
+  // Tracks that all have one title are more likely to be movements that nobody named.
+  run.chunks(if period == 1 { run.size } else { period }).map(part => copy part)
+}
+
+// Starts another take where the numerals go back to I, or to a movement that has been played.
+fn split_restarts(run: [Entry]) -> List<List<Entry>> {
+  var parts = List<List<Entry>>(), part = List<Entry>(), played = List<(Int, Int, Int)>()
+  for entry in run {
+    if entry.title.numeral is some(numeral) {
+      place = (Int(entry.title.section else 1), Int(numeral.first), Int(numeral.part else 1))
+      goes_back = played.last() is some(last) and place < last
+      if goes_back and (place == (1, 1, 1) or played.has(place)) {
+        parts.push(replace(edit part, []))
+        played.clear()
+      }
+
+      played.push(place)
+    }
+
+    part.push(entry)
+  }
+
+  parts.push(part)
+  parts
+}
