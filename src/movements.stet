@@ -1,0 +1,237 @@
+// Works out which movements a work has, from all of its takes, and which of them each track holds.
+import ./numerals { Count, Numeral }
+import ./takes { Take }
+import ./titles
+import ./tokens
+
+// The movements `start..end`, by their positions in the work.
+pub data Span { start: Size, end: Size } where start < end
+
+pub data Plan {
+  // In playing order, each by its numeral or its name. A work in one piece has the one name "".
+  movements: List<Text>,
+  // For each track of each take. It's none for an excerpt, or a track that can't be placed.
+  spans: List<List<Span?>>,
+}
+
+// `section` is 1 throughout, unless each act or part numbers its movements from I again.
+data Number { section: Count, numeral: Numeral }
+
+// What a track's title says about its movement. `key` is its name in plain words.
+type Label { number: Number?, name: Text, key: Text }
+
+// A name can come back, as in Allegro, Adagio, Allegro, so its appearances are counted.
+type Place = numbered(Number) | named(key: Text, appearance: Int)
+
+type Movement { place: Place, shown: Text }
+
+// The numbers that each name has been given.
+type Names = Map<Text, List<Number>>
+
+pub fn plan(all: [Take]) -> Plan {
+  is_sectioned = all.any(each => each.entries.any(entry => restarts_numbering(entry.title)))
+  var labels = all.map(each => labels_of(each, is_sectioned))
+  is_fully_numbered = has_full_numbering(labels, is_sectioned)
+
+  var names = Names()
+  for each in labels { learn_names(edit names, each) }
+  order = most_telling_first(labels)
+  for at in order {
+    if not is_sectioned and fits_by_position(labels[at], names) {
+      for position, edit label in labels[at] { label.number = nth(position) }
+      learn_names(edit names, labels[at])
+    }
+  }
+
+  var movements = numbered_movements(labels.flatten(), is_sectioned)
+  places = labels.map(each => places_of(each, names))
+  for at in order {
+    // Beside a fully numbered performance, a stray "Finale" is another name for one of its
+    // movements. It's only a new movement if there's no room for that.
+    may_be_aliases = is_fully_numbered
+      and labels[at].all(label => label.number is none)
+      and has_room(movements, places[at])
+    if not may_be_aliases { add_named(edit movements, labels[at], places[at]) }
+  }
+
+  if movements.is_empty() { movements.push(Movement { place: :named("", 1), shown: "" }) }
+  spans = List.filled_by(all.size, at => {
+    is_excerpt = all[at].entries.any(entry => entry.title.is_excerpt)
+    places[at].map(place => if is_excerpt { none } else { span_of(movements, place) })
+  })
+
+  Plan { movements: movements.map(movement => movement.shown), spans }
+}
+
+fn restarts_numbering(title: titles.Title) -> Bool {
+  title.section is some(section) and section > 1 and title.numeral?.first == 1
+}
+
+fn labels_of(each: Take, is_sectioned: Bool) -> List<Label> {
+  // "Prelude in C, BWV 846" and then "Fugue in C, BWV 846" are movements, though neither says so.
+  titles_are_names = each.entries.all(
+    entry => entry.title.numeral is none and entry.title.name == ""
+  ) and each.entries.any(entry => entry.title.work != each.entries[0].title.work)
+
+  each.entries.map(entry => {
+    name = if titles_are_names { entry.title.work } else { entry.title.name }
+    section: Count? = if is_sectioned { entry.title.section } else { 1 }
+    Label {
+      number: number_of(section, entry.title.numeral),
+      name,
+      key: titles.plain_words(name).join(" "),
+    }
+  })
+}
+
+fn number_of(section: Count?, numeral: Numeral?) -> Number? {
+  Number { section: try section, numeral: try numeral }
+}
+
+// The number of the track at this position, counted from 0.
+fn nth(position: Size) -> Number? {
+  count = try Count.of(position + 1)
+  Number { section: 1, numeral: Numeral { first: count, last: count } }
+}
+
+fn has_full_numbering(labels: [List<Label>], is_sectioned: Bool) -> Bool {
+  movements = numbered_movements(labels.flatten(), is_sectioned)
+  not movements.is_empty() and labels.any(each => {
+    movements.all(known => each.any(label => label.number is some(n) and n.covers(known.place)))
+  })
+}
+
+fn learn_names(edit names: Names, labels: [Label]) {
+  for label in labels {
+    if label.number is some(number) and not label.key.is_empty() {
+      names.get_or_insert(label.key, []).push_unique(number)
+    }
+  }
+}
+
+// The longest takes say most about the order of the movements, and of those, the ones that agree.
+fn most_telling_first(labels: [List<Label>]) -> List<Int> {
+  sequences = labels.map(each => each.map(label => label.key))
+  var counts = Map<List<Text>, Int>()
+  for sequence in sequences { counts.increment(sequence) }
+  List.filled_by(labels.size, at => at).sorted_by(at => (-labels[at].size, -counts[sequences[at]]))
+}
+
+// Whether a take with no numerals can be numbered from I. Some name has to confirm it, as "Clair de
+// lune" does in third place if another album calls it III, and nothing may contradict it.
+fn fits_by_position(labels: [Label], names: Names) -> Bool {
+  var is_confirmed = false
+  for position, label in labels {
+    number = nth(position) else return false
+    if label.number is not none or label.key.is_empty() { return false }
+    if names.get(label.key) is some(numbers) {
+      if not numbers.has(number) { return false }
+      is_confirmed = true
+    } else if names.any((_, numbers) => numbers.any(other => other.covers(:numbered(number))))
+        or labels.count(other => other.key == label.key) > 1 {
+      return false
+    }
+  }
+
+  is_confirmed
+}
+
+// A numeral implies those before it, and nobody numbers an only movement or an only part.
+fn numbered_movements(labels: [Label], is_sectioned: Bool) -> List<Movement> {
+  numbers = Set.of(labels.filter_map(label => label.number)).keys()
+  var movements = List<Movement>()
+  for section in 1..=(numbers.map(number => number.section).max() else 0) {
+    here = numbers.filter(number => number.section == section).map(number => number.numeral)
+    for count in 1..=max(
+      here.map(numeral => numeral.last).max() else 1,
+      if is_sectioned { 1 } else { 2 },
+    ) {
+      roman = tokens.format_roman(count)
+      shown = if is_sectioned { "{section}/{roman}" } else { roman }
+      whole = Numeral { first: count, last: count }
+      last_part = here
+          .filter(numeral => numeral.first == count)
+          .filter_map(each => each.part)
+          .max() else {
+        movements.push(Movement { place: :numbered(Number { section, numeral: whole }), shown })
+        continue
+      }
+
+      for part in 1..=max(last_part, 2) {
+        number = Number { section, numeral: Numeral { ..whole, part } }
+        movements.push(Movement { place: :numbered(number), shown: "{shown}.{part}" })
+      }
+    }
+  }
+
+  movements
+}
+
+// A track with no numeral takes the next number that its name has elsewhere.
+fn places_of(labels: [Label], names: Names) -> List<Place> {
+  var places = List<Place>(), appearances = Map<Text, Int>(), reached = (0, 0, 0)
+  for position, label in labels {
+    candidates = (names.get(label.key) else []).sorted_by(number => number.order())
+    if (label.number
+          else candidates.first_where(each => each.order() > reached)
+          else candidates.first())
+        is some(number) {
+      reached = number.order()
+      places.push(:numbered(number))
+      continue
+    }
+
+    // The same name twice running is one movement played twice.
+    if position == 0 or labels[position - 1].key != label.key { appearances.increment(label.key) }
+    places.push(:named(label.key, appearances[label.key]))
+  }
+
+  places
+}
+
+fn Number.order(self) -> (Int, Int, Int) { (@section, @numeral.first, @numeral.part else 1) }
+
+// A track that's just IV holds IVa and IVb.
+fn Number.covers(self, place: Place) -> Bool {
+  place is :numbered(other)
+    and other.section == @section
+    and @numeral.first <= other.numeral.first <= @numeral.last
+    and (@numeral.part is none or @numeral.part == other.numeral.part)
+}
+
+fn span_of(movements: [Movement], place: Place) -> Span? {
+  start = try movements.find_where(movement => holds(place, movement))
+  Span { start, end: (try movements.find_last_where(movement => holds(place, movement))) + 1 }
+}
+
+fn holds(place: Place, movement: Movement) -> Bool {
+  if place is :numbered(number) { number.covers(movement.place) } else { place == movement.place }
+}
+
+// Whether there are movements enough, around the tracks that are placed, for those that aren't.
+fn has_room(movements: [Movement], places: [Place]) -> Bool {
+  var next = 0, waiting = 0
+  for place in places {
+    if span_of(movements, place) is some(span) {
+      if waiting > 0 and next + waiting > span.start { return false }
+      (next, waiting) = (span.end, 0)
+    } else {
+      waiting += 1
+    }
+  }
+
+  next + waiting <= movements.size
+}
+
+// Adds a take's new names, each beside its neighbor in that take.
+fn add_named(edit movements: List<Movement>, labels: [Label], places: [Place]) {
+  var at = places.filter_map(place => span_of(movements, place)).first()?.start else movements.size
+  for position, place in places {
+    if span_of(movements, place) is some(span) {
+      at = span.end
+    } else if not labels[position].key.is_empty() {
+      movements.insert(at, Movement { place, shown: labels[position].name })
+      at += 1
+    }
+  }
+}
