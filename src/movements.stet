@@ -71,7 +71,7 @@ fn labels_of(each: Take, is_sectioned: Bool) -> List<Label> {
   // "Prelude in C, BWV 846" and then "Fugue in C, BWV 846" are movements, though neither says so.
   titles_are_names = each.entries.all(
     entry => entry.title.numeral is none and entry.title.name == ""
-  ) and each.entries.any(entry => entry.title.work != each.entries[0].title.work)
+  ) and Set.of(each.entries.map(entry => titles.plain_words(entry.title.work))).size > 1
 
   each.entries.map(entry => {
     name = if titles_are_names { entry.title.work } else { entry.title.name }
@@ -170,7 +170,7 @@ fn numbered_movements(labels: [Label], is_sectioned: Bool) -> List<Movement> {
 // A track with no numeral takes the next number that its name has elsewhere.
 fn places_of(labels: [Label], names: Names) -> List<Place> {
   var places = List<Place>(), appearances = Map<Text, Int>(), reached = (0, 0, 0)
-  for position, label in labels {
+  for label in labels {
     candidates = (names.get(label.key) else []).sorted_by(number => number.order())
     if (label.number
           else candidates.first_where(each => each.order() > reached)
@@ -182,7 +182,8 @@ fn places_of(labels: [Label], names: Names) -> List<Place> {
     }
 
     // The same name twice running is one movement played twice.
-    if position == 0 or labels[position - 1].key != label.key { appearances.increment(label.key) }
+    is_repeat = places.last() is some(:named(key, _)) and key == label.key
+    if not is_repeat { appearances.increment(label.key) }
     places.push(:named(label.key, appearances[label.key]))
   }
 

@@ -1,0 +1,87 @@
+// Regroups the export's tracks into composers, works and performances.
+import ./catalogs
+import ./composers { Composer }
+import ./export { Track }
+import ./identity
+import ./movements
+import ./performances { Performance, Work }
+import ./spelling
+import ./takes { Entry, Take }
+import ./tokens { Tokens }
+
+// A work before it has its place in the list.
+type Draft { title: Text, takes: List<Take>, plan: movements.Plan }
+
+// Returns every performance, in order of composer and then of work.
+pub fn regroup(take tracks: List<Track>) -> List<Performance> {
+  people = composers.identify(Set.of(tracks.map(track => track.composer)).keys())
+  var by_composer = Map<Composer, List<Entry>>()
+  for track in take tracks {
+    by_composer.get_or_insert(people[track.composer], []).push(Entry(track))
+  }
+
+  var all = List<Performance>(), id = 0
+  for composer in by_composer.keys().sorted_by(composer => composer.key[..]) {
+    for draft in take drafts_of(replace(edit by_composer[composer], [])) {
+      Draft { title, takes: found, plan } = take draft
+      work = Frozen.of(Work { id, composer, title, movements: plan.movements })
+      for at, each in take found { all.push(Performance(work, each, plan.spans[at])) }
+      id += 1
+    }
+  }
+
+  all
+}
+
+fn drafts_of(take entries: List<Entry>) -> List<Draft> {
+  clues = identity.identify(entries.map(entry => entry.title.work))
+  var by_work = Map<identity.Clue, List<Entry>>()
+  for entry in take entries {
+    by_work.get_or_insert(clues[entry.title.work], []).push(entry)
+  }
+
+  var drafts = Map<(Text, Int, Text), Draft>()
+  for clue, of_work in by_work {
+    for draft in take drafts_of_work(takes.split(of_work)) {
+      drafts[(sort_key(draft.title), clue.rank, clue.text)] = draft
+    }
+  }
+
+  drafts.keys().sorted().map(key => drafts.swap_remove(key) else panic("that's one of its keys"))
+}
+
+// If all that's known of "Má vlast" is one name, "Vltava", that may be just a part of it. So it's
+// listed as "Má vlast: Vltava", apart from any tracks that are called "Má vlast".
+fn drafts_of_work(take all: List<Take>) -> List<Draft> {
+  plan = movements.plan(all)
+  if plan.movements.size > 1 or plan.movements == [""] {
+    return [Draft { title: title_of(all), takes: all, plan }]
+  }
+
+  named = all.filter(each => names_a_movement(each))
+  title = "{title_of(named)}: {plan.movements[0]}"
+  var drafts: List<Draft> = [Draft { title, plan: movements.plan(named), takes: named }]
+  all.retain(each => not names_a_movement(each))
+  if not all.is_empty() {
+    drafts.push(Draft { title: title_of(all), plan: movements.plan(all), takes: all })
+  }
+
+  drafts
+}
+
+fn names_a_movement(each: Take) -> Bool {
+  each.entries.any(entry => not entry.title.name.is_empty())
+}
+
+// A title with a catalog number is preferred.
+fn title_of(all: [Take]) -> Text {
+  written = all.map(each => each.entries[0].title.work)
+  cataloged = written.filter(title => not catalogs.find_all(Tokens(title)).is_empty())
+  spelling.best(if cataloged.is_empty() { written } else { cataloged })
+}
+
+// Puts No. 2 before No. 10.
+fn sort_key(title: Str) -> Text {
+  words = Tokens(title).items.filter(token => token.kind is not :mark)
+  words.map(token => token.text.pad_start(if token.kind is :number { 8 } else { 0 }, '0')).join(" ")
+}

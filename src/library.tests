@@ -1,0 +1,96 @@
+import ./fixtures { album, symphony }
+
+fn verdicts(tracks: List<Track>) -> List<Text> {
+  regroup(tracks).map(each => each.flaw() else "complete")
+}
+
+fn verdict_beside_a_whole_one(movements: Str) -> Text {
+  verdicts(symphony("A", "P", "I | II | III | IV") + symphony("B", "P", movements))[1]
+}
+
+test verdict_beside_a_whole_one {
+  "I | II | III | IV"      => "complete"
+  "I | II | III-IV."       => "complete"
+  "I | II | III"           => "lacks IV"
+  "II | IV"                => "lacks I, III"
+  "I | II | II | III | IV" => "repeats II"
+  "I | III | II | IV"      => "out of order"
+  "I-IV. (excerpts)"       => "an excerpt"
+  ""                       => "can't tell which movement a track is"
+}
+
+test "two halves don't make a whole" {
+  first = symphony("A", "P", "I | II")
+  second = symphony(each("A", "B"), "Q", "I | II | III | IV")[2..]
+  expect verdicts(first + second) == ["lacks III, IV", "lacks I, II"]
+}
+
+test "spellings of a composer and a work come together, under the best of each" {
+  var tracks = album("A", "P", ["Serenade in E: I. Moderato", "Serenade in E: II. Valse"])
+    + album("B", "Q", ["Sérénade en mi, op. 22 : 1. Moderato", "Sérénade en mi, op. 22 : 2. Valse"])
+  for at, edit track in tracks {
+    track.composer = if at < 2 { "Dvořák" } else { "Antonin Dvorak" }
+  }
+
+  [first, second] = regroup(tracks) else panic("there are two performances")
+  expect first.work.id == second.work.id and first.is_complete and first.seconds == 600
+  expect first.work.title == "Sérénade en mi, op. 22"
+}
+
+test "works are in order of their titles and numbers" {
+  tracks = album("A", "P", ["Sonata No. 10", "Écossaise", "Sonata No. 2", "Fantasia"])
+  expect regroup(tracks).map(each => each.work.title)
+    == ["Écossaise", "Fantasia", "Sonata No. 2", "Sonata No. 10"]
+}
+
+test "a lone named movement doesn't pass for its whole work" {
+  tracks = album("A", "P", ["Má vlast: Vltava"]) + album("B", "P", ["Má vlast"])
+  expect regroup(tracks).map(each => each.work.title) == ["Má vlast", "Má vlast: Vltava"]
+  expect verdicts(tracks) == ["complete", "complete"]
+}
+
+test "a track with no movement's name may follow a numbered one, or another like it" {
+  expect verdicts(album("A", "P", ["Suite: I.", "Suite"]))
+    == ["can't tell which movement a track is"]
+  expect verdicts(album("A", "P", ["Boléro", "Bolero"])) == ["repeats the title"]
+}
+
+const odd_titles = [
+  "Suite",
+  "Suite: I.",
+  "Suite: II. Air",
+  "Suite: III",
+  "Suite: I-II.",
+  "Suite: IIb.",
+  "Suite: Air",
+  "Suite: Gigue",
+  "Suite, Op. 1: Air",
+  "Air, Op. 1",
+  "Suite, Act II: I. Air",
+  "Suite (extrait)",
+  "Suite: Air (Live)",
+  "Suite: ?",
+  "I. Air",
+  "?",
+  "Suite: 999. Air",
+  "Suite: Air (extrait)",
+]
+
+const odd_credits = ["", "A", "A; B", "A; B; C", "A; B; D"]
+
+test "every track is in exactly one performance" (rows: List<(u8, u8, u8)>) {
+  var tracks = List<Track>()
+  for at, (title, names, place) in rows {
+    tracks.push(Track {
+      album: export.Album { title: "{place % 2}" },
+      number: if place < 200 { at } else { at / 2 },
+      composer: "C",
+      title: odd_titles[title % odd_titles.size],
+      performers: odd_credits[names % odd_credits.size],
+      seconds: at + 1,
+    })
+  }
+
+  found = regroup(tracks).flat_map(each => each.tracks.entries.map(entry => entry.track))
+  expect found.sorted_by(track => track.seconds) == tracks
+}
