@@ -1,0 +1,60 @@
+import ./export { Track }
+import ./fixtures { symphony }
+import ./library
+
+fn after_typing(keys: Str) -> Int? {
+  var typed = Typed()
+  for key in keys.chars { typed.add(key) }
+  typed.seconds()
+}
+
+test after_typing {
+  ""                         => none
+  ":"                        => none
+  "0"                        => 0
+  "35"                       => 2100
+  "35:"                      => 2100
+  "35:3"                     => 2103
+  "35:30"                    => 2130
+  "35:75"                    => 2107
+  "35::301"                  => 2130
+  "999999999999999999999999" => 5_999_999_999_999_999_940
+}
+
+fn albums_offered(tracks: List<Track>, slot_seconds: Int) -> List<Text> {
+  narrow(recordings.fold(library.regroup(tracks)), slot_seconds)
+    .flat_map(offer => offer.editions)
+    .map(edition => edition.tracks.entries[0].track.album.title)
+}
+
+test "each edition has to fit by itself, to the second" {
+  var remaster = symphony("Remaster", "P", "I | II")
+  remaster[1].seconds += 1
+  tracks = symphony("Original", "P", "I | II") + remaster + symphony("Sampler", "P", "II")
+  expect albums_offered(tracks, 599) == []
+  expect albums_offered(tracks, 600) == ["Original"]
+  expect albums_offered(tracks, 601) == ["Original", "Remaster"]
+}
+
+// How an orchestra's album has a symphony of three movements.
+type Layout = whole | no_first | no_second | no_third | swapped | doubled
+
+table movements_of(layout: Layout) -> Str {
+  :whole     => "I | II | III"
+  :no_first  => "II | III"
+  :no_second => "I | III"
+  :no_third  => "I | II"
+  :swapped   => "I | III | II"
+  :doubled   => "I | II | II | III"
+}
+
+test "the offers are the whole albums that fit" (albums: List<(Layout, Bool, u8)>, slot: u16) {
+  var tracks = symphony("reference", "P", "III"), expected = List<Text>()
+  for at, (layout, is_rival, length) in albums {
+    issued = symphony("{at}", if is_rival { "Q" } else { "P" }, movements_of(layout))
+    tracks.append(issued.map(track => Track { ..track, seconds: Int(length) + track.number }))
+    if layout is :whole and 3 * Int(length) + 6 <= slot % 800 { expected.push("{at}") }
+  }
+
+  expect albums_offered(tracks.reversed(), slot % 800).sorted() == expected.sorted()
+}
