@@ -85,7 +85,7 @@ fn name_of(title: Tokens, positions: [Int], ordinal: Int?) -> Text {
 
 const filler = "the le la les l a de du d of for pour and et"
 
-table in_english(word: Str) -> Str? {
+pub table in_english(word: Str) -> Str? {
   "symphonie" or "sinfonie" => "symphony"
   "sonate"                  => "sonata"
   "quatuor"                 => "quartet"

@@ -7,6 +7,7 @@ import ./movements
 import ./performances { Performance, Work }
 import ./spelling
 import ./takes { Entry, Take }
+import ./titles
 import ./tokens { Tokens }
 
 // A work before it has its place in the list.
@@ -80,8 +81,12 @@ fn title_of(all: [Take]) -> Text {
   spelling.best(if cataloged.is_empty() { written } else { cataloged })
 }
 
-// Puts No. 2 before No. 10.
+// Puts No. 2 before No. 10, and Symphony No. 5 before Symphonie n° 9.
 fn sort_key(title: Str) -> Text {
-  words = Tokens(title).items.filter(token => token.kind is not :mark)
-  words.map(token => token.text.pad_start(if token.kind is :number { 8 } else { 0 }, '0')).join(" ")
+  titles.plain_words(title).map(word => sortable(word)).join(" ")
+}
+
+fn sortable(word: Str) -> Text {
+  if word.bytes.all(byte => byte.is_digit()) { return word.pad_start(8, '0') }
+  identity.in_english(word) else word
 }

@@ -1,13 +1,16 @@
 // wholeworks EXPORT
 //
-// Shows the tracks of a library's export.
+// Lets a presenter browse a library's export by composer, work and performance.
 import cli
 import io
 import screen_io { ScreenIo }
 import system
 import terminal
 import extra/term_ui as ui
-import ./export { Track }
+import ./app { App }
+import ./export
+import ./library
+import ./recordings
 import ./view
 
 // Finds whole works among the tracks in EXPORT, a CSV file.
@@ -18,11 +21,14 @@ Options is cli.Cli { export as "EXPORT" }
 // How long the program has to finish after a signal such as SIGTERM.
 const time_to_stop = 5s
 
+// Esc and a quick second key are two keys.
+const screen_options = ui.Options { uses_alt: false }
+
 // Takes over the terminal, runs the view until it ends, and then puts the terminal back.
-fn run_on_screen(edit tracks: List<Track>) -> ui.Ending {
+fn run_on_screen(edit app: App) -> ui.Ending {
   (ending, received) = terminal.full_screen(time_to_stop, screen => with ScreenIo = screen.io() {
-    ui.run(edit tracks, (edit draft, edit provider) => with ui.View = edit provider {
-      view.show(draft)
+    ui.run(edit app, screen_options, (edit draft, edit provider) => with ui.View = edit provider {
+      view.show(edit draft)
     })
   })
 
@@ -34,12 +40,13 @@ fn run_on_screen(edit tracks: List<Track>) -> ui.Ending {
 fn main() -> u8 {
   options = cli.read<Options>("wholeworks") catch e { return cli.report(e) }
   file = io.read(options.export.path()) catch e { return io.report(1, "wholeworks: {e}") }
-  var tracks = export.read_tracks(file) catch refused {
+  tracks = export.read_tracks(file) catch refused {
     for mistake in refused.mistakes { Log.line("wholeworks: {system.unquoted_line(mistake)}") }
     return 1
   }
 
-  ending = run_on_screen(edit tracks) catch e {
+  var app = App.new(recordings.fold(library.regroup(tracks)))
+  ending = run_on_screen(edit app) catch e {
     return io.report(1, "wholeworks: can't use the terminal: {e}")
   }
 

@@ -3,14 +3,14 @@ import sockets { FakeSignals }
 import system { FakeDisk, FakeEnv, FakeLog, FakeStdin, FakeStdout }
 import unix { FakeTerminal }
 
-const library = """
+const export_file = """
   album,track,composer,title,performers,duration
   Ravel,1,Maurice Ravel,Boléro,Charles Dutoit,15:02
   """
 
 fn disk_with_library() -> FakeDisk {
   var disk = FakeDisk.new()
-  disk.files["library.csv"] = copy library.bytes
+  disk.files["library.csv"] = copy export_file.bytes
   disk
 }
 
@@ -27,7 +27,7 @@ test "q quits, and the terminal is put back" {
   run_as_written()
   Stdin.after(2s, "q")
   expect main() == 0 and Terminal.mode is :normal
-  expect Stdout.out.contains("Boléro")
+  expect Stdout.out.contains("Ravel, Maurice")
 }
 
 test "Ctrl-C isn't a success" {

@@ -165,7 +165,7 @@ fn with_what_follows(title: Tokens, found: Found) -> Found {
       return Found { ..found, numeral: Numeral { first, last, part } }
     }
 
-    is_next = title.roman(at) == last + 1 and title.text(at + 1) == "."
+    is_next = (title.roman(at) else title.arabic(at)) == last + 1 and title.text(at + 1) == "."
     if is_next and title.text(at - 1) is "-" | "/" | "&" | ";" | "," { last += 1 }
   }
 

@@ -27,6 +27,7 @@ test numeral_in {
   "Symphony No. 5: III-IV. Allegro"             => "3-4"
   "Symphony No. 5: III. & IV."                  => "3-4"
   "Symphony No. 6: III. Allegro - IV. Allegro - V. Allegretto" => "3-5"
+  "Symphony No. 5: 3. Allegro - 4. Allegro"     => "3-4"
   "Symphony No. 9: IVb. O Freunde"              => "4.2"
   "Symphony No. 9: 4b. O Freunde"               => "4.2"
   "Symphony No. 9: IV. b) O Freunde"            => "4.2"

@@ -117,3 +117,11 @@ pub fn Performance.flaw(self) -> Text? {
   if not lacking.is_empty() { return "lacks {lacking.join(", ")}" }
   if not repeated.is_empty() { "repeats {repeated.join(", ")}" } else { "out of order" }
 }
+
+// The fullest of its tracks' credits, as the export wrote them.
+pub fn Performance.performers(self) -> Text {
+  fullest = @tracks.entries.max_by(entry => entry.names.size) else panic("a take has a track")
+  if fullest.track.performers.is_empty() { "(no credits)" } else { fullest.track.performers }
+}
+
+pub fn Performance.year(self) -> Int? { @tracks.entries[0].track.year }

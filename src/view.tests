@@ -1,0 +1,93 @@
+// A Session runs the view with no terminal, on the sample library.
+import ./export
+import ./library
+
+const sample: [u8] = embed "../examples/library.csv"
+
+const down = "\x1b[B"
+const left = "\x1b[D"
+const open_beethoven = "{down}\r"
+const open_fifth = "{open_beethoven}{down}\r"
+
+fn sample_app() -> App {
+  App.new(recordings.fold(library.regroup(export.read_tracks(sample))))
+}
+
+fn render(edit session: ui.Session, edit state: App) -> tui.Frame {
+  session.render((edit provider) => with ui.View = edit provider { show(edit state) })
+}
+
+fn frame_after(keys: Str) -> tui.Frame {
+  var state = sample_app(), session = ui.Session.new((100, 24))
+  session.send_keys(keys, uses_alt: false)
+  render(edit session, edit state)
+}
+
+fn squeezed(line: Str) -> Text { line.words().list().join(" ") }
+
+// The screen's lines, with each run of spaces made one.
+fn screen_after(keys: Str) -> List<Text> {
+  frame_after(keys).text().lines().map(line => squeezed(line))
+}
+
+// The rows of the list, which are below the heading, a rule and the columns' titles.
+fn rows_after(keys: Str) -> List<Text> {
+  screen_after(keys)[3..].split_where(line => line.is_empty())[0]
+}
+
+fn selection_after(keys: Str) -> Text { squeezed(ui.highlighted_text(frame_after(keys))) }
+
+test "each composer is listed once" {
+  expect rows_after("") == [
+    "Bach, Johann Sebastian 1 1 17:45",
+    "Beethoven, Ludwig van 3 4 15:16–66:50",
+    "Debussy, Claude 3 3 3:24–17:32",
+    "Dvořák, Antonín 1 2 39:10–41:37",
+    "Fauré, Gabriel 1 1 6:14",
+    "Ravel, Maurice 1 1 15:02",
+    "Saint-Saëns, Camille 1 1 7:05",
+  ]
+}
+
+test "Enter descends to a composer's works, and then to a work's performances" {
+  expect rows_after(open_beethoven) == [
+    "Sonate n° 14, op. 27 n° 2 « Clair de lune » 1 15:16",
+    "Symphony No. 5 in C Minor, Op. 67 2 30:00–33:22",
+    "Symphonie n° 9 en ré mineur, op. 125 1 66:50",
+  ]
+  expect rows_after(open_fifth) == [
+    "Orchestre de la Loire; Hélène Marchal 1998 3 33:22 complete",
+    "Nordsee Philharmonie; Jürgen Albrecht 2011 1 30:00 complete",
+    "Prager Kammerorchester; Tomáš Havránek 1985 1 27:23 incomplete",
+  ]
+}
+
+test "Left goes back to the row that it came from" {
+  expect selection_after("{open_fifth}{left}").starts_with("Symphony No. 5")
+  expect selection_after("{open_fifth}{left}\x1b").starts_with("Beethoven")
+}
+
+test "the selected performance shows its tracks, and what it lacks" {
+  expect screen_after(open_fifth).any(line => line.contains("II. Andante con moto 10:00"))
+  expect screen_after("{open_fifth}{down}{down}")
+    .any(line => line.contains("Incomplete: lacks III"))
+}
+
+test "a goes through a recording's albums" {
+  expect screen_after("{open_fifth}a").any(line => line.contains("(2 of 3): The Marchal Years"))
+  expect selection_after("{open_fifth}a").ends_with("33:28 complete")
+  expect selection_after("{open_fifth}aa").ends_with("7:22 incomplete")
+  expect screen_after("{open_fifth}aaa") == screen_after(open_fifth)
+}
+
+test "an empty library says so" {
+  var state = App.new([]), session = ui.Session.new((80, 24))
+  session.send_keys("\r{down}a{left}")
+  expect render(edit session, edit state).text().contains("The export has no tracks.")
+}
+
+test "a screen of any size can be drawn" (columns: u8, rows: u8) {
+  var state = sample_app(), session = ui.Session.new((Int(columns), Int(rows)))
+  session.send_keys(open_fifth)
+  _ = render(edit session, edit state)
+}
