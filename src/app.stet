@@ -1,46 +1,29 @@
-// Where the presenter is in the library, and what's listed there. This knows nothing of the screen.
-import ./composers { Composer }
-import ./performances { Performance, Work }
+// The state of the interface, and what the presenter can do to it. This knows nothing of the
+// screen.
+import ./listing { Level, Listing, Query }
+import ./performances { Performance }
 import ./recordings { Recording }
 
-pub type Scope = library | composer(Composer) | work(Frozen<Work>)
-
-// What each row of the list stands for.
-pub type Level = composers | works | performances
-
-// A row stands for the recordings `start..end` of those that are listed.
-pub data Row { start: Size, end: Size }
-
+// The state is copied at every key, so its large parts are shared.
 pub type App {
   library: Frozen<List<Recording>>,
-  pub readonly scope: Scope = :library,
-  listed: Frozen<List<Recording>> = Frozen.of([]),
-  pub readonly rows: Frozen<List<Row>> = Frozen.of([]),
+  pub readonly listing: Frozen<Listing>,
   pub readonly selected: Size = 0,
   // Which of the selected recording's editions is shown.
   pub readonly edition: Size = 0,
 }
 
-// The recordings are in order of composer and then of work.
 pub fn App.new(take library: List<Recording>) -> App {
-  var app = App { library: Frozen.of(library) }
-  app.refresh()
-  app
+  App { listing: Frozen.of(Listing(library, Query {})), library: Frozen.of(library) }
 }
 
-pub fn App.level(self) -> Level {
-  match @scope {
-    :library => :composers
-    :composer(_) => :works
-    :work(_) => :performances
-  }
-}
+pub fn App.query(self) -> read Query { @listing.query }
 
-pub fn App.recordings_of(self, row: Row) -> [Recording] { @listed.value[row.start..row.end] }
+pub fn App.level(self) -> Level { @query().level() }
 
-pub fn App.selected_recordings(self) -> [Recording] {
-  row = @rows.value.get(@selected) else return []
-  @recordings_of(row)
+// It's none unless performances are listed.
+pub fn App.selected_recording(self) -> read Recording? {
+  if @level() is :performances { @listing.row(@selected).first() } else { none }
 }
 
 pub fn App.select(edit self, row: Size) {
@@ -48,74 +31,50 @@ pub fn App.select(edit self, row: Size) {
 }
 
 pub fn App.show_next_edition(edit self) {
-  if @level() is :performances and @selected_recordings() is [recording] {
+  if @selected_recording() is some(recording) {
     @edition = (@edition + 1) % recording.editions.size
   }
 }
 
 // Goes into the selected composer or work.
 pub fn App.descend(edit self) {
-  recording = @selected_recordings().first() else return
+  recording = @listing.row(@selected).first() else return
   work = recording.editions[0].work
-  @scope = match @level() {
-    :composers => :composer(work.composer)
-    :works => :work(work)
-    :performances => return
+  match @level() {
+    :composers => @ask(Query { ..@query(), scope: :composer(work.composer) })
+    :works => @ask(Query { ..@query(), scope: :work(work) })
+    :performances => {}
   }
-
-  @refresh()
 }
 
-// Goes up a level, and selects the row that it came from.
+// Goes up a level, and selects the row that it came from if that's still listed.
 pub fn App.ascend(edit self) {
-  left = copy @scope
-  @scope = match left {
+  left = copy @query().scope
+  match left {
     :library => return
-    :composer(_) => :library
-    :work(work) => :composer(work.composer)
+    :composer(_) => @ask(Query { ..@query(), scope: :library })
+    :work(work) => @ask(Query { ..@query(), scope: :composer(work.composer) })
   }
 
-  @refresh()
-  @selected = @rows.value.find_where(row => left.has(@listed.value[row.start])) else 0
+  @selected = @listing.find_row(left) else 0
 }
 
-fn Scope.has(self, recording: Recording) -> Bool {
-  match self {
-    :library => true
-    :composer(composer) => recording.editions[0].work.composer.key == composer.key
-    :work(work) => recording.editions[0].work.id == work.id
-  }
+pub fn App.type_time(edit self, key: Char) {
+  var query = copy @query()
+  query.time_left.add(key)
+  @ask(query)
 }
 
-fn App.refresh(edit self) {
-  var listed = @library.value.filter(recording => @scope.has(recording))
-  if @level() is :performances { listed.sort_by(recording => rank(recording.editions[0])) }
+pub fn App.delete_time(edit self) {
+  var query = copy @query()
+  query.time_left.delete_last()
+  @ask(query)
+}
 
-  @rows = Frozen.of(rows_of(listed, @level()))
-  @listed = Frozen.of(listed)
+// Forgets what has been typed, and stays in the same place.
+pub fn App.clear(edit self) { @ask(Query { scope: @query().scope }) }
+
+fn App.ask(edit self, take query: Query) {
+  @listing = Frozen.of(Listing(@library.value, query))
   (@selected, @edition) = (0, 0)
-}
-
-// Complete performances come first, and the longest of them, which leaves least of a slot to fill.
-fn rank(edition: Performance) -> (Bool, Int) { (not edition.is_complete, -edition.seconds) }
-
-fn rows_of(listed: [Recording], level: Level) -> List<Row> {
-  var rows = List<Row>()
-  for at, recording in listed {
-    if edit rows.last() is some(row) and share_a_row(listed[row.start], recording, level) {
-      row.end = at + 1
-    } else {
-      rows.push(Row { start: at, end: at + 1 })
-    }
-  }
-
-  rows
-}
-
-fn share_a_row(first: Recording, second: Recording, level: Level) -> Bool {
-  match level {
-    :composers => first.editions[0].work.composer.key == second.editions[0].work.composer.key
-    :works => first.editions[0].work.id == second.editions[0].work.id
-    :performances => false
-  }
 }

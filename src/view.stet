@@ -1,13 +1,14 @@
 // What the screen shows, and what each key does.
 import extra/term_ui as ui
 import extra/tui { Style }
-import ./app { App, Level, Row }
+import ./app { App }
 import ./lengths
 import ./performances { Performance }
 import ./recordings { Recording }
 
 const bold = Style { bold: true }
 const muted = Style { dim: true }
+const accent = Style { color: :green, bold: true }
 const warning = Style { color: :yellow }
 
 // What a row shows in one column.
@@ -21,7 +22,7 @@ table Column   | title: Str   | width: ui.Length | align: ui.Align {
   year         | "Year"       | :fixed(4)        | :right
   albums       | "Albums"     | :fixed(6)        | :right
   length       | "Length"     | :fixed(7)        | :right
-  status       | ""           | :fixed(11)       | :right
+  status       | ""           | :fixed(12)       | :right
 }
 
 fn columns_of(app: App) -> List<Column> {
@@ -35,12 +36,10 @@ fn columns_of(app: App) -> List<Column> {
 // This runs again after every key, so it only changes the state inside a handler.
 pub fn show(edit app: App) {
   ui.column(padding: (1, 0), () => {
-    ui.label(breadcrumb(app), style: bold)
+    heading(app)
     ui.separator()
-    listing(edit app)
-    if app.level() is :performances and app.selected_recordings() is [recording] {
-      track_list(recording, app.edition)
-    }
+    table_of_rows(edit app)
+    if app.selected_recording() is some(recording) { track_list(recording, app.edition) }
 
     ui.key_help()
   })
@@ -50,53 +49,84 @@ pub fn show(edit app: App) {
 
 fn handle_keys(edit app: App) {
   if app.level() is :performances {
-    has_reissues = app.selected_recordings().any(recording => recording.editions.size > 1)
+    has_reissues = app.selected_recording() is some(recording) and recording.editions.size > 1
     if has_reissues and ui.is_pressed(:char('a'), help: "album") { app.show_next_edition() }
   } else if ui.is_pressed(:enter, help: "open") or ui.is_pressed(:right) {
     app.descend()
   }
 
-  if app.scope is not :library and (ui.is_pressed(:left, help: "back") or ui.is_pressed(:escape)) {
-    app.ascend()
+  if app.query().scope is not :library and ui.is_pressed(:left, help: "back") { app.ascend() }
+
+  for key in "0123456789:".chars {
+    if ui.is_pressed(:char(key)) { app.type_time(key) }
+  }
+
+  if ui.is_pressed(:backspace) { app.delete_time() }
+  if app.query().time_left.seconds() is none {
+    if ui.is_pressed(:escape) { app.ascend() }
+  } else if ui.is_pressed(:escape, help: "clear") {
+    app.clear()
   }
 
   if ui.is_pressed(:char('q'), help: "quit") { ui.quit() }
 }
 
+fn heading(app: App) {
+  ui.row(gap: 2, () => {
+    ui.label(breadcrumb(app), style: bold, width: :fill)
+    match app.query().time_left.seconds() {
+      some(slot) => ui.label("Time left: {lengths.format(slot)}", style: accent)
+      none => ui.label("Type the minutes left", style: muted)
+    }
+  })
+}
+
 fn breadcrumb(app: App) -> Text {
-  match app.scope {
+  match app.query().scope {
     :library => "All composers"
     :composer(composer) => composer.name
     :work(work) => "{work.composer.name} › {work.title}"
   }
 }
 
-fn listing(edit app: App) {
-  if app.rows.value.is_empty() {
-    ui.text("The export has no tracks.", style: warning)
+fn table_of_rows(edit app: App) {
+  if app.listing.size() == 0 {
+    ui.column(padding: (0, 1), () => ui.text(why_empty(app), style: warning))
     return ui.spacer()
   }
 
   columns = columns_of(app)
+  slot = app.query().time_left.seconds()
   headings =
     columns.map(each => ui.TableColumn { title: each.title, width: each.width, align: each.align })
   selected = ui.table_list(
     "{app.level()}",
     headings,
-    app.rows.value.size,
+    app.listing.size(),
     app.selected,
     (row, column) => {
-      found = app.recordings_of(app.rows.value[row])
+      found = app.listing.row(row)
       style = if found.any(each => each.editions[0].is_complete) { Style {} } else { muted }
       edition = found[0].editions[if row == app.selected { app.edition } else { 0 }]
-      ui.label(cell(columns[column], found, edition), style: style, align: columns[column].align)
+      ui.label(
+        cell(columns[column], found, edition, slot),
+        style: style,
+        align: columns[column].align,
+      )
     },
   )
   app.select(selected)
 }
 
+fn why_empty(app: App) -> Text {
+  match app.query().time_left.seconds() {
+    some(slot) => "No complete performance here fits in {lengths.format(slot)}."
+    none => "The export has no tracks."
+  }
+}
+
 // `edition` is one of the first recording's.
-fn cell(column: Column, found: [Recording], edition: Performance) -> Text {
+fn cell(column: Column, found: [Recording], edition: Performance, slot: Int?) -> Text {
   match column {
     :composer => edition.work.composer.name
     :work => edition.work.title
@@ -107,6 +137,7 @@ fn cell(column: Column, found: [Recording], edition: Performance) -> Text {
     :year => if edition.year() is some(year) { "{year}" } else { "" }
     :albums => "{found[0].editions.size}"
     :length => lengths.format(edition.seconds)
+    :status if slot is some(seconds) => "{lengths.format(seconds - edition.seconds)} spare"
     :status => if edition.is_complete { "complete" } else { "incomplete" }
   }
 }

@@ -91,3 +91,24 @@ test "a screen of any size can be drawn" (columns: u8, rows: u8) {
   session.send_keys(open_fifth)
   _ = render(edit session, edit state)
 }
+
+test "the minutes left narrow every level" {
+  expect rows_after("7") == ["Debussy, Claude 2 2 3:24–4:21", "Fauré, Gabriel 1 1 6:14"]
+  expect rows_after("{open_beethoven}30") == [
+    "Sonate n° 14, op. 27 n° 2 « Clair de lune » 1 15:16",
+    "Symphony No. 5 in C Minor, Op. 67 1 30:00",
+  ]
+  expect rows_after("{open_fifth}30")
+    == ["Nordsee Philharmonie; Jürgen Albrecht 2011 1 30:00 0:00 spare"]
+  expect rows_after("{open_fifth}29:59") == ["No complete performance here fits in 29:59."]
+}
+
+test "a reissue that runs over isn't among a recording's albums" {
+  expect selection_after("{open_fifth}33:27a").ends_with("1998 1 33:22 0:05 spare")
+  expect selection_after("{open_fifth}33:28a").ends_with("2 33:28 0:00 spare")
+}
+
+test "Backspace and Esc take the time back" {
+  expect screen_after("75\x7f") == screen_after("7")
+  expect screen_after("{open_fifth}30\x1b") == screen_after(open_fifth)
+}
