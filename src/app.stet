@@ -3,6 +3,7 @@
 import ./listing { Level, Listing, Query }
 import ./performances { Performance }
 import ./recordings { Recording }
+import ./slots
 
 // The state is copied at every key, so its large parts are shared.
 pub type App {
@@ -11,6 +12,7 @@ pub type App {
   pub readonly selected: Size = 0,
   // Which of the selected recording's editions is shown.
   pub readonly edition: Size = 0,
+  pub readonly chosen: Frozen<Performance>? = none,
 }
 
 pub fn App.new(take library: List<Recording>) -> App {
@@ -35,6 +37,19 @@ pub fn App.show_next_edition(edit self) {
     @edition = (@edition + 1) % recording.editions.size
   }
 }
+
+// The edition that Enter would print. It's none if that isn't complete.
+pub fn App.choice(self) -> Frozen<Performance>? {
+  claim if result is some(chosen) {
+    performances.plays_through(chosen.spans, chosen.work.movements.size)
+      and if @listing.query.time_left.seconds() is some(slot) { slots.is_offerable(chosen, slot) }
+  }
+
+  edition = (try @selected_recording()).editions[@edition]
+  if edition.is_complete { edition } else { none }
+}
+
+pub fn App.choose(edit self) { @chosen = @choice() }
 
 // Goes into the selected composer or work.
 pub fn App.descend(edit self) {

@@ -1,6 +1,7 @@
 // wholeworks EXPORT
 //
-// Lets a presenter browse a library's export by composer, work and performance.
+// Lets a presenter browse a library's export by composer, work and performance, and prints
+// the tracks of the one that's chosen.
 import cli
 import io
 import screen_io { ScreenIo }
@@ -10,6 +11,7 @@ import extra/term_ui as ui
 import ./app { App }
 import ./export
 import ./library
+import ./playlist
 import ./recordings
 import ./view
 
@@ -24,13 +26,16 @@ const time_to_stop = 5s
 // Esc and a quick second key are two keys.
 const screen_options = ui.Options { uses_alt: false }
 
-// Takes over the terminal, runs the view until it ends, and then puts the terminal back.
+// Takes over the terminal, runs the view until it ends, and then puts the terminal back. Standard
+// output may be a file or a pipe.
 fn run_on_screen(edit app: App) -> ui.Ending {
-  (ending, received) = terminal.full_screen(time_to_stop, screen => with ScreenIo = screen.io() {
-    ui.run(edit app, screen_options, (edit draft, edit provider) => with ui.View = edit provider {
-      view.show(edit draft)
+  (ending, received) = terminal.take_over_output(
+    () => terminal.full_screen(time_to_stop, screen => with ScreenIo = screen.io() {
+      ui.run(edit app, screen_options, (edit draft, edit provider) => with ui.View = edit provider {
+        view.show(edit draft)
+      })
     })
-  })
+  )
 
   // If a signal stopped the program, it exits by that signal once main has returned.
   if received is some(signal) { Signals.exit_with_signal(signal) }
@@ -50,8 +55,12 @@ fn main() -> u8 {
     return io.report(1, "wholeworks: can't use the terminal: {e}")
   }
 
-  match ending {
-    :quit => 0
-    :interrupted => 130  // as a shell reports Ctrl-C
+  if ending is :interrupted { return 130 }  // as a shell reports Ctrl-C
+  if app.chosen is some(chosen) {
+    io.write_stdout(playlist.format(chosen)) catch e {
+      return io.report(1, "wholeworks: can't print the tracks: {e}")
+    }
   }
+
+  0
 }

@@ -27,7 +27,17 @@ test "q quits, and the terminal is put back" {
   run_as_written()
   Stdin.after(2s, "q")
   expect main() == 0 and Terminal.mode is :normal
-  expect Stdout.out.contains("Ravel, Maurice")
+  expect Stdout.out.contains("Ravel, Maurice") and not Stdout.out.contains("Start")
+}
+
+test "the chosen performance is printed after the screen has closed" {
+  run_as_written()
+  Terminal.has_piped_output = each(false, true)
+  Stdin.after(1s, "16\r\r\r")
+  expect main() == 0 and Terminal.mode is :normal
+  expect Stdout.out.ends_with(
+    "Start  Length  Disc  Track  Title\n 0:00   15:02     1      1  Boléro\n"
+  )
 }
 
 test "Ctrl-C isn't a success" {

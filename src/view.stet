@@ -49,6 +49,11 @@ pub fn show(edit app: App) {
 
 fn handle_keys(edit app: App) {
   if app.level() is :performances {
+    if app.choice() is not none and ui.is_pressed(:enter, help: "print") {
+      app.choose()
+      ui.quit()
+    }
+
     has_reissues = app.selected_recording() is some(recording) and recording.editions.size > 1
     if has_reissues and ui.is_pressed(:char('a'), help: "album") { app.show_next_edition() }
   } else if ui.is_pressed(:enter, help: "open") or ui.is_pressed(:right) {

@@ -112,3 +112,19 @@ test "Backspace and Esc take the time back" {
   expect screen_after("75\x7f") == screen_after("7")
   expect screen_after("{open_fifth}30\x1b") == screen_after(open_fifth)
 }
+
+// The album of the performance that these keys choose, if they choose one and quit.
+fn album_chosen_by(keys: Str) -> Text? {
+  var state = sample_app(), session = ui.Session.new((80, 24))
+  session.send_keys(keys, uses_alt: false)
+  _ = render(edit session, edit state)
+  if session.has_quit() { (try state.chosen).tracks.entries[0].track.album.title } else { none }
+}
+
+test "Enter chooses the album that's shown, but only if it's complete" {
+  expect album_chosen_by("{open_fifth}\r") == "Beethoven : Symphonies 5 & 9"
+  expect album_chosen_by("{open_fifth}a\r") == "The Marchal Years"
+  expect album_chosen_by("{open_fifth}a{down}\r") == "Beethoven in Bremen"
+  expect album_chosen_by("{open_fifth}a31\r") == "Beethoven in Bremen"
+  expect album_chosen_by(open_fifth + each("aa\r", "{down}{down}\r", "29\r", "q")) is none
+}
