@@ -64,6 +64,7 @@ pub fn App.descend(edit self) {
 
 // Goes up a level, and selects the row that it came from if that's still listed.
 pub fn App.ascend(edit self) {
+  if @query().is_flat { return @toggle_flat() }
   left = copy @query().scope
   match left {
     :library => return
@@ -72,6 +73,10 @@ pub fn App.ascend(edit self) {
   }
 
   @selected = @listing.find_row(left) else 0
+}
+
+pub fn App.toggle_flat(edit self) {
+  if @query().scope is not :work(_) { @ask(Query { ..@query(), is_flat: not @query().is_flat }) }
 }
 
 pub fn App.type_time(edit self, key: Char) {
@@ -87,7 +92,9 @@ pub fn App.delete_time(edit self) {
 }
 
 // Forgets what has been typed, and stays in the same place.
-pub fn App.clear(edit self) { @ask(Query { scope: @query().scope }) }
+pub fn App.clear(edit self) {
+  @ask(Query { scope: @query().scope, is_flat: @query().is_flat })
+}
 
 fn App.ask(edit self, take query: Query) {
   @listing = Frozen.of(Listing(@library.value, query))

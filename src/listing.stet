@@ -10,9 +10,15 @@ pub type Scope = library | composer(Composer) | work(Frozen<Work>)
 pub type Level = composers | works | performances
 
 // All that the presenter has asked for.
-pub data Query { scope: Scope = :library, time_left: slots.Typed = slots.Typed() }
+pub data Query {
+  scope: Scope = :library,
+  time_left: slots.Typed = slots.Typed(),
+  // Lists all of the scope's performances together, in place of its composers or works.
+  is_flat: Bool = false,
+}
 
 pub fn Query.level(self) -> Level {
+  if @is_flat { return :performances }
   match @scope {
     :library => :composers
     :composer(_) => :works

@@ -14,6 +14,7 @@ const warning = Style { color: :yellow }
 // What a row shows in one column.
 table Column   | title: Str   | width: ui.Length | align: ui.Align {
   composer     | "Composer"   | :weighted(1)     | :left
+  surname      | "Composer"   | :weighted(1)     | :left
   work         | "Work"       | :weighted(3)     | :left
   performers   | "Performers" | :weighted(2)     | :left
   work_count   | "Works"      | :fixed(6)        | :right
@@ -29,6 +30,7 @@ fn columns_of(app: App) -> List<Column> {
   match app.level() {
     :composers => [:composer, :work_count, :complete, :length_range]
     :works => [:work, :complete, :length_range]
+    :performances if app.query().is_flat => [:surname, :work, :performers, :length, :status]
     :performances => [:performers, :year, :albums, :length, :status]
   }
 }
@@ -60,7 +62,12 @@ fn handle_keys(edit app: App) {
     app.descend()
   }
 
-  if app.query().scope is not :library and ui.is_pressed(:left, help: "back") { app.ascend() }
+  can_go_back = app.query().scope is not :library or app.query().is_flat
+  if can_go_back and ui.is_pressed(:left, help: "back") { app.ascend() }
+  flat_help = if app.query().is_flat { "regroup" } else { "list by length" }
+  if app.query().scope is not :work(_) and ui.is_pressed(:tab, help: flat_help) {
+    app.toggle_flat()
+  }
 
   for key in "0123456789:".chars {
     if ui.is_pressed(:char(key)) { app.type_time(key) }
@@ -134,6 +141,7 @@ fn why_empty(app: App) -> Text {
 fn cell(column: Column, found: [Recording], edition: Performance, slot: Int?) -> Text {
   match column {
     :composer => edition.work.composer.name
+    :surname => edition.work.composer.name.cut(',').0
     :work => edition.work.title
     :performers => edition.performers()
     :work_count => "{found.chunks_by(each => each.editions[0].work.id).size}"

@@ -128,3 +128,15 @@ test "Enter chooses the album that's shown, but only if it's complete" {
   expect album_chosen_by("{open_fifth}a31\r") == "Beethoven in Bremen"
   expect album_chosen_by(open_fifth + each("aa\r", "{down}{down}\r", "29\r", "q")) is none
 }
+
+test "Tab lists all that fits, with the closest fit first" {
+  expect rows_after("7:05\t") == [
+    "Saint-Saëns Danse macabre, op. 40 Orchestre de la Loire; H… 7:05 0:00 spare",
+    "Fauré Pavane, op. 50 Orchestre de la Loire; H… 6:14 0:51 spare",
+    "Debussy Arabesque n° 1, L. 66 Inès Delorme 4:21 2:44 spare",
+    "Debussy Arabesque n° 2, L. 66 Inès Delorme 3:24 3:41 spare",
+  ]
+  expect rows_after("{open_beethoven}\t31").size == 2
+  expect screen_after(open_beethoven + each("\t\t", "\t{left}")) == screen_after(open_beethoven)
+  expect album_chosen_by("\t40\r") == "Nouveau Monde"
+}
