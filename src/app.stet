@@ -12,6 +12,8 @@ pub type App {
   pub readonly selected: Size = 0,
   // Which of the selected recording's editions is shown.
   pub readonly edition: Size = 0,
+  // While this is set, letters and digits go to the search.
+  pub is_searching: Bool = false,
   pub readonly chosen: Frozen<Performance>? = none,
 }
 
@@ -90,6 +92,8 @@ pub fn App.delete_time(edit self) {
   query.time_left.delete_last()
   @ask(query)
 }
+
+pub fn App.search_for(edit self, text: Str) { @ask(Query { ..@query(), search: text }) }
 
 // Forgets what has been typed, and stays in the same place.
 pub fn App.clear(edit self) {

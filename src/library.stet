@@ -5,6 +5,7 @@ import ./export { Track }
 import ./identity
 import ./movements
 import ./performances { Performance, Work }
+import ./search
 import ./spelling
 import ./takes { Entry, Take }
 import ./titles
@@ -25,7 +26,8 @@ pub fn regroup(take tracks: List<Track>) -> List<Performance> {
   for composer in by_composer.keys().sorted_by(composer => composer.key[..]) {
     for draft in take drafts_of(replace(edit by_composer[composer], [])) {
       Draft { title, takes: found, plan } = take draft
-      work = Frozen.of(Work { id, composer, title, movements: plan.movements })
+      keywords = search.keywords("{composer.name} {Set.of(written_titles(found)).keys().join(" ")}")
+      work = Frozen.of(Work { id, composer, title, movements: plan.movements, keywords })
       for at, each in take found { all.push(Performance(work, each, plan.spans[at])) }
       id += 1
     }
@@ -74,9 +76,11 @@ fn names_a_movement(each: Take) -> Bool {
   each.entries.any(entry => not entry.title.name.is_empty())
 }
 
+fn written_titles(all: [Take]) -> List<Text> { all.map(each => each.entries[0].title.work) }
+
 // A title with a catalog number is preferred.
 fn title_of(all: [Take]) -> Text {
-  written = all.map(each => each.entries[0].title.work)
+  written = written_titles(all)
   cataloged = written.filter(title => not catalogs.find_all(Tokens(title)).is_empty())
   spelling.best(if cataloged.is_empty() { written } else { cataloged })
 }

@@ -1,7 +1,8 @@
-// The rows that are listed for a place in the library and the time left.
+// The rows that are listed for a place in the library, the time left and a search.
 import ./composers { Composer }
 import ./performances { Performance, Work }
 import ./recordings { Recording }
+import ./search
 import ./slots
 
 pub type Scope = library | composer(Composer) | work(Frozen<Work>)
@@ -13,6 +14,7 @@ pub type Level = composers | works | performances
 pub data Query {
   scope: Scope = :library,
   time_left: slots.Typed = slots.Typed(),
+  search: Text = "",
   // Lists all of the scope's performances together, in place of its composers or works.
   is_flat: Bool = false,
 }
@@ -34,7 +36,10 @@ pub fn Scope.has(self, work: Work) -> Bool {
   }
 }
 
-fn Query.asks_for(self, recording: Recording) -> Bool { @scope.has(recording.editions[0].work) }
+fn is_asked_for(recording: Recording, scope: Scope, wanted: [Text]) -> Bool {
+  scope.has(recording.editions[0].work)
+    and recording.editions.any(edition => search.matches(edition, wanted))
+}
 
 // A row stands for the recordings `start..end` of those that are listed.
 data Row { start: Size, end: Size }
@@ -59,14 +64,16 @@ pub fn Listing.new(library: [Recording], take query: Query) -> Listing {
   claim if result.query.time_left.seconds() is some(slot) {
     every recording in library {
       every edition in recording.editions {
-        if result.query.asks_for(recording) and slots.is_offerable(edition, slot) {
+        if is_asked_for(recording, result.query.scope, search.keywords(result.query.search))
+            and slots.is_offerable(edition, slot) {
           any offer in result.listed { offer.editions.has(edition) }
         }
       }
     }
   }
 
-  var listed = library.filter(recording => query.asks_for(recording))
+  wanted = search.keywords(query.search)
+  var listed = library.filter(recording => is_asked_for(recording, query.scope, wanted))
   if query.time_left.seconds() is some(slot) { listed = slots.narrow(listed, slot) }
   if query.level() is :performances { listed.sort_by(recording => rank(recording.editions[0])) }
   Listing { rows: rows_of(listed, query.level()), listed, query }

@@ -3,8 +3,13 @@ import ./composers { Composer }
 import ./movements { Span }
 import ./takes { Take }
 
-// `id` tells apart two works that have the same title. `movements` are all that are known for it.
-pub data Work { id: Size, composer: Composer, title: Text, movements: List<Text> }
+pub data Work {
+  id: Size,  // Two works may have the same title.
+  composer: Composer,
+  title: Text,
+  movements: List<Text>,  // all that are known for it, in playing order
+  keywords: List<Text>,   // from its composer and every spelling of its title
+}
 
 pub type Performance {
   pub readonly work: Frozen<Work>,

@@ -43,10 +43,35 @@ pub fn show(edit app: App) {
     table_of_rows(edit app)
     if app.selected_recording() is some(recording) { track_list(recording, app.edition) }
 
-    ui.key_help()
+    if app.is_searching { search_line(app) } else { ui.key_help() }
   })
 
-  handle_keys(edit app)
+  if app.is_searching { handle_search_keys(edit app) } else { handle_keys(edit app) }
+}
+
+fn search_line(app: App) {
+  ui.row(gap: 2, () => {
+    ui.label("Search: {app.query().search}▏", style: accent, width: :fill)
+    ui.label("enter done  escape cancel", style: muted)
+  })
+}
+
+// The arrows still go to the list.
+fn handle_search_keys(edit app: App) {
+  ui.intercept_keys(event => {
+    var text = copy app.query().search
+    match event {
+      :key(:char(char), :plain) => text.push_char(char)
+      :paste(pasted) => text.add(pasted)
+      :key(:backspace, _) => _ = text.pop()
+      :key(:enter, _) => app.is_searching = false
+      :key(:escape, _) => (text, app.is_searching) = ("", false)
+      else => return false
+    }
+
+    if text != app.query().search { app.search_for(text) }
+    true
+  })
 }
 
 fn handle_keys(edit app: App) {
@@ -64,7 +89,7 @@ fn handle_keys(edit app: App) {
 
   can_go_back = app.query().scope is not :library or app.query().is_flat
   if can_go_back and ui.is_pressed(:left, help: "back") { app.ascend() }
-  flat_help = if app.query().is_flat { "regroup" } else { "list by length" }
+  flat_help = if app.query().is_flat { "regroup" } else { "by length" }
   if app.query().scope is not :work(_) and ui.is_pressed(:tab, help: flat_help) {
     app.toggle_flat()
   }
@@ -74,7 +99,8 @@ fn handle_keys(edit app: App) {
   }
 
   if ui.is_pressed(:backspace) { app.delete_time() }
-  if app.query().time_left.seconds() is none {
+  if ui.is_pressed(:char('/'), help: "search") { app.is_searching = true }
+  if app.query().time_left.seconds() is none and app.query().search.is_empty() {
     if ui.is_pressed(:escape) { app.ascend() }
   } else if ui.is_pressed(:escape, help: "clear") {
     app.clear()
@@ -86,6 +112,7 @@ fn handle_keys(edit app: App) {
 fn heading(app: App) {
   ui.row(gap: 2, () => {
     ui.label(breadcrumb(app), style: bold, width: :fill)
+    if not app.query().search.is_empty() { ui.label("“{app.query().search}”", style: accent) }
     match app.query().time_left.seconds() {
       some(slot) => ui.label("Time left: {lengths.format(slot)}", style: accent)
       none => ui.label("Type the minutes left", style: muted)
@@ -131,8 +158,11 @@ fn table_of_rows(edit app: App) {
 }
 
 fn why_empty(app: App) -> Text {
+  has_search = not app.query().search.is_empty()
   match app.query().time_left.seconds() {
+    some(slot) if has_search => "Nothing here matches and fits in {lengths.format(slot)}."
     some(slot) => "No complete performance here fits in {lengths.format(slot)}."
+    none if has_search => "Nothing here matches."
     none => "The export has no tracks."
   }
 }

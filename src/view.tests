@@ -140,3 +140,55 @@ test "Tab lists all that fits, with the closest fit first" {
   expect screen_after(open_beethoven + each("\t\t", "\t{left}")) == screen_after(open_beethoven)
   expect album_chosen_by("\t40\r") == "Nouveau Monde"
 }
+
+test "a search finds composers, any spelling of a work, and performers" {
+  expect rows_after("/DVORAK") == ["Dvořák, Antonín 1 2 39:10–41:37"]
+  expect rows_after("/nouveau monde jürgen") == ["Nothing here matches."]
+  expect rows_after("/new world marchal") == ["Dvořák, Antonín 1 1 39:10"]
+  expect rows_after("/op.67 albr\r\r") == ["Symphony No. 5 in C Minor, Op. 67 1 30:00"]
+  expect rows_after("/op 6") == ["Nothing here matches."]
+}
+
+test "keys are only text until the search is done, and Esc cancels it" {
+  expect screen_after("/q5").any(line => line.starts_with("Search: q5"))
+  expect rows_after("/debussyx\x7f\r4") == ["Debussy, Claude 1 1 3:24"]
+  expect screen_after(each("/ravel\x1b", "/ravel\r\x1b")) == screen_after("")
+}
+
+const useful_keys = [
+  "\r",
+  "\r",
+  down,
+  down,
+  "\x1b[A",
+  left,
+  "\t",
+  "a",
+  "3",
+  "7",
+  ":",
+  "\x7f",
+  "/",
+  "\x1b",
+]
+
+test "whatever is pressed, what's chosen fits the time on the screen" (choices: List<u8>) {
+  var state = sample_app(), session = ui.Session.new((80, 24))
+  var screen = render(edit session, edit state).text()
+  for choice in choices {
+    session.send_keys(useful_keys[choice % useful_keys.size], uses_alt: false)
+    after = render(edit session, edit state).text()
+    if state.chosen is some(chosen) {
+      expect chosen.flaw() is none and screen.contains(chosen.tracks.entries[0].track.album.title)
+      if screen.lines()[0].cut_text("Time left: ") is (_, some(shown)) {
+        (minutes, some(seconds)) = shown.trim().cut(':') else panic("it's shown as m:ss")
+        expect (minutes.to_int(), seconds.to_int()) is (some(m), some(s))
+          and chosen.tracks.entries.sum(entry => Int(entry.track.seconds)) <= 60 * m + s
+      }
+
+      return
+    }
+
+    screen = after
+  }
+}
