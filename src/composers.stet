@@ -3,7 +3,7 @@ import text_search
 import unicode
 import ./spelling
 
-// `name` has the surname first, as in "Dvořák, Antonín". Composers are listed in order of `key`.
+// `name` has the surname first, as in "Dvořák, Antonín". `key` identifies the person.
 pub data Composer { key: Text, name: Text }
 
 // `given` has the other words in order, and `suffix` tells a son from his father.
@@ -51,7 +51,40 @@ fn read_name(written: Str) -> Name {
   surname = family.pop()
     else return Name { surname: "", given: [], suffix: "", shown: "(no composer)" }
   given = (given + family).filter(word => not particles.has(word))
-  Name { surname, given, suffix, shown: if is_inverted { first } else { surname_first(first) } }
+  Name {
+    surname: standardized(surname),
+    given: given.map(word => standardized(word)),
+    suffix,
+    shown: if is_inverted { first } else { surname_first(first) },
+  }
+}
+
+// A French library has Jean-Sébastien beside Johann Sebastian, and Chostakovitch beside
+// Shostakovich. The result is only for comparing.
+fn standardized(word: Str) -> Text {
+  usual = usual_given_name(word) else word
+  sounds = usual
+    .replace("tch", "ch")
+    .replace("sh", "ch")
+    .replace("ou", "u")
+    .replace("y", "i")
+    .replace("ii", "i")
+  if sounds.strip_suffix("ff") is some(stem) { return "{stem}v" }
+  if sounds.strip_suffix("ine") is some(stem) { "{stem}in" } else { sounds }
+}
+
+table usual_given_name(word: Str) -> Str? {
+  "jean"                                  => "johann"
+  "sebastien"                             => "sebastian"
+  "george" or "georges"                   => "georg"
+  "frideric" or "friedrich" or "fryderyk" => "frederic"
+  "josef"                                 => "joseph"
+  "serge" or "sergui" or "sergey"         => "sergei"
+  "dimitri"                               => "dmitri"
+  "alexandre"                             => "alexander"
+  "modeste"                               => "modest"
+  "peter"                                 => "piotr"
+  _                                       => none
 }
 
 fn surname_first(name: Str) -> Text {

@@ -24,6 +24,15 @@ test "a short name joins the only composer that it could mean" {
   expect count_people(["Joseph Haydn", "Franz Joseph Haydn", "Michael Haydn"]) == 2
 }
 
+test "a French form of a name is the same composer" {
+  expect count_people(["Jean-Sébastien Bach", "Johann Sebastian Bach", "J.-S. Bach"]) == 1
+  expect count_people(["Piotr Ilitch Tchaïkovski", "Pyotr Ilyich Tchaikovsky"]) == 1
+  expect count_people(["Dimitri Chostakovitch", "Dmitry Shostakovich"]) == 1
+  expect count_people(["Sergueï Rachmaninov", "Sergei Rachmaninoff"]) == 1
+  expect count_people(["Alexandre Borodine", "Alexander Borodin"]) == 1
+  expect count_people(["Georg Friedrich Haendel", "George Frideric Handel"]) == 1
+}
+
 test "relatives stay apart" {
   expect count_people(["Clara Schumann", "Robert Schumann"]) == 2
   expect count_people(["Johann Strauss I", "Johann Strauss II", "Richard Strauss"]) == 3

@@ -23,7 +23,8 @@ pub fn regroup(take tracks: List<Track>) -> List<Performance> {
   }
 
   var all = List<Performance>(), id = 0
-  for composer in by_composer.keys().sorted_by(composer => composer.key[..]) {
+  for composer in by_composer.keys()
+      .sorted_by(composer => (sort_key(composer.name), composer.key[..])) {
     for draft in take drafts_of(replace(edit by_composer[composer], [])) {
       Draft { title, takes: found, plan } = take draft
       keywords = search.keywords("{composer.name} {Set.of(written_titles(found)).keys().join(" ")}")
