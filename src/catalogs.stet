@@ -36,6 +36,7 @@ pub table Catalog | prefixes: Str {
   b               | "b"
   g               | "g"
   p               | "p"
+  r               | "r"
   z               | "z"
   opus            | "op opus"
 }

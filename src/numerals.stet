@@ -80,7 +80,7 @@ fn read_counted(title: Tokens, at: Int, nouns: Str) -> Found? {
 
   (number, noun_at) = match title.arabic(at) {
     some(digits) if title.is_attached(at + 1) => (digits, at + 2)
-    else => (try ordinal_word(title.text(at)), at + 1)
+    else => (try (ordinal_word(title.text(at)) else roman_ordinal(title.text(at))), at + 1)
   }
 
   // "Op. 35, Book 1" and "No. 5: Part I" have a number before the noun too, but it's not theirs.
@@ -91,17 +91,23 @@ fn read_counted(title: Tokens, at: Int, nouns: Str) -> Found? {
   single(number, at, noun_at + 1)
 }
 
+// Reads the French Ier or IIIe.
+fn roman_ordinal(word: Str) -> Int? {
+  if word is "ier" | "iere" { return 1 }
+  if word.starts_with("l") { none } else { tokens.parse_roman(try word.strip_suffix("e")) }
+}
+
 fn read_roman(title: Tokens, at: Int) -> Found? {
   is_after_divider = title.is_divider(at - 1)
   next = title.text(at + 1)
-  number = title.roman(at) else {
+  number = title.roman(at) else small_roman(title, at) else {
     return if is_after_divider and next is "." | ")" { read_lettered(title, at) } else { none }
   }
 
   // Initials look like numerals, as in "(arr. I. Stravinsky)", and so do the I of "I know that my
   // Redeemer liveth" and the II of "Menuet I - II".
   is_numeral = if next == "." {
-    is_after_divider or (number != 50 and can_end_work(title, at - 1))
+    title.text(at - 1) == ":" or (number != 50 and (at == 0 or can_end_work(title, at - 1)))
   } else if not is_after_divider or next == "'" {
     false
   } else if title.text(at - 1) != ":" and title.roman(at - 2) is not none {
@@ -113,9 +119,18 @@ fn read_roman(title: Tokens, at: Int) -> Found? {
   if is_numeral { single(number, at, at + 1) } else { none }
 }
 
+// Small letters only count where nothing else is likely, as in "Sonata: ii. Adagio".
+fn small_roman(title: Tokens, at: Int) -> Int? {
+  is_set_off = title.is_divider(at - 1) and title.text(at + 1) == "."
+  if is_set_off { tokens.parse_roman(title.text(at)) } else { none }
+}
+
 fn can_end_work(title: Tokens, at: Int) -> Bool {
-  title.arabic(at) is not none
-    or title.text(at) is "" | "," | "\"" | "(" | ")" | "major" | "minor" | "majeur" | "mineur"
+  ends_number = title.arabic(at) is not none
+    or (title.is_attached(at) and title.arabic(at - 1) is not none)  // as in "81a" or "67."
+  ends_number
+    or title.is_divider(at)
+    or title.text(at) is "," | "\"" | "'" | "(" | ")" | "major" | "minor" | "majeur" | "mineur"
 }
 
 // Reads IVb, which is one word.
@@ -132,9 +147,15 @@ fn letter_number(word: Str) -> Count? {
 
 // Digits need punctuation after them, or "Album: 3 Songs" would be a third movement.
 fn read_arabic(title: Tokens, at: Int) -> Found? {
-  if not title.is_divider(at - 1) { return none }
   found = with_letter(title, try single(try title.arabic(at), at, at + 1))
-  if title.text(found.end) is "" | "." | ")" | "-" | ":" { found } else { none }
+  next = title.text(found.end)
+  is_numeral = if title.is_divider(at - 1) {
+    next is "" | "." | ")" | "-" | ":"
+  } else {
+    next == "." and title.is_word(found.end + 1) and can_end_work(title, at - 1)
+  }
+
+  if is_numeral { found } else { none }
 }
 
 // Adds the b of 4b.

@@ -23,6 +23,15 @@ test numeral_in {
   "Concertos: No. 3 in G, BWV 1048: I. Allegro" => "1"
   "Sonata, Hob. XVI:52: III. Presto"            => "3"
   "Suite, L. 75: III. Clair de lune"            => "3"
+  "Symphony No. 5, Op. 67, 2. Andante"          => "2"
+  "Symphony No. 5, Op. 67. II. Andante"         => "2"
+  "Symphonie n°5 op.67-II. Andante"             => "2"
+  "Sonata, Op. 81a II. Abwesenheit"             => "2"
+  "Symphony No. 6 'Pastoral' III. Allegro"      => "3"
+  "symphony no. 5: ii. andante"                 => "2"
+  "Suite, IIe mouvement"                        => "2"
+  "5. Sinfonie"                                 => "none"
+  "Concerto - L. Mozart"                        => "none"
   "I. Allegro"                                  => "1"
   "Symphony No. 5: III-IV. Allegro"             => "3-4"
   "Symphony No. 5: III. & IV."                  => "3-4"

@@ -86,11 +86,23 @@ fn find_remark(text: Str) -> (Size, Size)? {
     }
   }
 
+  var is_last = true
   for at in reverse 1..title.size() {
     if not title.is_divider(at) and title.text(at) != "," { continue }
     word_at = if title.arabic(at + 1) is not none { at + 2 } else { title.skip(at + 1, "en") }
-    if remark_of(title.text(word_at)) is none { return none }
-    return (title.items[at].start, text.size)
+    remark = remark_of(title.text(word_at))
+
+    // Only an occasion goes on past a divider, as in "- Live at the Musikverein, Vienna / 1974".
+    ends_title = if is_last {
+      remark is not none
+    } else {
+      remark == :occasion and title.text(at) == "-"
+    }
+
+    if ends_title { return (title.items[at].start, text.size) }
+
+    if title.text(at) == ":" { break }
+    is_last = false
   }
 
   none

@@ -21,6 +21,7 @@ test parts_of {
 
 test "remarks say which occasion it was, and whether it's only an excerpt" {
   expect parse("Boléro (Live, 1962) (Remastered)", "").occasion == "live 1962"
+  expect parse("Boléro - Live in Paris, Pleyel / 1974", "").occasion == "live in paris pleyel 1974"
   expect parse("Boléro - en public", "").occasion == "en public"
   expect parse(each("Boléro (extrait)", "Boléro, excerpt", "Boléro: Applause"), "").is_excerpt
   expect not parse("Symphony: IV. Finale (with applause)", "").is_excerpt
