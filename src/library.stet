@@ -44,14 +44,23 @@ fn drafts_of(take entries: List<Entry>) -> List<Draft> {
     by_work.get_or_insert(clues[entry.title.work], []).push(entry)
   }
 
-  var drafts = Map<(Text, Int, Text), Draft>()
-  for clue, of_work in by_work {
-    for draft in take drafts_of_work(takes.split(of_work)) {
-      drafts[(sort_key(draft.title), clue.rank, clue.text)] = draft
-    }
+  var drafts = List<Draft>()
+  for clue in by_work.keys().sorted_by(clue => (clue.rank, clue.text[..])) {
+    for of_work in split_set(by_work[clue]) { drafts.append(drafts_of_work(takes.split(of_work))) }
   }
 
-  drafts.keys().sorted().map(key => drafts.swap_remove(key) else panic("that's one of its keys"))
+  drafts.sort_by(draft => sort_key(draft.title))
+  drafts
+}
+
+// Spring and Summer are two works, since each starts at I. A mass's Kyrie and Gloria are one, if
+// the numbers run on.
+fn split_set(entries: [Entry]) -> List<List<Entry>> {
+  openings = entries.filter(entry => entry.title.numeral?.first == 1 and entry.title.subtitle != "")
+  is_set = Set.of(openings.map(entry => titles.plain_words(entry.title.subtitle))).size > 1
+  entries
+    .group_by(entry => if is_set { titles.plain_words(entry.title.subtitle) } else { [] })
+    .values()
 }
 
 // If all that's known of "Má vlast" is one name, "Vltava", that may be just a part of it. So it's
@@ -77,7 +86,14 @@ fn names_a_movement(each: Take) -> Bool {
   each.entries.any(entry => not entry.title.name.is_empty())
 }
 
-fn written_titles(all: [Take]) -> List<Text> { all.map(each => each.entries[0].title.work) }
+// A subtitle belongs in the title if the whole take has it.
+fn written_titles(all: [Take]) -> List<Text> {
+  all.map(each => {
+    title = each.entries[0].title
+    is_shared = each.entries.all(entry => entry.title.subtitle == title.subtitle)
+    if is_shared and title.subtitle != "" { "{title.work}: {title.subtitle}" } else { title.work }
+  })
+}
 
 // A title with a catalog number is preferred.
 fn title_of(all: [Take]) -> Text {

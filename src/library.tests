@@ -43,6 +43,14 @@ test "works are in order of their titles and numbers" {
     == ["Écossaise", "Fantasia", "Sonata No. 2", "Sonata No. 10"]
 }
 
+test "subtitles are works if each starts at I, and headings if the numbers run on" {
+  spring = album("A", "P", ["Seasons, Op. 8: Spring: I.", "Seasons, Op. 8: Spring: II."])
+  summer = album("B", "P", ["Seasons, Op. 8: Summer: I.", "Seasons, Op. 8: Summer: II."])
+  mass = album("C", "P", ["Mass, BWV 232: Kyrie: No. 1", "Mass, BWV 232: Gloria: No. 2"])
+  expect regroup(spring + summer + mass).map(each => (each.work.title, each.is_complete))
+    == [("Mass, BWV 232", true), ("Seasons, Op. 8: Spring", true), ("Seasons, Op. 8: Summer", true)]
+}
+
 test "a lone named movement doesn't pass for its whole work" {
   tracks = album("A", "P", ["Má vlast: Vltava"]) + album("B", "P", ["Má vlast"])
   expect regroup(tracks).map(each => each.work.title) == ["Má vlast", "Má vlast: Vltava"]
@@ -73,6 +81,8 @@ const odd_titles = [
   "I. Air",
   "?",
   "Suite: 999. Air",
+  "Suite, Op. 1: First: I.",
+  "Suite, Op. 1: Second: I.",
   "Suite: Air (extrait)",
 ]
 

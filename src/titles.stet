@@ -8,6 +8,8 @@ import ./tokens { Tokens }
 
 pub data Title {
   work: Text,
+  // The Spring of "The Seasons, Op. 8: Spring: I. Allegro", which may be a work of its own.
+  subtitle: Text = "",
   section: Count? = none,  // the act or the part that the movement is in
   numeral: Numeral? = none,
   // The movement's name. A title with neither this nor a numeral names only a work.
@@ -122,9 +124,14 @@ fn split(text: Str) -> Title {
   }
 
   if found is some(numbered) {
-    work = between(text, title, 0, work_end)
-    name = between(text, title, numbered.end, title.size())
-    return Title { work, section, numeral: numbered.numeral, name }
+    subtitle_start = find_subtitle(title, of_work, work_end) else work_end
+    return Title {
+      work: between(text, title, 0, subtitle_start),
+      subtitle: between(text, title, subtitle_start, work_end),
+      section,
+      numeral: numbered.numeral,
+      name: between(text, title, numbered.end, title.size()),
+    }
   }
 
   // With no numeral, a movement's name comes after the catalog numbers and a divider.
@@ -136,6 +143,19 @@ fn split(text: Str) -> Title {
   }
 
   Title { work: between(text, title, 0, work_end), name: between(text, title, work_end, limit) }
+}
+
+// A title that has "No. 6" already says which work it is, so what follows that is just a nickname.
+fn find_subtitle(title: Tokens, mentions: [catalogs.Mention], end: Int) -> Int? {
+  for at in 0..end {
+    if title.ordinal(at) is not none { return none }
+  }
+
+  for at in (try mentions.last()).end..end {
+    if title.is_divider(at) { return at }
+  }
+
+  none
 }
 
 // The text of these tokens, without the punctuation that joined it to its neighbors.
