@@ -5,6 +5,13 @@
   track, and English or French column names.
 - **Which movements are "known" for a work?** There's no reference catalog, so they're the ones that
   any track in the library shows. If every album lacks a finale, nothing can tell that it exists.
+- **Is a stray name a new movement?** Beside an album that numbers every movement, a lone "Finale"
+  is taken for another name of one of them, or one careless title would hide the whole work. With no
+  such album it's a new movement, so "Menuet" and "Minuet" then leave both their albums incomplete.
+- **What if albums divide a work differently?** The finest division is what's known. An album with
+  IVa and IVb is incomplete beside one that goes on to IVc, and so is one with two tracks called IV.
+- **How far may credits change within a performance?** Guests may join an ensemble, if some track
+  credits just the ensemble. Otherwise we split it, since hiding a performance is better than mixing two.
 - **Is there silence between tracks on air?** We count none: a performance lasts the sum of its
   tracks, and one that's exactly as long as the slot fits.
 
@@ -16,3 +23,41 @@
 4. Every complete performance that fits the slot is offered, and no incomplete one is.
 5. What prints is the performance that I chose: all of its tracks, in playing order.
 6. No track of the export is silently lost.
+
+## Other rules
+Composers
+- Initials or a bare surname join the one fuller name that they could mean, and stay apart if there
+  are several. That also joins two people if one's name is the other's with a word left out.
+- Common French forms are the same person, such as Jean-Sébastien Bach or Chostakovitch.
+- Of several composers on a track, the first counts.
+
+Works
+- Titles with the same catalog number are one work, unless "No. 2" or a subtitle that starts again at
+  I tells them apart. A title with no catalog number joins the only work that has its words.
+- "Op. 9 No. 2" is a work, but "Nocturnes, Op. 9: No. 2" is a movement of the set.
+- Acts and parts belong to one work.
+- If all that's known of a work is one named movement, it's listed as "Má vlast: Vltava".
+- A title that's only a movement, such as "II. Andante", takes its work from the album's title.
+
+Movements
+- A numeral implies those before it, and a lone I implies a II.
+- A track may hold several movements (III-IV), or a part of one (IVb, shown as IV.2). A track that's
+  just IV holds all of its parts.
+- A movement with no numeral is matched by its name, or by its position if a name confirms that. If
+  no album has numerals, the longest ones give the order.
+- A track that names no movement isn't complete if its work has movements, however long it is.
+- An excerpt, a rehearsal or applause is never complete.
+
+Performances and reissues
+- An album that has the movements in another order isn't complete, and isn't reordered.
+- A gap in the track numbers ends a performance.
+- Tracks with no credits count as one performance if they're consecutive.
+- Reissues fold if they have the same ISRCs. They also fold if they have the same performers, no
+  conflicting year or occasion, and tracks within 5 seconds. So does a compilation's single movement.
+- Each reissue keeps its own length, and is offered only if it fits.
+- A row that the export repeats counts once, even under another id.
+
+Times and the screen
+- A fraction of a second in a duration rounds up. A typed 12:3 means 12:03.
+- The time left doesn't count down by itself.
+- The screen is in English.
