@@ -113,6 +113,44 @@ test "Backspace and Esc take the time back" {
   expect screen_after("{open_fifth}30\x1b") == screen_after(open_fifth)
 }
 
+fn heading_after(keys: Str) -> Text { screen_after(keys)[0] }
+
+test "a time may be written with ' and \", or without minutes" {
+  expect heading_after("17'30\t") == "All composers Time left: 17:30"
+  expect rows_after("17'30\t")[0].starts_with("Beethoven Sonate n° 14")
+  expect rows_after("17'30\t")[0].ends_with("15:16 2:14 spare")
+  expect rows_after("17'32\"\t")[0]
+    == "Debussy Suite bergamasque, L. 75 Inès Delorme 17:32 0:00 spare"
+  expect heading_after(":45") == "All composers Time left: 0:45"
+  expect rows_after(":45") == ["No complete performance here fits in 0:45."]
+}
+
+const no_time = "Nothing is listed until Backspace mends the time, or Esc clears it."
+
+test "a stray key spoils the time until Backspace removes it" {
+  expect heading_after("\t17,5") == "All composers “17,5” isn't a time: type 35 or 35:30"
+  expect rows_after("\t17,5") == [no_time]
+  expect album_chosen_by("\t17,5\r") is none
+  expect rows_after("\t17,5\r\x7f") == [no_time]
+  expect heading_after("\t17,5\r\x7f\x7f") == "All composers Time left: 17:00"
+  expect rows_after("\t17,5\r\x7f\x7f")[0].starts_with("Beethoven Sonate n° 14")
+  expect rows_after("\t17,5\r\x7f\x7f")[0].ends_with("15:16 1:44 spare")
+}
+
+test "Esc clears a spoiled time, and a stray key doesn't begin one" {
+  typed = each("1h05", "17.5", "17 30")
+  expect heading_after(typed).contains("“{typed}” isn't a time")
+  expect rows_after(typed) == [no_time]
+  expect screen_after("{typed}\x1b") == screen_after("")
+  expect screen_after("h") == screen_after("")
+}
+
+test "once I've moved on, a digit starts a new time, and : and Backspace edit the old one" {
+  expect heading_after("35\r20").ends_with("Time left: 20:00")
+  expect heading_after("17\t:32").ends_with("Time left: 17:32")
+  expect heading_after("17\t\x7f").ends_with("Time left: 1:00")
+}
+
 // The album of the performance that these keys choose, if they choose one and quit.
 fn album_chosen_by(keys: Str) -> Text? {
   var state = sample_app(), session = ui.Session.new((80, 24))
