@@ -9,6 +9,9 @@ pub fn Typed.new() -> Typed { Typed {} }
 
 // A key that wouldn't leave a time is ignored. Ignoring a digit never makes the slot longer.
 pub fn Typed.add(edit self, key: Char) {
+  // Once a time has been begun, no key is dropped.
+  claim if old @text != "" { @text == old @text + "{key}" }
+
   longer = "{@text}{key}"
   if parse(longer) is not none { @text = longer }
 }

@@ -230,3 +230,63 @@ test "whatever is pressed, what's chosen fits the time on the screen" (choices: 
     screen = after
   }
 }
+
+// A time as a presenter means it, and the way that she writes it.
+data Meant { minutes: u8?, seconds: Seconds?, has_primes: Bool, is_closed: Bool }
+  where minutes is not none or seconds is not none
+
+type Seconds = Int where 0 <= it < 60
+
+fn Meant.keys(self) -> Text {
+  minutes = if @minutes is some(count) { "{count}" } else { "" }
+  seconds = @seconds else return minutes
+  mark = if @has_primes { "'" } else { ":" }
+  "{minutes}{mark}{seconds.zero_pad(2)}{if @is_closed { "\"" } else { "" }}"
+}
+
+// Each of these moves on from a time, even where the list has nowhere to go.
+const ways_to_move_on = [
+  down,
+  "\x1b[A",
+  "\x1b[5~",
+  "\x1b[6~",
+  "\x1b[H",
+  "\x1b[F",
+  left,
+  "\x1b[C",
+  "\r",
+  "\t",
+  "/\r",
+  "/e\r",
+  "/e\x1b",
+]
+
+test "the time left is the last one that I wrote" (earlier: Meant?, way: u8, meant: Meant) {
+  // A time that has no minutes would edit the one before it.
+  before = if earlier is some(first) and meant.minutes is not none {
+    first.keys() + ways_to_move_on[way % ways_to_move_on.size]
+  } else {
+    ""
+  }
+
+  expect heading_after(before + meant.keys())
+    .ends_with("Time left: {meant.minutes else 0}:{(meant.seconds else 0).zero_pad(2)}")
+}
+
+test "any stray key in a time stops everything until it's deleted" (
+  meant: Meant,
+  at: u8,
+  key: Char,
+) {
+  keys = meant.keys()
+  cut = 1 + at % keys.size
+  if key.is_unsafe_to_print() or key is '0'..='9' | ':' | '\'' | '"' { return }
+  typed = "\t{keys[..cut]}{key}{keys[cut..]}"
+  if key is 'a' {
+    expect heading_after(typed) == heading_after(keys)
+  } else if key is not ('q' | '/') {
+    expect rows_after(typed) == [no_time] and album_chosen_by("{typed}\r") is none
+    mended = typed + "\x7f".repeat(keys.size - cut + 1) + keys[cut..]
+    expect screen_after(mended) == screen_after("\t{keys}")
+  }
+}
