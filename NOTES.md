@@ -1,6 +1,12 @@
 # Notes
 
 ## Open questions
+- **Is `45"` a time?** It could be meant as 45 seconds, so it's never read as minutes: a `"` only
+  closes a time that has `:` or `'`. Otherwise it's invalid, and so is `45''`.
+- **What about a digit or a `:` that leaves no time, as in `35:75` or `1:05:00`?** It's invalid like
+  any stray key, since ignoring it would put Backspace out of step with what was typed.
+- **Does a digit after Tab replace an invalid time?** No: only Backspace or Esc gets out of one.
+- **Should `.5` be refused?** A stray key before a time is begun does nothing, so it's 5:00.
 - **What does the export look like?** The spec doesn't say. We take a CSV file with a row for each
   track, and English or French column names.
 - **Which movements are "known" for a work?** There's no reference catalog, so they're the ones that
@@ -16,7 +22,8 @@
   tracks, and one that's exactly as long as the slot fits.
 
 ## Rules that must always hold
-1. Nothing offered for a slot runs even a second over.
+1. Nothing offered runs even a second over the time that I typed, and no key that I typed is dropped
+   so as to make the time longer.
 2. A performance is called complete only when it has every movement known for its work, once each
    and in order.
 3. Movements from different performances are never mixed, not even from two issues of one recording.
@@ -59,5 +66,6 @@ Performances and reissues
 
 Times and the screen
 - A fraction of a second in a duration rounds up. A typed 12:3 means 12:03.
+- An arrow, Enter or Tab ends a time even if it has nowhere to go, so the next digit starts a new one.
 - The time left doesn't count down by itself.
 - The screen is in English.

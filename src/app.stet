@@ -14,6 +14,8 @@ pub type App {
   pub readonly edition: Size = 0,
   // While this is set, letters and digits go to the search.
   pub is_searching: Bool = false,
+  // Whether the presenter has gone on to something else since the time's last key.
+  has_moved_on: Bool = false,
   pub readonly chosen: Frozen<Performance>? = none,
 }
 
@@ -31,7 +33,7 @@ pub fn App.selected_recording(self) -> read Recording? {
 }
 
 pub fn App.select(edit self, row: Size) {
-  if row != @selected { (@selected, @edition) = (row, 0) }
+  if row != @selected { (@selected, @edition, @has_moved_on) = (row, 0, true) }
 }
 
 pub fn App.show_next_edition(edit self) {
@@ -44,7 +46,11 @@ pub fn App.show_next_edition(edit self) {
 pub fn App.choice(self) -> Frozen<Performance>? {
   claim if result is some(chosen) {
     performances.plays_through(chosen.spans, chosen.work.movements.size)
-      and if @listing.query.time_left.seconds() is some(slot) { slots.is_offerable(chosen, slot) }
+      and match @listing.query.time_left.reading() {
+        :blank => true
+        :seconds(slot) => slots.is_offerable(chosen, slot)
+        :invalid => false
+      }
   }
 
   edition = (try @selected_recording()).editions[@edition]
@@ -81,15 +87,24 @@ pub fn App.toggle_flat(edit self) {
   if @query().scope is not :work(_) { @ask(Query { ..@query(), is_flat: not @query().is_flat }) }
 }
 
+pub fn App.move_on(edit self) { @has_moved_on = true }
+
+// After moving on, a digit starts a new time. An invalid one has to be mended or cleared first.
 pub fn App.type_time(edit self, key: Char) {
   var query = copy @query()
+  if @has_moved_on and key is '0'..='9' and query.time_left.reading() is :seconds(_) {
+    query.time_left = slots.Typed()
+  }
+
   query.time_left.add(key)
-  @ask(query)
+  @has_moved_on = false
+  if query.time_left.reading() is not :blank { @ask(query) }
 }
 
 pub fn App.delete_time(edit self) {
   var query = copy @query()
   query.time_left.delete_last()
+  @has_moved_on = false
   @ask(query)
 }
 

@@ -45,14 +45,15 @@ fn is_asked_for(recording: Recording, scope: Scope, wanted: [Text]) -> Bool {
 data Row { start: Size, end: Size }
 
 pub type Listing { pub readonly query: Query, listed: List<Recording>, rows: List<Row> }
-  // Once a time is typed, all that's listed is complete and fits in it.
+  // Once a time is typed, all that's listed is complete and fits in it. While what's typed is no
+  // time, nothing is listed.
   claim every recording in @listed { suits(recording, @query) }
 
 pub spec fn suits(recording: Recording, query: Query) -> Bool {
-  if query.time_left.seconds() is some(slot) {
-    every edition in recording.editions { slots.is_offerable(edition, slot) }
-  } else {
-    true
+  match query.time_left.reading() {
+    :blank => true
+    :seconds(slot) => every edition in recording.editions { slots.is_offerable(edition, slot) }
+    :invalid => false
   }
 }
 
@@ -61,7 +62,7 @@ pub fn Listing.new(library: [Recording], take query: Query) -> Listing {
   claim result.query == old query
 
   // Nothing that was asked for, is complete and fits is left out.
-  claim if result.query.time_left.seconds() is some(slot) {
+  claim if result.query.time_left.reading() is :seconds(slot) {
     every recording in library {
       every edition in recording.editions {
         if is_asked_for(recording, result.query.scope, search.keywords(result.query.search))
@@ -74,7 +75,12 @@ pub fn Listing.new(library: [Recording], take query: Query) -> Listing {
 
   wanted = search.keywords(query.search)
   var listed = library.filter(recording => is_asked_for(recording, query.scope, wanted))
-  if query.time_left.seconds() is some(slot) { listed = slots.narrow(listed, slot) }
+  match query.time_left.reading() {
+    :blank => {}
+    :seconds(slot) => listed = slots.narrow(listed, slot)
+    :invalid => listed.clear()
+  }
+
   if query.level() is :performances { listed.sort_by(recording => rank(recording.editions[0])) }
   Listing { rows: rows_of(listed, query.level()), listed, query }
 }

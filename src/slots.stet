@@ -2,31 +2,39 @@
 import ./performances { Performance }
 import ./recordings { Recording }
 
-// What the presenter has typed: minutes, and then perhaps a colon and seconds.
+// The keys that the presenter has typed for the time, whether or not they make one.
 pub type Typed { pub readonly text: Text = "" }
+
+pub type Reading = blank | seconds(Int) | invalid
 
 pub fn Typed.new() -> Typed { Typed {} }
 
-// A key that wouldn't leave a time is ignored. Ignoring a digit never makes the slot longer.
+// Only a digit, : or ' begins a time.
 pub fn Typed.add(edit self, key: Char) {
   // Once a time has been begun, no key is dropped.
   claim if old @text != "" { @text == old @text + "{key}" }
 
-  longer = "{@text}{key}"
-  if parse(longer) is not none { @text = longer }
+  if @text != "" or key is '0'..='9' | ':' | '\'' { @text += "{key}" }
 }
 
 pub fn Typed.delete_last(edit self) { _ = @text.pop() }
 
-// It's none if nothing has been typed.
-pub fn Typed.seconds(self) -> Int? { parse(@text) }
+pub fn Typed.reading(self) -> Reading {
+  claim (result is :blank) == (@text == "")
 
-// 12:3 is 12:03, the shorter of the two things that it could mean.
+  if @text == "" { return :blank }
+  if parse(@text) is some(seconds) { :seconds(seconds) } else { :invalid }
+}
+
+// Reads 35, 35:30, 35'30" or :45. 12:3 is 12:03, the shorter of the two things that it could mean.
 fn parse(text: Str) -> Int? {
-  (minutes, rest) = text.cut(':')
-  whole = try (try minutes.parse_digits(10)).checked_mul(60)
-  if (rest else "").is_empty() { return whole }
-  digits = try rest
+  clock = text.replace("'", ":")
+  (minutes, rest) = clock.cut(':')
+  whole = if minutes.is_empty() { 0 } else { try (try minutes.parse_digits(10)).checked_mul(60) }
+
+  // A " only closes seconds, so that 45" isn't taken for 45 minutes.
+  digits = (rest else "").trim_suffix("\"")
+  if digits.is_empty() { return whole }
   seconds = try digits.parse_digits(10)
   if digits.size <= 2 and seconds < 60 { whole.checked_add(seconds) } else { none }
 }

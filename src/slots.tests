@@ -2,23 +2,33 @@ import ./export { Track }
 import ./fixtures { symphony }
 import ./library
 
-fn after_typing(keys: Str) -> Int? {
+fn after_typing(keys: Str) -> Reading {
   var typed = Typed()
   for key in keys.chars { typed.add(key) }
-  typed.seconds()
+  typed.reading()
 }
 
 test after_typing {
-  ""                         => none
-  ":"                        => none
-  "0"                        => 0
-  "35"                       => 2100
-  "35:"                      => 2100
-  "35:3"                     => 2103
-  "35:30"                    => 2130
-  "35:75"                    => 2107
-  "35::301"                  => 2130
-  "999999999999999999999999" => 5_999_999_999_999_999_940
+  ""                         => :blank
+  `h"`                       => :blank
+  ":"                        => :seconds(0)
+  "0"                        => :seconds(0)
+  "'45"                      => :seconds(45)
+  "35"                       => :seconds(2100)
+  "35:"                      => :seconds(2100)
+  "35:3"                     => :seconds(2103)
+  "35:30"                    => :seconds(2130)
+  `35'30"`                   => :seconds(2130)
+  `35'3"0`                   => :invalid
+  `35'30""`                  => :invalid
+  `45"`                      => :invalid
+  "45''"                     => :invalid
+  "35:75"                    => :invalid
+  "35:301"                   => :invalid
+  "35::301"                  => :invalid
+  "1:05:00"                  => :invalid
+  "99999999999999999"        => :seconds(5_999_999_999_999_999_940)
+  "999999999999999999999999" => :invalid
 }
 
 fn albums_offered(tracks: List<Track>, slot_seconds: Int) -> List<Text> {

@@ -5,6 +5,7 @@ import ./app { App }
 import ./lengths
 import ./performances { Performance }
 import ./recordings { Recording }
+import ./slots { Reading }
 
 const bold = Style { bold: true }
 const muted = Style { dim: true }
@@ -74,6 +75,28 @@ fn handle_search_keys(edit app: App) {
   })
 }
 
+// Every printable key that has no other job goes to the time. A key that moves counts as moving on
+// even at the end of the list, where the presenter may not notice that it did nothing.
+fn handle_time_keys(edit app: App) {
+  ui.intercept_keys(event => {
+    :key(key, mods) = event else return false
+    match key {
+      :char('a' | 'q') => {}
+      :char('/') | :enter | :tab | :left | :right => app.move_on()
+      :up | :down | :page_up | :page_down | :home | :end => app.move_on()
+      :char(char) if mods is :plain => {
+        app.type_time(char)
+        return true
+      }
+      else => {}
+    }
+
+    false
+  })
+
+  if ui.is_pressed(:backspace) { app.delete_time() }
+}
+
 fn handle_keys(edit app: App) {
   if app.level() is :performances {
     if app.choice() is not none and ui.is_pressed(:enter, help: "print") {
@@ -94,13 +117,9 @@ fn handle_keys(edit app: App) {
     app.toggle_flat()
   }
 
-  for key in "0123456789:".chars {
-    if ui.is_pressed(:char(key)) { app.type_time(key) }
-  }
-
-  if ui.is_pressed(:backspace) { app.delete_time() }
+  handle_time_keys(edit app)
   if ui.is_pressed(:char('/'), help: "search") { app.is_searching = true }
-  if app.query().time_left.seconds() is none and app.query().search.is_empty() {
+  if app.query().time_left.reading() is :blank and app.query().search.is_empty() {
     if ui.is_pressed(:escape) { app.ascend() }
   } else if ui.is_pressed(:escape, help: "clear") {
     app.clear()
@@ -113,9 +132,11 @@ fn heading(app: App) {
   ui.row(gap: 2, () => {
     ui.label(breadcrumb(app), style: bold, width: :fill)
     if not app.query().search.is_empty() { ui.label("“{app.query().search}”", style: accent) }
-    match app.query().time_left.seconds() {
-      some(slot) => ui.label("Time left: {lengths.format(slot)}", style: accent)
-      none => ui.label("Type the minutes left", style: muted)
+    typed = app.query().time_left
+    match typed.reading() {
+      :blank => ui.label("Type the minutes left", style: muted)
+      :seconds(slot) => ui.label("Time left: {lengths.format(slot)}", style: accent)
+      :invalid => ui.label("“{typed.text}” isn't a time: type 35 or 35:30", style: warning)
     }
   })
 }
@@ -135,7 +156,7 @@ fn table_of_rows(edit app: App) {
   }
 
   columns = columns_of(app)
-  slot = app.query().time_left.seconds()
+  time_left = app.query().time_left.reading()
   headings =
     columns.map(each => ui.TableColumn { title: each.title, width: each.width, align: each.align })
   selected = ui.table_list(
@@ -148,7 +169,7 @@ fn table_of_rows(edit app: App) {
       style = if found.any(each => each.editions[0].is_complete) { Style {} } else { muted }
       edition = found[0].editions[if row == app.selected { app.edition } else { 0 }]
       ui.label(
-        cell(columns[column], found, edition, slot),
+        cell(columns[column], found, edition, time_left),
         style: style,
         align: columns[column].align,
       )
@@ -159,16 +180,17 @@ fn table_of_rows(edit app: App) {
 
 fn why_empty(app: App) -> Text {
   has_search = not app.query().search.is_empty()
-  match app.query().time_left.seconds() {
-    some(slot) if has_search => "Nothing here matches and fits in {lengths.format(slot)}."
-    some(slot) => "No complete performance here fits in {lengths.format(slot)}."
-    none if has_search => "Nothing here matches."
-    none => "The export has no tracks."
+  match app.query().time_left.reading() {
+    :seconds(slot) if has_search => "Nothing here matches and fits in {lengths.format(slot)}."
+    :seconds(slot) => "No complete performance here fits in {lengths.format(slot)}."
+    :blank if has_search => "Nothing here matches."
+    :blank => "The export has no tracks."
+    :invalid => "Nothing is listed until Backspace mends the time, or Esc clears it."
   }
 }
 
 // `edition` is one of the first recording's.
-fn cell(column: Column, found: [Recording], edition: Performance, slot: Int?) -> Text {
+fn cell(column: Column, found: [Recording], edition: Performance, time_left: Reading) -> Text {
   match column {
     :composer => edition.work.composer.name
     :surname => edition.work.composer.name.cut(',').0
@@ -180,7 +202,7 @@ fn cell(column: Column, found: [Recording], edition: Performance, slot: Int?) ->
     :year => if edition.year() is some(year) { "{year}" } else { "" }
     :albums => "{found[0].editions.size}"
     :length => lengths.format(edition.seconds)
-    :status if slot is some(seconds) => "{lengths.format(seconds - edition.seconds)} spare"
+    :status if time_left is :seconds(slot) => "{lengths.format(slot - edition.seconds)} spare"
     :status => if edition.is_complete { "complete" } else { "incomplete" }
   }
 }

@@ -143,12 +143,26 @@ test "Esc clears a spoiled time, and a stray key doesn't begin one" {
   expect rows_after(typed) == [no_time]
   expect screen_after("{typed}\x1b") == screen_after("")
   expect screen_after("h") == screen_after("")
+  expect selection_after("{down}h").starts_with("Beethoven")
 }
 
 test "once I've moved on, a digit starts a new time, and : and Backspace edit the old one" {
   expect heading_after("35\r20").ends_with("Time left: 20:00")
   expect heading_after("17\t:32").ends_with("Time left: 17:32")
   expect heading_after("17\t\x7f").ends_with("Time left: 1:00")
+}
+
+test "the mouse moves on too, but a doesn't, and editing goes back to the old time" {
+  wheel_down = "\x1b[<65;10;5M"
+  expect heading_after("35{wheel_down}20").ends_with("Time left: 20:00")
+  expect heading_after("3a5").ends_with("Time left: 35:00")
+  expect heading_after("17\t\x7f8").ends_with("Time left: 18:00")
+}
+
+test "moving on doesn't mend a spoiled time" {
+  expect heading_after("17,\t30").contains("“17,30” isn't a time")
+  expect heading_after("17:x\r\x7f30").ends_with("Time left: 17:30")
+  expect rows_after("17,/ravel\r") == [no_time]
 }
 
 // The album of the performance that these keys choose, if they choose one and quit.
