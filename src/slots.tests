@@ -1,5 +1,6 @@
 import ./export { Track }
-import ./fixtures { symphony }
+import ./fixtures { loire, symphony, with_guests }
+import ./playlist
 import ./library
 
 fn after_typing(keys: Str) -> Reading {
@@ -67,4 +68,45 @@ test "the offers are the whole albums that fit" (albums: List<(Layout, Bool, u8)
   }
 
   expect albums_offered(tracks.reversed(), slot % 800).sorted() == expected.sorted()
+}
+
+const rey = "Paul Rey"
+const sorensen = "Anna Sørensen"
+const delorme = "Inès Delorme"
+
+fn complete_lengths(tracks: List<Track>) -> List<Int> {
+  library.regroup(tracks).filter(each => each.is_complete).map(each => each.seconds)
+}
+
+test "two singers in turn give one performance, unless the year changes" {
+  var tracks = with_guests("Das Lied von der Erde", [rey, sorensen, rey, sorensen, rey, sorensen])
+  expect library.regroup(tracks).size == 1 and complete_lengths(tracks) == [54 * 60]
+  expect albums_offered(tracks, 54 * 60) == ["A"] and albums_offered(tracks, 54 * 60 - 1) == []
+
+  printed = playlist.format(library.regroup(tracks)[0])
+  expect printed.lines()[1] == "{loire}; {rey}; {sorensen}"
+  expect printed.lines()[6..].map(line => line.words().last() else "")
+    == ["I.", "II.", "III.", "IV.", "V.", "VI."]
+
+  for at, edit track in tracks {
+    track.year = if at < 3 { 1998 } else { 1999 }
+  }
+
+  expect complete_lengths(tracks) == []
+}
+
+test "a choir may be silent for a solo, but the orchestra may not" {
+  (choir, solo) = ("Chœur de Nantes", "{sorensen}; {rey}")
+  var tracks = with_guests("Requiem, K. 626", [choir, choir, choir, solo, choir, solo])
+  expect library.regroup(tracks).size == 1 and complete_lengths(tracks) == [54 * 60]
+  tracks[3].performers = "{sorensen}; Hélène Marchal"
+  expect complete_lengths(tracks) == []
+}
+
+test "a concerto's soloist may be joined, but not replaced" {
+  concerto = "Piano Concerto No. 21, K. 467"
+  replaced = with_guests(concerto, [delorme, each("", delorme), rey])
+  expect complete_lengths(replaced) == [] and albums_offered(replaced, 60 * 60) == []
+  joined = with_guests(concerto, [delorme, "{delorme}; Maël Kervadec", delorme])
+  expect complete_lengths(joined) == [27 * 60]
 }
