@@ -104,3 +104,65 @@ test "every track is in exactly one performance" (rows: List<(u8, u8, u8)>) {
   found = regroup(tracks).flat_map(each => each.tracks.entries.map(entry => entry.track))
   expect found.sorted_by(track => track.seconds) == tracks
 }
+
+// Titles, and whether each lets a player be replaced.
+const kinds_of_work = [
+  ("Das Lied von der Erde", true),
+  ("Requiem, K. 626", true),
+  ("Sinfonia concertante, K. 364", true),
+  ("Trionfo di Afrodite", true),
+  ("Piano Concerto No. 21, K. 467", false),
+  ("CONCERTO pour violon", false),
+  ("Concertos brandebourgeois, BWV 1050", false),
+  ("L'estro armonico, Op. 3: Concerto in A minor", false),
+  ("Piano Trio, Op. 97", false),
+  ("String Quartet No. 14", false),
+  ("Quatuor à cordes", false),
+  ("Clarinet Quintet", false),
+  ("Quintette « La Truite »", false),
+]
+
+// Each has two spellings, and just one word that's in both and in no other name.
+const musicians = [
+  ("Loire", ["Orchestre de la Loire", "ORCHESTRE de la Loire"]),
+  ("Marchal", ["Hélène Marchal", "Marchal, Helene (direction)"]),
+  ("Rey", ["Paul Rey (ténor; récitant)", "Rey, Paul"]),
+  ("Delorme", ["Inès Delorme", "Ines Delorme, piano"]),
+  ("Kervadec", ["Maël Kervadec", "Mael Kervadec"]),
+]
+
+// A bit for each of the musicians. The first two are there unless the highest bit is set.
+fn cast_of(drawn: u8) -> u8 {
+  (drawn & 31) | if drawn < 128 { 3 } else { 0 }
+}
+
+fn plays_in(cast: u8, musician: Int) -> Bool { ((cast >> musician) & 1) == 1 }
+
+test "a work is whole exactly when its credits allow, and then names everyone once" (
+  kind: u8,
+  first: u8,
+  second: u8,
+  others: List<u8>,
+) {
+  (title, may_replace) = kinds_of_work[kind % kinds_of_work.size]
+  casts = ([first, second] + others.first_items(4)).map(drawn => cast_of(drawn))
+  var tracks = fixtures.with_guests(title, casts.map(_ => ""[..]))
+  var always_there: u8 = 31, ever_there: u8 = 0
+  for at, cast in casts {
+    (always_there, ever_there) = (always_there & cast, ever_there | cast)
+    tracks[at].performers = ""
+    for musician, (_, spellings) in musicians {
+      if plays_in(cast, musician) { tracks[at].performers.add("{spellings[at % 2]}; ") }
+    }
+  }
+
+  is_whole = always_there == ever_there
+    or (always_there.count_ones() >= 2 and (may_replace or casts.has(ever_there)))
+  found = regroup(tracks)
+  expect found.any(each => each.is_complete) == is_whole
+  if is_whole {
+    for musician, (word, _) in musicians {
+      expect found[0].performers().count(word) == if plays_in(ever_there, musician) { 1 } else { 0 }
+    }
+  }
+}
