@@ -59,6 +59,8 @@ Performances and reissues
 - An album that has the movements in another order isn't complete, and isn't reordered.
 - A gap in the track numbers ends a performance.
 - Tracks with no credits count as one performance if they're consecutive.
+- A performance's credits name everyone who takes part, once each. They're one track's own words if
+  it does that, and otherwise the names in order of appearance, with semicolons.
 - Reissues fold if they have the same ISRCs. They also fold if they have the same performers, no
   conflicting year or occasion, and tracks within 5 seconds. So does a compilation's single movement.
 - Each reissue keeps its own length, and is offered only if it fits.

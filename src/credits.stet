@@ -1,5 +1,4 @@
 // Reads who plays on a track, in a form that can be compared.
-import unicode
 import ./spelling
 
 const roles = """
@@ -9,22 +8,55 @@ const roles = """
 
 const role_words: Set<Text> = Set.of(spelling.name_words(roles))
 
-// Returns a name for each performer, in alphabetical order. Accents, roles and the order of a
-// name's words make no difference.
+// One performer. Accents, roles and the order of the words make no difference to `name`.
+type Credit { written: Text, name: Text }
+
+// Returns a name for each performer, in alphabetical order.
 pub fn parse(performers: Str) -> List<Text> {
+  var names = read_credits(performers).map(credit => credit.name).sorted()
+  names.dedup()
+  names
+}
+
+// Names everyone in these tracks' credits, once each. A track that does so is quoted as it is.
+pub fn merge(all: [Text]) -> Text {
+  var everyone = Map<Text, Text>()
+  for credit in all.flat_map(performers => read_credits(performers)) {
+    if not everyone.has(credit.name) { everyone[credit.name] = credit.written }
+  }
+
+  names = everyone.keys().sorted()
+  all.first_where(performers => read_credits(performers).map(each => each.name).sorted() == names)
+    else everyone.values().join("; ")
+}
+
+fn read_credits(performers: Str) -> List<Credit> {
   text = spelling.without_brackets(performers)
 
   // A comma is inside a name in "Gould, Glenn", and wherever semicolons separate the names.
   is_inverted = text.count(",") == 1 and spelling.name_words(text.cut(',').0).size == 1
   splits_at_commas = not text.contains(";") and not is_inverted
-  var names = unicode
-    .split_where(text, char => char is ';' | '/' | '|' | '&' or (char == ',' and splits_at_commas))
-    .map(
-      name => spelling.name_words(name).filter(word => not role_words.has(word)).sorted().join(" ")
-    )
-    .filter(name => not name.is_empty())
-    .sorted()
-  names.dedup()
+  split_names(performers, splits_at_commas).filter_map(written => {
+    words = spelling.name_words(written).filter(word => not role_words.has(word))
+    if words.is_empty() { return none }
+    Credit { written: written.trim(), name: words.sorted().join(" ") }
+  })
+}
+
+// What's in brackets stays with its name, as in "Paul Rey (tenor / narrator)".
+fn split_names(performers: Str, splits_at_commas: Bool) -> List<Text> {
+  var names = List<Text>(), name = "", depth = 0
+  for char in performers.chars {
+    if char is '(' | '[' { depth += 1 }
+    if char is ')' | ']' and depth > 0 { depth -= 1 }
+    if depth == 0 and (char is ';' | '/' | '|' | '&' or (char == ',' and splits_at_commas)) {
+      names.push(replace(edit name, ""))
+    } else {
+      name.push_char(char)
+    }
+  }
+
+  names.push(name)
   names
 }
 
@@ -32,3 +64,7 @@ expect parse("Orchestre de Paris; Sir Georg Solti") == ["de orchestre paris", "g
 expect parse("Hélène Grimaud (piano), Kurt Masur") == parse("Masur, Kurt; GRIMAUD, Helene")
 expect parse("Gould, Glenn") == parse("Glenn Gould, piano")
 expect parse(" ").is_empty()
+
+expect merge(["LSO; Davis", "Ax (piano), LSO, Davis"]) == "Ax (piano), LSO, Davis"
+expect merge(["LSO; Rey (ténor / récitant)", "Ax & LSO"]) == "LSO; Rey (ténor / récitant); Ax"
+expect merge(["Perahia (piano); ECO; Perahia (conductor)"]) == "Perahia (piano); ECO"

@@ -1,5 +1,6 @@
 // A performance of a work as one album issues it, and whether it's complete.
 import ./composers { Composer }
+import ./credits
 import ./movements { Span }
 import ./takes { Take }
 
@@ -123,10 +124,10 @@ pub fn Performance.flaw(self) -> Text? {
   if not repeated.is_empty() { "repeats {repeated.join(", ")}" } else { "out of order" }
 }
 
-// The fullest of its tracks' credits, as the export wrote them.
+// Everyone who takes part, once each.
 pub fn Performance.performers(self) -> Text {
-  fullest = @tracks.entries.max_by(entry => entry.names.size) else panic("a take has a track")
-  if fullest.track.performers.is_empty() { "(no credits)" } else { fullest.track.performers }
+  everyone = credits.merge(@tracks.entries.map(entry => entry.track.performers))
+  if everyone.is_empty() { "(no credits)" } else { everyone }
 }
 
 pub fn Performance.year(self) -> Int? { @tracks.entries[0].track.year }
