@@ -16,8 +16,11 @@
   such album it's a new movement, so "Menuet" and "Minuet" then leave both their albums incomplete.
 - **What if albums divide a work differently?** The finest division is what's known. An album with
   IVa and IVb is incomplete beside one that goes on to IVc, and so is one with two tracks called IV.
-- **How far may credits change within a performance?** Guests may join an ensemble, if some track
-  credits just the ensemble. Otherwise we split it, since hiding a performance is better than mixing two.
+- **Which title says that a work is a concerto, trio, quartet or quintet?** Any album's title for the
+  work, singular or plural. A movement that's called Trio doesn't count.
+- **Is a piece that's sung twice running by different singers two performances?** If it's one track
+  each time, with the same orchestra and conductor, the rule on credits makes it one, which is
+  incomplete because it repeats the title.
 - **Is there silence between tracks on air?** We count none: a performance lasts the sum of its
   tracks, and one that's exactly as long as the slot fits.
 
@@ -27,6 +30,7 @@
 2. A performance is called complete only when it has every movement known for its work, once each
    and in order.
 3. Movements from different performances are never mixed, not even from two issues of one recording.
+   README.md has the rule that tells performances apart by their credits.
 4. Every complete performance that fits the slot is offered, and no incomplete one is.
 5. What prints is the performance that I chose: all of its tracks, in playing order.
 6. No track of the export is silently lost.
@@ -58,6 +62,7 @@ Movements
 Performances and reissues
 - An album that has the movements in another order isn't complete, and isn't reordered.
 - A gap in the track numbers ends a performance.
+- Tracks whose credits aren't one performance are divided from the start, each part as long as it can be.
 - Tracks with no credits count as one performance if they're consecutive.
 - A performance's credits name everyone who takes part, once each. They're one track's own words if
   it does that, and otherwise the names in order of appearance, with semicolons.

@@ -28,7 +28,7 @@ pub fn with_guests(work: Str, guests: [Str]) -> List<Track> {
   List.filled_by(guests.size, at => Track {
     album: Album { title: "A" },
     number: at + 1,
-    composer: "C",
+    composer: "Ludwig van Beethoven",
     title: "{work}: {tokens.format_roman(at + 1)}.",
     performers: if guests[at].is_empty() { loire } else { "{loire}; {guests[at]}" },
     seconds: 540,

@@ -46,7 +46,9 @@ fn drafts_of(take entries: List<Entry>) -> List<Draft> {
 
   var drafts = List<Draft>()
   for clue in by_work.keys().sorted_by(clue => (clue.rank, clue.text[..])) {
-    for of_work in split_set(by_work[clue]) { drafts.append(drafts_of_work(takes.split(of_work))) }
+    for of_work in split_set(by_work[clue]) {
+      drafts.append(drafts_of_work(takes.split(of_work, lineup_of(of_work))))
+    }
   }
 
   drafts.sort_by(draft => sort_key(draft.title))
@@ -62,6 +64,30 @@ fn split_set(entries: [Entry]) -> List<List<Entry>> {
     .group_by(entry => if is_set { titles.plain_words(entry.title.subtitle) } else { [] })
     .values()
 }
+
+// Any album's title for the work counts, but a movement's doesn't. That may be a compilation's
+// "Trio, K. 588", or a subtitle that only some of an album's tracks have.
+fn lineup_of(entries: [Entry]) -> takes.Lineup {
+  has_movements = entries.any(entry => entry.title.says_movement())
+  var written = Set<Text>(), subtitles = Map<export.Album, List<Text>>()
+  for entry in entries {
+    if has_movements and not entry.title.says_movement() { continue }
+    written.add(entry.title.work)
+    subtitles.get_or_insert(entry.track.album, []).push(entry.title.subtitle)
+  }
+
+  for _, on_album in subtitles {
+    if on_album.size > 1 and on_album.all(each => each == on_album[0]) { written.add(on_album[0]) }
+  }
+
+  words = written.keys().flat_map(title => titles.plain_words(title))
+  if words.any(word => fixed_lineups.words().has(word)) { :fixed } else { :changing }
+}
+
+const fixed_lineups = """
+  concerto concertos concerti trio trios quartet quartets quatuor quatuors quintet quintets
+  quintette quintettes
+  """
 
 // If all that's known of "Má vlast" is one name, "Vltava", that may be just a part of it. So it's
 // listed as "Má vlast: Vltava", apart from any tracks that are called "Má vlast".

@@ -166,3 +166,32 @@ test "a work is whole exactly when its credits allow, and then names everyone on
     }
   }
 }
+
+const rivals: [Str] = ["Inès Delorme", "", "Paul Rey"]
+
+test "a work is a concerto on every album if one album says so" {
+  tracks = fixtures.with_guests("Elvira Madigan, K. 467", rivals)
+  expect verdicts(tracks) == ["complete"]
+  expect not verdicts(tracks + album("B", "P", ["Piano Concerto, K. 467: II."])).has("complete")
+}
+
+test "a movement that's a trio doesn't make its work one" {
+  var tracks = fixtures.with_guests("Così fan tutte, K. 588", rivals)
+  tracks[1].title = each("Così fan tutte, K. 588: II. Trio", "Così fan tutte, K. 588: Trio: II.")
+  single = album("B", "P", [each("Trio, K. 588", "Così fan tutte, K. 588: Trio: II.")])
+  [whole, other] = regroup(tracks + single) else panic("there are two performances")
+  expect whole.is_complete and whole.work.id == other.work.id
+}
+
+test "a whole concerto stays whole beside another pianist's finale" {
+  var tracks = fixtures.with_guests("Concerto", ["Delorme", "Delorme; Kervadec", "Delorme", "Rey"])
+  tracks[3].title = tracks[2].title
+  expect verdicts(tracks) == ["complete", "lacks I, II"]
+}
+
+test "a work that's sung twice with the same orchestra is two performances" {
+  var tracks = fixtures.with_guests("Lieder", ["Rey", "Sørensen", "Kervadec", "Delorme"])
+  names = each(["I.", "II."], ["Abend", "Morgen"])
+  for at, edit track in tracks { track.title = "Lieder: {names[at % 2]}" }
+  expect verdicts(tracks) == ["complete", "complete"]
+}

@@ -1,7 +1,9 @@
 import ./fixtures
 import ./export { Track }
 
-fn plan_for(tracks: [Track]) -> Plan { plan(takes.split(tracks.map(track => takes.Entry(track)))) }
+fn plan_for(tracks: [Track]) -> Plan {
+  plan(takes.split(tracks.map(track => takes.Entry(track)), :changing))
+}
 
 // Each album is given by its movements.
 fn plan_of(albums: [Str]) -> Plan {

@@ -69,5 +69,11 @@ fn has_same_timings(lead: Performance, other: Performance) -> Bool {
 
 fn has_same_performers(first: Entry, second: Entry) -> Bool {
   not first.names.is_empty()
-    and (takes.includes(first.names, second.names) or takes.includes(second.names, first.names))
+    and (includes(first.names, second.names) or includes(second.names, first.names))
+}
+
+// Whether `names` is `core`, or is that ensemble with guests. One name is too few for an ensemble:
+// an orchestra under two conductors gives two performances.
+fn includes(names: [Text], core: [Text]) -> Bool {
+  names == core or (core.size >= 2 and core.all(name => names.has(name)))
 }

@@ -10,25 +10,52 @@ pub fn Entry.new(take track: Track) -> Entry {
   Entry { title: titles.of_track(track), names: credits.parse(track.performers), track }
 }
 
-pub type Take { pub readonly entries: List<Entry> }
-  // Movements from different performances are never mixed.
-  claim is_one_performance(@entries)
+// Singers may take turns, but nobody can replace a player of a concerto or a quartet.
+pub type Lineup = changing | fixed
 
-// The tracks are side by side on one album, from one year and one occasion, and have the same
-// performers. Others may join an ensemble for some movements, as a choir does for a finale.
-pub spec fn is_one_performance(entries: [Entry]) -> Bool {
+pub type Take { pub readonly entries: List<Entry>, pub readonly lineup: Lineup }
+  // Movements from different performances are never mixed.
+  claim is_one_performance(@entries, @lineup)
+
+// The tracks are side by side on one album, from one year and one occasion, and their credits
+// agree.
+pub spec fn is_one_performance(entries: [Entry], lineup: Lineup) -> Bool {
   (every at in 1..entries.size { is_next(entries[at - 1].track, entries[at].track) })
     and (every entry in entries {
       entry.track.album == entries[0].track.album
         and entry.track.year == entries[0].track.year
         and entry.title.occasion == entries[0].title.occasion
     })
-    and (any core in entries {
-      every entry in entries {
-        entry.names == core.names
-          or (core.names.size >= 2 and every name in core.names { entry.names.has(name) })
+    and credits_agree(entries, lineup)
+}
+
+// Credits that differ have the same two performers throughout. In a fixed lineup, one track also
+// credits everyone.
+spec fn credits_agree(entries: [Entry], lineup: Lineup) -> Bool {
+  entries.size > 0
+    and ((every entry in entries { entry.names == entries[0].names })
+      or (any one in entries[0].names {
+        any other in entries[0].names {
+          one != other
+            and every entry in entries { entry.names.has(one) and entry.names.has(other) }
+        }
+      }))
+    and if lineup is :fixed {
+      any tutti in entries {
+        every entry in entries {
+          every name in entry.names { tutti.names.has(name) }
+        }
       }
-    })
+    }
+}
+
+// What a listener would notice: one soloist in one movement, and a rival in another. If two players
+// of a fixed lineup are in a take, they play together on some track.
+pub proof fn no_player_is_replaced(made: Take, one: Text, other: Text) {
+  require made.lineup is :fixed
+  require any entry in made.entries { entry.names.has(one) }
+  require any entry in made.entries { entry.names.has(other) }
+  claim any entry in made.entries { entry.names.has(one) and entry.names.has(other) }
 }
 
 spec fn is_next(before: Track, after: Track) -> Bool {
@@ -37,22 +64,27 @@ spec fn is_next(before: Track, after: Track) -> Bool {
 }
 
 // Returns none unless the tracks are one performance.
-pub fn Take.of(take entries: List<Entry>) -> Take? {
-  claim (result is not none) == is_one_performance(old entries)
-  claim if result is some(made) { made.entries == old entries }
+pub fn Take.of(take entries: List<Entry>, lineup: Lineup) -> Take? {
+  claim (result is not none) == is_one_performance(old entries, lineup)
+  claim if result is some(made) { made.entries == old entries and made.lineup == lineup }
 
   for at in 1..entries.size {
     if not follows(entries[at - 1], entries[at]) { return none }
   }
 
-  has_core = entries.any(core => entries.all(entry => includes(entry.names, core.names)))
-  if has_core { Take { entries } } else { none }
+  if has_one_cast(entries, lineup) { Take { entries, lineup } } else { none }
 }
 
-// Whether `names` is `core`, or is that ensemble with guests. One name is too few for an ensemble:
-// an orchestra under two conductors gives two performances.
-pub fn includes(names: [Text], core: [Text]) -> Bool {
-  names == core or (core.size >= 2 and core.all(name => names.has(name)))
+// One name in common is too few: an orchestra under two conductors gives two performances.
+fn has_one_cast(entries: [Entry], lineup: Lineup) -> Bool {
+  claim result == credits_agree(entries, lineup)
+
+  first = entries.first() else return false
+  if entries.all(entry => entry.names == first.names) { return true }
+  core = first.names.filter(name => entries.all(entry => entry.names.has(name)))
+  core.any(name => name != core[0])
+    and (lineup is :changing
+      or entries.any(tutti => entries.all(entry => entry.names.all(name => tutti.names.has(name)))))
 }
 
 // Some albums go on counting their tracks on the next disc.
@@ -71,7 +103,7 @@ fn follows(before: Entry, after: Entry) -> Bool {
 }
 
 // The entries all belong to one work. A row that the export repeats counts once.
-pub fn split(entries: [Entry]) -> List<Take> {
+pub fn split(entries: [Entry], lineup: Lineup) -> List<Take> {
   var takes = List<Take>()
   albums = entries
     .sorted_by(entry => (entry.track.album.title[..], entry.track.album.id[..]))
@@ -80,16 +112,24 @@ pub fn split(entries: [Entry]) -> List<Take> {
     for run in chains(album)
         .flat_map(chain => split_repeats(chain))
         .flat_map(run => split_restarts(run)) {
-      if Take.of(run) is some(made) {
-        takes.push(made)
-        continue
-      }
-
-      // Guests come and go, but no track has just the ensemble, so these may be rival soloists.
-      for part in run.chunks_by(entry => entry.names) {
-        takes.push(Take.of(part) else panic("adjacent tracks with equal credits are one take"))
-      }
+      takes.append(split_casts(run, lineup))
     }
+  }
+
+  takes
+}
+
+// Each take is the longest that the credits allow. A later track may bring two players together, so
+// this can't stop at the first change.
+fn split_casts(run: [Entry], lineup: Lineup) -> List<Take> {
+  var takes = List<Take>(), rest = run
+  while not rest.is_empty() {
+    var size = rest.size
+    while not has_one_cast(rest[..size], lineup) { size -= 1 }
+    takes.push(
+      Take.of(copy rest[..size], lineup) else panic("the tracks of a run follow one another")
+    )
+    rest = rest[size..]
   }
 
   takes

@@ -3,8 +3,8 @@ import ./fixtures { symphony }
 const kleiber = "Wiener Philharmoniker; Carlos Kleiber"
 
 // Each take's track numbers, as in "1 2 | 3".
-fn numbers(tracks: [Track]) -> Text {
-  split(tracks.map(track => Entry(track)))
+fn numbers(tracks: [Track], lineup: Lineup = :changing) -> Text {
+  split(tracks.map(track => Entry(track)), lineup)
     .map(each => each.entries.map(entry => "{entry.track.number}").join(" "))
     .join(" | ")
 }
@@ -40,11 +40,20 @@ test "another album, year or occasion is another take" {
   expect numbers(tracks) == "1 2 | 3"
 }
 
-test "a choir may join, but a conductor or a soloist may not change" {
+test "a choir may join, but a conductor or a concerto's soloist may not change" {
   expect numbers(with_credits(["LSO; Davis", "LSO; Davis", "Choir; LSO; Davis"])) == "1 2 3"
   expect numbers(with_credits(["LSO", "LSO; Davis", "LSO; Previn"])) == "1 | 2 | 3"
-  expect numbers(with_credits(["Lupu; LSO; Davis", "Lupu; LSO; Davis", "Ax; LSO; Davis"]))
+  expect numbers(with_credits(["Lupu; LSO; Davis", "Lupu; LSO; Davis", "Ax; LSO; Davis"]), :fixed)
     == "1 2 | 3"
+}
+
+test "the same two performers have to be on every track" {
+  expect numbers(with_credits(["A; B; C", "A; B; D", "A; B; E"])) == "1 2 3"
+  expect numbers(with_credits(["A; B; C", "B; C; D", "C; D; A"])) == "1 2 | 3"
+}
+
+test "two soloists are one lineup if a later track has both" {
+  expect numbers(with_credits(["A; B; C", "A; B; D", "A; B; C; D"]), :fixed) == "1 2 3"
 }
 
 test "the same performers may play a work twice on one album" {

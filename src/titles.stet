@@ -19,6 +19,8 @@ pub data Title {
   is_excerpt: Bool = false,
 }
 
+pub fn Title.says_movement(self) -> Bool { @numeral is not none or not @name.is_empty() }
+
 type Remark = occasion | excerpt | applause | packaging
 
 table remark_of(word: Str) -> Remark? {
@@ -48,8 +50,7 @@ fn parse(written: Str, composer: Str) -> Title {
   }
 
   title = split(text)
-  has_movement = title.numeral is not none or not title.name.is_empty()
-  is_applause = remarks.any(remark => says(remark, :applause)) and not has_movement
+  is_applause = remarks.any(remark => says(remark, :applause)) and not title.says_movement()
   Title {
     ..title,
     occasion: remarks.filter(remark => says(remark, :occasion)).flatten().join(" "),
