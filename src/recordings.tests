@@ -60,3 +60,11 @@ test "a compilation's movement folds into the whole, but two fragments never mak
   expect halves.flat_map(each => each.editions).map(edition => edition.is_complete)
     == [false, false]
 }
+
+test "a reissue that's cut differently has the same singers, and not just the first" {
+  var joined = fixtures.with_guests("Lieder", ["Rey", each("Sørensen", "Delorme")])
+  for edit track in joined { track.album.title = "B" }
+  (joined[1].title, joined[1].seconds) = ("Lieder: II-III.", 2 * 540)
+  tracks = fixtures.with_guests("Lieder", ["Rey", "Sørensen", "Rey"]) + joined
+  expect albums(tracks) == if joined[1].performers.ends_with("Sørensen") { "A B" } else { "A | B" }
+}
