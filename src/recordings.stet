@@ -55,21 +55,24 @@ fn has_same_timings(lead: Performance, other: Performance) -> Bool {
   // Two albums may cut the same music into different tracks.
   if lead.is_complete and other.is_complete and lead.spans != other.spans {
     return (lead.seconds - other.seconds).abs() <= max_drift_seconds * other.spans.size
-      and has_same_performers(lead.tracks.entries[0], other.tracks.entries[0])
+      and has_same_performers(everyone_in(lead), everyone_in(other))
   }
 
   for at, entry in other.tracks.entries {
     original = lead.tracks.entries[lead.spans.find(other.spans[at]) else return false]
     if (original.track.seconds - entry.track.seconds).abs() > max_drift_seconds { return false }
-    if not has_same_performers(original, entry) { return false }
+    if not has_same_performers(original.names, entry.names) { return false }
   }
 
   true
 }
 
-fn has_same_performers(first: Entry, second: Entry) -> Bool {
-  not first.names.is_empty()
-    and (includes(first.names, second.names) or includes(second.names, first.names))
+fn everyone_in(performance: Performance) -> List<Text> {
+  Set.of(performance.tracks.entries.flat_map(entry => entry.names)).keys().sorted()
+}
+
+fn has_same_performers(first: [Text], second: [Text]) -> Bool {
+  not first.is_empty() and (includes(first, second) or includes(second, first))
 }
 
 // Whether `names` is `core`, or is that ensemble with guests. One name is too few for an ensemble:
