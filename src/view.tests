@@ -1,6 +1,7 @@
 // A Session runs the view with no terminal, on the sample library.
 import ./export
 import ./library
+import ./playlist
 
 const sample: [u8] = embed "../examples/library.csv"
 
@@ -205,6 +206,33 @@ test "keys are only text until the search is done, and Esc cancels it" {
   expect screen_after("/q5").any(line => line.starts_with("Search: q5"))
   expect rows_after("/debussyx\x7f\r4") == ["Debussy, Claude 1 1 3:24"]
   expect screen_after(each("/ravel\x1b", "/ravel\r\x1b")) == screen_after("")
+}
+
+const mozart = """
+  album,track,composer,title,performers,duration
+  Sonatas,1,Mozart,"Piano Sonata No. 11, K. 331: I. Andante grazioso",Inès Delorme,13:00
+  Sonatas,2,Mozart,"Piano Sonata No. 11, K. 331: II. Menuetto",Inès Delorme,6:00
+  Sonatas,3,Mozart,"Piano Sonata No. 11, K. 331: III. Alla turca",Inès Delorme,3:30
+  Matins,1,Mozart,"Marche turque, K. 331",Paul Rey,3:25
+  Soirs,1,Mozart,"Marche turque, K. 331",Maël Kervadec,3:40
+  """
+
+fn mozart_after(keys: Str) -> App {
+  var state = App.new(recordings.fold(library.regroup(export.read_tracks(mozart))))
+  var session = ui.Session.new((80, 24))
+  session.send_keys(keys, uses_alt: false)
+  _ = render(edit session, edit state)
+  state
+}
+
+test "a sonata isn't named after the finale that compilations have" {
+  works = mozart_after(each("\r", "/turque\r\r")).listing
+  expect works.size() == 1
+  expect works.row(0).map(each => each.editions[0].is_complete) == [true, false, false]
+  expect works.row(0)[0].editions[0].work.title == "Piano Sonata No. 11, K. 331"
+
+  chosen = mozart_after("23\t\r").chosen else panic("the sonata fits")
+  expect playlist.format(chosen).lines()[0] == "Mozart: Piano Sonata No. 11, K. 331"
 }
 
 const useful_keys = [
