@@ -195,3 +195,38 @@ test "a work that's sung twice with the same orchestra is two performances" {
   for at, edit track in tracks { track.title = "Lieder: {names[at % 2]}" }
   expect verdicts(tracks) == ["complete", "complete"]
 }
+
+// The ways that an album may say which movement each track is.
+const whole_suites = [
+  ["Suite No. 3, BWV 1068: I.", "Suite No. 3, BWV 1068: II."],
+  ["Suite No. 3, BWV 1068: Ouverture", "Suite No. 3, BWV 1068: Air"],
+  ["Ouverture, BWV 1068", "Gavotte, BWV 1068"],
+]
+
+const nicknames = ["Air on the G String, BWV 1068", "Aria, BWV 1068", "Zen, BWV 1068 (extrait)"]
+
+test "tracks that don't say their movement never rename a work, and can still be found" (
+  style: u8,
+  singles: List<u8>,
+  is_on_same_album: Bool,
+) {
+  var tracks = album("Whole", "P", whole_suites[style % whole_suites.size])
+  title = regroup(tracks)[0].work.title
+  for at, single in singles {
+    tracks.append(album("{at}", "Q", [nicknames[single % nicknames.size]]))
+  }
+
+  // It comes just before the first movement, so it's in the same take.
+  if is_on_same_album and tracks[0].title.contains(":") {
+    tracks.push(Track { ..tracks[0], number: 0, title: nicknames[0] })
+  }
+
+  found = regroup(tracks)
+  expect found.all(each => each.work.title == title and each.work.id == found[0].work.id)
+  expect found.count(each => each.is_complete) <= 1
+  expect search.matches(found[0], search.keywords(title))
+  for single in singles {
+    words = search.keywords(nicknames[single % nicknames.size].cut(',').0)
+    expect search.matches(found[0], words)
+  }
+}
