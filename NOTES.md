@@ -46,6 +46,9 @@ Works
 - Titles with the same catalog number are one work, unless "No. 2" or a subtitle that starts again at
   I tells them apart. A title with no catalog number joins the only work that has its words.
 - "Op. 9 No. 2" is a work, but "Nocturnes, Op. 9: No. 2" is a movement of the set.
+- A work of several movements takes its name only from tracks that say which movement they are, by
+  numeral or by name. If none does, as with "Prelude in C" and then "Fugue in C", it's the first title
+  of such an album. Other tracks stay under it as incomplete, and a search for their titles finds it.
 - Acts and parts belong to one work.
 - If all that's known of a work is one named movement, it's listed as "Má vlast: Vltava".
 - A title that's only a movement, such as "II. Andante", takes its work from the album's title.

@@ -27,7 +27,7 @@ pub fn regroup(take tracks: List<Track>) -> List<Performance> {
       .sorted_by(composer => (sort_key(composer.name), composer.key[..])) {
     for draft in take drafts_of(replace(edit by_composer[composer], [])) {
       Draft { title, takes: found, plan } = take draft
-      keywords = search.keywords("{composer.name} {Set.of(written_titles(found)).keys().join(" ")}")
+      keywords = search.keywords("{composer.name} {spellings_of(found)}")
       work = Frozen.of(Work { id, composer, title, movements: plan.movements, keywords })
       for at, each in take found { all.push(Performance(work, each, plan.spans[at])) }
       id += 1
@@ -113,17 +113,35 @@ fn names_a_movement(each: Take) -> Bool {
 }
 
 // A subtitle belongs in the title if the whole take has it.
-fn written_titles(all: [Take]) -> List<Text> {
-  all.map(each => {
-    title = each.entries[0].title
-    is_shared = each.entries.all(entry => entry.title.subtitle == title.subtitle)
-    if is_shared and title.subtitle != "" { "{title.work}: {title.subtitle}" } else { title.work }
-  })
+fn written_title(each: Take) -> Text {
+  title = each.entries[each.entries.find_where(entry => entry.title.says_movement()) else 0].title
+  is_shared = each.entries.all(entry => entry.title.subtitle == title.subtitle)
+  if is_shared and title.subtitle != "" { "{title.work}: {title.subtitle}" } else { title.work }
 }
 
-// A title with a catalog number is preferred.
+// A work can be found by any of its titles, even one that it would never be listed under.
+fn spellings_of(all: [Take]) -> Text {
+  var spellings = Set<Text>()
+  for each in all {
+    spellings.add(written_title(each))
+    for entry in each.entries { spellings.add(entry.title.work) }
+  }
+
+  spellings.keys().join(" ")
+}
+
+// How surely a take's title is that of the whole work. A lone "Marche turque, K. 331" may be any
+// movement's nickname.
+fn authority(each: Take) -> Int {
+  if each.entries.any(entry => entry.title.says_movement()) { return 2 }
+  if movements.has_titles_as_names(each) { 1 } else { 0 }
+}
+
+// Only the surest takes have a say, and among them a title with a catalog number is preferred.
 fn title_of(all: [Take]) -> Text {
-  written = written_titles(all)
+  surest = all.map(each => authority(each)).max()
+  written =
+    all.filter_map(each => if authority(each) == surest { written_title(each) } else { none })
   cataloged = written.filter(title => not catalogs.find_all(Tokens(title)).is_empty())
   spelling.best(if cataloged.is_empty() { written } else { cataloged })
 }

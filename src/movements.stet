@@ -67,12 +67,14 @@ fn restarts_numbering(title: titles.Title) -> Bool {
   title.section is some(section) and section > 1 and title.numeral?.first == 1
 }
 
-fn labels_of(each: Take, is_sectioned: Bool) -> List<Label> {
-  // "Prelude in C, BWV 846" and then "Fugue in C, BWV 846" are movements, though neither says so.
-  titles_are_names = each.entries.all(
-    entry => entry.title.numeral is none and entry.title.name == ""
-  ) and Set.of(each.entries.map(entry => titles.plain_words(entry.title.work))).size > 1
+// "Prelude in C, BWV 846" and then "Fugue in C, BWV 846" are movements, though neither says so.
+pub fn has_titles_as_names(each: Take) -> Bool {
+  not each.entries.any(entry => entry.title.says_movement())
+    and Set.of(each.entries.map(entry => titles.plain_words(entry.title.work))).size > 1
+}
 
+fn labels_of(each: Take, is_sectioned: Bool) -> List<Label> {
+  titles_are_names = has_titles_as_names(each)
   each.entries.map(entry => {
     name = if titles_are_names { entry.title.work } else { entry.title.name }
     section: Count? = if is_sectioned { entry.title.section } else { 1 }
