@@ -7,22 +7,11 @@
   any stray key, since ignoring it would put Backspace out of step with what was typed.
 - **Does a digit after Tab replace an invalid time?** No: only Backspace or Esc gets out of one.
 - **Should `.5` be refused?** A stray key before a time is begun does nothing, so it's 5:00.
-- **What does the export look like?** The spec doesn't say. We take a CSV file with a row for each
-  track, and English or French column names.
-- **Which movements are "known" for a work?** There's no reference catalog, so they're the ones that
-  any track in the library shows. If every album lacks a finale, nothing can tell that it exists.
-- **Is a stray name a new movement?** Beside an album that numbers every movement, a lone "Finale"
-  is taken for another name of one of them, or one careless title would hide the whole work. With no
-  such album it's a new movement, so "Menuet" and "Minuet" then leave both their albums incomplete.
-- **What if albums divide a work differently?** The finest division is what's known. An album with
-  IVa and IVb is incomplete beside one that goes on to IVc, and so is one with two tracks called IV.
 - **Which title says that a work is a concerto, trio, quartet or quintet?** Any album's title for the
   work, singular or plural. A movement that's called Trio doesn't count.
 - **Is a piece that's sung twice running by different singers two performances?** If it's one track
   each time, with the same orchestra and conductor, the rule on credits makes it one, which is
   incomplete because it repeats the title.
-- **Is there silence between tracks on air?** We count none: a performance lasts the sum of its
-  tracks, and one that's exactly as long as the slot fits.
 
 ## Rules that must always hold
 1. Nothing offered runs even a second over the time that I typed, and no key that I typed is dropped
@@ -54,6 +43,12 @@ Works
 - A title that's only a movement, such as "II. Andante", takes its work from the album's title.
 
 Movements
+- There's no reference catalog, so a work's known movements are those that any track in the library
+  shows. If every album lacks a finale, nothing can tell that it exists.
+- Beside an album that numbers every movement, a lone "Finale" is another name for one of them. With
+  no such album it's a new movement, so "Menuet" and "Minuet" then leave both their albums incomplete.
+- The finest division is what's known. An album with IVa and IVb is incomplete beside one that goes
+  on to IVc, and so is one with two tracks called IV.
 - A numeral implies those before it, and a lone I implies a II.
 - A track may hold several movements (III-IV), or a part of one (IVb, shown as IV.2). A track that's
   just IV holds all of its parts.
@@ -75,6 +70,7 @@ Performances and reissues
 - A row that the export repeats counts once, even under another id.
 
 Times and the screen
+- No silence is counted between tracks. A performance that's exactly as long as the slot fits.
 - A fraction of a second in a duration rounds up. A typed 12:3 means 12:03.
 - An arrow, Enter or Tab ends a time even if it has nowhere to go, so the next digit starts a new one.
 - The time left doesn't count down by itself.
