@@ -119,20 +119,30 @@ pub fn split(entries: [Entry], lineup: Lineup) -> List<Take> {
   takes
 }
 
-// Each take is the longest that the credits allow. A later track may bring two players together, so
-// this can't stop at the first change.
 fn split_casts(run: [Entry], lineup: Lineup) -> List<Take> {
   var takes = List<Take>(), rest = run
   while not rest.is_empty() {
-    var size = rest.size
-    while not has_one_cast(rest[..size], lineup) { size -= 1 }
-    takes.push(
-      Take.of(copy rest[..size], lineup) else panic("the tracks of a run follow one another")
-    )
+    size = longest_cast(rest, lineup)
+    takes.push(Take.of(copy rest[..size], lineup) else panic("these tracks have one cast"))
     rest = rest[size..]
   }
 
   takes
+}
+
+// The most tracks from the start whose credits agree. A later track may bring two players together,
+// so this can't stop at the first one who's replaced.
+fn longest_cast(run: [Entry], lineup: Lineup) -> Size {
+  var core = copy run[0].names, everyone = Set<Text>(), fullest = 0, longest: Size = 1
+  for at, entry in run {
+    core.retain(name => entry.names.has(name))
+    if core.size < 2 and entry.names != run[0].names { break }
+    everyone.extend(entry.names)
+    fullest = max(fullest, entry.names.size)
+    if lineup is :changing or fullest == everyone.size { longest = at + 1 }
+  }
+
+  longest
 }
 
 // Links each track to the one before it. Two albums with one title and no id share track numbers,
