@@ -160,6 +160,10 @@ test "the mouse moves on too, but a doesn't, and editing goes back to the old ti
   expect heading_after("17\t\x7f8").ends_with("Time left: 18:00")
 }
 
+test "a stray key that's deleted doesn't join a new time to the old one" {
+  expect heading_after("35\rh\x7f20").ends_with("Time left: 20:00")
+}
+
 test "moving on doesn't mend a spoiled time" {
   expect heading_after("17,\t30").contains("“17,30” isn't a time")
   expect heading_after("17:x\r\x7f30").ends_with("Time left: 17:30")
