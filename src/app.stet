@@ -14,7 +14,8 @@ pub type App {
   pub readonly edition: Size = 0,
   // While this is set, letters and digits go to the search.
   pub is_searching: Bool = false,
-  // Whether the presenter has gone on to something else since the time's last key.
+  // Whether the presenter has gone on to something else since the time was last edited. Nothing
+  // changes it while the time is invalid, so deleting a stray key undoes all that it did.
   has_moved_on: Bool = false,
   pub readonly chosen: Frozen<Performance>? = none,
 }
@@ -87,24 +88,27 @@ pub fn App.toggle_flat(edit self) {
   if @query().scope is not :work(_) { @ask(Query { ..@query(), is_flat: not @query().is_flat }) }
 }
 
-pub fn App.move_on(edit self) { @has_moved_on = true }
+fn App.has_valid_time(self) -> Bool { @query().time_left.reading() is :seconds(_) }
+
+pub fn App.move_on(edit self) {
+  if @has_valid_time() { @has_moved_on = true }
+}
 
 // After moving on, a digit starts a new time. An invalid one has to be mended or cleared first.
 pub fn App.type_time(edit self, key: Char) {
   var query = copy @query()
-  if @has_moved_on and key is '0'..='9' and query.time_left.reading() is :seconds(_) {
-    query.time_left = slots.Typed()
-  }
+  if @has_moved_on and key is '0'..='9' and @has_valid_time() { query.time_left = slots.Typed() }
 
   query.time_left.add(key)
-  @has_moved_on = false
-  if query.time_left.reading() is not :blank { @ask(query) }
+  if query.time_left.reading() is :blank { return }
+  @ask(query)
+  if @has_valid_time() { @has_moved_on = false }
 }
 
 pub fn App.delete_time(edit self) {
+  if @has_valid_time() { @has_moved_on = false }
   var query = copy @query()
   query.time_left.delete_last()
-  @has_moved_on = false
   @ask(query)
 }
 
