@@ -60,7 +60,8 @@ Movements
 Performances and reissues
 - An album that has the movements in another order isn't complete, and isn't reordered.
 - A gap in the track numbers ends a performance.
-- Tracks whose credits aren't one performance are divided from the start, each part as long as it can be.
+- Tracks whose credits aren't one performance are divided from the start, each part as long as it
+  can be.
 - Tracks with no credits count as one performance if they're consecutive.
 - A performance's credits name everyone who takes part, once each. They're one track's own words if
   it does that, and otherwise the names in order of appearance, with semicolons.
