@@ -59,7 +59,9 @@ Movements
 
 Performances and reissues
 - An album that has the movements in another order isn't complete, and isn't reordered.
-- A gap in the track numbers ends a performance.
+- A gap in the track numbers ends a performance. It only goes on to the next disc from the last track
+  that the export has of one disc to the first that it has of the next, whoever composed the others.
+  Two albums with one title and no id count as one for that.
 - Tracks whose credits aren't one performance are divided from the start, each part as long as it
   can be.
 - Tracks with no credits count as one performance if they're consecutive.

@@ -1,5 +1,7 @@
 // Tracks for the tests of several modules.
+import ./discs
 import ./export { Album, Track }
+import ./takes { Entry }
 import ./tokens
 
 // An album of Beethoven with these titles, numbered from 1, each five minutes long.
@@ -18,6 +20,11 @@ pub fn album(name: Str, performers: Str, titles: [Str]) -> List<Track> {
 pub fn symphony(name: Str, performers: Str, movements: Str) -> List<Track> {
   titles = movements.split('|').map(movement => "Symphony No. 5, Op. 67: {movement.trim()}")
   album(name, performers, titles.map(title => title[..]))
+}
+
+pub fn entries_of(tracks: [Track]) -> List<Entry> {
+  extents = discs.extents(tracks)
+  List.filled_by(tracks.size, at => Entry(tracks[at], extents[at]))
 }
 
 pub const loire = "Orchestre de la Loire; Hélène Marchal"

@@ -1,6 +1,7 @@
 // Regroups the export's tracks into composers, works and performances.
 import ./catalogs
 import ./composers { Composer }
+import ./discs
 import ./export { Track }
 import ./identity
 import ./movements
@@ -17,9 +18,10 @@ type Draft { title: Text, takes: List<Take>, plan: movements.Plan }
 // Returns every performance, in order of composer and then of work.
 pub fn regroup(take tracks: List<Track>) -> List<Performance> {
   people = composers.identify(Set.of(tracks.map(track => track.composer)).keys())
+  extents = discs.extents(tracks)
   var by_composer = Map<Composer, List<Entry>>()
-  for track in take tracks {
-    by_composer.get_or_insert(people[track.composer], []).push(Entry(track))
+  for at, track in take tracks {
+    by_composer.get_or_insert(people[track.composer], []).push(Entry(track, extents[at]))
   }
 
   var all = List<Performance>(), id = 0

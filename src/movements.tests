@@ -1,9 +1,7 @@
 import ./fixtures
 import ./export { Track }
 
-fn plan_for(tracks: [Track]) -> Plan {
-  plan(takes.split(tracks.map(track => takes.Entry(track)), :changing))
-}
+fn plan_for(tracks: [Track]) -> Plan { plan(takes.split(fixtures.entries_of(tracks), :changing)) }
 
 // Each album is given by its movements.
 fn plan_of(albums: [Str]) -> Plan {

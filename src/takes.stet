@@ -1,13 +1,14 @@
 // Splits a work's tracks into takes. A take is the tracks of one performance on one album.
 import ./credits
+import ./discs { Extent }
 import ./export { Track }
 import ./titles { Title }
 
-// A track, and what was read from its title and its credits.
-pub data Entry { track: Track, title: Title, names: List<Text> }
+// A track, what was read from its title and its credits, and the extent of its disc.
+pub data Entry { track: Track, title: Title, names: List<Text>, extent: Extent }
 
-pub fn Entry.new(take track: Track) -> Entry {
-  Entry { title: titles.of_track(track), names: credits.parse(track.performers), track }
+pub fn Entry.new(take track: Track, extent: Extent) -> Entry {
+  Entry { title: titles.of_track(track), names: credits.parse(track.performers), track, extent }
 }
 
 // Singers may take turns, but nobody can replace a player of a concerto or a quartet.
@@ -20,7 +21,7 @@ pub type Take { pub readonly entries: List<Entry>, pub readonly lineup: Lineup }
 // The tracks are side by side on one album, from one year and one occasion, and their credits
 // agree.
 pub spec fn is_one_performance(entries: [Entry], lineup: Lineup) -> Bool {
-  (every at in 1..entries.size { is_next(entries[at - 1].track, entries[at].track) })
+  (every at in 1..entries.size { is_next(entries[at - 1], entries[at]) })
     and (every entry in entries {
       entry.track.album == entries[0].track.album
         and entry.track.year == entries[0].track.year
@@ -58,9 +59,14 @@ pub proof fn no_player_is_replaced(made: Take, one: Text, other: Text) {
   claim any entry in made.entries { entry.names.has(one) and entry.names.has(other) }
 }
 
-spec fn is_next(before: Track, after: Track) -> Bool {
+// A performance only changes discs from the last track of one to the first of the next.
+spec fn is_next(earlier: Entry, later: Entry) -> Bool {
+  (before, after) = (earlier.track, later.track)
   (after.disc == before.disc and after.number == before.number + 1)
-    or (after.disc == before.disc + 1 and (after.number == 1 or after.number == before.number + 1))
+    or (after.disc == before.disc + 1
+      and before.number == earlier.extent.last
+      and after.number == later.extent.first
+      and (after.number == 1 or after.number == before.number + 1))
 }
 
 // Returns none unless the tracks are one performance.
@@ -92,7 +98,9 @@ fn follows(before: Entry, after: Entry) -> Bool {
   step = after.track.number - before.track.number
   is_adjacent = match after.track.disc - before.track.disc {
     0 => step == 1
-    1 => step == 1 or after.track.number == 1
+    1 => before.track.number == before.extent.last
+      and after.track.number == after.extent.first
+      and (step == 1 or after.track.number == 1)
     else => false
   }
 

@@ -4,7 +4,7 @@ const kleiber = "Wiener Philharmoniker; Carlos Kleiber"
 
 // Each take's track numbers, as in "1 2 | 3".
 fn numbers(tracks: [Track], lineup: Lineup = :changing) -> Text {
-  split(tracks.map(track => Entry(track)), lineup)
+  split(fixtures.entries_of(tracks), lineup)
     .map(each => each.entries.map(entry => "{entry.track.number}").join(" "))
     .join(" | ")
 }
