@@ -20,6 +20,30 @@ pub data Track {
   id: Text = "",
 }
 
+// An export may repeat a row under another id.
+pub fn Track.without_id(self) -> Track { Track { ..self, id: "" } }
+
+// Keeps the first of each repeated row.
+pub fn without_repeats(take tracks: List<Track>) -> List<Track> {
+  claim every kept in result { (old tracks).has(kept) }
+  claim every track in old tracks {
+    any kept in result { kept.without_id() == track.without_id() }
+  }
+
+  var seen = Set<Track>(), distinct = List<Track>()
+  for at, track in take tracks {
+    invariant every kept in distinct { (old tracks).has(kept) }
+    invariant every done in (old tracks)[..at] { seen.has(done.without_id()) }
+    invariant every row in seen {
+      any kept in distinct { kept.without_id() == row }
+    }
+
+    if seen.add(track.without_id()) { distinct.push(track) }
+  }
+
+  distinct
+}
+
 // A file with any mistake is refused whole. A row that was skipped could be the only sign of a
 // movement, and performances that lack that movement would then pass for complete.
 pub data Refused { mistakes: List<Text> }

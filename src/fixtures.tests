@@ -22,7 +22,8 @@ pub fn symphony(name: Str, performers: Str, movements: Str) -> List<Track> {
   album(name, performers, titles.map(title => title[..]))
 }
 
-pub fn entries_of(tracks: [Track]) -> List<Entry> {
+pub fn entries_of(rows: [Track]) -> List<Entry> {
+  tracks = export.without_repeats(rows)
   extents = discs.extents(tracks)
   List.filled_by(tracks.size, at => Entry(tracks[at], extents[at]))
 }

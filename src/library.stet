@@ -17,49 +17,198 @@ type Draft { title: Text, takes: List<Take>, plan: movements.Plan }
 
 // Returns every performance, in order of composer and then of work.
 pub fn regroup(take tracks: List<Track>) -> List<Performance> {
-  people = composers.identify(Set.of(tracks.map(track => track.composer)).keys())
-  extents = discs.extents(tracks)
-  var by_composer = Map<Composer, List<Entry>>()
-  for at, track in take tracks {
-    by_composer.get_or_insert(people[track.composer], []).push(Entry(track, extents[at]))
+  // No track is lost, though a repeated row counts once.
+  claim every track in old tracks {
+    any each in result {
+      any entry in each.tracks.entries { entry.track.without_id() == track.without_id() }
+    }
+  }
+
+  // No track is made up or altered.
+  claim every each in result {
+    every entry in each.tracks.entries { is_read_from(entry, old tracks) }
+  }
+
+  // The export has nothing else between two tracks of a performance.
+  claim every each in result { takes.is_uninterrupted(each.tracks.entries, old tracks) }
+
+  by_composer = entries_by_composer(export.without_repeats(tracks))
+  spec groups = by_composer
+  prove every entry: Entry {
+    if is_in_a_group(entry, groups) { is_read_from(entry, old tracks) }
   }
 
   var all = List<Performance>(), id = 0
-  for composer in by_composer.keys()
-      .sorted_by(composer => (sort_key(composer.name), composer.key[..])) {
-    for draft in take drafts_of(replace(edit by_composer[composer], [])) {
-      Draft { title, takes: found, plan } = take draft
-      keywords = search.keywords("{composer.name} {spellings_of(found)}")
-      work = Frozen.of(Work { id, composer, title, movements: plan.movements, keywords })
-      for at, each in take found { all.push(Performance(work, each, plan.spans[at])) }
-      id += 1
+  for done, (composer, entries) in take by_composer {
+    invariant every entry: Entry {
+      is_in_a_performance(entry, all) == is_in_a_group(entry, groups[..done])
     }
+
+    all.append(performances_of(composer, drafts_of(entries), edit id))
+  }
+
+  prove every each in all {
+    every entry in each.tracks.entries {
+      is_in_a_performance(entry, all) and is_read_from(entry, old tracks)
+    }
+  }
+
+  prove every group in groups {
+    every entry in group.1 { is_in_a_performance(entry, all) }
+  }
+
+  prove every each in all { takes.is_uninterrupted(each.tracks.entries, old tracks) } by {
+    takes.nothing_comes_between(each.tracks, old tracks)
+  }
+
+  all
+}
+
+spec fn is_read_from(entry: Entry, tracks: [Track]) -> Bool {
+  tracks.has(entry.track) and discs.spans_disc(entry.extent, entry.track, tracks)
+}
+
+spec fn is_in_a_group(entry: Entry, groups: [(Composer, List<Entry>)]) -> Bool {
+  any group in groups { group.1.has(entry) }
+}
+
+spec fn is_in_a_draft(entry: Entry, drafts: [Draft]) -> Bool {
+  any draft in drafts { takes.is_in_a_take(entry, draft.takes) }
+}
+
+spec fn is_in_a_performance(entry: Entry, all: [Performance]) -> Bool {
+  any each in all { each.tracks.entries.has(entry) }
+}
+
+fn entries_by_composer(take tracks: List<Track>) -> List<(Composer, List<Entry>)> {
+  claim every entry: Entry {
+    if is_in_a_group(entry, result) { is_read_from(entry, old tracks) }
+  }
+
+  claim every track in old tracks {
+    any group in result {
+      any entry in group.1 { entry.track == track }
+    }
+  }
+
+  people = composers.identify(Set.of(tracks.map(track => track.composer)).keys())
+  in_order = Set.of(people.values()).keys().sorted_by(each => (sort_key(each.name), each.key[..]))
+  positions = positions_of(in_order)
+  extents = discs.extents(tracks)
+  var groups = in_order.map(composer => (composer, List<Entry>()))
+  for at, track in take tracks {
+    invariant every group in groups {
+      every entry in group.1 { is_read_from(entry, old tracks) }
+    }
+
+    invariant every done in (old tracks)[..at] {
+      any group in groups {
+        any entry in group.1 { entry.track == done }
+      }
+    }
+
+    groups[positions[people[track.composer]]].1.push(Entry(track, extents[at]))
+  }
+
+  groups
+}
+
+// Each work takes the next id.
+fn performances_of(
+  composer: Composer,
+  take drafts: List<Draft>,
+  edit id: Int,
+) -> List<Performance> {
+  claim every entry: Entry {
+    is_in_a_performance(entry, result) == is_in_a_draft(entry, old drafts)
+  }
+
+  var all = List<Performance>()
+  for done, draft in take drafts {
+    invariant every entry: Entry {
+      is_in_a_performance(entry, all) == is_in_a_draft(entry, (old drafts)[..done])
+    }
+
+    all.append(draft.into_performances(composer, id))
+    id += 1
+  }
+
+  all
+}
+
+fn Draft.into_performances(take self, composer: Composer, id: Size) -> List<Performance> {
+  claim every entry: Entry {
+    is_in_a_performance(entry, result) == takes.is_in_a_take(entry, old @takes)
+  }
+
+  Draft { title, takes: found, plan } = take self
+  keywords = search.keywords("{composer.name} {spellings_of(found)}")
+  work = Frozen.of(Work { id, composer, title, movements: plan.movements, keywords })
+  var all = List<Performance>()
+  for at, each in take found {
+    invariant all.map(made => made.tracks) == (old @takes)[..at]
+
+    all.push(Performance(work, each, plan.spans[at]))
   }
 
   all
 }
 
 fn drafts_of(take entries: List<Entry>) -> List<Draft> {
-  clues = identity.identify(entries.map(entry => entry.title.work))
-  var by_work = Map<identity.Clue, List<Entry>>()
-  for entry in take entries {
-    by_work.get_or_insert(clues[entry.title.work], []).push(entry)
-  }
+  claim every entry: Entry { is_in_a_draft(entry, result) == (old entries).has(entry) }
 
-  var drafts = List<Draft>()
-  for clue in by_work.keys().sorted_by(clue => (clue.rank, clue.text[..])) {
-    for of_work in split_set(by_work[clue]) {
-      drafts.append(drafts_of_work(takes.split(of_work, lineup_of(of_work))))
-    }
+  groups = group_by_clue(entries)
+  var drafts = groups.flat_map(group => drafts_of_set(group))
+  prove every entry: Entry {
+    is_in_a_draft(entry, drafts) == takes.is_in_a_part(entry, groups)
   }
 
   drafts.sort_by(draft => sort_key(draft.title))
   drafts
 }
 
+// Each group is a work, or a set of works that share a catalog number.
+fn group_by_clue(take entries: List<Entry>) -> List<List<Entry>> {
+  claim every entry: Entry {
+    takes.is_in_a_part(entry, result) == (old entries).has(entry)
+  }
+
+  clues = identity.identify(entries.map(entry => entry.title.work))
+  in_order = Set.of(clues.values()).keys().sorted_by(clue => (clue.rank, clue.text[..]))
+  positions = positions_of(in_order)
+  var groups = List.filled(positions.size, List<Entry>())
+  for at, entry in take entries {
+    invariant every each: Entry {
+      takes.is_in_a_part(each, groups) == (old entries)[..at].has(each)
+    }
+
+    groups[positions[clues[entry.title.work]]].push(entry)
+  }
+
+  groups
+}
+
+fn positions_of<K: Key + Copy>(keys: [K]) -> Map<K, Int> {
+  Map.of_pairs(List.filled_by(keys.size, at => (keys[at], at)))
+}
+
+fn drafts_of_set(entries: [Entry]) -> List<Draft> {
+  claim every entry: Entry { is_in_a_draft(entry, result) == entries.has(entry) }
+
+  works = split_set(entries)
+  drafts = works.flat_map(of_work => drafts_of_work(takes.split(of_work, lineup_of(of_work))))
+  prove every entry: Entry {
+    is_in_a_draft(entry, drafts) == takes.is_in_a_part(entry, works)
+  }
+
+  drafts
+}
+
 // Spring and Summer are two works, since each starts at I. A mass's Kyrie and Gloria are one, if
 // the numbers run on.
 fn split_set(entries: [Entry]) -> List<List<Entry>> {
+  claim every entry: Entry { takes.is_in_a_part(entry, result) == entries.has(entry) }
+
   openings = entries.filter(entry => entry.title.numeral?.first == 1 and entry.title.subtitle != "")
   is_set = Set.of(openings.map(entry => titles.plain_words(entry.title.subtitle))).size > 1
   entries
@@ -94,6 +243,10 @@ const fixed_lineups = """
 // If all that's known of "Má vlast" is one name, "Vltava", that may be just a part of it. So it's
 // listed as "Má vlast: Vltava", apart from any tracks that are called "Má vlast".
 fn drafts_of_work(take all: List<Take>) -> List<Draft> {
+  claim every entry: Entry {
+    is_in_a_draft(entry, result) == takes.is_in_a_take(entry, old all)
+  }
+
   plan = movements.plan(all)
   if plan.movements.size > 1 or plan.movements == [""] {
     return [Draft { title: title_of(all), takes: all, plan }]

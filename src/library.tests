@@ -272,3 +272,10 @@ test "two movements are joined exactly when the second plays straight after the 
     }
   }
 }
+
+test "a row that's repeated under another id counts once, but one that differs is kept" {
+  tracks = symphony("A", "P", "I | II")
+  expect verdicts(tracks + [Track { ..tracks[1], id: "again" }]) == ["complete"]
+  other = each(Track { ..tracks[1], isrc: "X" }, Track { ..tracks[1], seconds: 301 })
+  expect regroup(tracks + [other]).sum(each => each.tracks.entries.size) == 3
+}

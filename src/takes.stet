@@ -59,6 +59,25 @@ pub proof fn no_player_is_replaced(made: Take, one: Text, other: Text) {
   claim any entry in made.entries { entry.names.has(one) and entry.names.has(other) }
 }
 
+// What a listener would notice: the album has something else between two of a take's tracks.
+pub spec fn is_uninterrupted(entries: [Entry], all: [Track]) -> Bool {
+  every at in 1..entries.size {
+    plays_before(entries[at - 1].track, entries[at].track) and not any other in all {
+      plays_before(entries[at - 1].track, other) and plays_before(other, entries[at].track)
+    }
+  }
+}
+
+pub spec fn plays_before(one: Track, other: Track) -> Bool {
+  one.album == other.album
+    and (one.disc < other.disc or (one.disc == other.disc and one.number < other.number))
+}
+
+pub proof fn nothing_comes_between(made: Take, all: [Track]) {
+  require every entry in made.entries { discs.spans_disc(entry.extent, entry.track, all) }
+  claim is_uninterrupted(made.entries, all)
+}
+
 // A performance only changes discs from the last track of one to the first of the next.
 spec fn is_next(earlier: Entry, later: Entry) -> Bool {
   (before, after) = (earlier.track, later.track)
@@ -110,26 +129,65 @@ fn follows(before: Entry, after: Entry) -> Bool {
     and after.title.occasion == before.title.occasion
 }
 
-// The entries all belong to one work. A row that the export repeats counts once.
+pub spec fn is_in_a_take(entry: Entry, all: [Take]) -> Bool {
+  any each in all { each.entries.has(entry) }
+}
+
+pub spec fn is_in_a_part(entry: Entry, parts: [List<Entry>]) -> Bool {
+  any part in parts { part.has(entry) }
+}
+
+// The entries all belong to one work, and none repeats another's row.
 pub fn split(entries: [Entry], lineup: Lineup) -> List<Take> {
-  var takes = List<Take>()
-  albums = entries
-    .sorted_by(entry => (entry.track.album.title[..], entry.track.album.id[..]))
-    .group_by(entry => entry.track.album)
-  for _, album in albums {
-    for run in chains(album)
-        .flat_map(chain => split_repeats(chain))
-        .flat_map(run => split_restarts(run)) {
-      takes.append(split_casts(run, lineup))
-    }
+  claim every entry: Entry { is_in_a_take(entry, result) == entries.has(entry) }
+
+  albums = by_album(entries)
+  takes = albums.flat_map(album => split_album(album, lineup))
+  prove every entry: Entry { is_in_a_take(entry, takes) == is_in_a_part(entry, albums) }
+  takes
+}
+
+fn by_album(entries: [Entry]) -> List<List<Entry>> {
+  claim every entry: Entry { is_in_a_part(entry, result) == entries.has(entry) }
+
+  sorted = entries.sorted_by(entry => (entry.track.album.title[..], entry.track.album.id[..]))
+  prove every entry: Entry { sorted.has(entry) == entries.has(entry) }
+  groups = sorted.group_by(entry => entry.track.album)
+  prove every entry in sorted {
+    groups.get(entry.track.album) is some(album) and album.has(entry)
   }
 
+  albums = groups.values()
+  prove every entry in sorted { is_in_a_part(entry, albums) }
+  prove every album in albums {
+    every entry in album { sorted.has(entry) }
+  }
+
+  albums
+}
+
+fn split_album(album: [Entry], lineup: Lineup) -> List<Take> {
+  claim every entry: Entry { is_in_a_take(entry, result) == album.has(entry) }
+
+  linked = chains(album)
+  played = linked.flat_map(chain => split_repeats(chain))
+  prove every entry: Entry { is_in_a_part(entry, played) == is_in_a_part(entry, linked) }
+  runs = played.flat_map(run => split_restarts(run))
+  prove every entry: Entry { is_in_a_part(entry, runs) == is_in_a_part(entry, played) }
+  takes = runs.flat_map(run => split_casts(run, lineup))
+  prove every entry: Entry { is_in_a_take(entry, takes) == is_in_a_part(entry, runs) }
   takes
 }
 
 fn split_casts(run: [Entry], lineup: Lineup) -> List<Take> {
+  claim every entry: Entry { is_in_a_take(entry, result) == run.has(entry) }
+
   var takes = List<Take>(), rest = run
   while not rest.is_empty() {
+    invariant every entry: Entry {
+      (is_in_a_take(entry, takes) or rest.has(entry)) == run.has(entry)
+    }
+
     size = longest_cast(rest, lineup)
     takes.push(Take.of(copy rest[..size], lineup) else panic("these tracks have one cast"))
     rest = rest[size..]
@@ -156,14 +214,29 @@ fn longest_cast(run: [Entry], lineup: Lineup) -> Size {
 // Links each track to the one before it. Two albums with one title and no id share track numbers,
 // and then a link is only made where there's no other that it could be.
 fn chains(album: [Entry]) -> List<List<Entry>> {
+  claim every entry: Entry { is_in_a_part(entry, result) == album.has(entry) }
+
   var all = List<List<Entry>>(), open = List<Size>()
   sorted = album.sorted_by(entry => (entry.track.disc, entry.track.number))
-  for rows in sorted.chunks_by(entry => (entry.track.disc, entry.track.number)) {
-    here = rows.group_by(entry => Track { ..entry.track, id: "" }).map((_, same) => same[0])
+  places = sorted.chunks_by(entry => (entry.track.disc, entry.track.number))
+  prove every entry: Entry {
+    album.has(entry) == any here in places { here.has(entry) }
+  }
+
+  for done, here in places {
+    invariant every entry: Entry {
+      is_in_a_part(entry, all) == any rows in places[..done] { rows.has(entry) }
+    }
+
+    spec earlier = all
     links = here.map(entry => open.filter(at => can_link(all[at][all[at].size - 1], entry)))
     claimed = links.flatten()
     open.clear()
     for position, entry in here {
+      invariant every each: Entry {
+        is_in_a_part(each, all) == (is_in_a_part(each, earlier) or here[..position].has(each))
+      }
+
       if links[position] is [at] and claimed.count(other => other == at) == 1 {
         all[at].push(entry)
         open.push(at)
@@ -186,6 +259,8 @@ fn can_link(before: Entry, after: Entry) -> Bool {
 
 // Splits a run of titles that's played several times over, even if they have no numerals.
 fn split_repeats(run: [Entry]) -> List<List<Entry>> {
+  claim every entry: Entry { is_in_a_part(entry, result) == run.has(entry) }
+
   labels = run.map(entry => (entry.title.section, entry.title.numeral, entry.title.name))
   period = List
       .filled_by(run.size, at => at + 1)
@@ -194,13 +269,22 @@ fn split_repeats(run: [Entry]) -> List<List<Entry>> {
     else panic("a run repeats after its own length")
 
   // Tracks that all have one title are more likely to be movements that nobody named.
-  run.chunks(if period == 1 { run.size } else { period }).map(part => copy part)
+  parts = run.chunks(if period == 1 { run.size } else { period }).list()
+  prove every entry: Entry {
+    run.has(entry) == any part in parts { part.has(entry) }
+  }
+
+  parts.map(part => copy part)
 }
 
 // Starts another take where the numerals go back to I, or to a movement that has been played.
 fn split_restarts(run: [Entry]) -> List<List<Entry>> {
+  claim every entry: Entry { is_in_a_part(entry, result) == run.has(entry) }
+
   var parts = List<List<Entry>>(), part = List<Entry>(), played = List<(Int, Int, Int)>()
-  for entry in run {
+  for at, entry in run {
+    invariant parts.flat_map(each => each) + part == run[..at]
+
     if entry.title.numeral is some(numeral) {
       place = (Int(entry.title.section else 1), Int(numeral.first), Int(numeral.part else 1))
       goes_back = played.last() is some(last) and place < last
