@@ -11,16 +11,92 @@ const max_drift_seconds = 5
 
 // The performances of each work have to be side by side. A recording's fullest edition is first.
 pub fn fold(take all: List<Performance>) -> List<Recording> {
-  var shared = List<Frozen<Performance>>(), recordings = List<Recording>()
-  for performance in take all { shared.push(Frozen.of(performance)) }
+  // Each performance becomes one edition, with its tracks unchanged.
+  claim every performance: Performance {
+    times_issued(performance, result) == (old all).count_of(performance)
+  }
 
-  for of_work in shared.chunks_by(each => each.work.id) {
-    start = recordings.size
-    for edition in of_work.sorted_by(each => (not each.is_complete, -each.spans.size)) {
-      match recordings[start..].find_where(recording => recording.is_reissued_as(edition)) {
-        some(at) => recordings[start + at].editions.push(edition)
-        none => recordings.push(Recording { editions: [edition] })
-      }
+  claim every recording in result { is_one_recording(recording) }
+
+  var shared = List<Frozen<Performance>>(), recordings = List<Recording>()
+  for at, performance in take all {
+    invariant shared.map(edition => edition.value) == (old all)[..at]
+
+    shared.push(Frozen.of(performance))
+  }
+
+  works = shared.chunks_by(each => each.work.id)
+  prove works.flat_map(of_work => of_work) == shared
+  for at, of_work in works {
+    invariant every recording in recordings { is_one_recording(recording) }
+    invariant every performance: Performance {
+      times_issued(performance, recordings)
+        == times_in(performance, works[..at].flat_map(done => done))
+    }
+
+    recordings.append(fold_work(of_work))
+  }
+
+  recordings
+}
+
+pub spec fn times_issued(performance: Performance, all: [Recording]) -> Int {
+  all.sum(recording => times_in(performance, recording.editions))
+}
+
+pub spec fn times_in(performance: Performance, editions: [Frozen<Performance>]) -> Int {
+  editions.count(edition => edition.value == performance)
+}
+
+// What a presenter would notice: another work among a recording's albums, or another year or
+// occasion, though no ISRC says that it's the same recording.
+pub spec fn is_one_recording(recording: Recording) -> Bool {
+  lead = recording.editions[0]
+  every edition in recording.editions {
+    edition.work.id == lead.work.id
+      and (has_codes_of(edition, lead) or not is_other_session(edition, lead))
+  }
+}
+
+spec fn has_codes_of(edition: Performance, lead: Performance) -> Bool {
+  every entry in edition.tracks.entries {
+    entry.track.isrc.size == 12
+      and any original in lead.tracks.entries { original.track.isrc == entry.track.isrc }
+  }
+}
+
+// All of a take's tracks have its first one's year and occasion.
+spec fn is_other_session(edition: Performance, lead: Performance) -> Bool {
+  edition.tracks.entries.first() is some(one)
+    and lead.tracks.entries.first() is some(other)
+    and (one.title.occasion != other.title.occasion
+      or (one.track.year is some(year)
+        and other.track.year is some(other_year)
+        and year != other_year))
+}
+
+fn fold_work(editions: [Frozen<Performance>]) -> List<Recording> {
+  proved require every edition in editions { edition.work.id == editions[0].work.id }
+  claim every performance: Performance {
+    times_issued(performance, result) == times_in(performance, editions)
+  }
+
+  claim every recording in result { is_one_recording(recording) }
+
+  var recordings = List<Recording>()
+  fullest_first = editions.sorted_by(each => (not each.is_complete, -each.spans.size))
+  for done, edition in fullest_first {
+    invariant every recording in recordings {
+      is_one_recording(recording) and recording.editions[0].work.id == editions[0].work.id
+    }
+
+    invariant every performance: Performance {
+      times_issued(performance, recordings) == times_in(performance, fullest_first[..done])
+    }
+
+    match recordings.find_where(recording => recording.is_reissued_as(edition)) {
+      some(at) => recordings[at].editions.push(edition)
+      none => recordings.push(Recording { editions: [edition] })
     }
   }
 
@@ -36,7 +112,26 @@ fn Recording.is_reissued_as(self, other: Performance) -> Bool {
     return true
   }
 
-  has_same_timings(lead, other) and @editions.all(edition => may_be_same_session(edition, other))
+  has_same_timings(lead, other)
+    and @editions.all(edition => may_be_same_session(edition, other))
+    and not @has_rival_of(other)
+}
+
+// If the first edition omits its soloist, it may be either of two soloists' recordings, but not
+// both.
+fn Recording.has_rival_of(self, other: Performance) -> Bool {
+  lead = @editions[0]
+  guests = guests_in(other, lead)
+  not guests.is_empty() and @editions.any(edition => {
+    known = guests_in(edition, lead)
+
+    // An edition that only its ISRCs joined may have other names for the same performers.
+    has_same_timings(lead, edition) and not known.has_all(guests) and not guests.has_all(known)
+  })
+}
+
+fn guests_in(edition: Performance, lead: Performance) -> Set<Text> {
+  Set.of(everyone_in(edition)).difference(Set.of(everyone_in(lead)))
 }
 
 // An export may put anything, such as "N/A", where it has no code.
@@ -54,7 +149,8 @@ fn may_be_same_session(first: Performance, second: Performance) -> Bool {
 fn has_same_timings(lead: Performance, other: Performance) -> Bool {
   // Two albums may cut the same music into different tracks.
   if lead.is_complete and other.is_complete and lead.spans != other.spans {
-    return (lead.seconds - other.seconds).abs() <= max_drift_seconds * other.spans.size
+    track_count = max(lead.spans.size, other.spans.size)
+    return (lead.seconds - other.seconds).abs() <= max_drift_seconds * track_count
       and has_same_performers(everyone_in(lead), everyone_in(other))
   }
 

@@ -68,3 +68,67 @@ test "a reissue that's cut differently has the same singers, and not just the fi
   tracks = fixtures.with_guests("Lieder", ["Rey", "Sørensen", "Rey"]) + joined
   expect albums(tracks) == if joined[1].performers.ends_with("Sørensen") { "A B" } else { "A | B" }
 }
+
+// What was really recorded. Two sessions that differ in any one of these are two recordings.
+data Session { is_seventh: Bool, is_abbado: Bool, is_later: Bool, is_live: Bool, is_slower: Bool }
+
+// How an album has a symphony of three movements.
+table Cut | movements: Str {
+  whole   | "I | II | III"
+  joined  | "I | II-III."
+  single  | "I"
+}
+
+// `padding` is the silence that a remaster adds to each track.
+data Release { session: Session, cut: Cut, padding: Size } where padding <= 5
+
+fn Release.tracks(self, name: Str) -> List<Track> {
+  performers = if @session.is_abbado { "Berliner Philharmoniker; Abbado" } else { karajan }
+  var tracks = symphony(name, performers, @cut.movements)
+  for edit track in tracks {
+    movements = if track.title.ends_with("II-III.") { 2 } else { 1 }
+    track.seconds = movements * (if @session.is_slower { 320 } else { 300 }) + @padding
+    track.year = if @session.is_later { 1977 } else { 1962 }
+    if @session.is_seventh { track.title = track.title.replace("5, Op. 67", "7, Op. 92") }
+    if @session.is_live { track.title.add(" (Live)") }
+  }
+
+  tracks
+}
+
+test "albums fold exactly when they're from one session, and each is kept once" (
+  releases: List<Release>,
+) {
+  var tracks = List<Track>(), by_session = Map<Session, List<Text>>()
+  for at, release in releases {
+    tracks.append(release.tracks("{at}"))
+    by_session.get_or_insert(release.session, []).push("{at}")
+  }
+
+  folded = fold(library.regroup(tracks))
+  found =
+    folded.map(each => each.editions.map(edition => edition.tracks.entries[0].track.album.title))
+  expect found.map(names => names.sorted()).sorted()
+    == by_session.values().map(names => names.sorted()).sorted()
+  for recording in folded {
+    expect recording.editions[0].is_complete == recording.editions.any(each => each.is_complete)
+  }
+}
+
+test "two works never fold, even if the export gives them the same ISRCs" {
+  seventh = issue("B", isrc: "DEF05620001")
+    .map(track => Track { ..track, title: track.title.replace("5, Op. 67", "7, Op. 92") })
+  expect albums(issue("A", isrc: "DEF05620001") + seventh) == "A | B"
+}
+
+test "an album that omits the soloist doesn't join two soloists' recordings" {
+  with_soloists = played_by("{karajan}; Ax", issue("B")) + played_by("{karajan}; Lupu", issue("C"))
+  expect albums(with_soloists) == "B | C"
+  expect albums(issue("A") + with_soloists) == "A B | C"
+}
+
+test "translated credits aren't taken for a rival soloist" {
+  translated = played_by("Orchestre philharmonique de Berlin", issue("B", isrc: "DEF05620001"))
+  with_soloist = played_by("{karajan}; Ax", issue("C") + issue("D"))
+  expect albums(issue("A", isrc: "DEF05620001") + translated + with_soloist) == "A B C D"
+}
