@@ -19,8 +19,20 @@ pub type App {
   has_moved_on: Bool = false,
   pub readonly chosen: Frozen<Performance>? = none,
 }
+  // The list is never out of date.
+  claim every method { @library == old @library }
+  claim @listing.omits_nothing_of(@library.value) and @listing.adds_nothing_to(@library.value)
+  // What's chosen is the selected row's edition that's shown. It's complete, and fits the time.
+  claim if @chosen is some(chosen) {
+    @listing.in_row(@selected) is [recording]
+      and recording.editions.get(@edition) == chosen
+      and chosen.is_complete
+      and listing.may_be_listed(chosen, @listing.query)
+  }
 
 pub fn App.new(take library: List<Recording>) -> App {
+  claim result.library.value == old library and result.chosen is none
+
   App { listing: Frozen.of(Listing(library, Query {})), library: Frozen.of(library) }
 }
 
@@ -34,12 +46,14 @@ pub fn App.selected_recording(self) -> read Recording? {
 }
 
 pub fn App.select(edit self, row: Size) {
-  if row != @selected { (@selected, @edition, @has_moved_on) = (row, 0, true) }
+  if row != @selected {
+    (@selected, @edition, @chosen, @has_moved_on) = (row, 0, none, true)
+  }
 }
 
 pub fn App.show_next_edition(edit self) {
   if @selected_recording() is some(recording) {
-    @edition = (@edition + 1) % recording.editions.size
+    (@edition, @chosen) = ((@edition + 1) % recording.editions.size, none)
   }
 }
 
@@ -58,7 +72,18 @@ pub fn App.choice(self) -> Frozen<Performance>? {
   if edition.is_complete { edition } else { none }
 }
 
-pub fn App.choose(edit self) { @chosen = @choice() }
+pub fn App.choose(edit self) {
+  // Any complete performance that's shown can be chosen, and choosing changes nothing else.
+  claim if @selected_recording() is some(recording)
+      and recording.editions.get(@edition) is some(shown)
+      and shown.is_complete {
+    @chosen == shown
+  }
+
+  claim @listing == old @listing and @selected == old @selected and @edition == old @edition
+
+  @chosen = @choice()
+}
 
 // Goes into the selected composer or work.
 pub fn App.descend(edit self) {
@@ -121,5 +146,5 @@ pub fn App.clear(edit self) {
 
 fn App.ask(edit self, take query: Query) {
   @listing = Frozen.of(Listing(@library.value, query))
-  (@selected, @edition) = (0, 0)
+  (@selected, @edition, @chosen) = (0, 0, none)
 }

@@ -37,6 +37,8 @@ pub fn Scope.has(self, work: Work) -> Bool {
 }
 
 fn is_asked_for(recording: Recording, scope: Scope, wanted: [Text]) -> Bool {
+  claim if scope is :library and wanted.is_empty() { result }
+
   scope.has(recording.editions[0].work)
     and recording.editions.any(edition => search.matches(edition, wanted))
 }
@@ -48,11 +50,66 @@ pub type Listing { pub readonly query: Query, listed: List<Recording>, rows: Lis
   // Once a time is typed, all that's listed is complete and fits in it. While what's typed is no
   // time, nothing is listed.
   claim every recording in @listed { suits(recording, @query) }
+  // All that's listed is in some row, and a performance has a row to itself.
+  claim are_rows_of(@rows, @listed.size, @query.level())
 
-pub spec fn suits(recording: Recording, query: Query) -> Bool {
+spec fn are_rows_of(rows: [Row], count: Int, level: Level) -> Bool {
+  (every row in rows {
+    row.start < row.end <= count and if level is :performances { row.end == row.start + 1 }
+  })
+    and every at in 0..count {
+      any row in rows { row.start <= at < row.end }
+    }
+}
+
+// The recordings of the row at this position.
+pub spec fn Listing.in_row(self, position: Int) -> [Recording] {
+  if @rows.get(position) is some(row) { @listed[row.start..row.end] } else { [] }
+}
+
+spec fn Listing.has_row_for(self, edition: Frozen<Performance>) -> Bool {
+  any position in 0..@rows.size {
+    any offer in @in_row(position) { offer.editions.has(edition) }
+  }
+}
+
+// Of what was asked for, the rows have all that's complete and fits, or with no time, everything.
+pub spec fn Listing.omits_nothing_of(self, library: [Recording]) -> Bool {
+  every recording in library {
+    every edition in recording.editions {
+      if is_asked_for(recording, @query.scope, search.keywords(@query.search))
+          and may_be_listed(edition, @query) {
+        @has_row_for(edition)
+      }
+    }
+  }
+}
+
+// Narrowing may leave some of a recording's editions out, but never adds one or joins two
+// recordings.
+pub spec fn Listing.adds_nothing_to(self, library: [Recording]) -> Bool {
+  every offer in @listed {
+    any recording in library { offer.is_part_of(recording) }
+  }
+}
+
+proof fn listed_has_a_row(listing: Listing, at: Int, edition: Frozen<Performance>) {
+  require 0 <= at < listing.listed.size, listing.listed[at].editions.has(edition)
+  claim listing.has_row_for(edition)
+
+  if listing.rows.find_where(row => row.start <= at < row.end) is some(position) {
+    prove listing.in_row(position)[at - listing.rows[position].start] == listing.listed[at]
+  }
+}
+
+spec fn suits(recording: Recording, query: Query) -> Bool {
+  every edition in recording.editions { may_be_listed(edition, query) }
+}
+
+pub spec fn may_be_listed(edition: Performance, query: Query) -> Bool {
   match query.time_left.reading() {
     :blank => true
-    :seconds(slot) => every edition in recording.editions { slots.is_offerable(edition, slot) }
+    :seconds(slot) => slots.is_offerable(edition, slot)
     :invalid => false
   }
 }
@@ -60,18 +117,8 @@ pub spec fn suits(recording: Recording, query: Query) -> Bool {
 // The library is in order of composer and then of work.
 pub fn Listing.new(library: [Recording], take query: Query) -> Listing {
   claim result.query == old query
-
-  // Nothing that was asked for, is complete and fits is left out.
-  claim if result.query.time_left.reading() is :seconds(slot) {
-    every recording in library {
-      every edition in recording.editions {
-        if is_asked_for(recording, result.query.scope, search.keywords(result.query.search))
-            and slots.is_offerable(edition, slot) {
-          any offer in result.listed { offer.editions.has(edition) }
-        }
-      }
-    }
-  }
+  claim result.omits_nothing_of(library)
+  claim result.adds_nothing_to(library)
 
   wanted = search.keywords(query.search)
   var listed = library.filter(recording => is_asked_for(recording, query.scope, wanted))
@@ -82,13 +129,21 @@ pub fn Listing.new(library: [Recording], take query: Query) -> Listing {
   }
 
   if query.level() is :performances { listed.sort_by(recording => rank(recording.editions[0])) }
-  Listing { rows: rows_of(listed, query.level()), listed, query }
+  listing = Listing { rows: rows_of(listed, query.level()), listed, query }
+  prove every at in 0..listing.listed.size {
+    every edition in listing.listed[at].editions { listing.has_row_for(edition) }
+  } by {
+    listed_has_a_row(listing, at, edition)
+  }
+
+  listing
 }
 
 pub fn Listing.size(self) -> Size { @rows.size }
 
 // Returns nothing if there's no such row.
 pub fn Listing.row(self, position: Size) -> [Recording] {
+  claim result == @in_row(position)
   claim every recording in result { suits(recording, @query) }
 
   row = @rows.get(position) else return []
@@ -103,8 +158,12 @@ pub fn Listing.find_row(self, scope: Scope) -> Size? {
 fn rank(edition: Performance) -> (Bool, Int) { (not edition.is_complete, -edition.seconds) }
 
 fn rows_of(listed: [Recording], level: Level) -> List<Row> {
+  claim are_rows_of(result, listed.size, level)
+
   var rows = List<Row>()
   for at, recording in listed {
+    invariant are_rows_of(rows, at, level)
+
     if edit rows.last() is some(row) and share_a_row(listed[row.start], recording, level) {
       row.end = at + 1
     } else {

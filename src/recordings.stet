@@ -6,6 +6,10 @@ import ./takes { Entry }
 // between them, and each has its own length.
 pub data Recording { editions: List<Frozen<Performance>> } where editions.size > 0
 
+pub spec fn Recording.is_part_of(self, whole: Recording) -> Bool {
+  every edition in @editions { whole.editions.has(edition) }
+}
+
 // A remaster may trim or add this much silence to a track.
 const max_drift_seconds = 5
 

@@ -52,6 +52,10 @@ pub fn narrow(all: [Recording], slot_seconds: Int) -> List<Recording> {
     every edition in offer.editions { is_offerable(edition, slot_seconds) }
   }
 
+  claim every offer in result {
+    any recording in all { offer.is_part_of(recording) }
+  }
+
   // Nothing that could be offered is left out.
   claim every recording in all {
     every edition in recording.editions {
