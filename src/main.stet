@@ -28,7 +28,8 @@ const screen_options = ui.Options { uses_alt: false }
 
 // Takes over the terminal, runs the view until it ends, and then puts the terminal back. Standard
 // output may be a file or a pipe.
-fn run_on_screen(edit app: App) -> ui.Ending {
+fn run_on_screen(take start: App) -> (ui.Ending, App) {
+  var app = start
   (ending, received) = terminal.take_over_output(
     () => terminal.full_screen(time_to_stop, screen => with ScreenIo = screen.io() {
       ui.run(edit app, screen_options, (edit draft, edit provider) => with ui.View = edit provider {
@@ -39,10 +40,29 @@ fn run_on_screen(edit app: App) -> ui.Ending {
 
   // If a signal stopped the program, it exits by that signal once main has returned.
   if received is some(signal) { Signals.exit_with_signal(signal) }
-  ending
+  (ending, app)
 }
 
 fn main() -> u8 {
+  // The list that's printed is that of the performance that was chosen when the screen closed.
+  claim before io.write_stdout(printed) {
+    last run_on_screen returned (_, closed)
+      and closed.chosen is some(choice)
+      and printed == playlist.format(choice).bytes
+  }
+
+  // It's printed once, and the program doesn't report success unless that worked.
+  claim io.write_stdout.calls.size <= 1
+  claim result != 0
+    or not (last run_on_screen returned (_, closed) and closed.chosen is not none)
+    or io.write_stdout returned _
+
+  // The screen starts with all of the tracks that were read.
+  claim before run_on_screen(opened) {
+    last export.read_tracks returned all
+      and opened == App.new(recordings.fold(library.regroup(all)))
+  }
+
   options = cli.read<Options>("wholeworks") catch e { return cli.report(e) }
   file = io.read(options.export.path()) catch e { return io.report(1, "wholeworks: {e}") }
   tracks = export.read_tracks(file) catch refused {
@@ -50,8 +70,8 @@ fn main() -> u8 {
     return 1
   }
 
-  var app = App.new(recordings.fold(library.regroup(tracks)))
-  ending = run_on_screen(edit app) catch e {
+  start = App.new(recordings.fold(library.regroup(tracks)))
+  (ending, app) = run_on_screen(start) catch e {
     return io.report(1, "wholeworks: can't use the terminal: {e}")
   }
 

@@ -1,4 +1,5 @@
 // These tests run the real main on a fake terminal. Time is simulated, so waiting takes no time.
+import random
 import sockets { FakeSignals }
 import system { FakeDisk, FakeEnv, FakeLog, FakeStdin, FakeStdout }
 import unix { FakeTerminal }
@@ -69,4 +70,73 @@ test "it says so if the export is missing" {
   run_as_written()
   Fs.files.clear()
   expect main() == 1 and Log.lines.any(line => line.contains("no such file"))
+}
+
+// An album with one suite, which has as many movements as there are lengths. If there's a movement
+// at `second_disc_from`, it starts the second disc.
+data Suite { lengths: List<u16>, first_number: u8, second_disc_from: u8, has_ids: Bool }
+  where 2 <= lengths.size <= 12
+
+type Suites = List<Suite> where 1 <= it.size <= 5
+
+fn clock(seconds: Int) -> Text { "{seconds / 60}:{seconds % 60 / 10}{seconds % 10}" }
+
+fn Suite.seconds(self) -> Int { @lengths.sum(length => 1 + Int(length)) }
+
+// Returns the suite's rows in the export, and the lines that should print for it.
+fn Suite.written(self, album: Int) -> (List<Text>, List<Text>) {
+  work = "Suite, Op. {@lengths.size}"
+  var rows = List<Text>(), start = 0, disc = 1, number = Int(@first_number)
+  var lines: List<Text> = [
+    "Lully: {work}",
+    "Player{album}",
+    "Album: A{album}",
+    "Length: {clock(@seconds())}",
+    "",
+  ]
+  lines.push("Start Length Disc Track Title{if @has_ids { " ID" } else { "" }}")
+  for at, length in @lengths {
+    if at == @second_disc_from { (disc, number) = (2, 1) }
+    (seconds, title) = (1 + Int(length), "{work}: {at + 1}. Air")
+    id = if @has_ids { "T{album}-{at}" } else { "" }
+    rows.push("A{album};{disc};{number};Lully;{title};Player{album};{seconds};{id}")
+    lines.push("{clock(start)} {clock(seconds)} {disc} {number} {title} {id}".trim())
+    (start, number) = (start + seconds, number + 1)
+  }
+
+  (rows, lines)
+}
+
+test "whichever row I choose, its tracks print in playing order" (
+  suites: Suites,
+  seed: u16,
+  longest: u8,
+  row: u8,
+) {
+  run_as_written()
+  var rows = List.filled_by(suites.size, at => suites[at].written(at).0).flatten()
+  var rng = random.new(seed)
+  rng.shuffle(edit rows)
+  Fs.files["library.csv"] =
+    concat(["album;disc;track;composer;title;performers;duration;id\n", rows.join("\n")])
+
+  slot = suites[longest % suites.size].seconds()
+  offered =
+    suites.map(suite => suite.seconds()).filter(seconds => seconds <= slot).sorted().reversed()
+  downs = row % offered.size
+  Stdin.after(1s, "{clock(slot)}\t{"\x1b[B".repeat(downs)}\r")
+  expect main() == 0
+
+  (_, some(after_screen)) =
+    Stdout.out.utf8_lossy().cut_text("Lully: ") else panic("nothing was printed")
+  printed = "Lully: {after_screen}".lines().map(line => line.words().list().join(" "))
+  album = printed[2].trim_prefix("Album: A").to_int() else panic("the third line has the album")
+  expect suites[album].seconds() == offered[downs]
+  expect printed == suites[album].written(album).1
+}
+
+test "keys that come after Enter don't change what prints" {
+  run_as_written()
+  Stdin.after(1s, "16\t\r" + each("5", "\x7f", "\x1b[D", "q"))
+  expect main() == 0 and Stdout.out.ends_with("Boléro\n")
 }
