@@ -22,6 +22,11 @@ pub type App {
   // The list is never out of date.
   claim every method { @library == old @library }
   claim @listing.omits_nothing_of(@library.value) and @listing.adds_nothing_to(@library.value)
+  // Only typing, deleting and clearing change the time. `ask` is private, and its callers are
+  // covered.
+  claim every method except [type_time, delete_time, clear, ask] {
+    @listing.query.time_left == old @listing.query.time_left
+  }
   // What's chosen is the selected row's edition that's shown. It's complete, and fits the time.
   claim if @chosen is some(chosen) {
     @listing.in_row(@selected) is [recording]
@@ -29,6 +34,13 @@ pub type App {
       and chosen.is_complete
       and listing.may_be_listed(chosen, @listing.query)
   }
+
+// What a presenter would notice: the tracks that she chose outlast the time that she wrote.
+pub proof fn choice_never_runs_over(app: App, chosen: Frozen<Performance>) {
+  require app.chosen == chosen, app.listing.query.time_left.text != ""
+  claim slots.time_written(app.listing.query.time_left.text.bytes) is some(slot)
+    and chosen.tracks.entries.sum(entry => entry.track.seconds) <= slot
+}
 
 pub fn App.new(take library: List<Recording>) -> App {
   claim result.library.value == old library and result.chosen is none
@@ -121,6 +133,16 @@ pub fn App.move_on(edit self) {
 
 // After moving on, a digit starts a new time. An invalid one has to be mended or cleared first.
 pub fn App.type_time(edit self, key: Char) {
+  // The key is added to the time, unless it's a digit that starts a new one.
+  claim if (old self).query().time_left.text != "" {
+    @query().time_left.text
+      == if old @has_moved_on and key is '0'..='9' and (old self).has_valid_time() {
+        "{key}"
+      } else {
+        (old self).query().time_left.text + "{key}"
+      }
+  }
+
   var query = copy @query()
   if @has_moved_on and key is '0'..='9' and @has_valid_time() { query.time_left = slots.Typed() }
 

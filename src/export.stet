@@ -133,6 +133,11 @@ fn Layout.cell(self, row: [Text], column: Column) -> Text {
 }
 
 fn Layout.read_track(self, row: [Text]) -> Track fails BadCell {
+  // A track is as long as its row says, rounded up to the second.
+  claim if succeeds {
+    result.seconds == lengths.seconds_written(@cell(row, :duration).bytes)
+  }
+
   if row.size != @width {
     fail BadCell { reason: "it has {row.size} cells, and the header has {@width}" }
   }

@@ -110,3 +110,15 @@ test "a concerto's soloist may be joined, but not replaced" {
   joined = with_guests(concerto, [delorme, "{delorme}; Maël Kervadec", delorme])
   expect complete_lengths(joined) == [27 * 60]
 }
+
+test "Backspace deletes just the last key, however many bytes it has" (
+  keys: List<Char>,
+  last: Char,
+) {
+  var typed = Typed()
+  for key in ['1'] + keys { typed.add(key) }
+  earlier = copy typed.text
+  typed.add(last)
+  typed.delete_last()
+  expect typed.text == earlier
+}
