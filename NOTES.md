@@ -50,10 +50,13 @@ Movements
 - The finest division is what's known. An album with IVa and IVb is incomplete beside one that goes
   on to IVc, and so is one with two tracks called IV.
 - A numeral implies those before it, and a lone I implies a II.
+- Each act has its own numbers if a later one has a I, or gets no further than an earlier one. So
+  Act I alone isn't complete beside "Act II: II". Otherwise the numbers are taken to run on.
 - A track may hold several movements (III-IV), or a part of one (IVb, shown as IV.2). A track that's
   just IV holds all of its parts.
 - A movement with no numeral is matched by its name, or by its position if a name confirms that. If
-  no album has numerals, the longest ones give the order.
+  no album has numerals, the longest ones give the order, and a name that comes back after another
+  is a movement of its own.
 - A track that names no movement isn't complete if its work has movements, however long it is.
 - An excerpt, a rehearsal or applause is never complete.
 

@@ -29,7 +29,7 @@ type Movement { place: Place, shown: Text }
 type Names = Map<Text, List<Number>>
 
 pub fn plan(all: [Take]) -> Plan {
-  is_sectioned = all.any(each => each.entries.any(entry => restarts_numbering(entry.title)))
+  is_sectioned = restarts_numbering(all)
   var labels = all.map(each => labels_of(each, is_sectioned))
   is_fully_numbered = has_full_numbering(labels, is_sectioned)
 
@@ -63,8 +63,21 @@ pub fn plan(all: [Take]) -> Plan {
   Plan { movements: movements.map(movement => movement.shown), spans }
 }
 
-fn restarts_numbering(title: titles.Title) -> Bool {
-  title.section is some(section) and section > 1 and title.numeral?.first == 1
+// Numbers that run on through the acts have I only in the first, and get further in each.
+fn restarts_numbering(all: [Take]) -> Bool {
+  var highest = Map<Count, Count>()
+  for each in all {
+    for entry in each.entries {
+      Number { section, numeral } =
+        number_of(entry.title.section, entry.title.numeral) else continue
+      if section > 1 and numeral.first == 1 { return true }
+      highest[section] = max(highest.get(section) else 1, numeral.last)
+    }
+  }
+
+  highest.any(
+    (section, last) => highest.any((later, its_last) => later > section and its_last <= last)
+  )
 }
 
 // "Prelude in C, BWV 846" and then "Fugue in C, BWV 846" are movements, though neither says so.
