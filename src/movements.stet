@@ -1,8 +1,8 @@
 // Works out which movements a work has, from all of its takes, and which of them each track holds.
+import ./numbering { Movement, Number, Place }
 import ./numerals { Count, Numeral }
 import ./takes { Take }
 import ./titles
-import ./tokens
 
 // The movements `start..end`, by their positions in the work.
 pub data Span { start: Size, end: Size } where start < end
@@ -14,16 +14,8 @@ pub data Plan {
   spans: List<List<Span?>>,
 }
 
-// `section` is 1 throughout, unless each act or part numbers its movements from I again.
-data Number { section: Count, numeral: Numeral }
-
 // What a track's title says about its movement. `key` is its name in plain words.
 type Label { number: Number?, name: Text, key: Text }
-
-// A name can come back, as in Allegro, Adagio, Allegro, so its appearances are counted.
-type Place = numbered(Number) | named(key: Text, appearance: Int)
-
-type Movement { place: Place, shown: Text }
 
 // The numbers that each name has been given.
 type Names = Map<Text, List<Number>>
@@ -151,35 +143,8 @@ fn fits_by_position(labels: [Label], names: Names) -> Bool {
   is_confirmed
 }
 
-// A numeral implies those before it, and nobody numbers an only movement or an only part.
 fn numbered_movements(labels: [Label], is_sectioned: Bool) -> List<Movement> {
-  numbers = Set.of(labels.filter_map(label => label.number)).keys()
-  var movements = List<Movement>()
-  for section in 1..=(numbers.map(number => number.section).max() else 0) {
-    here = numbers.filter(number => number.section == section).map(number => number.numeral)
-    for count in 1..=max(
-      here.map(numeral => numeral.last).max() else 1,
-      if is_sectioned { 1 } else { 2 },
-    ) {
-      roman = tokens.format_roman(count)
-      shown = if is_sectioned { "{section}/{roman}" } else { roman }
-      whole = Numeral { first: count, last: count }
-      last_part = here
-          .filter(numeral => numeral.first == count)
-          .filter_map(each => each.part)
-          .max() else {
-        movements.push(Movement { place: :numbered(Number { section, numeral: whole }), shown })
-        continue
-      }
-
-      for part in 1..=max(last_part, 2) {
-        number = Number { section, numeral: Numeral { ..whole, part } }
-        movements.push(Movement { place: :numbered(number), shown: "{shown}.{part}" })
-      }
-    }
-  }
-
-  movements
+  numbering.implied_by(Set.of(labels.filter_map(label => label.number)).keys(), is_sectioned)
 }
 
 // A track with no numeral takes the next number that its name has elsewhere.
@@ -203,16 +168,6 @@ fn places_of(labels: [Label], names: Names) -> List<Place> {
   }
 
   places
-}
-
-fn Number.order(self) -> (Int, Int, Int) { (@section, @numeral.first, @numeral.part else 1) }
-
-// A track that's just IV holds IVa and IVb.
-fn Number.covers(self, place: Place) -> Bool {
-  place is :numbered(other)
-    and other.section == @section
-    and @numeral.first <= other.numeral.first <= @numeral.last
-    and (@numeral.part is none or @numeral.part == other.numeral.part)
 }
 
 fn span_of(movements: [Movement], place: Place) -> Span? {
