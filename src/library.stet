@@ -14,6 +14,7 @@ import ./tokens { Tokens }
 
 // A work before it has its place in the list.
 type Draft { title: Text, takes: List<Take>, plan: movements.Plan }
+  claim @plan.places(@takes)
 
 // Returns every performance, in order of composer and then of work.
 pub fn regroup(take tracks: List<Track>) -> List<Performance> {
@@ -143,7 +144,7 @@ fn Draft.into_performances(take self, composer: Composer, id: Size) -> List<Perf
 
   Draft { title, takes: found, plan } = take self
   keywords = search.keywords("{composer.name} {spellings_of(found)}")
-  work = Frozen.of(Work { id, composer, title, movements: plan.movements, keywords })
+  work = Frozen.of(Work { id, composer, title, outline: plan.outline, keywords })
   var all = List<Performance>()
   for at, each in take found {
     invariant all.map(made => made.tracks) == (old @takes)[..at]
@@ -248,12 +249,12 @@ fn drafts_of_work(take all: List<Take>) -> List<Draft> {
   }
 
   plan = movements.plan(all)
-  if plan.movements.size > 1 or plan.movements == [""] {
+  if plan.outline.movements.size > 1 or plan.outline.movements[0].shown == "" {
     return [Draft { title: title_of(all), takes: all, plan }]
   }
 
   named = all.filter(each => names_a_movement(each))
-  title = "{title_of(named)}: {plan.movements[0]}"
+  title = "{title_of(named)}: {plan.outline.movements[0].shown}"
   var drafts: List<Draft> = [Draft { title, plan: movements.plan(named), takes: named }]
   all.retain(each => not names_a_movement(each))
   if not all.is_empty() {

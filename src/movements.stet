@@ -1,17 +1,58 @@
 // Works out which movements a work has, from all of its takes, and which of them each track holds.
 import ./numbering { Movement, Number, Place }
 import ./numerals { Count, Numeral }
-import ./takes { Take }
-import ./titles
+import ./takes { Entry, Take }
+import ./titles { Title }
 
 // The movements `start..end`, by their positions in the work.
 pub data Span { start: Size, end: Size } where start < end
 
-pub data Plan {
+// All that's known of a work's movements.
+pub type Outline {
   // In playing order, each by its numeral or its name. A work in one piece has the one name "".
-  movements: List<Text>,
+  pub readonly movements: List<Movement>,
+  // Whether each act or part numbers its movements from I again.
+  pub readonly is_sectioned: Bool,
+}
+  claim numbering.are_in_order(@movements)
+
+pub data Plan {
+  outline: Outline,
   // For each track of each take. It's none for an excerpt, or a track that can't be placed.
   spans: List<List<Span?>>,
+}
+
+// Where each act has its own numbers, a numeral says nothing without its act.
+pub spec fn Outline.number_in(self, title: Title) -> Number? { number_in(title, @is_sectioned) }
+
+spec fn number_in(title: Title, is_sectioned: Bool) -> Number? {
+  numeral = try title.numeral
+  Number { section: if is_sectioned { try title.section } else { 1 }, numeral }
+}
+
+// The outline has all that these tracks' numerals name or imply, and a track that has a numeral
+// holds just what that says. An excerpt holds nothing.
+pub spec fn Outline.places(self, entries: [Entry], spans: [Span?]) -> Bool {
+  is_excerpt = entries.any(entry => entry.title.is_excerpt)
+  spans.size == entries.size and every at, entry in entries {
+    (if is_excerpt { spans[at] is none })
+      and if @number_in(entry.title) is some(number) {
+        numbering.knows(@movements, number)
+          and (is_excerpt or is_span_of(spans[at], number, @movements))
+      }
+  }
+}
+
+pub spec fn is_span_of(span: Span?, number: Number, movements: [Movement]) -> Bool {
+  span is some(held) and every at, movement in movements {
+    if movement.place is :numbered(_) {
+      (held.start <= at < held.end) == number.covers(movement.place)
+    }
+  }
+}
+
+pub spec fn Plan.places(self, all: [Take]) -> Bool {
+  @spans.size == all.size and every at, each in all { @outline.places(each.entries, @spans[at]) }
 }
 
 // What a track's title says about its movement. `key` is its name in plain words.
@@ -21,6 +62,8 @@ type Label { number: Number?, name: Text, key: Text }
 type Names = Map<Text, List<Number>>
 
 pub fn plan(all: [Take]) -> Plan {
+  claim result.places(all)
+
   is_sectioned = restarts_numbering(all)
   var labels = all.map(each => labels_of(each, is_sectioned))
   is_fully_numbered = has_full_numbering(labels, is_sectioned)
@@ -29,15 +72,21 @@ pub fn plan(all: [Take]) -> Plan {
   for each in labels { learn_names(edit names, each) }
   order = most_telling_first(labels)
   for at in order {
-    if not is_sectioned and fits_by_position(labels[at], names) {
-      for position, edit label in labels[at] { label.number = nth(position) }
-      learn_names(edit names, labels[at])
+    invariant labels.size == all.size
+    invariant every position, each in all {
+      has_numbers_of(labels[position], each.entries, is_sectioned)
     }
+
+    if not is_sectioned { number_by_position(edit labels[at], edit names) }
   }
 
-  var movements = numbered_movements(labels.flatten(), is_sectioned)
+  var movements = numbered_movements(labels, is_sectioned)
+  spec numbered = movements
   places = labels.map(each => places_of(each, names))
   for at in order {
+    invariant numbering.are_in_order(movements)
+    invariant every movement in numbered { movements.has(movement) }
+
     // Beside a fully numbered performance, a stray "Finale" is another name for one of its
     // movements. It's only a new movement if there's no room for that.
     may_be_aliases = is_fully_numbered
@@ -47,12 +96,37 @@ pub fn plan(all: [Take]) -> Plan {
   }
 
   if movements.is_empty() { movements.push(Movement { place: :named("", 1), shown: "" }) }
-  spans = List.filled_by(all.size, at => {
-    is_excerpt = all[at].entries.any(entry => entry.title.is_excerpt)
-    places[at].map(place => if is_excerpt { none } else { span_of(movements, place) })
-  })
+  outline = Outline { movements, is_sectioned }
+  prove every number: Number {
+    if numbering.knows(numbered, number) { numbering.knows(outline.movements, number) }
+  } by {
+    numbering.stays_known(numbered, outline.movements, number)
+  }
 
-  Plan { movements: movements.map(movement => movement.shown), spans }
+  prove every at, each in all { outline.can_place(each.entries, places[at]) }
+  spans = List.filled_by(all.size, at => outline.spans_of(all[at].entries, places[at]))
+  Plan { outline, spans }
+}
+
+spec fn has_numbers_of(labels: [Label], entries: [Entry], is_sectioned: Bool) -> Bool {
+  labels.size == entries.size and every at, entry in entries {
+    if number_in(entry.title, is_sectioned) is some(number) { labels[at].number == number }
+  }
+}
+
+spec fn Outline.can_place(self, entries: [Entry], places: [Place]) -> Bool {
+  places.size == entries.size and every at, entry in entries {
+    if @number_in(entry.title) is some(number) {
+      places[at] == :numbered(number) and numbering.knows(@movements, number)
+    }
+  }
+}
+
+fn Outline.spans_of(self, entries: [Entry], places: [Place]) -> List<Span?> {
+  claim if @can_place(entries, places) { @places(entries, result) }
+
+  is_excerpt = entries.any(entry => entry.title.is_excerpt)
+  places.map(place => if is_excerpt { none } else { span_of(@movements, place) })
 }
 
 // Numbers that run on through the acts have I only in the first, and get further in each.
@@ -79,6 +153,8 @@ pub fn has_titles_as_names(each: Take) -> Bool {
 }
 
 fn labels_of(each: Take, is_sectioned: Bool) -> List<Label> {
+  claim has_numbers_of(result, each.entries, is_sectioned)
+
   titles_are_names = has_titles_as_names(each)
   each.entries.map(entry => {
     name = if titles_are_names { entry.title.work } else { entry.title.name }
@@ -102,7 +178,7 @@ fn nth(position: Size) -> Number? {
 }
 
 fn has_full_numbering(labels: [List<Label>], is_sectioned: Bool) -> Bool {
-  movements = numbered_movements(labels.flatten(), is_sectioned)
+  movements = numbered_movements(labels, is_sectioned)
   not movements.is_empty() and labels.any(each => {
     movements.all(known => each.any(label => label.number is some(n) and n.covers(known.place)))
   })
@@ -124,9 +200,23 @@ fn most_telling_first(labels: [List<Label>]) -> List<Int> {
   List.filled_by(labels.size, at => at).sorted_by(at => (-labels[at].size, -counts[sequences[at]]))
 }
 
+fn number_by_position(edit labels: List<Label>, edit names: Names) {
+  // A position never overrules a numeral.
+  claim labels.size == old labels.size
+  claim every at, label in old labels { label.number is none or labels[at].number == label.number }
+
+  if not fits_by_position(labels, names) { return }
+  for position, edit label in labels { label.number = nth(position) }
+  learn_names(edit names, labels)
+}
+
 // Whether a take with no numerals can be numbered from I. Some name has to confirm it, as "Clair de
 // lune" does in third place if another album calls it III, and nothing may contradict it.
 fn fits_by_position(labels: [Label], names: Names) -> Bool {
+  claim if result {
+    every label in labels { label.number is none }
+  }
+
   var is_confirmed = false
   for position, label in labels {
     number = nth(position) else return false
@@ -143,14 +233,33 @@ fn fits_by_position(labels: [Label], names: Names) -> Bool {
   is_confirmed
 }
 
-fn numbered_movements(labels: [Label], is_sectioned: Bool) -> List<Movement> {
-  numbering.implied_by(Set.of(labels.filter_map(label => label.number)).keys(), is_sectioned)
+fn numbered_movements(labels: [List<Label>], is_sectioned: Bool) -> List<Movement> {
+  claim numbering.are_in_order(result)
+  claim every each in labels {
+    every label in each {
+      if label.number is some(number) { numbering.knows(result, number) }
+    }
+  }
+
+  numbers = labels.flat_map(each => each.filter_map(label => label.number))
+  numbering.implied_by(Set.of(numbers).keys(), is_sectioned)
 }
 
 // A track with no numeral takes the next number that its name has elsewhere.
 fn places_of(labels: [Label], names: Names) -> List<Place> {
+  // A name never overrules a numeral.
+  claim result.size == labels.size
+  claim every at, label in labels {
+    if label.number is some(own) { result[at] == :numbered(own) }
+  }
+
   var places = List<Place>(), appearances = Map<Text, Int>(), reached = (0, 0, 0)
-  for label in labels {
+  for done, label in labels {
+    invariant places.size == done
+    invariant every at in 0..done {
+      if labels[at].number is some(own) { places[at] == :numbered(own) }
+    }
+
     candidates = (names.get(label.key) else []).sorted_by(number => number.order())
     if (label.number
           else candidates.first_where(each => each.order() > reached)
@@ -171,6 +280,12 @@ fn places_of(labels: [Label], names: Names) -> List<Place> {
 }
 
 fn span_of(movements: [Movement], place: Place) -> Span? {
+  claim if place is :numbered(number)
+      and numbering.are_in_order(movements)
+      and numbering.knows(movements, number) {
+    is_span_of(result, number, movements)
+  }
+
   start = try movements.find_where(movement => holds(place, movement))
   Span { start, end: (try movements.find_last_where(movement => holds(place, movement))) + 1 }
 }
@@ -196,11 +311,17 @@ fn has_room(movements: [Movement], places: [Place]) -> Bool {
 
 // Adds a take's new names, each beside its neighbor in that take.
 fn add_named(edit movements: List<Movement>, labels: [Label], places: [Place]) {
+  claim if numbering.are_in_order(old movements) { numbering.are_in_order(movements) }
+  claim every movement in old movements { movements.has(movement) }
+
   var at = places.filter_map(place => span_of(movements, place)).first()?.start else movements.size
   for position, place in places {
+    invariant if numbering.are_in_order(old movements) { numbering.are_in_order(movements) }
+    invariant every movement in old movements { movements.has(movement) }
+
     if span_of(movements, place) is some(span) {
       at = span.end
-    } else if not labels[position].key.is_empty() {
+    } else if place is :named(key, _) and not key.is_empty() {
       movements.insert(at, Movement { place, shown: labels[position].name })
       at += 1
     }

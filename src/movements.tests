@@ -10,13 +10,15 @@ fn plan_of(albums: [Str]) -> Plan {
   plan_for(tracks)
 }
 
-fn known(albums: [Str]) -> Text { plan_of(albums).movements.join(" | ") }
+fn names_in(found: Plan) -> List<Text> { found.outline.movements.map(movement => movement.shown) }
+
+fn known(albums: [Str]) -> Text { names_in(plan_of(albums)).join(" | ") }
 
 // The movements that each track of the last album holds.
 fn placed(albums: [Str]) -> Text {
   found = plan_of(albums)
   found.spans[found.spans.size - 1]
-    .map(span => if span is some(s) { found.movements[s.start..s.end].join("+") } else { "?" })
+    .map(span => if span is some(s) { names_in(found)[s.start..s.end].join("+") } else { "?" })
     .join(" | ")
 }
 
@@ -67,5 +69,5 @@ test "a title with no movement is the whole work only if no movements are known"
 
 test "different titles under one catalog number are movements" {
   tracks = fixtures.album("A", "P", ["Prelude, BWV 846", "Fugue, BWV 846"])
-  expect plan_for(tracks).movements == ["Prelude, BWV 846", "Fugue, BWV 846"]
+  expect names_in(plan_for(tracks)) == ["Prelude, BWV 846", "Fugue, BWV 846"]
 }

@@ -52,6 +52,11 @@ pub spec fn knows_numeral(movements: [Movement], section: Int, numeral: Numeral)
     }
 }
 
+pub proof fn stays_known(fewer: [Movement], more: [Movement], number: Number) {
+  require every movement in fewer { more.has(movement) }
+  claim if knows(fewer, number) { knows(more, number) }
+}
+
 // The numbered movements are in the order of their numbers, and none is there twice.
 pub spec fn are_in_order(movements: [Movement]) -> Bool {
   every later in 0..movements.size {

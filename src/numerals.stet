@@ -6,7 +6,8 @@ import ./tokens { Tokens }
 pub type Count = Int where 1 <= it <= 999
 
 // One track may hold several movements (III-IV), or a part of one (IVb, whose `part` is 2).
-pub data Numeral { first: Count, last: Count, part: Count? = none } where first <= last
+pub data Numeral { first: Count, last: Count, part: Count? = none }
+  where first <= last and (part is none or first == last)
 
 // The numeral is written from the token `start`, and the movement's name from `end`.
 pub data Found { numeral: Numeral, start: Int, end: Int }

@@ -1,15 +1,15 @@
 // A performance of a work as one album issues it, and whether it's complete.
 import ./composers { Composer }
 import ./credits
-import ./movements { Span }
+import ./movements { Outline, Span }
 import ./takes { Take }
 
 pub data Work {
   id: Size,  // Two works may have the same title.
   composer: Composer,
   title: Text,
-  movements: List<Text>,  // all that are known for it, in playing order
-  keywords: List<Text>,   // from its composer and every spelling of its title
+  outline: Outline,
+  keywords: List<Text>,  // from its composer and every spelling of its title
 }
 
 pub type Performance {
@@ -21,8 +21,9 @@ pub type Performance {
   pub readonly is_complete: Bool,
 }
   claim @spans.size == @tracks.entries.size
+  claim @work.outline.places(@tracks.entries, @spans)
   claim @seconds == @tracks.entries.sum(entry => entry.track.seconds)
-  claim @is_complete == plays_through(@spans, @work.movements.size)
+  claim @is_complete == plays_through(@spans, @work.outline.movements.size)
 
 // The first track starts the work, each starts where the one before it ended, and the last ends it.
 pub spec fn plays_through(spans: [Span?], movement_count: Int) -> Bool {
@@ -43,12 +44,12 @@ spec fn holds(span: Span?, movement: Int) -> Bool {
 
 // What a listener would notice: a movement left out or played twice, or a track that's no movement.
 pub proof fn each_movement_is_heard_once(performance: Performance, movement: Int) {
-  require performance.is_complete, 0 <= movement < performance.work.movements.size
+  require performance.is_complete, 0 <= movement < performance.work.outline.movements.size
   claim performance.spans.count(span => holds(span, movement)) == 1
   claim every span in performance.spans { span is not none }
 
   heard_once_so_far(
-    performance.spans, performance.work.movements.size, movement, performance.spans.size,
+    performance.spans, performance.work.outline.movements.size, movement, performance.spans.size,
   )
 }
 
@@ -80,10 +81,11 @@ pub fn Performance.new(
   take spans: List<Span?>,
 ) -> Performance {
   require spans.size == tracks.entries.size
+  proved require work.outline.places(tracks.entries, spans)
 
   Performance {
     seconds: tracks.entries.sum(entry => Int(entry.track.seconds)),
-    is_complete: is_whole(spans, work.movements.size),
+    is_complete: is_whole(spans, work.outline.movements.size),
     work,
     tracks,
     spans,
@@ -112,7 +114,8 @@ pub fn Performance.flaw(self) -> Text? {
   if @spans.has(none) { return "can't tell which movement a track is" }
 
   var lacking = List<Text>(), repeated = List<Text>()
-  for at, name in @work.movements {
+  for at, movement in @work.outline.movements {
+    name = movement.shown
     times = @spans.count(span => span is some(held) and held.start <= at < held.end)
     if times == 0 { lacking.push(name) }
     if times > 1 {
