@@ -1,6 +1,7 @@
 // Regroups the export's tracks into composers, works and performances.
 import ./catalogs
 import ./composers { Composer }
+import ./credits
 import ./discs
 import ./export { Track }
 import ./identity
@@ -33,6 +34,10 @@ pub fn regroup(take tracks: List<Track>) -> List<Performance> {
   // The export has nothing else between two tracks of a performance.
   claim every each in result { takes.is_uninterrupted(each.tracks.entries, old tracks) }
 
+  // Two works never share an id, so performances that are listed or folded together have one
+  // outline.
+  claim has_ids_in(result, 0, Int.max_value())
+
   by_composer = entries_by_composer(export.without_repeats(tracks))
   spec groups = by_composer
   prove every entry: Entry {
@@ -41,6 +46,7 @@ pub fn regroup(take tracks: List<Track>) -> List<Performance> {
 
   var all = List<Performance>(), id = 0
   for done, (composer, entries) in take by_composer {
+    invariant 0 <= id and has_ids_in(all, 0, id)
     invariant every entry: Entry {
       is_in_a_performance(entry, all) == is_in_a_group(entry, groups[..done])
     }
@@ -66,7 +72,18 @@ pub fn regroup(take tracks: List<Track>) -> List<Performance> {
 }
 
 spec fn is_read_from(entry: Entry, tracks: [Track]) -> Bool {
-  tracks.has(entry.track) and discs.spans_disc(entry.extent, entry.track, tracks)
+  tracks.has(entry.track)
+    and entry.title == titles.of_track(entry.track)
+    and entry.names == credits.parse(entry.track.performers)
+    and discs.spans_disc(entry.extent, entry.track, tracks)
+}
+
+spec fn has_ids_in(all: [Performance], start: Int, end: Int) -> Bool {
+  every one in all {
+    start <= one.work.id < end and every other in all {
+      if one.work.id == other.work.id { one.work == other.work }
+    }
+  }
 }
 
 spec fn is_in_a_group(entry: Entry, groups: [(Composer, List<Entry>)]) -> Bool {
@@ -124,8 +141,11 @@ fn performances_of(
     is_in_a_performance(entry, result) == is_in_a_draft(entry, old drafts)
   }
 
+  claim old id <= id and has_ids_in(result, old id, id)
+
   var all = List<Performance>()
   for done, draft in take drafts {
+    invariant old id <= id and has_ids_in(all, old id, id)
     invariant every entry: Entry {
       is_in_a_performance(entry, all) == is_in_a_draft(entry, (old drafts)[..done])
     }
@@ -142,11 +162,14 @@ fn Draft.into_performances(take self, composer: Composer, id: Size) -> List<Perf
     is_in_a_performance(entry, result) == takes.is_in_a_take(entry, old @takes)
   }
 
+  claim every each in result { each.work.id == id and each.work == result[0].work }
+
   Draft { title, takes: found, plan } = take self
   keywords = search.keywords("{composer.name} {spellings_of(found)}")
   work = Frozen.of(Work { id, composer, title, outline: plan.outline, keywords })
   var all = List<Performance>()
   for at, each in take found {
+    invariant every made in all { made.work == work }
     invariant all.map(made => made.tracks) == (old @takes)[..at]
 
     all.push(Performance(work, each, plan.spans[at]))

@@ -2,6 +2,7 @@
 import ./composers { Composer }
 import ./credits
 import ./movements { Outline, Span }
+import ./numbering { Number }
 import ./takes { Take }
 
 pub data Work {
@@ -73,6 +74,115 @@ pub proof fn movements_are_heard_in_order(performance: Performance, earlier: Int
   if later > earlier + 1 {
     movements_are_heard_in_order(performance, earlier, later - 1)
   }
+}
+
+// What a track's title says, if it has a numeral.
+spec fn Performance.number_at(self, at: Int) -> Number? {
+  @work.outline.number_in((try @tracks.entries.get(at)).title)
+}
+
+// Some track's numeral covers this movement, or a part of it if `part` is none. A track that has no
+// numeral may be any movement, as far as these proofs know.
+spec fn Performance.may_play(self, section: Int, count: Int, part: Int?) -> Bool {
+  any at in 0..@tracks.entries.size {
+    if @number_at(at) is some(number) {
+      number.section == section
+        and number.numeral.first <= count <= number.numeral.last
+        and if part is some(wanted) and number.numeral.part is some(held) { held == wanted }
+    }
+  }
+}
+
+// What a presenter would notice in the titles: another album has a IV, and this one lacks IV or
+// III.
+pub proof fn no_numeral_is_missing(
+  whole: Performance,
+  other: Performance,
+  at: Int,
+  known: Number,
+  count: Int,
+) {
+  require whole.is_complete, whole.work == other.work, other.number_at(at) == known
+  require 1 <= count <= known.numeral.last
+  claim whole.may_play(known.section, count, none)
+
+  all = whole.work.outline.movements
+  prove numbering.has_movement(all, known.section, count)
+  if all.find_where(movement => movement.is_at(known.section, count)) is some(position) {
+    some_title_covers(whole, position)
+  }
+}
+
+// Or another album has a IVc, and this one stops at IVb.
+pub proof fn no_part_is_missing(
+  whole: Performance,
+  other: Performance,
+  at: Int,
+  known: Number,
+  part: Int,
+) {
+  require whole.is_complete, whole.work == other.work, other.number_at(at) == known
+  require known.numeral.part is some(finest) and 1 <= part <= finest
+  claim whole.may_play(known.section, known.numeral.first, part)
+
+  (all, count) = (whole.work.outline.movements, known.numeral.first)
+  prove numbering.has_part(all, known.section, count, part)
+  if all.find_where(each => each.is_at(known.section, count) and each.part() == part)
+      is some(position) {
+    some_title_covers(whole, position)
+  }
+}
+
+proof fn some_title_covers(whole: Performance, position: Int) {
+  require whole.is_complete, 0 <= position < whole.work.outline.movements.size
+  require whole.work.outline.movements[position].place is :numbered(_)
+  claim any at in 0..whole.tracks.entries.size {
+    if whole.number_at(at) is some(number) {
+      number.covers(whole.work.outline.movements[position].place)
+    }
+  }
+
+  each_movement_is_heard_once(whole, position)
+  if whole.spans.find_where(span => holds(span, position)) is some(at) {
+    prove if whole.number_at(at) is some(number) {
+      number.covers(whole.work.outline.movements[position].place)
+    }
+  }
+}
+
+// Or a numeral comes twice, or before a lower one.
+pub proof fn numerals_only_rise(
+  whole: Performance,
+  earlier: Int,
+  later: Int,
+  one: Number,
+  other: Number,
+) {
+  require whole.is_complete, earlier < later
+  require whole.number_at(earlier) == one, whole.number_at(later) == other
+  claim one.section < other.section
+    or (one.section == other.section and one.numeral.last < other.numeral.first)
+    or (one.section == other.section
+      and one.numeral.last == other.numeral.first
+      and one.numeral.part is some(part)
+      and other.numeral.part is some(later_part)
+      and part < later_part)
+
+  all = whole.work.outline.movements
+  movements_are_heard_in_order(whole, earlier, later)
+  prove movements.is_span_of(whole.spans[earlier], one, all) and numbering.knows(all, one)
+  prove movements.is_span_of(whole.spans[later], other, all) and numbering.knows(all, other)
+  ending =
+    all.find_where(each => each.is_at(one.section, one.numeral.last) and one.covers(each.place))
+  opening = all.find_where(
+    each => each.is_at(other.section, other.numeral.first) and other.covers(each.place)
+  )
+  prove ending is some(end)
+    and opening is some(start)
+    and end < start
+    and numbering.may_precede(all[end], all[start])
+    and not one.covers(all[start].place)
+    and not other.covers(all[end].place)
 }
 
 pub fn Performance.new(
