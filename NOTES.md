@@ -25,6 +25,10 @@
 6. No track of the export is silently lost.
 
 ## Other rules
+The export
+- A quoted cell may have several lines. It's refused if its first two would read as tracks, since a
+  stray quote has then taken in the rows after it.
+
 Composers
 - Initials or a bare surname join the one fuller name that they could mean, and stay apart if there
   are several. That also joins two people if one's name is the other's with a word left out.

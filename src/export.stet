@@ -69,7 +69,7 @@ type Layout { positions: Map<Column, Size>, width: Size }
 
 pub fn read_tracks(bytes: [u8]) -> List<Track> fails Refused {
   file = decode(bytes)
-  separator = csv.guess_separator(file)
+  separator = separator_of(file)
   text = csv.repair(file, separator, csv.Leniency { quotes: :allow_bare, allow_lone_cr: true })
   var reader = csv.reader(text, separator)
   if not next_row(edit reader) { fail Refused { mistakes: ["the file is empty"] } }
@@ -78,6 +78,11 @@ pub fn read_tracks(bytes: [u8]) -> List<Track> fails Refused {
   var tracks = List<Track>(), mistakes = List<Text>()
   while next_row(edit reader) {
     if reader.row.all(cell => cell.is_blank()) { continue }
+    if layout.has_swallowed_a_row(reader.row, separator) {
+      mistakes.push("line {reader.line}: a quote isn't closed before the next track")
+      continue
+    }
+
     tracks.push(layout.read_track(reader.row)) catch bad {
       mistakes.push("line {reader.line}: {bad.reason}")
     }
@@ -85,6 +90,22 @@ pub fn read_tracks(bytes: [u8]) -> List<Track> fails Refused {
 
   if not mistakes.is_empty() { fail Refused { mistakes } }
   tracks
+}
+
+const separators: List<csv.Separator> = [',', ';', '\t']
+
+// The header decides if it can, since credits that are full of commas would mislead a guess.
+fn separator_of(file: Str) -> csv.Separator {
+  first_line = file.cut_in(line_breaks).0.trim_prefix("\u{feff}").replace("\"", "")
+  for separator in separators {
+    _ = read_layout(first_line.split(separator).map(cell => cell.text())) catch Refused(_) {
+      continue
+    }
+
+    return separator
+  }
+
+  csv.guess_separator(file)
 }
 
 fn next_row(edit reader: csv.Reader) -> Bool fails Refused {
@@ -130,6 +151,29 @@ fn read_layout(header: [Text]) -> Layout fails Refused {
 fn Layout.cell(self, row: [Text], column: Column) -> Text {
   position = @positions.get(column) else return ""
   unicode.words(unicode.nfc(row[position])).join(" ")
+}
+
+// A stray quote at the start of a cell takes in every row up to the next quote. A cell may really
+// have several lines, so this is only true if its first two would read as tracks without the quote.
+fn Layout.has_swallowed_a_row(self, row: [Text], separator: csv.Separator) -> Bool {
+  for at, cell in row {
+    if not cell.has('\n') and not cell.has('\r') { continue }
+    lines = cell.split_in(line_breaks)
+      .filter(line => not line.is_blank())
+      .map(line => line.split(separator).map(part => part.text()))
+    [first, second, ..] = lines else continue
+    next = if lines.size == 2 { second + row[at + 1..] } else { second }
+    if @is_track(row[..at] + first) and @is_track(next) { return true }
+  }
+
+  false
+}
+
+const line_breaks = ascii_set("\r\n")
+
+fn Layout.is_track(self, row: [Text]) -> Bool {
+  _ = @read_track(row) catch BadCell(_) { return false }
+  true
 }
 
 fn Layout.read_track(self, row: [Text]) -> Track fails BadCell {

@@ -61,3 +61,52 @@ test "any bytes are either read or refused" (bytes: List<u8>) {
     return
   }
 }
+
+test "a stray quote doesn't swallow the rows after it" {
+  between = each("", "A,2,C,Air,P,2:00\n", "\n")
+  file = header + "A,1,C,\"Eroica,P,1:00\n{between}A,3,C,Single 12\",P,3:00\n"
+  expect mistakes_in(file.replace("\n", each("\n", "\r\n")))
+    == ["line 2: a quote isn't closed before the next track"]
+}
+
+test "commas in the cells don't hide that semicolons separate them" {
+  row = "A;1;C;\"a,b,c,d,e,f\ng,h,i,j,k,l\";P;1\n"
+  quoted = "\"Air\";\"0\";\"C\";\"a,b,c,d,e,f\ng,h,i,j,k,l\";\"Air\";\"1\"\n"
+  expect read_tracks(header.replace(",", ";") + each(row, quoted).repeat(2)).size == 2
+}
+
+// Each is a cell's text, and how it's read.
+const awkward_cells = [
+  ("Air", "Air"),
+  ("\"Eroica\"", "\"Eroica\""),
+  ("12\"", "12\""),
+  ("a, b; c\td", "a, b; c d"),
+  ("Rey, ténor\nAx, piano", "Rey, ténor Ax, piano"),
+  ("first\r\nsecond", "first second"),
+  ("a,b,c,d,e,f\ng,h,i,j,k,l", "a,b,c,d,e,f g,h,i,j,k,l"),
+]
+
+test "every row is read as one track, whatever its cells hold" (
+  rows: List<(u8, u8, u8, TrackSeconds)>,
+  style: u8,
+) {
+  separator = [",", ";", "\t"][style % 3]
+  var file = header.replace(",", separator), expected = List<Track>()
+  for number, (first, second, third, seconds) in rows {
+    [album, title, performers] = [first, second, third].map(
+      drawn => awkward_cells[drawn % awkward_cells.size]
+    ) else panic("three were drawn")
+    cells: List<Text> = [album.0, "{number}", "C", title.0, performers.0, "{seconds}"]
+    file.add(cells.map(cell => "\"" + cell.replace("\"", "\"\"") + "\"").join(separator) + "\n")
+    expected.push(Track {
+      album: Album { title: album.1 },
+      number,
+      composer: "C",
+      title: title.1,
+      performers: performers.1,
+      seconds,
+    })
+  }
+
+  expect read_tracks(file) == expected
+}
