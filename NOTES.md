@@ -1,6 +1,11 @@
 # Notes
 
 ## Open questions
+- **May a work go on to the next disc after a filler?** With I and II, an overture, and then III and
+  IV on disc 2, it's taken for two incomplete performances. If the export lacks the overture, nothing
+  shows the gap, and it's one: the total in a track number such as 2/3 isn't used.
+- **Is "Act I: I" and then "Act II: II" a whole work?** It's taken for one whose numbers run on,
+  unless another track shows that each act has its own.
 - **Is `45"` a time?** It could be meant as 45 seconds, so it's never read as minutes: a `"` only
   closes a time that has `:` or `'`. Otherwise it's invalid, and so is `45''`.
 - **What about a digit or a `:` that leaves no time, as in `35:75` or `1:05:00`?** It's invalid like
