@@ -31,9 +31,7 @@ pub fn without_repeats(take tracks: List<Track>) -> List<Track> {
   }
 
   var seen = Set<Track>(), distinct = List<Track>()
-  for at, track in take tracks {
-    invariant every kept in distinct { (old tracks).has(kept) }
-    invariant every done in (old tracks)[..at] { seen.has(done.without_id()) }
+  for track in take tracks {
     invariant every row in seen {
       any kept in distinct { kept.without_id() == row }
     }

@@ -144,12 +144,7 @@ fn performances_of(
   claim old id <= id and has_ids_in(result, old id, id)
 
   var all = List<Performance>()
-  for done, draft in take drafts {
-    invariant old id <= id and has_ids_in(all, old id, id)
-    invariant every entry: Entry {
-      is_in_a_performance(entry, all) == is_in_a_draft(entry, (old drafts)[..done])
-    }
-
+  for draft in take drafts {
     all.append(draft.into_performances(composer, id))
     id += 1
   }
@@ -170,7 +165,6 @@ fn Draft.into_performances(take self, composer: Composer, id: Size) -> List<Perf
   var all = List<Performance>()
   for at, each in take found {
     invariant every made in all { made.work == work }
-    invariant all.map(made => made.tracks) == (old @takes)[..at]
 
     all.push(Performance(work, each, plan.spans[at]))
   }

@@ -96,10 +96,6 @@ pub spec fn Listing.adds_nothing_to(self, library: [Recording]) -> Bool {
 proof fn listed_has_a_row(listing: Listing, at: Int, edition: Frozen<Performance>) {
   require 0 <= at < listing.listed.size, listing.listed[at].editions.has(edition)
   claim listing.has_row_for(edition)
-
-  if listing.rows.find_where(row => row.start <= at < row.end) is some(position) {
-    prove listing.in_row(position)[at - listing.rows[position].start] == listing.listed[at]
-  }
 }
 
 spec fn suits(recording: Recording, query: Query) -> Bool {

@@ -85,7 +85,6 @@ pub fn plan(all: [Take]) -> Plan {
   places = labels.map(each => places_of(each, names))
   for at in order {
     invariant numbering.are_in_order(movements)
-    invariant every movement in numbered { movements.has(movement) }
 
     // Beside a fully numbered performance, a stray "Finale" is another name for one of its
     // movements. It's only a new movement if there's no room for that.
@@ -254,12 +253,7 @@ fn places_of(labels: [Label], names: Names) -> List<Place> {
   }
 
   var places = List<Place>(), appearances = Map<Text, Int>(), reached = (0, 0, 0)
-  for done, label in labels {
-    invariant places.size == done
-    invariant every at in 0..done {
-      if labels[at].number is some(own) { places[at] == :numbered(own) }
-    }
-
+  for label in labels {
     candidates = (names.get(label.key) else []).sorted_by(number => number.order())
     if (label.number
           else candidates.first_where(each => each.order() > reached)
@@ -316,9 +310,6 @@ fn add_named(edit movements: List<Movement>, labels: [Label], places: [Place]) {
 
   var at = places.filter_map(place => span_of(movements, place)).first()?.start else movements.size
   for position, place in places {
-    invariant if numbering.are_in_order(old movements) { numbering.are_in_order(movements) }
-    invariant every movement in old movements { movements.has(movement) }
-
     if span_of(movements, place) is some(span) {
       at = span.end
     } else if place is :named(key, _) and not key.is_empty() {

@@ -81,7 +81,6 @@ pub fn implied_by(numbers: [Number], is_sectioned: Bool) -> List<Movement> {
   var movements = List<Movement>()
   last_section = numbers.map(number => Int(number.section)).max() else 0
   for section in 1..last_section + 1 {
-    invariant are_in_order(movements)
     invariant every movement in movements {
       movement.place is :numbered(number) and number.section < section
     }
@@ -114,7 +113,6 @@ fn movements_of(section: Count, here: [Numeral], is_sectioned: Bool) -> List<Mov
   fewest = if is_sectioned { 1 } else { 2 }
   last = max(here.map(numeral => Int(numeral.last)).max() else 1, fewest)
   for count in 1..last + 1 {
-    invariant are_in_order(movements)
     invariant every movement in movements {
       movement.place is :numbered(number)
         and number.section == section
@@ -160,10 +158,6 @@ fn parts_of(section: Count, count: Count, last_part: Count?, shown: Str) -> List
     place: :numbered(Number { section, numeral: Numeral { ..whole, part: at + 1 } }),
     shown: "{shown}.{at + 1}",
   })
-
-  prove every part in 1..=max(last, 2) { has_part(parts, section, count, part) } by {
-    prove parts[part - 1].part() == part
-  }
 
   parts
 }

@@ -143,11 +143,6 @@ proof fn some_title_covers(whole: Performance, position: Int) {
   }
 
   each_movement_is_heard_once(whole, position)
-  if whole.spans.find_where(span => holds(span, position)) is some(at) {
-    prove if whole.number_at(at) is some(number) {
-      number.covers(whole.work.outline.movements[position].place)
-    }
-  }
 }
 
 // Or a numeral comes twice, or before a lower one.

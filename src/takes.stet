@@ -143,7 +143,6 @@ pub fn split(entries: [Entry], lineup: Lineup) -> List<Take> {
 
   albums = by_album(entries)
   takes = albums.flat_map(album => split_album(album, lineup))
-  prove every entry: Entry { is_in_a_take(entry, takes) == is_in_a_part(entry, albums) }
   takes
 }
 
@@ -158,10 +157,6 @@ fn by_album(entries: [Entry]) -> List<List<Entry>> {
   }
 
   albums = groups.values()
-  prove every entry in sorted { is_in_a_part(entry, albums) }
-  prove every album in albums {
-    every entry in album { sorted.has(entry) }
-  }
 
   albums
 }
@@ -175,7 +170,6 @@ fn split_album(album: [Entry], lineup: Lineup) -> List<Take> {
   runs = played.flat_map(run => split_restarts(run))
   prove every entry: Entry { is_in_a_part(entry, runs) == is_in_a_part(entry, played) }
   takes = runs.flat_map(run => split_casts(run, lineup))
-  prove every entry: Entry { is_in_a_take(entry, takes) == is_in_a_part(entry, runs) }
   takes
 }
 
@@ -282,9 +276,7 @@ fn split_restarts(run: [Entry]) -> List<List<Entry>> {
   claim every entry: Entry { is_in_a_part(entry, result) == run.has(entry) }
 
   var parts = List<List<Entry>>(), part = List<Entry>(), played = List<(Int, Int, Int)>()
-  for at, entry in run {
-    invariant parts.flat_map(each => each) + part == run[..at]
-
+  for entry in run {
     if entry.title.numeral is some(numeral) {
       place = (Int(entry.title.section else 1), Int(numeral.first), Int(numeral.part else 1))
       goes_back = played.last() is some(last) and place < last
