@@ -51,6 +51,9 @@ fn main() -> u8 {
       and printed == playlist.format(choice).bytes
   }
 
+  // Only the screen and the command line's help print anything else.
+  claim never uses Stdout except [io.write_stdout, run_on_screen, cli.read, cli.report]
+
   // It's printed once, and the program doesn't report success unless that worked.
   claim io.write_stdout.calls.size <= 1
   claim result != 0

@@ -142,8 +142,7 @@ pub fn split(entries: [Entry], lineup: Lineup) -> List<Take> {
   claim every entry: Entry { is_in_a_take(entry, result) == entries.has(entry) }
 
   albums = by_album(entries)
-  takes = albums.flat_map(album => split_album(album, lineup))
-  takes
+  albums.flat_map(album => split_album(album, lineup))
 }
 
 fn by_album(entries: [Entry]) -> List<List<Entry>> {
@@ -156,9 +155,7 @@ fn by_album(entries: [Entry]) -> List<List<Entry>> {
     groups.get(entry.track.album) is some(album) and album.has(entry)
   }
 
-  albums = groups.values()
-
-  albums
+  groups.values()
 }
 
 fn split_album(album: [Entry], lineup: Lineup) -> List<Take> {
@@ -169,8 +166,7 @@ fn split_album(album: [Entry], lineup: Lineup) -> List<Take> {
   prove every entry: Entry { is_in_a_part(entry, played) == is_in_a_part(entry, linked) }
   runs = played.flat_map(run => split_restarts(run))
   prove every entry: Entry { is_in_a_part(entry, runs) == is_in_a_part(entry, played) }
-  takes = runs.flat_map(run => split_casts(run, lineup))
-  takes
+  runs.flat_map(run => split_casts(run, lineup))
 }
 
 fn split_casts(run: [Entry], lineup: Lineup) -> List<Take> {
