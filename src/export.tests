@@ -110,3 +110,8 @@ test "every row is read as one track, whatever its cells hold" (
 
   expect read_tracks(file) == expected
 }
+
+test "a date with no year is refused, since the year tells performances apart" {
+  expect mistakes_in(header.replace("\n", ",recorded\n") + "A,1,C,T,P,1:00,29/03/74")
+    == [`line 2: the recording date "29/03/74" has no year`]
+}

@@ -37,3 +37,29 @@ test "a title that could be either of two works joins neither" {
 test "the order of the titles doesn't matter" (titles: List<Text>) {
   expect identify(titles) == identify(titles.reversed())
 }
+
+test "each key is one work in both languages, and no two keys are" {
+  var titles = List<Text>()
+  for (note, french) in [
+    ("C", "ut"),
+    ("D", "ré"),
+    ("E", "mi"),
+    ("F", "fa"),
+    ("G", "sol"),
+    ("A", "la"),
+    ("B", "si"),
+  ] {
+    for (accidental, french_accidental) in [("", ""), ("-flat", " bémol"), ("-sharp", " dièse")] {
+      for (mode, french_mode) in [("major", "majeur"), ("minor", "mineur")] {
+        both: List<Text> = [
+          "Sonata in {note}{accidental} {mode}",
+          "Sonate en {french}{french_accidental} {french_mode}",
+        ]
+        expect count_works(both) == 1
+        titles.append(both)
+      }
+    }
+  }
+
+  expect count_works(titles) == 7 * 3 * 2
+}

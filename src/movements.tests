@@ -71,3 +71,7 @@ test "different titles under one catalog number are movements" {
   tracks = fixtures.album("A", "P", ["Prelude, BWV 846", "Fugue, BWV 846"])
   expect names_in(plan_for(tracks)) == ["Prelude, BWV 846", "Fugue, BWV 846"]
 }
+
+test "a name between two neighboring numerals is a new movement" {
+  expect known(["I. Allegro | II. Presto", "Allegro | Blumine | Presto"]) == "I | Blumine | II"
+}
