@@ -336,3 +336,14 @@ test "any stray key in a time stops everything until it's deleted" (
     expect screen_after(mended) == screen_after("\t{keys}")
   }
 }
+
+const ctrl_h = "\x08"
+
+fn pasted(text: Str) -> Text { "\x1b[200~{text}\x1b[201~" }
+
+test "Backspace works where it sends Ctrl-H, and a time can be pasted" {
+  expect heading_after("17{ctrl_h}6").ends_with("Time left: 16:00")
+  expect heading_after("17{pasted(":")}30").ends_with("Time left: 17:30")
+  expect heading_after(pasted("17:30\n")).ends_with("Time left: 17:30")
+  expect screen_after("/ravelx{ctrl_h}") == screen_after("/ravel")
+}
