@@ -347,3 +347,31 @@ test "Backspace works where it sends Ctrl-H, and a time can be pasted" {
   expect heading_after(pasted("17:30\n")).ends_with("Time left: 17:30")
   expect screen_after("/ravelx{ctrl_h}") == screen_after("/ravel")
 }
+
+// Backspace as terminals send it, and Delete.
+const erasers = ["\x7f", ctrl_h, "\x1b[3~"]
+
+type Stroke = typed(u8) | pasted(u8, u8) | erased(u8)
+
+fn time_key(drawn: u8) -> Text { ["1", "7", "0", ":"][drawn % 4] }
+
+test "however my terminal sends it, the time is what a line editor would hold" (
+  strokes: List<Stroke>,
+) {
+  var keys = "", line = ""
+  for stroke in strokes.first_items(8) {
+    match stroke {
+      :typed(key) => (keys, line) = (keys + time_key(key), line + time_key(key))
+      :pasted(first, second) => {
+        text = time_key(first) + time_key(second)
+        (keys, line) = (keys + pasted(text), line + text)
+      }
+      :erased(way) => {
+        keys.add(erasers[way % erasers.size])
+        _ = line.pop()
+      }
+    }
+  }
+
+  expect mozart_after(keys).query().time_left.text == line
+}
