@@ -92,5 +92,6 @@ Times and the screen
 - A fraction of a second in a duration rounds up. A typed 12:3 means 12:03.
 - An arrow, Enter or Tab ends a time even if it has nowhere to go, so the next digit starts a new one.
 - Deleting a stray key doesn't count as editing the time: `35`, Enter, `h`, Backspace, `20` is 20:00.
+- Delete and Ctrl-H do what Backspace does. In a pasted time, `a`, `q` and `/` are stray keys.
 - The time left doesn't count down by itself.
 - The screen is in English.

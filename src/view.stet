@@ -64,7 +64,7 @@ fn handle_search_keys(edit app: App) {
     match event {
       :key(:char(char), :plain) => text.push_char(char)
       :paste(pasted) => text.add(pasted)
-      :key(:backspace, _) => _ = text.pop()
+      :key(key, mods) if is_eraser(key, mods) => _ = text.pop()
       :key(:enter, _) => app.is_searching = false
       :key(:escape, _) => (text, app.is_searching) = ("", false)
       else => return false
@@ -79,7 +79,17 @@ fn handle_search_keys(edit app: App) {
 // even at the end of the list, where the presenter may not notice that it did nothing.
 fn handle_time_keys(edit app: App) {
   ui.intercept_keys(event => {
+    if event is :paste(pasted) {
+      for char in pasted.trim().chars { app.type_time(char) }
+      return true
+    }
+
     :key(key, mods) = event else return false
+    if is_eraser(key, mods) {
+      app.delete_time()
+      return true
+    }
+
     match key {
       :char('a' | 'q') => {}
       :char('/') | :enter | :tab | :left | :right => app.move_on()
@@ -93,8 +103,11 @@ fn handle_time_keys(edit app: App) {
 
     false
   })
+}
 
-  if ui.is_pressed(:backspace) { app.delete_time() }
+// Some terminals send Backspace as Ctrl-H or as Delete.
+fn is_eraser(key: tui.Key, mods: tui.Mods) -> Bool {
+  key is :backspace | :delete or (key is :char('h') and mods is :ctrl)
 }
 
 fn handle_keys(edit app: App) {
