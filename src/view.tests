@@ -375,3 +375,8 @@ test "however my terminal sends it, the time is what a line editor would hold" (
 
   expect mozart_after(keys).query().time_left.text == line
 }
+
+test "Backspace with no time typed doesn't change what Enter prints" {
+  expect album_chosen_by("{open_fifth}{down}\x7f\r") == "Beethoven in Bremen"
+  expect album_chosen_by("{open_fifth}a\x7f\r") == "The Marchal Years"
+}
