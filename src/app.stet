@@ -27,6 +27,12 @@ pub type App {
   claim every method except [type_time, delete_time, clear, ask] {
     @listing.query.time_left == old @listing.query.time_left
   }
+  // While the question stays the same, only the presenter moves the selection.
+  claim every method except [select, show_next_edition] {
+    if @listing.query == old @listing.query {
+      @selected == old @selected and @edition == old @edition
+    }
+  }
   // What's chosen is the selected row's edition that's shown. It's complete, and fits the time.
   claim if @chosen is some(chosen) {
     @listing.in_row(@selected) is [recording]
