@@ -173,6 +173,7 @@ pub fn App.clear(edit self) {
 }
 
 fn App.ask(edit self, take query: Query) {
+  if query == @query() { return }
   @listing = Frozen.of(Listing(@library.value, query))
   (@selected, @edition, @chosen) = (0, 0, none)
 }
