@@ -279,3 +279,11 @@ test "a row that's repeated under another id counts once, but one that differs i
   other = each(Track { ..tracks[1], isrc: "X" }, Track { ..tracks[1], seconds: 301 })
   expect regroup(tracks + [other]).sum(each => each.tracks.entries.size) == 3
 }
+
+test "a numeral after 999 doesn't stop the library from opening" {
+  expect verdicts(symphony("A", "P", "999. Air - 1000. Gigue")).size == 1
+}
+
+test "a title with no words doesn't stop the library from opening" {
+  expect verdicts(album("A", "P", ["? Op. 1", "?"])) == ["repeats the title"]
+}
