@@ -287,3 +287,34 @@ test "a numeral after 999 doesn't stop the library from opening" {
 test "a title with no words doesn't stop the library from opening" {
   expect verdicts(album("A", "P", ["? Op. 1", "?"])) == ["repeats the title"]
 }
+
+test "any two numbers can be in a title, however they're joined" {
+  numbers = ["0", "1", "2", "998", "999", "1000", "{Int.max_value()}", "{Int.max_value()}0"]
+  for first in numbers {
+    for second in numbers {
+      for joint in ["-", "/", " & ", ".", ". Air - ", ". Air: ", ". Air (Part "] {
+        for start in ["", "Mvt ", "No. ", "Act {second}: "] {
+          expect verdicts(symphony("A", "P", "{start}{first}{joint}{second}. Air")).size == 1
+        }
+      }
+    }
+  }
+}
+
+test "any two titles can be side by side, whatever they leave out" {
+  var written = List<Text>()
+  for work in ["?", "Suite"] {
+    for catalog in ["", " Op. 1"] {
+      for movement in ["", ": ?", ": Air", ": I.", ": Act II", " (extrait)"] {
+        written.push("{work}{catalog}{movement}")
+      }
+    }
+  }
+
+  for first in written {
+    for second in written {
+      found = regroup(album("A", "P", [first, second]))
+      expect found.sum(each => each.tracks.entries.size) == 2
+    }
+  }
+}
