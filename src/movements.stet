@@ -147,8 +147,9 @@ fn restarts_numbering(all: [Take]) -> Bool {
 
 // "Prelude in C, BWV 846" and then "Fugue in C, BWV 846" are movements, though neither says so.
 pub fn has_titles_as_names(each: Take) -> Bool {
-  not each.entries.any(entry => entry.title.says_movement())
-    and Set.of(each.entries.map(entry => titles.plain_words(entry.title.work))).size > 1
+  if each.entries.any(entry => entry.title.says_movement()) { return false }
+  names = Set.of(each.entries.map(entry => titles.plain_words(entry.title.work)))
+  names.count(words => not words.is_empty()) > 1
 }
 
 fn labels_of(each: Take, is_sectioned: Bool) -> List<Label> {

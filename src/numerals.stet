@@ -188,7 +188,9 @@ fn with_what_follows(title: Tokens, found: Found) -> Found {
     }
 
     is_next = (title.roman(at) else title.arabic(at)) == last + 1 and title.text(at + 1) == "."
-    if is_next and title.text(at - 1) is "-" | "/" | "&" | ";" | "," { last += 1 }
+    if is_next and title.text(at - 1) is "-" | "/" | "&" | ";" | "," {
+      last = Count.of(last + 1) else break
+    }
   }
 
   Found { numeral: Numeral { first, last }, start: found.start, end }
