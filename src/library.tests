@@ -9,14 +9,18 @@ fn verdict_beside_a_whole_one(movements: Str) -> Text {
 }
 
 test verdict_beside_a_whole_one {
-  "I | II | III | IV"      => "complete"
-  "I | II | III-IV."       => "complete"
-  "I | II | III"           => "lacks IV"
-  "II | IV"                => "lacks I, III"
-  "I | II | II | III | IV" => "repeats II"
-  "I | III | II | IV"      => "out of order"
-  "I-IV. (excerpts)"       => "an excerpt"
-  ""                       => "can't tell which movement a track is"
+  "I | II | III | IV"                     => "complete"
+  "I | II | III-IV."                      => "complete"
+  "I | II | III"                          => "lacks IV"
+  "II | IV"                               => "lacks I, III"
+  "I | II | II | III | IV"                => "repeats II"
+  "I | III | II | IV"                     => "out of order"
+  "I-IV. (excerpts)"                      => "an excerpt"
+  "I. & IV."                              => "an excerpt"
+  "Mvt 1/4"                               => "lacks II, III, IV"
+  "Mvt 1/4 | Mvt 2/4 | Mvt 3/4 | Mvt 4/4" => "complete"
+  "I. Allegro, 2. Fassung | III | IV"     => "lacks II"
+  ""                                      => "can't tell which movement a track is"
 }
 
 test "two halves don't make a whole" {
