@@ -322,3 +322,16 @@ test "any two titles can be side by side, whatever they leave out" {
     }
   }
 }
+
+test "only a dash takes in the movements between two numerals" {
+  (first, last) = each((1, 2), (1, 3), (1, 4), (2, 3), (2, 4), (3, 4))
+  joint = each("-", "/", " & ", " + ", " et ", " and ")
+  is_roman = each(true, false)
+  written = List.filled_by(5, n => if is_roman { tokens.format_roman(n) } else { "{n}" })
+  movements = written[1..first] + ["{written[first]}{joint}{written[last]}"] + written[last + 1..]
+
+  // In digits, 3/4 is the third of four.
+  holds_all = joint == "-" or (last == first + 1 and (is_roman or joint != "/"))
+  verdict = verdict_beside_a_whole_one(movements.map(each => "Mvt {each}").join("|"))
+  expect (verdict == "complete") == holds_all
+}
