@@ -9,8 +9,9 @@ pub type Count = Int where 1 <= it <= 999
 pub data Numeral { first: Count, last: Count, part: Count? = none }
   where first <= last and (part is none or first == last)
 
-// The numeral is written from the token `start`, and the movement's name from `end`.
-pub data Found { numeral: Numeral, start: Int, end: Int }
+// The numeral is written from the token `start`, and the movement's name from `end`. "I & IV" is
+// I-IV with a gap.
+pub data Found { numeral: Numeral, start: Int, end: Int, has_gap: Bool = false }
 
 const movement_nouns = "movement mouvement mvt mvmt mov satz movimento variation variatio var"
 const section_nouns = "act acte akt atto part partie parte pt teil"
@@ -171,14 +172,17 @@ fn with_letter(title: Tokens, take found: Found) -> Found {
 fn with_what_follows(title: Tokens, found: Found) -> Found {
   if found.numeral.part is not none { return found }
   first = found.numeral.first
-  var last = first, end = found.end
+  is_in_digits = title.items[found.start..found.end].any(token => token.kind is :number)
+  var last = first, end = found.end, has_gap = false
 
   joint = title.skip(end, ".")
+  is_out_of_total = is_in_digits and title.text(end) == "/"  // as in "Mvt 3/4"
   if title.text(joint) is "&" | "+" | "et" | "and"
-      or (title.text(joint) is "-" | "/" and title.is_attached(joint + 1)) {
+      or (title.text(joint) is "-" | "/" and title.is_attached(joint + 1) and not is_out_of_total) {
     number = title.roman(joint + 1) else title.arabic(joint + 1)
     if number is some(n) and Count.of(n) is some(count) and count > first {
       (last, end) = (count, joint + 2)
+      has_gap = count > first + 1 and title.text(joint) != "-"
     }
   }
 
@@ -187,13 +191,15 @@ fn with_what_follows(title: Tokens, found: Found) -> Found {
       return Found { ..found, numeral: Numeral { first, last, part } }
     }
 
-    is_next = (title.roman(at) else title.arabic(at)) == last + 1 and title.text(at + 1) == "."
+    // The 2 of "I. Allegro, 2. Fassung" isn't a movement.
+    number = if is_in_digits { title.arabic(at) } else { title.roman(at) }
+    is_next = number == last + 1 and title.text(at + 1) == "."
     if is_next and title.text(at - 1) is "-" | "/" | "&" | ";" | "," {
       last = Count.of(last + 1) else break
     }
   }
 
-  Found { numeral: Numeral { first, last }, start: found.start, end }
+  Found { numeral: Numeral { first, last }, start: found.start, end, has_gap }
 }
 
 fn read_part(title: Tokens, at: Int, is_first: Bool) -> Count? {

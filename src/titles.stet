@@ -54,7 +54,7 @@ fn parse(written: Str, composer: Str) -> Title {
   Title {
     ..title,
     occasion: remarks.filter(remark => says(remark, :occasion)).flatten().join(" "),
-    is_excerpt: is_applause or remarks.any(remark => says(remark, :excerpt)),
+    is_excerpt: title.is_excerpt or is_applause or remarks.any(remark => says(remark, :excerpt)),
   }
 }
 
@@ -132,6 +132,7 @@ fn split(text: Str) -> Title {
       section,
       numeral: numbered.numeral,
       name: between(text, title, numbered.end, title.size()),
+      is_excerpt: numbered.has_gap,
     }
   }
 
