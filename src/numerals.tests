@@ -40,6 +40,12 @@ test numeral_in {
   "Symphony No. 9: IVb. O Freunde"              => "4.2"
   "Symphony No. 9: 4b. O Freunde"               => "4.2"
   "Symphony No. 9: IV. b) O Freunde"            => "4.2"
+  "Symphony No. 9: Mvt 4b"                      => "4.2"
+  "Symphony No. 9: IV.2 O Freunde"              => "4.2"
+  "Symphony No. 9: IV.b O Freunde"              => "4.2"
+  "Symphony No. 9: IV. Finale (Part 2)"         => "4.2"
+  "Symphony No. 8: II. Part 2"                  => "2"
+  "Oratorio: 14. Sinfonia to Part II"           => "14"
   "Requiem: III. Sequentia: No. 6, Lacrimosa"   => "3.6"
   "Enigma Variations: I. C.A.E."                => "1"
   "Suite No. 1: V. Menuet I - II"               => "5"
