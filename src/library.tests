@@ -335,3 +335,26 @@ test "only a dash takes in the movements between two numerals" {
   verdict = verdict_beside_a_whole_one(movements.map(each => "Mvt {each}").join("|"))
   expect (verdict == "complete") == holds_all
 }
+
+// # is the movement, and % and @ are its part as a number and as a letter.
+const ways_to_write_a_part = [
+  "#@. Finale",
+  "#.@ Finale",
+  "#. @) Finale",
+  "#.% Finale",
+  "#. Finale: %. Presto",
+  "#. Finale (Part %)",
+  "#. Finale - Pt. %",
+  "#. Finale, %e partie",
+  "Mvt #@",
+]
+
+test "however its parts are written, a movement needs them all" {
+  way = each(ways_to_write_a_part).replace("#", each("II", "2"))
+  parts =
+    ["a", "b", "c"].map(letter => way.replace("@", letter).replace("%", "{letter[0] - 'a' + 1}"))
+  expect verdicts(symphony("A", "P", "I | {parts[0]}")) == ["lacks II.2"]
+  expect verdicts(
+    symphony("A", "P", "I | {parts.join("|")}") + symphony("B", "P", "I | {parts[..2].join("|")}")
+  ) == ["complete", "lacks II.3"]
+}
