@@ -61,8 +61,9 @@ Movements
 - A numeral implies those before it, and a lone I implies a II.
 - Each act has its own numbers if a later one has a I, or gets no further than an earlier one. So
   Act I alone isn't complete beside "Act II: II". Otherwise the numbers are taken to run on.
-- A track may hold several movements (III-IV), or a part of one (IVb, shown as IV.2). A track that's
-  just IV holds all of its parts. "I & IV" is an excerpt, and "Mvt 3/4" is the third of four.
+- A track may hold several movements (III-IV), or a part of one (IVb, IV.2 or "IV. Finale (Part 2)").
+  A track that's just IV holds all of its parts. "I & IV" is an excerpt, and "Mvt 3/4" is the third
+  of four.
 - A movement with no numeral is matched by its name, or by its position if a name confirms that. If
   no album has numerals, the longest ones give the order, and a name that comes back after another
   is a movement of its own.

@@ -15,6 +15,7 @@ pub data Found { numeral: Numeral, start: Int, end: Int, has_gap: Bool = false }
 
 const movement_nouns = "movement mouvement mvt mvmt mov satz movimento variation variatio var"
 const section_nouns = "act acte akt atto part partie parte pt teil"
+const part_nouns = "part partie parte pt teil"
 const book_nouns = "book livre cahier heft"
 
 table ordinal_word(word: Str) -> Int? {
@@ -62,7 +63,16 @@ fn single(number: Int, start: Int, end: Int, part: Count? = none) -> Found? {
 }
 
 fn read_numeral(title: Tokens, at: Int) -> Found? {
-  if at > 0 and read_counted(title, at, movement_nouns) is some(found) { return found }
+  if at > 0 and read_counted(title, at, movement_nouns) is some(found) {
+    return with_letter(title, found)
+  }
+
+  if at > 0 and movement_nouns.words().has(title.text(at)) {
+    if read_lettered(title, title.skip(at + 1, ".")) is some(found) {
+      return Found { ..found, start: at }
+    }
+  }
+
   read_roman(title, at) else read_arabic(title, at)
 }
 
@@ -135,10 +145,11 @@ fn can_end_work(title: Tokens, at: Int) -> Bool {
     or title.text(at) is "," | "\"" | "'" | "(" | ")" | "major" | "minor" | "majeur" | "mineur"
 }
 
-// Reads IVb, which is one word.
+// Reads IVb, which is one word. So are Vif and a few others, which aren't numerals.
 fn read_lettered(title: Tokens, at: Int) -> Found? {
   word = title.text(at)
   if not word.is_ascii() or word.size < 2 or word.starts_with("l") { return none }
+  if word is "vif" | "vie" | "via" | "if" { return none }
   number = try tokens.parse_roman(word[..word.size - 1])
   single(number, at, at + 1, try letter_number(word[word.size - 1..]))
 }
@@ -203,6 +214,18 @@ fn with_what_follows(title: Tokens, found: Found) -> Found {
 }
 
 fn read_part(title: Tokens, at: Int, is_first: Bool) -> Count? {
+  // IV.2 or IV.b, but not IV.2nd
+  if is_first and title.is_attached(at) and title.text(at - 1) == "." {
+    if title.is_attached(at + 1) and title.is_word(at + 1) { return none }
+    if title.arabic(at) is some(number) { return Count.of(number) }
+    if not title.items[at].is_capitalized { return letter_number(title.text(at)) }
+  }
+
+  is_set_off = title.is_divider(at - 1) or title.text(at - 1) is "(" | ","
+  if is_set_off and read_counted(title, at, part_nouns) is some(found) {
+    return found.numeral.first
+  }
+
   is_after_colon = title.text(at - 1) == ":"
   if (is_first or is_after_colon) and not title.items[at].is_capitalized {
     if title.text(at + 1) is "." | ")" and letter_number(title.text(at)) is some(part) {

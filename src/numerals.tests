@@ -57,6 +57,8 @@ test numeral_in {
   "Messiah: I know that my Redeemer liveth"     => "none"
   "Song (arr. I. Stravinsky)"                   => "none"
   "Suite: L'Oiseau"                             => "none"
+  "Sonatine: Mouvement vif"                     => "none"
+  "Scaramouche: Vif. Très décidé"               => "none"
   "Album: 3 Songs"                              => "none"
   "Overture: 1812"                              => "none"
   "Symphony in Three Movements"                 => "none"
