@@ -358,3 +358,9 @@ test "however its parts are written, a movement needs them all" {
     symphony("A", "P", "I | {parts.join("|")}") + symphony("B", "P", "I | {parts[..2].join("|")}")
   ) == ["complete", "lacks II.3"]
 }
+
+test "a song whose first word is I isn't a first movement" {
+  aria = "I Know That My Redeemer Liveth"
+  expect verdicts(symphony("A", "P", "Sinfony | {aria} | Amen")) == ["complete"]
+  expect verdicts(symphony("A", "P", "1. Sinfony | 2. Air: {aria} | 3. Amen")) == ["complete"]
+}
