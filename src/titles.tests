@@ -50,3 +50,24 @@ test "any text can be taken apart" (text: Text) { _ = parse(text, "") }
 test "any jumble of a title's parts can be taken apart" (choices: List<u8>) {
   _ = parse(choices.map(choice => fragments[choice % fragments.size].text()).join(""), "")
 }
+
+const songs = [
+  "I know that my Redeemer liveth",
+  "I feel pretty",
+  "I got plenty o' nuttin'",
+  "I loves you, Porgy",
+  "I was glad",
+  "I am the very model",
+  "I attempt from love's sickness",
+  "I will give my love an apple",
+  "I have trod the upward slope",
+  "I bought me a cat",
+  "If music be the food of love",
+]
+
+test "capitals never turn a song's words into a numeral" {
+  start = each("Songs: ", "Songs - ", "Songs: 4. Air: ", "Songs, Part III: No. 4 Air: ")
+  song = each(songs)
+  capitals = song.words().map(word => word[..1].upper_ascii() + word[1..]).join(" ")
+  expect parse(start + capitals, "").numeral == parse(start + song, "").numeral
+}
