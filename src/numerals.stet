@@ -125,11 +125,19 @@ fn read_roman(title: Tokens, at: Int) -> Found? {
   } else if title.text(at - 1) != ":" and title.roman(at - 2) is not none {
     false
   } else {
-    number != 1 or not title.is_word(at + 1) or title.items[at + 1].is_capitalized
+    number != 1
+      or not title.is_word(at + 1)
+      or (title.items[at + 1].is_capitalized and not verbs.words().has(next))
   }
 
   if is_numeral { single(number, at, at + 1) } else { none }
 }
+
+// What songs say after "I". Some albums put every word in capitals, so those can't tell.
+const verbs = """
+  am attempt bought can cannot could did do dream dreamed dreamt feel got had hate have hear heard
+  know love loves must never said saw see shall sing want was went will wish wonder would
+  """
 
 // Small letters only count where nothing else is likely, as in "Sonata: ii. Adagio".
 fn small_roman(title: Tokens, at: Int) -> Int? {
