@@ -364,3 +364,9 @@ test "a song whose first word is I isn't a first movement" {
   expect verdicts(symphony("A", "P", "Sinfony | {aria} | Amen")) == ["complete"]
   expect verdicts(symphony("A", "P", "1. Sinfony | 2. Air: {aria} | 3. Amen")) == ["complete"]
 }
+
+test "an excerpt isn't the whole work, though it doesn't say so at the end" {
+  expect verdicts(album("A", "P", ["Extrait du Boléro, M. 81"])) == ["an excerpt"]
+  ballet = ["Roméo, op. 64, extraits : 1. Masques", "Roméo, op. 64, extraits : 2. Balcon"]
+  expect verdicts(album("A", "P", ballet)) == ["an excerpt", "an excerpt"]
+}
