@@ -370,3 +370,14 @@ test "an excerpt isn't the whole work, though it doesn't say so at the end" {
   ballet = ["Roméo, op. 64, extraits : 1. Masques", "Roméo, op. 64, extraits : 2. Balcon"]
   expect verdicts(album("A", "P", ballet)) == ["an excerpt", "an excerpt"]
 }
+
+test "wherever a title says that it's an excerpt, it's never complete and never names the work" {
+  word = each("Extrait", "extraits", "Excerpt", "EXCERPTS", "abridged", "Highlights")
+  remark = each("{word}", "({word})", "- {word}", "{word}:")
+  var pieces: List<Text> = ["Boléro", "M. 81"]
+  pieces.insert(each(0..=2), remark)
+  cut = album("B", "Q", [pieces.join(" ")]) + album("C", "Q", [pieces.join(" ")])
+  found = regroup(album("A", "P", ["Boléro, M. 81"]) + cut)
+  expect found.filter(each => each.is_complete).map(each => (each.work.title, each.performers()))
+    == [("Boléro, M. 81", "P")]
+}
