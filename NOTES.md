@@ -70,7 +70,8 @@ Movements
   no album has numerals, the longest ones give the order, and a name that comes back after another
   is a movement of its own.
 - A track that names no movement isn't complete if its work has movements, however long it is.
-- An excerpt, a rehearsal or applause is never complete.
+- An excerpt, a rehearsal or applause is never complete. "Excerpt", "extrait", "abridged" or
+  "highlights" counts anywhere in a track's title.
 
 Performances and reissues
 - An album that has the movements in another order isn't complete, and isn't reordered.

@@ -304,10 +304,11 @@ fn spellings_of(all: [Take]) -> Text {
 }
 
 // How surely a take's title is that of the whole work. A lone "Marche turque, K. 331" may be any
-// movement's nickname.
-fn authority(each: Take) -> Int {
-  if each.entries.any(entry => entry.title.says_movement()) { return 2 }
-  if movements.has_titles_as_names(each) { 1 } else { 0 }
+// movement's nickname, and an excerpt's title may say that it's one.
+fn authority(each: Take) -> (Int, Bool) {
+  is_uncut = not each.entries.any(entry => entry.title.is_excerpt)
+  if each.entries.any(entry => entry.title.says_movement()) { return (2, is_uncut) }
+  (if movements.has_titles_as_names(each) { 1 } else { 0 }, is_uncut)
 }
 
 // Only the surest takes have a say, and among them a title with a catalog number is preferred.

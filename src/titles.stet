@@ -21,18 +21,21 @@ pub data Title {
 
 pub fn Title.says_movement(self) -> Bool { @numeral is not none or not @name.is_empty() }
 
-type Remark = occasion | excerpt | applause | packaging
+// An excerpt's words count anywhere in a title. The others may be part of a name, so they have to
+// be set off.
+type Remark = occasion | excerpt | opening | unfinished | applause | packaging
 
 table remark_of(word: Str) -> Remark? {
   "live" or "recorded" or "recording" or "enregistre" or "enregistrement" => :occasion
   "public" or "mono" or "alternate" or "alternative" or "encore" => :occasion
   "excerpt" or "excerpts" or "extrait" or "extraits" or "extract" => :excerpt
-  "abridged" or "abrege" or "opening" or "beginning" or "debut" or "edit" => :excerpt
-  "highlights" or "rehearsal" or "repetition" => :excerpt
-  "applause" or "applaudissements"     => :applause
+  "abridged" or "abrege" or "highlights" => :excerpt
+  "opening" or "beginning" or "debut"    => :opening
+  "edit" or "rehearsal" or "repetition"  => :unfinished
+  "applause" or "applaudissements"       => :applause
   "remaster" or "remastered" or "remasterise" or "remasterisee" => :packaging
-  "remastering" or "bonus" or "stereo" => :packaging
-  _                                    => none
+  "remastering" or "bonus" or "stereo"   => :packaging
+  _                                      => none
 }
 
 pub fn of_track(track: Track) -> Title {
@@ -54,7 +57,10 @@ fn parse(written: Str, composer: Str) -> Title {
   Title {
     ..title,
     occasion: remarks.filter(remark => says(remark, :occasion)).flatten().join(" "),
-    is_excerpt: title.is_excerpt or is_applause or remarks.any(remark => says(remark, :excerpt)),
+    is_excerpt: title.is_excerpt
+      or is_applause
+      or says(plain_words(text), :excerpt)
+      or remarks.flatten().any(word => remark_of(word) is some(:excerpt | :opening | :unfinished)),
   }
 }
 
