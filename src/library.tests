@@ -381,3 +381,13 @@ test "wherever a title says that it's an excerpt, it's never complete and never 
   expect found.filter(each => each.is_complete).map(each => (each.work.title, each.performers()))
     == [("Boléro, M. 81", "P")]
 }
+
+test "a cantata isn't complete without its opening chorus" {
+  cantata = [
+    "Cantata, BWV 147: Opening Chorus",
+    "Cantata, BWV 147: Aria",
+    "Cantata, BWV 147: Chorale",
+  ]
+  expect verdicts(album("A", "P", cantata) + album("B", "Q", cantata[1..]))
+    == ["complete", "lacks Opening Chorus"]
+}
