@@ -391,3 +391,29 @@ test "a cantata isn't complete without its opening chorus" {
   expect verdicts(album("A", "P", cantata) + album("B", "Q", cantata[1..]))
     == ["complete", "lacks Opening Chorus"]
 }
+
+const names_like_remarks = [
+  "Opening",
+  "Opening Chorus",
+  "Beginning of the End",
+  "Début de la fête",
+  "Live with me and be my love",
+  "Encore un peu",
+  "Public Square",
+]
+
+test "a movement is a movement wherever it comes, even if its name starts like a remark" {
+  var names: List<Text> = ["Air", "Gigue"]
+  name = each(names_like_remarks)
+  names.insert(each(0..=2), name)
+  remark = each("", " (Live)", " - Live at Pleyel", ", Remastered")
+  whole = symphony("A", "P", names.map(each => each + remark).join("|"))
+  expect verdicts(whole + symphony("B", "Q", "Air | Gigue")) == ["complete", "lacks {name}"]
+}
+
+test "a remark is still a remark where a movement's name could be" {
+  expect verdicts(album("A", "P", [each("Boléro - Opening", "Boléro (opening bars)")]))
+    == ["an excerpt"]
+  live = each("Boléro: Live", "Boléro: Live at Pleyel", "Boléro: Live 1962", "Boléro - Live Paris")
+  expect regroup(album("A", "P", [live])).map(each => each.work.title) == ["Boléro"]
+}
