@@ -71,7 +71,8 @@ Movements
   is a movement of its own.
 - A track that names no movement isn't complete if its work has movements, however long it is.
 - An excerpt, a rehearsal or applause is never complete. "Excerpt", "extrait", "abridged" or
-  "highlights" counts anywhere in a track's title.
+  "highlights" counts anywhere in a track's title. "Boléro - Opening" is an excerpt, but in
+  "Glassworks: Opening" or "Cantata - Opening Chorus" that's a movement.
 
 Performances and reissues
 - An album that has the movements in another order isn't complete, and isn't reordered.

@@ -108,7 +108,9 @@ fn find_remark(text: Str) -> (Size, Size)? {
       remark == :occasion and title.text(at) == "-"
     }
 
-    if ends_title { return (title.items[at].start, text.size) }
+    if ends_title and not is_movement_name(text, title, at) {
+      return (title.items[at].start, text.size)
+    }
 
     if title.text(at) == ":" { break }
     is_last = false
@@ -116,6 +118,25 @@ fn find_remark(text: Str) -> (Size, Size)? {
 
   none
 }
+
+// What follows this divider may only start like a remark, as in "Cantata: Opening Chorus" or
+// "Songs: Live with me".
+fn is_movement_name(text: Str, title: Tokens, divider: Int) -> Bool {
+  is_after_colon = title.text(divider) == ":"
+  next = title.text(divider + 2)
+  goes_on = title.is_word(divider + 2)
+    and remark_of(next) is none
+    and not after_an_occasion.words().has(next)
+  may_be_name = match remark_of(title.text(divider + 1)) {
+    some(:opening) => is_after_colon or goes_on
+    some(:occasion) => is_after_colon and goes_on
+    else => false
+  }
+
+  may_be_name and not split(text[..title.items[divider].start]).says_movement()
+}
+
+const after_an_occasion = "at in from on a au en le take version performance"
 
 fn split(text: Str) -> Title {
   title = Tokens(text)
