@@ -417,3 +417,9 @@ test "a remark is still a remark where a movement's name could be" {
   live = each("Boléro: Live", "Boléro: Live at Pleyel", "Boléro: Live 1962", "Boléro - Live Paris")
   expect regroup(album("A", "P", [live])).map(each => each.work.title) == ["Boléro"]
 }
+
+test "applause isn't a fifth movement, and a piece may end with some" {
+  expect verdicts(symphony("A", "P", "I | II | III | IV | V. Applause"))
+    == ["complete", "an excerpt"]
+  expect verdicts(album("A", "P", ["Boléro (avec applaudissements)"])) == ["complete"]
+}
