@@ -423,3 +423,21 @@ test "applause isn't a fifth movement, and a piece may end with some" {
     == ["complete", "an excerpt"]
   expect verdicts(album("A", "P", ["Boléro (avec applaudissements)"])) == ["complete"]
 }
+
+test "a live album's applause never changes what's complete" {
+  movements = each([""], [": I. Air", ": II. Gigue"], [": Air", ": Gigue"])
+  played = movements.map(movement => "Suite{movement}")
+  var live = copy played
+  word = each("Applause", "applaudissements")
+  if each(true, false) {
+    live.push("Suite" + each(": {word}", " ({word})", ": III. {word}", " - 3. {word} (Live)"))
+  } else {
+    live[live.size - 1].add(each(" (with {word})", " [avec {word}]"))
+  }
+
+  found = regroup(
+    album("A", "P", played.map(title => title[..])) + album("B", "Q", live.map(title => title[..]))
+  )
+  expect found.filter(each => each.is_complete).map(each => each.tracks.entries.size)
+    == [played.size, played.size]
+}
