@@ -73,6 +73,7 @@ Movements
 - An excerpt, a rehearsal or applause is never complete. "Excerpt", "extrait", "abridged" or
   "highlights" counts anywhere in a track's title. "Boléro - Opening" is an excerpt, but in
   "Glassworks: Opening" or "Cantata - Opening Chorus" that's a movement.
+- "V. Applause" isn't a movement, and a piece "(with applause)" is still that piece.
 
 Performances and reissues
 - An album that has the movements in another order isn't complete, and isn't reordered.

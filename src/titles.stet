@@ -52,8 +52,15 @@ fn parse(written: Str, composer: Str) -> Title {
     text = text[..start].trim_end() + text[end..]
   }
 
-  title = split(text)
-  is_applause = remarks.any(remark => says(remark, :applause)) and not title.says_movement()
+  var title = split(text)
+
+  // An album may number its applause as though it were a movement.
+  if plain_words(title.name) is [word] and remark_of(word) == :applause {
+    title = Title { work: title.work, subtitle: title.subtitle, is_excerpt: true }
+  }
+
+  is_applause = not title.says_movement()
+    and remarks.any(remark => says(remark, :applause) and remark[0] is not ("with" | "avec"))
   Title {
     ..title,
     occasion: remarks.filter(remark => says(remark, :occasion)).flatten().join(" "),
