@@ -441,3 +441,8 @@ test "a live album's applause never changes what's complete" {
   expect found.filter(each => each.is_complete).map(each => each.tracks.entries.size)
     == [played.size, played.size]
 }
+
+test "two arias from the later acts aren't the whole opera" {
+  arias = album("A", "P", ["Tosca: Act II: Vissi d'arte", "Tosca: Act III: E lucevan le stelle"])
+  expect verdicts(arias) == ["lacks act or part I"]
+}
