@@ -59,6 +59,8 @@ Movements
 - The finest division is what's known. An album with IVa and IVb is incomplete beside one that goes
   on to IVc, and so is one with two tracks called IV.
 - A numeral implies those before it, and a lone I implies a II.
+- An act or a part implies those before it, unless some track with no act could be from them. An
+  overture can't be.
 - An I with no dot is a numeral before a capital, as in "I Allegro", unless that's a common English
   verb, as in "I Feel Pretty".
 - Each act has its own numbers if a later one has a I, or gets no further than an earlier one. So

@@ -3,6 +3,7 @@ import ./numbering { Movement, Number, Place }
 import ./numerals { Count, Numeral }
 import ./takes { Entry, Take }
 import ./titles { Title }
+import ./tokens
 
 // The movements `start..end`, by their positions in the work.
 pub data Span { start: Size, end: Size } where start < end
@@ -94,6 +95,8 @@ pub fn plan(all: [Take]) -> Plan {
     if not may_be_aliases { add_named(edit movements, labels[at], places[at]) }
   }
 
+  // One movement isn't listed as its whole work, so it needs no other acts.
+  if movements.size > 1 { add_missing_acts(edit movements, all) }
   if movements.is_empty() { movements.push(Movement { place: :named("", 1), shown: "" }) }
   outline = Outline { movements, is_sectioned }
   prove every number: Number {
@@ -317,5 +320,38 @@ fn add_named(edit movements: List<Movement>, labels: [Label], places: [Place]) {
       movements.insert(at, Movement { place, shown: labels[position].name })
       at += 1
     }
+  }
+}
+
+// An act implies those before it. If no track can be from one of them, a movement that no track
+// holds stands for it.
+fn add_missing_acts(edit movements: List<Movement>, all: [Take]) {
+  claim if numbering.are_in_order(old movements) { numbering.are_in_order(movements) }
+  claim every movement in old movements { movements.has(movement) }
+
+  var acts = Set<Int>()
+  for each in all {
+    for at, entry in each.entries {
+      if entry.title.section is some(act) {
+        acts.add(act)
+      } else if at > 0 or entry.title.numeral is not none {
+        return  // It's no overture, so it may be from any act.
+      }
+    }
+  }
+
+  // Where each act has its own numbers, the missing ones have a I already.
+  for movement in movements {
+    if movement.place is :numbered(number) and number.section > 1 {
+      acts.extend([1, number.section])
+    }
+  }
+
+  for act in 1..(acts.keys().max() else 1) {
+    if acts.has(act) { continue }
+    movements.push(Movement {
+      place: :named("?", act),
+      shown: "act or part {tokens.format_roman(act)}",
+    })
   }
 }

@@ -178,7 +178,13 @@ fn split(text: Str) -> Title {
     }
   }
 
-  Title { work: between(text, title, 0, work_end), name: between(text, title, work_end, limit) }
+  // A book doesn't count here, since it may be all that has this catalog number.
+  is_act = numerals.find_section(title, []) is not none
+  Title {
+    work: between(text, title, 0, work_end),
+    section: if is_act { section } else { none },
+    name: between(text, title, work_end, limit),
+  }
 }
 
 // A title that has "No. 6" already says which work it is, so what follows that is just a nickname.
