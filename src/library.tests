@@ -475,3 +475,14 @@ test "an act that no title names is only missing if no other track could be it" 
   book = ["Préludes, L. 123, Livre II: Brouillards", "Préludes, L. 123, Livre II: Ondine"]
   expect verdicts(album("A", "P", book)) == ["complete"]
 }
+
+fn seasons(name: Str, movements: Str) -> List<Track> {
+  titles = movements.split('|').map(movement => "Seasons, Op. 8: {movement.trim()}.")
+  album(name, "P", titles.map(title => title[..]))
+}
+
+test "movements from three concertos of a set aren't one concerto" {
+  spring = seasons("A", "Spring: I | Spring: II | Spring: III")
+  medley = seasons("B", "Spring: I | Winter: II | Summer: III")
+  expect verdicts(spring + medley).count(verdict => verdict == "complete") == 1
+}
