@@ -486,3 +486,19 @@ test "movements from three concertos of a set aren't one concerto" {
   medley = seasons("B", "Spring: I | Winter: II | Summer: III")
   expect verdicts(spring + medley).count(verdict => verdict == "complete") == 1
 }
+
+test "beside one whole concerto of a set, no other's movement joins it or names it" {
+  names = ["Spring", "Summer", "Winter"]
+  (first, second, third) = (each(names), each(names), each(names))
+  medley = "{first}: I | {second}: II | {third}: III"
+  spring = seasons("A", "Spring: I | Spring: II | Spring: III")
+  for performance in regroup(spring + seasons("B", medley) + seasons("C", medley)) {
+    subtitles = performance.tracks.entries.map(entry => entry.title.subtitle)
+    expect subtitles.all(subtitle => performance.work.title == "Seasons, Op. 8: {subtitle}")
+  }
+}
+
+test "a heading that comes back, or that another album omits, doesn't split a work" {
+  mass = seasons("A", each("Kyrie: I | Christe: II | Kyrie: III", "Fate: I | Fate: II | Fate: III"))
+  expect verdicts(mass + seasons("B", "I | II")) == ["complete", "lacks III"]
+}
