@@ -42,7 +42,8 @@ Composers
 
 Works
 - Titles with the same catalog number are one work, unless "No. 2" or a subtitle that starts again at
-  I tells them apart. A title with no catalog number joins the only work that has its words.
+  I tells them apart. So does any other subtitle, if one has every numeral. A title with no catalog
+  number joins the only work that has its words.
 - "Op. 9 No. 2" is a work, but "Nocturnes, Op. 9: No. 2" is a movement of the set.
 - A work of several movements takes its name only from tracks that say which movement they are, by
   numeral or by name. If none does, as with "Prelude in C" and then "Fugue in C", it's the first title

@@ -229,9 +229,27 @@ fn split_set(entries: [Entry]) -> List<List<Entry>> {
 
   openings = entries.filter(entry => entry.title.numeral?.first == 1 and entry.title.subtitle != "")
   is_set = Set.of(openings.map(entry => titles.plain_words(entry.title.subtitle))).size > 1
+  whole = if is_set { none } else { subtitle_of_whole(entries) }
   entries
-    .group_by(entry => if is_set { titles.plain_words(entry.title.subtitle) } else { [] })
+    .group_by(entry => {
+      words = titles.plain_words(entry.title.subtitle)
+      if is_set or (whole is some(own) and words != own) { words } else { [] }
+    })
     .values()
+}
+
+// A subtitle that has every numeral is no heading, so Winter's II isn't part of Spring.
+fn subtitle_of_whole(entries: [Entry]) -> List<Text>? {
+  var heard = Map<List<Text>, Set<Int>>(), highest = 0
+  for entry in entries {
+    numeral = entry.title.numeral else continue
+    highest = max(highest, numeral.last)
+    if entry.title.subtitle == "" { continue }
+    edit counts = heard.get_or_insert(titles.plain_words(entry.title.subtitle), Set())
+    for count in numeral.first..=numeral.last { counts.add(count) }
+  }
+
+  heard.keys().first_where(words => heard[words].size == highest)
 }
 
 // Any album's title for the work counts, but a movement's doesn't. That may be a compilation's
