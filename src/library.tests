@@ -502,3 +502,13 @@ test "a heading that comes back, or that another album omits, doesn't split a wo
   mass = seasons("A", each("Kyrie: I | Christe: II | Kyrie: III", "Fate: I | Fate: II | Fate: III"))
   expect verdicts(mass + seasons("B", "I | II")) == ["complete", "lacks III"]
 }
+
+test "a song cycle is one work whether or not its umlauts are written out" {
+  whole = album("A", "P", [
+    "Die schöne Müllerin: I.",
+    "Die schöne Müllerin: II.",
+    "Die schöne Müllerin: III.",
+  ])
+  part = album("B", "Q", ["Die schoene Muellerin: I.", "Die schoene Muellerin: II."])
+  expect verdicts(whole + part) == ["complete", "lacks III"]
+}
