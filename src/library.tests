@@ -512,3 +512,20 @@ test "a song cycle is one work whether or not its umlauts are written out" {
   part = album("B", "Q", ["Die schoene Muellerin: I.", "Die schoene Muellerin: II."])
   expect verdicts(whole + part) == ["complete", "lacks III"]
 }
+
+test "no way of writing an accent makes another work, subtitle or movement" {
+  words = each(
+    ["Träumerei", "Traeumerei", "Traumerei", "TRÄUMEREI"],
+    ["Frühling", "Fruehling", "Fruhling", "FRUEHLING"],
+    ["Größe", "Groesse", "Grosse", "GRÖSSE"],
+    ["Chœur", "Choeur", "CHŒUR", "CHOEUR"],
+    ["Poème", "Poeme", "POÈME", "POEME"],
+  )
+  pattern = each(["#: I.", "#: II."], ["Op. 1: #: I.", "Op. 1: #: II."], ["Suite: #", "Suite: Air"])
+  var tracks = List<Track>()
+  for word in words {
+    tracks.append(album(word, "P", [pattern[0].replace("#", word), pattern[1].replace("#", word)]))
+  }
+
+  expect regroup(tracks).map(each => (each.work.id, each.is_complete)) == List.filled(4, (0, true))
+}
