@@ -4,6 +4,7 @@
 // best clue. A title that only has a poorer clue joins a work if no other work shares that clue, so
 // "Symphony No. 5" joins "Symphonie n° 5, op. 67", but "Sonata in D" doesn't choose between two.
 import ./catalogs { Catalog, Mention }
+import ./spelling
 import ./tokens { Tokens }
 
 // A lower rank is a better clue.
@@ -74,7 +75,7 @@ fn name_of(title: Tokens, positions: [Int], ordinal: Int?) -> Text {
       if ordinal is none { words.push(key) }
       resume_at = after
     } else if not (is_aside and ordinal is not none) and not filler.words().has(word) {
-      words.push(in_english(word) else word)
+      words.push(spelling.without_umlauts(in_english(word) else word))
     }
   }
 

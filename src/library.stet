@@ -339,9 +339,7 @@ fn title_of(all: [Take]) -> Text {
 }
 
 // Puts No. 2 before No. 10, and Symphony No. 5 before Symphonie n° 9.
-fn sort_key(title: Str) -> Text {
-  titles.plain_words(title).map(word => sortable(word)).join(" ")
-}
+fn sort_key(title: Str) -> Text { Tokens(title).words().map(word => sortable(word)).join(" ") }
 
 fn sortable(word: Str) -> Text {
   if word.bytes.all(byte => byte.is_digit()) { return word.pad_start(8, '0') }

@@ -2,14 +2,18 @@
 import text_search
 import unicode
 
-// The words of a person's or an ensemble's name, without case, accents or what's in brackets. An
-// umlaut may be written out, so Händel, Haendel and Handel all give "handel".
+// The words of a person's or an ensemble's name, without case, accents or what's in brackets.
 pub fn name_words(name: Str) -> List<Text> {
   plain = text_search.fold(without_brackets(name))
   unicode
     .split_where(plain, char => not unicode.is_letter(char) and not char.is_digit())
     .filter(word => not word.is_empty())
-    .map(word => word.replace("ae", "a").replace("oe", "o").replace("ue", "u"))
+    .map(word => without_umlauts(word))
+}
+
+// An umlaut may be written out, as in "haendel". The word is in lower case, with no accents.
+pub fn without_umlauts(word: Str) -> Text {
+  word.replace("ae", "a").replace("oe", "o").replace("ue", "u")
 }
 
 pub fn without_brackets(text: Str) -> Text {

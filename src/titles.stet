@@ -71,9 +71,9 @@ fn parse(written: Str, composer: Str) -> Title {
   }
 }
 
-// The words and numbers of a text, without case, accents or punctuation.
+// The words and numbers of a text, without case, punctuation or accents, however they're written.
 pub fn plain_words(text: Str) -> List<Text> {
-  Tokens(text).items.filter(token => token.kind is not :mark).map(token => token.text)
+  Tokens(text).words().map(word => spelling.without_umlauts(word))
 }
 
 fn says(remark: [Text], kind: Remark) -> Bool { remark.any(word => remark_of(word) == kind) }

@@ -70,6 +70,11 @@ pub fn Tokens.text(self, at: Int) -> Str {
   if @items.get(at) is some(token) { token.text } else { "" }
 }
 
+// The words and numbers, without the punctuation.
+pub fn Tokens.words(self) -> List<Text> {
+  @items.filter(token => token.kind is not :mark).map(token => token.text)
+}
+
 pub fn Tokens.is_word(self, at: Int) -> Bool { @items.get(at)?.kind == :word }
 
 // Whether the token touches the one before it, as the a of 320a does.
