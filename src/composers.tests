@@ -52,3 +52,8 @@ test "every spelling gets a composer" (spellings: List<Text>) {
   composers = identify(spellings)
   expect spellings.all(written => composers.has(written))
 }
+
+test "an arranger after a comma doesn't rename the composer" {
+  expect names_for(["Ludwig van Beethoven", "Ludwig van Beethoven, Franz Liszt"])
+    == List.filled(2, "Beethoven, Ludwig van")
+}
