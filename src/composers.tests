@@ -57,3 +57,24 @@ test "an arranger after a comma doesn't rename the composer" {
   expect names_for(["Ludwig van Beethoven", "Ludwig van Beethoven, Franz Liszt"])
     == List.filled(2, "Beethoven, Ludwig van")
 }
+
+const one_composer = [
+  "Ludwig van Beethoven",
+  "Beethoven, Ludwig van",
+  "van Beethoven, Ludwig Maria",
+  "J.S. Bach",
+  "Bach, Johann Sebastian",
+  "Vaughan Williams, Ralph",
+  "Saint-Saëns, Charles Camille",
+  "Strauss II, Johann Baptist",
+  "Strauss, Johann, Jr.",
+  "Johann Strauss, Jr.",
+]
+
+test "whoever else is credited, and however, a track goes under its first composer" {
+  first = each(one_composer)
+  joint = each("; ", " / ", ", ", " & ", " et ", " and ", " arr. ", ", arr. ", ", orch. ")
+  both = first + joint + each("Franz Liszt", "Maurice Ravel, Franz Liszt")
+  expect identify([both])[both] == identify([first])[first]
+  expect first.starts_with("Johann") or not first.has(',') or names_for([both]) == [first]
+}
