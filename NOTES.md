@@ -38,7 +38,8 @@ Composers
 - Initials or a bare surname join the one fuller name that they could mean, and stay apart if there
   are several. That also joins two people if one's name is the other's with a word left out.
 - Common French forms are the same person, such as Jean-Sébastien Bach or Chostakovitch.
-- Of several composers on a track, the first counts.
+- Of several composers on a track, the first counts. A comma only separates two of them if each has
+  two names or more, so "Bach, Gounod" is read as one, and "Maxwell Davies, Sir Peter" as two.
 
 Works
 - Titles with the same catalog number are one work, unless "No. 2" or a subtitle that starts again at

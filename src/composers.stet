@@ -30,9 +30,37 @@ pub fn identify(spellings: [Text]) -> Map<Text, Composer> {
   composers
 }
 
+const list_marks = ascii_set(";/|&")
+const list_words = "and et arr. arr orch. transcr."
+
 // Of "Mozart; Süssmayr", only the first counts, since albums don't agree on whom to add.
+fn first_of(written: Str) -> Text {
+  words = spelling.without_brackets(written).cut_in(list_marks).0.words().map(word => word.text())
+  end = words.find_where(word => list_words.words().has(word.lower_ascii())) else words.size
+  text = words[..end].join(" ")
+
+  // A comma is inside a name in "Vaughan Williams, Ralph", but not between two full names.
+  parts = text.split(',').filter(part => not part.is_blank())
+  size = if parts is [one, other, ..] and count_names(one) > 1 and count_names(other) > 1 {
+    1
+  } else if parts is [_, _, third, ..] and count_names(third) == 0 {
+    3  // as in "Strauss, Johann, Jr."
+  } else {
+    2
+  }
+
+  parts.first_items(size).join(",").trim()
+}
+
+// Particles and suffixes don't count, and Saint-Saëns is one name.
+fn count_names(text: Str) -> Int {
+  text.words().list().count(written => {
+    spelling.name_words(written).any(word => not particles.has(word) and suffix_of(word) is none)
+  })
+}
+
 fn read_name(written: Str) -> Name {
-  first = spelling.without_brackets(written).cut(';').0.cut('/').0.trim().text()
+  first = first_of(written)
   (before_comma, after_comma) = first.cut(',')
   rest = spelling.name_words(after_comma else "")
   is_inverted = rest.any(word => suffix_of(word) is none)

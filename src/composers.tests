@@ -76,5 +76,7 @@ test "whoever else is credited, and however, a track goes under its first compos
   joint = each("; ", " / ", ", ", " & ", " et ", " and ", " arr. ", ", arr. ", ", orch. ")
   both = first + joint + each("Franz Liszt", "Maurice Ravel, Franz Liszt")
   expect identify([both])[both] == identify([first])[first]
-  expect first.starts_with("Johann") or not first.has(',') or names_for([both]) == [first]
+
+  // A name that's written surname first is shown as it is, with nothing cut off.
+  if first.has(',') and first != "Johann Strauss, Jr." { expect names_for([both]) == [first] }
 }
