@@ -529,3 +529,12 @@ test "no way of writing an accent makes another work, subtitle or movement" {
 
   expect regroup(tracks).map(each => (each.work.id, each.is_complete)) == List.filled(4, (0, true))
 }
+
+test "two flutists with one pianist aren't one performance" {
+  var tracks = symphony("A", "", "I | II")
+  (tracks[0].performers, tracks[1].performers) = each(
+    ("Paul Rey, flûte, Inès Delorme, piano", "Anna Sørensen, flûte, Inès Delorme, piano"),
+    ("Rey, Paul / Delorme, Inès", "Sørensen, Anna / Delorme, Inès"),
+  )
+  expect verdicts(tracks) == ["lacks II", "lacks I"]
+}
