@@ -86,6 +86,8 @@ Performances and reissues
   Two albums with one title and no id count as one for that.
 - Tracks whose credits aren't one performance are divided from the start, each part as long as it
   can be.
+- "Rey, Paul" is one performer, and so is "Paul Rey, flûte". A rare instrument counts as a performer
+  in a list with only commas, unless it's in brackets.
 - Tracks with no credits count as one performance if they're consecutive.
 - A performance's credits name everyone who takes part, once each. They're one track's own words if
   it does that, and otherwise the names in order of appearance, with semicolons.

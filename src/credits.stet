@@ -4,6 +4,9 @@ import ./spelling
 const roles = """
   conductor cond direction dir chef piano violin violon viola alto cello violoncelle harpsichord
   clavecin organ orgue soprano mezzo contralto tenor baritone baryton bass basse the
+  fortepiano pianoforte flute oboe hautbois clarinet clarinette bassoon basson horn cor trumpet
+  trompette trombone guitar guitare harp harpe lute luth contrebasse percussion saxophone contre
+  countertenor narrator recitant recitante
   """
 
 const role_words: Set<Text> = Set.of(spelling.name_words(roles))
@@ -31,25 +34,34 @@ pub fn merge(all: [Text]) -> Text {
 }
 
 fn read_credits(performers: Str) -> List<Credit> {
-  text = spelling.without_brackets(performers)
-
   // A comma is inside a name in "Gould, Glenn", and wherever semicolons separate the names.
-  is_inverted = text.count(",") == 1 and spelling.name_words(text.cut(',').0).size == 1
-  splits_at_commas = not text.contains(";") and not is_inverted
-  split_names(performers, splits_at_commas).filter_map(written => {
+  has_semicolons = spelling.without_brackets(performers).contains(";")
+  names = split_names(performers, ";/|&")
+    .flat_map(piece => if has_semicolons or is_inverted(piece) {
+      [piece]
+    } else {
+      split_names(piece, ",")
+    })
+
+  names.filter_map(written => {
     words = spelling.name_words(written).filter(word => not role_words.has(word))
     if words.is_empty() { return none }
     Credit { written: written.trim(), name: words.sorted().join(" ") }
   })
 }
 
+fn is_inverted(written: Str) -> Bool {
+  text = spelling.without_brackets(written)
+  text.count(",") == 1 and spelling.name_words(text.cut(',').0).size == 1
+}
+
 // What's in brackets stays with its name, as in "Paul Rey (tenor / narrator)".
-fn split_names(performers: Str, splits_at_commas: Bool) -> List<Text> {
+fn split_names(performers: Str, marks: Str) -> List<Text> {
   var names = List<Text>(), name = "", depth = 0
   for char in performers.chars {
     if char is '(' | '[' { depth += 1 }
     if char is ')' | ']' and depth > 0 { depth -= 1 }
-    if depth == 0 and (char is ';' | '/' | '|' | '&' or (char == ',' and splits_at_commas)) {
+    if depth == 0 and marks.chars.has(char) {
       names.push(replace(edit name, ""))
     } else {
       name.push_char(char)
