@@ -132,3 +132,14 @@ test "translated credits aren't taken for a rival soloist" {
   with_soloist = played_by("{karajan}; Ax", issue("C") + issue("D"))
   expect albums(issue("A", isrc: "DEF05620001") + translated + with_soloist) == "A B C D"
 }
+
+test "ISRCs join a reissue even if the first album has none" {
+  translated = played_by("Orchestre philharmonique de Berlin", issue("C", isrc: "DEF05620001"))
+  expect albums(issue("A") + issue("B", isrc: "DEF05620001") + translated) == "A B C"
+}
+
+test "a filler of twelve characters isn't an ISRC" {
+  isrc = each("NOTAVAILABLE", "ZZ0000000000")
+  tracks = issue("A") + played_by("Abbado", issue("B", seconds: 400))
+  expect albums(tracks.map(track => Track { ..track, isrc })) == "A | B"
+}
