@@ -143,3 +143,33 @@ test "a filler of twelve characters isn't an ISRC" {
   tracks = issue("A") + played_by("Abbado", issue("B", seconds: 400))
   expect albums(tracks.map(track => Track { ..track, isrc })) == "A | B"
 }
+
+// What an album has where the ISRC goes. Only one that has its codes may have translated credits.
+type Coding = blank | filler | coded | translated
+
+test "albums with the same ISRCs fold, and a filler joins no others" (
+  releases: List<(Bool, Coding)>,
+) {
+  var tracks = List<Track>(), coded = Map<Bool, List<Text>>()
+  for at, (is_abbado, coding) in releases {
+    conductor = if is_abbado { "Abbado" } else { "Karajan" }
+    orchestra = if coding is :translated { "Berlin Philharmonic" } else { "Berliner" }
+    for track in played_by("{orchestra}; {conductor}", issue("{conductor}{at}")) {
+      isrc = match coding {
+        :blank => ""
+        :filler => "NOTAVAILABLE"
+        :coded | :translated => "DEF0562{if is_abbado { 1 } else { 2 }}00{track.number}0"
+      }
+
+      tracks.push(Track { ..track, isrc })
+    }
+
+    if coding is :coded | :translated { coded.get_or_insert(is_abbado, []).push("{conductor}{at}") }
+  }
+
+  found = albums(tracks).split('|').list()
+  expect not found.any(names => names.contains("Abbado") and names.contains("Karajan"))
+  for _, same in coded {
+    expect found.any(names => same.all(name => names.words().has(name)))
+  }
+}
