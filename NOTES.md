@@ -93,6 +93,7 @@ Performances and reissues
   it does that, and otherwise the names in order of appearance, with semicolons.
 - Reissues fold if they have the same ISRCs. They also fold if they have the same performers, no
   conflicting year or occasion, and tracks within 5 seconds. So does a compilation's single movement.
+- An ISRC only counts if it has twelve characters and ends in seven digits that aren't all 0.
 - If two complete albums cut the tracks differently, their totals may differ by 5 seconds for each
   track of the one that has more.
 - A reissue may credit guests that another omits, but two that add different guests don't fold.

@@ -1,6 +1,5 @@
 // Folds the reissues of a recording together.
 import ./performances { Performance }
-import ./takes { Entry }
 
 // Each edition is the recording as one album has it. They're alternatives: tracks never move
 // between them, and each has its own length.
@@ -98,7 +97,9 @@ fn fold_work(editions: [Frozen<Performance>]) -> List<Recording> {
       times_issued(performance, recordings) == times_in(performance, fullest_first[..done])
     }
 
-    match recordings.find_where(recording => recording.is_reissued_as(edition)) {
+    // Codes are surer than credits and timings.
+    match recordings.find_where(recording => recording.has_codes_for(edition))
+        else recordings.find_where(recording => recording.is_reissued_as(edition)) {
       some(at) => recordings[at].editions.push(edition)
       none => recordings.push(Recording { editions: [edition] })
     }
@@ -107,16 +108,23 @@ fn fold_work(editions: [Frozen<Performance>]) -> List<Recording> {
   recordings
 }
 
+// The first edition may have no codes, though a later one has them.
+fn Recording.has_codes_for(self, other: Performance) -> Bool {
+  if not other.tracks.entries.all(entry => is_code(entry.track.isrc)) { return false }
+  lead = @editions[0]
+  has_all_codes(lead, other)
+    or (may_be_same_session(lead, other) and @editions.any(each => has_all_codes(each, other)))
+}
+
+fn has_all_codes(edition: Performance, other: Performance) -> Bool {
+  other.tracks.entries.all(
+    entry => edition.tracks.entries.any(each => each.track.isrc == entry.track.isrc)
+  )
+}
+
 // A compilation that has only some of the movements is a reissue too.
 fn Recording.is_reissued_as(self, other: Performance) -> Bool {
-  lead = @editions[0]
-  if other.tracks.entries.all(
-    entry => lead.tracks.entries.any(each => has_same_code(each, entry))
-  ) {
-    return true
-  }
-
-  has_same_timings(lead, other)
+  has_same_timings(@editions[0], other)
     and @editions.all(edition => may_be_same_session(edition, other))
     and not @has_rival_of(other)
 }
@@ -139,9 +147,8 @@ fn guests_in(edition: Performance, lead: Performance) -> Set<Text> {
 }
 
 // An export may put anything, such as "N/A", where it has no code.
-fn has_same_code(first: Entry, second: Entry) -> Bool {
-  code = first.track.isrc
-  code.size == 12 and code[0].is_letter() and code == second.track.isrc
+fn is_code(isrc: Str) -> Bool {
+  isrc.size == 12 and isrc[0].is_letter() and (isrc.bytes[5..].parse_digits(10) else 0) > 0
 }
 
 fn may_be_same_session(first: Performance, second: Performance) -> Bool {
