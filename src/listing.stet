@@ -117,12 +117,13 @@ pub fn Listing.new(library: [Recording], take query: Query) -> Listing {
   claim result.adds_nothing_to(library)
 
   wanted = search.keywords(query.search)
-  var listed = library.filter(recording => is_asked_for(recording, query.scope, wanted))
-  match query.time_left.reading() {
-    :blank => {}
-    :seconds(slot) => listed = slots.narrow(listed, slot)
-    :invalid => listed.clear()
+  reading = query.time_left.reading()
+  var listed = List<Recording>()
+  if reading is not :invalid {
+    listed = library.filter(recording => is_asked_for(recording, query.scope, wanted))
   }
+
+  if reading is :seconds(slot) { listed = slots.narrow(listed, slot) }
 
   if query.level() is :performances { listed.sort_by(recording => rank(recording.editions[0])) }
   listing = Listing { rows: rows_of(listed, query.level()), listed, query }
