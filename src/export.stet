@@ -21,7 +21,12 @@ pub data Track {
 }
 
 // An export may repeat a row under another id.
-pub fn Track.without_id(self) -> Track { Track { ..self, id: "" } }
+pub fn Track.without_id(self) -> Track {
+  // The claims that no track is lost compare these, so nothing else may be left out.
+  claim Track { ..result, id: @id } == self
+
+  Track { ..self, id: "" }
+}
 
 // Keeps the first of each repeated row.
 pub fn without_repeats(take tracks: List<Track>) -> List<Track> {
