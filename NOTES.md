@@ -1,11 +1,43 @@
 # Notes
 
 ## Open questions
+These can make something pass for complete that isn't, or hide something that is.
+- **Can the export give every album an id?** Without one, two albums with one title count as one. If
+  they have a work on the same track numbers, with the same orchestra and conductor, neither is
+  offered. Nor is a work that crosses discs, if the other album's disc is longer. Guessing from the
+  credits could mix them.
+- **Is a name that comes back a new movement?** With no numerals it is, as Allegro, Adagio, Allegro
+  needs. So an album that repeats an Air as an encore is the only complete one. Going by the majority
+  would let two cut albums outvote a whole one.
+- **May a piece in one movement have two names?** "Boléro: Tempo di bolero" and "Boléro: Moderato"
+  on two albums are taken for two movements, and no Boléro is offered. They could be two works.
+- **Is Act I alone a whole work?** It is if nothing shows an Act II, since a part or a book may have
+  a catalog number to itself. But a numbered Book II alone, as in "Préludes, L. 123, Livre II", lacks
+  Book I. Books could be works of their own.
+- **What if albums number the acts differently?** If one starts each act at I and another runs on,
+  neither is complete. And scenes that each start at I within an act pass for whole performances.
+  Either would need movements to be matched by their order.
+- **Is "(Part 2)" after a numeral a part of that movement?** It's taken for one, so an album with
+  "14. Sinfonia (Part II)" is incomplete. Otherwise half a finale would pass for all of it.
+- **Is "(conclusion)" or "(fin)" an excerpt?** It isn't taken for one, so it can pass for the whole.
+  If it were, the track before it could.
+- **Does a catalog number after the movement name the work?** No, since each song of a cycle may
+  have its own. So "Concerto in D minor: II. Largo, BWV 1043" joins any other "Concerto in D minor".
+- **Should a word outside the catalog number tell works apart?** `Suite No. 1 "Carmen"` and "Suite
+  No. 1 (L'Arlésienne)" are one work, as nicknames require. So are "Prelude, BWV 847" and "Fugue, BWV
+  847", each complete, if no album has both.
+- **Which of these have a numeral?** "1. Allegro" with no work before it has none, like "5. Sinfonie",
+  and is offered as a piece. "(V. Horowitz)" is movement V, like "(V. Finale)". "(CD 1)" is read as a
+  number in Debussy's catalog. Lists of tempos and names could tell them apart.
+- **Is Mendelssohn-Bartholdy Mendelssohn?** They're two composers. Joining them needs a list.
 - **May a work go on to the next disc after a filler?** With I and II, an overture, and then III and
   IV on disc 2, it's taken for two incomplete performances. If the export lacks the overture, nothing
-  shows the gap, and it's one: the total in a track number such as 2/3 isn't used.
+  shows the gap, and it's one: the total in a track number such as 2/3 isn't used, since it may
+  count the whole album's tracks.
 - **Is "Act I: I" and then "Act II: II" a whole work?** It's taken for one whose numbers run on,
   unless another track shows that each act has its own.
+
+These are about the keys and the credits.
 - **Is `45"` a time?** It could be meant as 45 seconds, so it's never read as minutes: a `"` only
   closes a time that has `:` or `'`. Otherwise it's invalid, and so is `45''`.
 - **What about a digit or a `:` that leaves no time, as in `35:75` or `1:05:00`?** It's invalid like

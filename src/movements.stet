@@ -340,7 +340,7 @@ fn add_missing_acts(edit movements: List<Movement>, all: [Take]) {
     }
   }
 
-  // Where each act has its own numbers, the missing ones have a I already.
+  // Where each act has its own numbers, the numerals have implied some acts already.
   for movement in movements {
     if movement.place is :numbered(number) and number.section > 1 {
       acts.extend([1, number.section])
