@@ -1,54 +1,7 @@
 # Notes
 
 ## Open questions
-These can make something pass for complete that isn't, or hide something that is.
-- **Can the export give every album an id?** Without one, two albums with one title count as one. If
-  they have a work on the same track numbers, with the same orchestra and conductor, neither is
-  offered. Nor is a work that crosses discs, if the other album's disc is longer. Guessing from the
-  credits could mix them.
-- **Is a name that comes back a new movement?** With no numerals it is, as Allegro, Adagio, Allegro
-  needs. So an album that repeats an Air as an encore is the only complete one. Going by the majority
-  would let two cut albums outvote a whole one.
-- **May a piece in one movement have two names?** "Boléro: Tempo di bolero" and "Boléro: Moderato"
-  on two albums are taken for two movements, and no Boléro is offered. They could be two works.
-- **Is Act I alone a whole work?** It is if nothing shows an Act II, since a part or a book may have
-  a catalog number to itself. But a numbered Book II alone, as in "Préludes, L. 123, Livre II", lacks
-  Book I. Books could be works of their own.
-- **What if albums number the acts differently?** If one starts each act at I and another runs on,
-  neither is complete. And scenes that each start at I within an act pass for whole performances.
-  Either would need movements to be matched by their order.
-- **Is "(Part 2)" after a numeral a part of that movement?** It's taken for one, so an album with
-  "14. Sinfonia (Part II)" is incomplete. Otherwise half a finale would pass for all of it.
-- **Is "(conclusion)" or "(fin)" an excerpt?** It isn't taken for one, so it can pass for the whole.
-  If it were, the track before it could.
-- **Does a catalog number after the movement name the work?** No, since each song of a cycle may
-  have its own. So "Concerto in D minor: II. Largo, BWV 1043" joins any other "Concerto in D minor".
-- **Should a word outside the catalog number tell works apart?** `Suite No. 1 "Carmen"` and "Suite
-  No. 1 (L'Arlésienne)" are one work, as nicknames require. So are "Prelude, BWV 847" and "Fugue, BWV
-  847", each complete, if no album has both.
-- **Which of these have a numeral?** "1. Allegro" with no work before it has none, like "5. Sinfonie",
-  and is offered as a piece. "(V. Horowitz)" is movement V, like "(V. Finale)". "(CD 1)" is read as a
-  number in Debussy's catalog. Lists of tempos and names could tell them apart.
-- **Is Mendelssohn-Bartholdy Mendelssohn?** They're two composers. Joining them needs a list.
-- **May a work go on to the next disc after a filler?** With I and II, an overture, and then III and
-  IV on disc 2, it's taken for two incomplete performances. If the export lacks the overture, nothing
-  shows the gap, and it's one: the total in a track number such as 2/3 isn't used, since it may
-  count the whole album's tracks.
-- **Is "Act I: I" and then "Act II: II" a whole work?** It's taken for one whose numbers run on,
-  unless another track shows that each act has its own.
-
-These are about the keys and the credits.
-- **Is `45"` a time?** It could be meant as 45 seconds, so it's never read as minutes: a `"` only
-  closes a time that has `:` or `'`. Otherwise it's invalid, and so is `45''`.
-- **What about a digit or a `:` that leaves no time, as in `35:75` or `1:05:00`?** It's invalid like
-  any stray key, since ignoring it would put Backspace out of step with what was typed.
-- **Does a digit after Tab replace an invalid time?** No: only Backspace or Esc gets out of one.
-- **Should `.5` be refused?** A stray key before a time is begun does nothing, so it's 5:00.
-- **Which title says that a work is a concerto, trio, quartet or quintet?** Any album's title for the
-  work, singular or plural. A movement that's called Trio doesn't count.
-- **Is a piece that's sung twice running by different singers two performances?** If it's one track
-  each time, with the same orchestra and conductor, the rule on credits makes it one, which is
-  incomplete because it repeats the title.
+None.
 
 ## Rules that must always hold
 1. Nothing offered runs even a second over the time that I typed, and no key that I typed is dropped
@@ -72,11 +25,18 @@ Composers
 - Common French forms are the same person, such as Jean-Sébastien Bach or Chostakovitch.
 - Of several composers on a track, the first counts. A comma only separates two of them if each has
   two names or more, so "Bach, Gounod" is read as one, and "Maxwell Davies, Sir Peter" as two.
+- Mendelssohn-Bartholdy and Mendelssohn are two composers.
 
 Works
 - Titles with the same catalog number are one work, unless "No. 2" or a subtitle that starts again at
   I tells them apart. So does any other subtitle, if one has every numeral. A title with no catalog
   number joins the only work that has its words.
+- A word outside the catalog number doesn't tell works apart, as nicknames require. So `Suite No. 1
+  "Carmen"` and "Suite No. 1 (L'Arlésienne)" are one work. So are "Prelude, BWV 847" and "Fugue, BWV
+  847", each complete, if no album has both.
+- A catalog number after the movement doesn't name the work, since each song of a cycle may have its
+  own. So "Concerto in D minor: II. Largo, BWV 1043" joins any other "Concerto in D minor".
+- "(CD 1)" is read as a number in Debussy's catalog.
 - "Op. 9 No. 2" is a work, but "Nocturnes, Op. 9: No. 2" is a movement of the set.
 - A work of several movements takes its name only from tracks that say which movement they are, by
   numeral or by name. If none does, as with "Prelude in C" and then "Fugue in C", it's the first title
@@ -84,27 +44,34 @@ Works
 - Acts and parts belong to one work.
 - If all that's known of a work is one named movement, it's listed as "Má vlast: Vltava".
 - A title that's only a movement, such as "II. Andante", takes its work from the album's title.
+- A work is a concerto, trio, quartet or quintet if any album's title for it says so, singular or
+  plural. A movement that's called Trio doesn't count.
 
 Movements
 - There's no reference catalog, so a work's known movements are those that any track in the library
   shows. If every album lacks a finale, nothing can tell that it exists.
 - Beside an album that numbers every movement, a lone "Finale" is another name for one of them. With
   no such album it's a new movement, so "Menuet" and "Minuet" then leave both their albums incomplete.
+- That holds for a piece in one movement too. With "Boléro: Tempo di bolero" and "Boléro: Moderato"
+  on two albums, no Boléro is offered.
 - The finest division is what's known. An album with IVa and IVb is incomplete beside one that goes
   on to IVc, and so is one with two tracks called IV.
 - A numeral implies those before it, and a lone I implies a II.
 - An act or a part implies those before it, unless some track with no act could be from them. An
-  overture can't be.
+  overture can't be. Act I alone is a whole work if nothing shows an Act II.
 - An I with no dot is a numeral before a capital, as in "I Allegro", unless that's a common English
-  verb, as in "I Feel Pretty".
+  verb, as in "I Feel Pretty". "(V. Horowitz)" is movement V, like "(V. Finale)".
 - Each act has its own numbers if a later one has a I, or gets no further than an earlier one. So
-  Act I alone isn't complete beside "Act II: II". Otherwise the numbers are taken to run on.
+  Act I alone isn't complete beside "Act II: II". Otherwise the numbers are taken to run on, and
+  "Act I: I" and then "Act II: II" is a whole work.
+- If one album starts each act at I and another runs on, neither is complete. Scenes that each start
+  at I within an act pass for whole performances.
 - A track may hold several movements (III-IV), or a part of one (IVb, IV.2 or "IV. Finale (Part 2)").
   A track that's just IV holds all of its parts. "I & IV" is an excerpt, and "Mvt 3/4" is the third
   of four.
 - A movement with no numeral is matched by its name, or by its position if a name confirms that. If
   no album has numerals, the longest ones give the order, and a name that comes back after another
-  is a movement of its own.
+  is a movement of its own. So an album that repeats an Air as an encore is the only complete one.
 - A track that names no movement isn't complete if its work has movements, however long it is.
 - An excerpt, a rehearsal or applause is never complete. "Excerpt", "extrait", "abridged" or
   "highlights" counts anywhere in a track's title. "Boléro - Opening" is an excerpt, but in
@@ -115,7 +82,13 @@ Performances and reissues
 - An album that has the movements in another order isn't complete, and isn't reordered.
 - A gap in the track numbers ends a performance. It only goes on to the next disc from the last track
   that the export has of one disc to the first that it has of the next, whoever composed the others.
-  Two albums with one title and no id count as one for that.
+  So a work isn't joined across a filler at the end of a disc, unless the export lacks the filler.
+  The total in a track number such as 2/3 isn't used.
+- Two albums with one title and no id count as one. If they have a work on the same track numbers,
+  with the same orchestra and conductor, neither is offered. Nor is a work that crosses discs, if the
+  other album's disc is longer.
+- A piece in one track that's sung twice running by different singers, with the same orchestra and
+  conductor, is one performance, which is incomplete because it repeats the title.
 - Tracks whose credits aren't one performance are divided from the start, each part as long as it
   can be.
 - "Rey, Paul" is one performer, and so is "Paul Rey, flûte". A rare instrument counts as a performer
@@ -135,6 +108,10 @@ Performances and reissues
 Times and the screen
 - No silence is counted between tracks. A performance that's exactly as long as the slot fits.
 - A fraction of a second in a duration rounds up. A typed 12:3 means 12:03.
+- A `"` only closes a time that has `:` or `'`, so `45"` is invalid, and so is `45''`.
+- A digit or a `:` that leaves no time, as in `35:75` or `1:05:00`, makes it invalid like any stray key.
+- Only Backspace or Esc gets out of an invalid time. A digit after Tab doesn't replace it.
+- A stray key before a time is begun does nothing, so `.5` is 5:00.
 - An arrow, Enter or Tab ends a time even if it has nowhere to go, so the next digit starts a new one.
 - Deleting a stray key doesn't count as editing the time: `35`, Enter, `h`, Backspace, `20` is 20:00.
 - Delete and Ctrl-H do what Backspace does. In a pasted time, `a`, `q` and `/` are stray keys.
