@@ -10,16 +10,16 @@ const left = "\x1b[D"
 const open_beethoven = "{down}\r"
 const open_fifth = "{open_beethoven}{down}\r"
 
-fn sample_app() -> App {
-  App.new(recordings.fold(library.regroup(export.read_tracks(sample))))
+fn sample_app(file: [u8] = sample) -> App {
+  App.new(recordings.fold(library.regroup(export.read_tracks(file))))
 }
 
 fn render(edit session: ui.Session, edit state: App) -> tui.Frame {
   session.render((edit provider) => with ui.View = edit provider { show(edit state) })
 }
 
-fn frame_after(keys: Str) -> tui.Frame {
-  var state = sample_app(), session = ui.Session.new((100, 24))
+fn frame_after(keys: Str, file: [u8] = sample) -> tui.Frame {
+  var state = sample_app(file), session = ui.Session.new((100, 24))
   session.send_keys(keys, uses_alt: false)
   render(edit session, edit state)
 }
@@ -27,13 +27,13 @@ fn frame_after(keys: Str) -> tui.Frame {
 fn squeezed(line: Str) -> Text { line.words().list().join(" ") }
 
 // The screen's lines, with each run of spaces made one.
-fn screen_after(keys: Str) -> List<Text> {
-  frame_after(keys).text().lines().map(line => squeezed(line))
+fn screen_after(keys: Str, file: [u8] = sample) -> List<Text> {
+  frame_after(keys, file).text().lines().map(line => squeezed(line))
 }
 
 // The rows of the list, which are below the heading, a rule and the columns' titles.
-fn rows_after(keys: Str) -> List<Text> {
-  screen_after(keys)[3..].split_where(line => line.is_empty())[0]
+fn rows_after(keys: Str, file: [u8] = sample) -> List<Text> {
+  screen_after(keys, file)[3..].split_where(line => line.is_empty())[0]
 }
 
 fn selection_after(keys: Str) -> Text { squeezed(ui.highlighted_text(frame_after(keys))) }
@@ -379,4 +379,20 @@ test "however my terminal sends it, the time is what a line editor would hold" (
 test "Backspace with no time typed doesn't change what Enter prints" {
   expect album_chosen_by("{open_fifth}{down}\x7f\r") == "Beethoven in Bremen"
   expect album_chosen_by("{open_fifth}a\x7f\r") == "The Marchal Years"
+}
+
+test "a row in Windows-1252 doesn't garble a library in UTF-8" {
+  row = `Pavane,1,1,Gabriel Fauré,"Pavane, op. 50",Orchestre de la Loire; Hélène Marchal,6:30,2001`
+  file = concat([sample, row.bytes.replace("é", [0xe9]).replace("è", [0xe8])])
+  var composers = rows_after("")
+  composers[4] = "Fauré, Gabriel 1 2 6:14–6:30"
+  expect rows_after("", file) == composers
+  expect rows_after("8\t", file)[0].starts_with("Saint-Saëns Danse macabre, op. 40")
+  expect not rows_after("8\t", file).any(line => line.contains("Beethoven"))
+}
+
+test "one cell in Windows-1252 changes nothing, even after a byte order mark" {
+  file = concat(["\u{feff}", sample.replace("Fauré", concat(["Faur", [0xe9]]))])
+  expect export.read_tracks(file) == export.read_tracks(sample)
+  expect screen_after("\t", file) == screen_after("\t")
 }
