@@ -1,6 +1,6 @@
 const header = "album,track,composer,title,performers,duration\n"
 
-fn mistakes_in(file: Str) -> List<Text> {
+fn mistakes_in(file: [u8]) -> List<Text> {
   _ = read_tracks(file) catch refused { return refused.mistakes }
   []
 }
@@ -114,4 +114,51 @@ test "every row is read as one track, whatever its cells hold" (
 test "a date with no year is refused, since the year tells performances apart" {
   expect mistakes_in(header.replace("\n", ",recorded\n") + "A,1,C,T,P,1:00,29/03/74")
     == [`line 2: the recording date "29/03/74" has no year`]
+}
+
+// Each is a cell's bytes, and how it's read.
+const encoded_cells: List<(List<u8>, Text)> = [
+  (concat(["Air"]), "Air"),
+  (concat(["Dvořák à Noël"]), "Dvořák à Noël"),
+  (concat(["Åse\u{a0}: Chœur"]), "Åse : Chœur"),
+  (concat(["Ã©"]), "Ã©"),
+  (concat(["Faur", [0xe9]]), "Fauré"),
+  (concat([[0x9c, 0x85, 0x80, 0xff]]), "œ…€ÿ"),
+  (concat([[0xc3]]), "Ã"),
+  (concat([[0xa9]]), "©"),
+  (concat(["é,;\t\"\n", [0xe9]]), "Ã©,; \" é"),
+]
+
+test "each cell is read by its own bytes, whatever the others hold" (
+  rows: List<(u8, u8, u8)>,
+  style: u8,
+  has_mark: Bool,
+) {
+  separator = [",", ";", "\t"][style % 3]
+  accents = [concat(["é"]), concat([[0xe9]])]
+  var file = concat([if has_mark { "\u{feff}" } else { "" }]), expected = List<List<Text>>()
+  file.extend(
+    "Durée,Titre,Interpr#tes,Album,Piste,Compositeur\n"
+      .replace(",", separator).bytes
+      .replace("é", accents[style / 3 % 2])
+      .replace("#", accents[style / 6 % 2])
+  )
+  for (first, second, third) in rows {
+    cells = [first, second, third].map(drawn => encoded_cells[drawn % encoded_cells.size])
+    quoted = cells.map(cell => concat(["\"", cell.0.replace("\"", "\"\""), "\""]))
+    file.extend(concat(["60", separator, quoted.join(separator), "{separator}1{separator}C\n"]))
+    expected.push(cells.map(cell => cell.1))
+  }
+
+  expect read_tracks(file).map(track => [track.title, track.performers, track.album.title].list())
+    == expected
+}
+
+test "a blank row and a stray quote are noticed in either encoding" {
+  spaces = [concat(["\u{a0}"]), concat([[0xa0]])]
+  (one, other) = (each(spaces), each(spaces))
+  expect read_tracks(concat([header, one, ",", other, ",,,,\n"])).is_empty()
+  rows = concat(["A,1,C,\"Eroica,P,1:00", one, "\n", one, "\nA,2,C,12\",P,3:00", other, "\n"])
+  expect mistakes_in(concat([header, rows.replace("Eroica", concat(["Eroica", other]))]))
+    == ["line 2: a quote isn't closed before the next track"]
 }
