@@ -13,6 +13,7 @@ None.
 4. Every complete performance that fits the slot is offered, and no incomplete one is.
 5. What prints is the performance that I chose: all of its tracks, in playing order.
 6. No track of the export is silently lost.
+7. How one cell is encoded never changes how another is read.
 
 ## Other rules
 The export

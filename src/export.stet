@@ -71,7 +71,8 @@ table Column | is_required: Bool | headings: Str {
 type Layout { positions: Map<Column, Size>, width: Size }
 
 pub fn read_tracks(bytes: [u8]) -> List<Track> fails Refused {
-  file = decode(bytes)
+  // Until a cell is decoded, it has one character for each of its bytes.
+  file = Text.from_latin1(bytes.strip_prefix("\u{feff}") else bytes)
   separator = separator_of(file)
   text = csv.repair(file, separator, csv.Leniency { quotes: :allow_bare, allow_lone_cr: true })
   var reader = csv.reader(text, separator)
@@ -80,7 +81,7 @@ pub fn read_tracks(bytes: [u8]) -> List<Track> fails Refused {
 
   var tracks = List<Track>(), mistakes = List<Text>()
   while next_row(edit reader) {
-    if reader.row.all(cell => cell.is_blank()) { continue }
+    if reader.row.all(cell => decode(cell).is_blank()) { continue }
     if layout.has_swallowed_a_row(reader.row, separator) {
       mistakes.push("line {reader.line}: a quote isn't closed before the next track")
       continue
@@ -99,7 +100,7 @@ const separators: List<csv.Separator> = [',', ';', '\t']
 
 // The header decides if it can, since credits that are full of commas would mislead a guess.
 fn separator_of(file: Str) -> csv.Separator {
-  first_line = file.cut_in(line_breaks).0.trim_prefix("\u{feff}").replace("\"", "")
+  first_line = file.cut_in(line_breaks).0.replace("\"", "")
   for separator in separators {
     _ = read_layout(first_line.split(separator).map(cell => cell.text())) catch Refused(_) {
       continue
@@ -120,8 +121,10 @@ fn next_row(edit reader: csv.Reader) -> Bool fails Refused {
 // What Windows-1252 has in place of Latin-1's control characters, from 0x80 on.
 const windows_extras = "€�‚ƒ„…†‡ˆ‰Š‹Œ�Ž��‘’“”•–—˜™š›œ�žŸ".char_list()
 
-// A file that isn't UTF-8 is taken to be Windows-1252, which is how a French Excel saves it.
-fn decode(bytes: [u8]) -> Text {
+// A cell that isn't UTF-8 is taken to be Windows-1252, which is how a French Excel saves it.
+fn decode(cell: Str) -> Text {
+  if cell.is_ascii() { return cell }
+  bytes = cell.chars.map(char => u8(Int(char)))
   if bytes.utf8() is some(text) { return text }
   var text = ""
   for byte in bytes {
@@ -132,7 +135,7 @@ fn decode(bytes: [u8]) -> Text {
 }
 
 fn read_layout(header: [Text]) -> Layout fails Refused {
-  names = header.map(cell => text_search.fold(unicode.trim(cell)).replace("_", " "))
+  names = header.map(cell => text_search.fold(unicode.trim(decode(cell))).replace("_", " "))
   var positions = Map<Column, Size>(), mistakes = List<Text>()
   for column in Column.all {
     for position, name in names {
@@ -153,7 +156,7 @@ fn read_layout(header: [Text]) -> Layout fails Refused {
 // A column that the export doesn't have reads as empty.
 fn Layout.cell(self, row: [Text], column: Column) -> Text {
   position = @positions.get(column) else return ""
-  unicode.words(unicode.nfc(row[position])).join(" ")
+  unicode.words(unicode.nfc(decode(row[position]))).join(" ")
 }
 
 // A stray quote at the start of a cell takes in every row up to the next quote. A cell may really
@@ -162,7 +165,7 @@ fn Layout.has_swallowed_a_row(self, row: [Text], separator: csv.Separator) -> Bo
   for at, cell in row {
     if not cell.has('\n') and not cell.has('\r') { continue }
     lines = cell.split_in(line_breaks)
-      .filter(line => not line.is_blank())
+      .filter(line => not decode(line).is_blank())
       .map(line => line.split(separator).map(part => part.text()))
     [first, second, ..] = lines else continue
     next = if lines.size == 2 { second + row[at + 1..] } else { second }
