@@ -1,4 +1,7 @@
 import ./fixtures { album, symphony }
+import ./lengths
+import ./recordings
+import ./slots
 
 fn verdicts(tracks: List<Track>) -> List<Text> {
   regroup(tracks).map(each => each.flaw() else "complete")
@@ -537,4 +540,56 @@ test "two flutists with one pianist aren't one performance" {
     ("Rey, Paul / Delorme, Inès", "Sørensen, Anna / Delorme, Inès"),
   )
   expect verdicts(tracks) == ["lacks II", "lacks I"]
+}
+
+// An album with performers of its own, whose tracks last nine minutes each.
+fn issue(name: Str, written: [Text]) -> List<Track> {
+  tracks = album(name, "Players of {name}", written.map(title => title[..]))
+  tracks.map(track => Track { ..track, seconds: 540 })
+}
+
+// The titles of a work's movements, from I on.
+fn numbered(work: Str, count: Size) -> List<Text> {
+  List.filled_by(count, at => "{work}: {tokens.format_roman(at + 1)}.")
+}
+
+fn works_in(tracks: List<Track>) -> List<Text> {
+  regroup(tracks).chunks_by(each => each.work.id).map(of_work => of_work[0].work.title)
+}
+
+// The album and the length of each performance that's offered for a slot.
+fn offered(tracks: List<Track>, slot: Str) -> List<Text> {
+  seconds = lengths.parse(slot) else panic("the slot is a length")
+  slots.narrow(recordings.fold(regroup(tracks)), seconds)
+    .flat_map(recording => recording.editions)
+    .map(each => "{each.tracks.entries[0].track.album.title} {lengths.format(each.seconds)}")
+}
+
+const fifth = "Symphony No. 5, Op. 67"
+
+test "tracks that start with a number and a dot are movements of their album's work" {
+  written: List<Text> = [
+    "1. Allegro con brio",
+    "2. Andante con moto",
+    "3. Allegro",
+    "4. Allegro - Presto",
+  ]
+  tracks = issue(fifth, written)
+  expect works_in(tracks) == [fifth]
+  expect regroup(tracks)[0].tracks.entries.map(entry => entry.track.title) == written
+  expect offered(tracks, "36:00") == ["{fifth} 36:00"]
+  expect offered(tracks, "35:59").is_empty()
+
+  with_single = tracks + issue("Matins", ["2. Andante con moto"])
+  expect verdicts(with_single) == ["lacks I", "complete"]
+  expect offered(with_single, "10:00").is_empty()
+}
+
+test "a work's title may start with a number and a dot too" {
+  both = issue("A", numbered("1. Sinfonie", 4) + numbered("2. Sinfonie", 4))
+  expect works_in(both) == ["1. Sinfonie", "2. Sinfonie"]
+  expect offered(both, "36:00") == ["A 36:00", "A 36:00"]
+  single = each("7. Sinfonie", "2. Ungarische Rhapsodie, S. 244")
+  expect works_in(issue("A", [single])) == [single]
+  expect verdicts(issue("A", [single])) == ["complete"]
 }
