@@ -593,3 +593,56 @@ test "a work's title may start with a number and a dot too" {
   expect works_in(issue("A", [single])) == [single]
   expect verdicts(issue("A", [single])) == ["complete"]
 }
+
+// # is the movement's numeral.
+const bare_movements = [
+  "#.",
+  "#. Allegro",
+  "#.Allegro",
+  "#. Adagio - Allegro",
+  "#. Scherzo: Presto",
+  "#. Menuet I - II",
+  "#. Finale (Part 2)",
+  "#.1 Finale",
+  "#. Air (Live)",
+  "#. Air (extrait)",
+  "#. Applause",
+  "#. Sinfonia",
+  "Beethoven: #. Sonatenrondo",
+]
+
+test "titles that are only movements are judged alike in digits and in Roman numerals" (
+  albums: List<List<(u8, u8)>>,
+) {
+  var in_digits = List<Track>(), in_roman = List<Track>()
+  for at, drawn in albums.first_items(3) {
+    for position, (style, skip) in drawn.first_items(6) {
+      count = if skip < 200 { position + 1 } else { 1 + skip % 6 }
+      title = bare_movements[style % bare_movements.size]
+      track = Track { ..album(fifth, "P{at}", [title])[0], number: position + 1 }
+      in_digits.push(Track { ..track, title: title.replace("#", "{count}") })
+      in_roman.push(Track { ..track, title: title.replace("#", tokens.format_roman(count)) })
+    }
+  }
+
+  expect works_in(in_digits) == works_in(in_roman)
+  expect verdicts(in_digits) == verdicts(in_roman)
+}
+
+test "a number and a dot start a work's title whenever something else in it says so" {
+  start = each("1. ", "2. ", "12.")
+  (work, movement) = each(
+    ("Sinfonie", ""),
+    ("KAMMERSYMPHONIE in E-Dur", ""),
+    ("Brandenburgisches Konzert", ""),
+    ("Klavierkonzert", ": Allegro"),
+    ("Violinsonate", ""),
+    ("Ballade, Op. 38", ""),
+    ("Suite", ": II. Air"),
+    ("Suite", ": 2. Air"),
+    ("Suite", " - 2. Air"),
+    ("Suite", ", 3. Satz"),
+    ("Suite", ": No. 3"),
+  )
+  expect titles.of_track(issue("A", [start + work + movement])[0]).work == start + work
+}
