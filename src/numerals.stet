@@ -41,7 +41,19 @@ pub fn find(title: Tokens, mentions: [Mention]) -> Found? {
     }
   }
 
-  none
+  // "2. Andante" is only a movement, but "2. Sinfonie" and "2. Rhapsodie, S. 244" are works.
+  found = try read_leading(title)
+  is_work = not mentions.is_empty()
+    or title.words().any(word => work_endings.words().any(ending => word.ends_with(ending)))
+  if is_work { none } else { found }
+}
+
+const work_endings = "sinfonie symphonie konzert sonate"
+
+// Reads a number and a dot that start the title.
+fn read_leading(title: Tokens) -> Found? {
+  if title.text(1) != "." { return none }
+  with_what_follows(title, try single(try title.arabic(0), 0, 1))
 }
 
 // Finds "Act II" or "2e partie", and returns its number and where it starts. A book only counts
