@@ -646,3 +646,24 @@ test "a number and a dot start a work's title whenever something else in it says
   )
   expect titles.of_track(issue("A", [start + work + movement])[0]).work == start + work
 }
+
+fn lasting(minutes: [Int], tracks: [Track]) -> List<Track> {
+  List.filled_by(tracks.size, at => Track { ..tracks[at], seconds: 60 * minutes[at] })
+}
+
+test "neither the conclusion of a piece nor the track before it is the whole piece" {
+  tracks = lasting([15], issue("A", ["Boléro, M. 81"]))
+    + lasting([4], issue("B", ["Boléro, M. 81 (Conclusion)"]))
+    + lasting([10, 5], issue("C", ["Boléro, M. 81", "Boléro, M. 81 (fin)"]))
+  expect works_in(tracks) == ["Boléro, M. 81"]
+  expect offered(tracks, "60:00") == ["A 15:00"]
+  expect offered(tracks, "14:59").is_empty()
+}
+
+test "the conclusion of a finale isn't the finale, but a title may have such a word in it" {
+  ninth = numbered("Symphony No. 9, Op. 125", 4)
+  whole = issue("A", ninth[..3] + ["{ninth[3]} Presto"])
+  cut = issue("B", ninth[..3] + ["{ninth[3]} Presto (conclusion)"])
+  expect offered(whole + cut, "60:00") == ["A 36:00"]
+  expect offered(issue("A", numbered("Quatuor pour la fin du temps", 8)), "72:00") == ["A 72:00"]
+}
