@@ -667,3 +667,73 @@ test "the conclusion of a finale isn't the finale, but a title may have such a w
   expect offered(whole + cut, "60:00") == ["A 36:00"]
   expect offered(issue("A", numbered("Quatuor pour la fin du temps", 8)), "72:00") == ["A 72:00"]
 }
+
+test "a work that's cut before its conclusion is never offered, and keeps its name" {
+  written = each(["Suite"], ["Suite, Op. 1"], ["Suite: Air", "Suite: Gigue"], ["I.", "II. Gigue"])
+  whole = issue("Suite", written.map(title => title.text()))
+  word = each("(conclusion)", "(Fin)", "(END)", "[ending]")
+  (before, after) = each(("", ""), (" (Live)", ""), ("", " (Live)"), ("", " - 2015 Remaster"))
+
+  // The other album has the last track's conclusion, with or without its start.
+  var cut = whole.map(track => Track {
+    ..track,
+    album: export.Album { title: "Suite", id: "2" },
+    title: track.title + before + after,
+    seconds: 60,
+  })
+
+  last = cut.pop() else panic("it has a track")
+  if each(true, false) { cut.push(last) }
+  cut.push(Track {
+    ..last,
+    number: cut.size + 1,
+    title: "{written[written.size - 1]}{before} {word}{after}",
+  })
+
+  expect works_in(cut) == works_in(whole) and works_in(whole + cut) == works_in(whole)
+  expect offered(cut, "60:00").is_empty()
+  expect offered(whole + cut, "60:00") == offered(whole, "60:00")
+}
+
+test "a track is an excerpt exactly when its own conclusion plays straight after it" {
+  // Every way to put them and an overture on two discs, as tracks 0 to 3.
+  positions = List.filled_by(8, at => (1 + at / 4, at % 4))
+  for first in positions {
+    for second in positions {
+      for other in positions {
+        is_numbered_next = second == (first.0, first.1 + 1)
+          or second == (first.0 + 1, first.1 + 1)
+          or second == (first.0 + 1, 1)
+        tracks = placed_at([first, second], issue("A", ["Boléro", "Boléro (fin)"]))
+        expect verdicts(tracks + overture_at(other.0, other.1))
+            .count(verdict => verdict == "an excerpt")
+          == if is_numbered_next and not (first < other and other < second) { 2 } else { 1 }
+      }
+    }
+  }
+}
+
+test "a conclusion goes by the album and the title alone" {
+  var tracks = issue("A", ["Suite: II. Été", "Suite: II. Été (fin)"])
+  change = each(0..9)
+  match change {
+    0 => tracks[1].title = "SUITE - 2. Ete (fin)"
+    1 => tracks[1].performers = "Q"
+    2 => tracks[1].year = 1962
+    3 => tracks[1].composer = "Weber"
+    4 => tracks[1].album.id = "2"
+    5 => tracks[1].title = "Sonata: II. Été (fin)"
+    6 => tracks[1].title = "Suite: III. Été (fin)"
+    7 => tracks[1].title = "Suite: II. Hiver (fin)"
+    else => tracks[1].title = "Suite: II. Été (Live) (fin)"
+  }
+
+  expect verdicts(tracks).count(verdict => verdict == "an excerpt")
+    == if change < 4 { 2 } else { 1 }
+}
+
+test "those words mean nothing unless they're alone in brackets at the end" {
+  title = each("La fin", "Valse (fin de siècle)", "Song (The End)", "Air (fin) et Gigue")
+  expect works_in(issue("A", [title])) == [title]
+  expect verdicts(issue("A", [title])) == ["complete"]
+}
