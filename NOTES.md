@@ -77,6 +77,9 @@ Movements
 - An excerpt, a rehearsal or applause is never complete. "Excerpt", "extrait", "abridged" or
   "highlights" counts anywhere in a track's title. "Boléro - Opening" is an excerpt, but in
   "Glassworks: Opening" or "Cantata - Opening Chorus" that's a movement.
+- A title still ends in "(fin)" if only remarks such as "(Live)" follow, or if the brackets are square.
+  The track before it has the same title if they differ only in case, accents, punctuation or a
+  remark such as "Remastered". It may end the previous disc, and its credits don't matter.
 - "V. Applause" isn't a movement, and a piece "(with applause)" is still that piece.
 
 Performances and reissues

@@ -1,4 +1,5 @@
 // Regroups the export's tracks into composers, works and performances.
+import ./albums
 import ./catalogs
 import ./composers { Composer }
 import ./credits
@@ -112,20 +113,20 @@ fn entries_by_composer(take tracks: List<Track>) -> List<(Composer, List<Entry>)
   people = composers.identify(Set.of(tracks.map(track => track.composer)).keys())
   in_order = Set.of(people.values()).keys().sorted_by(each => (sort_key(each.name), each.key[..]))
   positions = positions_of(in_order)
-  extents = discs.extents(tracks)
   var groups = in_order.map(composer => (composer, List<Entry>()))
-  for at, track in take tracks {
+  entries = albums.entries_of(tracks)
+  for at, entry in take entries {
     invariant every group in groups {
-      every entry in group.1 { is_read_from(entry, old tracks) }
+      every each in group.1 { is_read_from(each, old tracks) }
     }
 
     invariant every done in (old tracks)[..at] {
       any group in groups {
-        any entry in group.1 { entry.track == done }
+        any each in group.1 { each.track == done }
       }
     }
 
-    groups[positions[people[track.composer]]].1.push(Entry(track, extents[at]))
+    groups[positions[people[entry.track.composer]]].1.push(entry)
   }
 
   groups

@@ -17,9 +17,22 @@ pub data Title {
   // Remarks that tell one performance from another, such as "live 1962", in plain words.
   occasion: Text = "",
   is_excerpt: Bool = false,
+  is_conclusion: Bool = false,  // as in "Boléro (fin)", which is an excerpt too
 }
 
 pub fn Title.says_movement(self) -> Bool { @numeral is not none or not @name.is_empty() }
+
+// The music and the occasion that it names, however they're written.
+pub fn Title.plain(self) -> Title {
+  Title {
+    ..self,
+    work: plain_words(@work).join(" "),
+    subtitle: plain_words(@subtitle).join(" "),
+    name: plain_words(@name).join(" "),
+    is_excerpt: false,
+    is_conclusion: false,
+  }
+}
 
 // An excerpt's words count anywhere in a title. The others may be part of a name, so they have to
 // be set off.
@@ -42,12 +55,20 @@ pub fn of_track(track: Track) -> Title {
   title = parse(track.title, track.composer)
 
   // A title such as "II. Andante" leaves it to the album to name the work.
-  if title.work.is_empty() { Title { ..title, work: track.album.title } } else { title }
+  if not title.work.is_empty() { return title }
+  Title { ..title, work: before_conclusion(track.album.title) else track.album.title }
 }
 
 fn parse(written: Str, composer: Str) -> Title {
   var text = without_composer(unicode.nfkc(written), composer), remarks = List<List<Text>>()
-  while find_remark(text) is some((start, end)) {
+  var is_conclusion = false
+  loop {
+    if before_conclusion(text) is some(rest) {
+      (text, is_conclusion) = (rest, true)
+      continue
+    }
+
+    (start, end) = find_remark(text) else break
     remarks.push(plain_words(text[start..end]))
     text = text[..start].trim_end() + text[end..]
   }
@@ -64,7 +85,9 @@ fn parse(written: Str, composer: Str) -> Title {
   Title {
     ..title,
     occasion: remarks.filter(remark => says(remark, :occasion)).flatten().join(" "),
+    is_conclusion,
     is_excerpt: title.is_excerpt
+      or is_conclusion
       or is_applause
       or says(plain_words(text), :excerpt)
       or remarks.flatten().any(word => remark_of(word) is some(:excerpt | :opening | :unfinished)),
@@ -85,6 +108,16 @@ fn without_composer(title: Str, composer: Str) -> Text {
   words = spelling.name_words(prefix).filter(word => word.char_count() > 1)
   is_composer = not words.is_empty() and words.all(word => names.has(word))
   if is_composer and not rest.is_blank() { rest.trim() } else { title }
+}
+
+// If the text ends in "(conclusion)" or the like, returns the rest of it.
+fn before_conclusion(text: Str) -> Text? {
+  if text.bytes.last() is not some(')' | ']') { return none }
+  title = Tokens(text)
+  open = title.size() - 3
+  is_conclusion =
+    title.text(open) == "(" and title.text(open + 1) is "conclusion" | "fin" | "end" | "ending"
+  if is_conclusion { text[..title.items[open].start].trim_end() } else { none }
 }
 
 // Returns the bytes of a remark in brackets, or of one that ends the title, as "- Live" does.
