@@ -737,3 +737,8 @@ test "those words mean nothing unless they're alone in brackets at the end" {
   expect works_in(issue("A", [title])) == [title]
   expect verdicts(issue("A", [title])) == ["complete"]
 }
+
+test "two movements aren't the symphony because the other two share a track" {
+  tracks = issue(fifth, ["1. Allegro con brio", "2. Andante con moto", "3. Allegro - 4. Allegro"])
+  expect offered(tracks, "60:00") == ["{fifth} 27:00"]
+}
