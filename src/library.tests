@@ -742,3 +742,34 @@ test "two movements aren't the symphony because the other two share a track" {
   tracks = issue(fifth, ["1. Allegro con brio", "2. Andante con moto", "3. Allegro - 4. Allegro"])
   expect offered(tracks, "60:00") == ["{fifth} 27:00"]
 }
+
+test "however an album of bare movements joins them, only all of it is offered" {
+  cuts = (each(1..16)).to_radix(2, 4)
+  joint = each(" - ", " / ", ", ", "; ", " & ")
+  var written: List<Text> = ["1. Allegro"]
+  for at, cut in cuts.bytes {
+    movement = "{at + 2}. Allegro"
+    if cut == '1' {
+      written.push(movement)
+    } else {
+      written[written.size - 1].add(joint + movement)
+    }
+  }
+
+  // If every track has several movements, nothing shows that they aren't works.
+  has_single = written.any(title => title.count(".") == 1)
+  expect offered(issue(fifth, written), "60:00")
+    == if has_single { ["{fifth} {9 * written.size}:00"] } else { [] }
+}
+
+test "a work's number and its movement's aren't two movements" {
+  quartet: List<Text> = ["1. Quartett - 1. Allegro", "1. Quartett - 2. Presto"]
+  tracks = issue("1. Quartett", quartet) + issue(fifth, ["1. Allegro", "2. Andante"])
+  expect works_in(tracks) == ["1. Quartett", fifth]
+  expect verdicts(tracks) == ["complete", "complete"]
+
+  // Nor on an album of bare movements, unless they're joined as a range.
+  (work, rest) =
+    each(("1. Suite", ": 2. Air"), ("1. Suite", " - II. Air"), ("1. Sonate", " - 2. Air"))
+  expect works_in(issue(fifth, ["1. Allegro", work + rest])) == [work, fifth]
+}
