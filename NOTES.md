@@ -1,7 +1,9 @@
 # Notes
 
 ## Open questions
-None.
+- **Is "3. Allegro - 4. Allegro" a work's title?** It has a movement's numeral further on, which
+  makes it one. But after "1. Allegro" and "2. Andante", those two would then be offered as the whole
+  symphony, against rule 2. So on an album where another title is only a movement, it's two movements.
 
 ## Rules that must always hold
 1. Nothing offered runs even a second over the time that I typed, and no key that I typed is dropped

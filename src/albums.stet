@@ -8,8 +8,23 @@ pub fn entries_of(take tracks: List<Track>) -> List<Entry> {
   extents = discs.extents(tracks)
   var entries = List<Entry>()
   for at, track in take tracks { entries.push(Entry(track, extents[at])) }
+  read_ranges(edit entries)
   mark_unfinished(edit entries)
   entries
+}
+
+// Beside "2. Andante", "3. Allegro - 4. Allegro" is two more movements, and not a work's title.
+fn read_ranges(edit entries: List<Entry>) {
+  var of_movements = Set<Album>()
+  for entry in entries {
+    if entry.title.is_bare { of_movements.add(entry.track.album) }
+  }
+
+  for edit entry in entries {
+    if not entry.title.is_bare and of_movements.has(entry.track.album) {
+      entry.title = titles.of_track(entry.track, is_among_movements: true)
+    }
+  }
 }
 
 // Where a track is on its album.

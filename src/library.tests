@@ -756,10 +756,10 @@ test "however an album of bare movements joins them, only all of it is offered" 
     }
   }
 
-  // If every track has several movements, nothing shows that they aren't works.
-  has_single = written.any(title => title.count(".") == 1)
+  // If every track has several movements, only a joint that can't end a work's title shows it.
+  is_shown = written.any(title => title.count(".") == 1) or joint is "; " | " & "
   expect offered(issue(fifth, written), "60:00")
-    == if has_single { ["{fifth} {9 * written.size}:00"] } else { [] }
+    == if is_shown { ["{fifth} {9 * written.size}:00"] } else { [] }
 }
 
 test "a work's number and its movement's aren't two movements" {

@@ -28,7 +28,12 @@ table ordinal_word(word: Str) -> Int? {
   else                                => none
 }
 
-pub fn find(title: Tokens, mentions: [Mention]) -> Found? {
+// "1. Allegro - 2. Andante" looks just like "1. Suite - 2. Air", so it's only a range on an album
+// where other titles are only movements.
+pub fn find(title: Tokens, mentions: [Mention], is_among_movements: Bool = false) -> Found? {
+  leading = read_leading(title, mentions)
+  if is_among_movements and leading?.numeral.first != leading?.numeral.last { return leading }
+
   for at in 0..title.size() {
     if mentions.any(mention => mention.start <= at < mention.end) { continue }
     if read_numeral(title, at) is some(found) { return with_what_follows(title, found) }
@@ -41,19 +46,18 @@ pub fn find(title: Tokens, mentions: [Mention]) -> Found? {
     }
   }
 
-  // "2. Andante" is only a movement, but "2. Sinfonie" and "2. Rhapsodie, S. 244" are works.
-  found = try read_leading(title)
-  is_work = not mentions.is_empty()
-    or title.words().any(word => work_endings.words().any(ending => word.ends_with(ending)))
-  if is_work { none } else { found }
+  leading
 }
 
 const work_endings = "sinfonie symphonie konzert sonate"
 
-// Reads a number and a dot that start the title.
-fn read_leading(title: Tokens) -> Found? {
+// "2. Andante" is only a movement, but "2. Sinfonie" and "2. Rhapsodie, S. 244" are works.
+fn read_leading(title: Tokens, mentions: [Mention]) -> Found? {
   if title.text(1) != "." { return none }
-  with_what_follows(title, try single(try title.arabic(0), 0, 1))
+  found = try single(try title.arabic(0), 0, 1)
+  is_work = not mentions.is_empty()
+    or title.words().any(word => work_endings.words().any(ending => word.ends_with(ending)))
+  if is_work { none } else { with_what_follows(title, found) }
 }
 
 // Finds "Act II" or "2e partie", and returns its number and where it starts. A book only counts

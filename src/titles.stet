@@ -8,6 +8,7 @@ import ./tokens { Tokens }
 
 pub data Title {
   work: Text,
+  is_bare: Bool = false,  // It names no work, so `work` is its album's title.
   // The Spring of "The Seasons, Op. 8: Spring: I. Allegro", which may be a work of its own.
   subtitle: Text = "",
   section: Count? = none,  // the act or the part that the movement is in
@@ -29,6 +30,7 @@ pub fn Title.plain(self) -> Title {
     work: plain_words(@work).join(" "),
     subtitle: plain_words(@subtitle).join(" "),
     name: plain_words(@name).join(" "),
+    is_bare: false,
     is_excerpt: false,
     is_conclusion: false,
   }
@@ -51,15 +53,20 @@ table remark_of(word: Str) -> Remark? {
   _                                      => none
 }
 
-pub fn of_track(track: Track) -> Title {
-  title = parse(track.title, track.composer)
+// `is_among_movements` says that other titles on its album are bare.
+pub fn of_track(track: Track, is_among_movements: Bool = false) -> Title {
+  title = parse(track.title, track.composer, is_among_movements)
 
   // A title such as "II. Andante" leaves it to the album to name the work.
   if not title.work.is_empty() { return title }
-  Title { ..title, work: before_conclusion(track.album.title) else track.album.title }
+  Title {
+    ..title,
+    work: before_conclusion(track.album.title) else track.album.title,
+    is_bare: true,
+  }
 }
 
-fn parse(written: Str, composer: Str) -> Title {
+fn parse(written: Str, composer: Str, is_among_movements: Bool = false) -> Title {
   var text = without_composer(unicode.nfkc(written), composer), remarks = List<List<Text>>()
   var is_conclusion = false
   loop {
@@ -73,7 +80,7 @@ fn parse(written: Str, composer: Str) -> Title {
     text = text[..start].trim_end() + text[end..]
   }
 
-  var title = split(text)
+  var title = split(text, is_among_movements)
 
   // An album may number its applause as though it were a movement.
   if plain_words(title.name) is [word] and remark_of(word) == :applause {
@@ -178,10 +185,10 @@ fn is_movement_name(text: Str, title: Tokens, divider: Int) -> Bool {
 
 const after_an_occasion = "at in from on a au en le take version performance"
 
-fn split(text: Str) -> Title {
+fn split(text: Str, is_among_movements: Bool = false) -> Title {
   title = Tokens(text)
   mentions = catalogs.find_all(title)
-  found = numerals.find(title, mentions)
+  found = numerals.find(title, mentions, is_among_movements)
   limit = found?.start else title.size()
   of_work = mentions.filter(mention => mention.end <= limit)
 
