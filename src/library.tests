@@ -773,3 +773,20 @@ test "a work's number and its movement's aren't two movements" {
     each(("1. Suite", ": 2. Air"), ("1. Suite", " - II. Air"), ("1. Sonate", " - 2. Air"))
   expect works_in(issue(fifth, ["1. Allegro", work + rest])) == [work, fifth]
 }
+
+test "a second book is a whole work, and says which book it is" {
+  first = issue("A", numbered("Préludes, L. 123, Livre II", 12))
+  second = issue("B", numbered("Préludes, Livre II, L. 123", 12))
+  expect offered(first + second, "108:00") == ["A 108:00", "B 108:00"]
+  expect works_in(first + second) is [name] and name.contains("Livre II")
+  expect offered(first, "108:00") == ["A 108:00"]
+  expect works_in(first) == ["Préludes, L. 123, Livre II"]
+  expect works_in(second) == ["Préludes, Livre II, L. 123"]
+}
+
+test "a second book isn't whole beside a first, and a second act never is" {
+  [first, second] = ["I", "II"].map(book => numbered("Paganini Variations, Op. 35, Book {book}", 3))
+    else panic("there are two books")
+  expect offered(issue("A", first + second) + issue("B", second), "60:00") == ["A 54:00"]
+  expect verdicts(issue("A", numbered("Die Walküre, WWV 86B, Act II", 3))) == ["lacks 1/I"]
+}
