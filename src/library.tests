@@ -790,3 +790,80 @@ test "a second book isn't whole beside a first, and a second act never is" {
   expect offered(issue("A", first + second) + issue("B", second), "60:00") == ["A 54:00"]
   expect verdicts(issue("A", numbered("Die Walküre, WWV 86B, Act II", 3))) == ["lacks 1/I"]
 }
+
+// # is the book.
+const ways_to_write_a_book = [
+  "Studies, Op. 1, Book #",
+  "Studies, Book #, Op. 1",
+  "Studies, Op. 1: Livre #",
+  "Studies (Heft #), Op. 1",
+]
+
+// The tracks of each book. The last style has a whole book in one track.
+const book_styles: List<List<Text>> = [
+  [": I.", ": II."],
+  [": Theme", ": Fugue"],
+  [": Air #", ": Gigue #"],
+  [""],
+]
+
+test "an album is complete exactly when it has every book that the library shows" (
+  albums: List<(u8, u8)>,
+  style: u8,
+) {
+  drawn = albums.first_items(3).map(((bits, way)) => {
+    ([1, 2, 4].filter(book => ((1 + bits % 7) & book) != 0), way % ways_to_write_a_book.size)
+  })
+
+  var tracks = List<Track>()
+  for at, (books, way) in drawn {
+    written = books.flat_map(
+      book => book_styles[style % book_styles.size].map(
+        piece => "{ways_to_write_a_book[way]}{piece}".replace("#", "{book}")
+      )
+    )
+    tracks.append(issue("{at}", written))
+  }
+
+  shown = Set.of(drawn.flat_map(each => each.0)).keys().sorted()
+  found = regroup(tracks)
+  expect found.map(each => each.is_complete) == drawn.map(each => each.0 == shown)
+  for performance in found {
+    name = performance.work.title
+    expect performance.work.id == 0
+    if shown is [book] {
+      expect ways_to_write_a_book.any(way => {
+        titles.plain_words(way.replace("#", "{book}")) == titles.plain_words(name)
+      })
+
+      expect search.matches(performance, search.keywords(name))
+    } else {
+      expect name == "Studies, Op. 1"
+    }
+  }
+}
+
+test "any sign of another book keeps the first from being whole" {
+  first = issue("A", numbered("Studies, Op. 1, Book I", 2))
+  other = each(
+    issue("B", ["Studies, Op. 1, Book II" + each("", ": II.", ": III.", ": Fugue", " (extrait)")]),
+    issue("Studies, Op. 1, Book II", ["I.", "II."]),
+  )
+  expect offered(first + other, "60:00").is_empty()
+}
+
+test "an album needn't say which book its pieces are in" {
+  work = each("Studies, Op. 1, Book #", "Studies, Book #, Op. 1")
+  (first, second) = each(("1", "2"), ("2", "2"))
+  (one, other) = each(("I.", "II."), ("Air", "Gigue"))
+  tracks = issue("A", ["{work.replace("#", first)}: {one}", "{work.replace("#", second)}: {other}"])
+    + issue("B", ["Studies, Op. 1: {one}", "Studies, Op. 1: {other}"])
+  expect verdicts(tracks) == ["complete", "complete"]
+}
+
+test "books that don't share a catalog number are works of their own" {
+  (first, second) = each(("", ""), (", L. 117", ", L. 123"))
+  written = numbered("Préludes{first}, Livre I", 2) + numbered("Préludes{second}, Livre II", 2)
+  expect works_in(issue("A", written)) == ["Préludes{first}, Livre I", "Préludes{second}, Livre II"]
+  expect verdicts(issue("A", written)) == ["complete", "complete"]
+}
