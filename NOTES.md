@@ -45,6 +45,9 @@ Works
   numeral or by name. If none does, as with "Prelude in C" and then "Fugue in C", it's the first title
   of such an album. Other tracks stay under it as incomplete, and a search for their titles finds it.
 - Acts and parts belong to one work.
+- A book counts before or after the catalog number, and in an album's title that names the work. It
+  doesn't count after the movement's numeral, or inside its name, as in "Air from Book II".
+- The name of a work of several books names none of them.
 - If all that's known of a work is one named movement, it's listed as "Má vlast: Vltava".
 - A title that's only a movement, such as "II. Andante", takes its work from the album's title.
 - A work is a concerto, trio, quartet or quintet if any album's title for it says so, singular or

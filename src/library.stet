@@ -316,7 +316,10 @@ fn spellings_of(all: [Take]) -> Text {
   var spellings = Set<Text>()
   for each in all {
     spellings.add(written_title(each))
-    for entry in each.entries { spellings.add(entry.title.work) }
+    for entry in each.entries {
+      spellings.add(entry.title.work)
+      if entry.title.book is some(book) { spellings.add(book.written) }
+    }
   }
 
   spellings.keys().join(" ")
@@ -330,8 +333,18 @@ fn authority(each: Take) -> (Int, Bool) {
   (if movements.has_titles_as_names(each) { 1 } else { 0 }, is_uncut)
 }
 
-// Only the surest takes have a say, and among them a title with a catalog number is preferred.
+// A work of one book says which it is, and a work of several isn't called after one of them.
 fn title_of(all: [Take]) -> Text {
+  title = best_title(all)
+  match movements.books_in(all).values() {
+    [] => title
+    [only] => if titles.book_in(title) is none { "{title}, {spelling.best(only)}" } else { title }
+    else => titles.without_book(title)
+  }
+}
+
+// Only the surest takes have a say, and among them a title with a catalog number is preferred.
+fn best_title(all: [Take]) -> Text {
   surest = all.map(each => authority(each)).max()
   written =
     all.filter_map(each => if authority(each) == surest { written_title(each) } else { none })

@@ -91,6 +91,12 @@ const odd_titles = [
   "Suite, Op. 1: First: I.",
   "Suite, Op. 1: Second: I.",
   "Suite: Air (extrait)",
+  "Suite: Air (fin)",
+  "1. Air",
+  "1. Air - 2. Gigue",
+  "Suite, Op. 1, Book 1",
+  "Suite, Op. 1, Book 2: I.",
+  "Suite, Book 3, Op. 1: Air",
 ]
 
 const odd_credits = ["", "A", "A; B", "A; B; C", "A; B; D"]

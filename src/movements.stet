@@ -8,12 +8,15 @@ import ./tokens
 // The movements `start..end`, by their positions in the work.
 pub data Span { start: Size, end: Size } where start < end
 
+// What numbers its movements from I again, if anything does. In a work of several books, a track
+// that names no book may still name a part.
+pub type Sections = undivided | acts | books
+
 // All that's known of a work's movements.
 pub type Outline {
   // In playing order, each by its numeral or its name. A work in one piece has the one name "".
   pub readonly movements: List<Movement>,
-  // Whether each act or part numbers its movements from I again.
-  pub readonly is_sectioned: Bool,
+  pub readonly sections: Sections,
 }
   claim numbering.are_in_order(@movements)
 
@@ -24,11 +27,15 @@ pub data Plan {
 }
 
 // Where each act has its own numbers, a numeral says nothing without its act.
-pub spec fn Outline.number_in(self, title: Title) -> Number? { number_in(title, @is_sectioned) }
+pub spec fn Outline.number_in(self, title: Title) -> Number? { number_in(title, @sections) }
 
-spec fn number_in(title: Title, is_sectioned: Bool) -> Number? {
+spec fn number_in(title: Title, sections: Sections) -> Number? {
   numeral = try title.numeral
-  Number { section: if is_sectioned { try title.section } else { 1 }, numeral }
+  if sections is :books and title.book is some(book) {
+    return Number { section: book.number, numeral, is_book: true }
+  }
+
+  Number { section: if sections is :undivided { 1 } else { try title.section }, numeral }
 }
 
 // The outline has all that these tracks' numerals name or imply, and a track that has a numeral
@@ -65,8 +72,11 @@ type Names = Map<Text, List<Number>>
 pub fn plan(all: [Take]) -> Plan {
   claim result.places(all)
 
-  is_sectioned = restarts_numbering(all)
-  var labels = all.map(each => labels_of(each, is_sectioned))
+  books = books_in(all).keys()
+  sections = sections_of(all, books)
+  is_sectioned = sections is not :undivided
+  ambiguous = if books.size > 1 { names_needing_a_book(all) } else { Set() }
+  var labels = all.map(each => labels_of(each, sections, ambiguous))
   is_fully_numbered = has_full_numbering(labels, is_sectioned)
 
   var names = Names()
@@ -75,7 +85,7 @@ pub fn plan(all: [Take]) -> Plan {
   for at in order {
     invariant labels.size == all.size
     invariant every position, each in all {
-      has_numbers_of(labels[position], each.entries, is_sectioned)
+      has_numbers_of(labels[position], each.entries, sections)
     }
 
     if not is_sectioned { number_by_position(edit labels[at], edit names) }
@@ -84,21 +94,25 @@ pub fn plan(all: [Take]) -> Plan {
   var movements = numbered_movements(labels, is_sectioned)
   spec numbered = movements
   places = labels.map(each => places_of(each, names))
+  unnumbered = unnumbered_books(all, books, sections)
   for at in order {
     invariant numbering.are_in_order(movements)
 
     // Beside a fully numbered performance, a stray "Finale" is another name for one of its
-    // movements. It's only a new movement if there's no room for that.
+    // movements. It's only a new movement if there's no room for that, or it's from another book.
     may_be_aliases = is_fully_numbered
       and labels[at].all(label => label.number is none)
       and has_room(movements, places[at])
+      and not all[at].entries.any(
+        entry => entry.title.book is some(book) and unnumbered.has(book.number)
+      )
     if not may_be_aliases { add_named(edit movements, labels[at], places[at]) }
   }
 
   // One movement isn't listed as its whole work, so it needs no other acts.
   if movements.size > 1 { add_missing_acts(edit movements, all) }
   if movements.is_empty() { movements.push(Movement { place: :named("", 1), shown: "" }) }
-  outline = Outline { movements, is_sectioned }
+  outline = Outline { movements, sections }
   prove every number: Number {
     if numbering.knows(numbered, number) { numbering.knows(outline.movements, number) }
   } by {
@@ -110,9 +124,9 @@ pub fn plan(all: [Take]) -> Plan {
   Plan { outline, spans }
 }
 
-spec fn has_numbers_of(labels: [Label], entries: [Entry], is_sectioned: Bool) -> Bool {
+spec fn has_numbers_of(labels: [Label], entries: [Entry], sections: Sections) -> Bool {
   labels.size == entries.size and every at, entry in entries {
-    if number_in(entry.title, is_sectioned) is some(number) { labels[at].number == number }
+    if number_in(entry.title, sections) is some(number) { labels[at].number == number }
   }
 }
 
@@ -131,47 +145,97 @@ fn Outline.spans_of(self, entries: [Entry], places: [Place]) -> List<Span?> {
   places.map(place => if is_excerpt { none } else { span_of(@movements, place) })
 }
 
-// Numbers that run on through the acts have I only in the first, and get further in each.
-fn restarts_numbering(all: [Take]) -> Bool {
+// The books that the takes show, and how the titles write each.
+pub fn books_in(all: [Take]) -> Map<Count, List<Text>> {
+  var books = Map<Count, List<Text>>()
+  for each in all {
+    for entry in each.entries {
+      if entry.title.book is some(book) { books.get_or_insert(book.number, []).push(book.written) }
+    }
+  }
+
+  books
+}
+
+// The books that no numbered track can be from.
+fn unnumbered_books(all: [Take], books: [Count], sections: Sections) -> List<Count> {
+  books.filter(book => not all.any(each => each.entries.any(entry => {
+    number_of(entry.title, sections) is not none and (entry.title.book?.number else book) == book
+  })))
+}
+
+// Each book may have a Theme, and a track with no name is a whole book.
+fn names_needing_a_book(all: [Take]) -> Set<Text> {
+  var first_book = Map<Text, Count>(), keys: Set<Text> = Set.of([""])
+  for each in all {
+    for entry in each.entries {
+      book = entry.title.book else continue
+      key = titles.plain_words(entry.title.name).join(" ")
+      if first_book.get_or_insert(key, book.number) != book.number { keys.add(key) }
+    }
+  }
+
+  keys
+}
+
+// Numbers that run on through the acts or the books have I only in the first, and get further in
+// each. An only book is the whole work.
+fn sections_of(all: [Take], books: [Count]) -> Sections {
+  (sections, first) = match books.min() {
+    some(lowest) if books.size > 1 => (Sections.books, Int(lowest))
+    else => (Sections.acts, 1)
+  }
+
   var highest = Map<Count, Count>()
   for each in all {
     for entry in each.entries {
-      Number { section, numeral } =
-        number_of(entry.title.section, entry.title.numeral) else continue
-      if section > 1 and numeral.first == 1 { return true }
+      Number { section, numeral, .. } = number_of(entry.title, sections) else continue
+      if section > first and numeral.first == 1 { return sections }
       highest[section] = max(highest.get(section) else 1, numeral.last)
     }
   }
 
-  highest.any(
+  restarts = highest.any(
     (section, last) => highest.any((later, its_last) => later > section and its_last <= last)
   )
+  if restarts { sections } else { :undivided }
 }
 
 // "Prelude in C, BWV 846" and then "Fugue in C, BWV 846" are movements, though neither says so.
 pub fn has_titles_as_names(each: Take) -> Bool {
   if each.entries.any(entry => entry.title.says_movement()) { return false }
-  names = Set.of(each.entries.map(entry => titles.plain_words(entry.title.work)))
+  names = Set.of(each.entries.map(entry => {
+    work = entry.title.work
+    titles.plain_words(if entry.title.book is none { work } else { titles.without_book(work) })
+  }))
+
   names.count(words => not words.is_empty()) > 1
 }
 
-fn labels_of(each: Take, is_sectioned: Bool) -> List<Label> {
-  claim has_numbers_of(result, each.entries, is_sectioned)
+fn labels_of(each: Take, sections: Sections, ambiguous: Set<Text>) -> List<Label> {
+  claim has_numbers_of(result, each.entries, sections)
 
   titles_are_names = has_titles_as_names(each)
   each.entries.map(entry => {
+    number = number_of(entry.title, sections)
     name = if titles_are_names { entry.title.work } else { entry.title.name }
-    section: Count? = if is_sectioned { entry.title.section } else { 1 }
-    Label {
-      number: number_of(section, entry.title.numeral),
-      name,
-      key: titles.plain_words(name).join(" "),
+    key = titles.plain_words(name).join(" ")
+    if entry.title.book is some(book) and ambiguous.has(key) and (key != "" or number is none) {
+      shown = if name == "" { book.written } else { "{book.written}: {name}" }
+      return Label { number, name: shown, key: "{book.number}/{key}" }
     }
+
+    Label { number, name, key }
   })
 }
 
-fn number_of(section: Count?, numeral: Numeral?) -> Number? {
-  Number { section: try section, numeral: try numeral }
+fn number_of(title: Title, sections: Sections) -> Number? {
+  numeral = try title.numeral
+  match (sections, title.book) {
+    (:undivided, _) => Number { section: 1, numeral }
+    (:books, some(book)) => Number { section: book.number, numeral, is_book: true }
+    else => Number { section: try title.section, numeral }
+  }
 }
 
 // The number of the track at this position, counted from 0.

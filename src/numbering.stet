@@ -2,8 +2,9 @@
 import ./numerals { Count, Numeral }
 import ./tokens
 
-// `section` is 1 throughout, unless each act or part numbers its movements from I again.
-pub data Number { section: Count, numeral: Numeral }
+// `section` is 1 throughout, unless each act, part or book numbers its movements from I again. A
+// book doesn't imply those before it.
+pub data Number { section: Count, numeral: Numeral, is_book: Bool = false }
 
 // A name can come back, as in Allegro, Adagio, Allegro, so its appearances are counted.
 pub type Place = numbered(Number) | named(key: Text, appearance: Int)
@@ -41,7 +42,7 @@ pub spec fn has_part(movements: [Movement], section: Int, count: Int, part: Int)
 // The movements have all that this number names or implies: the acts, the movements and the parts
 // before it, and a second part after a first.
 pub spec fn knows(movements: [Movement], number: Number) -> Bool {
-  (every section in 1..number.section { has_movement(movements, section, 1) })
+  (number.is_book or every section in 1..number.section { has_movement(movements, section, 1) })
     and knows_numeral(movements, number.section, number.numeral)
 }
 
@@ -79,13 +80,15 @@ pub fn implied_by(numbers: [Number], is_sectioned: Bool) -> List<Movement> {
   claim every number in numbers { knows(result, number) }
 
   var movements = List<Movement>()
+  last_act =
+    numbers.filter(number => not number.is_book).map(number => Int(number.section)).max() else 0
   last_section = numbers.map(number => Int(number.section)).max() else 0
   for section in 1..last_section + 1 {
     invariant every movement in movements {
       movement.place is :numbered(number) and number.section < section
     }
 
-    invariant every done in 1..section { has_movement(movements, done, 1) }
+    invariant every done in 1..min(section, last_act) { has_movement(movements, done, 1) }
     invariant every number in numbers {
       if number.section < section { knows_numeral(movements, number.section, number.numeral) }
     }
@@ -95,7 +98,9 @@ pub fn implied_by(numbers: [Number], is_sectioned: Bool) -> List<Movement> {
       if number.section == section { here.has(number.numeral) }
     }
 
-    movements.append(movements_of(section, here, is_sectioned))
+    if section < last_act or not here.is_empty() {
+      movements.append(movements_of(section, here, is_sectioned))
+    }
   }
 
   movements

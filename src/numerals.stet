@@ -60,14 +60,24 @@ fn read_leading(title: Tokens, mentions: [Mention]) -> Found? {
   if is_work { none } else { with_what_follows(title, found) }
 }
 
-// Finds "Act II" or "2e partie", and returns its number and where it starts. A book only counts
-// after a catalog number, since Debussy's two books of Préludes are two works.
-pub fn find_section(title: Tokens, mentions: [Mention]) -> (Count, Int)? {
+// Finds "Act II" or "2e partie", and returns its number and where it starts.
+pub fn find_section(title: Tokens) -> (Count, Int)? {
   for at in 1..title.size() {
-    is_after_catalog = mentions.last() is some(last) and last.end <= at
-    found = read_counted(title, at, section_nouns)
-      else if is_after_catalog { read_counted(title, at, book_nouns) } else { none }
-    if found is some(section) { return (section.numeral.first, at) }
+    if read_counted(title, at, section_nouns) is some(section) {
+      return (section.numeral.first, at)
+    }
+  }
+
+  none
+}
+
+// Finds "Book II" or "2e livre". "Book I & II" isn't one book, and the L of "Livre L. 123"
+// isn't 50.
+pub fn find_book(title: Tokens, mentions: [Mention]) -> Found? {
+  for at in 0..title.size() {
+    book = read_counted(title, at, book_nouns) else continue
+    if mentions.any(mention => mention.start < book.end and at < mention.end) { continue }
+    if with_what_follows(title, book).end == book.end { return book }
   }
 
   none

@@ -65,8 +65,7 @@ test numeral_in {
 }
 
 fn section_in(title: Str) -> Int? {
-  words = Tokens(title)
-  (number, _) = try find_section(words, catalogs.find_all(words))
+  (number, _) = try find_section(Tokens(title))
   number
 }
 
@@ -74,7 +73,21 @@ test section_in {
   "Carmen, Acte II"                   => 2
   "Le Sacre du printemps, 1re partie" => 1
   "Symphony No. 5: Part III"          => 3
-  "Variations, Op. 35, Book 2"        => 2
+  "Variations, Op. 35, Book 2"        => none
   "Préludes, Livre I, L. 117"         => none
   "Two Part Inventions"               => none
+}
+
+fn book_in(title: Str) -> Int? {
+  words = Tokens(title)
+  (try find_book(words, catalogs.find_all(words))).numeral.first
+}
+
+test book_in {
+  "Variations, Op. 35, Book 2"      => 2
+  "Préludes, Livre I, L. 117"       => 1
+  "Préludes, 2e livre, L. 123"      => 2
+  "Préludes, 2e livre L. 123"       => none
+  "Variations, Op. 35, Book I & II" => none
+  "The Jungle Book"                 => none
 }

@@ -251,7 +251,9 @@ fn can_link(before: Entry, after: Entry) -> Bool {
 fn split_repeats(run: [Entry]) -> List<List<Entry>> {
   claim every entry: Entry { is_in_a_part(entry, result) == run.has(entry) }
 
-  labels = run.map(entry => (entry.title.section, entry.title.numeral, entry.title.name))
+  labels = run.map(
+    entry => (entry.title.book?.number, entry.title.section, entry.title.numeral, entry.title.name)
+  )
   period = List
       .filled_by(run.size, at => at + 1)
       .find_where(size => run.size % size == 0 and labels[size..] == labels[..run.size - size])
@@ -271,12 +273,13 @@ fn split_repeats(run: [Entry]) -> List<List<Entry>> {
 fn split_restarts(run: [Entry]) -> List<List<Entry>> {
   claim every entry: Entry { is_in_a_part(entry, result) == run.has(entry) }
 
-  var parts = List<List<Entry>>(), part = List<Entry>(), played = List<(Int, Int, Int)>()
+  var parts = List<List<Entry>>(), part = List<Entry>(), played = List<(Int, Int, Int, Int)>()
   for entry in run {
     if entry.title.numeral is some(numeral) {
-      place = (Int(entry.title.section else 1), Int(numeral.first), Int(numeral.part else 1))
+      (book, section) = (Int(entry.title.book?.number else 1), Int(entry.title.section else 1))
+      place = (book, section, Int(numeral.first), Int(numeral.part else 1))
       goes_back = played.last() is some(last) and place < last
-      if goes_back and (place == (1, 1, 1) or played.has(place)) {
+      if goes_back and (place == (book, 1, 1, 1) or played.has(place)) {
         parts.push(replace(edit part, []))
         played.clear()
       }

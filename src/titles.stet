@@ -6,12 +6,15 @@ import ./numerals { Count, Numeral }
 import ./spelling
 import ./tokens { Tokens }
 
+pub data Book { number: Count, written: Text }
+
 pub data Title {
   work: Text,
   is_bare: Bool = false,  // It names no work, so `work` is its album's title.
   // The Spring of "The Seasons, Op. 8: Spring: I. Allegro", which may be a work of its own.
   subtitle: Text = "",
   section: Count? = none,  // the act or the part that the movement is in
+  book: Book? = none,      // Unless it comes after the catalog number, it's in `work` too.
   numeral: Numeral? = none,
   // The movement's name. A title with neither this nor a numeral names only a work.
   name: Text = "",
@@ -29,6 +32,7 @@ pub fn Title.plain(self) -> Title {
     ..self,
     work: plain_words(@work).join(" "),
     subtitle: plain_words(@subtitle).join(" "),
+    book: @book.map(book => Book { ..book, written: "" }),
     name: plain_words(@name).join(" "),
     is_bare: false,
     is_excerpt: false,
@@ -59,11 +63,8 @@ pub fn of_track(track: Track, is_among_movements: Bool = false) -> Title {
 
   // A title such as "II. Andante" leaves it to the album to name the work.
   if not title.work.is_empty() { return title }
-  Title {
-    ..title,
-    work: before_conclusion(track.album.title) else track.album.title,
-    is_bare: true,
-  }
+  work = before_conclusion(track.album.title) else track.album.title
+  Title { ..title, work, is_bare: true, book: book_in(work) }
 }
 
 fn parse(written: Str, composer: Str, is_among_movements: Bool = false) -> Title {
@@ -193,9 +194,19 @@ fn split(text: Str, is_among_movements: Bool = false) -> Title {
   of_work = mentions.filter(mention => mention.end <= limit)
 
   var work_end = limit, section: Count? = none
-  if numerals.find_section(title, of_work) is some((number, start)) and start < limit {
+  if numerals.find_section(title) is some((number, start)) and start < limit {
     // In "Part I, Op. 5" the catalog number is the part's own, so the part is a work.
     if of_work.all(mention => mention.end <= start) { (work_end, section) = (start, number) }
+  }
+
+  // With no catalog number before it, the book stays in the work's title, to tell two works apart.
+  var book = numerals.find_book(title, mentions)
+  if book is some(found_book) {
+    if found_book.end > limit {
+      book = none
+    } else if of_work.last() is some(last) and last.end <= found_book.start {
+      work_end = min(work_end, found_book.start)
+    }
   }
 
   if found is some(numbered) {
@@ -204,6 +215,7 @@ fn split(text: Str, is_among_movements: Bool = false) -> Title {
       work: between(text, title, 0, subtitle_start),
       subtitle: between(text, title, subtitle_start, work_end),
       section,
+      book: book.map(each => book_at(text, title, each)),
       numeral: numbered.numeral,
       name: between(text, title, numbered.end, title.size()),
       is_excerpt: numbered.has_gap,
@@ -218,13 +230,37 @@ fn split(text: Str, is_among_movements: Bool = false) -> Title {
     }
   }
 
-  // A book doesn't count here, since it may be all that has this catalog number.
-  is_act = numerals.find_section(title, []) is not none
+  // "Book II: Air" is that book's Air, but "Air from Book II" is just a name.
+  var name_start = work_end
+  if book is some(found_book) and found_book.start >= work_end {
+    is_set_off =
+      between(text, title, work_end, found_book.start) == "" and not title.is_word(found_book.end)
+    if is_set_off { name_start = found_book.end } else { book = none }
+  }
+
   Title {
     work: between(text, title, 0, work_end),
-    section: if is_act { section } else { none },
-    name: between(text, title, work_end, limit),
+    section,
+    book: book.map(each => book_at(text, title, each)),
+    name: between(text, title, name_start, limit),
   }
+}
+
+fn book_at(text: Str, title: Tokens, found: numerals.Found) -> Book {
+  Book { number: found.numeral.first, written: between(text, title, found.start, found.end) }
+}
+
+pub fn book_in(work: Str) -> Book? {
+  title = Tokens(work)
+  book_at(work, title, try numerals.find_book(title, catalogs.find_all(title)))
+}
+
+// Makes "Variations, Op. 35" of "Variations, Book I, Op. 35".
+pub fn without_book(work: Str) -> Text {
+  title = Tokens(work)
+  book = numerals.find_book(title, catalogs.find_all(title)) else return work
+  sides = [between(work, title, 0, book.start), between(work, title, book.end, title.size())]
+  sides.filter(side => side != "").join(", ")
 }
 
 // A title that has "No. 6" already says which work it is, so what follows that is just a nickname.
