@@ -873,3 +873,20 @@ test "books that don't share a catalog number are works of their own" {
   expect works_in(issue("A", written)) == ["Préludes{first}, Livre I", "Préludes{second}, Livre II"]
   expect verdicts(issue("A", written)) == ["complete", "complete"]
 }
+
+const mahler: List<(Text, Text)> = [
+  ("Symphony No. 5: I. Trauermarsch", "I"),
+  ("Symphony No. 5: II. Stürmisch bewegt", "I"),
+  ("Symphony No. 5: III. Scherzo", "II"),
+  ("Symphony No. 5: IV. Adagietto", "III"),
+  ("Symphony No. 5: V. Rondo-Finale", "III"),
+]
+
+test "Mahler's Fifth is whole with its three parts in brackets, but not with half a finale" {
+  in_parts = issue("A", mahler.map(((title, part)) => "{title} (Part {part})"))
+  plain = mahler.map(each => each.0)
+  cut = issue("C", plain[..4] + ["{plain[4]} (Part 1)"])
+  expect offered(in_parts, "45:00") == ["A 45:00"]
+  expect offered(in_parts + issue("B", plain) + cut, "45:00") == ["A 45:00", "B 45:00"]
+  expect verdicts(in_parts + issue("B", plain) + cut) == ["complete", "complete", "lacks V.2"]
+}
