@@ -75,6 +75,8 @@ Movements
 - A track may hold several movements (III-IV), or a part of one (IVb, IV.2 or "IV. Finale (Part 2)").
   A track that's just IV holds all of its parts. "I & IV" is an excerpt, and "Mvt 3/4" is the third
   of four.
+- A work's parts in brackets have their own numbers only if a later one has a I, and every numbered
+  track of the work says its part. So "I. (Part II)" to "VI. (Part II)" alone lacks Part I.
 - A movement with no numeral is matched by its name, or by its position if a name confirms that. If
   no album has numerals, the longest ones give the order, and a name that comes back after another
   is a movement of its own. So an album that repeats an Air as an encore is the only complete one.

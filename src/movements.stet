@@ -26,16 +26,31 @@ pub data Plan {
   spans: List<List<Span?>>,
 }
 
-// Where each act has its own numbers, a numeral says nothing without its act.
-pub spec fn Outline.number_in(self, title: Title) -> Number? { number_in(title, @sections) }
+// What a title says among these tracks, which are one performance.
+pub spec fn Outline.number_in(self, title: Title, entries: [Entry]) -> Number? {
+  number_in(title, @sections, are_in_parts(entries))
+}
 
-spec fn number_in(title: Title, sections: Sections) -> Number? {
-  numeral = try title.numeral
+// Where each act has its own numbers, a numeral says nothing without its act.
+spec fn number_in(title: Title, sections: Sections, is_in_parts: Bool) -> Number? {
+  numeral = if is_in_parts { (try title.in_part).numeral } else { try title.numeral }
   if sections is :books and title.book is some(book) {
     return Number { section: book.number, numeral, is_book: true }
   }
 
-  Number { section: if sections is :undivided { 1 } else { try title.section }, numeral }
+  section = if is_in_parts { title.section else title.in_part?.part } else { title.section }
+  Number { section: if sections is :undivided { 1 } else { try section }, numeral }
+}
+
+// The parts in brackets are the work's: there are two tracks or more, every one has such a part,
+// and no numeral is repeated.
+pub spec fn are_in_parts(entries: [Entry]) -> Bool {
+  entries.size >= 2 and every later in 0..entries.size {
+    entries[later].title.in_part is some(one) and every earlier in 0..later {
+      entries[earlier].title.in_part is some(other)
+        and (other.numeral.last < one.numeral.first or one.numeral.last < other.numeral.first)
+    }
+  }
 }
 
 // The outline has all that these tracks' numerals name or imply, and a track that has a numeral
@@ -44,7 +59,7 @@ pub spec fn Outline.places(self, entries: [Entry], spans: [Span?]) -> Bool {
   is_excerpt = entries.any(entry => entry.title.is_excerpt)
   spans.size == entries.size and every at, entry in entries {
     (if is_excerpt { spans[at] is none })
-      and if @number_in(entry.title) is some(number) {
+      and if @number_in(entry.title, entries) is some(number) {
         numbering.knows(@movements, number)
           and (is_excerpt or is_span_of(spans[at], number, @movements))
       }
@@ -126,13 +141,15 @@ pub fn plan(all: [Take]) -> Plan {
 
 spec fn has_numbers_of(labels: [Label], entries: [Entry], sections: Sections) -> Bool {
   labels.size == entries.size and every at, entry in entries {
-    if number_in(entry.title, sections) is some(number) { labels[at].number == number }
+    if number_in(entry.title, sections, are_in_parts(entries)) is some(number) {
+      labels[at].number == number
+    }
   }
 }
 
 spec fn Outline.can_place(self, entries: [Entry], places: [Place]) -> Bool {
   places.size == entries.size and every at, entry in entries {
-    if @number_in(entry.title) is some(number) {
+    if @number_in(entry.title, entries) is some(number) {
       places[at] == :numbered(number) and numbering.knows(@movements, number)
     }
   }
@@ -160,7 +177,8 @@ pub fn books_in(all: [Take]) -> Map<Count, List<Text>> {
 // The books that no numbered track can be from.
 fn unnumbered_books(all: [Take], books: [Count], sections: Sections) -> List<Count> {
   books.filter(book => not all.any(each => each.entries.any(entry => {
-    number_of(entry.title, sections) is not none and (entry.title.book?.number else book) == book
+    number_of(entry.title, sections, false) is not none
+      and (entry.title.book?.number else book) == book
   })))
 }
 
@@ -186,10 +204,11 @@ fn sections_of(all: [Take], books: [Count]) -> Sections {
     else => (Sections.acts, 1)
   }
 
+  if restarts_in_brackets(all, sections, first) { return sections }
   var highest = Map<Count, Count>()
   for each in all {
     for entry in each.entries {
-      Number { section, numeral, .. } = number_of(entry.title, sections) else continue
+      Number { section, numeral, .. } = number_of(entry.title, sections, false) else continue
       if section > first and numeral.first == 1 { return sections }
       highest[section] = max(highest.get(section) else 1, numeral.last)
     }
@@ -199,6 +218,40 @@ fn sections_of(all: [Take], books: [Count]) -> Sections {
     (section, last) => highest.any((later, its_last) => later > section and its_last <= last)
   )
   if restarts { sections } else { :undivided }
+}
+
+// Parts in brackets have their own numbers if a later one has a I. That mustn't hide an album that
+// numbers the whole work and names no parts.
+fn restarts_in_brackets(all: [Take], sections: Sections, first: Int) -> Bool {
+  var restarts = false
+  for each in all {
+    is_in_parts = has_parts_of_work(each.entries)
+    for entry in each.entries {
+      if entry.title.numeral is none { continue }
+      number = number_of(entry.title, sections, is_in_parts) else return false
+      restarts = restarts or (number.section > first and number.numeral.first == 1)
+    }
+  }
+
+  restarts
+}
+
+// Whether the parts in brackets are the work's, as in Mahler's Fifth, and not each movement's.
+fn has_parts_of_work(entries: [Entry]) -> Bool {
+  claim result == are_in_parts(entries)
+
+  for at, entry in entries {
+    own = entry.title.in_part?.numeral else return false
+    is_repeated = entries[..at].any(earlier => {
+      earlier.title.in_part?.numeral is some(other)
+        and other.first <= own.last
+        and own.first <= other.last
+    })
+
+    if is_repeated { return false }
+  }
+
+  entries.size >= 2
 }
 
 // "Prelude in C, BWV 846" and then "Fugue in C, BWV 846" are movements, though neither says so.
@@ -216,8 +269,9 @@ fn labels_of(each: Take, sections: Sections, ambiguous: Set<Text>) -> List<Label
   claim has_numbers_of(result, each.entries, sections)
 
   titles_are_names = has_titles_as_names(each)
+  is_in_parts = has_parts_of_work(each.entries)
   each.entries.map(entry => {
-    number = number_of(entry.title, sections)
+    number = number_of(entry.title, sections, is_in_parts)
     name = if titles_are_names { entry.title.work } else { entry.title.name }
     key = titles.plain_words(name).join(" ")
     if entry.title.book is some(book) and ambiguous.has(key) and (key != "" or number is none) {
@@ -229,12 +283,16 @@ fn labels_of(each: Take, sections: Sections, ambiguous: Set<Text>) -> List<Label
   })
 }
 
-fn number_of(title: Title, sections: Sections) -> Number? {
-  numeral = try title.numeral
+fn number_of(title: Title, sections: Sections, is_in_parts: Bool) -> Number? {
+  var numeral = title.numeral, section = title.section
+  if is_in_parts {
+    (numeral, section) = (title.in_part?.numeral, section else title.in_part?.part)
+  }
+
   match (sections, title.book) {
-    (:undivided, _) => Number { section: 1, numeral }
-    (:books, some(book)) => Number { section: book.number, numeral, is_book: true }
-    else => Number { section: try title.section, numeral }
+    (:undivided, _) => Number { section: 1, numeral: try numeral }
+    (:books, some(book)) => Number { section: book.number, numeral: try numeral, is_book: true }
+    else => Number { section: try section, numeral: try numeral }
   }
 }
 

@@ -9,9 +9,18 @@ pub type Count = Int where 1 <= it <= 999
 pub data Numeral { first: Count, last: Count, part: Count? = none }
   where first <= last and (part is none or first == last)
 
+// The other way to read "V. Rondo (Part III)": all of V, which is in the work's third part.
+pub data InPart { part: Count, numeral: Numeral }
+
 // The numeral is written from the token `start`, and the movement's name from `end`. "I & IV" is
 // I-IV with a gap.
-pub data Found { numeral: Numeral, start: Int, end: Int, has_gap: Bool = false }
+pub data Found {
+  numeral: Numeral,
+  start: Int,
+  end: Int,
+  has_gap: Bool = false,
+  in_part: InPart? = none,
+}
 
 const movement_nouns = "movement mouvement mvt mvmt mov satz movimento variation variatio var"
 const section_nouns = "act acte akt atto part partie parte pt teil"
@@ -77,7 +86,7 @@ pub fn find_book(title: Tokens, mentions: [Mention]) -> Found? {
   for at in 0..title.size() {
     book = read_counted(title, at, book_nouns) else continue
     if mentions.any(mention => mention.start < book.end and at < mention.end) { continue }
-    if with_what_follows(title, book).end == book.end { return book }
+    if read_on(title, book).end == book.end { return book }
   }
 
   none
@@ -212,9 +221,25 @@ fn with_letter(title: Tokens, take found: Found) -> Found {
   Found { ..found, numeral: Numeral { ..found.numeral, part }, end: found.end + 1 }
 }
 
+// One title can't say whose a part in brackets is, so it's read both ways.
+fn with_what_follows(title: Tokens, found: Found) -> Found {
+  read = read_on(title, found)
+  var depth = 0
+  for at in found.end..title.size() {
+    if title.text(at) == "(" { depth += 1 }
+    if title.text(at) == ")" and depth > 0 { depth -= 1 }
+    if depth > 0 and read_named_part(title, at) is some(part) {
+      numeral = read_on(title, found, ignored: at).numeral
+      return Found { ..read, in_part: InPart { part, numeral } }
+    }
+  }
+
+  read
+}
+
 // Adds the rest of a range, as in "III-IV." and "III. Allegro - IV. Presto", or a part that has
 // its own number, as in "III. Sequentia: 2. Tuba mirum" and "IV. b) Presto".
-fn with_what_follows(title: Tokens, found: Found) -> Found {
+fn read_on(title: Tokens, found: Found, ignored: Int? = none) -> Found {
   if found.numeral.part is not none { return found }
   first = found.numeral.first
   is_in_digits = title.items[found.start..found.end].any(token => token.kind is :number)
@@ -232,6 +257,7 @@ fn with_what_follows(title: Tokens, found: Found) -> Found {
   }
 
   for at in end..title.size() {
+    if at == ignored { continue }
     if last == first and read_part(title, at, is_first: at == joint) is some(part) {
       return Found { ..found, numeral: Numeral { first, last, part } }
     }
@@ -255,10 +281,7 @@ fn read_part(title: Tokens, at: Int, is_first: Bool) -> Count? {
     if not title.items[at].is_capitalized { return letter_number(title.text(at)) }
   }
 
-  is_set_off = title.is_divider(at - 1) or title.text(at - 1) is "(" | ","
-  if is_set_off and read_counted(title, at, part_nouns) is some(found) {
-    return found.numeral.first
-  }
+  if read_named_part(title, at) is some(part) { return part }
 
   is_after_colon = title.text(at - 1) == ":"
   if (is_first or is_after_colon) and not title.items[at].is_capitalized {
@@ -269,4 +292,10 @@ fn read_part(title: Tokens, at: Int, is_first: Bool) -> Count? {
 
   if not is_after_colon { return none }
   (read_numeral(title, at) else read_ordinal(title, at))?.numeral.first
+}
+
+// Reads "Part 2" or "2e partie", if it's set off.
+fn read_named_part(title: Tokens, at: Int) -> Count? {
+  is_set_off = title.is_divider(at - 1) or title.text(at - 1) is "(" | ","
+  if is_set_off { read_counted(title, at, part_nouns)?.numeral.first } else { none }
 }

@@ -78,7 +78,7 @@ pub proof fn movements_are_heard_in_order(performance: Performance, earlier: Int
 
 // What a track's title says, if it has a numeral.
 spec fn Performance.number_at(self, at: Int) -> Number? {
-  @work.outline.number_in((try @tracks.entries.get(at)).title)
+  @work.outline.number_in((try @tracks.entries.get(at)).title, @tracks.entries)
 }
 
 // Some track's numeral covers this movement, or a part of it if `part` is none. A track that has no

@@ -2,7 +2,7 @@
 import unicode
 import ./catalogs
 import ./export { Track }
-import ./numerals { Count, Numeral }
+import ./numerals { Count, InPart, Numeral }
 import ./spelling
 import ./tokens { Tokens }
 
@@ -16,6 +16,7 @@ pub data Title {
   section: Count? = none,  // the act or the part that the movement is in
   book: Book? = none,      // Unless it comes after the catalog number, it's in `work` too.
   numeral: Numeral? = none,
+  in_part: InPart? = none,  // It's there if a part in brackets follows the numeral.
   // The movement's name. A title with neither this nor a numeral names only a work.
   name: Text = "",
   // Remarks that tell one performance from another, such as "live 1962", in plain words.
@@ -217,6 +218,7 @@ fn split(text: Str, is_among_movements: Bool = false) -> Title {
       section,
       book: book.map(each => book_at(text, title, each)),
       numeral: numbered.numeral,
+      in_part: numbered.in_part,
       name: between(text, title, numbered.end, title.size()),
       is_excerpt: numbered.has_gap,
     }
