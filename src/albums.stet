@@ -1,38 +1,43 @@
-// Reads each track, along with what the rest of its album says about it.
-import ./discs
+// What the rest of its album says about a track's title.
 import ./export { Album, Track }
 import ./takes { Entry }
 import ./titles { Title }
 
-pub fn entries_of(take tracks: List<Track>) -> List<Entry> {
-  extents = discs.extents(tracks)
-  var entries = List<Entry>()
-  for at, track in take tracks { entries.push(Entry(track, extents[at])) }
-  read_ranges(edit entries)
-  mark_unfinished(edit entries)
-  entries
-}
-
-// Beside "2. Andante", "3. Allegro - 4. Allegro" is two more movements, and not a work's title.
-fn read_ranges(edit entries: List<Entry>) {
-  var of_movements = Set<Album>()
-  for entry in entries {
-    if entry.title.is_bare { of_movements.add(entry.track.album) }
-  }
-
-  for edit entry in entries {
-    if not entry.title.is_bare and of_movements.has(entry.track.album) {
-      entry.title = titles.of_track(entry.track, is_among_movements: true)
-    }
-  }
-}
-
 // Where a track is on its album.
 data Spot { album: Album, disc: Int, number: Int, opens_disc: Bool }
 
-fn spot_of(entry: Entry) -> Spot {
+// It learns from every entry first, while each has the title that was read from its track alone.
+pub type Context {
+  with_bare_titles: Set<Album>,
+  conclusions: Set<(Spot, Title)>,
+  with_conclusions: Set<Album>,
+}
+
+pub fn Context.new() -> Context {
+  Context { with_bare_titles: Set(), conclusions: Set(), with_conclusions: Set() }
+}
+
+pub fn Context.learn(edit self, entry: Entry) {
   Track { album, disc, number, .. } = entry.track
-  Spot { album, disc, number, opens_disc: number == entry.extent.first }
+  if entry.title.is_bare { @with_bare_titles.add(album) }
+  if entry.title.is_conclusion {
+    spot = Spot { album, disc, number, opens_disc: number == entry.extent.first }
+    @conclusions.add((spot, entry.title.plain()))
+    @with_conclusions.add(album)
+  }
+}
+
+pub fn Context.reread(self, edit entry: Entry) {
+  // "Boléro" is only the start of the piece if "Boléro (fin)" is next.
+  is_unfinished = @with_conclusions.has(entry.track.album)
+    and spots_after(entry).any(spot => @conclusions.has((spot, entry.title.plain())))
+
+  // Beside "2. Andante", "3. Allegro - 4. Allegro" is two more movements, and not a work's title.
+  if not entry.title.is_bare and @with_bare_titles.has(entry.track.album) {
+    entry.title = titles.of_track(entry.track, is_among_movements: true)
+  }
+
+  if is_unfinished { entry.title.is_excerpt = true }
 }
 
 // Where the next track may be. Some albums go on counting their tracks on the next disc.
@@ -43,21 +48,4 @@ fn spots_after(entry: Entry) -> List<Spot> {
   }
 
   [1, number + 1].map(next => Spot { album, disc: disc + 1, number: next, opens_disc: true })
-}
-
-// "Boléro" is only the start of the piece if "Boléro (fin)" is next.
-fn mark_unfinished(edit entries: List<Entry>) {
-  var concluded = Map<Spot, Set<Title>>()
-  for entry in entries {
-    if entry.title.is_conclusion {
-      concluded.get_or_insert(spot_of(entry), Set()).add(entry.title.plain())
-    }
-  }
-
-  for edit entry in entries {
-    if spots_after(entry)
-        .any(spot => concluded.get(spot) is some(here) and here.has(entry.title.plain())) {
-      entry.title.is_excerpt = true
-    }
-  }
 }

@@ -1,5 +1,5 @@
 // Tracks for the tests of several modules.
-import ./albums
+import ./discs
 import ./export { Album, Track }
 import ./takes { Entry }
 import ./tokens
@@ -22,7 +22,11 @@ pub fn symphony(name: Str, performers: Str, movements: Str) -> List<Track> {
   album(name, performers, titles.map(title => title[..]))
 }
 
-pub fn entries_of(rows: [Track]) -> List<Entry> { albums.entries_of(export.without_repeats(rows)) }
+pub fn entries_of(rows: [Track]) -> List<Entry> {
+  tracks = export.without_repeats(rows)
+  extents = discs.extents(tracks)
+  List.filled_by(tracks.size, at => Entry(tracks[at], extents[at]))
+}
 
 pub const loire = "Orchestre de la Loire; Hélène Marchal"
 

@@ -113,9 +113,10 @@ fn entries_by_composer(take tracks: List<Track>) -> List<(Composer, List<Entry>)
   people = composers.identify(Set.of(tracks.map(track => track.composer)).keys())
   in_order = Set.of(people.values()).keys().sorted_by(each => (sort_key(each.name), each.key[..]))
   positions = positions_of(in_order)
+  extents = discs.extents(tracks)
   var groups = in_order.map(composer => (composer, List<Entry>()))
-  entries = albums.entries_of(tracks)
-  for at, entry in take entries {
+  var context = albums.Context()
+  for at, track in take tracks {
     invariant every group in groups {
       every each in group.1 { is_read_from(each, old tracks) }
     }
@@ -126,7 +127,13 @@ fn entries_by_composer(take tracks: List<Track>) -> List<(Composer, List<Entry>)
       }
     }
 
+    entry = Entry(track, extents[at])
+    context.learn(entry)
     groups[positions[people[entry.track.composer]]].1.push(entry)
+  }
+
+  for edit group in groups {
+    for edit entry in group.1 { context.reread(edit entry) }
   }
 
   groups
