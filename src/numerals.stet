@@ -83,6 +83,10 @@ pub fn find_section(title: Tokens) -> (Count, Int)? {
 // Finds "Book II" or "2e livre". "Book I & II" isn't one book, and the L of "Livre L. 123"
 // isn't 50.
 pub fn find_book(title: Tokens, mentions: [Mention]) -> Found? {
+  if not book_nouns.words().any(noun => title.items.any(token => token.text == noun)) {
+    return none
+  }
+
   for at in 0..title.size() {
     book = read_counted(title, at, book_nouns) else continue
     if mentions.any(mention => mention.start < book.end and at < mention.end) { continue }
