@@ -73,8 +73,11 @@ pub fn regroup(take tracks: List<Track>) -> List<Performance> {
 }
 
 spec fn is_read_from(entry: Entry, tracks: [Track]) -> Bool {
+  is_made_from(entry, tracks) and albums.is_title_of(entry.title, entry.track, tracks)
+}
+
+spec fn is_made_from(entry: Entry, tracks: [Track]) -> Bool {
   tracks.has(entry.track)
-    and entry.title == titles.of_track(entry.track)
     and entry.names == credits.parse(entry.track.performers)
     and discs.spans_disc(entry.extent, entry.track, tracks)
 }
@@ -117,8 +120,11 @@ fn entries_by_composer(take tracks: List<Track>) -> List<(Composer, List<Entry>)
   var groups = in_order.map(composer => (composer, List<Entry>()))
   var context = albums.Context()
   for at, track in take tracks {
+    invariant context.is_from(old tracks)
     invariant every group in groups {
-      every each in group.1 { is_read_from(each, old tracks) }
+      every each in group.1 {
+        is_made_from(each, old tracks) and each.title == titles.of_track(each.track)
+      }
     }
 
     invariant every done in (old tracks)[..at] {
@@ -132,9 +138,7 @@ fn entries_by_composer(take tracks: List<Track>) -> List<(Composer, List<Entry>)
     groups[positions[people[entry.track.composer]]].1.push(entry)
   }
 
-  for edit group in groups {
-    for edit entry in group.1 { context.reread(edit entry) }
-  }
+  for edit group in groups { context.reread_all(edit group.1) }
 
   groups
 }
