@@ -8,8 +8,8 @@
 ## Rules that must always hold
 1. Nothing offered runs even a second over the time that I typed, and no key that I typed is dropped
    so as to make the time longer.
-2. A performance is called complete only when it has every movement known for its work, once each
-   and in order.
+2. A performance is called complete only when it has every movement known for its work, whole, once
+   each and in order.
 3. Movements from different performances are never mixed, not even from two issues of one recording.
    README.md has the rule that tells performances apart by their credits.
 4. Every complete performance that fits the slot is offered, and no incomplete one is.
@@ -73,8 +73,8 @@ Movements
 - If one album starts each act at I and another runs on, neither is complete. Scenes that each start
   at I within an act pass for whole performances.
 - A track may hold several movements (III-IV), or a part of one (IVb, IV.2 or "IV. Finale (Part 2)").
-  A track that's just IV holds all of its parts. "I & IV" is an excerpt, and "Mvt 3/4" is the third
-  of four.
+  README.md says when a part in brackets is the work's. A track that's just IV holds all of its parts.
+  "I & IV" is an excerpt, and "Mvt 3/4" is the third of four.
 - A work's parts in brackets have their own numbers only if a later one has a I, and every numbered
   track of the work says its part. So "I. (Part II)" to "VI. (Part II)" alone lacks Part I.
 - A movement with no numeral is matched by its name, or by its position if a name confirms that. If
