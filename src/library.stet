@@ -48,6 +48,8 @@ pub fn regroup(take tracks: List<Track>) -> List<Performance> {
   var all = List<Performance>(), id = 0
   for done, (composer, entries) in take by_composer {
     invariant 0 <= id and has_ids_in(all, 0, id)
+
+    // No track is lost or added on the way from a composer's entries to the performances.
     invariant every entry: Entry {
       is_in_a_performance(entry, all) == is_in_a_group(entry, groups[..done])
     }

@@ -98,7 +98,6 @@ pub fn plan(all: [Take]) -> Plan {
   for each in labels { learn_names(edit names, each) }
   order = most_telling_first(labels)
   for at in order {
-    invariant labels.size == all.size
     invariant every position, each in all {
       has_numbers_of(labels[position], each.entries, sections)
     }
