@@ -1,9 +1,12 @@
 # Notes
 
 ## Open questions
-- **Is "3. Allegro - 4. Allegro" a work's title?** It has a movement's numeral further on, which
-  makes it one. But after "1. Allegro" and "2. Andante", those two would then be offered as the whole
-  symphony, against rule 2. So on an album where another title is only a movement, it's two movements.
+- **Does a row that matches no track still join its composer's names?** Such a row "adds nothing", but
+  a composer's names are one composer "throughout the library". They're joined, so that a composer
+  doesn't fall apart when one work leaves the library. The row adds no composer and no work.
+- **Does the row "Seasons, Op. 8" name "Seasons, Op. 8: Spring"?** Not if another subtitle starts at I
+  too, since those are then works that the list doesn't name (rule 9). So another album's subtitle can
+  take an album out of a listed work, which strains rule 8. A second name in the row settles it.
 
 ## Rules that must always hold
 1. Nothing offered runs even a second over the time that I typed, and no key that I typed is dropped
@@ -16,11 +19,37 @@
 5. What prints is the performance that I chose: all of its tracks, in playing order.
 6. No track of the export is silently lost.
 7. How one cell is encoded never changes how another is read.
+8. Whether a performance of a listed work is complete never depends on how another album cuts that
+   work.
+9. Apart from joining composers, the station's list changes nothing for a work that it doesn't name.
 
 ## Other rules
 The export
 - A quoted cell may have several lines. It's refused if its first two would read as tracks, since a
   stray quote has then taken in the rows after it.
+
+The station's list
+- Its names are recognized beside the library's, but never divide a composer or a work. If two rows
+  could each mean the library's "Bach" or its "Sonata in D", neither does.
+- A composer who has one name in the list is shown as without the list. If several rows join names,
+  the earliest of them says which is first. A search finds any of the names.
+- A row's subtitle or book narrows it to the tracks that have it, so each book may have a row. Where
+  an album's numbers run on through its subtitles, they're headings of the work with no subtitle.
+- "Má vlast: Vltava" can be a row of one movement while that's all that's known of Má vlast. A row
+  that otherwise names a movement or an act matches no track.
+- A movements cell with no letter and no `|` is a count. A movement's name needs a letter or a digit.
+- In a movement's name, spaces only count between numerals, so "Cake-walk" is "Cakewalk". Sharps and
+  flats count.
+- A name that several movements share takes the next of them after the track before. If none is left,
+  the track can't be placed.
+- A piece such as "Menuet I" never holds its movement alone, even in a work of one movement, unless
+  it's also a name for all of it. A range always goes by its numerals.
+- If a later act, part or book of a performance starts again at I, its tracks go only by their names.
+- IVa alone is placed, though it doesn't hold IV. So its performance's other movements can be played
+  alone.
+- A movement isn't offered alone if the track next to it has some of it too, as with two tracks called
+  IV, or IVa, IVb and IVd.
+- A shortest of 0 is allowed, and 12:3 means 12:03.
 
 Composers
 - Initials or a bare surname join the one fuller name that they could mean, and stay apart if there
@@ -28,7 +57,7 @@ Composers
 - Common French forms are the same person, such as Jean-Sébastien Bach or Chostakovitch.
 - Of several composers on a track, the first counts. A comma only separates two of them if each has
   two names or more, so "Bach, Gounod" is read as one, and "Maxwell Davies, Sir Peter" as two.
-- Mendelssohn-Bartholdy and Mendelssohn are two composers.
+- Mendelssohn-Bartholdy and Mendelssohn are two composers, unless the list joins them.
 
 Works
 - Titles with the same catalog number are one work, unless "No. 2" or a subtitle that starts again at
@@ -54,8 +83,8 @@ Works
   plural. A movement that's called Trio doesn't count.
 
 Movements
-- There's no reference catalog, so a work's known movements are those that any track in the library
-  shows. If every album lacks a finale, nothing can tell that it exists.
+- Unless the station lists a work, its known movements are those that any track in the library shows,
+  by the rules here. If every album lacks a finale, only the list can tell that it exists.
 - Beside an album that numbers every movement, a lone "Finale" is another name for one of them. With
   no such album it's a new movement, so "Menuet" and "Minuet" then leave both their albums incomplete.
 - That holds for a piece in one movement too. With "Boléro: Tempo di bolero" and "Boléro: Moderato"
@@ -80,7 +109,8 @@ Movements
 - A movement with no numeral is matched by its name, or by its position if a name confirms that. If
   no album has numerals, the longest ones give the order, and a name that comes back after another
   is a movement of its own. So an album that repeats an Air as an encore is the only complete one.
-- A track that names no movement isn't complete if its work has movements, however long it is.
+- A track that names no movement isn't complete if its work has movements, however long it is, unless
+  the list gives the work's shortest length.
 - An excerpt, a rehearsal or applause is never complete. "Excerpt", "extrait", "abridged" or
   "highlights" counts anywhere in a track's title. "Boléro - Opening" is an excerpt, but in
   "Glassworks: Opening" or "Cantata - Opening Chorus" that's a movement.
