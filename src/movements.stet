@@ -5,8 +5,12 @@ import ./takes { Entry, Take }
 import ./titles { Title }
 import ./tokens
 
+// How much of a listed movement a track has. Parts are counted from 1, and a fragment is a named
+// piece that lacks the others. In a work that isn't listed, IVa is a movement of the outline.
+pub type Share = whole | part(Size) | fragment
+
 // The movements `start..end`, by their positions in the work.
-pub data Span { start: Size, end: Size } where start < end
+pub data Span { start: Size, end: Size, share: Share = :whole } where start < end
 
 // What numbers its movements from I again, if anything does. In a work of several books, a track
 // that names no book may still name a part.
@@ -236,7 +240,7 @@ fn restarts_in_brackets(all: [Take], sections: Sections, first: Int) -> Bool {
 }
 
 // Whether the parts in brackets are the work's, as in Mahler's Fifth, and not each movement's.
-fn has_parts_of_work(entries: [Entry]) -> Bool {
+pub fn has_parts_of_work(entries: [Entry]) -> Bool {
   claim result == are_in_parts(entries)
 
   for at, entry in entries {

@@ -26,17 +26,30 @@ pub type Performance {
   claim @seconds == @tracks.entries.sum(entry => entry.track.seconds)
   claim @is_complete == plays_through(@spans, @work.outline.movements.size)
 
-// The first track starts the work, each starts where the one before it ended, and the last ends it.
+// The first track starts the work, each goes on from the one before it, and the last ends it.
 pub spec fn plays_through(spans: [Span?], movement_count: Int) -> Bool {
-  spans.size > 0
-    and (every at in 0..spans.size {
-      spans[at] is some(span) and span.start == if at == 0 { 0 } else { end_of(spans[at - 1]) }
-    })
-    and end_of(spans[spans.size - 1]) == movement_count
+  spans.size > 0 and is_unbroken(spans) and end_of(spans[spans.size - 1]) == movement_count
 }
 
+// A later part comes straight after the part before it. Any other track starts a new movement.
+spec fn is_unbroken(spans: [Span?]) -> Bool {
+  every at in 0..spans.size {
+    spans[at] is some(span) and match span.share {
+      :whole | :part(1) => span.start == if at == 0 { 0 } else { end_of(spans[at - 1]) }
+      :part(part) => at > 0
+        and spans[at - 1] is some(before)
+        and before.start == span.start
+        and before.end == span.end
+        and before.share is :part(earlier)
+        and earlier + 1 == part
+      :fragment => false
+    }
+  }
+}
+
+// A first part doesn't end its movement.
 spec fn end_of(span: Span?) -> Int {
-  if span is some(held) { held.end } else { -1 }
+  if span is some(held) and held.share is not :part(1) { held.end } else { -1 }
 }
 
 spec fn holds(span: Span?, movement: Int) -> Bool {
@@ -197,19 +210,27 @@ pub fn Performance.new(
   }
 }
 
-fn is_whole(spans: [Span?], movement_count: Size) -> Bool {
+pub fn is_whole(spans: [Span?], movement_count: Size) -> Bool {
   claim result == plays_through(spans, movement_count)
 
-  var next = 0
+  var before: Span? = none
   for at, span in spans {
-    invariant if at == 0 { next == 0 } else { plays_through(spans[..at], next) }
+    invariant is_unbroken(spans[..at]) and before == if at == 0 { none } else { spans[at - 1] }
 
     held = span else return false
-    if held.start != next { return false }
-    next = held.end
+    if not goes_on(before, held) { return false }
+    before = held
   }
 
-  not spans.is_empty() and next == movement_count
+  before is some(last) and last.share != :part(1) and last.end == movement_count
+}
+
+fn goes_on(before: Span?, span: Span) -> Bool {
+  match span.share {
+    :whole | :part(1) => before?.share != :part(1) and span.start == (before?.end else 0)
+    :part(part) => part > 1 and before == Span { ..span, share: :part(part - 1) }
+    :fragment => false
+  }
 }
 
 // Says why it isn't complete, or returns none if it is.

@@ -1,0 +1,126 @@
+// Works out which of a listed work's movements each track holds. It sees only the work's row and
+// one take, so no other album has a say.
+import ./movements { Share, Span }
+import ./numerals { Numeral }
+import ./takes { Entry, Take }
+import ./works { Row }
+
+// What a track's title says about its movement. `key` is empty if it has no name to go by.
+data Label { numeral: Numeral?, key: Text }
+
+type Priority = numerals_first | names_first | names_only
+
+// A track's span is none if it's an excerpt, or can't be placed.
+pub fn spans_of(row: Row, played: Take) -> List<Span?> {
+  entries = played.entries
+  if entries.any(entry => entry.title.is_excerpt) { return List.filled(entries.size, none) }
+
+  labels = labels_of(played)
+  priority = if starts_again(entries) {
+    Priority.names_only
+  } else if has_a_piece(row, labels) {
+    Priority.names_first
+  } else {
+    Priority.numerals_first
+  }
+
+  var spans = List<Span?>()
+  while spans.size < labels.size {
+    spans.append(next_spans(row, labels[spans.size..], spans, priority))
+  }
+
+  spans
+}
+
+fn labels_of(played: Take) -> List<Label> {
+  titles_are_names = movements.has_titles_as_names(played)
+  is_in_parts = movements.has_parts_of_work(played.entries)
+  played.entries.map(entry => {
+    numeral = if is_in_parts { entry.title.in_part?.numeral } else { entry.title.numeral }
+    name = if titles_are_names { entry.title.work } else { entry.title.name }
+
+    // "III-IV. Scherzo" has more than its name says.
+    Label { numeral, key: if numeral?.first == numeral?.last { works.key_of(name) } else { "" } }
+  })
+}
+
+// The I of a second act isn't the work's first movement, so no numeral there gives a position.
+fn starts_again(entries: [Entry]) -> Bool {
+  is_in_parts = movements.has_parts_of_work(entries)
+  entries.any(entry => {
+    title = entry.title
+    section = if is_in_parts { title.section else title.in_part?.part } else { title.section }
+    title.numeral?.first == 1
+      and ((section else 1) > 1 or title.book?.number != entries[0].title.book?.number)
+  })
+}
+
+// Whether some track is a piece of a movement, as "Menuet I" is. A name that's also a whole
+// movement's only counts beside the other pieces.
+fn has_a_piece(row: Row, labels: [Label]) -> Bool {
+  for movement in row.movements {
+    for way in movement.ways {
+      if way.size == 1 { continue }
+      for at, label in labels {
+        if not way.has(label.key) { continue }
+        is_whole_name = row.movements.any(each => each.ways.has([label.key]))
+        if not is_whole_name or starts_with(labels[at..], way) { return true }
+      }
+    }
+  }
+
+  false
+}
+
+fn starts_with(labels: [Label], way: [Text]) -> Bool {
+  labels.first_items(way.size).map(label => label.key) == way
+}
+
+// Places the next track, and with it the other pieces if it's the first of a movement's.
+fn next_spans(row: Row, rest: [Label], placed: [Span?], priority: Priority) -> List<Span?> {
+  label = rest[0]
+  if label.numeral is none or priority is not :numerals_first {
+    if movement_named(row, label.key, next_movement(placed, label)) is some(position) {
+      return shares_of(row.movements[position], rest)
+        .map(share => Span { start: position, end: position + 1, share })
+    }
+  }
+
+  match label.numeral {
+    some(numeral) if priority is not :names_only and numeral.last <= row.movements.size => {
+      [Span { start: numeral.first - 1, end: numeral.last, share: share_of(label) }]
+    }
+    none if row.movements.size == 1 => [Span { start: 0, end: 1 }]
+    else => [none]
+  }
+}
+
+// The movement whose turn it is. A later part or piece may go on with the one before.
+fn next_movement(placed: [Span?], label: Label) -> Size {
+  some(some(before)) = placed.last_where(span => span is not none) else return 0
+  goes_on = before.share is :fragment or (label.numeral?.part else 1) > 1
+  if goes_on { before.end - 1 } else { before.end }
+}
+
+// Movements that share a name are taken in turn.
+fn movement_named(row: Row, key: Text, next: Size) -> Size? {
+  var named = List<Size>()
+  for position, movement in row.movements {
+    if movement.ways.any(way => way.has(key)) { named.push(position) }
+  }
+
+  if named is [only] { only } else { named.first_where(position => position >= next) }
+}
+
+// The first of these tracks has one of the movement's names.
+fn shares_of(movement: works.Movement, rest: [Label]) -> List<Share> {
+  match movement.ways.filter(way => starts_with(rest, way)).map(way => way.size).max() {
+    none => [:fragment]
+    some(1) => [share_of(rest[0])]
+    some(count) => List.filled_by(count, at => Share.part(at + 1))
+  }
+}
+
+fn share_of(label: Label) -> Share {
+  if label.numeral?.part is some(part) { :part(part) } else { :whole }
+}
