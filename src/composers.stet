@@ -4,7 +4,11 @@ import unicode
 import ./spelling
 
 // `name` has the surname first, as in "Dvořák, Antonín". `key` identifies the person.
-pub data Composer { key: Text, name: Text }
+pub data Composer {
+  key: Text,
+  name: Text,
+  other_names: List<Text> = [],  // those that the station's list joins
+}
 
 // `given` has the other words in order, and `suffix` tells a son from his father.
 type Name { surname: Text, given: List<Text>, suffix: Text, shown: Text }
@@ -28,6 +32,68 @@ pub fn identify(spellings: [Text]) -> Map<Text, Composer> {
   }
 
   composers
+}
+
+// Like `identify`, but it also maps the names in the station's list, where each row's are one
+// composer. They may join the export's composers, but never divide one.
+pub fn identify_with(spellings: [Text], rows: [List<Text>]) -> Map<Text, Composer> {
+  var people = identify(spellings)
+  if rows.is_empty() { return people }
+  listed = Set.of(rows.flatten()).keys()
+  together = identify(spellings + listed)
+  families = spellings.map(written => read_name(written)).group_by(name => name.surname)
+  known = Set.of(people.values().map(composer => composer.key))
+  listed_keys = Set.of(listed.map(written => together[written].key))
+
+  // A name in the list may be the fuller form of one in the export, or be short for one.
+  var links = Links {}, alone = Map<Text, Composer>()
+  for written, composer in people {
+    if listed_keys.has(together[written].key) { links.join(composer.key, together[written].key) }
+  }
+
+  for written in listed {
+    name = read_name(written)
+    meant = composer_of(name, (families.get(name.surname) else []) + [name])
+    if known.has(meant.key) { links.join(meant.key, together[written].key) }
+    alone[written] = meant
+  }
+
+  for names in rows {
+    for other in names[1..] { links.join(together[names[0]].key, together[other].key) }
+  }
+
+  // The list only renames a composer where it gives several names.
+  var joined = Map<Text, Composer>()
+  for names in rows {
+    if names.size == 1 { continue }
+    key = links.root_of(together[names[0]].key)
+    edit composer = joined.get_or_insert(key, Composer { key, name: alone[names[0]].name })
+    for written in names { composer.other_names.push_unique(written) }
+  }
+
+  for written in listed {
+    if not people.has(written) { people[written] = together[written] }
+  }
+
+  for _, edit composer in people {
+    composer = copy joined.get_or_insert(links.root_of(composer.key), composer)
+  }
+
+  people
+}
+
+// Keys that stand for one person lead to one root.
+type Links { toward_root: Map<Text, Text> = Map() }
+
+fn Links.root_of(self, key: Text) -> Text {
+  var root = key
+  while @toward_root.get(root) is some(next) { root = next }
+  root
+}
+
+fn Links.join(edit self, one: Text, other: Text) {
+  (root, other_root) = (@root_of(one), @root_of(other))
+  if root != other_root { @toward_root[other_root] = root }
 }
 
 const list_marks = ascii_set(";/|&")

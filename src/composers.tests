@@ -80,3 +80,60 @@ test "whoever else is credited, and however, a track goes under its first compos
   // A name that's written surname first is shown as it is, with nothing cut off.
   if first.has(',') and first != "Johann Strauss, Jr." { expect names_for([both]) == [first] }
 }
+
+// The export's composers as they're shown, and then the one that each row means.
+fn shown_with(spellings: List<Text>, rows: List<List<Text>>) -> List<Text> {
+  people = identify_with(spellings, rows)
+  all = (spellings + rows.map(names => names[0])).map(written => people[written])
+  expect Set.of(all).size == Set.of(all.map(composer => composer.key)).size
+  all.map(composer => composer.name)
+}
+
+test "a row's names are one composer, shown as the first would be" {
+  expect shown_with(
+    ["F. Mendelssohn-Bartholdy", "Félix Mendelssohn"],
+    [["Mendelssohn", "Felix Mendelssohn-Bartholdy"]],
+  ) == List.filled(3, "Mendelssohn, Félix")
+  expect shown_with(["Orlando di Lasso"], [["Roland de Lassus", "Lasso"]])
+    == List.filled(2, "Lassus, Roland de")
+}
+
+test "rows that share a name are one composer" {
+  rows: List<List<Text>> = [["Lattre"], ["Lassus", "Lasso"], ["Lattre", "Lasso"]]
+  expect shown_with(["Lattre", "Lasso"], rows) == List.filled(5, "Lassus")
+}
+
+test "a row with one name finds its composer, and doesn't rename him" {
+  expect shown_with(["Beethoven"], [["Ludwig van Beethoven"]]) == List.filled(2, "Beethoven")
+  expect shown_with(["Claude Debussy"], [["Debussy"]]) == List.filled(2, "Debussy, Claude")
+}
+
+test "a relative in the list doesn't divide a composer, or take his rows" {
+  expect shown_with(["Mozart", "W. A. Mozart"], [["Leopold Mozart"], ["Mozart"]])
+    == ["Mozart, W. A.", "Mozart, W. A.", "Mozart, Leopold", "Mozart, W. A."]
+  expect shown_with(["Schumann"], [["Clara Schumann"], ["Robert Schumann"]])
+    == ["Schumann", "Schumann, Clara", "Schumann, Robert"]
+}
+
+const relatives: List<Text> = [
+  "Bach",
+  "J. Bach",
+  "S. Bach",
+  "J.S. Bach",
+  "Johann Sebastian Bach",
+  "Johann Christian Bach",
+  "Carl Bach",
+  "Lasso",
+]
+
+test "no list divides a composer, and each row is one" (drawn: List<u8>, pairs: List<(u8, u8)>) {
+  spellings = drawn.map(at => relatives[at % relatives.size])
+  rows = pairs.map(
+    ((one, other)) => Set.of([one, other].map(at => relatives[at % relatives.size])).keys()
+  )
+  (before, after) = (identify(spellings), identify_with(spellings, rows))
+  expect rows.all(names => names.all(name => after[name] == after[names[0]]))
+  for one in spellings {
+    expect spellings.all(other => before[one] != before[other] or after[one] == after[other])
+  }
+}
