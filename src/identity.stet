@@ -10,27 +10,95 @@ import ./tokens { Tokens }
 // A lower rank is a better clue.
 pub data Clue { rank: Int, text: Text }
 
-// Maps each title, which has no movement in it, to the clue that stands for its work.
-pub fn identify(titles: [Text]) -> Map<Text, Clue> {
-  var best = Map<Text, Clue>(), leads_to = Map<Clue, Set<Clue>>(), sets = Set<Clue>()
+// Each title's best clue, and the best clues of the titles that have each poorer one.
+type Index {
+  best: Map<Text, Clue> = Map(),
+  leads_to: Map<Clue, Set<Clue>> = Map(),
+  sets: Set<Clue> = Set(),
+}
+
+fn Index.add(edit self, titles: [Text]) {
   for title in titles {
-    if best.has(title) { continue }
+    if @best.has(title) { continue }
     words = Tokens(title)
     clues = clues_in(words)
-    best[title] = clues[0]
-    if names_a_set(words) { sets.add(clues[0]) }
-    for clue in clues[1..] { leads_to.get_or_insert(clue, Set()).add(clues[0]) }
+    @best[title] = clues[0]
+    if names_a_set(words) { @sets.add(clues[0]) }
+    for clue in clues[1..] { @leads_to.get_or_insert(clue, Set()).add(clues[0]) }
   }
+}
 
+// The work that a poorer clue joins, if there's only one.
+fn Index.meanings(self) -> Map<Clue, Clue> {
   // Each clue leads to better ones, so those are settled before it.
   var meanings = Map<Clue, Clue>()
-  for clue in leads_to.keys().sorted_by(clue => clue.rank) {
-    works = Set.of(leads_to[clue].map(better => meanings.get(better) else better)).keys()
-    if works is [only] and not sets.has(clue) { meanings[clue] = only }
+  for clue in @leads_to.keys().sorted_by(clue => clue.rank) {
+    if @works_for(clue, meanings) is [only] { meanings[clue] = only }
   }
 
-  for _, edit clue in best { clue = copy meanings.get(clue) else continue }
-  best
+  meanings
+}
+
+// The works that a title could be, if this is its best clue.
+fn Index.works_for(self, clue: Clue, meanings: Map<Clue, Clue>) -> List<Clue> {
+  if @sets.has(clue) { return [] }
+  leads = @leads_to.get(clue) else return []
+  Set.of(leads.map(better => meanings.get(better) else better)).keys()
+}
+
+fn Index.works(self, meanings: Map<Clue, Clue>) -> Map<Text, Clue> {
+  Map.of_pairs(@best.map((title, clue) => (title, meanings.get(clue) else clue)))
+}
+
+// Maps each title, which has no movement in it, to the clue that stands for its work.
+pub fn identify(titles: [Text]) -> Map<Text, Clue> {
+  var index = Index {}
+  index.add(titles)
+  index.works(index.meanings())
+}
+
+pub data Recognition {
+  clues: Map<Text, Clue>,        // Names that have one clue are for one work.
+  names: Map<Text, List<Text>>,  // for each title, the names that mean its work, surest first
+}
+
+// Recognizes the names in the station's list, where each row's are one work. Titles that `identify`
+// takes for one work get the same names, so a name never divides a work.
+pub fn recognize(titles: [Text], rows: [List<Text>]) -> Recognition {
+  var index = Index {}
+  index.add(titles)
+  before = index.meanings()
+  works = index.works(before)
+  listed = Set.of(rows.flatten()).keys()
+  index.add(listed)
+  after = index.meanings()
+  clues = index.works(after)
+
+  by_clue = listed.group_by(name => clues[name])
+  var by_work = Map<Clue, List<Text>>()
+  for work in Set.of(works.values()) {
+    if by_clue.get(after.get(work) else work) is some(names) {
+      by_work[work] = names
+      continue
+    }
+
+    // A title that could be either of two works is a row's, if the row says that they're one.
+    either = index.works_for(work, after)
+    if either.size < 2 or not either.all(clue => by_clue.has(clue)) { continue }
+    if rows.any(names => either.all(clue => names.any(name => clues[name] == clue))) {
+      by_work[work] = either.flat_map(clue => by_clue[clue])
+    }
+  }
+
+  // Another row can't put in doubt what a name means in the library.
+  for name in listed {
+    if index.sets.has(index.best[name]) { continue }
+    work = before.get(index.best[name]) else continue
+    by_work.get_or_insert(work, []).push_unique(name)
+  }
+
+  names = works.filter_map((title, work) => (title, try by_work.get(work)))
+  Recognition { clues, names: Map.of_pairs(names) }
 }
 
 // Returns at least one clue, best first. The number of "Arabesque No. 2, L. 66" is part of its

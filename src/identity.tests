@@ -63,3 +63,30 @@ test "each key is one work in both languages, and no two keys are" {
 
   expect count_works(titles) == 7 * 3 * 2
 }
+
+// The names that each title goes under. In a row, "=" separates them.
+fn recognized(titles: List<Text>, rows: List<Text>) -> List<Text> {
+  found = recognize(titles, rows.map(row => row.split('=').map(name => name.trim().text())))
+  titles.map(title => (found.names.get(title) else []).join(" = "))
+}
+
+test "a name in the list is recognized as a track's title would be" {
+  expect recognized(["Boléro", "La Valse"], ["Bolero, M. 81"]) == ["Bolero, M. 81", ""]
+  expect recognized(["Symphonie n° 5, op. 67"], ["Symphony No. 5"]) == ["Symphony No. 5"]
+  expect recognized(["New World, Op. 95", "Nový svět, B. 178"], ["9th, Op. 95, B. 178"])
+    == List.filled(2, "9th, Op. 95, B. 178")
+  expect recognized(["Deux Arabesques, L. 66"], ["Arabesque No. 1, L. 66"]) == [""]
+  expect recognized(["Arabesque No. 1, L. 66"], ["Deux Arabesques, L. 66"]) == [""]
+}
+
+test "a title that two names could mean is neither's, unless they're one row's" {
+  expect recognized(["Sonata in D"], ["Sonata in D, K. 96", "Sonata in D, K. 119"]) == [""]
+  expect recognized(["Suite"], ["Suite, L. 75 = Suite, CD 82"]) == ["Suite, L. 75 = Suite, CD 82"]
+}
+
+test "a row for a work that the library lacks takes nothing from another work or row" {
+  titles: List<Text> = ["Sonata in D, K. 96", "Sonata in D"]
+  expect recognized(titles, ["Sonata in D, K. 119"]) == ["", ""]
+  expect recognized(titles, ["Sonata in D, K. 119", "Sonate en ré"])
+    == List.filled(2, "Sonate en ré")
+}
