@@ -79,8 +79,8 @@ Works
 - The name of a work of several books names none of them.
 - If all that's known of a work is one named movement, it's listed as "Má vlast: Vltava".
 - A title that's only a movement, such as "II. Andante", takes its work from the album's title.
-- A work is a concerto, trio, quartet or quintet if any album's title for it says so, singular or
-  plural. A movement that's called Trio doesn't count.
+- A work is a concerto, trio, quartet or quintet if any album's title for it says so, or the list's,
+  singular or plural. A movement that's called Trio doesn't count.
 
 Movements
 - Unless the station lists a work, its known movements are those that any track in the library shows,

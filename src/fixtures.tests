@@ -1,8 +1,12 @@
 // Tracks for the tests of several modules.
 import ./discs
 import ./export { Album, Track }
+import ./lengths
+import ./library
+import ./sheets { Sheet }
 import ./takes { Entry }
 import ./tokens
+import ./works
 
 // An album of Beethoven with these titles, numbered from 1, each five minutes long.
 pub fn album(name: Str, performers: Str, titles: [Str]) -> List<Track> {
@@ -40,5 +44,36 @@ pub fn with_guests(work: Str, guests: [Str]) -> List<Track> {
     title: "{work}: {tokens.format_roman(at + 1)}.",
     performers: if guests[at].is_empty() { loire } else { "{loire}; {guests[at]}" },
     seconds: 540,
+  })
+}
+
+// The station's list, with these rows below its header.
+pub fn list_of(rows: Str) -> Sheet<works.Row> {
+  works.read_list("composer,work,movements,shortest\n{rows}")
+}
+
+// An album with performers of its own. Its tracks are written as "I. Allegro 14:00 | II", and last
+// five minutes unless they say. Each title follows `work` and a colon, if there's a work.
+pub fn issue(name: Str, composer: Str, work: Str, written: Str) -> List<Track> {
+  parts = written.split('|').map(part => part.trim().text())
+  List.filled_by(parts.size, at => {
+    (before, last) = parts[at].cut_last(' ')
+    length = if last is some(clock) and clock.has(':') { lengths.parse(clock) } else { none }
+    title = if length is none { parts[at][..] } else { before }
+    Track {
+      album: Album { title: name },
+      number: at + 1,
+      composer,
+      title: if work.is_empty() { title.text() } else { "{work}: {title}" },
+      performers: "Orchestra {name}; Chef{name}",
+      seconds: length else 300,
+    }
+  })
+}
+
+// Each performance's album, and its length if it's complete, or else its flaw.
+pub fn verdicts_with(rows: Str, tracks: List<Track>) -> List<Text> {
+  library.regroup(tracks, list_of(rows)).map(each => {
+    "{each.tracks.entries[0].track.album.title} {each.flaw() else lengths.format(each.seconds)}"
   })
 }

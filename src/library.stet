@@ -6,20 +6,32 @@ import ./credits
 import ./discs
 import ./export { Track }
 import ./identity
+import ./matching { Chooser }
 import ./movements
-import ./performances { Performance, Work }
+import ./performances { Basis, Performance, Work }
+import ./placing
 import ./search
+import ./sheets { Sheet }
 import ./spelling
+import ./subtitles
 import ./takes { Entry, Take }
 import ./titles
 import ./tokens { Tokens }
+import ./works { Row }
 
 // A work before it has its place in the list.
-type Draft { title: Text, takes: List<Take>, plan: movements.Plan }
-  claim @plan.places(@takes)
+type Draft {
+  title: Text,
+  other_titles: List<Text> = [],  // from the list, for searches
+  takes: List<Take>,
+  plan: movements.Plan,
+  basis: Basis = :albums,
+}
+  claim @plan.spans.size == @takes.size
+  claim every at, each in @takes { @basis.places(@plan.outline, each, @plan.spans[at]) }
 
 // Returns every performance, in order of composer and then of work.
-pub fn regroup(take tracks: List<Track>) -> List<Performance> {
+pub fn regroup(take tracks: List<Track>, list: Sheet<Row> = Sheet {}) -> List<Performance> {
   // No track is lost, though a repeated row counts once.
   claim every track in old tracks {
     any each in result {
@@ -39,7 +51,12 @@ pub fn regroup(take tracks: List<Track>) -> List<Performance> {
   // outline.
   claim has_ids_in(result, 0, Int.max_value())
 
-  by_composer = entries_by_composer(export.without_repeats(tracks))
+  people = composers.identify_with(
+    Set.of(tracks.map(track => track.composer)).keys(),
+    list.rows.map(row => row.composers),
+  )
+  rows = list.rows.group_by(row => people[row.composers[0]].key)
+  by_composer = entries_by_composer(export.without_repeats(tracks), people)
   spec groups = by_composer
   prove every entry: Entry {
     if is_in_a_group(entry, groups) { is_read_from(entry, old tracks) }
@@ -54,7 +71,8 @@ pub fn regroup(take tracks: List<Track>) -> List<Performance> {
       is_in_a_performance(entry, all) == is_in_a_group(entry, groups[..done])
     }
 
-    all.append(performances_of(composer, drafts_of(entries), edit id))
+    drafts = drafts_of(entries, rows.get(composer.key) else [])
+    all.append(performances_of(composer, drafts, edit id))
   }
 
   prove every each in all {
@@ -104,7 +122,10 @@ spec fn is_in_a_performance(entry: Entry, all: [Performance]) -> Bool {
   any each in all { each.tracks.entries.has(entry) }
 }
 
-fn entries_by_composer(take tracks: List<Track>) -> List<(Composer, List<Entry>)> {
+fn entries_by_composer(
+  take tracks: List<Track>,
+  people: Map<Text, Composer>,
+) -> List<(Composer, List<Entry>)> {
   claim every entry: Entry {
     if is_in_a_group(entry, result) { is_read_from(entry, old tracks) }
   }
@@ -115,7 +136,6 @@ fn entries_by_composer(take tracks: List<Track>) -> List<(Composer, List<Entry>)
     }
   }
 
-  people = composers.identify(Set.of(tracks.map(track => track.composer)).keys())
   in_order = Set.of(people.values()).keys().sorted_by(each => (sort_key(each.name), each.key[..]))
   positions = positions_of(in_order)
   extents = discs.extents(tracks)
@@ -173,9 +193,10 @@ fn Draft.into_performances(take self, composer: Composer, id: Size) -> List<Perf
 
   claim every each in result { each.work.id == id and each.work == result[0].work }
 
-  Draft { title, takes: found, plan } = take self
-  keywords = search.keywords("{composer.name} {spellings_of(found)}")
-  work = Frozen.of(Work { id, composer, title, outline: plan.outline, keywords })
+  Draft { title, other_titles, takes: found, plan, basis } = take self
+  from_list = (composer.other_names + other_titles).join(" ")
+  keywords = search.keywords("{composer.name} {spellings_of(found)} {from_list}")
+  work = Frozen.of(Work { id, composer, title, outline: plan.outline, basis, keywords })
   var all = List<Performance>()
   for at, each in take found {
     invariant every made in all { made.work == work }
@@ -186,15 +207,17 @@ fn Draft.into_performances(take self, composer: Composer, id: Size) -> List<Perf
   all
 }
 
-fn drafts_of(take entries: List<Entry>) -> List<Draft> {
+fn drafts_of(take entries: List<Entry>, rows: [Row]) -> List<Draft> {
   claim every entry: Entry { is_in_a_draft(entry, result) == (old entries).has(entry) }
 
+  matcher = matching.Matcher(entries, rows)
   groups = group_by_clue(entries)
-  var drafts = groups.flat_map(group => drafts_of_set(group))
-  prove every entry: Entry {
-    is_in_a_draft(entry, drafts) == takes.is_in_a_part(entry, groups)
+  var drafts = List<Draft>(), listed = List.filled(rows.size, List<Entry>())
+  for group in groups {
+    drafts.append(drafts_of_set(group, matcher.chooser(group), edit listed))
   }
 
+  for at, row in rows { drafts.append(drafts_of_row(row, listed[at])) }
   drafts.sort_by(draft => sort_key(draft.title))
   drafts
 }
@@ -224,60 +247,89 @@ fn positions_of<K: Key + Copy>(keys: [K]) -> Map<K, Int> {
   Map.of_pairs(List.filled_by(keys.size, at => (keys[at], at)))
 }
 
-fn drafts_of_set(entries: [Entry]) -> List<Draft> {
-  claim every entry: Entry { is_in_a_draft(entry, result) == entries.has(entry) }
+// The tracks that a row names go to its place in `listed`, and the others into drafts.
+fn drafts_of_set(
+  entries: [Entry],
+  chooser: Chooser?,
+  edit listed: List<List<Entry>>,
+) -> List<Draft> {
+  claim listed.size == old listed.size
+  claim every entry: Entry {
+    (is_in_a_draft(entry, result) or takes.is_in_a_part(entry, listed))
+      == (entries.has(entry) or takes.is_in_a_part(entry, old listed))
+  }
 
-  works = split_set(entries)
-  drafts = works.flat_map(of_work => drafts_of_work(takes.split(of_work, lineup_of(of_work))))
+  // The set is split first, so that taking one work out can't change the others.
+  var found = split_set(entries)
+  if chooser is some(by_row) { found = without_listed(found, by_row, edit listed) }
+  drafts = found.flat_map(of_work => drafts_of_work(takes.split(of_work, lineup_of(of_work))))
   prove every entry: Entry {
-    is_in_a_draft(entry, drafts) == takes.is_in_a_part(entry, works)
+    is_in_a_draft(entry, drafts) == takes.is_in_a_part(entry, found)
   }
 
   drafts
 }
 
-// Spring and Summer are two works, since each starts at I. A mass's Kyrie and Gloria are one, if
-// the numbers run on.
 fn split_set(entries: [Entry]) -> List<List<Entry>> {
   claim every entry: Entry { takes.is_in_a_part(entry, result) == entries.has(entry) }
 
-  openings = entries.filter(entry => entry.title.numeral?.first == 1 and entry.title.subtitle != "")
-  is_set = Set.of(openings.map(entry => titles.plain_words(entry.title.subtitle))).size > 1
-  whole = if is_set { none } else { subtitle_of_whole(entries) }
-  entries
-    .group_by(entry => {
-      words = titles.plain_words(entry.title.subtitle)
-      if is_set or (whole is some(own) and words != own) { words } else { [] }
-    })
-    .values()
+  division = subtitles.Division(entries)
+  entries.group_by(entry => division.work_of(entry)).values()
 }
 
-// A subtitle that has every numeral is no heading, so Winter's II isn't part of Spring.
-fn subtitle_of_whole(entries: [Entry]) -> List<Text>? {
-  var heard = Map<List<Text>, Set<Int>>(), highest = 0
-  for entry in entries {
-    numeral = entry.title.numeral else continue
-    highest = max(highest, numeral.last)
-    if entry.title.subtitle == "" { continue }
-    edit counts = heard.get_or_insert(titles.plain_words(entry.title.subtitle), Set())
-    for count in numeral.first..=numeral.last { counts.add(count) }
+fn without_listed(
+  take found: List<List<Entry>>,
+  chooser: Chooser,
+  edit listed: List<List<Entry>>,
+) -> List<List<Entry>> {
+  claim listed.size == old listed.size
+  claim every entry: Entry {
+    (takes.is_in_a_part(entry, result) or takes.is_in_a_part(entry, listed))
+      == (takes.is_in_a_part(entry, old found) or takes.is_in_a_part(entry, old listed))
   }
 
-  heard.keys().first_where(words => heard[words].size == highest)
+  var unlisted = List<List<Entry>>()
+  for of_work in take found {
+    var rest = List<Entry>()
+    for entry in take of_work {
+      match chooser.row_of(entry) {
+        some(row) => listed[row].push(entry)
+        none => rest.push(entry)
+      }
+    }
+
+    if not rest.is_empty() { unlisted.push(rest) }
+  }
+
+  unlisted
+}
+
+fn drafts_of_row(row: Row, entries: [Entry]) -> List<Draft> {
+  claim every entry: Entry { is_in_a_draft(entry, result) == entries.has(entry) }
+
+  if entries.is_empty() { return [] }
+  all = takes.split(entries, lineup_of(entries, row.titles), placing.shortest_repeat(row))
+  plan = movements.Plan {
+    outline: movements.Outline.of_names(row.movements.map(movement => movement.names[0])),
+    spans: all.map(each => placing.spans_of(row, each)),
+  }
+
+  basis = Basis.listed(Frozen.of(row))
+  [Draft { title: row.titles[0], other_titles: row.titles, takes: all, plan, basis }]
 }
 
 // Any album's title for the work counts, but a movement's doesn't. That may be a compilation's
 // "Trio, K. 588", or a subtitle that only some of an album's tracks have.
-fn lineup_of(entries: [Entry]) -> takes.Lineup {
+fn lineup_of(entries: [Entry], listed_titles: [Text] = []) -> takes.Lineup {
   has_movements = entries.any(entry => entry.title.says_movement())
-  var written = Set<Text>(), subtitles = Map<export.Album, List<Text>>()
+  var written = Set.of(listed_titles), by_album = Map<export.Album, List<Text>>()
   for entry in entries {
     if has_movements and not entry.title.says_movement() { continue }
     written.add(entry.title.work)
-    subtitles.get_or_insert(entry.track.album, []).push(entry.title.subtitle)
+    by_album.get_or_insert(entry.track.album, []).push(entry.title.subtitle)
   }
 
-  for _, on_album in subtitles {
+  for _, on_album in by_album {
     if on_album.size > 1 and on_album.all(each => each == on_album[0]) { written.add(on_album[0]) }
   }
 

@@ -24,6 +24,13 @@ pub type Outline {
 }
   claim numbering.are_in_order(@movements)
 
+// A listed work's movements, which tracks find by the list and not by these places.
+pub fn Outline.of_names(names: [Text]) -> Outline {
+  movements =
+    List.filled_by(names.size, at => Movement { place: :named("", at + 1), shown: names[at] })
+  Outline { movements, sections: :undivided }
+}
+
 pub data Plan {
   outline: Outline,
   // For each track of each take. It's none for an excerpt, or a track that can't be placed.

@@ -3,13 +3,28 @@ import ./composers { Composer }
 import ./credits
 import ./movements { Outline, Span }
 import ./numbering { Number }
+import ./placing
 import ./takes { Take }
+import ./works { Row }
+
+// What says which movements a work has.
+pub type Basis = albums | listed(Frozen<Row>)
+
+// In a listed work, what a track holds comes from the row and its own take, and nothing else.
+pub spec fn Basis.places(self, outline: Outline, played: Take, spans: [Span?]) -> Bool {
+  spans.size == played.entries.size and match self {
+    :albums => outline.places(played.entries, spans)
+    :listed(row) =>
+      outline.movements.size == row.movements.size and spans == placing.spans_of(row, played)
+  }
+}
 
 pub data Work {
   id: Size,  // Two works may have the same title.
   composer: Composer,
   title: Text,
   outline: Outline,
+  basis: Basis,
   keywords: List<Text>,  // from its composer and every spelling of its title
 }
 
@@ -22,7 +37,7 @@ pub type Performance {
   pub readonly is_complete: Bool,
 }
   claim @spans.size == @tracks.entries.size
-  claim @work.outline.places(@tracks.entries, @spans)
+  claim @work.basis.places(@work.outline, @tracks, @spans)
   claim @seconds == @tracks.entries.sum(entry => entry.track.seconds)
   claim @is_complete == plays_through(@spans, @work.outline.movements.size)
 
@@ -199,7 +214,7 @@ pub fn Performance.new(
   take spans: List<Span?>,
 ) -> Performance {
   require spans.size == tracks.entries.size
-  proved require work.outline.places(tracks.entries, spans)
+  proved require work.basis.places(work.outline, tracks, spans)
 
   Performance {
     seconds: tracks.entries.sum(entry => Int(entry.track.seconds)),
@@ -242,10 +257,17 @@ pub fn Performance.flaw(self) -> Text? {
   var lacking = List<Text>(), repeated = List<Text>()
   for at, movement in @work.outline.movements {
     name = movement.shown
-    times = @spans.count(span => span is some(held) and held.start <= at < held.end)
-    if times == 0 { lacking.push(name) }
-    if times > 1 {
+    shares = @spans.filter_map(span => {
+      held = try span
+      if held.start <= at < held.end { held.share } else { none }
+    })
+
+    if shares.count(share => share is :whole | :part(1)) > 1 {
       repeated.push(if name.is_empty() { "the title" } else { name })
+    } else if shares.is_empty() {
+      lacking.push(name)
+    } else if not is_whole(shares.map(share => Span { start: 0, end: 1, share }), 1) {
+      lacking.push("part of {name}")
     }
   }
 

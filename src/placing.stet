@@ -124,3 +124,9 @@ fn shares_of(movement: works.Movement, rest: [Label]) -> List<Share> {
 fn share_of(label: Label) -> Share {
   if label.numeral?.part is some(part) { :part(part) } else { :whole }
 }
+
+// "Adagio | Allegro | Adagio | Allegro" is one performance, though its titles come round again.
+pub fn shortest_repeat(row: Row) -> Size {
+  keys = row.movements.flat_map(movement => Set.of(movement.ways.flatten()).keys())
+  if Set.of(keys).size < keys.size { row.movements.size } else { 1 }
+}

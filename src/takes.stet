@@ -137,12 +137,13 @@ pub spec fn is_in_a_part(entry: Entry, parts: [List<Entry>]) -> Bool {
   any part in parts { part.has(entry) }
 }
 
-// The entries all belong to one work, and none repeats another's row.
-pub fn split(entries: [Entry], lineup: Lineup) -> List<Take> {
+// The entries all belong to one work, and none repeats another's row. Titles that come round
+// in fewer than `shortest_repeat` tracks aren't another performance.
+pub fn split(entries: [Entry], lineup: Lineup, shortest_repeat: Size = 1) -> List<Take> {
   claim every entry: Entry { is_in_a_take(entry, result) == entries.has(entry) }
 
   albums = by_album(entries)
-  albums.flat_map(album => split_album(album, lineup))
+  albums.flat_map(album => split_album(album, lineup, shortest_repeat))
 }
 
 fn by_album(entries: [Entry]) -> List<List<Entry>> {
@@ -158,11 +159,11 @@ fn by_album(entries: [Entry]) -> List<List<Entry>> {
   groups.values()
 }
 
-fn split_album(album: [Entry], lineup: Lineup) -> List<Take> {
+fn split_album(album: [Entry], lineup: Lineup, shortest_repeat: Size) -> List<Take> {
   claim every entry: Entry { is_in_a_take(entry, result) == album.has(entry) }
 
   linked = chains(album)
-  played = linked.flat_map(chain => split_repeats(chain))
+  played = linked.flat_map(chain => split_repeats(chain, shortest_repeat))
   prove every entry: Entry { is_in_a_part(entry, played) == is_in_a_part(entry, linked) }
   runs = played.flat_map(run => split_restarts(run))
   prove every entry: Entry { is_in_a_part(entry, runs) == is_in_a_part(entry, played) }
@@ -248,7 +249,7 @@ fn can_link(before: Entry, after: Entry) -> Bool {
 }
 
 // Splits a run of titles that's played several times over, even if they have no numerals.
-fn split_repeats(run: [Entry]) -> List<List<Entry>> {
+fn split_repeats(run: [Entry], shortest_repeat: Size) -> List<List<Entry>> {
   claim every entry: Entry { is_in_a_part(entry, result) == run.has(entry) }
 
   labels = run.map(
@@ -256,7 +257,11 @@ fn split_repeats(run: [Entry]) -> List<List<Entry>> {
   )
   period = List
       .filled_by(run.size, at => at + 1)
-      .find_where(size => run.size % size == 0 and labels[size..] == labels[..run.size - size])
+      .find_where(size => {
+        size >= min(shortest_repeat, run.size)
+          and run.size % size == 0
+          and labels[size..] == labels[..run.size - size]
+      })
       .map(at => at + 1)
     else panic("a run repeats after its own length")
 

@@ -1,0 +1,116 @@
+// Which tracks a row takes, and what it makes of them.
+import ./export { Track }
+import ./fixtures { issue, list_of, verdicts_with }
+import ./library
+
+// Each performance's work and album, with a ! if it's incomplete.
+fn works_with(rows: Str, tracks: List<Track>) -> List<Text> {
+  library.regroup(tracks, list_of(rows)).map(each => {
+    mark = if each.is_complete { "" } else { "!" }
+    "{each.work.title} @{each.tracks.entries[0].track.album.title}{mark}"
+  })
+}
+
+test "a cello suite's menuets may be one track or two" {
+  suite = "Cello Suite No. 1, BWV 1007"
+  start = "I. Prélude | II. Allemande | III. Courante | IV. Sarabande"
+  tracks = (
+    issue("A", "J.S. Bach", suite, "{start} | V. Menuet I & II | VI. Gigue")
+      + issue("B", "J.S. Bach", suite, "{start} | V. Menuet I | VI. Menuet II | VII. Gigue")
+      + issue("C", "J.S. Bach", suite, "{start} | V. Menuet I | VI. Menuet II")
+      + issue(
+        "D",
+        "J.S. Bach",
+        suite,
+        "Prelude | Allemande | Courante | Sarabande | Menuets | Gigue",
+      )
+  ).map(track => Track { ..track, seconds: 180 })
+  names = "Prélude | Allemande | Courante | Sarabande | Menuets = Menuet I + Menuet II | Gigue"
+  expect verdicts_with("J.S. Bach,\"{suite}\",{names},", tracks)
+    == ["A 18:00", "B 21:00", "C lacks Gigue", "D 18:00"]
+  unplaced = "can't tell which movement a track is"
+  expect verdicts_with("J.S. Bach,\"{suite}\",6,", tracks)
+    == ["A 18:00", "B {unplaced}", "C 18:00", "D {unplaced}"]
+}
+
+test "movements that share a name are taken in turn" {
+  tracks = issue("C", "Vivaldi", "Concerto, RV 269", "Allegro | Largo | Allegro")
+    + issue("D", "Vivaldi", "Concerto, RV 269", "Allegro | Largo")
+  expect verdicts_with(`Vivaldi,"Concerto, RV 269",Allegro | Largo | Allegro,`, tracks)
+    == ["C 15:00", "D lacks Allegro"]
+}
+
+test "names that come round again are one performance, if the list has them so" {
+  (names, times) = ("Adagio | Allegro | Adagio | Allegro", each(1, 2))
+  tracks = issue("A", "Handel", "Sonata", List.filled(times, names).join("|"))
+  expect verdicts_with("Handel,Sonata,{names},", tracks) == List.filled(times, "A 20:00")
+}
+
+test "titles that are movements go by their whole titles" {
+  tracks = issue("A", "Bach", "", "Prelude, BWV 846 | Fugue, BWV 846")
+  expect works_with(`Bach,BWV 846,"Prelude, BWV 846 | Fugue, BWV 846",`, tracks) == ["BWV 846 @A"]
+}
+
+test "a flaw says what a listed work lacks or repeats" {
+  (written, flaw) = each(
+    ("I | IIa.", "lacks part of II"),
+    ("Ib. | Ic.", "lacks part of I, II"),
+    ("I | II | II", "repeats II"),
+    ("I | II | III", "can't tell which movement a track is"),
+  )
+  expect verdicts_with("C,Suite,2,", issue("A", "C", "Suite", written)) == ["A {flaw}"]
+}
+
+fn seasons() -> List<Track> {
+  issue("A", "Vivaldi", "Seasons, Op. 8", "Spring: I. | Spring: II. | Summer: I. | Summer: II.")
+    + issue("B", "Vivaldi", "Seasons, Op. 8", "I. | II.")
+}
+
+test "a row takes one work of a set, and leaves the others as they were" {
+  expect works_with(`Vivaldi,"Saisons, op. 8 : Spring",3,`, seasons())
+    == ["Saisons, op. 8 : Spring @A!", "Seasons, Op. 8 @B", "Seasons, Op. 8: Summer @A"]
+  expect works_with(`Vivaldi,"Seasons, Op. 8",12,`, seasons())
+    == ["Seasons, Op. 8 @B!", "Seasons, Op. 8: Spring @A", "Seasons, Op. 8: Summer @A"]
+  expect works_with(`Vivaldi,"Seasons, Op. 8: Winter",3,`, seasons()) == works_with("", seasons())
+}
+
+test "a subtitle that tells nothing apart is a nickname" {
+  tracks = issue("A", "Mozart", "Serenade, K. 525", "I. | II.")
+    + issue("B", "Mozart", "Serenade, K. 525", "Nachtmusik: I. | Nachtmusik: II.")
+  name = each("Serenade, K. 525", "Serenade, K. 525 - Nachtmusik")
+  expect works_with("Mozart,\"{name}\",4,", tracks) == ["{name} @A!", "{name} @B!"]
+}
+
+test "another album's numbering doesn't cut a listed mass at its headings" {
+  whole = issue("A", "Bach", "Mass, BWV 232", "Kyrie: I. | Kyrie: II. | Gloria: III.")
+  other = each("Kyrie: I. | Gloria: I.", "Kyrie: I. | Kyrie: II. | Kyrie: III.")
+  tracks = whole + issue("B", "Bach", "Mass, BWV 232", other)
+  expect verdicts_with(`Bach,"Mass, BWV 232",3,`, tracks).has("A 15:00")
+}
+
+test "each book may have a row, and no other book passes for it" {
+  tracks = issue("A", "Brahms", "Variations, Op. 35", "Book 1: I. | Book 1: II.")
+    + issue("B", "Brahms", "Variations, Op. 35", "Book 2: I. | Book 2: II.")
+  first = "Brahms,\"Studies, Book I, Op. 35\",2,\n"
+  expect works_with(first, tracks)
+    == ["Studies, Book I, Op. 35 @A", "Variations, Op. 35, Book 2 @B"]
+  expect works_with(first + `Brahms,"Studies, Op. 35, Book II",3,`, tracks)
+    == ["Studies, Book I, Op. 35 @A", "Studies, Op. 35, Book II @B!"]
+}
+
+test "a row may name a lone movement that's listed as a work" {
+  tracks = issue("A", "Smetana", "", "Má vlast: Vltava") + issue("B", "Smetana", "", "Má vlast")
+  expect works_with("Smetana,Moldau = Má vlast: Vltava,1,", tracks) == ["Má vlast @B", "Moldau @A"]
+}
+
+test "a row that names a movement or an act doesn't take it out of its work" {
+  tracks = issue("A", "C", "Suite, Op. 1", each("Air | Gigue", "I. Air | II. Gigue"))
+  row = each(`"Suite, Op. 1: Air",1`, `"Suite, Op. 1: I.",1`, `"Suite, Op. 1, Act I",3`)
+  expect works_with("C,{row},", tracks) == ["Suite, Op. 1 @A"]
+}
+
+test "no player is replaced in a work that only the list calls a concerto" {
+  tracks = fixtures.with_guests("Spring, RV 269", ["Anna Rey", "Paul Ax"])
+  expect verdicts_with(`Beethoven,"Spring, RV 269",2,`, tracks) == ["A 18:00"]
+  expect verdicts_with(`Beethoven,"Concerto, RV 269",2,`, tracks) == ["A lacks II", "A lacks I"]
+}
