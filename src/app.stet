@@ -78,12 +78,11 @@ pub fn App.show_next_edition(edit self) {
 // The edition that Enter would print. It's none if that isn't complete.
 pub fn App.choice(self) -> Frozen<Performance>? {
   claim if result is some(chosen) {
-    performances.plays_through(chosen.spans, chosen.work.outline.movements.size)
-      and match @listing.query.time_left.reading() {
-        :blank => true
-        :seconds(slot) => slots.is_offerable(chosen, slot)
-        :invalid => false
-      }
+    chosen.has_all_of_work() and match @listing.query.time_left.reading() {
+      :blank => true
+      :seconds(slot) => slots.is_offerable(chosen, slot)
+      :invalid => false
+    }
   }
 
   edition = (try @selected_recording()).editions[@edition]

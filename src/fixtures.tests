@@ -71,6 +71,19 @@ pub fn issue(name: Str, composer: Str, work: Str, written: Str) -> List<Track> {
   })
 }
 
+// Albums A to G, which cut Beethoven's Ninth in seven ways.
+pub fn ninths() -> List<Track> {
+  work = "Symphony No. 9, Op. 125"
+  start = "I 14:00 | II 14:00 | III 14:00"
+  issue("A", "Beethoven", work, "{start} | IVa. 7:00 | IVb. 18:00")
+    + issue("B", "Beethoven", work, "{start} | IVa. 8:00 | IVb. 8:00 | IVc. 8:00")
+    + issue("C", "Beethoven", work, "{start} | IVa. 20:00")
+    + issue("D", "Beethoven", work, "{start} | IV 17:00 | V 9:00")
+    + issue("E", "Beethoven", work, "{start} | IV 15:59")
+    + issue("F", "Beethoven", work, "{start} | IV 22:00")
+    + issue("G", "Beethoven", "", "{work} 58:00")
+}
+
 // Each performance's album, and its length if it's complete, or else its flaw.
 pub fn verdicts_with(rows: Str, tracks: List<Track>) -> List<Text> {
   library.regroup(tracks, list_of(rows)).map(each => {

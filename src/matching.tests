@@ -3,6 +3,9 @@ import ./export { Track }
 import ./fixtures { issue, list_of, verdicts_with }
 import ./library
 
+const ninth = `Beethoven,"Symphony No. 9, Op. 125"`
+const unplaced = "can't tell which movement a track is"
+
 // Each performance's work and album, with a ! if it's incomplete.
 fn works_with(rows: Str, tracks: List<Track>) -> List<Text> {
   library.regroup(tracks, list_of(rows)).map(each => {
@@ -28,7 +31,6 @@ test "a cello suite's menuets may be one track or two" {
   names = "Prélude | Allemande | Courante | Sarabande | Menuets = Menuet I + Menuet II | Gigue"
   expect verdicts_with("J.S. Bach,\"{suite}\",{names},", tracks)
     == ["A 18:00", "B 21:00", "C lacks Gigue", "D 18:00"]
-  unplaced = "can't tell which movement a track is"
   expect verdicts_with("J.S. Bach,\"{suite}\",6,", tracks)
     == ["A 18:00", "B {unplaced}", "C 18:00", "D {unplaced}"]
 }
@@ -56,7 +58,7 @@ test "a flaw says what a listed work lacks or repeats" {
     ("I | IIa.", "lacks part of II"),
     ("Ib. | Ic.", "lacks part of I, II"),
     ("I | II | II", "repeats II"),
-    ("I | II | III", "can't tell which movement a track is"),
+    ("I | II | III", unplaced),
   )
   expect verdicts_with("C,Suite,2,", issue("A", "C", "Suite", written)) == ["A {flaw}"]
 }
@@ -113,4 +115,46 @@ test "no player is replaced in a work that only the list calls a concerto" {
   tracks = fixtures.with_guests("Spring, RV 269", ["Anna Rey", "Paul Ax"])
   expect verdicts_with(`Beethoven,"Spring, RV 269",2,`, tracks) == ["A 18:00"]
   expect verdicts_with(`Beethoven,"Concerto, RV 269",2,`, tracks) == ["A lacks II", "A lacks I"]
+}
+
+test "each Ninth is judged by itself, however the others cut the finale" {
+  verdicts: List<Text> = [
+    "A 67:00",
+    "B 66:00",
+    "C lacks part of IV",
+    "D {unplaced}",
+    "E shorter than 58:00",
+    "F 64:00",
+    "G 58:00",
+  ]
+  removed = each("none", "A", "B", "C", "D", "E", "F", "G")
+  tracks = fixtures.ninths().filter(track => track.album.title != removed)
+  expect verdicts_with("{ninth},4,58", tracks)
+    == verdicts.filter(verdict => not verdict.starts_with(removed))
+}
+
+test "with no shortest length, a short Ninth is complete, and one in a single track isn't" {
+  expect verdicts_with("{ninth},4,", fixtures.ninths())[4..]
+    == ["E 57:59", "F 64:00", "G {unplaced}"]
+}
+
+test "a single track holds the whole work only if it names no movement and is long enough" {
+  (written, verdict) = each(
+    ("Suite 10:00", "10:00"),
+    ("Suite 9:59", "{unplaced}; shorter than 10:00"),
+    ("Suite: Air 10:00", unplaced),
+    ("Suite: I. 10:00", "lacks II"),
+    ("Suite (excerpt) 10:00", "an excerpt"),
+    ("Suite 10:00 | Suite 10:00", unplaced),
+  )
+  expect verdicts_with("C,Suite,2,10", issue("A", "C", "", written)) == ["A {verdict}"]
+}
+
+test "any Boléro that's long enough is complete, but for an excerpt" {
+  tracks = issue("A", "Ravel", "", "Boléro, M. 81: Tempo di bolero 15:00")
+    + issue("B", "Ravel", "", "Boléro: Moderato 14:00")
+    + issue("C", "Ravel", "", "Boléro 4:00")
+    + issue("D", "Ravel", "", "Boléro (extrait) 13:30")
+  expect verdicts_with(`Ravel,"Boléro, M. 81",1,13`, tracks)
+    == ["A 15:00", "B 14:00", "C shorter than 13:00", "D an excerpt"]
 }

@@ -1,6 +1,7 @@
 // A performance of a work as one album issues it, and whether it's complete.
 import ./composers { Composer }
 import ./credits
+import ./lengths
 import ./movements { Outline, Span }
 import ./numbering { Number }
 import ./placing
@@ -28,6 +29,11 @@ pub data Work {
   keywords: List<Text>,  // from its composer and every spelling of its title
 }
 
+// A performance under this length is incomplete.
+pub fn Work.shortest_seconds(self) -> Int {
+  if @basis is :listed(row) { row.shortest_seconds else 0 } else { 0 }
+}
+
 pub type Performance {
   pub readonly work: Frozen<Work>,
   pub readonly tracks: Take,
@@ -39,7 +45,15 @@ pub type Performance {
   claim @spans.size == @tracks.entries.size
   claim @work.basis.places(@work.outline, @tracks, @spans)
   claim @seconds == @tracks.entries.sum(entry => entry.track.seconds)
-  claim @is_complete == plays_through(@spans, @work.outline.movements.size)
+  claim @is_complete == @has_all_of_work()
+
+// Worded from the tracks, and not from the totals that a Performance keeps.
+pub spec fn Performance.has_all_of_work(self) -> Bool {
+  plays_through(@spans, @work.outline.movements.size)
+    and if @work.basis is :listed(row) and row.shortest_seconds is some(shortest) {
+      @tracks.entries.sum(entry => entry.track.seconds) >= shortest
+    }
+}
 
 // The first track starts the work, each goes on from the one before it, and the last ends it.
 pub spec fn plays_through(spans: [Span?], movement_count: Int) -> Bool {
@@ -216,9 +230,11 @@ pub fn Performance.new(
   require spans.size == tracks.entries.size
   proved require work.basis.places(work.outline, tracks, spans)
 
+  seconds = tracks.entries.sum(entry => Int(entry.track.seconds))
   Performance {
-    seconds: tracks.entries.sum(entry => Int(entry.track.seconds)),
-    is_complete: is_whole(spans, work.outline.movements.size),
+    seconds,
+    is_complete: is_whole(spans, work.outline.movements.size)
+      and seconds >= work.shortest_seconds(),
     work,
     tracks,
     spans,
@@ -251,6 +267,14 @@ fn goes_on(before: Span?, span: Span) -> Bool {
 // Says why it isn't complete, or returns none if it is.
 pub fn Performance.flaw(self) -> Text? {
   if @is_complete { return none }
+  shortest = @work.shortest_seconds()
+  if @seconds >= shortest { return @flaw_in_movements() }
+  too_short = "shorter than {lengths.format(shortest)}"
+  if is_whole(@spans, @work.outline.movements.size) { return too_short }
+  "{@flaw_in_movements()}; {too_short}"
+}
+
+fn Performance.flaw_in_movements(self) -> Text {
   if @tracks.entries.any(entry => entry.title.is_excerpt) { return "an excerpt" }
   if @spans.has(none) { return "can't tell which movement a track is" }
 

@@ -14,6 +14,7 @@ type Priority = numerals_first | names_first | names_only
 pub fn spans_of(row: Row, played: Take) -> List<Span?> {
   entries = played.entries
   if entries.any(entry => entry.title.is_excerpt) { return List.filled(entries.size, none) }
+  if is_whole_work(row, entries) { return [Span { start: 0, end: row.movements.size }] }
 
   labels = labels_of(played)
   priority = if starts_again(entries) {
@@ -30,6 +31,14 @@ pub fn spans_of(row: Row, played: Take) -> List<Span?> {
   }
 
   spans
+}
+
+// Only its length can show that a track which names no movement has them all.
+fn is_whole_work(row: Row, entries: [Entry]) -> Bool {
+  entries is [only]
+    and not only.title.says_movement()
+    and row.shortest_seconds is some(shortest)
+    and only.track.seconds >= shortest
 }
 
 fn labels_of(played: Take) -> List<Label> {

@@ -70,7 +70,7 @@ fn parse(text: Str) -> Int? {
 // Worded from the tracks, and not from the totals that a Performance keeps.
 pub spec fn is_offerable(edition: Performance, slot_seconds: Int) -> Bool {
   edition.tracks.entries.sum(entry => entry.track.seconds) <= slot_seconds
-    and performances.plays_through(edition.spans, edition.work.outline.movements.size)
+    and edition.has_all_of_work()
 }
 
 // Keeps the editions that are complete and fit. One reissue may fit where another is a second over.
