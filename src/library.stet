@@ -11,7 +11,7 @@ import ./movements
 import ./performances { Basis, Performance, Work }
 import ./placing
 import ./search
-import ./sheets { Sheet }
+import ./sheets { Mistake, Refused, Sheet }
 import ./spelling
 import ./subtitles
 import ./takes { Entry, Take }
@@ -30,26 +30,38 @@ type Draft {
   claim @plan.spans.size == @takes.size
   claim every at, each in @takes { @basis.places(@plan.outline, each, @plan.spans[at]) }
 
-// Returns every performance, in order of composer and then of work.
-pub fn regroup(take tracks: List<Track>, list: Sheet<Row> = Sheet {}) -> List<Performance> {
+// Returns every performance, in order of composer and then of work. A list with any mistake is
+// refused whole.
+pub fn regroup(take tracks: List<Track>, list: Sheet<Row> = Sheet {}) -> List<Performance>
+    fails Refused {
   // No track is lost, though a repeated row counts once.
-  claim every track in old tracks {
-    any each in result {
-      any entry in each.tracks.entries { entry.track.without_id() == track.without_id() }
+  claim if succeeds {
+    every track in old tracks {
+      any each in result {
+        any entry in each.tracks.entries { entry.track.without_id() == track.without_id() }
+      }
     }
   }
 
   // No track is made up or altered.
-  claim every each in result {
-    every entry in each.tracks.entries { is_read_from(entry, old tracks) }
+  claim if succeeds {
+    every each in result {
+      every entry in each.tracks.entries { is_read_from(entry, old tracks) }
+    }
   }
 
   // The export has nothing else between two tracks of a performance.
-  claim every each in result { takes.is_uninterrupted(each.tracks.entries, old tracks) }
+  claim if succeeds {
+    every each in result { takes.is_uninterrupted(each.tracks.entries, old tracks) }
+  }
 
   // Two works never share an id, so performances that are listed or folded together have one
   // outline.
-  claim has_ids_in(result, 0, Int.max_value())
+  claim if succeeds { has_ids_in(result, 0, Int.max_value()) }
+
+  // Only a list is ever refused, and one with a bad row always is.
+  claim if list.rows.is_empty() and list.mistakes.is_empty() { succeeds }
+  claim if succeeds { list.mistakes.is_empty() }
 
   people = composers.identify_with(
     Set.of(tracks.map(track => track.composer)).keys(),
@@ -62,7 +74,7 @@ pub fn regroup(take tracks: List<Track>, list: Sheet<Row> = Sheet {}) -> List<Pe
     if is_in_a_group(entry, groups) { is_read_from(entry, old tracks) }
   }
 
-  var all = List<Performance>(), id = 0
+  var all = List<Performance>(), id = 0, mistakes = copy list.mistakes
   for done, (composer, entries) in take by_composer {
     invariant 0 <= id and has_ids_in(all, 0, id)
 
@@ -71,9 +83,11 @@ pub fn regroup(take tracks: List<Track>, list: Sheet<Row> = Sheet {}) -> List<Pe
       is_in_a_performance(entry, all) == is_in_a_group(entry, groups[..done])
     }
 
-    drafts = drafts_of(entries, rows.get(composer.key) else [])
+    drafts = drafts_of(entries, rows.get(composer.key) else [], edit mistakes)
     all.append(performances_of(composer, drafts, edit id))
   }
+
+  if not mistakes.is_empty() { fail sheets.refusal(mistakes) }
 
   prove every each in all {
     every entry in each.tracks.entries {
@@ -90,6 +104,16 @@ pub fn regroup(take tracks: List<Track>, list: Sheet<Row> = Sheet {}) -> List<Pe
   }
 
   all
+}
+
+// The lines of the rows that match no track.
+pub fn unmatched_lines(rows: [Row], all: [Performance]) -> List<Int> {
+  var matched = Set<Int>()
+  for each in all {
+    if each.work.basis is :listed(row) { matched.add(row.line) }
+  }
+
+  rows.map(row => row.line).filter(line => not matched.has(line))
 }
 
 spec fn is_read_from(entry: Entry, tracks: [Track]) -> Bool {
@@ -207,10 +231,11 @@ fn Draft.into_performances(take self, composer: Composer, id: Size) -> List<Perf
   all
 }
 
-fn drafts_of(take entries: List<Entry>, rows: [Row]) -> List<Draft> {
+fn drafts_of(take entries: List<Entry>, rows: [Row], edit mistakes: List<Mistake>) -> List<Draft> {
   claim every entry: Entry { is_in_a_draft(entry, result) == (old entries).has(entry) }
 
   matcher = matching.Matcher(entries, rows)
+  mistakes.append(matcher.second_rows(rows))
   groups = group_by_clue(entries)
   var drafts = List<Draft>(), listed = List.filled(rows.size, List<Entry>())
   for group in groups {

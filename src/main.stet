@@ -13,6 +13,7 @@ import ./export
 import ./library
 import ./playlist
 import ./recordings
+import ./sheets { Refused }
 import ./view
 
 // Finds whole works among the tracks in EXPORT, a CSV file.
@@ -43,6 +44,11 @@ fn run_on_screen(take start: App) -> (ui.Ending, App) {
   (ending, app)
 }
 
+fn report(refused: Refused) -> u8 {
+  for mistake in refused.mistakes { Log.line("wholeworks: {system.unquoted_line(mistake)}") }
+  1
+}
+
 fn main() -> u8 {
   // The list that's printed is that of the performance that was chosen when the screen closed.
   claim before io.write_stdout(printed) {
@@ -62,18 +68,18 @@ fn main() -> u8 {
 
   // The screen starts with all of the tracks that were read.
   claim before run_on_screen(opened) {
-    last export.read_tracks returned all
-      and opened == App.new(recordings.fold(library.regroup(all)))
+    last library.regroup returned found and opened == App.new(recordings.fold(found))
+  }
+
+  claim before library.regroup(given, _) {
+    last export.read_tracks returned read_in and given == read_in
   }
 
   options = cli.read<Options>("wholeworks") catch e { return cli.report(e) }
   file = io.read(options.export.path()) catch e { return io.report(1, "wholeworks: {e}") }
-  tracks = export.read_tracks(file) catch refused {
-    for mistake in refused.mistakes { Log.line("wholeworks: {system.unquoted_line(mistake)}") }
-    return 1
-  }
-
-  start = App.new(recordings.fold(library.regroup(tracks)))
+  tracks = export.read_tracks(file) catch refused { return report(refused) }
+  all = library.regroup(tracks) catch refused { return report(refused) }
+  start = App.new(recordings.fold(all))
   (ending, app) = run_on_screen(start) catch e {
     return io.report(1, "wholeworks: can't use the terminal: {e}")
   }

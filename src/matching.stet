@@ -2,6 +2,7 @@
 import ./export { Album }
 import ./identity
 import ./numerals { Count }
+import ./sheets { Mistake }
 import ./subtitles { Division }
 import ./takes { Entry }
 import ./titles
@@ -34,6 +35,27 @@ fn names_in(row: Row, position: Size) -> List<Name> {
       has_movements,
     }
   })
+}
+
+// The rows that are for the same work as an earlier one. Two books may each have a row.
+pub fn Matcher.second_rows(self, rows: [Row]) -> List<Mistake> {
+  var seen = Map<(identity.Clue, List<Text>), List<Name>>(), mistakes = Map<Size, Mistake>()
+  for name in @by_work.values().flatten().sorted_by(name => name.row) {
+    edit earlier = seen.get_or_insert((@recognition.clues[name.work], name.subtitle), [])
+    if earlier.first_where(other => other.row != name.row and share_a_book(name, other))
+        is some(first) {
+      reason = "it's a second row for the work on line {rows[first.row].line}"
+      mistakes[name.row] = Mistake { line: rows[name.row].line, reason }
+    }
+
+    earlier.push(name)
+  }
+
+  mistakes.values()
+}
+
+fn share_a_book(one: Name, other: Name) -> Bool {
+  one.book is none or other.book is none or one.book == other.book
 }
 
 // For tracks that have one clue. They're a work, or a set of works that share a catalog number.

@@ -158,3 +158,43 @@ test "any Boléro that's long enough is complete, but for an excerpt" {
   expect verdicts_with(`Ravel,"Boléro, M. 81",1,13`, tracks)
     == ["A 15:00", "B 14:00", "C shorter than 13:00", "D an excerpt"]
 }
+
+fn mistakes_in(rows: Str, tracks: List<Track>) -> List<Text> {
+  _ = library.regroup(tracks, list_of(rows)) catch refused { return refused.mistakes }
+  []
+}
+
+test "a second row for one work is refused, whether or not the library has it" {
+  rows = each(
+    "Sibelius,\"Finlandia, Op. 26\",1,\nJean Sibelius,Finlandia,2,",
+    "Lassus = Lasso,Missa,5,\nLasso,Missa,5,",
+    "C,Moldau = Vltava,1,\nC,Vltava = Moldau,1,",
+    "C,\"Studies, Op. 35\",28,\nC,\"Studies, Op. 35, Book 1\",14,",
+  )
+  tracks = if each(true, false) { issue("A", "Sibelius", "", "Finlandia") } else { [] }
+  expect mistakes_in(rows, tracks) == ["line 3: it's a second row for the work on line 2"]
+}
+
+test "two rows are for one work if a track has both of their catalog numbers" {
+  rows = "Dvořák,\"New World, Op. 95\",4,\nDvořák,\"Z nového světa, B. 178\",4,"
+  expect mistakes_in(rows, []).is_empty()
+  expect mistakes_in(rows, issue("A", "Dvořák", "Ninth, Op. 95, B. 178", "I")).size == 1
+}
+
+test "rows that only look alike are no mistake" {
+  rows = each(
+    "C,\"Sonata in D, K. 96\",1,\nC,\"Sonata in D, K. 119\",1,",
+    "Clara Schumann,Op. 17,4,\nRobert Schumann,Op. 17,3,",
+    "C,\"Seasons, Op. 8: Spring\",3,\nC,\"Seasons, Op. 8: Summer\",3,",
+    "C,Boléro = Bolero,1,",
+  )
+  tracks = issue("A", "C", "", "Sonata in D") + issue("B", "Schumann", "", "Op. 17")
+  expect mistakes_in(rows, tracks).is_empty()
+}
+
+test "a row that matches no track adds nothing, and its line is known" {
+  rows = "Vivaldi,Gloria,12,\nVivaldi,\"Seasons, Op. 8\",2,\nSibelius,Finlandia,1,"
+  list = list_of(rows)
+  expect library.unmatched_lines(list.rows, library.regroup(seasons(), list)) == [2, 4]
+  expect works_with(rows, seasons()) == works_with("", seasons())
+}
