@@ -1,5 +1,6 @@
 // Regroups the export's tracks into composers, works and performances.
 import ./albums
+import ./alone
 import ./catalogs
 import ./composers { Composer }
 import ./credits
@@ -7,7 +8,7 @@ import ./discs
 import ./export { Track }
 import ./identity
 import ./matching { Chooser }
-import ./movements
+import ./movements { Span }
 import ./performances { Basis, Performance, Work }
 import ./placing
 import ./search
@@ -339,8 +340,31 @@ fn drafts_of_row(row: Row, entries: [Entry]) -> List<Draft> {
     spans: all.map(each => placing.spans_of(row, each)),
   }
 
+  var drafts = List<Draft>()
+  for position, movement in row.movements {
+    if movement.is_played_alone { drafts.push(draft_alone(row, position, all, plan.spans)) }
+  }
+
   basis = Basis.listed(Frozen.of(row))
-  [Draft { title: row.titles[0], other_titles: row.titles, takes: all, plan, basis }]
+  drafts.push(Draft { title: row.titles[0], other_titles: row.titles, takes: all, plan, basis })
+  drafts
+}
+
+fn draft_alone(row: Row, position: Size, all: [Take], spans: [List<Span?>]) -> Draft {
+  var found = List<alone.Passage>()
+  for at, each in all { found.append(alone.passages(each, spans[at], position)) }
+
+  names = row.movements[position].names
+  Draft {
+    title: "{row.titles[0]}: {names[0]}",
+    other_titles: row.titles + names,
+    takes: found.map(passage => passage.tracks),
+    plan: movements.Plan {
+      outline: movements.Outline.of_names(names[..1]),
+      spans: found.map(passage => passage.spans),
+    },
+    basis: :alone,
+  }
 }
 
 // Any album's title for the work counts, but a movement's doesn't. That may be a compilation's

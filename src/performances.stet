@@ -8,8 +8,8 @@ import ./placing
 import ./takes { Take }
 import ./works { Row }
 
-// What says which movements a work has.
-pub type Basis = albums | listed(Frozen<Row>)
+// What says which movements a work has. `alone` is for a listed movement that's a work of its own.
+pub type Basis = albums | listed(Frozen<Row>) | alone
 
 // In a listed work, what a track holds comes from the row and its own take, and nothing else.
 pub spec fn Basis.places(self, outline: Outline, played: Take, spans: [Span?]) -> Bool {
@@ -17,6 +17,7 @@ pub spec fn Basis.places(self, outline: Outline, played: Take, spans: [Span?]) -
     :albums => outline.places(played.entries, spans)
     :listed(row) =>
       outline.movements.size == row.movements.size and spans == placing.spans_of(row, played)
+    :alone => outline.movements.size == 1 and plays_through(spans, 1)
   }
 }
 

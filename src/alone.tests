@@ -1,0 +1,94 @@
+import ./export { Track }
+import ./fixtures { issue, list_of }
+import ./lengths
+import ./library
+import ./recordings
+import ./slots
+
+// Each offer's work, album, length and track numbers.
+fn offers(rows: Str, tracks: List<Track>, minutes: Int) -> List<Text> {
+  all = recordings.fold(library.regroup(tracks, list_of(rows)))
+  slots.narrow(all, 60 * minutes).flat_map(offer => offer.editions.map(each => {
+    entries = each.tracks.entries
+    numbers = entries.map(entry => "{entry.track.number}").join(",")
+    "{each.work.title} @{entries[0].track.album.title} {lengths.format(each.seconds)} {numbers}"
+  }))
+}
+
+test "a Ninth's finale is offered alone, and the whole symphonies as well" {
+  work = "Symphony No. 9, Op. 125"
+  row = "Beethoven,\"{work}\",Allegro | Molto vivace | Adagio | *Finale,58"
+  finales: List<Text> = [
+    "{work}: Finale @B 24:00 4,5,6",
+    "{work}: Finale @A 25:00 4,5",
+    "{work}: Finale @E 15:59 4",
+    "{work}: Finale @F 22:00 4",
+  ]
+  wholes: List<Text> = [
+    "{work} @B 66:00 1,2,3,4,5,6",
+    "{work} @A 67:00 1,2,3,4,5",
+    "{work} @F 64:00 1,2,3,4",
+    "{work} @G 58:00 1",
+  ]
+  expect offers(row, fixtures.ninths(), 30) == finales
+  expect offers(row, fixtures.ninths(), 90) == wholes + finales
+}
+
+test "an incomplete serenade has a whole first movement" {
+  work = "Serenade No. 13, K. 525"
+  rows = """
+    Mozart,"{work}",*Allegro | Romanze | Menuetto | Rondo,
+    Vivaldi,"Concerto, RV 269",Allegro | Largo | Allegro,
+    """
+  whole = issue("A", "Mozart", work, "I. Allegro | II. Andante | III. Allegretto | IV. Allegro")
+  half = issue("B", "Mozart", work, "I. Allegro | II. Andante")
+  others = issue("C", "Vivaldi", "Concerto, RV 269", "Allegro | Largo | Allegro")
+    + issue("D", "Vivaldi", "Concerto, RV 269", "Allegro | Largo")
+  expect fixtures.verdicts_with(rows, whole + half)[..2] == ["A 20:00", "B lacks Menuetto, Rondo"]
+  expect fixtures.verdicts_with(rows, half)[0] == "B lacks Menuetto, Rondo"
+  expect offers(rows, whole + half + others, 5)
+    == ["{work}: Allegro @A 5:00 1", "{work}: Allegro @B 5:00 1"]
+}
+
+// The track numbers of each Air that's played alone.
+fn airs_in(written: Str) -> Text {
+  offers("C,Suite,Prélude | *Air = Aria + Double | Gigue,", issue("A", "C", "Suite", written), 99)
+    .filter(offer => offer.starts_with("Suite: Air"))
+    .map(offer => (offer.cut_last(' ').1 else "").text())
+    .join(" ")
+}
+
+test airs_in {
+  "Air"                => "1"
+  "Gigue | Air"        => "2"
+  "II | IIIa."         => "1"
+  "Aria | Double"      => "1,2"
+  "Air | Gigue | Air"  => "1 3"
+  "Aria"               => ""
+  "Double | Aria"      => ""
+  "I-II."              => ""
+  "II | IV"            => ""
+  "Air | Bourrée"      => ""
+  "Air (extrait)"      => ""
+  "II. Lent | II. Vif" => ""
+  "II | IIb."          => ""
+  "II | II-III."       => ""
+  "IIa. | IIb. | IId." => ""
+}
+
+test "a quartet's movement may be in parts that don't credit everyone" {
+  var tracks = issue("A", "C", "Quartet", "I | IIa. | IIb.")
+  for at, edit track in tracks { track.performers += ["; Ax; Rey", "; Ax", "; Rey"][at] }
+  expect offers("C,Quartet,Air | *Gigue,", tracks, 10) == ["Quartet: Gigue @A 10:00 2,3"]
+}
+
+test "reissues fold, whole and alone, however the movement is cut" {
+  in_parts = "I 5:00 | IIa. 2:00 | IIb. 3:00 | IIc. 4:00"
+  tracks = (
+    issue("A", "C", "Suite", in_parts)
+      + issue("B", "C", "Suite", each(in_parts, "I 5:00 | II 9:01"))
+  ).map(track => Track { ..track, performers: fixtures.loire })
+  found = recordings.fold(library.regroup(tracks, list_of("C,Suite,Air | *Gigue,")))
+  expect found.map(each => (each.editions[0].work.title, each.editions.size))
+    == [("Suite", 2), ("Suite: Gigue", 2)]
+}
