@@ -8,6 +8,8 @@ import ./slots
 // The state is copied at every key, so its large parts are shared.
 pub type App {
   library: Frozen<List<Recording>>,
+  // The lines of the rows in the station's list that match no track.
+  pub readonly unmatched_lines: Frozen<List<Int>>,
   pub readonly listing: Frozen<Listing>,
   pub readonly selected: Size = 0,
   // Which of the selected recording's editions is shown.
@@ -48,10 +50,14 @@ pub proof fn choice_never_runs_over(app: App, chosen: Frozen<Performance>) {
     and chosen.tracks.entries.sum(entry => entry.track.seconds) <= slot
 }
 
-pub fn App.new(take library: List<Recording>) -> App {
+pub fn App.new(take library: List<Recording>, take unmatched_lines: List<Int> = []) -> App {
   claim result.library.value == old library and result.chosen is none
 
-  App { listing: Frozen.of(Listing(library, Query {})), library: Frozen.of(library) }
+  App {
+    listing: Frozen.of(Listing(library, Query {})),
+    library: Frozen.of(library),
+    unmatched_lines: Frozen.of(unmatched_lines),
+  }
 }
 
 pub fn App.query(self) -> read Query { @listing.query }

@@ -1,4 +1,4 @@
-// wholeworks EXPORT
+// wholeworks EXPORT [--works LIST]
 //
 // Lets a presenter browse a library's export by composer, work and performance, and prints
 // the tracks of the one that's chosen.
@@ -13,13 +13,17 @@ import ./export
 import ./library
 import ./playlist
 import ./recordings
-import ./sheets { Refused }
+import ./sheets { Refused, Sheet }
 import ./view
+import ./works
 
 // Finds whole works among the tracks in EXPORT, a CSV file.
-data Options { export: cli.File }
+data Options {
+  export: cli.File,
+  works: cli.File?,  // a CSV file that says what makes each work whole
+}
 
-Options is cli.Cli { export as "EXPORT" }
+Options is cli.Cli { export as "EXPORT", works as "--works LIST" }
 
 // How long the program has to finish after a signal such as SIGTERM.
 const time_to_stop = 5s
@@ -44,8 +48,12 @@ fn run_on_screen(take start: App) -> (ui.Ending, App) {
   (ending, app)
 }
 
-fn report(refused: Refused) -> u8 {
-  for mistake in refused.mistakes { Log.line("wholeworks: {system.unquoted_line(mistake)}") }
+// `place` goes before each mistake.
+fn report(refused: Refused, place: Str = "") -> u8 {
+  for mistake in refused.mistakes {
+    Log.line("wholeworks: {system.unquoted_line(place + mistake)}")
+  }
+
   1
 }
 
@@ -68,7 +76,9 @@ fn main() -> u8 {
 
   // The screen starts with all of the tracks that were read.
   claim before run_on_screen(opened) {
-    last library.regroup returned found and opened == App.new(recordings.fold(found))
+    last library.regroup returned found
+      and last library.unmatched_lines returned lines
+      and opened == App.new(recordings.fold(found), lines)
   }
 
   claim before library.regroup(given, _) {
@@ -78,8 +88,16 @@ fn main() -> u8 {
   options = cli.read<Options>("wholeworks") catch e { return cli.report(e) }
   file = io.read(options.export.path()) catch e { return io.report(1, "wholeworks: {e}") }
   tracks = export.read_tracks(file) catch refused { return report(refused) }
-  all = library.regroup(tracks) catch refused { return report(refused) }
-  start = App.new(recordings.fold(all))
+  var list = Sheet<works.Row> {}, in_list = ""
+  if options.works is some(given) {
+    in_list = "{given.path()}: "
+    bytes = io.read(given.path()) catch e { return io.report(1, "wholeworks: {e}") }
+    list = works.read_list(bytes) catch refused { return report(refused, in_list) }
+  }
+
+  all = library.regroup(tracks, list) catch refused { return report(refused, in_list) }
+  unmatched = library.unmatched_lines(list.rows, all)
+  start = App.new(recordings.fold(all), unmatched)
   (ending, app) = run_on_screen(start) catch e {
     return io.report(1, "wholeworks: can't use the terminal: {e}")
   }

@@ -140,3 +140,61 @@ test "keys that come after Enter don't change what prints" {
   Stdin.after(1s, "16\t\r" + each("5", "\x7f", "\x1b[D", "q"))
   expect main() == 0 and Stdout.out.ends_with("Boléro\n")
 }
+
+const sample: [u8] = embed "../examples/library.csv"
+
+const two_rows = """
+  composer,work,movements,shortest
+  Beethoven,"Symphony No. 5, Op. 67",4,
+  Sibelius,"Finlandia, Op. 26",1,
+
+  """
+
+fn give_list(list: Str) {
+  run_as_written()
+  Env.arguments = ["library.csv", "--works", "works.csv"]
+  Fs.files["library.csv"] = copy sample
+  Fs.files["works.csv"] = copy list.bytes
+}
+
+test "a row that matches no track is pointed out, and adds no composer" {
+  give_list(two_rows)
+  Stdin.after(1s, "q")
+  expect main() == 0 and not Stdout.out.contains("Sibelius")
+  expect Stdout.out.contains("1 row of the list matches no track, on line 3")
+}
+
+test "a bad list is refused before the screen opens, with all of its bad lines" {
+  give_list(
+    two_rows + """
+      Ravel,Boléro,0,
+      Debussy,La Mer,De l'aube à midi | | Dialogue,
+      Fauré,"Pavane, op. 50",1,1h05
+      L. van Beethoven,"Symphonie n° 5, op. 67",4,
+      """
+  )
+  expect main() == 1 and Stdout.out.is_empty()
+  expect Log.lines == [
+    `wholeworks: works.csv: line 4: the movements "0" aren't a count from 1 to 200, or names`,
+    "wholeworks: works.csv: line 5: a movement's name is empty",
+    `wholeworks: works.csv: line 6: the shortest length "1h05" isn't one such as 58 or 57:30`,
+    "wholeworks: works.csv: line 7: it's a second row for the work on line 2",
+  ]
+}
+
+test "it says so if the list is missing, or has no movements column" {
+  give_list("composer,work\nRavel,Boléro")
+  if each(true, false) { Fs.files.retain((name, _) => name != "works.csv") }
+  expect main() == 1 and Stdout.out.is_empty()
+  expect Log.lines is [line] and line.contains("works.csv")
+}
+
+test "a movement that's played alone prints only its tracks, from 0:00" {
+  give_list(
+    "composer,work,movements\nBeethoven,Symphony No. 9,Allegro | Scherzo | Adagio | *Finale"
+  )
+  Stdin.after(1s, "24\t\r")
+  expect main() == 0
+  printed = Stdout.out.utf8_lossy().lines().last_items(2)
+  expect printed[0].starts_with(" 0:00    6:22") and printed[1].starts_with(" 6:22   17:34")
+}

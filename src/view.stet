@@ -44,10 +44,22 @@ pub fn show(edit app: App) {
     table_of_rows(edit app)
     if app.selected_recording() is some(recording) { track_list(recording, app.edition) }
 
+    if app.level() is :composers { unmatched_rows(app.unmatched_lines.value) }
     if app.is_searching { search_line(app) } else { ui.key_help() }
   })
 
   if app.is_searching { handle_search_keys(edit app) } else { handle_keys(edit app) }
+}
+
+fn unmatched_rows(lines: [Int]) {
+  first = lines.first() else return
+  notice = if lines.size == 1 {
+    "1 row of the list matches no track, on line {first}"
+  } else {
+    "{lines.size} rows of the list match no track, the first on line {first}"
+  }
+
+  ui.label(notice, style: warning)
 }
 
 fn search_line(app: App) {

@@ -2,6 +2,7 @@
 import ./export
 import ./library
 import ./playlist
+import ./works
 
 const sample: [u8] = embed "../examples/library.csv"
 
@@ -10,8 +11,12 @@ const left = "\x1b[D"
 const open_beethoven = "{down}\r"
 const open_fifth = "{open_beethoven}{down}\r"
 
-fn sample_app(file: [u8] = sample) -> App {
-  App.new(recordings.fold(library.regroup(export.read_tracks(file))))
+const sample_list: [u8] = embed "../examples/works.csv"
+
+fn sample_app(file: [u8] = sample, list: [u8] = "composer,work,movements") -> App {
+  listed = works.read_list(list)
+  all = library.regroup(export.read_tracks(file), listed)
+  App.new(recordings.fold(all), library.unmatched_lines(listed.rows, all))
 }
 
 fn render(edit session: ui.Session, edit state: App) -> tui.Frame {
@@ -395,4 +400,87 @@ test "one cell in Windows-1252 changes nothing, even after a byte order mark" {
   file = concat(["\u{feff}", sample.replace("Fauré", concat(["Faur", [0xe9]]))])
   expect export.read_tracks(file) == export.read_tracks(sample)
   expect screen_after("\t", file) == screen_after("\t")
+}
+
+const list_header = "composer,work,movements,shortest\n"
+
+// The screen's lines, and those that print.
+fn outcome_with(list: [u8], keys: Str, file: [u8] = sample) -> (List<Text>, List<Text>) {
+  var state = sample_app(file, list), session = ui.Session.new((120, 24))
+  session.send_keys(keys, uses_alt: false)
+  screen = render(edit session, edit state).text()
+  printed = if state.chosen is some(chosen) { playlist.format(chosen) } else { "" }
+  (screen.lines().map(line => squeezed(line)), printed.lines().map(line => squeezed(line)))
+}
+
+fn rows_with(list: [u8], keys: Str, file: [u8] = sample) -> List<Text> {
+  outcome_with(list, keys, file).0[3..].split_where(line => line.is_empty())[0]
+}
+
+const bergamasque = list_header
+  + `Debussy,"Suite bergamasque, L. 75",Prélude | Menuet | *Clair de lune | Passepied,16`
+
+test "Clair de lune is counted, folded, found and printed like any other work" {
+  expect rows_with(bergamasque, "").has("Debussy, Claude 4 4 3:24–17:32")
+  arabesques: List<Text> = [
+    "Debussy Arabesque n° 1, L. 66 Inès Delorme 4:21 0:45 spare",
+    "Debussy Arabesque n° 2, L. 66 Inès Delorme 3:24 1:42 spare",
+  ]
+  rows = rows_with(bergamasque, "5:06\t")
+  expect rows[0] == "Debussy Suite bergamasque, L. 75: Clair de lune Inès Delorme 5:06 0:00 spare"
+  expect rows[1..] == arabesques
+  expect rows_with(bergamasque, "5:05\t").map(row => row.contains("Arabesque")) == [true, true]
+  expect rows_with(bergamasque, "/debussy clair\r\r")
+    == ["Suite bergamasque, L. 75: Clair de lune 1 5:06"]
+
+  expect outcome_with(bergamasque, "5:06\t\r").1[6..]
+    == ["0:00 5:06 1 3 Suite bergamasque, L. 75 : Clair de lune"]
+  expect outcome_with(bergamasque, "5:06\ta\r").1[6..]
+    == ["0:00 5:06 1 3 Suite bergamasque: III. Clair de lune"]
+}
+
+test "the suite keeps its performance, and the other composers theirs" {
+  printed = outcome_with(bergamasque, "/bergamasque\r\t\r").1
+  expect printed[0] == "Debussy, Claude: Suite bergamasque, L. 75"
+  expect printed[3] == "Length: 17:32" and printed[6..].size == 4
+  composer = each("bach", "beethoven", "dvorak", "faure", "ravel", "saens")
+  keys = "/{composer}\r" + each("", "\r", "\t")
+  expect outcome_with(bergamasque, keys) == outcome_with(list_header, keys)
+}
+
+test "two names for Mendelssohn and for his overture are one, in either encoding" {
+  file = """
+    album,track,composer,title,performers,duration
+    A,1,Felix Mendelssohn,"The Hebrides, Op. 26",P,10:00
+    B,1,Felix Mendelssohn-Bartholdy,La Grotte de Fingal,Q,9:30
+    B,2,Felix Mendelssohn-Bartholdy,"Ruy Blas, Op. 95",Q,7:00
+    """
+  names = "Felix Mendelssohn = Felix Mendelssohn-Bartholdy"
+  titles = "The Hebrides, Op. 26 = La Grotte de Fingal"
+  list = each([
+    concat([list_header, "{names},\"{titles}\",1,"]),
+    concat(["Compositeur;", [0x8c], "uvre;Mouvements;Minimum\r\n{names};{titles};1;\r\n"]),
+  ])
+  hebrides = "The Hebrides, Op. 26 2 9:30–10:00"
+  expect rows_with(list, "", file) == ["Mendelssohn, Felix 2 3 7:00–10:00"]
+  expect rows_with(list, "\r", file) == ["Ruy Blas, Op. 95 1 7:00", hebrides]
+  expect rows_with(list, "/fingal\r\r", file) == [hebrides]
+  expect rows_with(list, "/bartholdy\r\r", file).size == 2
+}
+
+test "the sample list matches the sample library" {
+  expect not outcome_with(sample_list, "").0.any(line => line.contains("no track"))
+  expect outcome_with(sample_list, "/finale\r\t\r").1[6..].map(line => line.first_bytes(14).text())
+    == ["0:00 6:22 2 4 ", "6:22 17:34 2 5"]
+}
+
+test "the screen says that a performance is too short" {
+  screen = outcome_with(list_header + "Ravel,Boléro,1,15:03", "/bolero marchal\r\t").0
+  expect screen.any(line => line.contains("Incomplete: shorter than 15:03"))
+}
+
+test "the first screen counts the rows that match no track" {
+  list = list_header + "Ravel,Boléro,1,\n\nRavel,La Valse,1,\nSibelius,Finlandia,1,"
+  notice = "2 rows of the list match no track, the first on line 4"
+  expect outcome_with(list, "").0.has(notice) and not outcome_with(list, "\r").0.has(notice)
 }
