@@ -49,6 +49,8 @@ The station's list
   alone.
 - A movement isn't offered alone if the track next to it has some of it too, as with two tracks called
   IV, or IVa, IVb and IVd.
+- IVa and IVb don't hold IV if the next track is an excerpt called IVc, as with "(conclusion)". Their
+  performance is then an excerpt. Any other excerpt stays apart from the tracks before it.
 - A shortest of 0 is allowed, and 12:3 means 12:03.
 
 Composers

@@ -334,7 +334,7 @@ fn drafts_of_row(row: Row, entries: [Entry]) -> List<Draft> {
   claim every entry: Entry { is_in_a_draft(entry, result) == entries.has(entry) }
 
   if entries.is_empty() { return [] }
-  all = takes.split(entries, lineup_of(entries, row.titles), placing.shortest_repeat(row))
+  all = takes.split(entries, lineup_of(entries, row.titles), placing.cutting_for(row))
   plan = movements.Plan {
     outline: movements.Outline.of_names(row.movements.map(movement => movement.names[0])),
     spans: all.map(each => placing.spans_of(row, each)),

@@ -198,3 +198,13 @@ test "a row that matches no track adds nothing, and its line is known" {
   expect library.unmatched_lines(list.rows, library.regroup(seasons(), list)) == [2, 4]
   expect works_with(rows, seasons()) == works_with("", seasons())
 }
+
+test "two parts aren't a whole movement if an excerpt goes on from them" {
+  (last, verdicts) = each(
+    ("IIc. Presto (conclusion)", "A an excerpt"),
+    ("I. Allegro (rehearsal)", "A 15:00, A an excerpt"),
+    ("III. Applause", "A 15:00, A an excerpt"),
+  )
+  tracks = issue("A", "C", "Suite", "I | IIa. | IIb. | {last}")
+  expect verdicts_with("C,Suite,2,", tracks).join(", ") == verdicts
+}

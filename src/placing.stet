@@ -135,7 +135,8 @@ fn share_of(label: Label) -> Share {
 }
 
 // "Adagio | Allegro | Adagio | Allegro" is one performance, though its titles come round again.
-pub fn shortest_repeat(row: Row) -> Size {
+pub fn cutting_for(row: Row) -> takes.Cutting {
   keys = row.movements.flat_map(movement => Set.of(movement.ways.flatten()).keys())
-  if Set.of(keys).size < keys.size { row.movements.size } else { 1 }
+  shortest_repeat = if Set.of(keys).size < keys.size { row.movements.size } else { 1 }
+  takes.Cutting { shortest_repeat, keeps_parts_together: true }
 }

@@ -137,13 +137,19 @@ pub spec fn is_in_a_part(entry: Entry, parts: [List<Entry>]) -> Bool {
   any part in parts { part.has(entry) }
 }
 
-// The entries all belong to one work, and none repeats another's row. Titles that come round
-// in fewer than `shortest_repeat` tracks aren't another performance.
-pub fn split(entries: [Entry], lineup: Lineup, shortest_repeat: Size = 1) -> List<Take> {
+// What a listed work changes in where a take ends.
+pub data Cutting {
+  shortest_repeat: Size = 1,  // Titles that come round sooner aren't another performance.
+  // An excerpt called IVc stays with IVa and IVb, which would otherwise pass for all of IV.
+  keeps_parts_together: Bool = false,
+}
+
+// The entries all belong to one work, and none repeats another's row.
+pub fn split(entries: [Entry], lineup: Lineup, cutting: Cutting = Cutting {}) -> List<Take> {
   claim every entry: Entry { is_in_a_take(entry, result) == entries.has(entry) }
 
   albums = by_album(entries)
-  albums.flat_map(album => split_album(album, lineup, shortest_repeat))
+  albums.flat_map(album => split_album(album, lineup, cutting))
 }
 
 fn by_album(entries: [Entry]) -> List<List<Entry>> {
@@ -159,11 +165,11 @@ fn by_album(entries: [Entry]) -> List<List<Entry>> {
   groups.values()
 }
 
-fn split_album(album: [Entry], lineup: Lineup, shortest_repeat: Size) -> List<Take> {
+fn split_album(album: [Entry], lineup: Lineup, cutting: Cutting) -> List<Take> {
   claim every entry: Entry { is_in_a_take(entry, result) == album.has(entry) }
 
-  linked = chains(album)
-  played = linked.flat_map(chain => split_repeats(chain, shortest_repeat))
+  linked = chains(album, cutting)
+  played = linked.flat_map(chain => split_repeats(chain, cutting.shortest_repeat))
   prove every entry: Entry { is_in_a_part(entry, played) == is_in_a_part(entry, linked) }
   runs = played.flat_map(run => split_restarts(run))
   prove every entry: Entry { is_in_a_part(entry, runs) == is_in_a_part(entry, played) }
@@ -204,7 +210,7 @@ fn longest_cast(run: [Entry], lineup: Lineup) -> Size {
 
 // Links each track to the one before it. Two albums with one title and no id share track numbers,
 // and then a link is only made where there's no other that it could be.
-fn chains(album: [Entry]) -> List<List<Entry>> {
+fn chains(album: [Entry], cutting: Cutting) -> List<List<Entry>> {
   claim every entry: Entry { is_in_a_part(entry, result) == album.has(entry) }
 
   var all = List<List<Entry>>(), open = List<Size>()
@@ -220,7 +226,8 @@ fn chains(album: [Entry]) -> List<List<Entry>> {
     }
 
     spec earlier = all
-    links = here.map(entry => open.filter(at => can_link(all[at][all[at].size - 1], entry)))
+    links =
+      here.map(entry => open.filter(at => can_link(all[at][all[at].size - 1], entry, cutting)))
     claimed = links.flatten()
     open.clear()
     for position, entry in here {
@@ -241,11 +248,19 @@ fn chains(album: [Entry]) -> List<List<Entry>> {
   all
 }
 
-fn can_link(before: Entry, after: Entry) -> Bool {
+fn can_link(before: Entry, after: Entry, cutting: Cutting) -> Bool {
   follows(before, after)
     and not before.title.is_excerpt
-    and not after.title.is_excerpt
+    and (not after.title.is_excerpt
+      or (cutting.keeps_parts_together and is_later_part(before, after)))
     and (before.names == after.names or before.names.count(name => after.names.has(name)) >= 2)
+}
+
+fn is_later_part(before: Entry, after: Entry) -> Bool {
+  before.title.numeral?.first == after.title.numeral?.first
+    and before.title.numeral?.part is some(part)
+    and after.title.numeral?.part is some(later)
+    and part < later
 }
 
 // Splits a run of titles that's played several times over, even if they have no numerals.
