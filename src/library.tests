@@ -101,19 +101,19 @@ const odd_titles = [
 
 const odd_credits = ["", "A", "A; B", "A; B; C", "A; B; D"]
 
-test "every track is in exactly one performance" (rows: List<(u8, u8, u8)>) {
-  var tracks = List<Track>()
-  for at, (title, names, place) in rows {
-    tracks.push(Track {
-      album: export.Album { title: "{place % 2}" },
-      number: if place < 200 { at } else { at / 2 },
-      composer: "C",
-      title: odd_titles[title % odd_titles.size],
-      performers: odd_credits[names % odd_credits.size],
-      seconds: at + 1,
-    })
-  }
+fn odd_tracks(rows: [(u8, u8, u8)]) -> List<Track> {
+  List.filled_by(rows.size, at => Track {
+    album: export.Album { title: "{rows[at].2 % 2}" },
+    number: if rows[at].2 < 200 { at } else { at / 2 },
+    composer: "C",
+    title: odd_titles[rows[at].0 % odd_titles.size],
+    performers: odd_credits[rows[at].1 % odd_credits.size],
+    seconds: at + 1,
+  })
+}
 
+test "every track is in exactly one performance" (rows: List<(u8, u8, u8)>) {
+  tracks = odd_tracks(rows)
   found = regroup(tracks).flat_map(each => each.tracks.entries.map(entry => entry.track))
   expect found.sorted_by(track => track.seconds) == tracks
 }
@@ -936,4 +936,51 @@ test "one part of a work isn't all of it, though each part numbers its movements
     == ["lacks 2/I, 2/II", "lacks 1/I, 1/II, 1/III"]
   expect verdicts(symphony("A", "P", "I | II | III | IV | V") + symphony("B", "Q", second))
     == ["complete", "lacks III, IV, V"]
+}
+
+// Rows for "Suite", which the odd titles have in many forms.
+const odd_rows = [
+  "C,Suite,1,",
+  "C,Suite,2,0",
+  "C,Suite,*Air | *Gigue = Air + Air,",
+  "C,\"Suite, Op. 1\",*Air | Gigue | *Air,0:20",
+  "C,\"Suite, Op. 1: First\",*Air | Gigue,",
+  "C,\"Suite, Op. 1, Book 2\",3,",
+  "C,Suite: Air,*Air,",
+]
+
+fn summary(each: Performance) -> (Text, Text, List<Track>, Text?) {
+  tracks = each.tracks.entries.map(entry => entry.track)
+  (each.work.composer.name, each.work.title, tracks, each.flaw())
+}
+
+test "with a list, every track is in exactly one performance of a whole work" (
+  rows: List<(u8, u8, u8)>,
+  row: u8,
+) {
+  tracks = odd_tracks(rows)
+  found = regroup(tracks, fixtures.list_of(odd_rows[row % odd_rows.size]))
+    .filter(each => each.work.basis is not :alone)
+    .flat_map(each => each.tracks.entries.map(entry => entry.track))
+  expect found.sorted_by(track => track.seconds) == tracks
+}
+
+test "a list changes nothing for a work that has none of the tracks that it takes" (
+  rows: List<(u8, u8, u8)>,
+  row: u8,
+) {
+  tracks = odd_tracks(rows)
+  named = odd_rows[row % odd_rows.size]
+
+  // Beside a bare "Suite", "Suite, Op. 2" would be a second row for one work.
+  lookalike = if named.contains("Op. 1") { "Suite" } else { "Partita" }
+  others = "\nC,\"{lookalike}, Op. 2\",4,\nAnna C,Fugue,1,\nPaul C,Fugue,1,"
+  with_list = regroup(tracks, fixtures.list_of(named + each("", others)))
+  taken = with_list.filter(each => each.work.basis is :listed(_)).flat_map(each => summary(each).2)
+  for of_work in regroup(tracks).chunks_by(each => each.work.id) {
+    if of_work.any(each => summary(each).2.any(track => taken.has(track))) { continue }
+    expect with_list
+      .chunks_by(each => each.work.id)
+      .any(same => same.map(each => summary(each)) == of_work.map(each => summary(each)))
+  }
 }

@@ -175,3 +175,59 @@ test "tracks with no numerals are complete exactly when they have the names in o
     expect performance.is_complete == (played == "prelude allemande gigue" and not has_reprise)
   }
 }
+
+type Listed = Int where 1 <= it <= 4
+
+// Whether the titles go through the movements from `first` to `last`, each whole or in parts.
+fn goes_through(said: [Said], first: Int, last: Int) -> Bool {
+  next = said.first() else return first == last + 1
+  if next.first != first { return false }
+  if next.part == 0 { return goes_through(said[1..], next.last + 1, last) }
+  var parts = 0
+  while said.get(parts) == Said { ..next, part: parts + 1 } { parts += 1 }
+  parts >= 2 and goes_through(said[parts..], first + 1, last)
+}
+
+// The position of a performance's first track on its album, and what each of its titles says.
+fn said_by(performance: Performance, album: [Said]) -> (Int, List<Said>) {
+  entries = performance.tracks.entries
+  (entries[0].track.number - 1, entries.map(entry => album[entry.track.number - 1]))
+}
+
+test "a listed work agrees with a plain model that sees one album at a time" (
+  issues: Issues,
+  count: Listed,
+  starred: u8,
+  shortest: u8,
+) {
+  (minutes, solo) = (shortest % 30, 1 + Int(starred) % count)
+  names = List.filled_by(count, at => if at + 1 == solo { "*Solo" } else { "Other" }).join("|")
+  albums = issues.map(issue => said_in(0, issue.acts[0]))
+  var tracks = List<Track>()
+  for at, said in albums {
+    if said.is_empty() { continue }
+    written = said.map(each => each.written(issues[at].is_roman)).join("|")
+    tracks.append(fixtures.symphony("{at}", "P", written))
+  }
+
+  found = library.regroup(tracks, fixtures.list_of("Beethoven,Symphony No. 5,{names},{minutes}"))
+  for at, album in albums {
+    here = found.filter(each => each.tracks.entries[0].track.album.title == "{at}")
+    var solos = List<(Int, List<Said>)>()
+    for performance in here.filter(each => each.work.title == "Symphony No. 5") {
+      (start, said) = said_by(performance, album)
+      expect performance.is_complete == (goes_through(said, 1, count) and 5 * said.size >= minutes)
+      if said.any(each => each.last > count) { continue }
+      var position = start
+      for run in said.chunks_by(each => each.first <= solo <= each.last) {
+        if goes_through(run, solo, solo) { solos.push((position, copy run)) }
+        position += run.size
+      }
+    }
+
+    played_alone = here.filter(each => each.work.title == "Symphony No. 5: Solo")
+    expect played_alone.map(each => said_by(each, album)) == solos
+    expect played_alone.all(each => each.is_complete)
+    if goes_through(album, 1, count) and 5 * album.size >= minutes { expect here[0].is_complete }
+  }
+}
