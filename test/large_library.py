@@ -1,6 +1,7 @@
 #!/usr/bin/env python3
 """Types into the built program, $PROGRAM, with a library of 200,000 tracks in no order, and checks
-what it prints into a pipe."""
+what it prints into a pipe. Then it does so again with a list of 5,000 works."""
+import collections
 import csv
 import fcntl
 import os
@@ -17,9 +18,9 @@ SLOT_SECONDS = 31 * 60 + 7
 
 
 def write_library():
-    """Returns the lengths of the tracks of each whole performance, by album."""
+    """Returns each album's composer and work, and the lengths of its tracks by numeral."""
     rng = random.Random(1)
-    rows, whole = [], {}
+    rows, albums = [], {}
     while len(rows) < 200_000:
         album = f"Album {len(rows)}"
         # A few composers and works have most of the recordings, as in a real library.
@@ -33,18 +34,32 @@ def write_library():
         for at, numeral in enumerate(NUMERALS):
             if at != missing:
                 rows.append([album, at + 1, name, f"{title}: {numeral}. Allegro", performers, lengths[at]])
-        if missing is None:
-            whole[album] = lengths
+        albums[album] = ((composer, work), {NUMERALS[at]: lengths[at] for at in range(4) if at != missing})
 
     rng.shuffle(rows)
     with open("library.csv", "w", encoding="utf-8", newline="") as file:
         writer = csv.writer(file, delimiter=";")
         writer.writerow(["Album", "Piste", "Compositeur", "Titre", "Interprètes", "Durée"])
         writer.writerows(rows)
-    return whole
+    return albums
 
 
-def wait_for(text):
+def write_list(albums):
+    """Lists the most recorded works, each with a finale that's played alone, and returns them."""
+    counts = collections.Counter(work for work, _ in albums.values())
+    listed = [work for work, _ in counts.most_common(4_999)]
+    with open("works.csv", "w", encoding="utf-8", newline="") as file:
+        writer = csv.writer(file)
+        writer.writerow(["composer", "work", "movements", "shortest"])
+        for composer, work in listed:
+            names = f"A. Auteur{composer} = André Plume{composer}"
+            movements = "Allegro | Andante | Menuets = Menuet I + Menuet II | *Finale"
+            writer.writerow([names, f"Sinfonie Nr. {work}, Op. {work}", movements, 20])
+        writer.writerow(["Sibelius", "Finlandia", 1, ""])
+    return set(listed)
+
+
+def wait_for(keyboard, text):
     start, screen = time.monotonic(), b""
     while text.encode() not in screen:
         assert select.select([keyboard], [], [], 120)[0], f"it didn't show {text}"
@@ -57,33 +72,46 @@ def seconds(length):
     return 60 * int(minutes) + int(rest)
 
 
-whole = write_library()
-keyboard, terminal = pty.openpty()
-fcntl.ioctl(terminal, termios.TIOCSWINSZ, struct.pack("4H", 24, 80, 0, 0))
-program = subprocess.Popen(
-    [os.environ["PROGRAM"], "library.csv"],
-    stdin=terminal,
-    stdout=subprocess.PIPE,
-    start_new_session=True,
-    preexec_fn=lambda: fcntl.ioctl(0, termios.TIOCSCTTY, 0),
-)
-try:
-    wait_for("composers")
-    os.write(keyboard, b"/symph\r31:07\t")
-    wait_for("spare")
-    os.write(keyboard, b"\r")
+def choose(arguments, opening, keys):
+    """Returns the album that prints, and the numeral and length of each of its tracks."""
+    keyboard, terminal = pty.openpty()
+    fcntl.ioctl(terminal, termios.TIOCSWINSZ, struct.pack("4H", 24, 80, 0, 0))
+    program = subprocess.Popen(
+        [os.environ["PROGRAM"], "library.csv", *arguments],
+        stdin=terminal,
+        stdout=subprocess.PIPE,
+        start_new_session=True,
+        preexec_fn=lambda: fcntl.ioctl(0, termios.TIOCSCTTY, 0),
+    )
+    try:
+        wait_for(keyboard, opening)
+        os.write(keyboard, keys)
+        wait_for(keyboard, "spare")
+        os.write(keyboard, b"\r")
 
-    # It can't end while the terminal's buffer is full.
-    deadline = time.monotonic() + 60
-    while program.poll() is None and time.monotonic() < deadline:
-        if select.select([keyboard], [], [], 0.1)[0]:
-            os.read(keyboard, 65536)
-finally:
-    program.kill()
+        # It can't end while the terminal's buffer is full.
+        deadline = time.monotonic() + 60
+        while program.poll() is None and time.monotonic() < deadline:
+            if select.select([keyboard], [], [], 0.1)[0]:
+                os.read(keyboard, 65536)
+    finally:
+        program.kill()
 
-assert program.wait() == 0
-lines = program.stdout.read().decode().splitlines()
-lengths = whole[lines[2].removeprefix("Album: ")]
-assert sum(lengths) == max(sum(each) for each in whole.values() if sum(each) <= SLOT_SECONDS), lines
-assert [seconds(line.split()[1]) for line in lines[6:]] == lengths, lines
-assert [line.split()[-2] for line in lines[6:]] == [f"{numeral}." for numeral in NUMERALS], lines
+    assert program.wait() == 0
+    lines = program.stdout.read().decode().splitlines()
+    tracks = [(line.split()[-2], seconds(line.split()[1])) for line in lines[6:]]
+    return lines[2].removeprefix("Album: "), tracks
+
+
+albums = write_library()
+whole = {album: list(tracks.values()) for album, (_, tracks) in albums.items() if len(tracks) == 4}
+album, tracks = choose([], "composers", b"/symph\r31:07\t")
+assert sum(whole[album]) == max(sum(each) for each in whole.values() if sum(each) <= SLOT_SECONDS), album
+assert tracks == [(f"{numeral}.", length) for numeral, length in zip(NUMERALS, whole[album])], tracks
+
+# Under the shortest length of 20 minutes, a listed work only has its finale to offer.
+listed = write_list(albums)
+album, tracks = choose(["--works", "works.csv"], "on line 5001", b"/sinfonie\r19:59\t")
+longest = max(lengths["IV"] for work, lengths in albums.values() if work in listed)
+assert albums[album][0] in listed and albums[album][1]["IV"] == longest, album
+assert tracks == [("IV.", longest)], tracks
