@@ -78,6 +78,8 @@ pub fn regroup(take tracks: List<Track>, list: Sheet<Row> = Sheet {}) -> List<Pe
   var all = List<Performance>(), id = 0, mistakes = copy list.mistakes
   for done, (composer, entries) in take by_composer {
     invariant 0 <= id and has_ids_in(all, 0, id)
+    invariant mistakes.size >= list.mistakes.size
+    invariant if list.rows.is_empty() { mistakes == list.mistakes }
 
     // No track is lost or added on the way from a composer's entries to the performances.
     invariant every entry: Entry {
@@ -234,16 +236,36 @@ fn Draft.into_performances(take self, composer: Composer, id: Size) -> List<Perf
 
 fn drafts_of(take entries: List<Entry>, rows: [Row], edit mistakes: List<Mistake>) -> List<Draft> {
   claim every entry: Entry { is_in_a_draft(entry, result) == (old entries).has(entry) }
+  claim mistakes.size >= old mistakes.size and if rows.is_empty() { mistakes == old mistakes }
 
   matcher = matching.Matcher(entries, rows)
   mistakes.append(matcher.second_rows(rows))
   groups = group_by_clue(entries)
   var drafts = List<Draft>(), listed = List.filled(rows.size, List<Entry>())
-  for group in groups {
+  for done, group in groups {
+    invariant listed.size == rows.size
+    invariant every entry: Entry {
+      (is_in_a_draft(entry, drafts) or takes.is_in_a_part(entry, listed))
+        == takes.is_in_a_part(entry, groups[..done])
+    }
+
     drafts.append(drafts_of_set(group, matcher.chooser(group), edit listed))
   }
 
-  for at, row in rows { drafts.append(drafts_of_row(row, listed[at])) }
+  spec unlisted = drafts
+  for at, row in rows {
+    invariant every entry: Entry {
+      is_in_a_draft(entry, drafts)
+        == (is_in_a_draft(entry, unlisted) or takes.is_in_a_part(entry, listed[..at]))
+    }
+
+    drafts.append(drafts_of_row(row, listed[at]))
+  }
+
+  prove every entry: Entry {
+    is_in_a_draft(entry, drafts) == takes.is_in_a_part(entry, groups)
+  }
+
   drafts.sort_by(draft => sort_key(draft.title))
   drafts
 }
@@ -315,19 +337,46 @@ fn without_listed(
   }
 
   var unlisted = List<List<Entry>>()
-  for of_work in take found {
-    var rest = List<Entry>()
-    for entry in take of_work {
-      match chooser.row_of(entry) {
-        some(row) => listed[row].push(entry)
-        none => rest.push(entry)
-      }
+  for done, of_work in take found {
+    invariant listed.size == old listed.size
+    invariant every entry: Entry {
+      (takes.is_in_a_part(entry, unlisted) or takes.is_in_a_part(entry, listed))
+        == (takes.is_in_a_part(entry, (old found)[..done]) or takes.is_in_a_part(entry, old listed))
     }
 
+    rest = unlisted_of(of_work, chooser, edit listed)
     if not rest.is_empty() { unlisted.push(rest) }
   }
 
   unlisted
+}
+
+fn unlisted_of(
+  take entries: List<Entry>,
+  chooser: Chooser,
+  edit listed: List<List<Entry>>,
+) -> List<Entry> {
+  claim listed.size == old listed.size
+  claim every entry: Entry {
+    (result.has(entry) or takes.is_in_a_part(entry, listed))
+      == ((old entries).has(entry) or takes.is_in_a_part(entry, old listed))
+  }
+
+  var rest = List<Entry>()
+  for at, entry in take entries {
+    invariant listed.size == old listed.size
+    invariant every each: Entry {
+      (rest.has(each) or takes.is_in_a_part(each, listed))
+        == ((old entries)[..at].has(each) or takes.is_in_a_part(each, old listed))
+    }
+
+    match chooser.row_of(entry) {
+      some(row) => listed[row].push(entry)
+      none => rest.push(entry)
+    }
+  }
+
+  rest
 }
 
 fn drafts_of_row(row: Row, entries: [Entry]) -> List<Draft> {
@@ -342,6 +391,10 @@ fn drafts_of_row(row: Row, entries: [Entry]) -> List<Draft> {
 
   var drafts = List<Draft>()
   for position, movement in row.movements {
+    invariant every entry: Entry {
+      if is_in_a_draft(entry, drafts) { takes.is_in_a_take(entry, all) }
+    }
+
     if movement.is_played_alone { drafts.push(draft_alone(row, position, all, plan.spans)) }
   }
 
@@ -351,8 +404,20 @@ fn drafts_of_row(row: Row, entries: [Entry]) -> List<Draft> {
 }
 
 fn draft_alone(row: Row, position: Size, all: [Take], spans: [List<Span?>]) -> Draft {
+  claim every entry: Entry {
+    if takes.is_in_a_take(entry, result.takes) { takes.is_in_a_take(entry, all) }
+  }
+
   var found = List<alone.Passage>()
-  for at, each in all { found.append(alone.passages(each, spans[at], position)) }
+  for at, each in all {
+    invariant every passage in found {
+      performances.plays_through(passage.spans, 1)
+        and passage.spans.size == passage.tracks.entries.size
+        and every entry in passage.tracks.entries { takes.is_in_a_take(entry, all) }
+    }
+
+    found.append(alone.passages(each, spans[at], position))
+  }
 
   names = row.movements[position].names
   Draft {

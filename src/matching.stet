@@ -39,6 +39,8 @@ fn names_in(row: Row, position: Size) -> List<Name> {
 
 // The rows that are for the same work as an earlier one. Two books may each have a row.
 pub fn Matcher.second_rows(self, rows: [Row]) -> List<Mistake> {
+  claim if rows.is_empty() { result.is_empty() }
+
   var seen = Map<(identity.Clue, List<Text>), List<Name>>(), mistakes = Map<Size, Mistake>()
   for name in @by_work.values().flatten().sorted_by(name => name.row) {
     edit earlier = seen.get_or_insert((@recognition.clues[name.work], name.subtitle), [])

@@ -26,6 +26,8 @@ pub type Outline {
 
 // A listed work's movements, which tracks find by the list and not by these places.
 pub fn Outline.of_names(names: [Text]) -> Outline {
+  claim result.movements.size == names.size
+
   movements =
     List.filled_by(names.size, at => Movement { place: :named("", at + 1), shown: names[at] })
   Outline { movements, sections: :undivided }
@@ -69,7 +71,7 @@ pub spec fn are_in_parts(entries: [Entry]) -> Bool {
 pub spec fn Outline.places(self, entries: [Entry], spans: [Span?]) -> Bool {
   is_excerpt = entries.any(entry => entry.title.is_excerpt)
   spans.size == entries.size and every at, entry in entries {
-    (if is_excerpt { spans[at] is none })
+    (if spans[at] is some(span) { span.share is :whole and not is_excerpt })
       and if @number_in(entry.title, entries) is some(number) {
         numbering.knows(@movements, number)
           and (is_excerpt or is_span_of(spans[at], number, @movements))

@@ -82,8 +82,9 @@ spec fn end_of(span: Span?) -> Int {
   if span is some(held) and held.share is not :part(1) { held.end } else { -1 }
 }
 
+// A movement that's in parts is counted at its first.
 spec fn holds(span: Span?, movement: Int) -> Bool {
-  span is some(held) and held.start <= movement < held.end
+  span is some(held) and held.start <= movement < held.end and held.share is :whole | :part(1)
 }
 
 // What a listener would notice: a movement left out or played twice, or a track that's no movement.
@@ -99,23 +100,44 @@ pub proof fn each_movement_is_heard_once(performance: Performance, movement: Int
 
 proof fn heard_once_so_far(spans: [Span?], movement_count: Int, movement: Int, played: Int) {
   require plays_through(spans, movement_count), 0 <= movement, 1 <= played <= spans.size
-  claim spans[..played].count(span => holds(span, movement))
-    == if movement < end_of(spans[played - 1]) { 1 } else { 0 }
+  claim spans[played - 1] is some(last)
+    and spans[..played].count(span => holds(span, movement))
+      == if movement < last.end { 1 } else { 0 }
 
   if played > 1 {
     heard_once_so_far(spans, movement_count, movement, played - 1)
   }
 }
 
-// No track of a complete performance has a movement that belongs before an earlier track's.
+// No track of a complete performance has a movement that belongs before an earlier track's. Two
+// tracks only share one if they're its parts, in order.
 pub proof fn movements_are_heard_in_order(performance: Performance, earlier: Int, later: Int) {
   require performance.is_complete, 0 <= earlier < later < performance.spans.size
   claim performance.spans[earlier] is some(first)
     and performance.spans[later] is some(second)
-    and first.end <= second.start
+    and (first.end <= second.start
+      or (first.start == second.start
+        and first.end == second.end
+        and first.share is :part(part)
+        and second.share is :part(later_part)
+        and part < later_part))
 
   if later > earlier + 1 {
     movements_are_heard_in_order(performance, earlier, later - 1)
+  }
+}
+
+// Or a movement stops after its first part, or goes on without one.
+pub proof fn no_part_stands_alone(performance: Performance, at: Int, span: Span) {
+  require performance.is_complete, performance.spans.get(at) == some(some(span))
+  claim span.share is not :fragment
+  claim if span.share is :part(part) {
+    beside = if part == 1 { at + 1 } else { at - 1 }
+    0 <= beside < performance.spans.size
+      and performance.spans[beside] is some(other)
+      and other.start == span.start
+      and other.share is :part(other_part)
+      and other_part == if part == 1 { 2 } else { part - 1 }
   }
 }
 
@@ -136,8 +158,8 @@ spec fn Performance.may_play(self, section: Int, count: Int, part: Int?) -> Bool
   }
 }
 
-// What a presenter would notice in the titles: another album has a IV, and this one lacks IV or
-// III.
+// What a presenter would notice in the titles of a work that isn't listed: another album has a IV,
+// and this one lacks IV or III.
 pub proof fn no_numeral_is_missing(
   whole: Performance,
   other: Performance,
@@ -145,6 +167,7 @@ pub proof fn no_numeral_is_missing(
   known: Number,
   count: Int,
 ) {
+  require whole.work.basis is :albums
   require whole.is_complete, whole.work == other.work, other.number_at(at) == known
   require 1 <= count <= known.numeral.last
   claim whole.may_play(known.section, count, none)
@@ -164,6 +187,7 @@ pub proof fn no_part_is_missing(
   known: Number,
   part: Int,
 ) {
+  require whole.work.basis is :albums
   require whole.is_complete, whole.work == other.work, other.number_at(at) == known
   require known.numeral.part is some(finest) and 1 <= part <= finest
   claim whole.may_play(known.section, known.numeral.first, part)
@@ -177,6 +201,7 @@ pub proof fn no_part_is_missing(
 }
 
 proof fn some_title_covers(whole: Performance, position: Int) {
+  require whole.work.basis is :albums
   require whole.is_complete, 0 <= position < whole.work.outline.movements.size
   require whole.work.outline.movements[position].place is :numbered(_)
   claim any at in 0..whole.tracks.entries.size {
@@ -196,6 +221,7 @@ pub proof fn numerals_only_rise(
   one: Number,
   other: Number,
 ) {
+  require whole.work.basis is :albums
   require whole.is_complete, earlier < later
   require whole.number_at(earlier) == one, whole.number_at(later) == other
   claim one.section < other.section
@@ -221,6 +247,33 @@ pub proof fn numerals_only_rise(
     and numbering.may_precede(all[end], all[start])
     and not one.covers(all[start].place)
     and not other.covers(all[end].place)
+}
+
+// What a presenter would notice in a listed work: a V of four, or a numeral that's missing though
+// every track has one.
+pub proof fn numerals_match_the_list(whole: Performance, row: Frozen<Row>, count: Int) {
+  require whole.is_complete, whole.work.basis == :listed(row), 1 <= count <= row.movements.size
+  require placing.goes_by_numerals(row, whole.tracks.entries)
+  claim every entry in whole.tracks.entries {
+    if placing.numeral_in(entry.title, whole.tracks.entries) is some(numeral) {
+      numeral.last <= row.movements.size
+    }
+  }
+
+  claim any entry in whole.tracks.entries {
+    if placing.numeral_in(entry.title, whole.tracks.entries) is some(numeral) {
+      numeral.first <= count <= numeral.last
+    }
+  }
+
+  each_movement_is_heard_once(whole, count - 1)
+}
+
+// The same tracks get the same verdict from a row, whatever else the library has.
+pub proof fn other_albums_have_no_say(one: Performance, other: Performance) {
+  require one.work.basis is :listed(_), one.work.basis == other.work.basis
+  require one.tracks == other.tracks
+  claim one.is_complete == other.is_complete
 }
 
 pub fn Performance.new(

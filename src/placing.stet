@@ -3,6 +3,7 @@
 import ./movements { Share, Span }
 import ./numerals { Numeral }
 import ./takes { Entry, Take }
+import ./titles { Title }
 import ./works { Row }
 
 // What a track's title says about its movement. `key` is empty if it has no name to go by.
@@ -10,8 +11,50 @@ data Label { numeral: Numeral?, key: Text }
 
 type Priority = numerals_first | names_first | names_only
 
+// A part in brackets is left out if it's the work's.
+pub spec fn numeral_in(title: Title, entries: [Entry]) -> Numeral? {
+  if movements.are_in_parts(entries) { title.in_part?.numeral } else { title.numeral }
+}
+
+spec fn has_no_pieces(row: Row) -> Bool {
+  every movement in row.movements {
+    every way in movement.ways { way.size == 1 }
+  }
+}
+
+pub spec fn goes_by_numerals(row: Row, entries: [Entry]) -> Bool {
+  has_no_pieces(row)
+    and (every entry in entries { not entry.title.is_excerpt })
+    and not starts_again(entries)
+}
+
+// A V of four can't be placed.
+pub spec fn is_span_of(span: Span?, numeral: Numeral, movement_count: Int) -> Bool {
+  match span {
+    none => numeral.last > movement_count
+    some(held) => numeral.last <= movement_count
+      and held.start == numeral.first - 1
+      and held.end == numeral.last
+      and if numeral.part is some(part) { held.share == :part(part) } else { held.share is :whole }
+  }
+}
+
 // A track's span is none if it's an excerpt, or can't be placed.
 pub fn spans_of(row: Row, played: Take) -> List<Span?> {
+  claim result.size == played.entries.size
+  claim if played.entries.any(entry => entry.title.is_excerpt) {
+    every span in result { span is none }
+  }
+
+  // Where the list has no pieces and the numerals don't start again, they give the positions.
+  claim if goes_by_numerals(row, played.entries) {
+    every at, entry in played.entries {
+      if numeral_in(entry.title, played.entries) is some(numeral) {
+        is_span_of(result[at], numeral, row.movements.size)
+      }
+    }
+  }
+
   entries = played.entries
   if entries.any(entry => entry.title.is_excerpt) { return List.filled(entries.size, none) }
   if is_whole_work(row, entries) { return [Span { start: 0, end: row.movements.size }] }
@@ -26,7 +69,15 @@ pub fn spans_of(row: Row, played: Take) -> List<Span?> {
   }
 
   var spans = List<Span?>()
+  prove if goes_by_numerals(row, entries) { priority is :numerals_first }
   while spans.size < labels.size {
+    invariant spans.size <= labels.size
+    invariant if goes_by_numerals(row, entries) {
+      every at, span in spans {
+        if labels[at].numeral is some(numeral) { is_span_of(span, numeral, row.movements.size) }
+      }
+    }
+
     spans.append(next_spans(row, labels[spans.size..], spans, priority))
   }
 
@@ -42,6 +93,11 @@ fn is_whole_work(row: Row, entries: [Entry]) -> Bool {
 }
 
 fn labels_of(played: Take) -> List<Label> {
+  claim result.size == played.entries.size
+  claim every at, entry in played.entries {
+    result[at].numeral == numeral_in(entry.title, played.entries)
+  }
+
   titles_are_names = movements.has_titles_as_names(played)
   is_in_parts = movements.has_parts_of_work(played.entries)
   played.entries.map(entry => {
@@ -67,6 +123,8 @@ fn starts_again(entries: [Entry]) -> Bool {
 // Whether some track is a piece of a movement, as "Menuet I" is. A name that's also a whole
 // movement's only counts beside the other pieces.
 fn has_a_piece(row: Row, labels: [Label]) -> Bool {
+  claim if has_no_pieces(row) { not result }
+
   for movement in row.movements {
     for way in movement.ways {
       if way.size == 1 { continue }
@@ -87,6 +145,12 @@ fn starts_with(labels: [Label], way: [Text]) -> Bool {
 
 // Places the next track, and with it the other pieces if it's the first of a movement's.
 fn next_spans(row: Row, rest: [Label], placed: [Span?], priority: Priority) -> List<Span?> {
+  claim 1 <= result.size <= rest.size
+  claim if has_no_pieces(row) { result.size == 1 }
+  claim if priority is :numerals_first and rest[0].numeral is some(numeral) {
+    is_span_of(result[0], numeral, row.movements.size)
+  }
+
   label = rest[0]
   if label.numeral is none or priority is not :numerals_first {
     if movement_named(row, label.key, next_movement(placed, label)) is some(position) {

@@ -9,7 +9,7 @@ pub data Movement {
   // Each has the names of tracks that hold the movement together, as `key_of` gives them.
   ways: List<List<Text>> = [],
   is_played_alone: Bool = false,
-} where names.size > 0
+} where names.size > 0 and ways.all(way => way.size > 0)
 
 pub data Row {
   line: Int,
