@@ -60,6 +60,11 @@ pub fn regroup(take tracks: List<Track>, list: Sheet<Row> = Sheet {}) -> List<Pe
   // outline.
   claim if succeeds { has_ids_in(result, 0, Int.max_value()) }
 
+  // With no list, every work's movements come from the albums.
+  claim if succeeds and list.rows.is_empty() {
+    every each in result { each.work.basis is :albums }
+  }
+
   // Only a list is ever refused, and one with a bad row always is.
   claim if list.rows.is_empty() and list.mistakes.is_empty() { succeeds }
   claim if succeeds { list.mistakes.is_empty() }
@@ -79,7 +84,9 @@ pub fn regroup(take tracks: List<Track>, list: Sheet<Row> = Sheet {}) -> List<Pe
   for done, (composer, entries) in take by_composer {
     invariant 0 <= id and has_ids_in(all, 0, id)
     invariant mistakes.size >= list.mistakes.size
-    invariant if list.rows.is_empty() { mistakes == list.mistakes }
+    invariant if list.rows.is_empty() {
+      mistakes == list.mistakes and every each in all { each.work.basis is :albums }
+    }
 
     // No track is lost or added on the way from a composer's entries to the performances.
     invariant every entry: Entry {
@@ -145,6 +152,10 @@ spec fn is_in_a_draft(entry: Entry, drafts: [Draft]) -> Bool {
   any draft in drafts { takes.is_in_a_take(entry, draft.takes) }
 }
 
+spec fn are_unlisted(drafts: [Draft]) -> Bool {
+  every draft in drafts { draft.basis is :albums }
+}
+
 spec fn is_in_a_performance(entry: Entry, all: [Performance]) -> Bool {
   any each in all { each.tracks.entries.has(entry) }
 }
@@ -203,6 +214,9 @@ fn performances_of(
   }
 
   claim old id <= id and has_ids_in(result, old id, id)
+  claim if are_unlisted(old drafts) {
+    every each in result { each.work.basis is :albums }
+  }
 
   var all = List<Performance>()
   for draft in take drafts {
@@ -219,6 +233,7 @@ fn Draft.into_performances(take self, composer: Composer, id: Size) -> List<Perf
   }
 
   claim every each in result { each.work.id == id and each.work == result[0].work }
+  claim every each in result { each.work.basis == old @basis }
 
   Draft { title, other_titles, takes: found, plan, basis } = take self
   from_list = (composer.other_names + other_titles).join(" ")
@@ -237,6 +252,7 @@ fn Draft.into_performances(take self, composer: Composer, id: Size) -> List<Perf
 fn drafts_of(take entries: List<Entry>, rows: [Row], edit mistakes: List<Mistake>) -> List<Draft> {
   claim every entry: Entry { is_in_a_draft(entry, result) == (old entries).has(entry) }
   claim mistakes.size >= old mistakes.size and if rows.is_empty() { mistakes == old mistakes }
+  claim if rows.is_empty() { are_unlisted(result) }
 
   matcher = matching.Matcher(entries, rows)
   mistakes.append(matcher.second_rows(rows))
@@ -301,7 +317,7 @@ fn drafts_of_set(
   chooser: Chooser?,
   edit listed: List<List<Entry>>,
 ) -> List<Draft> {
-  claim listed.size == old listed.size
+  claim are_unlisted(result) and listed.size == old listed.size
   claim every entry: Entry {
     (is_in_a_draft(entry, result) or takes.is_in_a_part(entry, listed))
       == (entries.has(entry) or takes.is_in_a_part(entry, old listed))
@@ -459,6 +475,7 @@ const fixed_lineups = """
 // If all that's known of "Má vlast" is one name, "Vltava", that may be just a part of it. So it's
 // listed as "Má vlast: Vltava", apart from any tracks that are called "Má vlast".
 fn drafts_of_work(take all: List<Take>) -> List<Draft> {
+  claim are_unlisted(result)
   claim every entry: Entry {
     is_in_a_draft(entry, result) == takes.is_in_a_take(entry, old all)
   }

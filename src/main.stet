@@ -74,15 +74,18 @@ fn main() -> u8 {
     or not (last run_on_screen returned (_, closed) and closed.chosen is not none)
     or io.write_stdout returned _
 
-  // The screen starts with all of the tracks that were read.
+  // The screen starts with all of the tracks that were read, and the list as it was read.
   claim before run_on_screen(opened) {
     last library.regroup returned found
       and last library.unmatched_lines returned lines
       and opened == App.new(recordings.fold(found), lines)
   }
 
-  claim before library.regroup(given, _) {
-    last export.read_tracks returned read_in and given == read_in
+  claim before library.regroup(given, listed) {
+    last export.read_tracks returned read_in
+      and given == read_in
+      and (works.read_list never called
+        or (last works.read_list returned sheet and listed == sheet))
   }
 
   options = cli.read<Options>("wholeworks") catch e { return cli.report(e) }
