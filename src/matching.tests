@@ -208,3 +208,9 @@ test "two parts aren't a whole movement if an excerpt goes on from them" {
   tracks = issue("A", "C", "Suite", "I | IIa. | IIb. | {last}")
   expect verdicts_with("C,Suite,2,", tracks).join(", ") == verdicts
 }
+
+test "a lone movement's name may say which act it's from" {
+  tracks = issue("A", "Wagner", "Lohengrin", "Prelude to Act III 3:00")
+  expect verdicts_with("Wagner,Lohengrin: Prelude to Act III,1,4", tracks)
+    == ["A shorter than 4:00"]
+}

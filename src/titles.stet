@@ -69,11 +69,16 @@ pub fn of_track(track: Track, is_among_movements: Bool = false) -> Title {
 }
 
 // Reads a name in the station's list as a track of that work would be read. It's none if it names a
-// numbered movement or an act.
+// numbered movement, or an act of several movements.
 pub fn of_work(name: Str, composer: Str, has_movements: Bool) -> Title? {
   title = parse(if has_movements { "{name}: I." } else { name.text() }, composer)
-  is_work = if has_movements { title.name.is_empty() } else { title.numeral is none }
-  if is_work and title.section is none { title } else { none }
+  is_work = if has_movements {
+    title.name.is_empty() and title.section is none
+  } else {
+    title.numeral is none
+  }
+
+  if is_work { title } else { none }
 }
 
 fn parse(written: Str, composer: Str, is_among_movements: Bool = false) -> Title {
