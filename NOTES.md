@@ -37,6 +37,8 @@ The station's list
   an album's numbers run on through its subtitles, they're headings of the work with no subtitle.
 - "Má vlast: Vltava" can be a row of one movement while that's all that's known of Má vlast. A row
   that otherwise names a movement or an act matches no track.
+- A subtitle that tells nothing apart is a nickname. A row with no book is for all of them, so a row
+  for one book beside it is a second row.
 - A movements cell with no letter and no `|` is a count. A movement's name needs a letter or a digit.
 - In a movement's name, spaces only count between numerals, so "Cake-walk" is "Cakewalk". Sharps and
   flats count.
