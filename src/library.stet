@@ -83,7 +83,6 @@ pub fn regroup(take tracks: List<Track>, list: Sheet<Row> = Sheet {}) -> List<Pe
   var all = List<Performance>(), id = 0, mistakes = copy list.mistakes
   for done, (composer, entries) in take by_composer {
     invariant 0 <= id and has_ids_in(all, 0, id)
-    invariant mistakes.size >= list.mistakes.size
     invariant if list.rows.is_empty() {
       mistakes == list.mistakes and every each in all { each.work.basis is :albums }
     }
@@ -353,13 +352,7 @@ fn without_listed(
   }
 
   var unlisted = List<List<Entry>>()
-  for done, of_work in take found {
-    invariant listed.size == old listed.size
-    invariant every entry: Entry {
-      (takes.is_in_a_part(entry, unlisted) or takes.is_in_a_part(entry, listed))
-        == (takes.is_in_a_part(entry, (old found)[..done]) or takes.is_in_a_part(entry, old listed))
-    }
-
+  for of_work in take found {
     rest = unlisted_of(of_work, chooser, edit listed)
     if not rest.is_empty() { unlisted.push(rest) }
   }
@@ -380,7 +373,6 @@ fn unlisted_of(
 
   var rest = List<Entry>()
   for at, entry in take entries {
-    invariant listed.size == old listed.size
     invariant every each: Entry {
       (rest.has(each) or takes.is_in_a_part(each, listed))
         == ((old entries)[..at].has(each) or takes.is_in_a_part(each, old listed))

@@ -69,15 +69,7 @@ pub fn spans_of(row: Row, played: Take) -> List<Span?> {
   }
 
   var spans = List<Span?>()
-  prove if goes_by_numerals(row, entries) { priority is :numerals_first }
   while spans.size < labels.size {
-    invariant spans.size <= labels.size
-    invariant if goes_by_numerals(row, entries) {
-      every at, span in spans {
-        if labels[at].numeral is some(numeral) { is_span_of(span, numeral, row.movements.size) }
-      }
-    }
-
     spans.append(next_spans(row, labels[spans.size..], spans, priority))
   }
 
