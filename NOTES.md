@@ -1,16 +1,15 @@
 # Notes
 
 ## Open questions
-- **Does a row that matches no track still join its composer's names?** Such a row "adds nothing", but
-  a composer's names are one composer "throughout the library". They're joined, so that a composer
-  doesn't fall apart when one work leaves the library. The row adds no composer and no work.
-- **Does the row "Seasons, Op. 8" name "Seasons, Op. 8: Spring"?** Not if another subtitle starts at I
-  too, since those are then works that the list doesn't name (rule 9). So another album's subtitle can
-  take an album out of a listed work, which strains rule 8. A second name in the row settles it.
+- **Does the silence of `--gap` count against the time left?** The ticket only names the printed list,
+  but with `--gap 3`, a Fifth whose tracks add up to 30:00 ends at 30:06. Offering it for 30 minutes
+  would break rule 1, so the silence counts toward what fits, what's spare and which fit is closest.
+- **Should the screen's lengths include the silence too?** No rule needs that, so they don't. That
+  Fifth is listed as 30:00, with 0:54 spare of 31 minutes, and prints `Length: 30:06`.
 
 ## Rules that must always hold
-1. Nothing offered runs even a second over the time that I typed, and no key that I typed is dropped
-   so as to make the time longer.
+1. Nothing offered runs even a second over the time that I typed, counting the silence between its
+   tracks, and no key that I typed is dropped so as to make the time longer.
 2. A performance is called complete only when it has every movement known for its work, whole, once
    each and in order.
 3. Movements from different performances are never mixed, not even from two issues of one recording.
@@ -22,6 +21,8 @@
 8. Whether a performance of a listed work is complete never depends on how another album cuts that
    work.
 9. Apart from joining composers, the station's list changes nothing for a work that it doesn't name.
+10. Each printed track starts exactly the gap after the one before it ends.
+11. With no gap, everything is as it was before there was a `--gap`.
 
 ## Other rules
 The export
@@ -33,6 +34,10 @@ The station's list
   could each mean the library's "Bach" or its "Sonata in D", neither does.
 - A composer who has one name in the list is shown as without the list. If several rows join names,
   the earliest of them says which is first. A search finds any of the names.
+- A row that matches no track still joins its composer's names. It adds no composer and no work.
+- The row "Seasons, Op. 8" doesn't name "Seasons, Op. 8: Spring" if another subtitle starts at I too,
+  since those are then works of their own. So another album's subtitle can take an album out of a
+  listed work, unless the row has that name too.
 - A row's subtitle or book narrows it to the tracks that have it, so each book may have a row. Where
   an album's numbers run on through its subtitles, they're headings of the work with no subtitle.
 - "Má vlast: Vltava" can be a row of one movement while that's all that's known of Má vlast. A row
@@ -151,7 +156,9 @@ Performances and reissues
 - A row that the export repeats counts once, even under another id.
 
 Times and the screen
-- No silence is counted between tracks. A performance that's exactly as long as the slot fits.
+- A performance fits if its last track ends no later than the slot does. Only the silence between its
+  own tracks counts, so an album that cuts a recording into more tracks needs more time.
+- The silence doesn't count toward a listed work's shortest length, or in folding reissues.
 - A fraction of a second in a duration rounds up. A typed 12:3 means 12:03.
 - A `"` only closes a time that has `:` or `'`, so `45"` is invalid, and so is `45''`.
 - A digit or a `:` that leaves no time, as in `35:75` or `1:05:00`, makes it invalid like any stray key.
