@@ -3,6 +3,9 @@
 // A track lasts less than 100 hours, which is the most that hh:mm:ss can say.
 pub type TrackSeconds = Int where 1 <= it < 100 * 3600
 
+// The seconds of silence that the playout leaves between one track and the next.
+pub type Gap = Int where 0 <= it <= 60
+
 pub const clock_marks = ascii_set(":'")
 const decimal_marks = ascii_set(".,")
 

@@ -1,7 +1,7 @@
 // A performance of a work as one album issues it, and whether it's complete.
 import ./composers { Composer }
 import ./credits
-import ./lengths
+import ./lengths { Gap }
 import ./movements { Outline, Span }
 import ./numbering { Number }
 import ./placing
@@ -351,6 +351,11 @@ fn Performance.flaw_in_movements(self) -> Text {
 
   if not lacking.is_empty() { return "lacks {lacking.join(", ")}" }
   if not repeated.is_empty() { "repeats {repeated.join(", ")}" } else { "out of order" }
+}
+
+// The time at which its last track ends.
+pub fn Performance.seconds_on_air(self, gap: Gap) -> Int {
+  @seconds + gap * (@tracks.entries.size - 1)
 }
 
 // Everyone who takes part, once each.

@@ -2,22 +2,23 @@
 import printf
 import unicode
 import ./export { Track }
-import ./lengths
+import ./lengths { Gap }
 import ./performances { Performance }
 import ./takes { Entry }
 
 // A heading, and then a line for each track in playing order, with the time at which it starts.
-pub fn format(chosen: Performance) -> Text {
-  claim result.ends_with(unicode.format_table(rows_of(chosen.tracks.entries), alignments))
+pub fn format(chosen: Performance, gap: Gap = 0) -> Text {
+  claim result.ends_with(unicode.format_table(rows_of(chosen.tracks.entries, gap), alignments))
 
-  "{heading_of(chosen)}\n\n{unicode.format_table(rows_of(chosen.tracks.entries), alignments)}"
+  rows = rows_of(chosen.tracks.entries, gap)
+  "{heading_of(chosen, gap)}\n\n{unicode.format_table(rows, alignments)}"
 }
 
 const alignments: List<unicode.Align> = [:right, :right, :right, :right]
 
-fn heading_of(chosen: Performance) -> Text {
+fn heading_of(chosen: Performance, gap: Gap) -> Text {
   album = chosen.tracks.entries[0].track.album
-  lines = [
+  var lines: List<Text> = [
     "{chosen.work.composer.name}: {chosen.work.title}",
     if chosen.year() is some(year) {
       "{chosen.performers()} ({year})"
@@ -25,36 +26,43 @@ fn heading_of(chosen: Performance) -> Text {
       chosen.performers()
     },
     if album.id.is_empty() { "Album: {album.title}" } else { "Album: {album.title} ({album.id})" },
-    "Length: {lengths.format(chosen.seconds)}",
+    "Length: {lengths.format(chosen.seconds_on_air(gap))}",
   ]
+  if gap != 0 and chosen.tracks.entries.size > 1 { lines.push("Gap: {gap} s") }
 
   lines.map(line => printf.replace_control_chars(line)).join("\n")
 }
 
-fn rows_of(entries: [Entry]) -> List<List<Text>> {
-  // Below the columns' titles, each track has one row, in order, and starts as the one before it
-  // ends.
+// The first track starts at 0:00, and each later one starts the gap after the one before it ends.
+pub spec fn start_of(entries: [Entry], at: Int, gap: Gap) -> Int {
+  if at <= 0 {
+    0
+  } else {
+    start_of(entries, at - 1, gap) + entries[at - 1].track.seconds + gap
+  }
+}
+
+fn rows_of(entries: [Entry], gap: Gap) -> List<List<Text>> {
+  // Below the columns' titles, each track has one row, in order, with its start.
   claim result.size == 1 + entries.size
   claim every at, entry in entries {
     any start: Int {
-      start == entries[..at].sum(earlier => earlier.track.seconds)
-        and result[1 + at] == row_of(entry.track, start)
+      start == start_of(entries, at, gap) and result[1 + at] == row_of(entry.track, start)
     }
   }
 
   var rows: List<List<Text>> = [["Start", "Length", "Disc", "Track", "Title"]], start = 0
   if entries.any(entry => not entry.track.id.is_empty()) { rows[0].push("ID") }
   for at, entry in entries {
-    invariant rows.size == 1 + at and start == entries[..at].sum(earlier => earlier.track.seconds)
+    invariant rows.size == 1 + at and start == start_of(entries, at, gap)
     invariant every done in 0..at {
       any time: Int {
-        time == entries[..done].sum(earlier => earlier.track.seconds)
-          and rows[1 + done] == row_of(entries[done].track, time)
+        time == start_of(entries, done, gap) and rows[1 + done] == row_of(entries[done].track, time)
       }
     }
 
     rows.push(row_of(entry.track, start))
-    start += entry.track.seconds
+    start += entry.track.seconds + gap
   }
 
   rows

@@ -21,6 +21,33 @@ test "the tracks print in playing order, across discs, with their ids" {
     """
 }
 
+test "the silence is the same where the disc changes" {
+  var tracks = fixtures.issue(
+    "A",
+    "Schubert",
+    "Symphony No. 8, D. 759",
+    "I. Allegro moderato 14:58 | II. Andante con moto 11:00",
+  )
+  (tracks[1].disc, tracks[1].number) = (2, 1)
+  expect format(library.regroup(tracks)[0], 2) == """
+    Schubert: Symphony No. 8, D. 759
+    Orchestra A; ChefA
+    Album: A
+    Length: 26:00
+    Gap: 2 s
+
+    Start  Length  Disc  Track  Title
+     0:00   14:58     1      1  Symphony No. 8, D. 759: I. Allegro moderato
+    15:00   11:00     2      1  Symphony No. 8, D. 759: II. Andante con moto
+
+    """
+}
+
+test "a single track has no silence, however many movements it holds" (gap: Gap) {
+  chosen = library.regroup(symphony("A", "P", "I-IV"))[0]
+  expect format(chosen, gap) == format(chosen) and not format(chosen, gap).contains("Gap")
+}
+
 test "an export can't send commands to the terminal" {
   tracks = fixtures.album("A\x1b[2J", "P\x1b[2J", ["Air\x1b[2J"])
   expect not format(library.regroup(tracks)[0]).contains("\x1b")
