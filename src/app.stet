@@ -1,5 +1,6 @@
 // The state of the interface, and what the presenter can do to it. This knows nothing of the
 // screen.
+import ./lengths { Gap }
 import ./listing { Level, Listing, Query }
 import ./performances { Performance }
 import ./recordings { Recording }
@@ -29,6 +30,8 @@ pub type App {
   claim every method except [type_time, delete_time, clear, ask] {
     @listing.query.time_left == old @listing.query.time_left
   }
+  // Nothing that the presenter does changes the gap.
+  claim every method except [ask] { @listing.query.gap == old @listing.query.gap }
   // While the question stays the same, only the presenter moves the selection.
   claim every method except [select, show_next_edition] {
     if @listing.query == old @listing.query {
@@ -50,11 +53,16 @@ pub proof fn choice_never_runs_over(app: App, chosen: Frozen<Performance>) {
     and chosen.tracks.entries.sum(entry => entry.track.seconds) <= slot
 }
 
-pub fn App.new(take library: List<Recording>, take unmatched_lines: List<Int> = []) -> App {
+pub fn App.new(
+  take library: List<Recording>,
+  take unmatched_lines: List<Int> = [],
+  gap: Gap = 0,
+) -> App {
   claim result.library.value == old library and result.chosen is none
+  claim result.listing.query.gap == gap
 
   App {
-    listing: Frozen.of(Listing(library, Query {})),
+    listing: Frozen.of(Listing(library, Query { gap })),
     library: Frozen.of(library),
     unmatched_lines: Frozen.of(unmatched_lines),
   }
@@ -86,7 +94,7 @@ pub fn App.choice(self) -> Frozen<Performance>? {
   claim if result is some(chosen) {
     chosen.has_all_of_work() and match @listing.query.time_left.reading() {
       :blank => true
-      :seconds(slot) => slots.is_offerable(chosen, slot)
+      :seconds(slot) => slots.is_offerable(chosen, slot, @listing.query.gap)
       :invalid => false
     }
   }
@@ -174,7 +182,7 @@ pub fn App.search_for(edit self, text: Str) { @ask(Query { ..@query(), search: t
 
 // Forgets what has been typed, and stays in the same place.
 pub fn App.clear(edit self) {
-  @ask(Query { scope: @query().scope, is_flat: @query().is_flat })
+  @ask(Query { scope: @query().scope, gap: @query().gap, is_flat: @query().is_flat })
 }
 
 fn App.ask(edit self, take query: Query) {

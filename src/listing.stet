@@ -1,5 +1,6 @@
 // The rows that are listed for a place in the library, the time left and a search.
 import ./composers { Composer }
+import ./lengths { Gap }
 import ./performances { Performance, Work }
 import ./recordings { Recording }
 import ./search
@@ -14,6 +15,8 @@ pub type Level = composers | works | performances
 pub data Query {
   scope: Scope = :library,
   time_left: slots.Typed = slots.Typed(),
+  // The silence between tracks takes up some of the time left.
+  gap: Gap,
   search: Text = "",
   // Lists all of the scope's performances together, in place of its composers or works.
   is_flat: Bool = false,
@@ -105,7 +108,7 @@ spec fn suits(recording: Recording, query: Query) -> Bool {
 pub spec fn may_be_listed(edition: Performance, query: Query) -> Bool {
   match query.time_left.reading() {
     :blank => true
-    :seconds(slot) => slots.is_offerable(edition, slot)
+    :seconds(slot) => slots.is_offerable(edition, slot, query.gap)
     :invalid => false
   }
 }
@@ -123,9 +126,14 @@ pub fn Listing.new(library: [Recording], take query: Query) -> Listing {
     listed = library.filter(recording => is_asked_for(recording, query.scope, wanted))
   }
 
-  if reading is :seconds(slot) { listed = slots.narrow(listed, slot) }
+  if reading is :seconds(slot) { listed = slots.narrow(listed, slot, query.gap) }
 
-  if query.level() is :performances { listed.sort_by(recording => rank(recording.editions[0])) }
+  if query.level() is :performances {
+    // With no time to fill, the order is that of the lengths on the screen.
+    gap: Gap = if reading is :blank { 0 } else { query.gap }
+    listed.sort_by(recording => rank(recording.editions[0], gap))
+  }
+
   listing = Listing { rows: rows_of(listed, query.level()), listed, query }
   prove every at in 0..listing.listed.size {
     every edition in listing.listed[at].editions { listing.has_row_for(edition) }
@@ -152,7 +160,9 @@ pub fn Listing.find_row(self, scope: Scope) -> Size? {
 }
 
 // Complete performances come first, and the longest of them, which leaves least of a slot to fill.
-fn rank(edition: Performance) -> (Bool, Int) { (not edition.is_complete, -edition.seconds) }
+fn rank(edition: Performance, gap: Gap) -> (Bool, Int) {
+  (not edition.is_complete, -edition.seconds_on_air(gap))
+}
 
 fn rows_of(listed: [Recording], level: Level) -> List<Row> {
   claim are_rows_of(result, listed.size, level)

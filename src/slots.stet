@@ -1,5 +1,5 @@
 // The time that's left, and the recordings that fit in it.
-import ./lengths
+import ./lengths { Gap }
 import ./performances { Performance }
 import ./recordings { Recording }
 
@@ -68,16 +68,18 @@ fn parse(text: Str) -> Int? {
 }
 
 // Worded from the tracks, and not from the totals that a Performance keeps.
-pub spec fn is_offerable(edition: Performance, slot_seconds: Int) -> Bool {
-  edition.tracks.entries.sum(entry => entry.track.seconds) <= slot_seconds
+pub spec fn is_offerable(edition: Performance, slot_seconds: Int, gap: Gap) -> Bool {
+  entries = edition.tracks.entries
+  entries.sum(entry => entry.track.seconds) + gap * (entries.size - 1) <= slot_seconds
     and edition.has_all_of_work()
 }
 
-// Keeps the editions that are complete and fit. One reissue may fit where another is a second over.
-pub fn narrow(all: [Recording], slot_seconds: Int) -> List<Recording> {
+// Keeps the editions that are complete and fit, with the silence between their tracks. One reissue
+// may fit where another is a second over.
+pub fn narrow(all: [Recording], slot_seconds: Int, gap: Gap = 0) -> List<Recording> {
   // Nothing that's offered runs over, or is incomplete.
   claim every offer in result {
-    every edition in offer.editions { is_offerable(edition, slot_seconds) }
+    every edition in offer.editions { is_offerable(edition, slot_seconds, gap) }
   }
 
   claim every offer in result {
@@ -87,14 +89,16 @@ pub fn narrow(all: [Recording], slot_seconds: Int) -> List<Recording> {
   // Nothing that could be offered is left out.
   claim every recording in all {
     every edition in recording.editions {
-      if is_offerable(edition, slot_seconds) {
+      if is_offerable(edition, slot_seconds, gap) {
         any offer in result { offer.editions.has(edition) }
       }
     }
   }
 
   all.filter_map(recording => {
-    editions = recording.editions.filter(each => each.is_complete and each.seconds <= slot_seconds)
+    editions = recording.editions.filter(
+      each => each.is_complete and each.seconds_on_air(gap) <= slot_seconds
+    )
     if editions.is_empty() { none } else { Recording { editions } }
   })
 }

@@ -32,8 +32,8 @@ test after_typing {
   "999999999999999999999999" => :invalid
 }
 
-fn albums_offered(tracks: List<Track>, slot_seconds: Int) -> List<Text> {
-  narrow(recordings.fold(library.regroup(tracks)), slot_seconds)
+fn albums_offered(tracks: List<Track>, slot_seconds: Int, gap: Gap = 0) -> List<Text> {
+  narrow(recordings.fold(library.regroup(tracks)), slot_seconds, gap)
     .flat_map(offer => offer.editions)
     .map(edition => edition.tracks.entries[0].track.album.title)
 }
@@ -45,6 +45,22 @@ test "each edition has to fit by itself, to the second" {
   expect albums_offered(tracks, 599) == []
   expect albums_offered(tracks, 600) == ["Original"]
   expect albums_offered(tracks, 601) == ["Original", "Remaster"]
+}
+
+test "an album that cuts a recording into more tracks needs more time for its silence" {
+  var joined = symphony("Joined", "P", "I | II-III")
+  joined[1].seconds = 600
+  tracks = symphony("Cut", "P", "I | II | III") + joined
+  expect recordings.fold(library.regroup(tracks)).size == 1
+  expect albums_offered(tracks, 959, 60) == []
+  expect albums_offered(tracks, each(960, 1019), 60) == ["Joined"]
+  expect albums_offered(tracks, 1020, 60) == ["Cut", "Joined"]
+}
+
+test "silence doesn't make up a listed work's shortest length" {
+  list = fixtures.list_of(`Beethoven,"Symphony No. 5, Op. 67",2,10:01`)
+  all = recordings.fold(library.regroup(symphony("A", "P", "I | II"), list))
+  expect all.size == 1 and narrow(all, 60 * 60, 60) == []
 }
 
 // How an orchestra's album has a symphony of three movements.
@@ -59,15 +75,19 @@ table movements_of(layout: Layout) -> Str {
   :doubled   => "I | II | II | III"
 }
 
-test "the offers are the whole albums that fit" (albums: List<(Layout, Bool, u8)>, slot: u16) {
+test "the offers are the whole albums that fit" (
+  albums: List<(Layout, Bool, u8)>,
+  slot: u16,
+  gap: Gap,
+) {
   var tracks = symphony("reference", "P", "III"), expected = List<Text>()
   for at, (layout, is_rival, length) in albums {
     issued = symphony("{at}", if is_rival { "Q" } else { "P" }, movements_of(layout))
     tracks.append(issued.map(track => Track { ..track, seconds: Int(length) + track.number }))
-    if layout is :whole and 3 * Int(length) + 6 <= slot % 800 { expected.push("{at}") }
+    if layout is :whole and 3 * Int(length) + 6 + 2 * gap <= slot % 900 { expected.push("{at}") }
   }
 
-  expect albums_offered(tracks.reversed(), slot % 800).sorted() == expected.sorted()
+  expect albums_offered(tracks.reversed(), slot % 900, gap).sorted() == expected.sorted()
 }
 
 const rey = "Paul Rey"

@@ -2,7 +2,7 @@
 import extra/term_ui as ui
 import extra/tui { Style }
 import ./app { App }
-import ./lengths
+import ./lengths { Gap }
 import ./performances { Performance }
 import ./recordings { Recording }
 import ./slots { Reading }
@@ -194,7 +194,7 @@ fn table_of_rows(edit app: App) {
       style = if found.any(each => each.editions[0].is_complete) { Style {} } else { muted }
       edition = found[0].editions[if row == app.selected { app.edition } else { 0 }]
       ui.label(
-        cell(columns[column], found, edition, time_left),
+        cell(columns[column], found, edition, time_left, app.query().gap),
         style: style,
         align: columns[column].align,
       )
@@ -215,7 +215,13 @@ fn why_empty(app: App) -> Text {
 }
 
 // `edition` is one of the first recording's.
-fn cell(column: Column, found: [Recording], edition: Performance, time_left: Reading) -> Text {
+fn cell(
+  column: Column,
+  found: [Recording],
+  edition: Performance,
+  time_left: Reading,
+  gap: Gap,
+) -> Text {
   match column {
     :composer => edition.work.composer.name
     :surname => edition.work.composer.name.cut(',').0
@@ -227,7 +233,8 @@ fn cell(column: Column, found: [Recording], edition: Performance, time_left: Rea
     :year => if edition.year() is some(year) { "{year}" } else { "" }
     :albums => "{found[0].editions.size}"
     :length => lengths.format(edition.seconds)
-    :status if time_left is :seconds(slot) => "{lengths.format(slot - edition.seconds)} spare"
+    :status if time_left is :seconds(slot) =>
+      "{lengths.format(slot - edition.seconds_on_air(gap))} spare"
     :status => if edition.is_complete { "complete" } else { "incomplete" }
   }
 }

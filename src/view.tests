@@ -13,10 +13,10 @@ const open_fifth = "{open_beethoven}{down}\r"
 
 const sample_list: [u8] = embed "../examples/works.csv"
 
-fn sample_app(file: [u8] = sample, list: [u8] = "composer,work,movements") -> App {
+fn sample_app(file: [u8] = sample, list: [u8] = "composer,work,movements", gap: Gap = 0) -> App {
   listed = works.read_list(list)
   all = library.regroup(export.read_tracks(file), listed)
-  App.new(recordings.fold(all), library.unmatched_lines(listed.rows, all))
+  App.new(recordings.fold(all), library.unmatched_lines(listed.rows, all), gap)
 }
 
 fn render(edit session: ui.Session, edit state: App) -> tui.Frame {
@@ -261,8 +261,11 @@ const useful_keys = [
   "\x1b",
 ]
 
-test "whatever is pressed, what's chosen fits the time on the screen" (choices: List<u8>) {
-  var state = sample_app(), session = ui.Session.new((80, 24))
+test "whatever is pressed, what's chosen fits the time on the screen" (
+  choices: List<u8>,
+  gap: Gap,
+) {
+  var state = sample_app(gap: gap), session = ui.Session.new((80, 24))
   var screen = render(edit session, edit state).text()
   for choice in choices {
     session.send_keys(useful_keys[choice % useful_keys.size], uses_alt: false)
@@ -272,7 +275,7 @@ test "whatever is pressed, what's chosen fits the time on the screen" (choices: 
       if screen.lines()[0].cut_text("Time left: ") is (_, some(shown)) {
         (minutes, some(seconds)) = shown.trim().cut(':') else panic("it's shown as m:ss")
         expect (minutes.to_int(), seconds.to_int()) is (some(m), some(s))
-          and chosen.tracks.entries.sum(entry => Int(entry.track.seconds)) <= 60 * m + s
+          and chosen.tracks.entries.sum(entry => entry.track.seconds + gap) - gap <= 60 * m + s
       }
 
       return
@@ -405,16 +408,21 @@ test "one cell in Windows-1252 changes nothing, even after a byte order mark" {
 const list_header = "composer,work,movements,shortest\n"
 
 // The screen's lines, and those that print.
-fn outcome_with(list: [u8], keys: Str, file: [u8] = sample) -> (List<Text>, List<Text>) {
-  var state = sample_app(file, list), session = ui.Session.new((120, 24))
+fn outcome_with(
+  list: [u8],
+  keys: Str,
+  file: [u8] = sample,
+  gap: Gap = 0,
+) -> (List<Text>, List<Text>) {
+  var state = sample_app(file, list, gap), session = ui.Session.new((120, 24))
   session.send_keys(keys, uses_alt: false)
   screen = render(edit session, edit state).text()
-  printed = if state.chosen is some(chosen) { playlist.format(chosen) } else { "" }
+  printed = if state.chosen is some(chosen) { playlist.format(chosen, gap) } else { "" }
   (screen.lines().map(line => squeezed(line)), printed.lines().map(line => squeezed(line)))
 }
 
-fn rows_with(list: [u8], keys: Str, file: [u8] = sample) -> List<Text> {
-  outcome_with(list, keys, file).0[3..].split_where(line => line.is_empty())[0]
+fn rows_with(list: [u8], keys: Str, file: [u8] = sample, gap: Gap = 0) -> List<Text> {
+  outcome_with(list, keys, file, gap).0[3..].split_where(line => line.is_empty())[0]
 }
 
 const bergamasque = list_header
@@ -483,4 +491,34 @@ test "the first screen counts the rows that match no track" {
   list = list_header + "Ravel,Boléro,1,\n\nRavel,La Valse,1,\nSibelius,Finlandia,1,"
   notice = "2 rows of the list match no track, the first on line 4"
   expect outcome_with(list, "").0.has(notice) and not outcome_with(list, "\r").0.has(notice)
+}
+
+test "the silence counts against the time left, even after Esc has cleared one" {
+  keys = open_fifth + each("", "45\x1b")
+  expect rows_with(list_header, "{keys}30:05", gap: 3)
+    == ["No complete performance here fits in 30:05."]
+  expect outcome_with(list_header, "{keys}30:05\r", gap: 3).1 == []
+  expect rows_with(list_header, "{keys}30:06", gap: 3)
+    == ["Nordsee Philharmonie; Jürgen Albrecht 2011 1 30:00 0:00 spare"]
+  expect outcome_with(list_header, "{keys}30:06\r", gap: 3).1[3] == "Length: 30:06"
+  expect rows_with(list_header, "{open_beethoven}30", gap: 3)
+    == ["Sonate n° 14, op. 27 n° 2 « Clair de lune » 1 15:16"]
+}
+
+test "the closest fit is the one that leaves least to spare after its silence" {
+  file = """
+    album,track,composer,title,performers,duration
+    A,1,Ravel,Boléro,P,15:02
+    B,1,Ravel,Sonatine: I. Modéré,Q,7:00
+    B,2,Ravel,Sonatine: II. Menuet,Q,8:00
+    """
+  expect rows_with(list_header, "\t16", file, 3)
+    == ["Ravel Sonatine Q 15:00 0:57 spare", "Ravel Boléro P 15:02 0:58 spare"]
+  expect rows_with(list_header, "\t", file, 3)
+    == ["Ravel Boléro P 15:02 complete", "Ravel Sonatine Q 15:00 complete"]
+}
+
+test "with no time typed, the gap changes nothing on the screen" {
+  keys = each("", "\t", open_beethoven, open_fifth, "{open_fifth}a")
+  expect outcome_with(sample_list, keys, gap: 60) == outcome_with(sample_list, keys)
 }
