@@ -1,4 +1,4 @@
-// wholeworks EXPORT [--works LIST]
+// wholeworks EXPORT [--works LIST] [--gap SECONDS]
 //
 // Lets a presenter browse a library's export by composer, work and performance, and prints
 // the tracks of the one that's chosen.
@@ -10,6 +10,7 @@ import terminal
 import extra/term_ui as ui
 import ./app { App }
 import ./export
+import ./lengths { Gap }
 import ./library
 import ./playlist
 import ./recordings
@@ -21,9 +22,12 @@ import ./works
 data Options {
   export: cli.File,
   works: cli.File?,  // a CSV file that says what makes each work whole
+  gap: Gap = 0,      // the silence between tracks
 }
 
-Options is cli.Cli { export as "EXPORT", works as "--works LIST" }
+Options is cli.Cli {
+  export as "EXPORT", works as "--works LIST", gap as "--gap SECONDS"
+}
 
 // How long the program has to finish after a signal such as SIGTERM.
 const time_to_stop = 5s
@@ -62,7 +66,8 @@ fn main() -> u8 {
   claim before io.write_stdout(printed) {
     last run_on_screen returned (_, closed)
       and closed.chosen is some(choice)
-      and printed == playlist.format(choice).bytes
+      and last cli.read<Options> returned asked
+      and printed == playlist.format(choice, asked.gap).bytes
   }
 
   // Only the screen and the command line's help print anything else.
@@ -74,11 +79,13 @@ fn main() -> u8 {
     or not (last run_on_screen returned (_, closed) and closed.chosen is not none)
     or io.write_stdout returned _
 
-  // The screen starts with all of the tracks that were read, and the list as it was read.
+  // The screen starts with all of the tracks that were read, the list as it was read, and the
+  // same gap as the printed list.
   claim before run_on_screen(opened) {
     last library.regroup returned found
       and last library.unmatched_lines returned lines
-      and opened == App.new(recordings.fold(found), lines)
+      and last cli.read<Options> returned asked
+      and opened == App.new(recordings.fold(found), lines, asked.gap)
   }
 
   claim before library.regroup(given, listed) {
@@ -100,14 +107,14 @@ fn main() -> u8 {
 
   all = library.regroup(tracks, list) catch refused { return report(refused, in_list) }
   unmatched = library.unmatched_lines(list.rows, all)
-  start = App.new(recordings.fold(all), unmatched)
+  start = App.new(recordings.fold(all), unmatched, options.gap)
   (ending, app) = run_on_screen(start) catch e {
     return io.report(1, "wholeworks: can't use the terminal: {e}")
   }
 
   if ending is :interrupted { return 130 }  // as a shell reports Ctrl-C
   if app.chosen is some(chosen) {
-    io.write_stdout(playlist.format(chosen)) catch e {
+    io.write_stdout(playlist.format(chosen, options.gap)) catch e {
       return io.report(1, "wholeworks: can't print the tracks: {e}")
     }
   }

@@ -81,19 +81,20 @@ type Suites = List<Suite> where 1 <= it.size <= 5
 
 fn clock(seconds: Int) -> Text { "{seconds / 60}:{seconds % 60 / 10}{seconds % 10}" }
 
-fn Suite.seconds(self) -> Int { @lengths.sum(length => 1 + Int(length)) }
+fn Suite.seconds(self, gap: Gap) -> Int { @lengths.sum(length => 1 + Int(length) + gap) - gap }
 
 // Returns the suite's rows in the export, and the lines that should print for it.
-fn Suite.written(self, album: Int) -> (List<Text>, List<Text>) {
+fn Suite.written(self, album: Int, gap: Gap) -> (List<Text>, List<Text>) {
   work = "Suite, Op. {@lengths.size}"
   var rows = List<Text>(), start = 0, disc = 1, number = Int(@first_number)
   var lines: List<Text> = [
     "Lully: {work}",
     "Player{album}",
     "Album: A{album}",
-    "Length: {clock(@seconds())}",
-    "",
+    "Length: {clock(@seconds(gap))}",
   ]
+  if gap > 0 { lines.push("Gap: {gap} s") }
+  lines.push("")
   lines.push("Start Length Disc Track Title{if @has_ids { " ID" } else { "" }}")
   for at, length in @lengths {
     if at == @second_disc_from { (disc, number) = (2, 1) }
@@ -101,7 +102,7 @@ fn Suite.written(self, album: Int) -> (List<Text>, List<Text>) {
     id = if @has_ids { "T{album}-{at}" } else { "" }
     rows.push("A{album};{disc};{number};Lully;{title};Player{album};{seconds};{id}")
     lines.push("{clock(start)} {clock(seconds)} {disc} {number} {title} {id}".trim())
-    (start, number) = (start + seconds, number + 1)
+    (start, number) = (start + seconds + gap, number + 1)
   }
 
   (rows, lines)
@@ -112,17 +113,20 @@ test "whichever row I choose, its tracks print in playing order" (
   seed: u16,
   longest: u8,
   row: u8,
+  given_gap: Gap?,
 ) {
   run_as_written()
-  var rows = List.filled_by(suites.size, at => suites[at].written(at).0).flatten()
+  gap = given_gap else 0
+  if given_gap is not none { Env.arguments = ["library.csv", "--gap", "{gap}"] }
+  var rows = List.filled_by(suites.size, at => suites[at].written(at, gap).0).flatten()
   var rng = random.new(seed)
   rng.shuffle(edit rows)
   Fs.files["library.csv"] =
     concat(["album;disc;track;composer;title;performers;duration;id\n", rows.join("\n")])
 
-  slot = suites[longest % suites.size].seconds()
+  slot = suites[longest % suites.size].seconds(gap)
   offered =
-    suites.map(suite => suite.seconds()).filter(seconds => seconds <= slot).sorted().reversed()
+    suites.map(suite => suite.seconds(gap)).filter(seconds => seconds <= slot).sorted().reversed()
   downs = row % offered.size
   Stdin.after(1s, "{clock(slot)}\t{"\x1b[B".repeat(downs)}\r")
   expect main() == 0
@@ -131,8 +135,8 @@ test "whichever row I choose, its tracks print in playing order" (
     Stdout.out.utf8_lossy().cut_text("Lully: ") else panic("nothing was printed")
   printed = "Lully: {after_screen}".lines().map(line => line.words().list().join(" "))
   album = printed[2].trim_prefix("Album: A").to_int() else panic("the third line has the album")
-  expect suites[album].seconds() == offered[downs]
-  expect printed == suites[album].written(album).1
+  expect suites[album].seconds(gap) == offered[downs]
+  expect printed == suites[album].written(album, gap).1
 }
 
 test "keys that come after Enter don't change what prints" {
@@ -197,4 +201,62 @@ test "a movement that's played alone prints only its tracks, from 0:00" {
   expect main() == 0
   printed = Stdout.out.utf8_lossy().lines().last_items(2)
   expect printed[0].starts_with(" 0:00    6:22") and printed[1].starts_with(" 6:22   17:34")
+}
+
+const sample_list: [u8] = embed "../examples/works.csv"
+
+// The lines that print from the sample library, below the work's name. `search` has to leave one
+// composer, one work and one performance.
+fn printed_with(options: Str, search: Str) -> List<Text> {
+  give_list(sample_list.utf8_lossy())
+  Env.arguments = "library.csv {options}".words().map(word => word.text())
+  Stdout.out.clear()
+  Stdin.after(1s, "/{search}\r\r\r\r")
+  expect main() == 0
+  after_screen = Stdout.out.utf8_lossy().split_text("\x1b").last() else ""
+  after_screen.lines()[1..].map(line => line.words().list().join(" "))
+}
+
+// The heading from its Length on, and then each track's start and length.
+fn times_in(printed: [Text]) -> List<Text> {
+  [heading, tracks] = printed.split_where(line => line.is_empty()) else panic("it has two parts")
+  heading[2..] + tracks[1..].map(line => line.words().list().first_items(2).join(" "))
+}
+
+test "each track starts the gap after the one before it ends" {
+  expect times_in(printed_with("--gap 3", "beethoven nordsee"))
+    == ["Length: 30:06", "Gap: 3 s", "0:00 6:48", "6:51 8:41", "15:35 14:31"]
+}
+
+test "the gap comes between a movement's parts too" {
+  expect times_in(printed_with("--gap 10", "beethoven 125")) == [
+    "Length: 67:30", "Gap: 10 s",
+    "0:00 15:28", "15:38 11:01", "26:49 16:25", "43:24 6:22", "49:56 17:34",
+  ]
+}
+
+test "a work in one track prints as it does with no gap" {
+  printed = printed_with("--gap 60", "pavane")
+  expect times_in(printed) == ["Length: 6:14", "0:00 6:14"]
+  expect printed == printed_with("", "pavane")
+}
+
+test "a gap may come before or after the list of works" {
+  options = each("--gap 2 --works works.csv", "--works works.csv --gap 2")
+  expect times_in(printed_with(options, "125 finale"))
+    == ["Length: 23:58", "Gap: 2 s", "0:00 6:22", "6:24 17:34"]
+}
+
+test "a gap of 0 is no gap" {
+  printed = printed_with("--gap 0", "beethoven nordsee")
+  expect times_in(printed) == ["Length: 30:00", "0:00 6:48", "6:48 8:41", "15:29 14:31"]
+  expect printed == printed_with("", "beethoven nordsee")
+}
+
+test "a bad gap is refused before the screen opens" {
+  run_as_written()
+  value = each("61", "-1", "2.5", "0:03", "three", "", "3s", "99999999999999999999")
+  Env.arguments = "library.csv --gap {value}".words().map(word => word.text())
+  expect main() == 2 and Stdout.out.is_empty()
+  expect Log.lines[0].contains("--gap")
 }

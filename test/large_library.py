@@ -1,6 +1,6 @@
 #!/usr/bin/env python3
 """Types into the built program, $PROGRAM, with a library of 200,000 tracks in no order, and checks
-what it prints into a pipe. Then it does so again with a list of 5,000 works."""
+what it prints into a pipe. Then it does so again with a list of 5,000 works, and with a gap."""
 import collections
 import csv
 import fcntl
@@ -73,7 +73,7 @@ def seconds(length):
 
 
 def choose(arguments, opening, keys):
-    """Returns the album that prints, and the numeral and length of each of its tracks."""
+    """Returns the album that prints, the numeral and length of each of its tracks, and their starts."""
     keyboard, terminal = pty.openpty()
     fcntl.ioctl(terminal, termios.TIOCSWINSZ, struct.pack("4H", 24, 80, 0, 0))
     program = subprocess.Popen(
@@ -98,20 +98,30 @@ def choose(arguments, opening, keys):
         program.kill()
 
     assert program.wait() == 0
-    lines = program.stdout.read().decode().splitlines()
-    tracks = [(line.split()[-2], seconds(line.split()[1])) for line in lines[6:]]
-    return lines[2].removeprefix("Album: "), tracks
+    heading, table = program.stdout.read().decode().split("\n\n")
+    rows = [line.split() for line in table.splitlines()[1:]]
+    tracks = [(row[-2], seconds(row[1])) for row in rows]
+    return heading.splitlines()[2].removeprefix("Album: "), tracks, [seconds(row[0]) for row in rows]
 
 
 albums = write_library()
 whole = {album: list(tracks.values()) for album, (_, tracks) in albums.items() if len(tracks) == 4}
-album, tracks = choose([], "composers", b"/symph\r31:07\t")
+album, tracks, _ = choose([], "composers", b"/symph\r31:07\t")
 assert sum(whole[album]) == max(sum(each) for each in whole.values() if sum(each) <= SLOT_SECONDS), album
 assert tracks == [(f"{numeral}.", length) for numeral, length in zip(NUMERALS, whole[album])], tracks
 
 # Under the shortest length of 20 minutes, a listed work only has its finale to offer.
 listed = write_list(albums)
-album, tracks = choose(["--works", "works.csv"], "on line 5001", b"/sinfonie\r19:59\t")
+album, tracks, _ = choose(["--works", "works.csv"], "on line 5001", b"/sinfonie\r19:59\t")
 longest = max(lengths["IV"] for work, lengths in albums.values() if work in listed)
 assert albums[album][0] in listed and albums[album][1]["IV"] == longest, album
 assert tracks == [("IV.", longest)], tracks
+
+# Four tracks with the longest gap need three minutes more.
+album, tracks, starts = choose(["--gap", "60", "--works", "works.csv"], "on line 5001", b"/symph\r31:07\t")
+assert [length for _, length in tracks] == whole[album], tracks
+assert starts == [sum(whole[album][:at]) + 60 * at for at in range(4)], starts
+assert sum(whole[album]) == max(sum(each) for each in whole.values() if sum(each) + 180 <= SLOT_SECONDS), album
+
+usage = subprocess.run([os.environ["PROGRAM"], "--help"], capture_output=True, text=True, check=True).stdout
+assert "--gap SECONDS" in usage and "0 to 60" in usage, usage
