@@ -3,6 +3,7 @@
 import ./lengths { Gap }
 import ./listing { Level, Listing, Query }
 import ./performances { Performance }
+import ./playlist
 import ./recordings { Recording }
 import ./slots
 
@@ -46,11 +47,22 @@ pub type App {
       and listing.may_be_listed(chosen, @listing.query)
   }
 
-// What a presenter would notice: the tracks that she chose outlast the time that she wrote.
+// What a presenter would notice: the tracks that she chose outlast the time that she wrote, or the
+// last one on her printed list ends after it.
 pub proof fn choice_never_runs_over(app: App, chosen: Frozen<Performance>) {
   require app.chosen == chosen, app.listing.query.time_left.text != ""
   claim slots.time_written(app.listing.query.time_left.text.bytes) is some(slot)
     and chosen.tracks.entries.sum(entry => entry.track.seconds) <= slot
+
+  claim slots.time_written(app.listing.query.time_left.text.bytes) is some(slot)
+    and chosen.tracks.entries.last() is some(last)
+    and playlist.start_of(
+      chosen.tracks.entries,
+      chosen.tracks.entries.size - 1,
+      app.listing.query.gap,
+    ) + last.track.seconds <= slot
+
+  playlist.last_track_ends_on_time(chosen, app.listing.query.gap)
 }
 
 pub fn App.new(

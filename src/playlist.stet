@@ -35,11 +35,31 @@ fn heading_of(chosen: Performance, gap: Gap) -> Text {
 
 // The first track starts at 0:00, and each later one starts the gap after the one before it ends.
 pub spec fn start_of(entries: [Entry], at: Int, gap: Gap) -> Int {
-  if at <= 0 {
+  require 0 <= at <= entries.size
+
+  if at == 0 {
     0
   } else {
     start_of(entries, at - 1, gap) + entries[at - 1].track.seconds + gap
   }
+}
+
+// The length that's printed, and that has to fit the time left, is when the last track ends.
+pub proof fn last_track_ends_on_time(chosen: Performance, gap: Gap) {
+  require chosen.tracks.entries.size > 0
+  claim chosen.tracks.entries.last() is some(last)
+    and start_of(chosen.tracks.entries, chosen.tracks.entries.size - 1, gap) + last.track.seconds
+      == chosen.seconds_on_air(gap)
+
+  start_is_a_sum(chosen.tracks.entries, chosen.tracks.entries.size, gap)
+}
+
+// A track starts after all of the tracks before it, and a gap for each of them.
+proof fn start_is_a_sum(entries: [Entry], at: Int, gap: Gap) {
+  require 0 <= at <= entries.size
+  claim start_of(entries, at, gap) == entries[..at].sum(earlier => earlier.track.seconds) + gap * at
+
+  if at > 0 { start_is_a_sum(entries, at - 1, gap) }
 }
 
 fn rows_of(entries: [Entry], gap: Gap) -> List<List<Text>> {
