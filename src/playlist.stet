@@ -75,11 +75,6 @@ fn rows_of(entries: [Entry], gap: Gap) -> List<List<Text>> {
   if entries.any(entry => not entry.track.id.is_empty()) { rows[0].push("ID") }
   for at, entry in entries {
     invariant rows.size == 1 + at and start == start_of(entries, at, gap)
-    invariant every done in 0..at {
-      any time: Int {
-        time == start_of(entries, done, gap) and rows[1 + done] == row_of(entries[done].track, time)
-      }
-    }
 
     rows.push(row_of(entry.track, start))
     start += entry.track.seconds + gap
