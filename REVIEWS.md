@@ -1,0 +1,88 @@
+# Reviews
+
+## 2027-01-09, at f3dc660
+I tried about 150 small libraries of realistic titles and credits, with and without a list of works;
+1,500 libraries of random titles; lopsided ones of up to 80,000 tracks; files that were cut short,
+doubled or badly quoted; and the time, search, albums and `--gap` in terminals down to 20 by 4.
+Nothing panicked or was slow, and I found no fault in the keys, the arithmetic of time or `--gap`.
+The bugs are all in what's made of titles and credits. I saw each in the built program.
+
+### Bugs, worst first
+Unless a case says otherwise, an album's tracks are consecutive, have the same credits and are called
+"Work: Movement", the library has nothing else, and there's no list. Tab shows the result.
+
+1. **A starred variation prints the wrong track.** The album has "Goldberg Variations, BWV 988": Aria,
+   Variation 1 to Variation 30, and Aria da capo. The list's row has those same 32 names, with
+   `*Variation 25`.
+   - Right: that work prints track 26, Variation 25, and the album is complete, as it is with no list.
+     A variation's number isn't its position.
+   - Seen: under the heading "…: Variation 25" it prints track 27, "…: Variation 26". The whole album
+     "lacks Variation 30". Likewise, a starred Nimrod prints the Enigma variation after it.
+2. **A listed work is offered without its ending, which is the next track.** "Symphony No. 9, Op. 125"
+   has I (15:30), II (12:00), III (16:00), IVa (6:30) and IVb (14:00), each ending in "(Live)", and then
+   "IVc. Prestissimo (Live, with applause)" (4:00). The row is the sample's,
+   `Allegro | Molto vivace | Adagio | *Finale` with 58. Type 65.
+   - Right: no Ninth fits, and no Finale stops at IVb (rule 2). README.md only excuses a IVc that the
+     export lacks, and NOTES.md says that a movement isn't offered alone if the next track has some of it.
+   - Seen: tracks 1 to 5 print as a complete Ninth of 64:00, and tracks 4 and 5 are offered as the
+     Finale. The same happens with no remarks, if IVc has another recording year.
+3. **Half a sonata is offered as all of it.** "Cello Sonata in E minor, RV 40" has Largo (3:00),
+   Allegro (2:50), Largo (3:20) and Allegro (2:10). Type 6.
+   - Right: one performance of 11:20, which doesn't fit. NOTES.md says that a name that comes back
+     after another is a movement of its own.
+   - Seen: two complete performances, of 5:50 and 5:30. Beside an album that numbers the same four
+     names, both halves are incomplete, so the whole one is never offered either way.
+4. **Plain numerals go unread after some titles.**
+   - "La Mer. I. De l'aube à midi", "La Mer. II. Jeux de vagues" and "La Mer. III. Dialogue" should be
+     one work. Each is offered as a complete work. So is each movement of "Symphonie n° 41 en ut I.
+     Allegro" and so on, though "Symphony No. 5 in C Minor I. Allegro con brio" is read.
+   - "Symphony No. 35, K. 385 Haffner I. Allegro", "… II. Andante" and "… IV. Presto" lack III. They're
+     called complete.
+5. **A cut passes for the whole, though its title says that it's cut** (rule 2).
+   - Beside a "Boléro, M. 81" of 15:00, "Boléro, M. 81 (version abrégée)" of 4:00 and "Boléro, M. 81
+     (extracts)" of 3:20 are complete, under the plain name. "(abrégé)" and "(extract)" are refused.
+   - One Fifth has I, II, III and "IV. Allegro (1/2)", and another goes on to "IV. Allegro (2/2)". Only
+     the second is whole. The first is called complete, and the second incomplete.
+6. **The album that lacks the finale is the complete one.** In each case the library has two Fifths,
+   and the one that's whole is called incomplete, while the other is offered (rules 2 and 4).
+   - One has I, II and "III. Allegro - attacca: IV. Allegro", and the other has just I, II and III. The
+     first "lacks III.1, III.2, III.3".
+   - One has Allegro con brio, Andante con moto, Allegro and Allegro, and the other has the first three.
+7. **Two conductors are mixed if the orchestra's name has a comma.** I and II of a Fifth are by
+   "Orchestra of the Royal Opera House, Covent Garden / Solti", and III and IV by "… / Davis".
+   - Right: two incomplete performances, since only one performer is on every track (rule 3).
+   - Seen: one complete performance, by "Orchestra of the Royal Opera House; Covent Garden; Solti; Davis".
+8. **Whole performances are never offered** (rule 4). Each of these has all of its numerals.
+   - I to IV of "Symphonie n° 7 (édit. Nowak)" are four excerpts. With "(ed. Nowak)", it's complete.
+   - A live symphony is cut before its IV, if that ends in "(Live, with applause)" or "(Live,
+     Remastered 2011)" and the others in "(Live)".
+   - A cantata's "I. Herz und Mund (Opening Chorus)" is an excerpt, and the rest "lacks I".
+   - Three songs fall into three performances if the second is "II. Come, live with me".
+   - I to IV of "Symphony No. 94, H. I:94" lack 93 movements.
+9. **Different works are taken for one.** "Chopin - Berceuse" and then "Chopin - Barcarolle" are one
+   work called "Chopin", so neither can be had alone. Bach's "Violinkonzert d-Moll" is listed as a
+   performance of his "Violinkonzert a-Moll", if both are there with no catalog number.
+10. **A surname in capitals before the given name is taken for a given name.** "LISZT Franz" should
+    join "Franz Liszt". It's another composer, "Franz, LISZT". "BEETHOVEN Ludwig van" is under "van".
+
+### For the owner to decide
+README.md or NOTES.md allows for most of these, but each could hurt on air, and none gives a warning.
+- **Should a numeral be believed against a listed name?** A compilation's "Suite bergamasque, L. 75:
+  I. Clair de lune" is offered as the starred Prélude. With a count of 6, a cello suite that ends at
+  "VI. Menuet II" is complete with no Gigue.
+- **Should a part pass for the whole?** "Boléro, M. 81 (Part 2)" does with a row of one movement and no
+  shortest length. With no list, so do "Boléro (Schluss)", a symphony whose every movement says
+  "(Part 1)", and "Prelude, BWV 847" beside another album's "Fugue, BWV 847", under the name "Fugue".
+- **Should an album's title always name the work of bare movements?** "I. Montaigus" and "II. Juliette"
+  on "Roméo et Juliette (extraits)" are a complete work. So are a I and a II on "Best of Beethoven".
+- **Should a nickname tell works apart?** I of `The Four Seasons, Op. 8 "Spring"`, II of `"Summer"` and
+  III of `"Winter"` are a complete Spring, and a whole Summer is listed as Spring. The opera "Carmen,
+  WD 31" is an incomplete "Carmen Suite No. 1, WD 31".
+- **Should German titles count as concertos?** A "Klavierkonzert Nr. 21" with Ax in I and Brendel in II
+  and III, under one orchestra and conductor, is one complete performance.
+- **Should a second spelling hide both albums?** With "Guillaume Tell: Ouverture" on one and "Guillaume
+  Tell: Overture" on another, neither is offered.
+- **Should a bare surname join a full name?** The Blue Danube by "Strauss" goes under Richard Strauss,
+  though the library has Johann Strauss II too.
+- **Should a file that may be cut short be accepted?** If the export stops at the `15` of a last
+  `15:02`, with no line break, Boléro lasts 0:15 and is offered for one minute.
