@@ -4,6 +4,7 @@ import ./lengths
 import ./library
 import ./recordings
 import ./slots
+import ./tokens
 
 // Each offer's work, album, length and track numbers.
 fn offers(rows: Str, tracks: List<Track>, minutes: Int) -> List<Text> {
@@ -91,4 +92,43 @@ test "reissues fold, whole and alone, however the movement is cut" {
   found = recordings.fold(library.regroup(tracks, list_of("C,Suite,Air | *Gigue,")))
   expect found.map(each => (each.editions[0].work.title, each.editions.size))
     == [("Suite", 2), ("Suite: Gigue", 2)]
+}
+
+const goldberg = "Goldberg Variations, BWV 988"
+
+test "a starred Goldberg variation is that variation, and its album is whole" {
+  names = ["Aria".text()] + List.filled_by(30, at => "Variation {at + 1}") + ["Aria da capo".text()]
+  row = "Bach,\"{goldberg}\",{names.join("|").replace("Variation 25", "*Variation 25")},"
+  tracks = issue("A", "Bach", goldberg, names.map(name => "{name} 2:00").join("|"))
+  expect offers(row, tracks, 3) == ["{goldberg}: Variation 25 @A 2:00 26"]
+  expect fixtures.verdicts_with(row, tracks)[0] == "A 64:00"
+}
+
+const enigma = "Enigma Variations, Op. 36"
+
+const friends = """
+  C.A.E. H.D.S-P. R.B.T. W.M.B. R.P.A. Ysobel Troyte W.N. Nimrod Dorabella G.R.S. B.G.N. Romanza
+  E.D.U.
+  """
+
+fn enigma_album(name: Str, noun: Str) -> List<Track> {
+  names = friends.words().list()
+  written = List.filled_by(14, at => "{noun}{tokens.format_roman(at + 1)}. {names[at]} 2:00")
+  issue(name, "Elgar", enigma, "Theme 2:00 | {written.join("|")}")
+}
+
+test "choosing Nimrod never plays Dorabella" {
+  names = friends.words().list().join("|").replace("Nimrod", "*Nimrod")
+  row = "Elgar,\"{enigma}\",Theme | {names},"
+  tracks = enigma_album("A", "Variation ")
+    + issue("B", "Elgar", enigma, "Var. IX: Nimrod 4:00")
+    + enigma_album("C", "")
+  expect offers(row, tracks, 5) == ["{enigma}: Nimrod @A 2:00 10", "{enigma}: Nimrod @B 4:00 1"]
+  expect fixtures.verdicts_with(row, tracks)[0] == "A 30:00"
+}
+
+test "a compilation's first track isn't the Prélude if it's called Clair de lune" {
+  suite = "Suite bergamasque, L. 75"
+  row = "Debussy,\"{suite}\",*Prélude | Menuet | *Clair de lune | Passepied,"
+  expect offers(row, issue("A", "Debussy", suite, "I. Clair de lune"), 60).is_empty()
 }
