@@ -132,3 +132,74 @@ test "a compilation's first track isn't the Prélude if it's called Clair de lun
   row = "Debussy,\"{suite}\",*Prélude | Menuet | *Clair de lune | Passepied,"
   expect offers(row, issue("A", "Debussy", suite, "I. Clair de lune"), 60).is_empty()
 }
+
+// Where a track's music is among the dances, how it's written, and what its album numbers it.
+data Drawn { dance: u8, style: u8, number: u8 }
+
+const dances = ["Air", "Bourrée", "Canon", "Forlane"]
+
+// In each, # and % are the variation's own number, and @ is its name.
+const ways_to_write_a_variation = [
+  "Variation %",
+  "Variation #. @",
+  "Var. #: @",
+  "Variatio % - @",
+  "Variation No. %, @",
+  "%e variation : @",
+]
+
+fn variation(dance: Size, style: u8) -> Text {
+  ways_to_write_a_variation[style % ways_to_write_a_variation.size]
+    .replace("#", tokens.format_roman(dance + 1))
+    .replace("%", "{dance + 1}")
+    .replace("@", dances[dance])
+}
+
+// Every variation is starred.
+fn row_after(opening: [Text]) -> Text {
+  variations = List.filled_by(dances.size, at => "*{dances[at]} = Variation {at + 1}")
+  "C,Suite,{(opening + variations).join("|")},"
+}
+
+const openings: List<Text> = ["Introduction", "Theme"]
+
+test "whatever plays alone is the music that its heading names" (drawn: List<Drawn>, before: u8) {
+  written = drawn.first_items(6).map(each => {
+    dance = Int(each.dance) % dances.size
+    number = 1 + Int(each.number) % 6
+    match each.style % 4 {
+      0 => "{tokens.format_roman(number)}. {dances[dance]}"
+      1 => "{number}. Variation {dance + 1}"
+      else => variation(dance, each.style / 4)
+    }
+  })
+
+  tracks = issue("A", "C", "Suite", written.join("|"))
+  for performance in library.regroup(tracks, list_of(row_after(openings[..before % 3]))) {
+    if performance.work.basis is not :alone { continue }
+    for entry in performance.tracks.entries {
+      music = dances[drawn[entry.track.number - 1].dance % dances.size]
+      expect performance.work.title == "Suite: {music}"
+    }
+  }
+}
+
+test "a set of variations is whole, and offers each, whatever comes before the first" (
+  styles: [u8; 4],
+  before: u8,
+  is_opening_numbered: Bool,
+) {
+  opening = openings[..before % 3]
+  written = List.filled_by(opening.size, at => if is_opening_numbered {
+    "{at + 1}. {opening[at]}"
+  } else {
+    opening[at]
+  }) + List.filled_by(dances.size, at => variation(at, styles[at]))
+
+  numbers = List.filled_by(written.size, at => "{at + 1}")
+  expect offers(row_after(opening), issue("A", "C", "Suite", written.join("|")), 60)
+    == ["Suite @A {5 * written.size}:00 {numbers.join(",")}"] + List.filled_by(
+      dances.size,
+      at => "Suite: {dances[at]} @A 5:00 {numbers[opening.size + at]}",
+    )
+}
