@@ -50,7 +50,11 @@ The station's list
 - A name that several movements share takes the next of them after the track before. If none is left,
   the track can't be placed.
 - A piece such as "Menuet I" never holds its movement alone, even in a work of one movement, unless
-  it's also a name for all of it. A range always goes by its numerals.
+  it's also a name for all of it. A range of movements always goes by its numerals.
+- A variation's whole name is tried with any heading before it, as in "Pas de deux: Variation 1", and
+  then without. A range of variations goes only by its whole name.
+- Where a row has names, "Var. 1" after "II. Andante" doesn't start another performance. A variation's
+  number that comes back does, unless it's in another act or book.
 - If a later act, part or book of a performance starts again at I, its tracks go only by their names.
 - IVa alone is placed, though it doesn't hold IV. So its performance's other movements can be played
   alone.

@@ -214,3 +214,11 @@ test "a lone movement's name may say which act it's from" {
   expect verdicts_with("Wagner,Lohengrin: Prelude to Act III,1,4", tracks)
     == ["A shorter than 4:00"]
 }
+
+test "a movement's variations don't start the work again, but their own return does" {
+  row = "C,Sonata,Allegro | Andante = Andante + Var. 1 + Var. 2 + Var. 3 + Var. 4 | Presto,"
+  whole = "I. Allegro | II. Andante | Var. 1 | Var. 2 | Var. 3 | Var. 4 | III. Presto"
+  expect verdicts_with(row, issue("A", "C", "Sonata", whole)) == ["A 35:00"]
+  encore = each("Var. 2", "I. Allegro")
+  expect verdicts_with(row, issue("A", "C", "Sonata", "{whole} | {encore}"))[0] == "A 35:00"
+}

@@ -22,7 +22,8 @@ pub data Found {
   in_part: InPart? = none,
 }
 
-const movement_nouns = "movement mouvement mvt mvmt mov satz movimento variation variatio var"
+const variation_nouns = "variation variatio var"
+const movement_nouns = "movement mouvement mvt mvmt mov satz movimento {variation_nouns}"
 const section_nouns = "act acte akt atto part partie parte pt teil"
 const part_nouns = "part partie parte pt teil"
 const book_nouns = "book livre cahier heft"
@@ -56,6 +57,11 @@ pub fn find(title: Tokens, mentions: [Mention], is_among_movements: Bool = false
   }
 
   leading
+}
+
+// Whether it's a variation's number, as in "Var. IX" or "2e variation".
+pub fn is_of_variation(title: Tokens, found: Found) -> Bool {
+  title.items[found.start..found.end].any(token => variation_nouns.words().has(token.text))
 }
 
 const work_endings = "sinfonie symphonie konzert sonate"

@@ -255,13 +255,13 @@ pub proof fn numerals_match_the_list(whole: Performance, row: Frozen<Row>, count
   require whole.is_complete, whole.work.basis == :listed(row), 1 <= count <= row.movements.size
   require placing.goes_by_numerals(row, whole.tracks.entries)
   claim every entry in whole.tracks.entries {
-    if placing.numeral_in(entry.title, whole.tracks.entries) is some(numeral) {
+    if placing.numeral_in(row, entry.title, whole.tracks.entries) is some(numeral) {
       numeral.last <= row.movements.size
     }
   }
 
   claim any entry in whole.tracks.entries {
-    if placing.numeral_in(entry.title, whole.tracks.entries) is some(numeral) {
+    if placing.numeral_in(row, entry.title, whole.tracks.entries) is some(numeral) {
       numeral.first <= count <= numeral.last
     }
   }

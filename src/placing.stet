@@ -1,18 +1,21 @@
 // Works out which of a listed work's movements each track holds. It sees only the work's row and
 // one take, so no other album has a say.
 import ./movements { Share, Span }
-import ./numerals { Numeral }
+import ./numerals { Count, Numeral }
 import ./takes { Entry, Take }
 import ./titles { Title }
 import ./works { Row }
 
 // What a track's title says about its movement. `key` is empty if it has no name to go by.
-data Label { numeral: Numeral?, key: Text }
+data Label { numeral: Numeral?, part: Count?, key: Text, is_variation: Bool = false }
+  where numeral is none or part == numeral?.part
 
 type Priority = numerals_first | names_first | names_only
 
-// A part in brackets is left out if it's the work's.
-pub spec fn numeral_in(title: Title, entries: [Entry]) -> Numeral? {
+// A part in brackets is left out if it's the work's. Where the row has names, a variation's number
+// doesn't count.
+pub spec fn numeral_in(row: Row, title: Title, entries: [Entry]) -> Numeral? {
+  if row.has_names() and title.variation_names.size > 0 { return none }
   if movements.are_in_parts(entries) { title.in_part?.numeral } else { title.numeral }
 }
 
@@ -49,7 +52,7 @@ pub fn spans_of(row: Row, played: Take) -> List<Span?> {
   // Where the list has no pieces and the numerals don't start again, they give the positions.
   claim if goes_by_numerals(row, played.entries) {
     every at, entry in played.entries {
-      if numeral_in(entry.title, played.entries) is some(numeral) {
+      if numeral_in(row, entry.title, played.entries) is some(numeral) {
         is_span_of(result[at], numeral, row.movements.size)
       }
     }
@@ -59,7 +62,7 @@ pub fn spans_of(row: Row, played: Take) -> List<Span?> {
   if entries.any(entry => entry.title.is_excerpt) { return List.filled(entries.size, none) }
   if is_whole_work(row, entries) { return [Span { start: 0, end: row.movements.size }] }
 
-  labels = labels_of(played)
+  labels = labels_of(row, played)
   priority = if starts_again(entries) {
     Priority.names_only
   } else if has_a_piece(row, labels) {
@@ -84,10 +87,10 @@ fn is_whole_work(row: Row, entries: [Entry]) -> Bool {
     and only.track.seconds >= shortest
 }
 
-fn labels_of(played: Take) -> List<Label> {
+fn labels_of(row: Row, played: Take) -> List<Label> {
   claim result.size == played.entries.size
   claim every at, entry in played.entries {
-    result[at].numeral == numeral_in(entry.title, played.entries)
+    result[at].numeral == numeral_in(row, entry.title, played.entries)
   }
 
   titles_are_names = movements.has_titles_as_names(played)
@@ -97,7 +100,17 @@ fn labels_of(played: Take) -> List<Label> {
     name = if titles_are_names { entry.title.work } else { entry.title.name }
 
     // "III-IV. Scherzo" has more than its name says.
-    Label { numeral, key: if numeral?.first == numeral?.last { works.key_of(name) } else { "" } }
+    key = if numeral?.first == numeral?.last { works.key_of(name) } else { "" }
+    if not row.has_names() or entry.title.variation_names.is_empty() {
+      return Label { numeral, part: numeral?.part, key }
+    }
+
+    // A theme may come before the first variation, so its number isn't its position.
+    keys = entry.title.variation_names.map(whole => works.key_of(whole))
+    match keys.first_where(whole => row.lists(whole)) {
+      some(whole) => Label { numeral: none, part: none, key: whole, is_variation: true }
+      none => Label { numeral: none, part: numeral?.part, key, is_variation: true }
+    }
   })
 }
 
@@ -155,7 +168,7 @@ fn next_spans(row: Row, rest: [Label], placed: [Span?], priority: Priority) -> L
     some(numeral) if priority is not :names_only and numeral.last <= row.movements.size => {
       [Span { start: numeral.first - 1, end: numeral.last, share: share_of(label) }]
     }
-    none if row.movements.size == 1 => [Span { start: 0, end: 1 }]
+    none if row.movements.size == 1 and not label.is_variation => [Span { start: 0, end: 1 }]
     else => [none]
   }
 }
@@ -163,7 +176,7 @@ fn next_spans(row: Row, rest: [Label], placed: [Span?], priority: Priority) -> L
 // The movement whose turn it is. A later part or piece may go on with the one before.
 fn next_movement(placed: [Span?], label: Label) -> Size {
   some(some(before)) = placed.last_where(span => span is not none) else return 0
-  goes_on = before.share is :fragment or (label.numeral?.part else 1) > 1
+  goes_on = before.share is :fragment or (label.part else 1) > 1
   if goes_on { before.end - 1 } else { before.end }
 }
 
@@ -171,7 +184,7 @@ fn next_movement(placed: [Span?], label: Label) -> Size {
 fn movement_named(row: Row, key: Text, next: Size) -> Size? {
   var named = List<Size>()
   for position, movement in row.movements {
-    if movement.ways.any(way => way.has(key)) { named.push(position) }
+    if movement.is_called(key) { named.push(position) }
   }
 
   if named is [only] { only } else { named.first_where(position => position >= next) }
@@ -187,12 +200,12 @@ fn shares_of(movement: works.Movement, rest: [Label]) -> List<Share> {
 }
 
 fn share_of(label: Label) -> Share {
-  if label.numeral?.part is some(part) { :part(part) } else { :whole }
+  if label.part is some(part) { :part(part) } else { :whole }
 }
 
 // "Adagio | Allegro | Adagio | Allegro" is one performance, though its titles come round again.
 pub fn cutting_for(row: Row) -> takes.Cutting {
   keys = row.movements.flat_map(movement => Set.of(movement.ways.flatten()).keys())
   shortest_repeat = if Set.of(keys).size < keys.size { row.movements.size } else { 1 }
-  takes.Cutting { shortest_repeat, keeps_parts_together: true }
+  takes.Cutting { shortest_repeat, keeps_parts_together: true, has_names: row.has_names() }
 }

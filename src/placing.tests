@@ -83,3 +83,19 @@ test is_complete {
   "I | IIa. | IIb. | IIb."  => false
   "I | II | III"            => false
 }
+
+const variations = "Theme | Variation 1 | Nimrod | Coda: Variation 1 | Variation 3a"
+
+test "where a row has names, a variation goes by its whole name, or else by the words after it" {
+  expect places(variations, "Theme | Variation 1 | Var. II. Nimrod") == "1 2 3"
+  expect places(variations, "Coda: Variation 1 | Variation 3a") == "4 5"
+  expect places(variations, "Tema: Variation 1 | Var. IIa. Nimrod | Var. IIb. Nimrod")
+    == "2 3.1 3.2"
+  expect places(variations, "Var. 1 | Variation 2 | Var. I-II. Nimrod") == "? ? ?"
+  expect places("Air | Variation 1. Air", "Variation 1. Air") == "2"
+  expect places("Variations", "Variation 1") == "?"
+}
+
+test "a variation's number is its position if the row only has a count" {
+  expect places("3", "Variation 1 | Var. II. Nimrod") == "1 2"
+}

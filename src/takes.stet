@@ -142,6 +142,7 @@ pub data Cutting {
   shortest_repeat: Size = 1,  // Titles that come round sooner aren't another performance.
   // An excerpt called IVc stays with IVa and IVb, which would otherwise pass for all of IV.
   keeps_parts_together: Bool = false,
+  has_names: Bool = false,  // The list names the movements, so variations are counted apart.
 }
 
 // The entries all belong to one work, and none repeats another's row.
@@ -171,7 +172,7 @@ fn split_album(album: [Entry], lineup: Lineup, cutting: Cutting) -> List<Take> {
   linked = chains(album, cutting)
   played = linked.flat_map(chain => split_repeats(chain, cutting.shortest_repeat))
   prove every entry: Entry { is_in_a_part(entry, played) == is_in_a_part(entry, linked) }
-  runs = played.flat_map(run => split_restarts(run))
+  runs = played.flat_map(run => split_restarts(run, cutting.has_names))
   prove every entry: Entry { is_in_a_part(entry, runs) == is_in_a_part(entry, played) }
   runs.flat_map(run => split_casts(run, lineup))
 }
@@ -290,21 +291,25 @@ fn split_repeats(run: [Entry], shortest_repeat: Size) -> List<List<Entry>> {
 }
 
 // Starts another take where the numerals go back to I, or to a movement that has been played.
-fn split_restarts(run: [Entry]) -> List<List<Entry>> {
+fn split_restarts(run: [Entry], has_names: Bool) -> List<List<Entry>> {
   claim every entry: Entry { is_in_a_part(entry, result) == run.has(entry) }
 
-  var parts = List<List<Entry>>(), part = List<Entry>(), played = List<(Int, Int, Int, Int)>()
+  var parts = List<List<Entry>>()
+  var part = List<Entry>()
+  var played = List<(Bool, (Int, Int, Int, Int))>()
   for entry in run {
     if entry.title.numeral is some(numeral) {
       (book, section) = (Int(entry.title.book?.number else 1), Int(entry.title.section else 1))
       place = (book, section, Int(numeral.first), Int(numeral.part else 1))
-      goes_back = played.last() is some(last) and place < last
-      if goes_back and (place == (book, 1, 1, 1) or played.has(place)) {
+      is_variation = has_names and not entry.title.variation_names.is_empty()
+      goes_back = played.last() is some(last) and place < last.1
+      is_first = place == (book, 1, 1, 1) and played.last()?.0 == is_variation
+      if goes_back and (is_first or played.has((is_variation, place))) {
         parts.push(replace(edit part, []))
         played.clear()
       }
 
-      played.push(place)
+      played.push((is_variation, place))
     }
 
     part.push(entry)

@@ -19,6 +19,8 @@ pub data Title {
   in_part: InPart? = none,  // It's there if a part in brackets follows the numeral.
   // The movement's name. A title with neither this nor a numeral names only a work.
   name: Text = "",
+  // If the numeral is a variation's, its whole name, with and then without any heading before it.
+  variation_names: List<Text> = [],
   // Remarks that tell one performance from another, such as "live 1962", in plain words.
   occasion: Text = "",
   is_excerpt: Bool = false,
@@ -35,6 +37,7 @@ pub fn Title.plain(self) -> Title {
     subtitle: plain_words(@subtitle).join(" "),
     book: @book.map(book => Book { ..book, written: "" }),
     name: plain_words(@name).join(" "),
+    variation_names: [],
     is_bare: false,
     is_excerpt: false,
     is_conclusion: false,
@@ -233,17 +236,18 @@ fn split(text: Str, is_among_movements: Bool = false) -> Title {
       numeral: numbered.numeral,
       in_part: numbered.in_part,
       name: between(text, title, numbered.end, title.size()),
+      variation_names: if numerals.is_of_variation(title, numbered) {
+        [find_name(title, of_work, work_end), numbered.start].map(
+          start => between(text, title, start, title.size())
+        )
+      } else {
+        []
+      },
       is_excerpt: numbered.has_gap,
     }
   }
 
-  // With no numeral, a movement's name comes after the catalog numbers and a divider.
-  for at in (of_work.last()?.end else 1)..work_end {
-    if title.is_divider(at) and title.ordinal(at + 1) is none {
-      work_end = at
-      break
-    }
-  }
+  work_end = find_name(title, of_work, work_end)
 
   // "Book II: Air" is that book's Air, but "Air from Book II" is just a name.
   var name_start = work_end
@@ -259,6 +263,15 @@ fn split(text: Str, is_among_movements: Bool = false) -> Title {
     book: book.map(each => book_at(text, title, each)),
     name: between(text, title, name_start, limit),
   }
+}
+
+// A movement's name comes after the catalog numbers and a divider, or else at `end`.
+fn find_name(title: Tokens, mentions: [catalogs.Mention], end: Int) -> Int {
+  for at in (mentions.last()?.end else 1)..end {
+    if title.is_divider(at) and title.ordinal(at + 1) is none { return at }
+  }
+
+  end
 }
 
 fn book_at(text: Str, title: Tokens, found: numerals.Found) -> Book {

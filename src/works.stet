@@ -19,6 +19,14 @@ pub data Row {
   shortest_seconds: Int? = none,
 } where composers.size > 0 and titles.size > 0 and movements.size > 0
 
+// Whether it names its movements, and doesn't just count them.
+pub fn Row.has_names(self) -> Bool { not @movements[0].ways.is_empty() }
+
+// Whether this is one of its names or one of its pieces.
+pub fn Movement.is_called(self, key: Text) -> Bool { @ways.any(way => way.has(key)) }
+
+pub fn Row.lists(self, key: Text) -> Bool { @movements.any(movement => movement.is_called(key)) }
+
 table Column | is_required: Bool | headings: Str {
   composer   | true              | "composer, compositeur"
   work       | true              | "work, oeuvre"
