@@ -75,6 +75,16 @@ test airs_in {
   "II | IIb."          => ""
   "II | II-III."       => ""
   "IIa. | IIb. | IId." => ""
+  "II. Gigue"          => ""
+  "II. Gigue lente"    => "1"
+  "I. Gigue | II. Air" => "2"
+  "IIa. | IIb. Gigue"  => ""
+}
+
+test "a name that movements share may be played alone as any of them" {
+  tracks = issue("A", "C", "Suite", "III. Allegro")
+  expect offers("C,Suite,Allegro | Air | *Finale = Allegro,", tracks, 5)
+    == ["Suite: Finale @A 5:00 1"]
 }
 
 test "a quartet's movement may be in parts that don't credit everyone" {

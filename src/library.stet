@@ -424,7 +424,10 @@ fn draft_alone(row: Row, position: Size, all: [Take], spans: [List<Span?>]) -> D
         and every entry in passage.tracks.entries { takes.is_in_a_take(entry, all) }
     }
 
-    found.append(alone.passages(each, spans[at], position))
+    passages = alone.passages(each, spans[at], position)
+    found.append(
+      passages.filter(passage => not placing.names_another(row, passage.tracks, position))
+    )
   }
 
   names = row.movements[position].names

@@ -114,6 +114,12 @@ fn labels_of(row: Row, played: Take) -> List<Label> {
   })
 }
 
+// Whether a track's name is listed, but not for this movement. Its numeral is then in doubt.
+pub fn names_another(row: Row, played: Take, position: Size) -> Bool {
+  labels_of(row, played)
+    .any(label => row.lists(label.key) and not row.movements[position].is_called(label.key))
+}
+
 // The I of a second act isn't the work's first movement, so no numeral there gives a position.
 fn starts_again(entries: [Entry]) -> Bool {
   is_in_parts = movements.has_parts_of_work(entries)

@@ -53,7 +53,7 @@ def write_list(albums):
         writer.writerow(["composer", "work", "movements", "shortest"])
         for composer, work in listed:
             names = f"A. Auteur{composer} = André Plume{composer}"
-            movements = "Allegro | Andante | Menuets = Menuet I + Menuet II | *Finale"
+            movements = "Allegro | Andante | Menuets = Menuet I + Menuet II | *Finale = Allegro"
             writer.writerow([names, f"Sinfonie Nr. {work}, Op. {work}", movements, 20])
         writer.writerow(["Sibelius", "Finlandia", 1, ""])
     return set(listed)
