@@ -213,3 +213,24 @@ test "a set of variations is whole, and offers each, whatever comes before the f
       at => "Suite: {dances[at]} @A 5:00 {numbers[opening.size + at]}",
     )
 }
+
+test "a Ninth and its Finale aren't offered without the IVc that's next on their album" {
+  work = "Symphony No. 9, Op. 125"
+  row = "Beethoven,\"{work}\",Allegro | Molto vivace | *Adagio | *Finale,58"
+  written = "I. 15:30 | II. 12:00 | III. 16:00 | IVa. 6:30 | IVb. 14:00 | IVc. Prestissimo 4:00"
+  var tracks = issue("A", "Beethoven", work, written).map(track => Track { ..track, year: 1976 })
+  adagio = "{work}: Adagio @A 16:00 3"
+  expect offers(row, tracks, 68)
+    == ["{work} @A 68:00 1,2,3,4,5,6", adagio, "{work}: Finale @A 24:30 4,5,6"]
+
+  if each(true, false) {
+    tracks[5].year = 1977
+  } else {
+    for at, edit track in tracks {
+      track.year = none
+      track.title.add(if at < 5 { " (Live)" } else { " (Live, with applause)" })
+    }
+  }
+
+  expect offers(row, tracks, 65) == [adagio]
+}
