@@ -234,3 +234,46 @@ test "a Ninth and its Finale aren't offered without the IVc that's next on their
 
   expect offers(row, tracks, 65) == [adagio]
 }
+
+// How the last movement's three parts are written. Its row lets it end after the second.
+const ways_to_cut_a_finale = [
+  "IIa. | IIb. | IIc.",
+  "2.1 | 2.2 | 2.3",
+  "II. Finale (Part 1) | II. Finale (Part 2) | II. Finale (Part 3)",
+  "Presto | Chorus | Coda",
+  "II. Presto | III. Chorus | IV. Coda",
+  "Presto | Chorus | IIc.",
+  "Var. 7a. Finale | Var. 7b. Finale | Var. 7c. Finale",
+]
+
+// What keeps a track out of the performance before it.
+type Break = year | occasion | excerpt | conclusion | performers | one_performer
+
+test "nothing is offered that stops before the next part of its movement" {
+  row = "C,Suite,*Air | *Finale = Presto + Chorus = Presto + Chorus + Coda,"
+  var tracks = issue("A", "C", "Suite", "I. Air | {each(ways_to_cut_a_finale)}")
+  match each(Break.all) {
+    :year => tracks[3].year = 1977
+    :occasion => tracks[3].title.add(" (Live)")
+    :excerpt => tracks[3].title.add(" (excerpt)")
+    :conclusion => tracks[3].title.add(" (conclusion)")
+    :performers => tracks[3].performers = "Others"
+    :one_performer => tracks[3].performers = "Orchestra A; Other"
+  }
+
+  (tracks[3].disc, tracks[3].number) = each((1, 4), (2, 1), (2, 4))
+  expect offers(row, tracks, 60) == ["Suite: Air @A 5:00 1"]
+
+  // On another album, it says nothing about this one.
+  tracks[3].album.title = "B"
+  expect offers(row, tracks, 60)
+    == ["Suite @A 15:00 1,2,3", "Suite: Air @A 5:00 1", "Suite: Finale @A 10:00 2,3"]
+}
+
+test "parts hold their movement if the next track isn't a later part of it" {
+  next = each("IIa.", "IIb.", "II.", "Ic.", "IIIc.", "Applause")
+  var tracks = issue("A", "C", "Suite", "I. | IIa. | IIb. | {next}")
+  tracks[3].year = 1977
+  expect offers("C,Suite,Air | *Finale,", tracks, 60)[..2]
+    == ["Suite @A 15:00 1,2,3", "Suite: Finale @A 10:00 2,3"]
+}
