@@ -60,8 +60,9 @@ The station's list
   alone.
 - A movement isn't offered alone if the track next to it has some of it too, as with two tracks called
   IV, or IVa, IVb and IVd.
-- IVa and IVb don't hold IV if the next track is an excerpt called IVc, as with "(conclusion)". Their
-  performance is then an excerpt. Any other excerpt stays apart from the tracks before it.
+- A later part may be an excerpt, as with "IVc. (conclusion)", or start the next disc. It may also be
+  a later piece, such as the C of `A + B = A + B + C`. The performance before it "lacks part of" that
+  movement.
 - A shortest of 0 is allowed, and 12:3 means 12:03.
 
 Composers

@@ -30,6 +30,7 @@ type Draft {
 }
   claim @plan.spans.size == @takes.size
   claim every at, each in @takes { @basis.places(@plan.outline, each, @plan.spans[at]) }
+  claim if @basis is :listed(_) { takes.know_what_follows(@takes) }
 
 // Returns every performance, in order of composer and then of work. A list with any mistake is
 // refused whole.
@@ -391,7 +392,9 @@ fn drafts_of_row(row: Row, entries: [Entry]) -> List<Draft> {
   claim every entry: Entry { is_in_a_draft(entry, result) == entries.has(entry) }
 
   if entries.is_empty() { return [] }
-  all = takes.split(entries, lineup_of(entries, row.titles), placing.cutting_for(row))
+  all = takes.with_next_titles(
+    takes.split(entries, lineup_of(entries, row.titles), placing.cutting_for(row))
+  )
   plan = movements.Plan {
     outline: movements.Outline.of_names(row.movements.map(movement => movement.names[0])),
     spans: all.map(each => placing.spans_of(row, each)),

@@ -201,7 +201,7 @@ test "a row that matches no track adds nothing, and its line is known" {
 
 test "two parts aren't a whole movement if an excerpt goes on from them" {
   (last, verdicts) = each(
-    ("IIc. Presto (conclusion)", "A an excerpt"),
+    ("IIc. Presto (conclusion)", "A lacks part of II, A an excerpt"),
     ("I. Allegro (rehearsal)", "A 15:00, A an excerpt"),
     ("III. Applause", "A 15:00, A an excerpt"),
   )

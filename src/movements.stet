@@ -5,8 +5,9 @@ import ./takes { Entry, Take }
 import ./titles { Title }
 import ./tokens
 
-// How much of a listed movement a track has. Parts are counted from 1, and a fragment is a named
-// piece that lacks the others. In a work that isn't listed, IVa is a movement of the outline.
+// How much of a listed movement a track has. Parts are counted from 1. A fragment is a named piece
+// that lacks the others, or a part whose sequel is in another take. In a work that isn't listed,
+// IVa is a movement of the outline.
 pub type Share = whole | part(Size) | fragment
 
 // The movements `start..end`, by their positions in the work.

@@ -6,6 +6,7 @@ import ./movements { Outline, Span }
 import ./numbering { Number }
 import ./placing
 import ./takes { Take }
+import ./titles { Title }
 import ./works { Row }
 
 // What says which movements a work has. `alone` is for a listed movement that's a work of its own.
@@ -269,7 +270,14 @@ pub proof fn numerals_match_the_list(whole: Performance, row: Frozen<Row>, count
   each_movement_is_heard_once(whole, count - 1)
 }
 
-// The same tracks get the same verdict from a row, whatever else the library has.
+// Or it ends at IVb, and its album goes on to IVc.
+pub proof fn no_sequel_is_left_out(whole: Performance, next: Title) {
+  require whole.is_complete, whole.work.basis is :listed(_), whole.tracks.next_titles.has(next)
+  claim not placing.is_sequel(next, whole.spans[whole.spans.size - 1])
+}
+
+// The same tracks, before the same next title, get the same verdict from a row, whatever else the
+// library has.
 pub proof fn other_albums_have_no_say(one: Performance, other: Performance) {
   require one.work.basis is :listed(_), one.work.basis == other.work.basis
   require one.tracks == other.tracks

@@ -1,5 +1,5 @@
 // Works out which of a listed work's movements each track holds. It sees only the work's row and
-// one take, so no other album has a say.
+// one take, with the title that follows it, so no other album has a say.
 import ./movements { Share, Span }
 import ./numerals { Count, Numeral }
 import ./takes { Entry, Take }
@@ -32,14 +32,40 @@ pub spec fn goes_by_numerals(row: Row, entries: [Entry]) -> Bool {
 }
 
 // A V of four can't be placed.
-pub spec fn is_span_of(span: Span?, numeral: Numeral, movement_count: Int) -> Bool {
+pub spec fn is_span_of(
+  span: Span?,
+  numeral: Numeral,
+  movement_count: Int,
+  may_be_cut: Bool,
+) -> Bool {
   match span {
     none => numeral.last > movement_count
     some(held) => numeral.last <= movement_count
       and held.start == numeral.first - 1
       and held.end == numeral.last
-      and if numeral.part is some(part) { held.share == :part(part) } else { held.share is :whole }
+      and if numeral.part is some(part) {
+        held.share == :part(part) or (may_be_cut and held.share is :fragment)
+      } else {
+        held.share is :whole
+      }
   }
+}
+
+// The title is a later part of the movement that this span is a part of.
+pub spec fn is_sequel(title: Title, span: Span?) -> Bool {
+  span is some(held)
+    and held.share is :part(part)
+    and title.numeral is some(numeral)
+    and numeral.first == held.end
+    and numeral.part is some(later)
+    and part < later
+}
+
+// Only a take's last part can be cut off from a later one.
+spec fn may_be_cut_off(played: Take, at: Int, numeral: Numeral) -> Bool {
+  at == played.entries.size - 1
+    and numeral.part is some(part)
+    and any title in played.next_titles { title.numeral?.part is some(later) and part < later }
 }
 
 // A track's span is none if it's an excerpt, or can't be placed.
@@ -53,10 +79,13 @@ pub fn spans_of(row: Row, played: Take) -> List<Span?> {
   claim if goes_by_numerals(row, played.entries) {
     every at, entry in played.entries {
       if numeral_in(row, entry.title, played.entries) is some(numeral) {
-        is_span_of(result[at], numeral, row.movements.size)
+        is_span_of(result[at], numeral, row.movements.size, may_be_cut_off(played, at, numeral))
       }
     }
   }
+
+  // The last track never passes for the end of a movement that goes on in the album's next.
+  claim every title in played.next_titles { not is_sequel(title, result[result.size - 1]) }
 
   entries = played.entries
   if entries.any(entry => entry.title.is_excerpt) { return List.filled(entries.size, none) }
@@ -76,7 +105,24 @@ pub fn spans_of(row: Row, played: Take) -> List<Span?> {
     spans.append(next_spans(row, labels[spans.size..], spans, priority))
   }
 
+  if spans[spans.size - 1] is some(last)
+      and played.next_titles.any(next => goes_on(row, played, last, next)) {
+    spans[spans.size - 1] = Span { ..last, share: :fragment }
+  }
+
   spans
+}
+
+// Whether `next` is a later part or piece of the movement in which the take ends.
+fn goes_on(row: Row, played: Take, last: Span, next: Title) -> Bool {
+  :part(part) = last.share else return false
+  if next.numeral is some(numeral) and numeral.part is some(later) and part < later {
+    own = played.entries[played.entries.size - 1].title.numeral
+    if numeral.first == last.end or numeral.first == own?.first { return true }
+  }
+
+  key = label_of(row, next, movements.has_titles_as_names(played), is_in_parts: false).key
+  row.movements[last.start].ways.any(way => part < way.size and way[part..].has(key))
 }
 
 // Only its length can show that a track which names no movement has them all.
@@ -95,23 +141,25 @@ fn labels_of(row: Row, played: Take) -> List<Label> {
 
   titles_are_names = movements.has_titles_as_names(played)
   is_in_parts = movements.has_parts_of_work(played.entries)
-  played.entries.map(entry => {
-    numeral = if is_in_parts { entry.title.in_part?.numeral } else { entry.title.numeral }
-    name = if titles_are_names { entry.title.work } else { entry.title.name }
+  played.entries.map(entry => label_of(row, entry.title, titles_are_names, is_in_parts))
+}
 
-    // "III-IV. Scherzo" has more than its name says.
-    key = if numeral?.first == numeral?.last { works.key_of(name) } else { "" }
-    if not row.has_names() or entry.title.variation_names.is_empty() {
-      return Label { numeral, part: numeral?.part, key }
-    }
+fn label_of(row: Row, title: Title, is_own_name: Bool, is_in_parts: Bool) -> Label {
+  numeral = if is_in_parts { title.in_part?.numeral } else { title.numeral }
+  name = if is_own_name { title.work } else { title.name }
 
-    // A theme may come before the first variation, so its number isn't its position.
-    keys = entry.title.variation_names.map(whole => works.key_of(whole))
-    match keys.first_where(whole => row.lists(whole)) {
-      some(whole) => Label { numeral: none, part: none, key: whole, is_variation: true }
-      none => Label { numeral: none, part: numeral?.part, key, is_variation: true }
-    }
-  })
+  // "III-IV. Scherzo" has more than its name says.
+  key = if numeral?.first == numeral?.last { works.key_of(name) } else { "" }
+  if not row.has_names() or title.variation_names.is_empty() {
+    return Label { numeral, part: numeral?.part, key }
+  }
+
+  // A theme may come before the first variation, so its number isn't its position.
+  keys = title.variation_names.map(whole => works.key_of(whole))
+  match keys.first_where(whole => row.lists(whole)) {
+    some(whole) => Label { numeral: none, part: none, key: whole, is_variation: true }
+    none => Label { numeral: none, part: numeral?.part, key, is_variation: true }
+  }
 }
 
 // Whether a track's name is listed, but not for this movement. Its numeral is then in doubt.
@@ -159,7 +207,7 @@ fn next_spans(row: Row, rest: [Label], placed: [Span?], priority: Priority) -> L
   claim 1 <= result.size <= rest.size
   claim if has_no_pieces(row) { result.size == 1 }
   claim if priority is :numerals_first and rest[0].numeral is some(numeral) {
-    is_span_of(result[0], numeral, row.movements.size)
+    is_span_of(result[0], numeral, row.movements.size, false)
   }
 
   label = rest[0]
@@ -182,8 +230,8 @@ fn next_spans(row: Row, rest: [Label], placed: [Span?], priority: Priority) -> L
 // The movement whose turn it is. A later part or piece may go on with the one before.
 fn next_movement(placed: [Span?], label: Label) -> Size {
   some(some(before)) = placed.last_where(span => span is not none) else return 0
-  goes_on = before.share is :fragment or (label.part else 1) > 1
-  if goes_on { before.end - 1 } else { before.end }
+  is_later = before.share is :fragment or (label.part else 1) > 1
+  if is_later { before.end - 1 } else { before.end }
 }
 
 // Movements that share a name are taken in turn.
@@ -213,5 +261,5 @@ fn share_of(label: Label) -> Share {
 pub fn cutting_for(row: Row) -> takes.Cutting {
   keys = row.movements.flat_map(movement => Set.of(movement.ways.flatten()).keys())
   shortest_repeat = if Set.of(keys).size < keys.size { row.movements.size } else { 1 }
-  takes.Cutting { shortest_repeat, keeps_parts_together: true, has_names: row.has_names() }
+  takes.Cutting { shortest_repeat, has_names: row.has_names() }
 }

@@ -1,7 +1,7 @@
 // Splits a work's tracks into takes. A take is the tracks of one performance on one album.
 import ./credits
 import ./discs { Extent }
-import ./export { Track }
+import ./export { Album, Track }
 import ./titles { Title }
 
 // A track, what was read from its title and its credits, and the extent of its disc.
@@ -14,7 +14,13 @@ pub fn Entry.new(take track: Track, extent: Extent) -> Entry {
 // Singers may take turns, but nobody can replace a player of a concerto or a quartet.
 pub type Lineup = changing | fixed
 
-pub type Take { pub readonly entries: List<Entry>, pub readonly lineup: Lineup }
+pub type Take {
+  pub readonly entries: List<Entry>,
+  pub readonly lineup: Lineup,
+  // In a listed work, the title of the album's next track, if that starts another of its takes.
+  // Albums with one title and no id may have several.
+  pub readonly next_titles: List<Title> = [],
+}
   // Movements from different performances are never mixed.
   claim is_one_performance(@entries, @lineup)
 
@@ -112,21 +118,83 @@ fn has_one_cast(entries: [Entry], lineup: Lineup) -> Bool {
       or entries.any(tutti => entries.all(entry => entry.names.all(name => tutti.names.has(name)))))
 }
 
-// Some albums go on counting their tracks on the next disc.
 fn follows(before: Entry, after: Entry) -> Bool {
+  is_adjacent(before, after)
+    and after.track.year == before.track.year
+    and after.title.occasion == before.title.occasion
+}
+
+// Some albums go on counting their tracks on the next disc.
+fn is_adjacent(before: Entry, after: Entry) -> Bool {
   step = after.track.number - before.track.number
-  is_adjacent = match after.track.disc - before.track.disc {
+  after.track.album == before.track.album and match after.track.disc - before.track.disc {
     0 => step == 1
     1 => before.track.number == before.extent.last
       and after.track.number == after.extent.first
       and (step == 1 or after.track.number == 1)
     else => false
   }
+}
 
-  is_adjacent
-    and after.track.album == before.track.album
-    and after.track.year == before.track.year
-    and after.title.occasion == before.title.occasion
+spec fn comes_next(earlier: Entry, later: Entry) -> Bool {
+  earlier.track.album == later.track.album and is_next(earlier, later)
+}
+
+// Each take has the title of any other that starts straight after it on its album.
+pub spec fn know_what_follows(all: [Take]) -> Bool {
+  every one in all {
+    every other in all {
+      if one.entries.last() is some(last)
+          and other.entries.first() is some(first)
+          and comes_next(last, first) {
+        one.next_titles.has(first.title)
+      }
+    }
+  }
+}
+
+pub fn with_next_titles(take all: List<Take>) -> List<Take> {
+  claim know_what_follows(result)
+  claim result.size == old all.size
+    and every at, each in result { each.entries == (old all)[at].entries }
+
+  firsts = all.map(each => each.entries[0])
+  by_spot = firsts.group_by(entry => spot_of(entry))
+  prove every first in firsts {
+    by_spot.get(spot_of(first)) is some(here) and here.has(first)
+  }
+
+  for at, edit each in all {
+    invariant every done in all[..at] {
+      every first in firsts {
+        if comes_next(done.entries[done.entries.size - 1], first) {
+          done.next_titles.has(first.title)
+        }
+      }
+    }
+
+    each.next_titles = titles_after(each.entries[each.entries.size - 1], by_spot)
+  }
+
+  all
+}
+
+fn spot_of(entry: Entry) -> (Album, Int, Int) {
+  (entry.track.album, entry.track.disc, entry.track.number)
+}
+
+fn titles_after(last: Entry, by_spot: Map<(Album, Int, Int), List<Entry>>) -> List<Title> {
+  claim every next: Entry {
+    if comes_next(last, next) and by_spot.get(spot_of(next)) is some(here) and here.has(next) {
+      result.has(next.title)
+    }
+  }
+
+  (album, disc, number) = spot_of(last)
+  near = (by_spot.get((album, disc, number + 1)) else [])
+    + (by_spot.get((album, disc + 1, 1)) else [])
+    + (by_spot.get((album, disc + 1, number + 1)) else [])
+  near.filter(entry => is_adjacent(last, entry)).map(entry => entry.title)
 }
 
 pub spec fn is_in_a_take(entry: Entry, all: [Take]) -> Bool {
@@ -140,9 +208,7 @@ pub spec fn is_in_a_part(entry: Entry, parts: [List<Entry>]) -> Bool {
 // What a listed work changes in where a take ends.
 pub data Cutting {
   shortest_repeat: Size = 1,  // Titles that come round sooner aren't another performance.
-  // An excerpt called IVc stays with IVa and IVb, which would otherwise pass for all of IV.
-  keeps_parts_together: Bool = false,
-  has_names: Bool = false,  // The list names the movements, so variations are counted apart.
+  has_names: Bool = false,    // The list names the movements, so variations are counted apart.
 }
 
 // The entries all belong to one work, and none repeats another's row.
@@ -169,7 +235,7 @@ fn by_album(entries: [Entry]) -> List<List<Entry>> {
 fn split_album(album: [Entry], lineup: Lineup, cutting: Cutting) -> List<Take> {
   claim every entry: Entry { is_in_a_take(entry, result) == album.has(entry) }
 
-  linked = chains(album, cutting)
+  linked = chains(album)
   played = linked.flat_map(chain => split_repeats(chain, cutting.shortest_repeat))
   prove every entry: Entry { is_in_a_part(entry, played) == is_in_a_part(entry, linked) }
   runs = played.flat_map(run => split_restarts(run, cutting.has_names))
@@ -211,7 +277,7 @@ fn longest_cast(run: [Entry], lineup: Lineup) -> Size {
 
 // Links each track to the one before it. Two albums with one title and no id share track numbers,
 // and then a link is only made where there's no other that it could be.
-fn chains(album: [Entry], cutting: Cutting) -> List<List<Entry>> {
+fn chains(album: [Entry]) -> List<List<Entry>> {
   claim every entry: Entry { is_in_a_part(entry, result) == album.has(entry) }
 
   var all = List<List<Entry>>(), open = List<Size>()
@@ -227,8 +293,7 @@ fn chains(album: [Entry], cutting: Cutting) -> List<List<Entry>> {
     }
 
     spec earlier = all
-    links =
-      here.map(entry => open.filter(at => can_link(all[at][all[at].size - 1], entry, cutting)))
+    links = here.map(entry => open.filter(at => can_link(all[at][all[at].size - 1], entry)))
     claimed = links.flatten()
     open.clear()
     for position, entry in here {
@@ -249,19 +314,11 @@ fn chains(album: [Entry], cutting: Cutting) -> List<List<Entry>> {
   all
 }
 
-fn can_link(before: Entry, after: Entry, cutting: Cutting) -> Bool {
+fn can_link(before: Entry, after: Entry) -> Bool {
   follows(before, after)
     and not before.title.is_excerpt
-    and (not after.title.is_excerpt
-      or (cutting.keeps_parts_together and is_later_part(before, after)))
+    and not after.title.is_excerpt
     and (before.names == after.names or before.names.count(name => after.names.has(name)) >= 2)
-}
-
-fn is_later_part(before: Entry, after: Entry) -> Bool {
-  before.title.numeral?.first == after.title.numeral?.first
-    and before.title.numeral?.part is some(part)
-    and after.title.numeral?.part is some(later)
-    and part < later
 }
 
 // Splits a run of titles that's played several times over, even if they have no numerals.
