@@ -984,3 +984,37 @@ test "a list changes nothing for a work that has none of the tracks that it take
       .any(same => same.map(each => summary(each)) == of_work.map(each => summary(each)))
   }
 }
+
+const cello_sonata = "Cello Sonata in E minor, RV 40"
+
+fn slow_fast_slow_fast() -> List<Track> {
+  fixtures.issue(
+    "A",
+    "Vivaldi",
+    cello_sonata,
+    "Largo 3:00 | Allegro 2:50 | Largo 3:20 | Allegro 2:10",
+  )
+}
+
+test "Largo, Allegro, Largo, Allegro is one sonata" {
+  tracks = slow_fast_slow_fast()
+  expect fixtures.verdicts_with("", tracks) == ["A 11:20"]
+  expect offered(tracks, "6:00").is_empty()
+
+  other = fixtures.issue(
+    "B",
+    "Vivaldi",
+    cello_sonata,
+    "I. Largo | II. Allegro | III. Largo | IV. Allegro",
+  )
+  expect fixtures.verdicts_with("", tracks + other) == ["A 11:20", "B 20:00"]
+}
+
+test "it's two if the list or a numbered album has just Largo and Allegro" {
+  tracks = slow_fast_slow_fast()
+  expect fixtures.verdicts_with("Vivaldi,\"{cello_sonata}\",Largo | Allegro,", tracks)
+    == ["A 5:50", "A 5:30"]
+
+  other = fixtures.issue("B", "Vivaldi", cello_sonata, "I. Largo | II. Allegro")
+  expect fixtures.verdicts_with("", tracks + other) == ["A 5:50", "A 5:30", "B 10:00"]
+}
