@@ -1018,3 +1018,52 @@ test "it's two if the list or a numbered album has just Largo and Allegro" {
   other = fixtures.issue("B", "Vivaldi", cello_sonata, "I. Largo | II. Allegro")
   expect fixtures.verdicts_with("", tracks + other) == ["A 5:50", "A 5:30", "B 10:00"]
 }
+
+// What the library has, besides the album, that could say how long the work is.
+type Evidence = nothing | row | numbered_album | numbered_last_movement
+
+test "names that come round are one performance, unless the work is shown to be shorter" {
+  round = ["Largo", "Allegro", "Menuet"][..each(2, 3)].map(name => name.text())
+  names = List.filled(each(1, 2, 3), round).flatten()
+  (evidence, times) = (each(Evidence.all), each(1, 2, 3))
+  var tracks = fixtures.issue("A", "C", "Sonata", List.filled(times, names).flatten().join("|"))
+  with_numerals = List.filled_by(names.size, at => "{at + 1}. {names[at]}")
+  match evidence {
+    :nothing | :row => {}
+    :numbered_album => tracks.append(fixtures.issue("B", "C", "Sonata", with_numerals.join("|")))
+    :numbered_last_movement =>
+      tracks.append(fixtures.issue("B", "C", "Sonata", with_numerals[names.size - 1]))
+  }
+
+  row = if evidence is :row { "C,Sonata,{names.join("|")}," } else { "" }
+  found = regroup(tracks, fixtures.list_of(row))
+    .filter(each => each.tracks.entries[0].track.album.title == "A")
+  sizes = found.map(each => each.tracks.entries.size)
+  if evidence is :row | :numbered_album {
+    expect sizes == List.filled(times, names.size)
+  } else {
+    expect sizes == [times * names.size]
+  }
+
+  expect evidence is :numbered_last_movement or found.all(each => each.is_complete)
+}
+
+test "names that come round are two performances if anything else tells them apart" {
+  var tracks = fixtures.with_guests("Sonata", ["Rey", "Rey", "Rey", "Rey"])
+  change = each(0..7)
+  for at, edit track in tracks {
+    act = if change == 4 { "Act {1 + at % 2}: " } else { "" }
+    track.title = "Sonata: {act}{["Largo", "Allegro"][at % 2]}"
+    if at < 2 { continue }
+    match change {
+      0 => track.year = 1962
+      1 => track.title.add(" (Live)")
+      2 => track.performers = "{fixtures.loire}; Delorme"
+      3 => track.number += 1
+      5 => track.performers.add("; Delorme")  // A guest who joins replaces nobody.
+      else => {}
+    }
+  }
+
+  expect verdicts(tracks) == List.filled(if change < 5 { 2 } else { 1 }, "complete")
+}
