@@ -1,11 +1,10 @@
 # Notes
 
 ## Open questions
-- **Does the silence of `--gap` count against the time left?** The ticket only names the printed list,
-  but with `--gap 3`, a Fifth whose tracks add up to 30:00 ends at 30:06. Offering it for 30 minutes
-  would break rule 1, so the silence counts toward what fits, what's spare and which fit is closest.
-- **Should the screen's lengths include the silence too?** No rule needs that, so they don't. That
-  Fifth is listed as 30:00, with 0:54 spare of 31 minutes, and prints `Length: 30:06`.
+- **Does a change of singer tell apart names that come round?** Abend and Morgen by two singers, and
+  then by two others with the same orchestra, have always been two performances, and still are. So a
+  cantata of just Recitative, Aria, Recitative, Aria is cut in two if its singer changes halfway,
+  unless the list or a numbered album says how long it is. A guest who joins or leaves cuts nothing.
 
 ## Rules that must always hold
 1. Nothing offered runs even a second over the time that I typed, counting the silence between its
@@ -142,6 +141,8 @@ Performances and reissues
 - Two albums with one title and no id count as one. If they have a work on the same track numbers,
   with the same orchestra and conductor, neither is offered. Nor is a work that crosses discs, if the
   other album's disc is longer.
+- Names that come round are cut into the longest equal rounds that the work has room for, if the list
+  or a numbered album gives its length. Numerals, acts and books that come round always start again.
 - A piece in one track that's sung twice running by different singers, with the same orchestra and
   conductor, is one performance, which is incomplete because it repeats the title.
 - Tracks whose credits aren't one performance are divided from the start, each part as long as it

@@ -326,12 +326,24 @@ fn drafts_of_set(
   // The set is split first, so that taking one work out can't change the others.
   var found = split_set(entries)
   if chooser is some(by_row) { found = without_listed(found, by_row, edit listed) }
-  drafts = found.flat_map(of_work => drafts_of_work(takes.split(of_work, lineup_of(of_work))))
+  drafts = found.flat_map(of_work => drafts_of_work(takes_of(of_work)))
   prove every entry: Entry {
     is_in_a_draft(entry, drafts) == takes.is_in_a_part(entry, found)
   }
 
   drafts
+}
+
+// Unnumbered tracks may be several performances, if a numbered one shows that the work is shorter.
+fn takes_of(entries: [Entry]) -> List<Take> {
+  claim every entry: Entry { takes.is_in_a_take(entry, result) == entries.has(entry) }
+
+  lineup = lineup_of(entries)
+  all = takes.split(entries, lineup)
+  numbered = entries.count(entry => entry.title.numeral is not none)
+  if numbered == 0 or numbered == entries.size { return all }
+  movement_count = movements.count_numbered(all) else return all
+  takes.split(entries, lineup, takes.Cutting { movement_count })
 }
 
 fn split_set(entries: [Entry]) -> List<List<Entry>> {

@@ -317,9 +317,25 @@ fn nth(position: Size) -> Number? {
 
 fn has_full_numbering(labels: [List<Label>], is_sectioned: Bool) -> Bool {
   movements = numbered_movements(labels, is_sectioned)
-  not movements.is_empty() and labels.any(each => {
-    movements.all(known => each.any(label => label.number is some(n) and n.covers(known.place)))
-  })
+  not movements.is_empty() and labels.any(each => numbers_all(each, movements))
+}
+
+fn numbers_all(labels: [Label], movements: [Movement]) -> Bool {
+  movements.all(known => labels.any(label => label.number is some(n) and n.covers(known.place)))
+}
+
+// How many movements or parts there are in a take that numbers every one, if there's such a take.
+pub fn count_numbered(all: [Take]) -> Int? {
+  sections = sections_of(all, books_in(all).keys())
+  labels = all.map(each => labels_of(each, sections, Set()))
+  movements = numbered_movements(labels, sections is not :undivided)
+  labels
+    .filter_map(each => {
+      numerals = each.filter_map(label => label.number?.numeral)
+      if numerals.size < each.size or not numbers_all(each, movements) { return none }
+      numerals.sum(numeral => numeral.last - numeral.first + 1)
+    })
+    .min()
 }
 
 fn learn_names(edit names: Names, labels: [Label]) {

@@ -261,5 +261,5 @@ fn share_of(label: Label) -> Share {
 pub fn cutting_for(row: Row) -> takes.Cutting {
   keys = row.movements.flat_map(movement => Set.of(movement.ways.flatten()).keys())
   shortest_repeat = if Set.of(keys).size < keys.size { row.movements.size } else { 1 }
-  takes.Cutting { shortest_repeat, has_names: row.has_names() }
+  takes.Cutting { movement_count: row.movements.size, shortest_repeat, has_names: row.has_names() }
 }

@@ -205,8 +205,9 @@ pub spec fn is_in_a_part(entry: Entry, parts: [List<Entry>]) -> Bool {
   any part in parts { part.has(entry) }
 }
 
-// What a listed work changes in where a take ends.
+// What's known of a work that changes where a take ends.
 pub data Cutting {
+  movement_count: Int? = none,
   shortest_repeat: Size = 1,  // Titles that come round sooner aren't another performance.
   has_names: Bool = false,    // The list names the movements, so variations are counted apart.
 }
@@ -236,7 +237,7 @@ fn split_album(album: [Entry], lineup: Lineup, cutting: Cutting) -> List<Take> {
   claim every entry: Entry { is_in_a_take(entry, result) == album.has(entry) }
 
   linked = chains(album)
-  played = linked.flat_map(chain => split_repeats(chain, cutting.shortest_repeat))
+  played = linked.flat_map(chain => split_repeats(chain, cutting))
   prove every entry: Entry { is_in_a_part(entry, played) == is_in_a_part(entry, linked) }
   runs = played.flat_map(run => split_restarts(run, cutting.has_names))
   prove every entry: Entry { is_in_a_part(entry, runs) == is_in_a_part(entry, played) }
@@ -321,30 +322,59 @@ fn can_link(before: Entry, after: Entry) -> Bool {
     and (before.names == after.names or before.names.count(name => after.names.has(name)) >= 2)
 }
 
-// Splits a run of titles that's played several times over, even if they have no numerals.
-fn split_repeats(run: [Entry], shortest_repeat: Size) -> List<List<Entry>> {
+// Splits a run of titles that's played several times over.
+fn split_repeats(run: [Entry], cutting: Cutting) -> List<List<Entry>> {
   claim every entry: Entry { is_in_a_part(entry, result) == run.has(entry) }
 
+  starts = repeats_in(run, cutting)
+  var parts = List<List<Entry>>(), part = List<Entry>()
+  for at, entry in run {
+    if starts.has(at) { parts.push(replace(edit part, [])) }
+    part.push(entry)
+  }
+
+  parts.push(part)
+  parts
+}
+
+// The positions at which the work starts again.
+fn repeats_in(run: [Entry], cutting: Cutting) -> Set<Int> {
   labels = run.map(
     entry => (entry.title.book?.number, entry.title.section, entry.title.numeral, entry.title.name)
   )
-  period = List
-      .filled_by(run.size, at => at + 1)
-      .find_where(size => {
-        size >= min(shortest_repeat, run.size)
-          and run.size % size == 0
-          and labels[size..] == labels[..run.size - size]
-      })
-      .map(at => at + 1)
-    else panic("a run repeats after its own length")
+  periods = List.filled_by(run.size, at => at + 1).filter(size => {
+    size >= min(cutting.shortest_repeat, run.size)
+      and run.size % size == 0
+      and labels[size..] == labels[..run.size - size]
+  })
 
   // Tracks that all have one title are more likely to be movements that nobody named.
-  parts = run.chunks(if period == 1 { run.size } else { period }).list()
-  prove every entry: Entry {
-    run.has(entry) == any part in parts { part.has(entry) }
+  var period = periods.first() else panic("a run repeats after its own length")
+  if period == 1 { return Set() }
+
+  // Names alone may come round within a work, as in Largo, Allegro, Largo, Allegro.
+  if labels.all(label => label.2 is none and (label.0, label.1) == (labels[0].0, labels[0].1)) {
+    count = cutting.movement_count else return recasts_in(run, period)
+    period = periods.last_where(size => size <= count) else period
   }
 
-  parts.map(part => copy part)
+  Set.of(List.filled_by(run.size / period - 1, round => (round + 1) * period))
+}
+
+// The starts of the rounds in which one performer takes another's place.
+fn recasts_in(run: [Entry], period: Size) -> Set<Int> {
+  var starts = Set<Int>(), everyone = Set<Text>()
+  for start in 0..run.size by period {
+    cast = Set.of(run[start..start + period].flat_map(entry => entry.names))
+    if not cast.has_all(everyone) and not everyone.has_all(cast) {
+      starts.add(start)
+      everyone.clear()
+    }
+
+    everyone.add_all(cast)
+  }
+
+  starts
 }
 
 // Starts another take where the numerals go back to I, or to a movement that has been played.
