@@ -1067,3 +1067,49 @@ test "names that come round are two performances if anything else tells them apa
 
   expect verdicts(tracks) == List.filled(if change < 5 { 2 } else { 1 }, "complete")
 }
+
+test "an impromptu isn't offered under the name of another in its set" {
+  numbers = each("D. 899, Op. 90 No. #", "Op. 90 No. #, D. 899")
+  first = "Impromptu in C minor, {numbers.replace("#", "1")}"
+  third = "Impromptu in G-flat major, {numbers.replace("#", "3")}"
+  tracks = fixtures.issue("A", "Schubert", "", "{first} 10:00")
+    + fixtures.issue("B", "Schubert", "", "{third} 6:00")
+  list = fixtures.list_of(each("", "Schubert,\"{first}\",1,\nSchubert,\"{third}\",1,"))
+  all = regroup(tracks, list)
+  expect slots.narrow(recordings.fold(all), 7 * 60).map(offer => offer.editions[0].work.title)
+    == [third]
+  expect all.map(each => each.work.title) == [first, third]
+  expect unmatched_lines(list.rows, all).is_empty()
+}
+
+test "Op. 18 #1 is one quartet, and op. 18,2 and Op. 18 No. 2 are another" {
+  tracks = issue("A", numbered("String Quartet, Op. 18 #1", 4))
+    + issue("B", numbered("Streichquartett op. 18,2", 4))
+    + issue("C", numbered("String Quartet, Op. 18 No. 2", 4))
+  expect albums_by_work(tracks) == ["A", "B C"]
+  expect verdicts(tracks) == List.filled(3, "complete")
+}
+
+fn albums_by_work(tracks: List<Track>) -> List<Text> {
+  regroup(tracks)
+    .chunks_by(each => each.work.id)
+    .map(of_work => of_work.map(each => each.tracks.entries[0].track.album.title).join(" "))
+    .sorted()
+}
+
+test "a catalog number with a colon in it names a whole work" {
+  names: List<Text> = [
+    "Concerto, F. I:22",
+    "Má vlast, JB 1:112",
+    "Richard III, JB 1:70",
+    "Symphony No. 94, H. I:94",
+  ]
+  tracks = issue("A", numbered(names[0], 3))
+    + issue("B", numbered(names[1], 6))
+    + issue("C", [names[2]])
+    + issue("D", numbered(names[3], 4))
+  list = fixtures.list_of(each("", "Beethoven,\"{names[1]}\",6,"))
+  all = regroup(tracks, list)
+  expect all.map(each => (each.work.title, each.is_complete)) == names.map(name => (name, true))
+  expect unmatched_lines(list.rows, all).is_empty()
+}
