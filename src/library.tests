@@ -1113,3 +1113,73 @@ test "a catalog number with a colon in it names a whole work" {
   expect all.map(each => (each.work.title, each.is_complete)) == names.map(name => (name, true))
   expect unmatched_lines(list.rows, all).is_empty()
 }
+
+// @ is where the piece's number goes.
+const ways_to_number_a_set = [
+  "Op. 90@",
+  "D. 899@, Op. 90",
+  "D. 899, Op. 90@",
+  "Op. 90@, D. 899",
+  "Op. 90, D. 899@",
+  "Op. 90@ (D. 899)",
+  "K. 331/300i@, Op. 90",
+  "JB 1:107@, Op. 90",
+]
+
+const ways_to_number_a_piece = [" No. ", ", n° ", " #", ", #", "#", ","]
+
+test "pieces of a set are one work exactly when their numbers agree" (
+  set: u8,
+  drawn: [(u8, u8); 3],
+  has_nicknames: Bool,
+) {
+  pieces = [drawn[0].0 % 3, drawn[1].0 % 3, drawn[2].0 % 3]
+  var tracks = List<Track>(), rows = Map<u8, Text>()
+  for at, (_, way) in drawn {
+    piece = "{ways_to_number_a_piece[way % ways_to_number_a_piece.size]}{pieces[at] + 1}"
+    work = "Sonata, {ways_to_number_a_set[set % ways_to_number_a_set.size].replace("@", piece)}"
+    nickname = if has_nicknames { [": Spring", ": Printemps", ""][at] } else { "" }
+    tracks.append(issue("{at}", numbered(work + nickname, 2)))
+    rows[pieces[at]] = "Beethoven,\"{work}\",2,"
+  }
+
+  list = fixtures.list_of(each("", rows.values().join("\n")))
+  all = regroup(tracks, list).sorted_by(each => each.tracks.entries[0].track.album.title[..])
+  expect all.size == 3 and unmatched_lines(list.rows, all).is_empty()
+  for at, one in all {
+    expect one.is_complete
+    for position, other in all {
+      expect (one.work.id == other.work.id) == (pieces[at] == pieces[position])
+    }
+  }
+}
+
+test "a piece's number in an opus doesn't part it from titles that lack the opus" {
+  full = "Concerto No. 5, " + each("Op. 8 No. 1, RV 269", "RV 269, Op. 8 #1")
+  others = [
+    "Spring, RV 269",
+    "Concerto, Op. 8,1",
+    "Concerto, Op. 8 No. 1, RV 269",
+    "Concerto No. 5, RV 269",
+  ]
+  var tracks = issue("A", numbered(full, 3))
+  for other in others { tracks.append(issue(other, numbered(other, 2))) }
+  expect works_in(tracks).size == 1
+}
+
+test "a movement's number may come straight after a comma" {
+  way = each("#. Allegro", "#. Satz", "#e mouvement")
+  written = ["1", "2"].map(number => "Symphony, Op. 67,{way.replace("#", number)}")
+  expect offered(issue("A", written), "60:00") == ["A 18:00"]
+}
+
+test "the digits after a catalog's colon are no movement or part, wherever the number comes" {
+  group = each("Hob. I", "H. I", "H. VIIb", "H 7b", "JB 1", "JB1", "F. I", "F XI")
+  way = each("Sonata, @: #", "Sonata (@) - #", "Sonata, @, #", "Sonata: #, @")
+  written =
+    ["I. Air", "II. Gigue"].map(movement => way.replace("@", "{group}:94").replace("#", movement))
+  expect verdicts(issue("A", written)) == ["complete"]
+
+  overtures = ["1", "2"].map(number => "Overture, {group}:{number}")
+  expect works_in(issue("A", overtures)) == overtures
+}
