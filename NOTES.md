@@ -82,7 +82,8 @@ Works
 - A catalog number after the movement doesn't name the work, since each song of a cycle may have its
   own. So "Concerto in D minor: II. Largo, BWV 1043" joins any other "Concerto in D minor".
 - "(CD 1)" is read as a number in Debussy's catalog.
-- "Op. 9 No. 2" is a work, but "Nocturnes, Op. 9: No. 2" is a movement of the set.
+- "Op. 9 No. 2" is a work, but "Nocturnes, Op. 9: No. 2" is a movement of the set. "Op. 9/2" is the
+  same work, after any of a title's catalog numbers but a K.
 - A work of several movements takes its name only from tracks that say which movement they are, by
   numeral or by name. If none does, as with "Prelude in C" and then "Fugue in C", it's the first title
   of such an album. Other tracks stay under it as incomplete, and a search for their titles finds it.

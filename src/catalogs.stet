@@ -47,7 +47,13 @@ const by_prefix: Map<Text, Catalog> = Map.of_pairs(
 
 // `number` has one form however it was punctuated: "27/2" for Op. 27 No. 2, "16:52" for Hob.
 // XVI:52. It was written in the tokens `start..end`.
-pub data Mention { catalog: Catalog, number: Text, start: Int, end: Int }
+pub data Mention {
+  catalog: Catalog,
+  number: Text,
+  start: Int,
+  end: Int,
+  has_ordinal: Bool = false,  // It ends in "No. 2", "#2" or ",2".
+}
 
 pub fn find_all(title: Tokens) -> List<Mention> {
   var found = List<Mention>(), at = 0
@@ -85,12 +91,11 @@ fn read_mention(title: Tokens, start: Int) -> Mention? {
     at += 1
   }
 
-  if read_member(title, catalog, at) is some((member, after)) {
-    number.add("/{member}")
-    at = after
-  } else if title.is_attached(at)
-      and title.is_attached(at + 1)
-      and title.arabic(at + 1) is some(last) {
+  if title.is_attached(at) and title.is_attached(at + 1) and title.arabic(at + 1) is some(last) {
+    if title.text(at) == "/" and catalog is not :k {
+      return Mention { catalog, number: "{number}/{last}", start, end: at + 2 }
+    }
+
     // BWV 846-869 is a whole book and not its first piece. K. 331/300i is one work's two numbers.
     if title.text(at) == "-" { number.add("-{last}") }
     if title.text(at) is "-" | "/" {
@@ -98,7 +103,8 @@ fn read_mention(title: Tokens, start: Int) -> Mention? {
     }
   }
 
-  Mention { catalog, number, start, end: at }
+  (member, end) = read_member(title, at) else return Mention { catalog, number, start, end: at }
+  Mention { catalog, number: "{number}/{member}", start, end, has_ordinal: true }
 }
 
 // The D of "Sonata in D 1st movement" is a key, and the s of "Beethoven's 5th" is neither.
@@ -124,9 +130,20 @@ fn read_group(title: Tokens, catalog: Catalog, at: Int) -> (Text, Int)? {
   if title.arabic(after) is none { none } else { (group, after) }
 }
 
-// Reads which member of a set this is: the 2 of Op. 27 No. 2, "Op. 27, n° 2" or Op. 27/2.
-fn read_member(title: Tokens, catalog: Catalog, at: Int) -> (Int, Int)? {
-  if title.ordinal(title.skip(at, ",")) is some(found) { return found }
-  is_joined = title.text(at) == "/" and title.is_attached(at) and title.is_attached(at + 1)
-  if is_joined and catalog is not :k { (try title.arabic(at + 1), at + 2) } else { none }
+// Reads which member of a set this is: the 2 of Op. 27 No. 2, "Op. 27, n° 2", "Op. 27 #2" or
+// "op. 27,2".
+fn read_member(title: Tokens, at: Int) -> (Int, Int)? {
+  after_comma = title.skip(at, ",")
+  if title.ordinal(after_comma) is some(found) { return found }
+  if title.text(after_comma) == "#" { return (try title.arabic(after_comma + 1), after_comma + 2) }
+  if title.text(at) != "," or not title.is_attached(at + 1) { return none }
+
+  // "Op. 67,2. Andante" and "Op. 67,2e mouvement" are movements, and not works of their own.
+  is_movement = if title.text(at + 2) == "." {
+    title.is_word(at + 3) and title.roman(at + 3) is none
+  } else {
+    title.is_word(at + 2) and title.is_attached(at + 2)
+  }
+
+  if is_movement { none } else { (try title.arabic(at + 1), at + 2) }
 }

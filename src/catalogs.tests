@@ -8,6 +8,11 @@ test numbers_in {
   "Sonata, Op. 27 No. 2"              => "opus 27/2"
   "Sonate op.27, n° 2"                => "opus 27/2"
   "Sonate op. 27/2"                   => "opus 27/2"
+  "Sonata, Op. 27 #2"                 => "opus 27/2"
+  "Sonate op. 27,2"                   => "opus 27/2"
+  "Sonate op. 27,2. I. Adagio"        => "opus 27/2"
+  "Sonate op. 27, 2"                  => "opus 27"
+  "Sonate op. 27,2. Allegretto"       => "opus 27"
   "Sonata, Op. 81a"                   => "opus 81a"
   "Nocturne, Op. posth. 72 No. 1"     => "opus 72/1"
   "Nocturne, Op. posth."              => ""

@@ -102,25 +102,29 @@ pub fn recognize(titles: [Text], rows: [List<Text>]) -> Recognition {
 }
 
 // Returns at least one clue, best first. The number of "Arabesque No. 2, L. 66" is part of its
-// catalog clue, because a set's pieces may share a catalog number.
+// catalog clue, because a set's pieces may share a catalog number. So is the 3 of "D. 899, Op. 90
+// No. 3", though in "RV 269, Op. 8 No. 1" the first number is enough.
 fn clues_in(title: Tokens) -> List<Clue> {
   mentions = catalogs.find_all(title)
   outside = List
     .filled_by(title.size(), at => at)
     .filter(at => mentions.all(mention => at < mention.start or mention.end <= at))
   ordinal = outside.filter_map(at => title.ordinal(at)).last()?.0
+  any_member =
+    mentions.filter_map(mention => mention.number.cut('/').1.map(text => text.text())).last()
 
   var clues = List<Clue>()
   for catalog in Catalog.all {
     mention = mentions.last_where(each => each.catalog == catalog) else continue
     rank = 3 * Int(catalog)
-    (number, member) = mention.number.cut('/')
-    if member is not none { clues.push(Clue { rank, text: mention.number }) }
-    if (ordinal.map(n => "{n}") else member.map(text => text.text())) is some(piece) {
+    (number, own_member) = mention.number.cut('/')
+    member = own_member.map(text => text.text()) else any_member
+    if member is some(piece) { clues.push(Clue { rank, text: "{number}/{piece}" }) }
+    if (ordinal.map(n => "{n}") else member) is some(piece) {
       clues.push(Clue { rank: rank + 1, text: "{number} no {piece}" })
     }
 
-    if member is none { clues.push(Clue { rank: rank + 2, text: number }) }
+    if own_member is none { clues.push(Clue { rank: rank + 2, text: number }) }
   }
 
   clues.push(Clue { rank: 3 * Catalog.all.size, text: name_of(title, outside, ordinal) })

@@ -293,6 +293,7 @@ pub fn without_book(work: Str) -> Text {
 
 // A title that has "No. 6" already says which work it is, so what follows that is just a nickname.
 fn find_subtitle(title: Tokens, mentions: [catalogs.Mention], end: Int) -> Int? {
+  if mentions.any(mention => mention.has_ordinal) { return none }
   for at in 0..end {
     if title.ordinal(at) is not none { return none }
   }
