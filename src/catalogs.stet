@@ -28,6 +28,7 @@ pub table Catalog | prefixes: Str {
   bb              | "bb"
   fp              | "fp"
   sv              | "sv"
+  jb              | "jb"
   l               | "l"
   cd              | "cd"
   m               | "m"
@@ -38,6 +39,7 @@ pub table Catalog | prefixes: Str {
   p               | "p"
   r               | "r"
   z               | "z"
+  f               | "f"
   opus            | "op opus"
 }
 
@@ -82,6 +84,8 @@ fn read_mention(title: Tokens, start: Int) -> Mention? {
   if read_group(title, catalog, at) is some((group, after)) {
     number.add("{group}:")
     at = after
+  } else if catalog is :jb | :f {
+    return none  // An F is more often a key, and these two catalogs' numbers have a group.
   }
 
   number.add("{try title.arabic(at)}")
@@ -110,7 +114,9 @@ fn read_mention(title: Tokens, start: Int) -> Mention? {
 // The D of "Sonata in D 1st movement" is a key, and the s of "Beethoven's 5th" is neither.
 fn is_catalog_letter(title: Tokens, at: Int) -> Bool { title.text(at - 1) is not ("in" | "'") }
 
-// Reads the XVI of Hob. XVI:52, the 55:a of TWV 55:a2, or the N of MWV N 16.
+const subgroup_letters = ascii_set("abcdefgh")
+
+// Reads the XVI of Hob. XVI:52, the 1 of JB 1:112, the 55:a of TWV 55:a2, or the N of MWV N 16.
 fn read_group(title: Tokens, catalog: Catalog, at: Int) -> (Text, Int)? {
   if catalog is :twv and title.text(at + 1) == ":" and title.is_word(at + 2) {
     // A capital letter is a major key there, and a small one is a minor key.
@@ -119,7 +125,21 @@ fn read_group(title: Tokens, catalog: Catalog, at: Int) -> (Text, Int)? {
   }
 
   if catalog is :mwv and title.is_word(at) { return (title.text(at), at + 1) }
-  if catalog is not (:hob | :jw | :twv) { return none }
+  if catalog is :hob | :jw | :twv { return read_numbered_group(title, at) }
+  if catalog is not (:jb | :h | :f) { return none }
+
+  // "H. 48: 1. Rêveries" has a movement after its colon, and the F of "F. Liszt:2" is an initial.
+  (group, after) = try read_numbered_group(title, at)
+  is_numeral = title.arabic(at) is not none
+    or tokens.parse_roman(group.trim_chars(subgroup_letters)) is not none
+  if is_numeral and title.text(after - 1) == ":" and title.is_attached(after) {
+    (group, after)
+  } else {
+    none
+  }
+}
+
+fn read_numbered_group(title: Tokens, at: Int) -> (Text, Int)? {
   group =
     title.arabic(at).map(digits => tokens.format_roman(digits).lower_ascii()) else title.text(at)
   if title.arabic(at) is not none and title.is_attached(at + 1) and title.is_word(at + 1) {

@@ -29,6 +29,12 @@ test numbers_in {
   "Sonata, Hob.16/52"                 => "hob xvi:52"
   "Concerto, Hob. VIIb:1"             => "hob viib:1"
   "Concerto, Hob. 7b:1"               => "hob viib:1"
+  "Má vlast, JB 1:112"                => "jb i:112"
+  "Concerto, H. VIIb:1"               => "h viib:1"
+  "Concerto, F. I:22"                 => "f i:22"
+  "Symphonie, H. 48: 1. Rêveries"     => "h 48"
+  "Sonate en F 1er mouvement"         => ""
+  "Songs, arr. F. Liszt:2. Air"       => ""
   "Suite, TWV 55:a2"                  => "twv 55a:2"
   "Suite, TWV 55:A2"                  => "twv 55a+:2"
   "Symphony, MWV N 16"                => "mwv n:16"

@@ -46,13 +46,13 @@ pub fn find(title: Tokens, mentions: [Mention], is_among_movements: Bool = false
 
   for at in 0..title.size() {
     if mentions.any(mention => mention.start <= at < mention.end) { continue }
-    if read_numeral(title, at) is some(found) { return with_what_follows(title, found) }
+    if read_numeral(title, at) is some(found) { return with_what_follows(title, mentions, found) }
   }
 
   // "No. 3" is the last resort, since in "Concertos: No. 3, BWV 1048: I. Allegro" it's the work.
   for at in (mentions.last()?.end else 0)..title.size() {
     if title.is_divider(at - 1) and read_ordinal(title, at) is some(found) {
-      return with_what_follows(title, found)
+      return with_what_follows(title, mentions, found)
     }
   }
 
@@ -72,7 +72,7 @@ fn read_leading(title: Tokens, mentions: [Mention]) -> Found? {
   found = try single(try title.arabic(0), 0, 1)
   is_work = not mentions.is_empty()
     or title.words().any(word => work_endings.words().any(ending => word.ends_with(ending)))
-  if is_work { none } else { with_what_follows(title, found) }
+  if is_work { none } else { with_what_follows(title, mentions, found) }
 }
 
 // Finds "Act II" or "2e partie", and returns its number and where it starts.
@@ -96,7 +96,7 @@ pub fn find_book(title: Tokens, mentions: [Mention]) -> Found? {
   for at in 0..title.size() {
     book = read_counted(title, at, book_nouns) else continue
     if mentions.any(mention => mention.start < book.end and at < mention.end) { continue }
-    if read_on(title, book).end == book.end { return book }
+    if read_on(title, mentions, book).end == book.end { return book }
   }
 
   none
@@ -232,14 +232,14 @@ fn with_letter(title: Tokens, take found: Found) -> Found {
 }
 
 // One title can't say whose a part in brackets is, so it's read both ways.
-fn with_what_follows(title: Tokens, found: Found) -> Found {
-  read = read_on(title, found)
+fn with_what_follows(title: Tokens, mentions: [Mention], found: Found) -> Found {
+  read = read_on(title, mentions, found)
   var depth = 0
   for at in found.end..title.size() {
     if title.text(at) == "(" { depth += 1 }
     if title.text(at) == ")" and depth > 0 { depth -= 1 }
     if depth > 0 and read_named_part(title, at) is some(part) {
-      numeral = read_on(title, found, ignored: at).numeral
+      numeral = read_on(title, mentions, found, ignored: at).numeral
       return Found { ..read, in_part: InPart { part, numeral } }
     }
   }
@@ -249,7 +249,7 @@ fn with_what_follows(title: Tokens, found: Found) -> Found {
 
 // Adds the rest of a range, as in "III-IV." and "III. Allegro - IV. Presto", or a part that has
 // its own number, as in "III. Sequentia: 2. Tuba mirum" and "IV. b) Presto".
-fn read_on(title: Tokens, found: Found, ignored: Int? = none) -> Found {
+fn read_on(title: Tokens, mentions: [Mention], found: Found, ignored: Int? = none) -> Found {
   if found.numeral.part is not none { return found }
   first = found.numeral.first
   is_in_digits = title.items[found.start..found.end].any(token => token.kind is :number)
@@ -267,7 +267,8 @@ fn read_on(title: Tokens, found: Found, ignored: Int? = none) -> Found {
   }
 
   for at in end..title.size() {
-    if at == ignored { continue }
+    // The 112 of "II. Vltava, JB 1:112" isn't a part.
+    if at == ignored or mentions.any(mention => mention.start < at < mention.end) { continue }
     if last == first and read_part(title, at, is_first: at == joint) is some(part) {
       return Found { ..found, numeral: Numeral { first, last, part } }
     }

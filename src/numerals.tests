@@ -44,6 +44,7 @@ test numeral_in {
   "Symphony No. 9: IV.2 O Freunde"              => "4.2"
   "Symphony No. 9: IV.b O Freunde"              => "4.2"
   "Symphony No. 9: IV. Finale (Part 2)"         => "4.2"
+  "Symphony No. 9: IV. b. 2 Voices"             => "4.2"
   "Symphony No. 8: II. Part 2"                  => "2"
   "Oratorio: 14. Sinfonia to Part II"           => "14"
   "Requiem: III. Sequentia: No. 6, Lacrimosa"   => "3.6"
