@@ -1183,3 +1183,41 @@ test "the digits after a catalog's colon are no movement or part, wherever the n
   overtures = ["1", "2"].map(number => "Overture, {group}:{number}")
   expect works_in(issue("A", overtures)) == overtures
 }
+
+const under_karajan = "Berliner Philharmoniker (dir. Karajan)"
+const under_abbado = "Berliner Philharmoniker (dir. Abbado)"
+
+test "half a Fifth under Karajan and half under Abbado aren't one performance" {
+  var tracks = symphony("A", under_karajan, "I | II | III | IV")
+  for edit track in tracks[2..] { track.performers = under_abbado }
+  expect verdicts(tracks) == ["lacks III, IV", "lacks I, II"]
+  expect regroup(tracks).map(each => search.matches(each, search.keywords("abbado")))
+    == [false, true]
+}
+
+test "Karajan's Coriolan isn't a reissue of Abbado's" {
+  var tracks =
+    album("A", under_karajan, ["Coriolan, Op. 62"]) + album("B", under_abbado, ["Coriolan, Op. 62"])
+  (tracks[0].seconds, tracks[1].seconds) = (510, 513)
+  expect recordings.fold(regroup(tracks)).size == 2
+}
+
+test "half a Fifth of 1963 and half of 1977 aren't one performance" {
+  tracks =
+    symphony("A", "P", "I. (rec. 1963) | II. (rec. 1963) | III. (rec. 1977) | IV. (rec. 1977)")
+  expect verdicts(tracks) == ["lacks III, IV", "lacks I, II"]
+}
+
+test "two recordings of the Berceuse aren't one that plays it twice" {
+  work = "Berceuse, Op. 57"
+  (first, second) = each(("1946", "1958"), ("Take 1", "Take 2"))
+  tracks = fixtures.issue("A", "Chopin", "", "{work} ({first}) 4:30 | {work} ({second}) 4:40")
+    + fixtures.issue("B", "Chopin", "", "{work} 4:20")
+  expect offered(tracks, "5:00") == ["A 4:30", "A 4:40", "B 4:20"]
+  expect works_in(tracks) == [work]
+}
+
+test "two songs that were written in different years are one performance" {
+  songs = issue("A", ["Two Songs, Op. 3: I. Spring (1905)", "Two Songs, Op. 3: II. Autumn (1907)"])
+  expect offered(songs, "60:00") == ["A 18:00"]
+}
