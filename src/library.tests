@@ -1221,3 +1221,90 @@ test "two songs that were written in different years are one performance" {
   songs = issue("A", ["Two Songs, Op. 3: I. Spring (1905)", "Two Songs, Op. 3: II. Autumn (1907)"])
   expect offered(songs, "60:00") == ["A 18:00"]
 }
+
+// # is the conductor.
+const ways_to_credit_a_conductor = [
+  "Orchestre; #",
+  "Orchestre (dir. #)",
+  "Orchestre [Direction : #]",
+  "Orchestre (direction musicale #)",
+  "Orchestre (cond. #, 1963)",
+  "Orchestre (strings) (conductor: #)",
+  "Orchestre (cordes; DIR. #)",
+  "Orchestre; (conductor #)",
+  "Orchestre; # (direction et viole de gambe)",
+  "Orchestre; # (conductor, piano)",
+]
+
+test "a conductor counts the same wherever the credit has the name" {
+  (one, other) = ("Hélène Marchal", each("Hélène Marchal", "helene marchal", "Paul Rey"))
+  is_same = other != "Paul Rey"
+  first = each(ways_to_credit_a_conductor).replace("#", one)
+  second = each(ways_to_credit_a_conductor).replace("#", other)
+
+  var tracks = symphony("A", first, "I | II")
+  tracks[1].performers = second
+  found = regroup(tracks)
+  expect found[0].is_complete == is_same
+  expect found[0].performers().count("Marchal") == 1
+  expect search.matches(found[found.size - 1], search.keywords(other))
+
+  reissued = symphony("A", first, "I | II") + symphony("B", second, "I | II")
+  expect (recordings.fold(regroup(reissued)).size == 1) == is_same
+}
+
+test "rec. before a year means recorded" {
+  date = each("1963", "March 1963", "Berlin, 12/03/1963", "live 1963")
+  word = each("rec.", "Rec.", "REC")
+  (open, close) = each(("(", ")"), ("[", "]"))
+  tracks =
+    symphony("A", "P", "I. {open}{word} {date}{close} | II. (recorded {date}) | III. (rec. 1977)")
+  expect verdicts(tracks) == ["lacks III", "lacks I, II"]
+  expect verdicts(symphony("A", "P", "I. (Rec.) | II. Rec. Und da (1725)")) == ["complete"]
+}
+
+// The works of one movement, and of two. @ is what tells two recordings apart.
+const ways_to_mark_a_recording = [
+  ["Berceuse, Op. 57@"],
+  ["Berceuse@"],
+  ["Berceuse@, Op. 57 (Live)"],
+  ["Suite: Air@"],
+  ["Suite: I. Air@", "Suite: II. Gigue@"],
+  ["Suite@: I.", "Suite@: II."],
+  ["Suite, Op. 1: Air@", "Suite, Op. 1: Gigue@"],
+]
+
+const recording_marks = [
+  [" (1946)", " (1958)", " (1965)"],
+  [" (Take 1)", " [take 2]", " (TAKE 3)"],
+  ["", " (Take 2)", " (1958)"],
+]
+
+test "recordings of a track that come one after another are never joined, mixed or folded" {
+  (movements, marks) = (each(ways_to_mark_a_recording), each(recording_marks)[..each(2, 3)])
+  written = movements.flat_map(title => marks.map(mark => title.replace("@", mark)))
+  tracks = issue("A", written) + issue("B", movements.map(title => title.replace("@", "")))
+  found = regroup(tracks)
+  expect works_in(tracks) == works_in(tracks[written.size..])
+  expect found.map(each => each.tracks.entries.size)
+    == List.filled(written.size, 1) + [movements.size]
+  expect found.map(each => each.is_complete)
+    == List.filled(written.size, movements.size == 1) + [true]
+  expect recordings.fold(found).count(each => each.editions[0].spans[0]?.start == 0)
+    == marks.size + 1
+}
+
+test "a year only divides a performance where a track comes twice" {
+  (written, sizes) = each(
+    ("I. (1905) | II. (1907) | II. (1958)", "2 1"),
+    ("I. (Take 1) | I. (Take 2) | II.", "1 2"),
+    ("I. (Take 3) | II. (Take 1)", "2"),
+    ("I. (1946) | I. (1958) | II. | III. (1946)", "1 2 1"),
+    ("Air (1905) | Gigue | Air (1907)", "3"),
+    ("Air (BWV 1007) | Air (BWV 1008)", "2"),
+    ("Air (1946) | Air (1946)", "2"),
+    ("Air 1946 | Air 1958", "2"),
+  )
+  expect regroup(symphony("A", "P", written)).map(each => "{each.tracks.entries.size}").join(" ")
+    == sizes
+}
