@@ -150,6 +150,8 @@ Performances and reissues
   can be.
 - "Rey, Paul" is one performer, and so is "Paul Rey, flûte". A rare instrument counts as a performer
   in a list with only commas, unless it's in brackets.
+- A conductor's name in brackets ends at the bracket or at a number. After another role, as in
+  "(direction et clavecin : Rey)", it needs a capital. Merged credits give it outside the brackets.
 - Tracks with no credits count as one performance if they're consecutive.
 - A performance's credits name everyone who takes part, once each. They're one track's own words if
   it does that, and otherwise the names in order of appearance, with semicolons.

@@ -1,5 +1,7 @@
 // Reads who plays on a track, in a form that can be compared.
+import unicode
 import ./spelling
+import ./tokens { Token, Tokens }
 
 const roles = """
   conductor cond direction dir chef piano violin violon viola alto cello violoncelle harpsichord
@@ -34,14 +36,14 @@ pub fn merge(all: [Text]) -> Text {
 }
 
 fn read_credits(performers: Str) -> List<Credit> {
-  // A comma is inside a name in "Gould, Glenn", and wherever semicolons separate the names.
-  has_semicolons = spelling.without_brackets(performers).contains(";")
-  names = split_names(performers, ";/|&")
-    .flat_map(piece => if has_semicolons or is_inverted(piece) {
-      [piece]
+  names = split_credits(performers).flat_map(written => {
+    conductors = conductors_in(written)
+    if conductors.is_empty() {
+      [written]
     } else {
-      split_names(piece, ",")
-    })
+      [spelling.without_brackets(written)] + conductors
+    }
+  })
 
   names.filter_map(written => {
     words = spelling.name_words(written).filter(word => not role_words.has(word))
@@ -49,6 +51,63 @@ fn read_credits(performers: Str) -> List<Credit> {
     Credit { written: written.trim(), name: words.sorted().join(" ") }
   })
 }
+
+fn split_credits(performers: Str) -> List<Text> {
+  // A comma is inside a name in "Gould, Glenn", and wherever semicolons separate the names.
+  has_semicolons = spelling.without_brackets(performers).contains(";")
+  split_names(performers, ";/|&").flat_map(piece => if has_semicolons or is_inverted(piece) {
+    [piece]
+  } else {
+    split_names(piece, ",")
+  })
+}
+
+// Finds the Karajan of "Berliner Philharmoniker (dir. Karajan)".
+fn conductors_in(credit: Str) -> List<Text> {
+  if not credit.has('(') and not credit.has('[') { return [] }
+  closed = "{credit})"  // An export may cut a long credit short.
+  words = Tokens(closed)
+  var names = List<Text>(), is_in_brackets = false, role_at: Size? = none
+  for at, token in words.items {
+    if token.text is "(" | ")" or token.kind is :number {
+      if role_at.take() is some(role) {
+        names.append(names_between(closed, words.items[role + 1..at], token.start))
+      }
+
+      if token.kind is :mark { is_in_brackets = token.text == "(" }
+    } else if is_in_brackets
+        and role_at is none
+        and token.text is "dir" | "direction" | "cond" | "conductor" {
+      role_at = at
+    }
+  }
+
+  names
+}
+
+const lead_ins = ". : by musicale"
+const joiners = "and et from"
+
+// The names in what follows a conductor's role, up to the byte `end`. That may be more roles, as in
+// "(direction et viole de gambe)", so a name needs a capital unless it comes straight away.
+fn names_between(credit: Str, rest: [Token], end: Size) -> List<Text> {
+  start = rest.find_where(token => {
+    token.kind is :word
+      and not role_words.has(token.text)
+      and not lead_ins.words().has(token.text)
+      and not joiners.words().has(token.text)
+  }) else return []
+
+  var names = List<Text>()
+  for at, name in split_credits(credit[rest[start].start..end].trim_chars(separators)) {
+    is_straight_away = at == 0 and rest[..start].all(token => lead_ins.words().has(token.text))
+    if is_straight_away or name.chars.any(char => unicode.is_upper(char)) { names.push(name) }
+  }
+
+  names
+}
+
+const separators = ascii_set(" ,;")
 
 fn is_inverted(written: Str) -> Bool {
   text = spelling.without_brackets(written)
