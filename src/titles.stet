@@ -4,7 +4,7 @@ import ./catalogs
 import ./export { Track }
 import ./numerals { Count, InPart, Numeral }
 import ./spelling
-import ./tokens { Tokens }
+import ./tokens { Token, Tokens }
 
 pub data Book { number: Count, written: Text }
 
@@ -94,7 +94,7 @@ fn parse(written: Str, composer: Str, is_among_movements: Bool = false) -> Title
     }
 
     (start, end) = find_remark(text) else break
-    remarks.push(plain_words(text[start..end]))
+    remarks.push(spelled_out(plain_words(text[start..end])))
     text = text[..start].trim_end() + text[end..]
   }
 
@@ -124,6 +124,15 @@ pub fn plain_words(text: Str) -> List<Text> {
   Tokens(text).words().map(word => spelling.without_umlauts(word))
 }
 
+// "Rec." is only short for "recorded" beside a year, since it may be a recitative.
+fn spelled_out(take words: List<Text>) -> List<Text> {
+  if words.find("rec") is some(at) and words.any(word => is_year(word)) { words[at] = "recorded" }
+  words
+}
+
+// No catalog counts this high.
+fn is_year(word: Str) -> Bool { word.parse_digits(10) is some(year) and 1400 <= year < 2100 }
+
 fn says(remark: [Text], kind: Remark) -> Bool { remark.any(word => remark_of(word) == kind) }
 
 // Drops the start of "Beethoven: Symphony No. 5".
@@ -148,15 +157,15 @@ fn before_conclusion(text: Str) -> Text? {
 // Returns the bytes of a remark in brackets, or of one that ends the title, as "- Live" does.
 fn find_remark(text: Str) -> (Size, Size)? {
   title = Tokens(text)
-  var open: Int? = none, has_remark = false
+  var open: Int? = none
   for at, token in title.items {
     match token.text {
-      "(" => (open, has_remark) = (at, false)
-      ")" if open is some(first) and first > 0 and has_remark => {
+      "(" => open = at
+      ")" if open is some(first) and first > 0 and has_remark(title.items[first..at]) => {
         return (title.items[first].start, token.start + 1)
       }
       ")" => open = none
-      else => has_remark = has_remark or remark_of(token.text) is not none
+      else => {}
     }
   }
 
@@ -182,6 +191,10 @@ fn find_remark(text: Str) -> (Size, Size)? {
   }
 
   none
+}
+
+fn has_remark(in_brackets: [Token]) -> Bool {
+  spelled_out(in_brackets.map(token => token.text)).any(word => remark_of(word) is not none)
 }
 
 // What follows this divider may only start like a remark, as in "Cantata: Opening Chorus" or
