@@ -146,6 +146,11 @@ Performances and reissues
   or a numbered album gives its length. Numerals, acts and books that come round always start again.
 - A piece in one track that's sung twice running by different singers, with the same orchestra and
   conductor, is one performance, which is incomplete because it repeats the title.
+- Once a year or a take has told two tracks running apart, it marks that recording on all of the
+  album's tracks of the work. So I (1946), I (1958), II (1946), II (1958) are four performances, none
+  complete. Recordings with different marks only fold by their ISRCs, and no mark is in the work's name.
+- "Berceuse" and then "Berceuse (Take 2)" differ only in a take too. A year is from 1400 to 2099, and
+  may share its brackets with other words, as in "(Paris, 1946)".
 - Tracks whose credits aren't one performance are divided from the start, each part as long as it
   can be.
 - "Rey, Paul" is one performer, and so is "Paul Rey, flûte". A rare instrument counts as a performer

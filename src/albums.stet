@@ -4,13 +4,18 @@ import ./takes { Entry }
 import ./titles { Title }
 
 // The title is what was read from its track. Its album can only have it read as a range, if another
-// title there is bare, or make it an excerpt, if its conclusion is there.
+// title there is bare, or without its mark, if a title there has one, or make it an excerpt, if its
+// conclusion is there.
 pub spec fn is_title_of(title: Title, track: Track, all: [Track]) -> Bool {
-  alone = titles.of_track(track)
-  may_be_cut = has_conclusion(track.album, alone.plain(), all)
-  is_as_read(title, alone, may_be_cut)
+  is_reading_of(title, track, all, false)
+    or (has_mark(track.album, all) and is_reading_of(title, track, all, true))
+}
+
+spec fn is_reading_of(title: Title, track: Track, all: [Track], is_one_of_several: Bool) -> Bool {
+  may_be_cut = has_conclusion(track.album, titles.of_track(track).plain(), all)
+  is_as_read(title, titles.of_track(track, false, is_one_of_several), may_be_cut)
     or (has_bare_title(track.album, all)
-      and is_as_read(title, titles.of_track(track, is_among_movements: true), may_be_cut))
+      and is_as_read(title, titles.of_track(track, true, is_one_of_several), may_be_cut))
 }
 
 spec fn is_as_read(title: Title, read: Title, may_be_cut: Bool) -> Bool {
@@ -19,6 +24,10 @@ spec fn is_as_read(title: Title, read: Title, may_be_cut: Bool) -> Bool {
 
 spec fn has_bare_title(album: Album, all: [Track]) -> Bool {
   any track in all { track.album == album and titles.of_track(track).is_bare }
+}
+
+spec fn has_mark(album: Album, all: [Track]) -> Bool {
+  any track in all { track.album == album and titles.of_track(track).mark != "" }
 }
 
 spec fn has_conclusion(album: Album, plain: Title, all: [Track]) -> Bool {
@@ -35,25 +44,32 @@ data Spot { album: Album, disc: Int, number: Int, opens_disc: Bool }
 // It learns from every entry first, while each has the title that was read from its track alone.
 pub type Context {
   with_bare_titles: Set<Album>,
+  with_marks: Set<Album>,
   conclusions: Set<(Spot, Title)>,
   with_conclusions: Set<Album>,
 }
 
 pub spec fn Context.is_from(self, all: [Track]) -> Bool {
   (every album in @with_bare_titles { has_bare_title(album, all) })
+    and (every album in @with_marks { has_mark(album, all) })
     and every known in @conclusions { has_conclusion(known.0.album, known.1, all) }
 }
 
 pub fn Context.new() -> Context {
-  Context { with_bare_titles: Set(), conclusions: Set(), with_conclusions: Set() }
+  Context {
+    with_bare_titles: Set(),
+    with_marks: Set(),
+    conclusions: Set(),
+    with_conclusions: Set(),
+  }
 }
 
 pub fn Context.learn(edit self, entry: Entry) {
-  Track { album, disc, number, .. } = entry.track
+  album = entry.track.album
   if entry.title.is_bare { @with_bare_titles.add(album) }
+  if entry.title.mark != "" { @with_marks.add(album) }
   if entry.title.is_conclusion {
-    spot = Spot { album, disc, number, opens_disc: number == entry.extent.first }
-    @conclusions.add((spot, entry.title.plain()))
+    @conclusions.add((spot_of(entry), entry.title.plain()))
     @with_conclusions.add(album)
   }
 }
@@ -69,20 +85,69 @@ pub fn Context.reread_all(self, edit entries: List<Entry>) {
     }
   }
 
-  for edit entry in entries { @reread(edit entry) }
+  telling = @telling_marks(entries)
+  for edit entry in entries { @reread(edit entry, telling) }
 }
 
-fn Context.reread(self, edit entry: Entry) {
+// A mark on the tracks of one work, which is in plain words.
+data Mark { work: Text, mark: Text }
+
+// For each album, the marks of any two tracks running whose titles differ in nothing else.
+fn Context.telling_marks(self, entries: [Entry]) -> Map<Album, Set<Mark>> {
+  // Reading a title again is slow, so most are ruled out by their numerals first.
+  on_marked_albums = entries.filter(entry => @with_marks.has(entry.track.album))
+  candidates = marked_apart(on_marked_albums, entry => entry.title.numeral)
+  var telling = Map<Album, Set<Mark>>()
+  for entry in marked_apart(candidates, entry => music_of(entry)) {
+    telling.get_or_insert(entry.track.album, Set()).add(mark_of(entry))
+  }
+
+  telling
+}
+
+// The tracks that are next to one with the same key and another mark.
+fn marked_apart<K: Key + Copy>(entries: [Entry], key_of: fn(Entry) -> K) -> List<Entry> {
+  by_spot = entries.group_by(entry => (spot_of(entry), key_of(entry)))
+  var found = Set<Entry>()
+  for (_, key), here in by_spot {
+    next = spots_after(here[0]).flat_map(spot => by_spot.get((spot, key)) else [])
+    if next.is_empty() { continue }
+    both = here + next
+    if both.any(entry => entry.title.mark != here[0].title.mark) { found.extend(both) }
+  }
+
+  found.keys()
+}
+
+// All that its title says apart from its mark.
+fn music_of(entry: Entry) -> Title {
+  Title { ..titles.of_track(entry.track, is_one_of_several: true).plain(), mark: "" }
+}
+
+fn mark_of(entry: Entry) -> Mark { Mark { work: music_of(entry).work, mark: entry.title.mark } }
+
+fn Context.reread(self, edit entry: Entry, telling: Map<Album, Set<Mark>>) {
   // "Boléro" is only the start of the piece if "Boléro (fin)" is next.
   is_unfinished = @with_conclusions.has(entry.track.album)
     and spots_after(entry).any(spot => @conclusions.has((spot, entry.title.plain())))
 
   // Beside "2. Andante", "3. Allegro - 4. Allegro" is two more movements, and not a work's title.
-  if not entry.title.is_bare and @with_bare_titles.has(entry.track.album) {
-    entry.title = titles.of_track(entry.track, is_among_movements: true)
+  is_among_movements = not entry.title.is_bare and @with_bare_titles.has(entry.track.album)
+
+  // Beside "Berceuse (1958)", "Berceuse (1946)" is a recording of "Berceuse".
+  is_one_of_several = @with_marks.has(entry.track.album)
+    and telling.get(entry.track.album) is some(marks)
+    and marks.has(mark_of(entry))
+  if is_among_movements or is_one_of_several {
+    entry.title = titles.of_track(entry.track, is_among_movements, is_one_of_several)
   }
 
   if is_unfinished { entry.title.is_excerpt = true }
+}
+
+fn spot_of(entry: Entry) -> Spot {
+  Track { album, disc, number, .. } = entry.track
+  Spot { album, disc, number, opens_disc: number == entry.extent.first }
 }
 
 // Where the next track may be. Some albums go on counting their tracks on the next disc.

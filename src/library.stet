@@ -198,7 +198,15 @@ fn entries_by_composer(
     groups[positions[people[entry.track.composer]]].1.push(entry)
   }
 
-  for edit group in groups { context.reread_all(edit group.1) }
+  spec as_read = groups
+  for done, edit group in groups {
+    invariant groups.size == as_read.size and groups[done..] == as_read[done..]
+    invariant every reread in groups[..done] {
+      every each in reread.1 { is_read_from(each, old tracks) }
+    }
+
+    context.reread_all(edit group.1)
+  }
 
   groups
 }

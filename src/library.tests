@@ -97,6 +97,11 @@ const odd_titles = [
   "Suite, Op. 1, Book 1",
   "Suite, Op. 1, Book 2: I.",
   "Suite, Book 3, Op. 1: Air",
+  "Suite (1946)",
+  "Suite: Air (Take 2)",
+  "Suite: IIb. (1958)",
+  "Suite: Var. 1. Air",
+  "Suite: IIc.",
 ]
 
 const odd_credits = ["", "A", "A; B", "A; B; C", "A; B; D"]
@@ -1301,7 +1306,7 @@ test "a year only divides a performance where a track comes twice" {
     ("I. (Take 3) | II. (Take 1)", "2"),
     ("I. (1946) | I. (1958) | II. | III. (1946)", "1 2 1"),
     ("Air (1905) | Gigue | Air (1907)", "3"),
-    ("Air (BWV 1007) | Air (BWV 1008)", "2"),
+    ("I. Air (BWV 1007) | I. Air (BWV 1008)", "2"),
     ("Air (1946) | Air (1946)", "2"),
     ("Air 1946 | Air 1958", "2"),
   )

@@ -51,8 +51,8 @@ pub spec fn times_in(performance: Performance, editions: [Frozen<Performance>]) 
   editions.count(edition => edition.value == performance)
 }
 
-// What a presenter would notice: another work among a recording's albums, or another year or
-// occasion, though no ISRC says that it's the same recording.
+// What a presenter would notice: another work among a recording's albums, or another year, occasion
+// or take, though no ISRC says that it's the same recording.
 pub spec fn is_one_recording(recording: Recording) -> Bool {
   lead = recording.editions[0]
   every edition in recording.editions {
@@ -70,9 +70,18 @@ spec fn has_codes_of(edition: Performance, lead: Performance) -> Bool {
 
 // All of a take's tracks have its first one's year and occasion.
 spec fn is_other_session(edition: Performance, lead: Performance) -> Bool {
+  is_marked_apart = any own in edition.tracks.entries {
+    any original in lead.tracks.entries {
+      own.title.is_one_of_several
+        and original.title.is_one_of_several
+        and own.title.mark != original.title.mark
+    }
+  }
+
   edition.tracks.entries.first() is some(one)
     and lead.tracks.entries.first() is some(other)
-    and (one.title.occasion != other.title.occasion
+    and (is_marked_apart
+      or one.title.occasion != other.title.occasion
       or (one.track.year is some(year)
         and other.track.year is some(other_year)
         and year != other_year))
@@ -155,6 +164,10 @@ fn may_be_same_session(first: Performance, second: Performance) -> Bool {
   (one, other) = (first.tracks.entries[0], second.tracks.entries[0])
   one.title.occasion == other.title.occasion
     and (one.track.year is none or other.track.year is none or one.track.year == other.track.year)
+    and not first.tracks.entries.any(entry => {
+      entry.title.is_one_of_several
+        and second.tracks.entries.any(each => entry.title.is_rival_of(each.title))
+    })
 }
 
 fn has_same_timings(lead: Performance, other: Performance) -> Bool {

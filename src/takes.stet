@@ -24,8 +24,8 @@ pub type Take {
   // Movements from different performances are never mixed.
   claim is_one_performance(@entries, @lineup)
 
-// The tracks are side by side on one album, from one year and one occasion, and their credits
-// agree.
+// The tracks are side by side on one album, from one year and one occasion, no two are marked as
+// different recordings, and their credits agree.
 pub spec fn is_one_performance(entries: [Entry], lineup: Lineup) -> Bool {
   (every at in 1..entries.size { is_next(entries[at - 1], entries[at]) })
     and (every entry in entries {
@@ -33,7 +33,18 @@ pub spec fn is_one_performance(entries: [Entry], lineup: Lineup) -> Bool {
         and entry.track.year == entries[0].track.year
         and entry.title.occasion == entries[0].title.occasion
     })
+    and has_no_rivals(entries)
     and credits_agree(entries, lineup)
+}
+
+spec fn has_no_rivals(entries: [Entry]) -> Bool {
+  every one in entries {
+    every other in entries {
+      if one.title.is_one_of_several and other.title.is_one_of_several {
+        one.title.mark == other.title.mark
+      }
+    }
+  }
 }
 
 // Credits that differ have the same two performers throughout. In a fixed lineup, one track also
@@ -101,6 +112,11 @@ pub fn Take.of(take entries: List<Entry>, lineup: Lineup) -> Take? {
 
   for at in 1..entries.size {
     if not follows(entries[at - 1], entries[at]) { return none }
+  }
+
+  if entries.first_where(entry => entry.title.is_one_of_several) is some(marked)
+      and entries.any(entry => entry.title.is_rival_of(marked.title)) {
+    return none
   }
 
   if has_one_cast(entries, lineup) { Take { entries, lineup } } else { none }
@@ -237,8 +253,10 @@ fn split_album(album: [Entry], lineup: Lineup, cutting: Cutting) -> List<Take> {
   claim every entry: Entry { is_in_a_take(entry, result) == album.has(entry) }
 
   linked = chains(album)
-  played = linked.flat_map(chain => split_repeats(chain, cutting))
-  prove every entry: Entry { is_in_a_part(entry, played) == is_in_a_part(entry, linked) }
+  recorded = linked.flat_map(chain => split_rivals(chain))
+  prove every entry: Entry { is_in_a_part(entry, recorded) == is_in_a_part(entry, linked) }
+  played = recorded.flat_map(run => split_repeats(run, cutting))
+  prove every entry: Entry { is_in_a_part(entry, played) == is_in_a_part(entry, recorded) }
   runs = played.flat_map(run => split_restarts(run, cutting.has_names))
   prove every entry: Entry { is_in_a_part(entry, runs) == is_in_a_part(entry, played) }
   runs.flat_map(run => split_casts(run, lineup))
@@ -320,6 +338,25 @@ fn can_link(before: Entry, after: Entry) -> Bool {
     and not before.title.is_excerpt
     and not after.title.is_excerpt
     and (before.names == after.names or before.names.count(name => after.names.has(name)) >= 2)
+}
+
+// Starts another take at a track that's marked as another recording than one before it.
+fn split_rivals(run: [Entry]) -> List<List<Entry>> {
+  claim every entry: Entry { is_in_a_part(entry, result) == run.has(entry) }
+
+  var parts = List<List<Entry>>(), part = List<Entry>()
+  for entry in run {
+    if entry.title.is_one_of_several
+        and part.last_where(earlier => earlier.title.is_one_of_several) is some(marked)
+        and marked.title.is_rival_of(entry.title) {
+      parts.push(replace(edit part, []))
+    }
+
+    part.push(entry)
+  }
+
+  parts.push(part)
+  parts
 }
 
 // Splits a run of titles that's played several times over.

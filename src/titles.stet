@@ -23,11 +23,21 @@ pub data Title {
   variation_names: List<Text> = [],
   // Remarks that tell one performance from another, such as "live 1962", in plain words.
   occasion: Text = "",
+  // The years and takes in its other brackets, such as "1946" or "take 2".
+  mark: Text = "",
+  // Its album uses the mark, even an empty one, to tell recordings apart. The rest of the title is
+  // then read without it.
+  is_one_of_several: Bool = false,
   is_excerpt: Bool = false,
   is_conclusion: Bool = false,  // as in "Boléro (fin)", which is an excerpt too
 }
 
 pub fn Title.says_movement(self) -> Bool { @numeral is not none or not @name.is_empty() }
+
+// Whether they're marked as different recordings.
+pub fn Title.is_rival_of(self, other: Title) -> Bool {
+  @is_one_of_several and other.is_one_of_several and @mark != other.mark
+}
 
 // The music and the occasion that it names, however they're written.
 pub fn Title.plain(self) -> Title {
@@ -62,8 +72,12 @@ table remark_of(word: Str) -> Remark? {
 }
 
 // `is_among_movements` says that other titles on its album are bare.
-pub fn of_track(track: Track, is_among_movements: Bool = false) -> Title {
-  title = parse(track.title, track.composer, is_among_movements)
+pub fn of_track(
+  track: Track,
+  is_among_movements: Bool = false,
+  is_one_of_several: Bool = false,
+) -> Title {
+  title = parse(track.title, track.composer, is_among_movements, is_one_of_several)
 
   // A title such as "II. Andante" leaves it to the album to name the work.
   if not title.work.is_empty() { return title }
@@ -84,7 +98,12 @@ pub fn of_work(name: Str, composer: Str, has_movements: Bool) -> Title? {
   if is_work { title } else { none }
 }
 
-fn parse(written: Str, composer: Str, is_among_movements: Bool = false) -> Title {
+fn parse(
+  written: Str,
+  composer: Str,
+  is_among_movements: Bool = false,
+  is_one_of_several: Bool = false,
+) -> Title {
   var text = without_composer(unicode.nfkc(written), composer), remarks = List<List<Text>>()
   var is_conclusion = false
   loop {
@@ -98,7 +117,13 @@ fn parse(written: Str, composer: Str, is_among_movements: Bool = false) -> Title
     text = text[..start].trim_end() + text[end..]
   }
 
-  var title = split(text, is_among_movements)
+  var marks = List<Text>(), unmarked = copy text
+  while cut_mark(unmarked) is some((mark, rest)) {
+    marks.push(mark)
+    unmarked = rest
+  }
+
+  var title = split(if is_one_of_several { unmarked } else { text }, is_among_movements)
 
   // An album may number its applause as though it were a movement.
   if plain_words(title.name) is [word] and remark_of(word) == :applause {
@@ -110,6 +135,8 @@ fn parse(written: Str, composer: Str, is_among_movements: Bool = false) -> Title
   Title {
     ..title,
     occasion: remarks.filter(remark => says(remark, :occasion)).flatten().join(" "),
+    mark: marks.join(" "),
+    is_one_of_several,
     is_conclusion,
     is_excerpt: title.is_excerpt
       or is_conclusion
@@ -152,6 +179,35 @@ fn before_conclusion(text: Str) -> Text? {
   is_conclusion =
     title.text(open) == "(" and title.text(open + 1) is "conclusion" | "fin" | "end" | "ending"
   if is_conclusion { text[..title.items[open].start].trim_end() } else { none }
+}
+
+// Finds a year or a "Take 2" in brackets, and returns it and the text without it.
+fn cut_mark(text: Str) -> (Text, Text)? {
+  if not text.has('(') and not text.has('[') { return none }
+  title = Tokens(text)
+  var is_in_brackets = false
+  for at, token in title.items {
+    if token.text is "(" | ")" { is_in_brackets = token.text == "(" and at > 0 }
+    is_take = token.text == "take" and title.arabic(at + 1) is not none
+    if not is_in_brackets or not (is_take or is_year(token.text)) { continue }
+    end = if is_take { at + 2 } else { at + 1 }
+    mark = title.items[at..end].map(each => each.text).join(" ")
+    return (mark, without(text, title, at, end))
+  }
+
+  none
+}
+
+// Leaves out these tokens in brackets, with what joined them on, or the brackets if that's all.
+fn without(text: Str, title: Tokens, start: Int, end: Int) -> Text {
+  before = unicode.split_suffix_where(text[..title.items[start].start], char => is_joint(char)).0
+  after = text[(title.items.get(end)?.start else text.size)..]
+  if before.bytes.last() is not some('(' | '[') {
+    return if title.is_attached(end) { before + after } else { "{before} {after}" }
+  }
+
+  if title.text(end) == ")" { return before[..before.size - 1].trim_end() + after[1..] }
+  before + unicode.split_prefix_where(after, char => is_joint(char)).1
 }
 
 // Returns the bytes of a remark in brackets, or of one that ends the title, as "- Live" does.

@@ -42,13 +42,15 @@ test "the album names the work if the title doesn't" {
 
 const fragments = [
   "Op", "BWV", "Hob", "TWV", "No", "n°", "I", "IV", "IVb", "é", "a", "1", "2", "1000", "Act", "Mvt",
-  "Live", "extrait", ".", ",", ":", "-", "–", "/", "&", "(", ")", "[", "]", " ", " ", " - ", ": ",
+  "Live", "extrait", "rec", "Take", "1946", "Var", "JB", "F", "#", ".", ",", ":", "-", "–", "/",
+  "&", "(", ")", "[", "]", " ", " ", " - ", ": ",
 ]
 
 test "any text can be taken apart" (text: Text) { _ = parse(text, "") }
 
 test "any jumble of a title's parts can be taken apart" (choices: List<u8>) {
-  _ = parse(choices.map(choice => fragments[choice % fragments.size].text()).join(""), "")
+  written = choices.map(choice => fragments[choice % fragments.size].text()).join("")
+  _ = parse(written, "", is_one_of_several: each(false, true))
 }
 
 const songs = [
@@ -70,4 +72,20 @@ test "capitals never turn a song's words into a numeral" {
   song = each(songs)
   capitals = song.words().map(word => word[..1].upper_ascii() + word[1..]).join(" ")
   expect parse(start + capitals, "").numeral == parse(start + song, "").numeral
+}
+
+fn unmarked(written: Str) -> Text {
+  title = parse(written, "", is_one_of_several: true)
+  "{title.work} | {title.mark}"
+}
+
+test unmarked {
+  "Berceuse (1946), Op. 57"        => "Berceuse, Op. 57 | 1946"
+  "Berceuse [Take 2] (1844-1845)"  => "Berceuse | take 2 1844 1845"
+  "Berceuse (Op. 57, 1946)"        => "Berceuse (Op. 57) | 1946"
+  "Berceuse (1946, Paris)"         => "Berceuse (Paris) | 1946"
+  "Berceuse (Paris, 1946, Pleyel)" => "Berceuse (Paris, Pleyel) | 1946"
+  "Berceuse (Live, 1946)"          => "Berceuse | "
+  "Overture 1812 (BWV 1007)"       => "Overture 1812 (BWV 1007) | "
+  "(1946)"                         => "(1946) | "
 }
