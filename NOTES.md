@@ -22,6 +22,7 @@
 9. Apart from joining composers, the station's list changes nothing for a work that it doesn't name.
 10. Each printed track starts exactly the gap after the one before it ends.
 11. With no gap, everything is as it was before there was a `--gap`.
+12. What prints is the work or movement that its heading names.
 
 ## Other rules
 The export

@@ -1,4 +1,7 @@
 # Reviews
+Each review is as it was written. README.md lists the bugs that remain, and the owner has settled the
+questions: all stay as described here, except that a track is no longer played alone under another
+movement's name.
 
 ## 2027-01-09, at f3dc660
 I tried about 150 small libraries of realistic titles and credits, with and without a list of works;

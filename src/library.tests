@@ -1172,6 +1172,13 @@ test "a piece's number in an opus doesn't part it from titles that lack the opus
   expect works_in(tracks).size == 1
 }
 
+test "two numberings of one piece are one work if a row has both names" {
+  (one, other) = ("Quartet No. 62, Hob. III:77", "Quartet, Op. 76 No. 3, Hob. III:77")
+  tracks = issue("A", numbered(one, 2)) + issue("B", numbered(other, 2))
+  all = regroup(tracks, fixtures.list_of("Beethoven,\"{one} = {other}\",2,"))
+  expect all.map(each => each.work.title) == List.filled(2, one.text())
+}
+
 test "a movement's number may come straight after a comma" {
   way = each("#. Allegro", "#. Satz", "#e mouvement")
   written = ["1", "2"].map(number => "Symphony, Op. 67,{way.replace("#", number)}")
