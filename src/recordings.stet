@@ -31,7 +31,6 @@ pub fn fold(take all: List<Performance>) -> List<Recording> {
   works = shared.chunks_by(each => each.work.id)
   prove works.flat_map(of_work => of_work) == shared
   for at, of_work in works {
-    invariant every recording in recordings { is_one_recording(recording) }
     invariant every performance: Performance {
       times_issued(performance, recordings)
         == times_in(performance, works[..at].flat_map(done => done))

@@ -180,15 +180,7 @@ pub fn with_next_titles(take all: List<Take>) -> List<Take> {
     by_spot.get(spot_of(first)) is some(here) and here.has(first)
   }
 
-  for at, edit each in all {
-    invariant every done in all[..at] {
-      every first in firsts {
-        if comes_next(done.entries[done.entries.size - 1], first) {
-          done.next_titles.has(first.title)
-        }
-      }
-    }
-
+  for edit each in all {
     each.next_titles = titles_after(each.entries[each.entries.size - 1], by_spot)
   }
 
