@@ -156,17 +156,25 @@ spec fn comes_next(earlier: Entry, later: Entry) -> Bool {
   earlier.track.album == later.track.album and is_next(earlier, later)
 }
 
-// Each take has the title of any other that starts straight after it on its album.
+// Each take has the title of any other that starts straight after it on its album, and no title
+// but those.
 pub spec fn know_what_follows(all: [Take]) -> Bool {
   every one in all {
-    every other in all {
-      if one.entries.last() is some(last)
-          and other.entries.first() is some(first)
-          and comes_next(last, first) {
+    (every other in all {
+      if other.entries.first() is some(first) and is_after(one, first) {
         one.next_titles.has(first.title)
       }
-    }
+    })
+      and every title in one.next_titles {
+        any other in all {
+          other.entries.first() is some(first) and is_after(one, first) and first.title == title
+        }
+      }
   }
+}
+
+spec fn is_after(earlier: Take, later: Entry) -> Bool {
+  earlier.entries.last() is some(last) and comes_next(last, later)
 }
 
 pub fn with_next_titles(take all: List<Take>) -> List<Take> {
@@ -180,9 +188,21 @@ pub fn with_next_titles(take all: List<Take>) -> List<Take> {
     by_spot.get(spot_of(first)) is some(here) and here.has(first)
   }
 
-  for edit each in all {
+  prove every here in by_spot.values() {
+    every entry in here { firsts.has(entry) }
+  }
+
+  for at, edit each in all {
+    invariant every done in all[..at] {
+      every title in done.next_titles {
+        any first in firsts { is_after(done, first) and first.title == title }
+      }
+    }
+
     each.next_titles = titles_after(each.entries[each.entries.size - 1], by_spot)
   }
+
+  prove every at, first in firsts { all[at].entries.first() == first }
 
   all
 }
@@ -195,6 +215,14 @@ fn titles_after(last: Entry, by_spot: Map<(Album, Int, Int), List<Entry>>) -> Li
   claim every next: Entry {
     if comes_next(last, next) and by_spot.get(spot_of(next)) is some(here) and here.has(next) {
       result.has(next.title)
+    }
+  }
+
+  claim every title in result {
+    any next: Entry {
+      comes_next(last, next)
+        and next.title == title
+        and any here in by_spot.values() { here.has(next) }
     }
   }
 
