@@ -268,6 +268,7 @@ fn drafts_of(take entries: List<Entry>, rows: [Row], edit mistakes: List<Mistake
   var drafts = List<Draft>(), listed = List.filled(rows.size, List<Entry>())
   for done, group in groups {
     invariant listed.size == rows.size
+    invariant are_unlisted(drafts)  // It keeps the proof quick.
     invariant every entry: Entry {
       (is_in_a_draft(entry, drafts) or takes.is_in_a_part(entry, listed))
         == takes.is_in_a_part(entry, groups[..done])
@@ -278,6 +279,7 @@ fn drafts_of(take entries: List<Entry>, rows: [Row], edit mistakes: List<Mistake
 
   spec unlisted = drafts
   for at, row in rows {
+    invariant if at == 0 { drafts == unlisted }  // So does this.
     invariant every entry: Entry {
       is_in_a_draft(entry, drafts)
         == (is_in_a_draft(entry, unlisted) or takes.is_in_a_part(entry, listed[..at]))
