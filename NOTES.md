@@ -1,28 +1,20 @@
 # Notes
 
-## Open questions
-- **Does a change of singer tell apart names that come round?** Abend and Morgen by two singers, and
-  then by two others with the same orchestra, have always been two performances, and still are. So a
-  cantata of just Recitative, Aria, Recitative, Aria is cut in two if its singer changes halfway,
-  unless the list or a numbered album says how long it is. A guest who joins or leaves cuts nothing.
-
 ## Rules that must always hold
-1. Nothing offered runs even a second over the time that I typed, counting the silence between its
-   tracks, and no key that I typed is dropped so as to make the time longer.
-2. A performance is called complete only when it has every movement known for its work, whole, once
+1. I'm offered every complete performance that fits the time that I typed, and nothing else. Nothing
+   offered runs even a second over, counting the silence between its tracks.
+2. No key that I typed is dropped so as to make the time longer.
+3. A performance is called complete only when it has every movement known for its work, whole, once
    each and in order.
-3. Movements from different performances are never mixed, not even from two issues of one recording.
+4. Movements from different performances are never mixed, not even from two issues of one recording.
    README.md has the rule that tells performances apart by their credits.
-4. Every complete performance that fits the slot is offered, and no incomplete one is.
-5. What prints is the performance that I chose: all of its tracks, in playing order.
+5. What prints is the performance that I chose, of the work or movement that its heading names. It has
+   all of its tracks in playing order, and each starts exactly the gap after the one before it ends.
 6. No track of the export is silently lost.
 7. How one cell is encoded never changes how another is read.
 8. Whether a performance of a listed work is complete never depends on how another album cuts that
    work.
 9. Apart from joining composers, the station's list changes nothing for a work that it doesn't name.
-10. Each printed track starts exactly the gap after the one before it ends.
-11. With no gap, everything is as it was before there was a `--gap`.
-12. What prints is the work or movement that its heading names.
 
 ## Other rules
 The export
