@@ -1,20 +1,8 @@
 import ./export { Track }
-import ./fixtures { issue, list_of }
-import ./lengths
+import ./fixtures { issue, list_of, offers }
 import ./library
 import ./recordings
-import ./slots
 import ./tokens
-
-// Each offer's work, album, length and track numbers.
-fn offers(rows: Str, tracks: List<Track>, minutes: Int) -> List<Text> {
-  all = recordings.fold(library.regroup(tracks, list_of(rows)))
-  slots.narrow(all, 60 * minutes).flat_map(offer => offer.editions.map(each => {
-    entries = each.tracks.entries
-    numbers = entries.map(entry => "{entry.track.number}").join(",")
-    "{each.work.title} @{entries[0].track.album.title} {lengths.format(each.seconds)} {numbers}"
-  }))
-}
 
 test "a Ninth's finale is offered alone, and the whole symphonies as well" {
   work = "Symphony No. 9, Op. 125"
@@ -31,8 +19,8 @@ test "a Ninth's finale is offered alone, and the whole symphonies as well" {
     "{work} @F 64:00 1,2,3,4",
     "{work} @G 58:00 1",
   ]
-  expect offers(row, fixtures.ninths(), 30) == finales
-  expect offers(row, fixtures.ninths(), 90) == wholes + finales
+  expect offers(fixtures.ninths(), 30m, row).details() == finales
+  expect offers(fixtures.ninths(), 90m, row).details() == wholes + finales
 }
 
 test "an incomplete serenade has a whole first movement" {
@@ -47,13 +35,14 @@ test "an incomplete serenade has a whole first movement" {
     + issue("D", "Vivaldi", "Concerto, RV 269", "Allegro | Largo")
   expect fixtures.verdicts_with(rows, whole + half)[..2] == ["A 20:00", "B lacks Menuetto, Rondo"]
   expect fixtures.verdicts_with(rows, half)[0] == "B lacks Menuetto, Rondo"
-  expect offers(rows, whole + half + others, 5)
+  expect offers(whole + half + others, 5m, rows).details()
     == ["{work}: Allegro @A 5:00 1", "{work}: Allegro @B 5:00 1"]
 }
 
 // The track numbers of each Air that's played alone.
 fn airs_in(written: Str) -> Text {
-  offers("C,Suite,Prélude | *Air = Aria + Double | Gigue,", issue("A", "C", "Suite", written), 99)
+  offers(issue("A", "C", "Suite", written), 99m, "C,Suite,Prélude | *Air = Aria + Double | Gigue,")
+    .details()
     .filter(offer => offer.starts_with("Suite: Air"))
     .map(offer => (offer.cut_last(' ').1 else "").text())
     .join(" ")
@@ -83,14 +72,14 @@ test airs_in {
 
 test "a name that movements share may be played alone as any of them" {
   tracks = issue("A", "C", "Suite", "III. Allegro")
-  expect offers("C,Suite,Allegro | Air | *Finale = Allegro,", tracks, 5)
+  expect offers(tracks, 5m, "C,Suite,Allegro | Air | *Finale = Allegro,").details()
     == ["Suite: Finale @A 5:00 1"]
 }
 
 test "a quartet's movement may be in parts that don't credit everyone" {
   var tracks = issue("A", "C", "Quartet", "I | IIa. | IIb.")
   for at, edit track in tracks { track.performers += ["; Ax; Rey", "; Ax", "; Rey"][at] }
-  expect offers("C,Quartet,Air | *Gigue,", tracks, 10) == ["Quartet: Gigue @A 10:00 2,3"]
+  expect offers(tracks, 10m, "C,Quartet,Air | *Gigue,").details() == ["Quartet: Gigue @A 10:00 2,3"]
 }
 
 test "reissues fold, whole and alone, however the movement is cut" {
@@ -110,7 +99,7 @@ test "a starred Goldberg variation is that variation, and its album is whole" {
   names = ["Aria".text()] + List.filled_by(30, at => "Variation {at + 1}") + ["Aria da capo".text()]
   row = "Bach,\"{goldberg}\",{names.join("|").replace("Variation 25", "*Variation 25")},"
   tracks = issue("A", "Bach", goldberg, names.map(name => "{name} 2:00").join("|"))
-  expect offers(row, tracks, 3) == ["{goldberg}: Variation 25 @A 2:00 26"]
+  expect offers(tracks, 3m, row).details() == ["{goldberg}: Variation 25 @A 2:00 26"]
   expect fixtures.verdicts_with(row, tracks)[0] == "A 64:00"
 }
 
@@ -133,14 +122,15 @@ test "choosing Nimrod never plays Dorabella" {
   tracks = enigma_album("A", "Variation ")
     + issue("B", "Elgar", enigma, "Var. IX: Nimrod 4:00")
     + enigma_album("C", "")
-  expect offers(row, tracks, 5) == ["{enigma}: Nimrod @A 2:00 10", "{enigma}: Nimrod @B 4:00 1"]
+  expect offers(tracks, 5m, row).details()
+    == ["{enigma}: Nimrod @A 2:00 10", "{enigma}: Nimrod @B 4:00 1"]
   expect fixtures.verdicts_with(row, tracks)[0] == "A 30:00"
 }
 
 test "a compilation's first track isn't the Prélude if it's called Clair de lune" {
   suite = "Suite bergamasque, L. 75"
   row = "Debussy,\"{suite}\",*Prélude | Menuet | *Clair de lune | Passepied,"
-  expect offers(row, issue("A", "Debussy", suite, "I. Clair de lune"), 60).is_empty()
+  expect offers(issue("A", "Debussy", suite, "I. Clair de lune"), 60m, row).is_empty()
 }
 
 // Where a track's music is among the dances, how it's written, and what its album numbers it.
@@ -207,7 +197,7 @@ test "a set of variations is whole, and offers each, whatever comes before the f
   }) + List.filled_by(dances.size, at => variation(at, styles[at]))
 
   numbers = List.filled_by(written.size, at => "{at + 1}")
-  expect offers(row_after(opening), issue("A", "C", "Suite", written.join("|")), 60)
+  expect offers(issue("A", "C", "Suite", written.join("|")), 60m, row_after(opening)).details()
     == ["Suite @A {5 * written.size}:00 {numbers.join(",")}"] + List.filled_by(
       dances.size,
       at => "Suite: {dances[at]} @A 5:00 {numbers[opening.size + at]}",
@@ -220,7 +210,7 @@ test "a Ninth and its Finale aren't offered without the IVc that's next on their
   written = "I. 15:30 | II. 12:00 | III. 16:00 | IVa. 6:30 | IVb. 14:00 | IVc. Prestissimo 4:00"
   var tracks = issue("A", "Beethoven", work, written).map(track => Track { ..track, year: 1976 })
   adagio = "{work}: Adagio @A 16:00 3"
-  expect offers(row, tracks, 68)
+  expect offers(tracks, 68m, row).details()
     == ["{work} @A 68:00 1,2,3,4,5,6", adagio, "{work}: Finale @A 24:30 4,5,6"]
 
   if each(true, false) {
@@ -232,7 +222,7 @@ test "a Ninth and its Finale aren't offered without the IVc that's next on their
     }
   }
 
-  expect offers(row, tracks, 65) == [adagio]
+  expect offers(tracks, 65m, row).details() == [adagio]
 }
 
 // How the last movement's three parts are written. Its row lets it end after the second.
@@ -262,11 +252,11 @@ test "nothing is offered that stops before the next part of its movement" {
   }
 
   (tracks[3].disc, tracks[3].number) = each((1, 4), (2, 1), (2, 4))
-  expect offers(row, tracks, 60) == ["Suite: Air @A 5:00 1"]
+  expect offers(tracks, 60m, row).details() == ["Suite: Air @A 5:00 1"]
 
   // On another album, it says nothing about this one.
   tracks[3].album.title = "B"
-  expect offers(row, tracks, 60)
+  expect offers(tracks, 60m, row).details()
     == ["Suite @A 15:00 1,2,3", "Suite: Air @A 5:00 1", "Suite: Finale @A 10:00 2,3"]
 }
 
@@ -274,6 +264,6 @@ test "parts hold their movement if the next track isn't a later part of it" {
   next = each("IIa.", "IIb.", "II.", "Ic.", "IIIc.", "Applause")
   var tracks = issue("A", "C", "Suite", "I. | IIa. | IIb. | {next}")
   tracks[3].year = 1977
-  expect offers("C,Suite,Air | *Finale,", tracks, 60)[..2]
+  expect offers(tracks, 60m, "C,Suite,Air | *Finale,").details()[..2]
     == ["Suite @A 15:00 1,2,3", "Suite: Finale @A 10:00 2,3"]
 }

@@ -1,9 +1,12 @@
-// Tracks for the tests of several modules.
+// Tracks for the tests of several modules, and short ways to say what becomes of them.
 import ./discs
 import ./export { Album, Track }
-import ./lengths
+import ./lengths { Gap }
 import ./library
+import ./performances { Performance }
+import ./recordings
 import ./sheets { Sheet }
+import ./slots
 import ./takes { Entry }
 import ./tokens
 import ./works
@@ -87,6 +90,36 @@ pub fn ninths() -> List<Track> {
 // Each performance's album, and its length if it's complete, or else its flaw.
 pub fn verdicts_with(rows: Str, tracks: List<Track>) -> List<Text> {
   library.regroup(tracks, list_of(rows)).map(each => {
-    "{each.tracks.entries[0].track.album.title} {each.flaw() else lengths.format(each.seconds)}"
+    "{album_of(each)} {each.flaw() else lengths.format(each.seconds)}"
+  })
+}
+
+pub fn album_of(performance: Performance) -> Text {
+  performance.tracks.entries[0].track.album.title
+}
+
+// Each album's performance that's offered for a slot.
+pub type Offers { all: List<Frozen<Performance>> }
+
+// `rows` are those of the station's list.
+pub fn offers(tracks: List<Track>, slot: Duration, rows: Str = "", gap: Gap = 0) -> Offers {
+  all = recordings.fold(library.regroup(tracks, list_of(rows)))
+  Offers { all: slots.narrow(all, slot.seconds(), gap).flat_map(offer => offer.editions) }
+}
+
+pub fn Offers.is_empty(self) -> Bool { @all.is_empty() }
+
+pub fn Offers.albums(self) -> List<Text> { @all.map(each => album_of(each)) }
+
+// Each one's album and length, as in "A 25:00".
+pub fn Offers.lengths(self) -> List<Text> {
+  @all.map(each => "{album_of(each)} {lengths.format(each.seconds)}")
+}
+
+// Each one's work, album, length and track numbers, as in "Suite: Finale @A 25:00 4,5".
+pub fn Offers.details(self) -> List<Text> {
+  @all.map(each => {
+    numbers = each.tracks.entries.map(entry => "{entry.track.number}").join(",")
+    "{each.work.title} @{album_of(each)} {lengths.format(each.seconds)} {numbers}"
   })
 }

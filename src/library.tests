@@ -1,5 +1,4 @@
-import ./fixtures { album, symphony }
-import ./lengths
+import ./fixtures { album, issue, offers, symphony }
 import ./recordings
 import ./slots
 
@@ -554,7 +553,7 @@ test "two flutists with one pianist aren't one performance" {
 }
 
 // An album with performers of its own, whose tracks last nine minutes each.
-fn issue(name: Str, written: [Text]) -> List<Track> {
+fn nine_minute_album(name: Str, written: [Text]) -> List<Track> {
   tracks = album(name, "Players of {name}", written.map(title => title[..]))
   tracks.map(track => Track { ..track, seconds: 540 })
 }
@@ -568,14 +567,6 @@ fn works_in(tracks: List<Track>) -> List<Text> {
   regroup(tracks).chunks_by(each => each.work.id).map(of_work => of_work[0].work.title)
 }
 
-// The album and the length of each performance that's offered for a slot.
-fn offered(tracks: List<Track>, slot: Str) -> List<Text> {
-  seconds = lengths.parse(slot) else panic("the slot is a length")
-  slots.narrow(recordings.fold(regroup(tracks)), seconds)
-    .flat_map(recording => recording.editions)
-    .map(each => "{each.tracks.entries[0].track.album.title} {lengths.format(each.seconds)}")
-}
-
 const fifth = "Symphony No. 5, Op. 67"
 
 test "tracks that start with a number and a dot are movements of their album's work" {
@@ -585,24 +576,24 @@ test "tracks that start with a number and a dot are movements of their album's w
     "3. Allegro",
     "4. Allegro - Presto",
   ]
-  tracks = issue(fifth, written)
+  tracks = nine_minute_album(fifth, written)
   expect works_in(tracks) == [fifth]
   expect regroup(tracks)[0].tracks.entries.map(entry => entry.track.title) == written
-  expect offered(tracks, "36:00") == ["{fifth} 36:00"]
-  expect offered(tracks, "35:59").is_empty()
+  expect offers(tracks, 36m).lengths() == ["{fifth} 36:00"]
+  expect offers(tracks, 36m - 1s).is_empty()
 
-  with_single = tracks + issue("Matins", ["2. Andante con moto"])
+  with_single = tracks + nine_minute_album("Matins", ["2. Andante con moto"])
   expect verdicts(with_single) == ["lacks I", "complete"]
-  expect offered(with_single, "10:00").is_empty()
+  expect offers(with_single, 10m).is_empty()
 }
 
 test "a work's title may start with a number and a dot too" {
-  both = issue("A", numbered("1. Sinfonie", 4) + numbered("2. Sinfonie", 4))
+  both = nine_minute_album("A", numbered("1. Sinfonie", 4) + numbered("2. Sinfonie", 4))
   expect works_in(both) == ["1. Sinfonie", "2. Sinfonie"]
-  expect offered(both, "36:00") == ["A 36:00", "A 36:00"]
+  expect offers(both, 36m).lengths() == ["A 36:00", "A 36:00"]
   single = each("7. Sinfonie", "2. Ungarische Rhapsodie, S. 244")
-  expect works_in(issue("A", [single])) == [single]
-  expect verdicts(issue("A", [single])) == ["complete"]
+  expect works_in(nine_minute_album("A", [single])) == [single]
+  expect verdicts(nine_minute_album("A", [single])) == ["complete"]
 }
 
 // # is the movement's numeral.
@@ -655,7 +646,7 @@ test "a number and a dot start a work's title whenever something else in it says
     ("Suite", ", 3. Satz"),
     ("Suite", ": No. 3"),
   )
-  expect titles.of_track(issue("A", [start + work + movement])[0]).work == start + work
+  expect titles.of_track(nine_minute_album("A", [start + work + movement])[0]).work == start + work
 }
 
 fn lasting(minutes: [Int], tracks: [Track]) -> List<Track> {
@@ -663,25 +654,26 @@ fn lasting(minutes: [Int], tracks: [Track]) -> List<Track> {
 }
 
 test "neither the conclusion of a piece nor the track before it is the whole piece" {
-  tracks = lasting([15], issue("A", ["Boléro, M. 81"]))
-    + lasting([4], issue("B", ["Boléro, M. 81 (Conclusion)"]))
-    + lasting([10, 5], issue("C", ["Boléro, M. 81", "Boléro, M. 81 (fin)"]))
+  tracks = lasting([15], nine_minute_album("A", ["Boléro, M. 81"]))
+    + lasting([4], nine_minute_album("B", ["Boléro, M. 81 (Conclusion)"]))
+    + lasting([10, 5], nine_minute_album("C", ["Boléro, M. 81", "Boléro, M. 81 (fin)"]))
   expect works_in(tracks) == ["Boléro, M. 81"]
-  expect offered(tracks, "60:00") == ["A 15:00"]
-  expect offered(tracks, "14:59").is_empty()
+  expect offers(tracks, 60m).lengths() == ["A 15:00"]
+  expect offers(tracks, 15m - 1s).is_empty()
 }
 
 test "the conclusion of a finale isn't the finale, but a title may have such a word in it" {
   ninth = numbered("Symphony No. 9, Op. 125", 4)
-  whole = issue("A", ninth[..3] + ["{ninth[3]} Presto"])
-  cut = issue("B", ninth[..3] + ["{ninth[3]} Presto (conclusion)"])
-  expect offered(whole + cut, "60:00") == ["A 36:00"]
-  expect offered(issue("A", numbered("Quatuor pour la fin du temps", 8)), "72:00") == ["A 72:00"]
+  whole = nine_minute_album("A", ninth[..3] + ["{ninth[3]} Presto"])
+  cut = nine_minute_album("B", ninth[..3] + ["{ninth[3]} Presto (conclusion)"])
+  expect offers(whole + cut, 60m).lengths() == ["A 36:00"]
+  expect offers(nine_minute_album("A", numbered("Quatuor pour la fin du temps", 8)), 72m).lengths()
+    == ["A 72:00"]
 }
 
 test "a work that's cut before its conclusion is never offered, and keeps its name" {
   written = each(["Suite"], ["Suite, Op. 1"], ["Suite: Air", "Suite: Gigue"], ["I.", "II. Gigue"])
-  whole = issue("Suite", written.map(title => title.text()))
+  whole = nine_minute_album("Suite", written.map(title => title.text()))
   word = each("(conclusion)", "(Fin)", "(END)", "[ending]")
   (before, after) = each(("", ""), (" (Live)", ""), ("", " (Live)"), ("", " - 2015 Remaster"))
 
@@ -702,8 +694,8 @@ test "a work that's cut before its conclusion is never offered, and keeps its na
   })
 
   expect works_in(cut) == works_in(whole) and works_in(whole + cut) == works_in(whole)
-  expect offered(cut, "60:00").is_empty()
-  expect offered(whole + cut, "60:00") == offered(whole, "60:00")
+  expect offers(cut, 60m).is_empty()
+  expect offers(whole + cut, 60m).lengths() == offers(whole, 60m).lengths()
 }
 
 test "a track is an excerpt exactly when its own conclusion plays straight after it" {
@@ -715,7 +707,7 @@ test "a track is an excerpt exactly when its own conclusion plays straight after
         is_numbered_next = second == (first.0, first.1 + 1)
           or second == (first.0 + 1, first.1 + 1)
           or second == (first.0 + 1, 1)
-        tracks = placed_at([first, second], issue("A", ["Boléro", "Boléro (fin)"]))
+        tracks = placed_at([first, second], nine_minute_album("A", ["Boléro", "Boléro (fin)"]))
         expect verdicts(tracks + overture_at(other.0, other.1))
             .count(verdict => verdict == "an excerpt")
           == if is_numbered_next and not (first < other and other < second) { 2 } else { 1 }
@@ -725,7 +717,7 @@ test "a track is an excerpt exactly when its own conclusion plays straight after
 }
 
 test "a conclusion goes by the album and the title alone" {
-  var tracks = issue("A", ["Suite: II. Été", "Suite: II. Été (fin)"])
+  var tracks = nine_minute_album("A", ["Suite: II. Été", "Suite: II. Été (fin)"])
   change = each(0..9)
   match change {
     0 => tracks[1].title = "SUITE - 2. Ete (fin)"
@@ -745,13 +737,17 @@ test "a conclusion goes by the album and the title alone" {
 
 test "those words mean nothing unless they're alone in brackets at the end" {
   title = each("La fin", "Valse (fin de siècle)", "Song (The End)", "Air (fin) et Gigue")
-  expect works_in(issue("A", [title])) == [title]
-  expect verdicts(issue("A", [title])) == ["complete"]
+  expect works_in(nine_minute_album("A", [title])) == [title]
+  expect verdicts(nine_minute_album("A", [title])) == ["complete"]
 }
 
 test "two movements aren't the symphony because the other two share a track" {
-  tracks = issue(fifth, ["1. Allegro con brio", "2. Andante con moto", "3. Allegro - 4. Allegro"])
-  expect offered(tracks, "60:00") == ["{fifth} 27:00"]
+  tracks = nine_minute_album(fifth, [
+    "1. Allegro con brio",
+    "2. Andante con moto",
+    "3. Allegro - 4. Allegro",
+  ])
+  expect offers(tracks, 60m).lengths() == ["{fifth} 27:00"]
 }
 
 test "however an album of bare movements joins them, only all of it is offered" {
@@ -769,28 +765,29 @@ test "however an album of bare movements joins them, only all of it is offered" 
 
   // If every track has several movements, only a joint that can't end a work's title shows it.
   is_shown = written.any(title => title.count(".") == 1) or joint is "; " | " & "
-  expect offered(issue(fifth, written), "60:00")
+  expect offers(nine_minute_album(fifth, written), 60m).lengths()
     == if is_shown { ["{fifth} {9 * written.size}:00"] } else { [] }
 }
 
 test "a work's number and its movement's aren't two movements" {
   quartet: List<Text> = ["1. Quartett - 1. Allegro", "1. Quartett - 2. Presto"]
-  tracks = issue("1. Quartett", quartet) + issue(fifth, ["1. Allegro", "2. Andante"])
+  tracks = nine_minute_album("1. Quartett", quartet)
+    + nine_minute_album(fifth, ["1. Allegro", "2. Andante"])
   expect works_in(tracks) == ["1. Quartett", fifth]
   expect verdicts(tracks) == ["complete", "complete"]
 
   // Nor on an album of bare movements, unless they're joined as a range.
   (work, rest) =
     each(("1. Suite", ": 2. Air"), ("1. Suite", " - II. Air"), ("1. Sonate", " - 2. Air"))
-  expect works_in(issue(fifth, ["1. Allegro", work + rest])) == [work, fifth]
+  expect works_in(nine_minute_album(fifth, ["1. Allegro", work + rest])) == [work, fifth]
 }
 
 test "a second book is a whole work, and says which book it is" {
-  first = issue("A", numbered("Préludes, L. 123, Livre II", 12))
-  second = issue("B", numbered("Préludes, Livre II, L. 123", 12))
-  expect offered(first + second, "108:00") == ["A 108:00", "B 108:00"]
+  first = nine_minute_album("A", numbered("Préludes, L. 123, Livre II", 12))
+  second = nine_minute_album("B", numbered("Préludes, Livre II, L. 123", 12))
+  expect offers(first + second, 108m).lengths() == ["A 108:00", "B 108:00"]
   expect works_in(first + second) is [name] and name.contains("Livre II")
-  expect offered(first, "108:00") == ["A 108:00"]
+  expect offers(first, 108m).lengths() == ["A 108:00"]
   expect works_in(first) == ["Préludes, L. 123, Livre II"]
   expect works_in(second) == ["Préludes, Livre II, L. 123"]
 }
@@ -798,8 +795,11 @@ test "a second book is a whole work, and says which book it is" {
 test "a second book isn't whole beside a first, and a second act never is" {
   [first, second] = ["I", "II"].map(book => numbered("Paganini Variations, Op. 35, Book {book}", 3))
     else panic("there are two books")
-  expect offered(issue("A", first + second) + issue("B", second), "60:00") == ["A 54:00"]
-  expect verdicts(issue("A", numbered("Die Walküre, WWV 86B, Act II", 3))) == ["lacks 1/I"]
+  expect offers(nine_minute_album("A", first + second) + nine_minute_album("B", second), 60m)
+      .lengths()
+    == ["A 54:00"]
+  expect verdicts(nine_minute_album("A", numbered("Die Walküre, WWV 86B, Act II", 3)))
+    == ["lacks 1/I"]
 }
 
 // # is the book.
@@ -833,7 +833,7 @@ test "an album is complete exactly when it has every book that the library shows
         piece => "{ways_to_write_a_book[way]}{piece}".replace("#", "{book}")
       )
     )
-    tracks.append(issue("{at}", written))
+    tracks.append(nine_minute_album("{at}", written))
   }
 
   shown = Set.of(drawn.flat_map(each => each.0)).keys().sorted()
@@ -855,28 +855,33 @@ test "an album is complete exactly when it has every book that the library shows
 }
 
 test "any sign of another book keeps the first from being whole" {
-  first = issue("A", numbered("Studies, Op. 1, Book I", 2))
+  first = nine_minute_album("A", numbered("Studies, Op. 1, Book I", 2))
   other = each(
-    issue("B", ["Studies, Op. 1, Book II" + each("", ": II.", ": III.", ": Fugue", " (extrait)")]),
-    issue("Studies, Op. 1, Book II", ["I.", "II."]),
+    nine_minute_album("B", [
+      "Studies, Op. 1, Book II" + each("", ": II.", ": III.", ": Fugue", " (extrait)"),
+    ]),
+    nine_minute_album("Studies, Op. 1, Book II", ["I.", "II."]),
   )
-  expect offered(first + other, "60:00").is_empty()
+  expect offers(first + other, 60m).is_empty()
 }
 
 test "an album needn't say which book its pieces are in" {
   work = each("Studies, Op. 1, Book #", "Studies, Book #, Op. 1")
   (first, second) = each(("1", "2"), ("2", "2"))
   (one, other) = each(("I.", "II."), ("Air", "Gigue"))
-  tracks = issue("A", ["{work.replace("#", first)}: {one}", "{work.replace("#", second)}: {other}"])
-    + issue("B", ["Studies, Op. 1: {one}", "Studies, Op. 1: {other}"])
+  tracks = nine_minute_album("A", [
+    "{work.replace("#", first)}: {one}",
+    "{work.replace("#", second)}: {other}",
+  ]) + nine_minute_album("B", ["Studies, Op. 1: {one}", "Studies, Op. 1: {other}"])
   expect verdicts(tracks) == ["complete", "complete"]
 }
 
 test "books that don't share a catalog number are works of their own" {
   (first, second) = each(("", ""), (", L. 117", ", L. 123"))
   written = numbered("Préludes{first}, Livre I", 2) + numbered("Préludes{second}, Livre II", 2)
-  expect works_in(issue("A", written)) == ["Préludes{first}, Livre I", "Préludes{second}, Livre II"]
-  expect verdicts(issue("A", written)) == ["complete", "complete"]
+  expect works_in(nine_minute_album("A", written))
+    == ["Préludes{first}, Livre I", "Préludes{second}, Livre II"]
+  expect verdicts(nine_minute_album("A", written)) == ["complete", "complete"]
 }
 
 const mahler: List<(Text, Text)> = [
@@ -888,12 +893,14 @@ const mahler: List<(Text, Text)> = [
 ]
 
 test "Mahler's Fifth is whole with its three parts in brackets, but not with half a finale" {
-  in_parts = issue("A", mahler.map(((title, part)) => "{title} (Part {part})"))
+  in_parts = nine_minute_album("A", mahler.map(((title, part)) => "{title} (Part {part})"))
   plain = mahler.map(each => each.0)
-  cut = issue("C", plain[..4] + ["{plain[4]} (Part 1)"])
-  expect offered(in_parts, "45:00") == ["A 45:00"]
-  expect offered(in_parts + issue("B", plain) + cut, "45:00") == ["A 45:00", "B 45:00"]
-  expect verdicts(in_parts + issue("B", plain) + cut) == ["complete", "complete", "lacks V.2"]
+  cut = nine_minute_album("C", plain[..4] + ["{plain[4]} (Part 1)"])
+  expect offers(in_parts, 45m).lengths() == ["A 45:00"]
+  expect offers(in_parts + nine_minute_album("B", plain) + cut, 45m).lengths()
+    == ["A 45:00", "B 45:00"]
+  expect verdicts(in_parts + nine_minute_album("B", plain) + cut)
+    == ["complete", "complete", "lacks V.2"]
 }
 
 test "parts in brackets are the work's exactly when every track has one and no numeral repeats" {
@@ -993,25 +1000,15 @@ test "a list changes nothing for a work that has none of the tracks that it take
 const cello_sonata = "Cello Sonata in E minor, RV 40"
 
 fn slow_fast_slow_fast() -> List<Track> {
-  fixtures.issue(
-    "A",
-    "Vivaldi",
-    cello_sonata,
-    "Largo 3:00 | Allegro 2:50 | Largo 3:20 | Allegro 2:10",
-  )
+  issue("A", "Vivaldi", cello_sonata, "Largo 3:00 | Allegro 2:50 | Largo 3:20 | Allegro 2:10")
 }
 
 test "Largo, Allegro, Largo, Allegro is one sonata" {
   tracks = slow_fast_slow_fast()
   expect fixtures.verdicts_with("", tracks) == ["A 11:20"]
-  expect offered(tracks, "6:00").is_empty()
+  expect offers(tracks, 6m).is_empty()
 
-  other = fixtures.issue(
-    "B",
-    "Vivaldi",
-    cello_sonata,
-    "I. Largo | II. Allegro | III. Largo | IV. Allegro",
-  )
+  other = issue("B", "Vivaldi", cello_sonata, "I. Largo | II. Allegro | III. Largo | IV. Allegro")
   expect fixtures.verdicts_with("", tracks + other) == ["A 11:20", "B 20:00"]
 }
 
@@ -1020,7 +1017,7 @@ test "it's two if the list or a numbered album has just Largo and Allegro" {
   expect fixtures.verdicts_with("Vivaldi,\"{cello_sonata}\",Largo | Allegro,", tracks)
     == ["A 5:50", "A 5:30"]
 
-  other = fixtures.issue("B", "Vivaldi", cello_sonata, "I. Largo | II. Allegro")
+  other = issue("B", "Vivaldi", cello_sonata, "I. Largo | II. Allegro")
   expect fixtures.verdicts_with("", tracks + other) == ["A 5:50", "A 5:30", "B 10:00"]
 }
 
@@ -1031,13 +1028,13 @@ test "names that come round are one performance, unless the work is shown to be 
   round = ["Largo", "Allegro", "Menuet"][..each(2, 3)].map(name => name.text())
   names = List.filled(each(1, 2, 3), round).flatten()
   (evidence, times) = (each(Evidence.all), each(1, 2, 3))
-  var tracks = fixtures.issue("A", "C", "Sonata", List.filled(times, names).flatten().join("|"))
+  var tracks = issue("A", "C", "Sonata", List.filled(times, names).flatten().join("|"))
   with_numerals = List.filled_by(names.size, at => "{at + 1}. {names[at]}")
   match evidence {
     :nothing | :row => {}
-    :numbered_album => tracks.append(fixtures.issue("B", "C", "Sonata", with_numerals.join("|")))
+    :numbered_album => tracks.append(issue("B", "C", "Sonata", with_numerals.join("|")))
     :numbered_last_movement =>
-      tracks.append(fixtures.issue("B", "C", "Sonata", with_numerals[names.size - 1]))
+      tracks.append(issue("B", "C", "Sonata", with_numerals[names.size - 1]))
   }
 
   row = if evidence is :row { "C,Sonata,{names.join("|")}," } else { "" }
@@ -1077,8 +1074,7 @@ test "an impromptu isn't offered under the name of another in its set" {
   numbers = each("D. 899, Op. 90 No. #", "Op. 90 No. #, D. 899")
   first = "Impromptu in C minor, {numbers.replace("#", "1")}"
   third = "Impromptu in G-flat major, {numbers.replace("#", "3")}"
-  tracks = fixtures.issue("A", "Schubert", "", "{first} 10:00")
-    + fixtures.issue("B", "Schubert", "", "{third} 6:00")
+  tracks = issue("A", "Schubert", "", "{first} 10:00") + issue("B", "Schubert", "", "{third} 6:00")
   list = fixtures.list_of(each("", "Schubert,\"{first}\",1,\nSchubert,\"{third}\",1,"))
   all = regroup(tracks, list)
   expect slots.narrow(recordings.fold(all), 7 * 60).map(offer => offer.editions[0].work.title)
@@ -1088,9 +1084,9 @@ test "an impromptu isn't offered under the name of another in its set" {
 }
 
 test "Op. 18 #1 is one quartet, and op. 18,2 and Op. 18 No. 2 are another" {
-  tracks = issue("A", numbered("String Quartet, Op. 18 #1", 4))
-    + issue("B", numbered("Streichquartett op. 18,2", 4))
-    + issue("C", numbered("String Quartet, Op. 18 No. 2", 4))
+  tracks = nine_minute_album("A", numbered("String Quartet, Op. 18 #1", 4))
+    + nine_minute_album("B", numbered("Streichquartett op. 18,2", 4))
+    + nine_minute_album("C", numbered("String Quartet, Op. 18 No. 2", 4))
   expect albums_by_work(tracks) == ["A", "B C"]
   expect verdicts(tracks) == List.filled(3, "complete")
 }
@@ -1109,10 +1105,10 @@ test "a catalog number with a colon in it names a whole work" {
     "Richard III, JB 1:70",
     "Symphony No. 94, H. I:94",
   ]
-  tracks = issue("A", numbered(names[0], 3))
-    + issue("B", numbered(names[1], 6))
-    + issue("C", [names[2]])
-    + issue("D", numbered(names[3], 4))
+  tracks = nine_minute_album("A", numbered(names[0], 3))
+    + nine_minute_album("B", numbered(names[1], 6))
+    + nine_minute_album("C", [names[2]])
+    + nine_minute_album("D", numbered(names[3], 4))
   list = fixtures.list_of(each("", "Beethoven,\"{names[1]}\",6,"))
   all = regroup(tracks, list)
   expect all.map(each => (each.work.title, each.is_complete)) == names.map(name => (name, true))
@@ -1144,7 +1140,7 @@ test "pieces of a set are one work exactly when their numbers agree" (
     piece = "{ways_to_number_a_piece[way % ways_to_number_a_piece.size]}{pieces[at] + 1}"
     work = "Sonata, {ways_to_number_a_set[set % ways_to_number_a_set.size].replace("@", piece)}"
     nickname = if has_nicknames { [": Spring", ": Printemps", ""][at] } else { "" }
-    tracks.append(issue("{at}", numbered(work + nickname, 2)))
+    tracks.append(nine_minute_album("{at}", numbered(work + nickname, 2)))
     rows[pieces[at]] = "Beethoven,\"{work}\",2,"
   }
 
@@ -1167,14 +1163,14 @@ test "a piece's number in an opus doesn't part it from titles that lack the opus
     "Concerto, Op. 8 No. 1, RV 269",
     "Concerto No. 5, RV 269",
   ]
-  var tracks = issue("A", numbered(full, 3))
-  for other in others { tracks.append(issue(other, numbered(other, 2))) }
+  var tracks = nine_minute_album("A", numbered(full, 3))
+  for other in others { tracks.append(nine_minute_album(other, numbered(other, 2))) }
   expect works_in(tracks).size == 1
 }
 
 test "two numberings of one piece are one work if a row has both names" {
   (one, other) = ("Quartet No. 62, Hob. III:77", "Quartet, Op. 76 No. 3, Hob. III:77")
-  tracks = issue("A", numbered(one, 2)) + issue("B", numbered(other, 2))
+  tracks = nine_minute_album("A", numbered(one, 2)) + nine_minute_album("B", numbered(other, 2))
   all = regroup(tracks, fixtures.list_of("Beethoven,\"{one} = {other}\",2,"))
   expect all.map(each => each.work.title) == List.filled(2, one.text())
 }
@@ -1182,7 +1178,7 @@ test "two numberings of one piece are one work if a row has both names" {
 test "a movement's number may come straight after a comma" {
   way = each("#. Allegro", "#. Satz", "#e mouvement")
   written = ["1", "2"].map(number => "Symphony, Op. 67,{way.replace("#", number)}")
-  expect offered(issue("A", written), "60:00") == ["A 18:00"]
+  expect offers(nine_minute_album("A", written), 60m).lengths() == ["A 18:00"]
 }
 
 test "the digits after a catalog's colon are no movement or part, wherever the number comes" {
@@ -1190,10 +1186,10 @@ test "the digits after a catalog's colon are no movement or part, wherever the n
   way = each("Sonata, @: #", "Sonata (@) - #", "Sonata, @, #", "Sonata: #, @")
   written =
     ["I. Air", "II. Gigue"].map(movement => way.replace("@", "{group}:94").replace("#", movement))
-  expect verdicts(issue("A", written)) == ["complete"]
+  expect verdicts(nine_minute_album("A", written)) == ["complete"]
 
   overtures = ["1", "2"].map(number => "Overture, {group}:{number}")
-  expect works_in(issue("A", overtures)) == overtures
+  expect works_in(nine_minute_album("A", overtures)) == overtures
 }
 
 const under_karajan = "Berliner Philharmoniker (dir. Karajan)"
@@ -1223,15 +1219,18 @@ test "half a Fifth of 1963 and half of 1977 aren't one performance" {
 test "two recordings of the Berceuse aren't one that plays it twice" {
   work = "Berceuse, Op. 57"
   (first, second) = each(("1946", "1958"), ("Take 1", "Take 2"))
-  tracks = fixtures.issue("A", "Chopin", "", "{work} ({first}) 4:30 | {work} ({second}) 4:40")
-    + fixtures.issue("B", "Chopin", "", "{work} 4:20")
-  expect offered(tracks, "5:00") == ["A 4:30", "A 4:40", "B 4:20"]
+  tracks = issue("A", "Chopin", "", "{work} ({first}) 4:30 | {work} ({second}) 4:40")
+    + issue("B", "Chopin", "", "{work} 4:20")
+  expect offers(tracks, 5m).lengths() == ["A 4:30", "A 4:40", "B 4:20"]
   expect works_in(tracks) == [work]
 }
 
 test "two songs that were written in different years are one performance" {
-  songs = issue("A", ["Two Songs, Op. 3: I. Spring (1905)", "Two Songs, Op. 3: II. Autumn (1907)"])
-  expect offered(songs, "60:00") == ["A 18:00"]
+  songs = nine_minute_album("A", [
+    "Two Songs, Op. 3: I. Spring (1905)",
+    "Two Songs, Op. 3: II. Autumn (1907)",
+  ])
+  expect offers(songs, 60m).lengths() == ["A 18:00"]
 }
 
 // # is the conductor.
@@ -1295,7 +1294,8 @@ const recording_marks = [
 test "recordings of a track that come one after another are never joined, mixed or folded" {
   (movements, marks) = (each(ways_to_mark_a_recording), each(recording_marks)[..each(2, 3)])
   written = movements.flat_map(title => marks.map(mark => title.replace("@", mark)))
-  tracks = issue("A", written) + issue("B", movements.map(title => title.replace("@", "")))
+  tracks = nine_minute_album("A", written)
+    + nine_minute_album("B", movements.map(title => title.replace("@", "")))
   found = regroup(tracks)
   expect works_in(tracks) == works_in(tracks[written.size..])
   expect found.map(each => each.tracks.entries.size)

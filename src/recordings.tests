@@ -13,7 +13,8 @@ fn albums(tracks: List<Track>) -> Text {
     .join(" | ")
 }
 
-fn issue(name: Str, year: Int? = none, seconds: Int = 300, isrc: Str = "") -> List<Track> {
+// An album with three movements of one symphony. Each track's ISRC ends in its number.
+fn by_karajan(name: Str, year: Int? = none, seconds: Int = 300, isrc: Str = "") -> List<Track> {
   symphony(name, karajan, "I | II | III").map(track => Track {
     ..track,
     year,
@@ -27,36 +28,40 @@ fn played_by(performers: Str, tracks: [Track]) -> List<Track> {
 }
 
 test "the same performers and nearly the same timings are one recording" {
-  respelled = played_by("Karajan, Herbert von; BERLINER PHILHARMONIKER", issue("B", seconds: 305))
-  expect albums(issue("A", 1962) + respelled) == "A B"
-  expect albums(issue("A") + issue("B", seconds: 306)) == "A | B"
+  respelled =
+    played_by("Karajan, Herbert von; BERLINER PHILHARMONIKER", by_karajan("B", seconds: 305))
+  expect albums(by_karajan("A", 1962) + respelled) == "A B"
+  expect albums(by_karajan("A") + by_karajan("B", seconds: 306)) == "A | B"
 }
 
 test "other performers, another year or a concert are another recording" {
-  expect albums(issue("A") + played_by("Berliner Philharmoniker; Abbado", issue("B"))) == "A | B"
-  expect albums(played_by("", issue("A") + issue("B"))) == "A | B"
-  expect albums(issue("A") + issue("B", 1962) + issue("C", 1977)) == "A B | C"
-  live = issue("B").map(track => Track { ..track, title: "{track.title} (Live)" })
-  expect albums(issue("A") + live) == "A | B"
+  expect albums(by_karajan("A") + played_by("Berliner Philharmoniker; Abbado", by_karajan("B")))
+    == "A | B"
+  expect albums(played_by("", by_karajan("A") + by_karajan("B"))) == "A | B"
+  expect albums(by_karajan("A") + by_karajan("B", 1962) + by_karajan("C", 1977)) == "A B | C"
+  live = by_karajan("B").map(track => Track { ..track, title: "{track.title} (Live)" })
+  expect albums(by_karajan("A") + live) == "A | B"
 }
 
 test "real ISRCs join albums whatever their credits say" {
   translated = "Orchestre philharmonique de Berlin"
   expect albums(
-    issue("A", isrc: "DEF05620001") + played_by(translated, issue("B", isrc: "DEF05620001"))
+    by_karajan("A", isrc: "DEF05620001")
+      + played_by(translated, by_karajan("B", isrc: "DEF05620001"))
   ) == "A B"
-  expect albums(issue("A", isrc: "NA") + played_by(translated, issue("B", isrc: "NA"))) == "A | B"
+  expect albums(by_karajan("A", isrc: "NA") + played_by(translated, by_karajan("B", isrc: "NA")))
+    == "A | B"
 }
 
 test "a reissue may cut the tracks differently" {
   var joined = symphony("B", karajan, "I | II-III.")
   joined[1].seconds = 602
-  expect albums(issue("A") + joined) == "A B"
+  expect albums(by_karajan("A") + joined) == "A B"
 }
 
 test "a compilation's movement folds into the whole, but two fragments never make one" {
-  expect albums(symphony("A", karajan, "II") + issue("B")) == "B A"
-  halves = fold(library.regroup(issue("A")[..2] + issue("B")[1..]))
+  expect albums(symphony("A", karajan, "II") + by_karajan("B")) == "B A"
+  halves = fold(library.regroup(by_karajan("A")[..2] + by_karajan("B")[1..]))
   expect halves.flat_map(each => each.editions).map(edition => edition.is_complete)
     == [false, false]
 }
@@ -116,31 +121,32 @@ test "albums fold exactly when they're from one session, and each is kept once" 
 }
 
 test "two works never fold, even if the export gives them the same ISRCs" {
-  seventh = issue("B", isrc: "DEF05620001")
+  seventh = by_karajan("B", isrc: "DEF05620001")
     .map(track => Track { ..track, title: track.title.replace("5, Op. 67", "7, Op. 92") })
-  expect albums(issue("A", isrc: "DEF05620001") + seventh) == "A | B"
+  expect albums(by_karajan("A", isrc: "DEF05620001") + seventh) == "A | B"
 }
 
 test "an album that omits the soloist doesn't join two soloists' recordings" {
-  with_soloists = played_by("{karajan}; Ax", issue("B")) + played_by("{karajan}; Lupu", issue("C"))
+  with_soloists =
+    played_by("{karajan}; Ax", by_karajan("B")) + played_by("{karajan}; Lupu", by_karajan("C"))
   expect albums(with_soloists) == "B | C"
-  expect albums(issue("A") + with_soloists) == "A B | C"
+  expect albums(by_karajan("A") + with_soloists) == "A B | C"
 }
 
 test "translated credits aren't taken for a rival soloist" {
-  translated = played_by("Orchestre philharmonique de Berlin", issue("B", isrc: "DEF05620001"))
-  with_soloist = played_by("{karajan}; Ax", issue("C") + issue("D"))
-  expect albums(issue("A", isrc: "DEF05620001") + translated + with_soloist) == "A B C D"
+  translated = played_by("Orchestre philharmonique de Berlin", by_karajan("B", isrc: "DEF05620001"))
+  with_soloist = played_by("{karajan}; Ax", by_karajan("C") + by_karajan("D"))
+  expect albums(by_karajan("A", isrc: "DEF05620001") + translated + with_soloist) == "A B C D"
 }
 
 test "ISRCs join a reissue even if the first album has none" {
-  translated = played_by("Orchestre philharmonique de Berlin", issue("C", isrc: "DEF05620001"))
-  expect albums(issue("A") + issue("B", isrc: "DEF05620001") + translated) == "A B C"
+  translated = played_by("Orchestre philharmonique de Berlin", by_karajan("C", isrc: "DEF05620001"))
+  expect albums(by_karajan("A") + by_karajan("B", isrc: "DEF05620001") + translated) == "A B C"
 }
 
 test "a filler of twelve characters isn't an ISRC" {
   isrc = each("NOTAVAILABLE", "ZZ0000000000")
-  tracks = issue("A") + played_by("Abbado", issue("B", seconds: 400))
+  tracks = by_karajan("A") + played_by("Abbado", by_karajan("B", seconds: 400))
   expect albums(tracks.map(track => Track { ..track, isrc })) == "A | B"
 }
 
@@ -154,7 +160,7 @@ test "albums with the same ISRCs fold, and a filler joins no others" (
   for at, (is_abbado, coding) in releases {
     conductor = if is_abbado { "Abbado" } else { "Karajan" }
     orchestra = if coding is :translated { "Berlin Philharmonic" } else { "Berliner" }
-    for track in played_by("{orchestra}; {conductor}", issue("{conductor}{at}")) {
+    for track in played_by("{orchestra}; {conductor}", by_karajan("{conductor}{at}")) {
       isrc = match coding {
         :blank => ""
         :filler => "NOTAVAILABLE"

@@ -1,5 +1,5 @@
 import ./export { Track }
-import ./fixtures { loire, symphony, with_guests }
+import ./fixtures { loire, offers, symphony, with_guests }
 import ./playlist
 import ./library
 
@@ -32,19 +32,13 @@ test after_typing {
   "999999999999999999999999" => :invalid
 }
 
-fn albums_offered(tracks: List<Track>, slot_seconds: Int, gap: Gap = 0) -> List<Text> {
-  narrow(recordings.fold(library.regroup(tracks)), slot_seconds, gap)
-    .flat_map(offer => offer.editions)
-    .map(edition => edition.tracks.entries[0].track.album.title)
-}
-
 test "each edition has to fit by itself, to the second" {
   var remaster = symphony("Remaster", "P", "I | II")
   remaster[1].seconds += 1
   tracks = symphony("Original", "P", "I | II") + remaster + symphony("Sampler", "P", "II")
-  expect albums_offered(tracks, 599) == []
-  expect albums_offered(tracks, 600) == ["Original"]
-  expect albums_offered(tracks, 601) == ["Original", "Remaster"]
+  expect offers(tracks, 599s).albums() == []
+  expect offers(tracks, 600s).albums() == ["Original"]
+  expect offers(tracks, 601s).albums() == ["Original", "Remaster"]
 }
 
 test "an album that cuts a recording into more tracks needs more time for its silence" {
@@ -52,9 +46,9 @@ test "an album that cuts a recording into more tracks needs more time for its si
   joined[1].seconds = 600
   tracks = symphony("Cut", "P", "I | II | III") + joined
   expect recordings.fold(library.regroup(tracks)).size == 1
-  expect albums_offered(tracks, 959, 60) == []
-  expect albums_offered(tracks, each(960, 1019), 60) == ["Joined"]
-  expect albums_offered(tracks, 1020, 60) == ["Cut", "Joined"]
+  expect offers(tracks, 959s, gap: 60).albums() == []
+  expect offers(tracks, each(960s, 1019s), gap: 60).albums() == ["Joined"]
+  expect offers(tracks, 1020s, gap: 60).albums() == ["Cut", "Joined"]
 }
 
 test "silence doesn't make up a listed work's shortest length" {
@@ -87,7 +81,8 @@ test "the offers are the whole albums that fit" (
     if layout is :whole and 3 * Int(length) + 6 + 2 * gap <= slot % 900 { expected.push("{at}") }
   }
 
-  expect albums_offered(tracks.reversed(), slot % 900, gap).sorted() == expected.sorted()
+  expect offers(tracks.reversed(), Duration.from_seconds(slot % 900), gap: gap).albums().sorted()
+    == expected.sorted()
 }
 
 const rey = "Paul Rey"
@@ -101,7 +96,7 @@ fn complete_lengths(tracks: List<Track>) -> List<Int> {
 test "two singers in turn give one performance, unless the year changes" {
   var tracks = with_guests("Das Lied von der Erde", [rey, sorensen, rey, sorensen, rey, sorensen])
   expect library.regroup(tracks).size == 1 and complete_lengths(tracks) == [54 * 60]
-  expect albums_offered(tracks, 54 * 60) == ["A"] and albums_offered(tracks, 54 * 60 - 1) == []
+  expect offers(tracks, 54m).albums() == ["A"] and offers(tracks, 54m - 1s).albums() == []
 
   printed = playlist.format(library.regroup(tracks)[0])
   expect printed.lines()[1] == "{loire}; {rey}; {sorensen}"
@@ -126,7 +121,7 @@ test "a choir may be silent for a solo, but the orchestra may not" {
 test "a concerto's soloist may be joined, but not replaced" {
   concerto = "Piano Concerto No. 21, K. 467"
   replaced = with_guests(concerto, [delorme, each("", delorme), rey])
-  expect complete_lengths(replaced) == [] and albums_offered(replaced, 60 * 60) == []
+  expect complete_lengths(replaced) == [] and offers(replaced, 60m).albums() == []
   joined = with_guests(concerto, [delorme, "{delorme}; Maël Kervadec", delorme])
   expect complete_lengths(joined) == [27 * 60]
 }
