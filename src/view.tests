@@ -1,5 +1,6 @@
 // A Session runs the view with no terminal, on the sample library.
 import ./export
+import ./fixtures
 import ./library
 import ./playlist
 import ./works
@@ -23,25 +24,39 @@ fn render(edit session: ui.Session, edit state: App) -> tui.Frame {
   session.render((edit provider) => with ui.View = edit provider { show(edit state) })
 }
 
-fn frame_after(keys: Str, file: [u8] = sample) -> tui.Frame {
-  var state = sample_app(file), session = ui.Session.new((100, 24))
-  session.send_keys(keys, uses_alt: false)
-  render(edit session, edit state)
-}
-
 fn squeezed(line: Str) -> Text { line.words().list().join(" ") }
 
-// The screen's lines, with each run of spaces made one.
-fn screen_after(keys: Str, file: [u8] = sample) -> List<Text> {
-  frame_after(keys, file).text().lines().map(line => squeezed(line))
+data Outcome { state: App, frame: tui.Frame, has_quit: Bool }
+
+// Starts a session on a screen of this size, and sends it the keys.
+fn press(keys: Str, take start: App, size: (Int, Int) = (100, 24)) -> Outcome {
+  var state = start, session = ui.Session.new(size)
+  session.send_keys(keys, uses_alt: false)
+  frame = render(edit session, edit state)
+  Outcome { state, frame, has_quit: session.has_quit() }
 }
+
+// The screen's lines, with each run of spaces made one.
+fn Outcome.screen(self) -> List<Text> { @frame.text().lines().map(line => squeezed(line)) }
 
 // The rows of the list, which are below the heading, a rule and the columns' titles.
-fn rows_after(keys: Str, file: [u8] = sample) -> List<Text> {
-  screen_after(keys, file)[3..].split_where(line => line.is_empty())[0]
+fn Outcome.rows(self) -> List<Text> { @screen()[3..].split_where(line => line.is_empty())[0] }
+
+// The lines that print, with each run of spaces made one.
+fn Outcome.printed(self) -> List<Text> {
+  chosen = @state.chosen else return []
+  playlist.format(chosen, @state.query().gap).lines().map(line => squeezed(line))
 }
 
-fn selection_after(keys: Str) -> Text { squeezed(ui.highlighted_text(frame_after(keys))) }
+fn screen_after(keys: Str, file: [u8] = sample) -> List<Text> {
+  press(keys, sample_app(file)).screen()
+}
+
+fn rows_after(keys: Str, file: [u8] = sample) -> List<Text> { press(keys, sample_app(file)).rows() }
+
+fn selection_after(keys: Str) -> Text {
+  squeezed(ui.highlighted_text(press(keys, sample_app()).frame))
+}
 
 test "each composer is listed once" {
   expect rows_after("") == [
@@ -87,15 +102,11 @@ test "a goes through a recording's albums" {
 }
 
 test "an empty library says so" {
-  var state = App.new([]), session = ui.Session.new((80, 24))
-  session.send_keys("\r{down}a{left}")
-  expect render(edit session, edit state).text().contains("The export has no tracks.")
+  expect press("\r{down}a{left}", App.new([]), (80, 24)).screen().has("The export has no tracks.")
 }
 
 test "a screen of any size can be drawn" (columns: u8, rows: u8) {
-  var state = sample_app(), session = ui.Session.new((Int(columns), Int(rows)))
-  session.send_keys(open_fifth)
-  _ = render(edit session, edit state)
+  _ = press(open_fifth, sample_app(), (Int(columns), Int(rows)))
 }
 
 test "the minutes left narrow every level" {
@@ -177,10 +188,8 @@ test "moving on doesn't mend a spoiled time" {
 
 // The album of the performance that these keys choose, if they choose one and quit.
 fn album_chosen_by(keys: Str) -> Text? {
-  var state = sample_app(), session = ui.Session.new((80, 24))
-  session.send_keys(keys, uses_alt: false)
-  _ = render(edit session, edit state)
-  if session.has_quit() { (try state.chosen).tracks.entries[0].track.album.title } else { none }
+  Outcome { state, has_quit, .. } = press(keys, sample_app(), (80, 24))
+  if has_quit { fixtures.album_of(try state.chosen) } else { none }
 }
 
 test "Enter chooses the album that's shown, but only if it's complete" {
@@ -226,13 +235,7 @@ const mozart = """
   Soirs,1,Mozart,"Marche turque, K. 331",Maël Kervadec,3:40
   """
 
-fn mozart_after(keys: Str) -> App {
-  var state = App.new(recordings.fold(library.regroup(export.read_tracks(mozart))))
-  var session = ui.Session.new((80, 24))
-  session.send_keys(keys, uses_alt: false)
-  _ = render(edit session, edit state)
-  state
-}
+fn mozart_after(keys: Str) -> App { press(keys, sample_app(mozart), (80, 24)).state }
 
 test "a sonata isn't named after the finale that compilations have" {
   works = mozart_after(each("\r", "/turque\r\r")).listing
@@ -407,22 +410,17 @@ test "one cell in Windows-1252 changes nothing, even after a byte order mark" {
 
 const list_header = "composer,work,movements,shortest\n"
 
-// The screen's lines, and those that print.
-fn outcome_with(
-  list: [u8],
-  keys: Str,
-  file: [u8] = sample,
-  gap: Gap = 0,
-) -> (List<Text>, List<Text>) {
-  var state = sample_app(file, list, gap), session = ui.Session.new((120, 24))
-  session.send_keys(keys, uses_alt: false)
-  screen = render(edit session, edit state).text()
-  printed = if state.chosen is some(chosen) { playlist.format(chosen, gap) } else { "" }
-  (screen.lines().map(line => squeezed(line)), printed.lines().map(line => squeezed(line)))
+// The screen is wide enough for a movement's name after its work's.
+fn outcome_with(list: [u8], keys: Str, file: [u8] = sample, gap: Gap = 0) -> Outcome {
+  press(keys, sample_app(file, list, gap), (120, 24))
 }
 
 fn rows_with(list: [u8], keys: Str, file: [u8] = sample, gap: Gap = 0) -> List<Text> {
-  outcome_with(list, keys, file, gap).0[3..].split_where(line => line.is_empty())[0]
+  outcome_with(list, keys, file, gap).rows()
+}
+
+fn look_alike(one: Outcome, other: Outcome) -> Bool {
+  one.screen() == other.screen() and one.printed() == other.printed()
 }
 
 const bergamasque = list_header
@@ -441,19 +439,19 @@ test "Clair de lune is counted, folded, found and printed like any other work" {
   expect rows_with(bergamasque, "/debussy clair\r\r")
     == ["Suite bergamasque, L. 75: Clair de lune 1 5:06"]
 
-  expect outcome_with(bergamasque, "5:06\t\r").1[6..]
+  expect outcome_with(bergamasque, "5:06\t\r").printed()[6..]
     == ["0:00 5:06 1 3 Suite bergamasque, L. 75 : Clair de lune"]
-  expect outcome_with(bergamasque, "5:06\ta\r").1[6..]
+  expect outcome_with(bergamasque, "5:06\ta\r").printed()[6..]
     == ["0:00 5:06 1 3 Suite bergamasque: III. Clair de lune"]
 }
 
 test "the suite keeps its performance, and the other composers theirs" {
-  printed = outcome_with(bergamasque, "/bergamasque\r\t\r").1
+  printed = outcome_with(bergamasque, "/bergamasque\r\t\r").printed()
   expect printed[0] == "Debussy, Claude: Suite bergamasque, L. 75"
   expect printed[3] == "Length: 17:32" and printed[6..].size == 4
   composer = each("bach", "beethoven", "dvorak", "faure", "ravel", "saens")
   keys = "/{composer}\r" + each("", "\r", "\t")
-  expect outcome_with(bergamasque, keys) == outcome_with(list_header, keys)
+  expect look_alike(outcome_with(bergamasque, keys), outcome_with(list_header, keys))
 }
 
 test "two names for Mendelssohn and for his overture are one, in either encoding" {
@@ -477,30 +475,33 @@ test "two names for Mendelssohn and for his overture are one, in either encoding
 }
 
 test "the sample list matches the sample library" {
-  expect not outcome_with(sample_list, "").0.any(line => line.contains("no track"))
-  expect outcome_with(sample_list, "/finale\r\t\r").1[6..].map(line => line.first_bytes(14).text())
+  expect not outcome_with(sample_list, "").screen().any(line => line.contains("no track"))
+  expect outcome_with(sample_list, "/finale\r\t\r")
+      .printed()[6..]
+      .map(line => line.first_bytes(14).text())
     == ["0:00 6:22 2 4 ", "6:22 17:34 2 5"]
 }
 
 test "the screen says that a performance is too short" {
-  screen = outcome_with(list_header + "Ravel,Boléro,1,15:03", "/bolero marchal\r\t").0
+  screen = outcome_with(list_header + "Ravel,Boléro,1,15:03", "/bolero marchal\r\t").screen()
   expect screen.any(line => line.contains("Incomplete: shorter than 15:03"))
 }
 
 test "the first screen counts the rows that match no track" {
   list = list_header + "Ravel,Boléro,1,\n\nRavel,La Valse,1,\nSibelius,Finlandia,1,"
   notice = "2 rows of the list match no track, the first on line 4"
-  expect outcome_with(list, "").0.has(notice) and not outcome_with(list, "\r").0.has(notice)
+  expect outcome_with(list, "").screen().has(notice)
+    and not outcome_with(list, "\r").screen().has(notice)
 }
 
 test "the silence counts against the time left, even after Esc has cleared one" {
   keys = open_fifth + each("", "45\x1b")
   expect rows_with(list_header, "{keys}30:05", gap: 3)
     == ["No complete performance here fits in 30:05."]
-  expect outcome_with(list_header, "{keys}30:05\r", gap: 3).1 == []
+  expect outcome_with(list_header, "{keys}30:05\r", gap: 3).printed() == []
   expect rows_with(list_header, "{keys}30:06", gap: 3)
     == ["Nordsee Philharmonie; Jürgen Albrecht 2011 1 30:00 0:00 spare"]
-  expect outcome_with(list_header, "{keys}30:06\r", gap: 3).1[3] == "Length: 30:06"
+  expect outcome_with(list_header, "{keys}30:06\r", gap: 3).printed()[3] == "Length: 30:06"
   expect rows_with(list_header, "{open_beethoven}30", gap: 3)
     == ["Sonate n° 14, op. 27 n° 2 « Clair de lune » 1 15:16"]
 }
@@ -520,5 +521,5 @@ test "the closest fit is the one that leaves least to spare after its silence" {
 
 test "with no time typed, the gap changes nothing on the screen" {
   keys = each("", "\t", open_beethoven, open_fifth, "{open_fifth}a")
-  expect outcome_with(sample_list, keys, gap: 60) == outcome_with(sample_list, keys)
+  expect look_alike(outcome_with(sample_list, keys, gap: 60), outcome_with(sample_list, keys))
 }
