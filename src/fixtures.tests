@@ -74,6 +74,19 @@ pub fn issue(name: Str, composer: Str, work: Str, written: Str) -> List<Track> {
   })
 }
 
+pub const fifth = "Symphony No. 5, Op. 67"
+
+// An album with performers of its own, whose tracks last nine minutes each.
+pub fn nine_minute_album(name: Str, written: [Text]) -> List<Track> {
+  tracks = album(name, "Players of {name}", written.map(title => title[..]))
+  tracks.map(track => Track { ..track, seconds: 540 })
+}
+
+// The titles of a work's movements, from I on.
+pub fn numbered(work: Str, count: Size) -> List<Text> {
+  List.filled_by(count, at => "{work}: {tokens.format_roman(at + 1)}.")
+}
+
 // Albums A to G, which cut Beethoven's Ninth in seven ways.
 pub fn ninths() -> List<Track> {
   work = "Symphony No. 9, Op. 125"
@@ -85,6 +98,20 @@ pub fn ninths() -> List<Track> {
     + issue("E", "Beethoven", work, "{start} | IV 15:59")
     + issue("F", "Beethoven", work, "{start} | IV 22:00")
     + issue("G", "Beethoven", "", "{work} 58:00")
+}
+
+// Each performance's flaw, or "complete".
+pub fn verdicts(tracks: List<Track>) -> List<Text> {
+  library.regroup(tracks).map(each => each.flaw() else "complete")
+}
+
+pub fn verdict_beside_a_whole_one(movements: Str) -> Text {
+  verdicts(symphony("A", "P", "I | II | III | IV") + symphony("B", "P", movements))[1]
+}
+
+// The name of each work.
+pub fn works_in(tracks: List<Track>) -> List<Text> {
+  library.regroup(tracks).chunks_by(each => each.work.id).map(of_work => of_work[0].work.title)
 }
 
 // Each performance's album, and its length if it's complete, or else its flaw.

@@ -1,35 +1,8 @@
-import ./fixtures { album, issue, offers, symphony }
+import ./fixtures {
+  album, issue, nine_minute_album, numbered, offers, symphony, verdicts, works_in,
+}
 import ./recordings
 import ./slots
-
-fn verdicts(tracks: List<Track>) -> List<Text> {
-  regroup(tracks).map(each => each.flaw() else "complete")
-}
-
-fn verdict_beside_a_whole_one(movements: Str) -> Text {
-  verdicts(symphony("A", "P", "I | II | III | IV") + symphony("B", "P", movements))[1]
-}
-
-test verdict_beside_a_whole_one {
-  "I | II | III | IV"                     => "complete"
-  "I | II | III-IV."                      => "complete"
-  "I | II | III"                          => "lacks IV"
-  "II | IV"                               => "lacks I, III"
-  "I | II | II | III | IV"                => "repeats II"
-  "I | III | II | IV"                     => "out of order"
-  "I-IV. (excerpts)"                      => "an excerpt"
-  "I. & IV."                              => "an excerpt"
-  "Mvt 1/4"                               => "lacks II, III, IV"
-  "Mvt 1/4 | Mvt 2/4 | Mvt 3/4 | Mvt 4/4" => "complete"
-  "I. Allegro, 2. Fassung | III | IV"     => "lacks II"
-  ""                                      => "can't tell which movement a track is"
-}
-
-test "two halves don't make a whole" {
-  first = symphony("A", "P", "I | II")
-  second = symphony(each("A", "B"), "Q", "I | II | III | IV")[2..]
-  expect verdicts(first + second) == ["lacks III, IV", "lacks I, II"]
-}
 
 test "spellings of a composer and a work come together, under the best of each" {
   var tracks = album("A", "P", ["Serenade in E: I. Moderato", "Serenade in E: II. Valse"])
@@ -61,12 +34,6 @@ test "a lone named movement doesn't pass for its whole work" {
   tracks = album("A", "P", ["Má vlast: Vltava"]) + album("B", "P", ["Má vlast"])
   expect regroup(tracks).map(each => each.work.title) == ["Má vlast", "Má vlast: Vltava"]
   expect verdicts(tracks) == ["complete", "complete"]
-}
-
-test "a track with no movement's name may follow a numbered one, or another like it" {
-  expect verdicts(album("A", "P", ["Suite: I.", "Suite"]))
-    == ["can't tell which movement a track is"]
-  expect verdicts(album("A", "P", ["Boléro", "Bolero"])) == ["repeats the title"]
 }
 
 const odd_titles = [
@@ -336,125 +303,6 @@ test "any two titles can be side by side, whatever they leave out" {
   }
 }
 
-test "only a dash takes in the movements between two numerals" {
-  (first, last) = each((1, 2), (1, 3), (1, 4), (2, 3), (2, 4), (3, 4))
-  joint = each("-", "/", " & ", " + ", " et ", " and ")
-  is_roman = each(true, false)
-  written = List.filled_by(5, n => if is_roman { tokens.format_roman(n) } else { "{n}" })
-  movements = written[1..first] + ["{written[first]}{joint}{written[last]}"] + written[last + 1..]
-
-  // In digits, 3/4 is the third of four.
-  holds_all = joint == "-" or (last == first + 1 and (is_roman or joint != "/"))
-  verdict = verdict_beside_a_whole_one(movements.map(each => "Mvt {each}").join("|"))
-  expect (verdict == "complete") == holds_all
-}
-
-// # is the movement, and % and @ are its part as a number and as a letter.
-const ways_to_write_a_part = [
-  "#@. Finale",
-  "#.@ Finale",
-  "#. @) Finale",
-  "#.% Finale",
-  "#. Finale: %. Presto",
-  "#. Finale (Part %)",
-  "#. Finale - Pt. %",
-  "#. Finale, %e partie",
-  "Mvt #@",
-]
-
-test "however its parts are written, a movement needs them all" {
-  way = each(ways_to_write_a_part).replace("#", each("II", "2"))
-  parts =
-    ["a", "b", "c"].map(letter => way.replace("@", letter).replace("%", "{letter[0] - 'a' + 1}"))
-  expect verdicts(symphony("A", "P", "I | {parts[0]}")) == ["lacks II.2"]
-  expect verdicts(
-    symphony("A", "P", "I | {parts.join("|")}") + symphony("B", "P", "I | {parts[..2].join("|")}")
-  ) == ["complete", "lacks II.3"]
-}
-
-test "a song whose first word is I isn't a first movement" {
-  aria = "I Know That My Redeemer Liveth"
-  expect verdicts(symphony("A", "P", "Sinfony | {aria} | Amen")) == ["complete"]
-  expect verdicts(symphony("A", "P", "1. Sinfony | 2. Air: {aria} | 3. Amen")) == ["complete"]
-}
-
-test "an excerpt isn't the whole work, though it doesn't say so at the end" {
-  expect verdicts(album("A", "P", ["Extrait du Boléro, M. 81"])) == ["an excerpt"]
-  ballet = ["Roméo, op. 64, extraits : 1. Masques", "Roméo, op. 64, extraits : 2. Balcon"]
-  expect verdicts(album("A", "P", ballet)) == ["an excerpt", "an excerpt"]
-}
-
-test "wherever a title says that it's an excerpt, it's never complete and never names the work" {
-  word = each("Extrait", "extraits", "Excerpt", "EXCERPTS", "abridged", "Highlights")
-  remark = each("{word}", "({word})", "- {word}", "{word}:")
-  var pieces: List<Text> = ["Boléro", "M. 81"]
-  pieces.insert(each(0..=2), remark)
-  cut = album("B", "Q", [pieces.join(" ")]) + album("C", "Q", [pieces.join(" ")])
-  found = regroup(album("A", "P", ["Boléro, M. 81"]) + cut)
-  expect found.filter(each => each.is_complete).map(each => (each.work.title, each.performers()))
-    == [("Boléro, M. 81", "P")]
-}
-
-test "a cantata isn't complete without its opening chorus" {
-  cantata = [
-    "Cantata, BWV 147: Opening Chorus",
-    "Cantata, BWV 147: Aria",
-    "Cantata, BWV 147: Chorale",
-  ]
-  expect verdicts(album("A", "P", cantata) + album("B", "Q", cantata[1..]))
-    == ["complete", "lacks Opening Chorus"]
-}
-
-const names_like_remarks = [
-  "Opening",
-  "Opening Chorus",
-  "Beginning of the End",
-  "Début de la fête",
-  "Live with me and be my love",
-  "Encore un peu",
-  "Public Square",
-]
-
-test "a movement is a movement wherever it comes, even if its name starts like a remark" {
-  var names: List<Text> = ["Air", "Gigue"]
-  name = each(names_like_remarks)
-  names.insert(each(0..=2), name)
-  remark = each("", " (Live)", " - Live at Pleyel", ", Remastered")
-  whole = symphony("A", "P", names.map(each => each + remark).join("|"))
-  expect verdicts(whole + symphony("B", "Q", "Air | Gigue")) == ["complete", "lacks {name}"]
-}
-
-test "a remark is still a remark where a movement's name could be" {
-  expect verdicts(album("A", "P", [each("Boléro - Opening", "Boléro (opening bars)")]))
-    == ["an excerpt"]
-  live = each("Boléro: Live", "Boléro: Live at Pleyel", "Boléro: Live 1962", "Boléro - Live Paris")
-  expect regroup(album("A", "P", [live])).map(each => each.work.title) == ["Boléro"]
-}
-
-test "applause isn't a fifth movement, and a piece may end with some" {
-  expect verdicts(symphony("A", "P", "I | II | III | IV | V. Applause"))
-    == ["complete", "an excerpt"]
-  expect verdicts(album("A", "P", ["Boléro (avec applaudissements)"])) == ["complete"]
-}
-
-test "a live album's applause never changes what's complete" {
-  movements = each([""], [": I. Air", ": II. Gigue"], [": Air", ": Gigue"])
-  played = movements.map(movement => "Suite{movement}")
-  var live = copy played
-  word = each("Applause", "applaudissements")
-  if each(true, false) {
-    live.push("Suite" + each(": {word}", " ({word})", ": III. {word}", " - 3. {word} (Live)"))
-  } else {
-    live[live.size - 1].add(each(" (with {word})", " [avec {word}]"))
-  }
-
-  found = regroup(
-    album("A", "P", played.map(title => title[..])) + album("B", "Q", live.map(title => title[..]))
-  )
-  expect found.filter(each => each.is_complete).map(each => each.tracks.entries.size)
-    == [played.size, played.size]
-}
-
 test "two arias from the later acts aren't the whole opera" {
   arias = album("A", "P", ["Tosca: Act II: Vissi d'arte", "Tosca: Act III: E lucevan le stelle"])
   expect verdicts(arias) == ["lacks act or part I"]
@@ -552,152 +400,6 @@ test "two flutists with one pianist aren't one performance" {
   expect verdicts(tracks) == ["lacks II", "lacks I"]
 }
 
-// An album with performers of its own, whose tracks last nine minutes each.
-fn nine_minute_album(name: Str, written: [Text]) -> List<Track> {
-  tracks = album(name, "Players of {name}", written.map(title => title[..]))
-  tracks.map(track => Track { ..track, seconds: 540 })
-}
-
-// The titles of a work's movements, from I on.
-fn numbered(work: Str, count: Size) -> List<Text> {
-  List.filled_by(count, at => "{work}: {tokens.format_roman(at + 1)}.")
-}
-
-fn works_in(tracks: List<Track>) -> List<Text> {
-  regroup(tracks).chunks_by(each => each.work.id).map(of_work => of_work[0].work.title)
-}
-
-const fifth = "Symphony No. 5, Op. 67"
-
-test "tracks that start with a number and a dot are movements of their album's work" {
-  written: List<Text> = [
-    "1. Allegro con brio",
-    "2. Andante con moto",
-    "3. Allegro",
-    "4. Allegro - Presto",
-  ]
-  tracks = nine_minute_album(fifth, written)
-  expect works_in(tracks) == [fifth]
-  expect regroup(tracks)[0].tracks.entries.map(entry => entry.track.title) == written
-  expect offers(tracks, 36m).lengths() == ["{fifth} 36:00"]
-  expect offers(tracks, 36m - 1s).is_empty()
-
-  with_single = tracks + nine_minute_album("Matins", ["2. Andante con moto"])
-  expect verdicts(with_single) == ["lacks I", "complete"]
-  expect offers(with_single, 10m).is_empty()
-}
-
-test "a work's title may start with a number and a dot too" {
-  both = nine_minute_album("A", numbered("1. Sinfonie", 4) + numbered("2. Sinfonie", 4))
-  expect works_in(both) == ["1. Sinfonie", "2. Sinfonie"]
-  expect offers(both, 36m).lengths() == ["A 36:00", "A 36:00"]
-  single = each("7. Sinfonie", "2. Ungarische Rhapsodie, S. 244")
-  expect works_in(nine_minute_album("A", [single])) == [single]
-  expect verdicts(nine_minute_album("A", [single])) == ["complete"]
-}
-
-// # is the movement's numeral.
-const bare_movements = [
-  "#.",
-  "#. Allegro",
-  "#.Allegro",
-  "#. Adagio - Allegro",
-  "#. Scherzo: Presto",
-  "#. Menuet I - II",
-  "#. Finale (Part 2)",
-  "#.1 Finale",
-  "#. Air (Live)",
-  "#. Air (extrait)",
-  "#. Applause",
-  "#. Sinfonia",
-  "Beethoven: #. Sonatenrondo",
-]
-
-test "titles that are only movements are judged alike in digits and in Roman numerals" (
-  albums: List<List<(u8, u8)>>,
-) {
-  var in_digits = List<Track>(), in_roman = List<Track>()
-  for at, drawn in albums.first_items(3) {
-    for position, (style, skip) in drawn.first_items(6) {
-      count = if skip < 200 { position + 1 } else { 1 + skip % 6 }
-      title = bare_movements[style % bare_movements.size]
-      track = Track { ..album(fifth, "P{at}", [title])[0], number: position + 1 }
-      in_digits.push(Track { ..track, title: title.replace("#", "{count}") })
-      in_roman.push(Track { ..track, title: title.replace("#", tokens.format_roman(count)) })
-    }
-  }
-
-  expect works_in(in_digits) == works_in(in_roman)
-  expect verdicts(in_digits) == verdicts(in_roman)
-}
-
-test "a number and a dot start a work's title whenever something else in it says so" {
-  start = each("1. ", "2. ", "12.")
-  (work, movement) = each(
-    ("Sinfonie", ""),
-    ("KAMMERSYMPHONIE in E-Dur", ""),
-    ("Brandenburgisches Konzert", ""),
-    ("Klavierkonzert", ": Allegro"),
-    ("Violinsonate", ""),
-    ("Ballade, Op. 38", ""),
-    ("Suite", ": II. Air"),
-    ("Suite", ": 2. Air"),
-    ("Suite", " - 2. Air"),
-    ("Suite", ", 3. Satz"),
-    ("Suite", ": No. 3"),
-  )
-  expect titles.of_track(nine_minute_album("A", [start + work + movement])[0]).work == start + work
-}
-
-fn lasting(minutes: [Int], tracks: [Track]) -> List<Track> {
-  List.filled_by(tracks.size, at => Track { ..tracks[at], seconds: 60 * minutes[at] })
-}
-
-test "neither the conclusion of a piece nor the track before it is the whole piece" {
-  tracks = lasting([15], nine_minute_album("A", ["Boléro, M. 81"]))
-    + lasting([4], nine_minute_album("B", ["Boléro, M. 81 (Conclusion)"]))
-    + lasting([10, 5], nine_minute_album("C", ["Boléro, M. 81", "Boléro, M. 81 (fin)"]))
-  expect works_in(tracks) == ["Boléro, M. 81"]
-  expect offers(tracks, 60m).lengths() == ["A 15:00"]
-  expect offers(tracks, 15m - 1s).is_empty()
-}
-
-test "the conclusion of a finale isn't the finale, but a title may have such a word in it" {
-  ninth = numbered("Symphony No. 9, Op. 125", 4)
-  whole = nine_minute_album("A", ninth[..3] + ["{ninth[3]} Presto"])
-  cut = nine_minute_album("B", ninth[..3] + ["{ninth[3]} Presto (conclusion)"])
-  expect offers(whole + cut, 60m).lengths() == ["A 36:00"]
-  expect offers(nine_minute_album("A", numbered("Quatuor pour la fin du temps", 8)), 72m).lengths()
-    == ["A 72:00"]
-}
-
-test "a work that's cut before its conclusion is never offered, and keeps its name" {
-  written = each(["Suite"], ["Suite, Op. 1"], ["Suite: Air", "Suite: Gigue"], ["I.", "II. Gigue"])
-  whole = nine_minute_album("Suite", written.map(title => title.text()))
-  word = each("(conclusion)", "(Fin)", "(END)", "[ending]")
-  (before, after) = each(("", ""), (" (Live)", ""), ("", " (Live)"), ("", " - 2015 Remaster"))
-
-  // The other album has the last track's conclusion, with or without its start.
-  var cut = whole.map(track => Track {
-    ..track,
-    album: export.Album { title: "Suite", id: "2" },
-    title: track.title + before + after,
-    seconds: 60,
-  })
-
-  last = cut.pop() else panic("it has a track")
-  if each(true, false) { cut.push(last) }
-  cut.push(Track {
-    ..last,
-    number: cut.size + 1,
-    title: "{written[written.size - 1]}{before} {word}{after}",
-  })
-
-  expect works_in(cut) == works_in(whole) and works_in(whole + cut) == works_in(whole)
-  expect offers(cut, 60m).is_empty()
-  expect offers(whole + cut, 60m).lengths() == offers(whole, 60m).lengths()
-}
-
 test "a track is an excerpt exactly when its own conclusion plays straight after it" {
   // Every way to put them and an overture on two discs, as tracks 0 to 3.
   positions = List.filled_by(8, at => (1 + at / 4, at % 4))
@@ -714,72 +416,6 @@ test "a track is an excerpt exactly when its own conclusion plays straight after
       }
     }
   }
-}
-
-test "a conclusion goes by the album and the title alone" {
-  var tracks = nine_minute_album("A", ["Suite: II. Été", "Suite: II. Été (fin)"])
-  change = each(0..9)
-  match change {
-    0 => tracks[1].title = "SUITE - 2. Ete (fin)"
-    1 => tracks[1].performers = "Q"
-    2 => tracks[1].year = 1962
-    3 => tracks[1].composer = "Weber"
-    4 => tracks[1].album.id = "2"
-    5 => tracks[1].title = "Sonata: II. Été (fin)"
-    6 => tracks[1].title = "Suite: III. Été (fin)"
-    7 => tracks[1].title = "Suite: II. Hiver (fin)"
-    else => tracks[1].title = "Suite: II. Été (Live) (fin)"
-  }
-
-  expect verdicts(tracks).count(verdict => verdict == "an excerpt")
-    == if change < 4 { 2 } else { 1 }
-}
-
-test "those words mean nothing unless they're alone in brackets at the end" {
-  title = each("La fin", "Valse (fin de siècle)", "Song (The End)", "Air (fin) et Gigue")
-  expect works_in(nine_minute_album("A", [title])) == [title]
-  expect verdicts(nine_minute_album("A", [title])) == ["complete"]
-}
-
-test "two movements aren't the symphony because the other two share a track" {
-  tracks = nine_minute_album(fifth, [
-    "1. Allegro con brio",
-    "2. Andante con moto",
-    "3. Allegro - 4. Allegro",
-  ])
-  expect offers(tracks, 60m).lengths() == ["{fifth} 27:00"]
-}
-
-test "however an album of bare movements joins them, only all of it is offered" {
-  cuts = (each(1..16)).to_radix(2, 4)
-  joint = each(" - ", " / ", ", ", "; ", " & ")
-  var written: List<Text> = ["1. Allegro"]
-  for at, cut in cuts.bytes {
-    movement = "{at + 2}. Allegro"
-    if cut == '1' {
-      written.push(movement)
-    } else {
-      written[written.size - 1].add(joint + movement)
-    }
-  }
-
-  // If every track has several movements, only a joint that can't end a work's title shows it.
-  is_shown = written.any(title => title.count(".") == 1) or joint is "; " | " & "
-  expect offers(nine_minute_album(fifth, written), 60m).lengths()
-    == if is_shown { ["{fifth} {9 * written.size}:00"] } else { [] }
-}
-
-test "a work's number and its movement's aren't two movements" {
-  quartet: List<Text> = ["1. Quartett - 1. Allegro", "1. Quartett - 2. Presto"]
-  tracks = nine_minute_album("1. Quartett", quartet)
-    + nine_minute_album(fifth, ["1. Allegro", "2. Andante"])
-  expect works_in(tracks) == ["1. Quartett", fifth]
-  expect verdicts(tracks) == ["complete", "complete"]
-
-  // Nor on an album of bare movements, unless they're joined as a range.
-  (work, rest) =
-    each(("1. Suite", ": 2. Air"), ("1. Suite", " - II. Air"), ("1. Sonate", " - 2. Air"))
-  expect works_in(nine_minute_album(fifth, ["1. Allegro", work + rest])) == [work, fifth]
 }
 
 test "a second book is a whole work, and says which book it is" {
@@ -882,72 +518,6 @@ test "books that don't share a catalog number are works of their own" {
   expect works_in(nine_minute_album("A", written))
     == ["Préludes{first}, Livre I", "Préludes{second}, Livre II"]
   expect verdicts(nine_minute_album("A", written)) == ["complete", "complete"]
-}
-
-const mahler: List<(Text, Text)> = [
-  ("Symphony No. 5: I. Trauermarsch", "I"),
-  ("Symphony No. 5: II. Stürmisch bewegt", "I"),
-  ("Symphony No. 5: III. Scherzo", "II"),
-  ("Symphony No. 5: IV. Adagietto", "III"),
-  ("Symphony No. 5: V. Rondo-Finale", "III"),
-]
-
-test "Mahler's Fifth is whole with its three parts in brackets, but not with half a finale" {
-  in_parts = nine_minute_album("A", mahler.map(((title, part)) => "{title} (Part {part})"))
-  plain = mahler.map(each => each.0)
-  cut = nine_minute_album("C", plain[..4] + ["{plain[4]} (Part 1)"])
-  expect offers(in_parts, 45m).lengths() == ["A 45:00"]
-  expect offers(in_parts + nine_minute_album("B", plain) + cut, 45m).lengths()
-    == ["A 45:00", "B 45:00"]
-  expect verdicts(in_parts + nine_minute_album("B", plain) + cut)
-    == ["complete", "complete", "lacks V.2"]
-}
-
-test "parts in brackets are the work's exactly when every track has one and no numeral repeats" {
-  // A part of 0 is none.
-  parts = [each(0..=1), each(0..=2), each(0..=3)]
-  way = each(" (Part #)", " [Pt. #]", " (#e partie)", " (Allegro, Teil #) (Live)", " - Part #")
-  (numerals, all) = each(
-    (["I.", "II.", "III."], "I | II | III"),
-    (["1.", "2-3.", "4."], "I | II | III | IV"),
-    (["I.", "II.", "II."], "I | II"),
-  )
-  occasion = if way.contains("Live") { " (Live)" } else { "" }
-  written = List.filled_by(3, at => {
-    "{numerals[at]} Air{if parts[at] == 0 { occasion } else { way.replace("#", "{parts[at]}") }}"
-  })
-
-  is_of_work = not parts.has(0) and way != " - Part #"
-  is_whole = match all {
-    "I | II" => parts == [0, 1, 2]
-    "I | II | III | IV" => is_of_work or (parts[0] == 0 and parts[2] == 0)
-    else => is_of_work or parts == [0, 0, 0]
-  }
-
-  found = verdicts(symphony("A", "P", all) + symphony("B", "Q", written.join("|")))
-  expect found[0] == "complete" and found[1..].has("complete") == is_whole
-}
-
-fn verdict_in_parts(movements: Str) -> Text {
-  verdict_beside_a_whole_one(movements.replace("(", "(Part "))
-}
-
-test verdict_in_parts {
-  "I. (1) | II. (1) | III. A (2) - IV. B (2)" => "complete"
-  "I. (1) | II. (1) | III. (2)"               => "lacks IV"
-  "I. (1) | III. (1) | II. (2) | IV. (2)"     => "out of order"
-  "I. (1) | II. (1) | III. (2) | IVa. (2)"    => "lacks IV.2"
-  "I. (1) | II. (1) | III. (2) | IV. (2) (1)" => "lacks IV.2"
-  "IV. (1)"                                   => "lacks I, II, III, IV.2"
-}
-
-test "one part of a work isn't all of it, though each part numbers its movements from I" {
-  (first, second) = ("I. (Part I) | II. (Part I) | III. (Part I)", "I. (Part II) | II. (Part II)")
-  expect verdicts(symphony("B", "Q", second)) == ["lacks 1/I"]
-  expect verdicts(symphony("A", "P", first) + symphony("B", "Q", second))
-    == ["lacks 2/I, 2/II", "lacks 1/I, 1/II, 1/III"]
-  expect verdicts(symphony("A", "P", "I | II | III | IV | V") + symphony("B", "Q", second))
-    == ["complete", "lacks III, IV, V"]
 }
 
 // Rows for "Suite", which the odd titles have in many forms.
@@ -1173,12 +743,6 @@ test "two numberings of one piece are one work if a row has both names" {
   tracks = nine_minute_album("A", numbered(one, 2)) + nine_minute_album("B", numbered(other, 2))
   all = regroup(tracks, fixtures.list_of("Beethoven,\"{one} = {other}\",2,"))
   expect all.map(each => each.work.title) == List.filled(2, one.text())
-}
-
-test "a movement's number may come straight after a comma" {
-  way = each("#. Allegro", "#. Satz", "#e mouvement")
-  written = ["1", "2"].map(number => "Symphony, Op. 67,{way.replace("#", number)}")
-  expect offers(nine_minute_album("A", written), 60m).lengths() == ["A 18:00"]
 }
 
 test "the digits after a catalog's colon are no movement or part, wherever the number comes" {
