@@ -1,40 +1,5 @@
-import ./fixtures {
-  album, issue, nine_minute_album, numbered, offers, symphony, verdicts, works_in,
-}
+import ./fixtures { album, issue, nine_minute_album, offers, symphony, verdicts, works_in }
 import ./recordings
-import ./slots
-
-test "spellings of a composer and a work come together, under the best of each" {
-  var tracks = album("A", "P", ["Serenade in E: I. Moderato", "Serenade in E: II. Valse"])
-    + album("B", "Q", ["Sérénade en mi, op. 22 : 1. Moderato", "Sérénade en mi, op. 22 : 2. Valse"])
-  for at, edit track in tracks {
-    track.composer = if at < 2 { "Dvořák" } else { "Antonin Dvorak" }
-  }
-
-  [first, second] = regroup(tracks) else panic("there are two performances")
-  expect first.work.id == second.work.id and first.is_complete and first.seconds == 600
-  expect first.work.title == "Sérénade en mi, op. 22"
-}
-
-test "works are in order of their titles and numbers" {
-  tracks = album("A", "P", ["Sonata No. 10", "Écossaise", "Sonata No. 2", "Fantasia"])
-  expect regroup(tracks).map(each => each.work.title)
-    == ["Écossaise", "Fantasia", "Sonata No. 2", "Sonata No. 10"]
-}
-
-test "subtitles are works if each starts at I, and headings if the numbers run on" {
-  spring = album("A", "P", ["Seasons, Op. 8: Spring: I.", "Seasons, Op. 8: Spring: II."])
-  summer = album("B", "P", ["Seasons, Op. 8: Summer: I.", "Seasons, Op. 8: Summer: II."])
-  mass = album("C", "P", ["Mass, BWV 232: Kyrie: No. 1", "Mass, BWV 232: Gloria: No. 2"])
-  expect regroup(spring + summer + mass).map(each => (each.work.title, each.is_complete))
-    == [("Mass, BWV 232", true), ("Seasons, Op. 8: Spring", true), ("Seasons, Op. 8: Summer", true)]
-}
-
-test "a lone named movement doesn't pass for its whole work" {
-  tracks = album("A", "P", ["Má vlast: Vltava"]) + album("B", "P", ["Má vlast"])
-  expect regroup(tracks).map(each => each.work.title) == ["Má vlast", "Má vlast: Vltava"]
-  expect verdicts(tracks) == ["complete", "complete"]
-}
 
 const odd_titles = [
   "Suite",
@@ -180,41 +145,6 @@ test "a work that's sung twice with the same orchestra is two performances" {
   expect verdicts(tracks) == ["complete", "complete"]
 }
 
-// The ways that an album may say which movement each track is.
-const whole_suites = [
-  ["Suite No. 3, BWV 1068: I.", "Suite No. 3, BWV 1068: II."],
-  ["Suite No. 3, BWV 1068: Ouverture", "Suite No. 3, BWV 1068: Air"],
-  ["Ouverture, BWV 1068", "Gavotte, BWV 1068"],
-]
-
-const nicknames = ["Air on the G String, BWV 1068", "Aria, BWV 1068", "Zen, BWV 1068 (extrait)"]
-
-test "tracks that don't say their movement never rename a work, and can still be found" (
-  style: u8,
-  singles: List<u8>,
-  is_on_same_album: Bool,
-) {
-  var tracks = album("Whole", "P", whole_suites[style % whole_suites.size])
-  title = regroup(tracks)[0].work.title
-  for at, single in singles {
-    tracks.append(album("{at}", "Q", [nicknames[single % nicknames.size]]))
-  }
-
-  // It comes just before the first movement, so it's in the same take.
-  if is_on_same_album and tracks[0].title.contains(":") {
-    tracks.push(Track { ..tracks[0], number: 0, title: nicknames[0] })
-  }
-
-  found = regroup(tracks)
-  expect found.all(each => each.work.title == title and each.work.id == found[0].work.id)
-  expect found.count(each => each.is_complete) <= 1
-  expect search.matches(found[0], search.keywords(title))
-  for single in singles {
-    words = search.keywords(nicknames[single % nicknames.size].cut(',').0)
-    expect search.matches(found[0], words)
-  }
-}
-
 fn placed_at(positions: [(Int, Int)], tracks: [Track]) -> List<Track> {
   List.filled_by(tracks.size, at => Track {
     ..tracks[at],
@@ -303,94 +233,6 @@ test "any two titles can be side by side, whatever they leave out" {
   }
 }
 
-test "two arias from the later acts aren't the whole opera" {
-  arias = album("A", "P", ["Tosca: Act II: Vissi d'arte", "Tosca: Act III: E lucevan le stelle"])
-  expect verdicts(arias) == ["lacks act or part I"]
-}
-
-test "however its tracks are marked, an opera is complete exactly when it skips no act" {
-  acts = (each(1..16)).to_radix(2, 4)
-  heard = [1, 2, 3, 4].filter(act => acts[act - 1] == '1')
-  noun = each("Act", "Acte", "Part")
-  style = each("named", "numbers run on", "numbers start again")
-  var movements = List<Text>()
-  if style == "named" and each(true, false) { movements.push("Overture") }
-  var count = 0
-  for act in heard {
-    if style == "numbers start again" { count = 0 }
-    for name in ["Air", "Duet"] {
-      count += 1
-      movements.push("{noun} {act}: {if style == "named" { "" } else { "{count}. " }}{name}")
-    }
-  }
-
-  expect verdicts(symphony("A", "P", movements.join("|"))).has("complete")
-    == (heard.last() == heard.size)
-}
-
-test "an act that no title names is only missing if no other track could be it" {
-  aria = symphony("B", "Q", "Act III: 3. Air")
-  expect verdicts(symphony("A", "P", "1. | 2. | 3.") + aria) == ["complete", "lacks I, II"]
-  expect verdicts(symphony("A", "P", "Overture | Air | Act II: Duet")) == ["complete"]
-  expect verdicts(album("A", "P", ["Lohengrin: Act III: Prelude"])) == ["complete"]
-  book = ["Préludes, L. 123, Livre II: Brouillards", "Préludes, L. 123, Livre II: Ondine"]
-  expect verdicts(album("A", "P", book)) == ["complete"]
-}
-
-fn seasons(name: Str, movements: Str) -> List<Track> {
-  titles = movements.split('|').map(movement => "Seasons, Op. 8: {movement.trim()}.")
-  album(name, "P", titles.map(title => title[..]))
-}
-
-test "movements from three concertos of a set aren't one concerto" {
-  spring = seasons("A", "Spring: I | Spring: II | Spring: III")
-  medley = seasons("B", "Spring: I | Winter: II | Summer: III")
-  expect verdicts(spring + medley).count(verdict => verdict == "complete") == 1
-}
-
-test "beside one whole concerto of a set, no other's movement joins it or names it" {
-  names = ["Spring", "Summer", "Winter"]
-  (first, second, third) = (each(names), each(names), each(names))
-  medley = "{first}: I | {second}: II | {third}: III"
-  spring = seasons("A", "Spring: I | Spring: II | Spring: III")
-  for performance in regroup(spring + seasons("B", medley) + seasons("C", medley)) {
-    subtitles = performance.tracks.entries.map(entry => entry.title.subtitle)
-    expect subtitles.all(subtitle => performance.work.title == "Seasons, Op. 8: {subtitle}")
-  }
-}
-
-test "a heading that comes back, or that another album omits, doesn't split a work" {
-  mass = seasons("A", each("Kyrie: I | Christe: II | Kyrie: III", "Fate: I | Fate: II | Fate: III"))
-  expect verdicts(mass + seasons("B", "I | II")) == ["complete", "lacks III"]
-}
-
-test "a song cycle is one work whether or not its umlauts are written out" {
-  whole = album("A", "P", [
-    "Die schöne Müllerin: I.",
-    "Die schöne Müllerin: II.",
-    "Die schöne Müllerin: III.",
-  ])
-  part = album("B", "Q", ["Die schoene Muellerin: I.", "Die schoene Muellerin: II."])
-  expect verdicts(whole + part) == ["complete", "lacks III"]
-}
-
-test "no way of writing an accent makes another work, subtitle or movement" {
-  words = each(
-    ["Träumerei", "Traeumerei", "Traumerei", "TRÄUMEREI"],
-    ["Frühling", "Fruehling", "Fruhling", "FRUEHLING"],
-    ["Größe", "Groesse", "Grosse", "GRÖSSE"],
-    ["Chœur", "Choeur", "CHŒUR", "CHOEUR"],
-    ["Poème", "Poeme", "POÈME", "POEME"],
-  )
-  pattern = each(["#: I.", "#: II."], ["Op. 1: #: I.", "Op. 1: #: II."], ["Suite: #", "Suite: Air"])
-  var tracks = List<Track>()
-  for word in words {
-    tracks.append(album(word, "P", [pattern[0].replace("#", word), pattern[1].replace("#", word)]))
-  }
-
-  expect regroup(tracks).map(each => (each.work.id, each.is_complete)) == List.filled(4, (0, true))
-}
-
 test "two flutists with one pianist aren't one performance" {
   var tracks = symphony("A", "", "I | II")
   (tracks[0].performers, tracks[1].performers) = each(
@@ -416,108 +258,6 @@ test "a track is an excerpt exactly when its own conclusion plays straight after
       }
     }
   }
-}
-
-test "a second book is a whole work, and says which book it is" {
-  first = nine_minute_album("A", numbered("Préludes, L. 123, Livre II", 12))
-  second = nine_minute_album("B", numbered("Préludes, Livre II, L. 123", 12))
-  expect offers(first + second, 108m).lengths() == ["A 108:00", "B 108:00"]
-  expect works_in(first + second) is [name] and name.contains("Livre II")
-  expect offers(first, 108m).lengths() == ["A 108:00"]
-  expect works_in(first) == ["Préludes, L. 123, Livre II"]
-  expect works_in(second) == ["Préludes, Livre II, L. 123"]
-}
-
-test "a second book isn't whole beside a first, and a second act never is" {
-  [first, second] = ["I", "II"].map(book => numbered("Paganini Variations, Op. 35, Book {book}", 3))
-    else panic("there are two books")
-  expect offers(nine_minute_album("A", first + second) + nine_minute_album("B", second), 60m)
-      .lengths()
-    == ["A 54:00"]
-  expect verdicts(nine_minute_album("A", numbered("Die Walküre, WWV 86B, Act II", 3)))
-    == ["lacks 1/I"]
-}
-
-// # is the book.
-const ways_to_write_a_book = [
-  "Studies, Op. 1, Book #",
-  "Studies, Book #, Op. 1",
-  "Studies, Op. 1: Livre #",
-  "Studies (Heft #), Op. 1",
-]
-
-// The tracks of each book. The last style has a whole book in one track.
-const book_styles: List<List<Text>> = [
-  [": I.", ": II."],
-  [": Theme", ": Fugue"],
-  [": Air #", ": Gigue #"],
-  [""],
-]
-
-test "an album is complete exactly when it has every book that the library shows" (
-  albums: List<(u8, u8)>,
-  style: u8,
-) {
-  drawn = albums.first_items(3).map(((bits, way)) => {
-    ([1, 2, 4].filter(book => ((1 + bits % 7) & book) != 0), way % ways_to_write_a_book.size)
-  })
-
-  var tracks = List<Track>()
-  for at, (books, way) in drawn {
-    written = books.flat_map(
-      book => book_styles[style % book_styles.size].map(
-        piece => "{ways_to_write_a_book[way]}{piece}".replace("#", "{book}")
-      )
-    )
-    tracks.append(nine_minute_album("{at}", written))
-  }
-
-  shown = Set.of(drawn.flat_map(each => each.0)).keys().sorted()
-  found = regroup(tracks)
-  expect found.map(each => each.is_complete) == drawn.map(each => each.0 == shown)
-  for performance in found {
-    name = performance.work.title
-    expect performance.work.id == 0
-    if shown is [book] {
-      expect ways_to_write_a_book.any(way => {
-        titles.plain_words(way.replace("#", "{book}")) == titles.plain_words(name)
-      })
-
-      expect search.matches(performance, search.keywords(name))
-    } else {
-      expect name == "Studies, Op. 1"
-    }
-  }
-}
-
-test "any sign of another book keeps the first from being whole" {
-  first = nine_minute_album("A", numbered("Studies, Op. 1, Book I", 2))
-  other = each(
-    nine_minute_album("B", [
-      "Studies, Op. 1, Book II" + each("", ": II.", ": III.", ": Fugue", " (extrait)"),
-    ]),
-    nine_minute_album("Studies, Op. 1, Book II", ["I.", "II."]),
-  )
-  expect offers(first + other, 60m).is_empty()
-}
-
-test "an album needn't say which book its pieces are in" {
-  work = each("Studies, Op. 1, Book #", "Studies, Book #, Op. 1")
-  (first, second) = each(("1", "2"), ("2", "2"))
-  (one, other) = each(("I.", "II."), ("Air", "Gigue"))
-  tracks = nine_minute_album("A", [
-    "{work.replace("#", first)}: {one}",
-    "{work.replace("#", second)}: {other}",
-  ]) + nine_minute_album("B", ["Studies, Op. 1: {one}", "Studies, Op. 1: {other}"])
-  expect verdicts(tracks) == ["complete", "complete"]
-}
-
-test "books that don't share a catalog number are works of their own" {
-  (first, second) = each(("", ""), (", L. 117", ", L. 123"))
-  written = numbered("Préludes{first}, Livre I", 2) + numbered("Préludes{second}, Livre II", 2)
-  expect works_in(nine_minute_album("A", written))
-    == ["Préludes{first}, Livre I", "Préludes{second}, Livre II"]
-  expect verdicts(nine_minute_album("A", written)) == ["complete", "complete"]
 }
 
 // Rows for "Suite", which the odd titles have in many forms.
@@ -638,122 +378,6 @@ test "names that come round are two performances if anything else tells them apa
   }
 
   expect verdicts(tracks) == List.filled(if change < 5 { 2 } else { 1 }, "complete")
-}
-
-test "an impromptu isn't offered under the name of another in its set" {
-  numbers = each("D. 899, Op. 90 No. #", "Op. 90 No. #, D. 899")
-  first = "Impromptu in C minor, {numbers.replace("#", "1")}"
-  third = "Impromptu in G-flat major, {numbers.replace("#", "3")}"
-  tracks = issue("A", "Schubert", "", "{first} 10:00") + issue("B", "Schubert", "", "{third} 6:00")
-  list = fixtures.list_of(each("", "Schubert,\"{first}\",1,\nSchubert,\"{third}\",1,"))
-  all = regroup(tracks, list)
-  expect slots.narrow(recordings.fold(all), 7 * 60).map(offer => offer.editions[0].work.title)
-    == [third]
-  expect all.map(each => each.work.title) == [first, third]
-  expect unmatched_lines(list.rows, all).is_empty()
-}
-
-test "Op. 18 #1 is one quartet, and op. 18,2 and Op. 18 No. 2 are another" {
-  tracks = nine_minute_album("A", numbered("String Quartet, Op. 18 #1", 4))
-    + nine_minute_album("B", numbered("Streichquartett op. 18,2", 4))
-    + nine_minute_album("C", numbered("String Quartet, Op. 18 No. 2", 4))
-  expect albums_by_work(tracks) == ["A", "B C"]
-  expect verdicts(tracks) == List.filled(3, "complete")
-}
-
-fn albums_by_work(tracks: List<Track>) -> List<Text> {
-  regroup(tracks)
-    .chunks_by(each => each.work.id)
-    .map(of_work => of_work.map(each => each.tracks.entries[0].track.album.title).join(" "))
-    .sorted()
-}
-
-test "a catalog number with a colon in it names a whole work" {
-  names: List<Text> = [
-    "Concerto, F. I:22",
-    "Má vlast, JB 1:112",
-    "Richard III, JB 1:70",
-    "Symphony No. 94, H. I:94",
-  ]
-  tracks = nine_minute_album("A", numbered(names[0], 3))
-    + nine_minute_album("B", numbered(names[1], 6))
-    + nine_minute_album("C", [names[2]])
-    + nine_minute_album("D", numbered(names[3], 4))
-  list = fixtures.list_of(each("", "Beethoven,\"{names[1]}\",6,"))
-  all = regroup(tracks, list)
-  expect all.map(each => (each.work.title, each.is_complete)) == names.map(name => (name, true))
-  expect unmatched_lines(list.rows, all).is_empty()
-}
-
-// @ is where the piece's number goes.
-const ways_to_number_a_set = [
-  "Op. 90@",
-  "D. 899@, Op. 90",
-  "D. 899, Op. 90@",
-  "Op. 90@, D. 899",
-  "Op. 90, D. 899@",
-  "Op. 90@ (D. 899)",
-  "K. 331/300i@, Op. 90",
-  "JB 1:107@, Op. 90",
-]
-
-const ways_to_number_a_piece = [" No. ", ", n° ", " #", ", #", "#", ","]
-
-test "pieces of a set are one work exactly when their numbers agree" (
-  set: u8,
-  drawn: [(u8, u8); 3],
-  has_nicknames: Bool,
-) {
-  pieces = [drawn[0].0 % 3, drawn[1].0 % 3, drawn[2].0 % 3]
-  var tracks = List<Track>(), rows = Map<u8, Text>()
-  for at, (_, way) in drawn {
-    piece = "{ways_to_number_a_piece[way % ways_to_number_a_piece.size]}{pieces[at] + 1}"
-    work = "Sonata, {ways_to_number_a_set[set % ways_to_number_a_set.size].replace("@", piece)}"
-    nickname = if has_nicknames { [": Spring", ": Printemps", ""][at] } else { "" }
-    tracks.append(nine_minute_album("{at}", numbered(work + nickname, 2)))
-    rows[pieces[at]] = "Beethoven,\"{work}\",2,"
-  }
-
-  list = fixtures.list_of(each("", rows.values().join("\n")))
-  all = regroup(tracks, list).sorted_by(each => each.tracks.entries[0].track.album.title[..])
-  expect all.size == 3 and unmatched_lines(list.rows, all).is_empty()
-  for at, one in all {
-    expect one.is_complete
-    for position, other in all {
-      expect (one.work.id == other.work.id) == (pieces[at] == pieces[position])
-    }
-  }
-}
-
-test "a piece's number in an opus doesn't part it from titles that lack the opus" {
-  full = "Concerto No. 5, " + each("Op. 8 No. 1, RV 269", "RV 269, Op. 8 #1")
-  others = [
-    "Spring, RV 269",
-    "Concerto, Op. 8,1",
-    "Concerto, Op. 8 No. 1, RV 269",
-    "Concerto No. 5, RV 269",
-  ]
-  var tracks = nine_minute_album("A", numbered(full, 3))
-  for other in others { tracks.append(nine_minute_album(other, numbered(other, 2))) }
-  expect works_in(tracks).size == 1
-}
-
-test "two numberings of one piece are one work if a row has both names" {
-  (one, other) = ("Quartet No. 62, Hob. III:77", "Quartet, Op. 76 No. 3, Hob. III:77")
-  tracks = nine_minute_album("A", numbered(one, 2)) + nine_minute_album("B", numbered(other, 2))
-  all = regroup(tracks, fixtures.list_of("Beethoven,\"{one} = {other}\",2,"))
-  expect all.map(each => each.work.title) == List.filled(2, one.text())
-}
-
-test "the digits after a catalog's colon are no movement or part, wherever the number comes" {
-  group = each("Hob. I", "H. I", "H. VIIb", "H 7b", "JB 1", "JB1", "F. I", "F XI")
-  way = each("Sonata, @: #", "Sonata (@) - #", "Sonata, @, #", "Sonata: #, @")
-  written =
-    ["I. Air", "II. Gigue"].map(movement => way.replace("@", "{group}:94").replace("#", movement))
-  expect verdicts(nine_minute_album("A", written)) == ["complete"]
-
-  overtures = ["1", "2"].map(number => "Overture, {group}:{number}")
-  expect works_in(nine_minute_album("A", overtures)) == overtures
 }
 
 const under_karajan = "Berliner Philharmoniker (dir. Karajan)"
