@@ -21,6 +21,21 @@ test "the tracks print in playing order, across discs, with their ids" {
     """
 }
 
+test "a track with no id ends with its title, though another has one" {
+  var tracks = fixtures.issue(
+    "A",
+    "Schubert",
+    "Symphony No. 8, D. 759",
+    "I. Allegro 14:58 | II. Andante 11:00",
+  )
+  tracks[1].id = "T2"
+  expect format(library.regroup(tracks)[0]).lines()[5..] == [
+    "Start  Length  Disc  Track  Title                                ID",
+    " 0:00   14:58     1      1  Symphony No. 8, D. 759: I. Allegro",
+    "14:58   11:00     1      2  Symphony No. 8, D. 759: II. Andante  T2",
+  ]
+}
+
 test "the silence is the same where the disc changes" {
   var tracks = fixtures.issue(
     "A",

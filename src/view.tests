@@ -9,6 +9,11 @@ const sample: [u8] = embed "../examples/library.csv"
 
 const down = "\x1b[B"
 const left = "\x1b[D"
+const right = "\x1b[C"
+const page_up = "\x1b[5~"
+const page_down = "\x1b[6~"
+const home = "\x1b[H"
+const end = "\x1b[F"
 const open_beethoven = "{down}\r"
 const open_fifth = "{open_beethoven}{down}\r"
 
@@ -86,6 +91,11 @@ test "Enter descends to a composer's works, and then to a work's performances" {
 test "Left goes back to the row that it came from" {
   expect selection_after("{open_fifth}{left}").starts_with("Symphony No. 5")
   expect selection_after("{open_fifth}{left}\x1b").starts_with("Beethoven")
+}
+
+test "End and Page Down go to the last composer, Home and Page Up to the first, and Right opens" {
+  expect heading_after(each(end, page_down) + right).starts_with("Saint-Saëns, Camille")
+  expect heading_after(each(end + home, page_down + page_up) + right).starts_with("Bach, Johann")
 }
 
 test "the selected performance shows its tracks, and what it lacks" {
@@ -305,12 +315,12 @@ fn Meant.keys(self) -> Text {
 const ways_to_move_on = [
   down,
   "\x1b[A",
-  "\x1b[5~",
-  "\x1b[6~",
-  "\x1b[H",
-  "\x1b[F",
+  page_up,
+  page_down,
+  home,
+  end,
   left,
-  "\x1b[C",
+  right,
   "\r",
   "\t",
   "/\r",
@@ -522,4 +532,14 @@ test "the closest fit is the one that leaves least to spare after its silence" {
 test "with no time typed, the gap changes nothing on the screen" {
   keys = each("", "\t", open_beethoven, open_fifth, "{open_fifth}a")
   expect look_alike(outcome_with(sample_list, keys, gap: 60), outcome_with(sample_list, keys))
+}
+
+test "of two recordings that a year tells apart, the closer fit is listed first" {
+  file = """
+    album,disc,track,composer,title,performers,duration
+    A,1,9,Chopin,"Berceuse, Op. 57 (1946)",P,4:30
+    A,2,{each(1, 10)},Chopin,"Berceuse, Op. 57 (1958)",P,4:32
+    """
+  expect rows_after("5\t", file)
+    == ["Chopin Berceuse, Op. 57 P 4:32 0:28 spare", "Chopin Berceuse, Op. 57 P 4:30 0:30 spare"]
 }

@@ -87,6 +87,18 @@ test "a piece's number in an opus doesn't part it from titles that lack the opus
   expect works_in(tracks).size == 1
 }
 
+// README.md has the first of these among the known bugs.
+test "two numberings of one piece are two works, until a title has both" {
+  halved = issue("A", "Haydn", "Quartet No. 62, Hob. III:77", "I | II")
+  whole = issue("B", "Haydn", "Quartet, Op. 76 No. 3, Hob. III:77", "I | II | III | IV")
+  expect albums_by_work(halved + whole) == ["A", "B"]
+  expect verdicts(halved + whole) == ["complete", "complete"]
+
+  both = issue("C", "Haydn", "Quartet No. 62, Op. 76 No. 3, Hob. III:77", "I | II | III | IV")
+  expect albums_by_work(halved + whole + both) == ["A B C"]
+  expect verdicts(halved + whole + both) == ["lacks III, IV", "complete", "complete"]
+}
+
 test "two numberings of one piece are one work if a row has both names" {
   (one, other) = ("Quartet No. 62, Hob. III:77", "Quartet, Op. 76 No. 3, Hob. III:77")
   tracks = nine_minute_album("A", numbered(one, 2)) + nine_minute_album("B", numbered(other, 2))

@@ -1,6 +1,6 @@
 // Which track is an album's next, where the disc changes or the numbers skip.
 import ../export { Track }
-import ../fixtures { album, nine_minute_album, symphony, verdicts }
+import ../fixtures { album, issue, offers, nine_minute_album, symphony, verdicts }
 import ../library
 
 fn placed_at(positions: [(Int, Int)], tracks: [Track]) -> List<Track> {
@@ -61,4 +61,21 @@ test "a track is an excerpt exactly when its own conclusion plays straight after
       }
     }
   }
+}
+
+test "a IVc only counts against a listed Ninth if it's the album's next track" {
+  work = "Symphony No. 9, Op. 125"
+  row = "Beethoven,\"{work}\",Allegro | Molto vivace | *Adagio | *Finale,58"
+  written = "I. 15:30 | II. 12:00 | III. 16:00 | IVa. 6:30 | IVb. 14:00 | IVc. Prestissimo 4:00"
+  var tracks = issue("A", "Beethoven", work, written).map(track => Track { ..track, year: 1976 })
+  adagio = "{work}: Adagio @A 16:00 3"
+  all: List<Text> = ["{work} @A 64:00 1,2,3,4,5", adagio, "{work}: Finale @A 20:30 4,5"]
+
+  (tracks[5].year, tracks[5].number) = (1977, 7)
+  expect offers(tracks, 65m, row).details() == all
+
+  (tracks[5].disc, tracks[5].number) = (2, 1)
+  oberon = Track { ..tracks[0], number: 6, composer: "Weber", title: "Oberon", seconds: 70 * 60 }
+  expect offers(tracks + [oberon], 65m, row).details() == all
+  expect offers(tracks, 65m, row).details() == [adagio]
 }

@@ -1,7 +1,10 @@
 // A year or a take in brackets may tell two recordings apart.
+import ../export { Track }
 import ../fixtures { issue, nine_minute_album, offers, symphony, verdicts, works_in }
+import ../lengths
 import ../library
 import ../recordings
+import ../slots
 
 test "half a Fifth of 1963 and half of 1977 aren't one performance" {
   tracks =
@@ -83,4 +86,33 @@ test "a year only divides a performance where a track comes twice" {
       .map(each => "{each.tracks.entries.size}")
       .join(" ")
     == sizes
+}
+
+fn two_berceuses() -> List<Track> {
+  var tracks =
+    issue("A", "Chopin", "", "Berceuse, Op. 57 (1946) 4:30 | Berceuse, Op. 57 (1958) 4:32")
+  (tracks[0].number, tracks[1].number) = (9, 10)
+  tracks
+}
+
+// Each recording that's offered for five minutes, with the length of each of its editions.
+fn recordings_offered(tracks: List<Track>) -> List<Text> {
+  slots.narrow(recordings.fold(library.regroup(tracks)), 5 * 60).map(offer => {
+    times = offer.editions.map(edition => lengths.format(edition.seconds))
+    "{offer.editions[0].work.title} {times.join(" ")}"
+  })
+}
+
+test "a year tells two recordings apart across a change of disc" {
+  var tracks = two_berceuses()
+  (tracks[1].disc, tracks[1].number) = (2, each(1, 10))
+  expect recordings_offered(tracks) == ["Berceuse, Op. 57 4:30", "Berceuse, Op. 57 4:32"]
+}
+
+test "recordings of different years fold only if they have the same ISRC" {
+  var tracks = two_berceuses()
+  (tracks[0].isrc, tracks[1].isrc) = ("FRZ034600001", "FRZ035800001")
+  expect recordings_offered(tracks) == ["Berceuse, Op. 57 4:30", "Berceuse, Op. 57 4:32"]
+  tracks[1].isrc = tracks[0].isrc
+  expect recordings_offered(tracks) == ["Berceuse, Op. 57 4:30 4:32"]
 }

@@ -82,3 +82,32 @@ test "a work that's sung twice with the same orchestra is two performances" {
   for at, edit track in tracks { track.title = "Lieder: {names[at % 2]}" }
   expect verdicts(tracks) == ["complete", "complete"]
 }
+
+test "a change of singer cuts names that come round, unless the work's length is known" {
+  work = "Cantata, BWV 199"
+  names = "Recitative | Aria | Recitative | Aria"
+  var tracks = issue("A", "Bach", work, names)
+  for at, edit track in tracks {
+    track.seconds = 3 * 60
+    track.performers = "{fixtures.loire}; {if at < 2 { "Anna Rey" } else { "Inès Delorme" }}"
+  }
+
+  expect fixtures.verdicts_with("", tracks) == ["A 6:00", "A 6:00"]
+
+  with_numerals = issue("B", "Bach", work, "I. Recitative | II. Aria | III. Recitative | IV. Aria")
+  (row, others) = each(("Bach,\"{work}\",{names},", List<Track>()), ("".text(), with_numerals))
+  found = library.regroup(tracks + others, fixtures.list_of(row))
+  expect found.filter(each => fixtures.album_of(each) == "A") is [whole]
+    and whole.is_complete
+    and whole.seconds == 12 * 60
+    and whole.performers() == "{fixtures.loire}; Anna Rey; Inès Delorme"
+}
+
+test "a song that two singers sing in turn is one incomplete performance" {
+  var tracks =
+    issue("A", "Richard Strauss", "", "Morgen, Op. 27 No. 4 4:00 | Morgen, Op. 27 No. 4 4:10")
+  tracks[0].performers = "{fixtures.loire}; Anna Rey"
+  tracks[1].performers = "{fixtures.loire}; Inès Delorme"
+  expect library.regroup(tracks).map(each => (each.seconds, each.flaw() else "complete"))
+    == [(8 * 60 + 10, "repeats the title".text())]
+}
