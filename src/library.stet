@@ -1,23 +1,23 @@
 // Regroups the export's tracks into composers, works and performances.
 import ./albums
 import ./alone
-import ./catalogs
 import ./composers { Composer }
 import ./credits
 import ./discs
 import ./export { Track }
 import ./identity
+import ./lineups
 import ./matching { Chooser }
 import ./movements { Span }
+import ./naming
 import ./performances { Basis, Performance, Work }
 import ./placing
 import ./search
 import ./sheets { Mistake, Refused, Sheet }
-import ./spelling
+import ./sorting
 import ./subtitles
 import ./takes { Entry, Take }
 import ./titles
-import ./tokens { Tokens }
 import ./works { Row }
 
 // A work before it has its place in the list.
@@ -174,7 +174,8 @@ fn entries_by_composer(
     }
   }
 
-  in_order = Set.of(people.values()).keys().sorted_by(each => (sort_key(each.name), each.key[..]))
+  in_order =
+    Set.of(people.values()).keys().sorted_by(each => (sorting.sort_key(each.name), each.key[..]))
   positions = positions_of(in_order)
   extents = discs.extents(tracks)
   var groups = in_order.map(composer => (composer, List<Entry>()))
@@ -245,7 +246,7 @@ fn Draft.into_performances(take self, composer: Composer, id: Size) -> List<Perf
 
   Draft { title, other_titles, takes: found, plan, basis } = take self
   from_list = (composer.other_names + other_titles).join(" ")
-  keywords = search.keywords("{composer.name} {spellings_of(found)} {from_list}")
+  keywords = search.keywords("{composer.name} {naming.spellings_of(found)} {from_list}")
   work = Frozen.of(Work { id, composer, title, outline: plan.outline, basis, keywords })
   var all = List<Performance>()
   for at, each in take found {
@@ -292,7 +293,7 @@ fn drafts_of(take entries: List<Entry>, rows: [Row], edit mistakes: List<Mistake
     is_in_a_draft(entry, drafts) == takes.is_in_a_part(entry, groups)
   }
 
-  drafts.sort_by(draft => sort_key(draft.title))
+  drafts.sort_by(draft => sorting.sort_key(draft.title))
   drafts
 }
 
@@ -348,7 +349,7 @@ fn drafts_of_set(
 fn takes_of(entries: [Entry]) -> List<Take> {
   claim every entry: Entry { takes.is_in_a_take(entry, result) == entries.has(entry) }
 
-  lineup = lineup_of(entries)
+  lineup = lineups.lineup_of(entries)
   all = takes.split(entries, lineup)
   numbered = entries.count(entry => entry.title.numeral is not none)
   if numbered == 0 or numbered == entries.size { return all }
@@ -415,7 +416,7 @@ fn drafts_of_row(row: Row, entries: [Entry]) -> List<Draft> {
 
   if entries.is_empty() { return [] }
   all = takes.with_next_titles(
-    takes.split(entries, lineup_of(entries, row.titles), placing.cutting_for(row))
+    takes.split(entries, lineups.lineup_of(entries, row.titles), placing.cutting_for(row))
   )
   plan = movements.Plan {
     outline: movements.Outline.of_names(row.movements.map(movement => movement.names[0])),
@@ -468,30 +469,6 @@ fn draft_alone(row: Row, position: Size, all: [Take], spans: [List<Span?>]) -> D
   }
 }
 
-// Any album's title for the work counts, but a movement's doesn't. That may be a compilation's
-// "Trio, K. 588", or a subtitle that only some of an album's tracks have.
-fn lineup_of(entries: [Entry], listed_titles: [Text] = []) -> takes.Lineup {
-  has_movements = entries.any(entry => entry.title.says_movement())
-  var written = Set.of(listed_titles), by_album = Map<export.Album, List<Text>>()
-  for entry in entries {
-    if has_movements and not entry.title.says_movement() { continue }
-    written.add(entry.title.work)
-    by_album.get_or_insert(entry.track.album, []).push(entry.title.subtitle)
-  }
-
-  for _, on_album in by_album {
-    if on_album.size > 1 and on_album.all(each => each == on_album[0]) { written.add(on_album[0]) }
-  }
-
-  words = written.keys().flat_map(title => titles.plain_words(title))
-  if words.any(word => fixed_lineups.words().has(word)) { :fixed } else { :changing }
-}
-
-const fixed_lineups = """
-  concerto concertos concerti trio trios quartet quartets quatuor quatuors quintet quintets
-  quintette quintettes
-  """
-
 // If all that's known of "Má vlast" is one name, "Vltava", that may be just a part of it. So it's
 // listed as "Má vlast: Vltava", apart from any tracks that are called "Má vlast".
 fn drafts_of_work(take all: List<Take>) -> List<Draft> {
@@ -502,15 +479,15 @@ fn drafts_of_work(take all: List<Take>) -> List<Draft> {
 
   plan = movements.plan(all)
   if plan.outline.movements.size > 1 or plan.outline.movements[0].shown == "" {
-    return [Draft { title: title_of(all), takes: all, plan }]
+    return [Draft { title: naming.title_of(all), takes: all, plan }]
   }
 
   named = all.filter(each => names_a_movement(each))
-  title = "{title_of(named)}: {plan.outline.movements[0].shown}"
+  title = "{naming.title_of(named)}: {plan.outline.movements[0].shown}"
   var drafts: List<Draft> = [Draft { title, plan: movements.plan(named), takes: named }]
   all.retain(each => not names_a_movement(each))
   if not all.is_empty() {
-    drafts.push(Draft { title: title_of(all), plan: movements.plan(all), takes: all })
+    drafts.push(Draft { title: naming.title_of(all), plan: movements.plan(all), takes: all })
   }
 
   drafts
@@ -518,60 +495,4 @@ fn drafts_of_work(take all: List<Take>) -> List<Draft> {
 
 fn names_a_movement(each: Take) -> Bool {
   each.entries.any(entry => not entry.title.name.is_empty())
-}
-
-// A subtitle belongs in the title if the whole take has it.
-fn written_title(each: Take) -> Text {
-  title = each.entries[each.entries.find_where(entry => entry.title.says_movement()) else 0].title
-  is_shared = each.entries.all(entry => entry.title.subtitle == title.subtitle)
-  if is_shared and title.subtitle != "" { "{title.work}: {title.subtitle}" } else { title.work }
-}
-
-// A work can be found by any of its titles, even one that it would never be listed under.
-fn spellings_of(all: [Take]) -> Text {
-  var spellings = Set<Text>()
-  for each in all {
-    spellings.add(written_title(each))
-    for entry in each.entries {
-      spellings.add(entry.title.work)
-      if entry.title.book is some(book) { spellings.add(book.written) }
-    }
-  }
-
-  spellings.keys().join(" ")
-}
-
-// How surely a take's title is that of the whole work. A lone "Marche turque, K. 331" may be any
-// movement's nickname, and an excerpt's title may say that it's one.
-fn authority(each: Take) -> (Int, Bool) {
-  is_uncut = not each.entries.any(entry => entry.title.is_excerpt)
-  if each.entries.any(entry => entry.title.says_movement()) { return (2, is_uncut) }
-  (if movements.has_titles_as_names(each) { 1 } else { 0 }, is_uncut)
-}
-
-// A work of one book says which it is, and a work of several isn't called after one of them.
-fn title_of(all: [Take]) -> Text {
-  title = best_title(all)
-  match movements.books_in(all).values() {
-    [] => title
-    [only] => if titles.book_in(title) is none { "{title}, {spelling.best(only)}" } else { title }
-    else => titles.without_book(title)
-  }
-}
-
-// Only the surest takes have a say, and among them a title with a catalog number is preferred.
-fn best_title(all: [Take]) -> Text {
-  surest = all.map(each => authority(each)).max()
-  written =
-    all.filter_map(each => if authority(each) == surest { written_title(each) } else { none })
-  cataloged = written.filter(title => not catalogs.find_all(Tokens(title)).is_empty())
-  spelling.best(if cataloged.is_empty() { written } else { cataloged })
-}
-
-// Puts No. 2 before No. 10, and Symphony No. 5 before Symphonie n° 9.
-fn sort_key(title: Str) -> Text { Tokens(title).words().map(word => sortable(word)).join(" ") }
-
-fn sortable(word: Str) -> Text {
-  if word.bytes.all(byte => byte.is_digit()) { return word.pad_start(8, '0') }
-  identity.in_english(word) else word
 }
