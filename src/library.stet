@@ -5,9 +5,9 @@ import ./composers { Composer }
 import ./credits
 import ./discs
 import ./export { Track }
-import ./identity
+import ./grouping
 import ./lineups
-import ./matching { Chooser }
+import ./matching
 import ./movements { Span }
 import ./naming
 import ./performances { Basis, Performance, Work }
@@ -15,7 +15,6 @@ import ./placing
 import ./search
 import ./sheets { Mistake, Refused, Sheet }
 import ./sorting
-import ./subtitles
 import ./takes { Entry, Take }
 import ./titles
 import ./works { Row }
@@ -176,7 +175,7 @@ fn entries_by_composer(
 
   in_order =
     Set.of(people.values()).keys().sorted_by(each => (sorting.sort_key(each.name), each.key[..]))
-  positions = positions_of(in_order)
+  positions = sorting.positions_of(in_order)
   extents = discs.extents(tracks)
   var groups = in_order.map(composer => (composer, List<Entry>()))
   var context = albums.Context()
@@ -265,83 +264,20 @@ fn drafts_of(take entries: List<Entry>, rows: [Row], edit mistakes: List<Mistake
 
   matcher = matching.Matcher(entries, rows)
   mistakes.append(matcher.second_rows(rows))
-  groups = group_by_clue(entries)
-  var drafts = List<Draft>(), listed = List.filled(rows.size, List<Entry>())
-  for done, group in groups {
-    invariant listed.size == rows.size
-    invariant are_unlisted(drafts)  // It keeps the proof quick.
-    invariant every entry: Entry {
-      (is_in_a_draft(entry, drafts) or takes.is_in_a_part(entry, listed))
-        == takes.is_in_a_part(entry, groups[..done])
-    }
-
-    drafts.append(drafts_of_set(group, matcher.chooser(group), edit listed))
-  }
-
+  found = grouping.by_work(entries, matcher, rows.size)
+  var drafts = found.unlisted.flat_map(of_work => drafts_of_work(takes_of(of_work)))
   spec unlisted = drafts
   for at, row in rows {
-    invariant if at == 0 { drafts == unlisted }  // So does this.
+    invariant if at == 0 { drafts == unlisted }  // It keeps the proof quick.
     invariant every entry: Entry {
       is_in_a_draft(entry, drafts)
-        == (is_in_a_draft(entry, unlisted) or takes.is_in_a_part(entry, listed[..at]))
+        == (is_in_a_draft(entry, unlisted) or takes.is_in_a_part(entry, found.listed[..at]))
     }
 
-    drafts.append(drafts_of_row(row, listed[at]))
-  }
-
-  prove every entry: Entry {
-    is_in_a_draft(entry, drafts) == takes.is_in_a_part(entry, groups)
+    drafts.append(drafts_of_row(row, found.listed[at]))
   }
 
   drafts.sort_by(draft => sorting.sort_key(draft.title))
-  drafts
-}
-
-// Each group is a work, or a set of works that share a catalog number.
-fn group_by_clue(take entries: List<Entry>) -> List<List<Entry>> {
-  claim every entry: Entry {
-    takes.is_in_a_part(entry, result) == (old entries).has(entry)
-  }
-
-  clues = identity.identify(entries.map(entry => entry.title.work))
-  in_order = Set.of(clues.values()).keys().sorted_by(clue => (clue.rank, clue.text[..]))
-  positions = positions_of(in_order)
-  var groups = List.filled(positions.size, List<Entry>())
-  for at, entry in take entries {
-    invariant every each: Entry {
-      takes.is_in_a_part(each, groups) == (old entries)[..at].has(each)
-    }
-
-    groups[positions[clues[entry.title.work]]].push(entry)
-  }
-
-  groups
-}
-
-fn positions_of<K: Key + Copy>(keys: [K]) -> Map<K, Int> {
-  Map.of_pairs(List.filled_by(keys.size, at => (keys[at], at)))
-}
-
-// The tracks that a row names go to its place in `listed`, and the others into drafts.
-fn drafts_of_set(
-  entries: [Entry],
-  chooser: Chooser?,
-  edit listed: List<List<Entry>>,
-) -> List<Draft> {
-  claim are_unlisted(result) and listed.size == old listed.size
-  claim every entry: Entry {
-    (is_in_a_draft(entry, result) or takes.is_in_a_part(entry, listed))
-      == (entries.has(entry) or takes.is_in_a_part(entry, old listed))
-  }
-
-  // The set is split first, so that taking one work out can't change the others.
-  var found = split_set(entries)
-  if chooser is some(by_row) { found = without_listed(found, by_row, edit listed) }
-  drafts = found.flat_map(of_work => drafts_of_work(takes_of(of_work)))
-  prove every entry: Entry {
-    is_in_a_draft(entry, drafts) == takes.is_in_a_part(entry, found)
-  }
-
   drafts
 }
 
@@ -355,60 +291,6 @@ fn takes_of(entries: [Entry]) -> List<Take> {
   if numbered == 0 or numbered == entries.size { return all }
   movement_count = movements.count_numbered(all) else return all
   takes.split(entries, lineup, takes.Cutting { movement_count })
-}
-
-fn split_set(entries: [Entry]) -> List<List<Entry>> {
-  claim every entry: Entry { takes.is_in_a_part(entry, result) == entries.has(entry) }
-
-  division = subtitles.Division(entries)
-  entries.group_by(entry => division.work_of(entry)).values()
-}
-
-fn without_listed(
-  take found: List<List<Entry>>,
-  chooser: Chooser,
-  edit listed: List<List<Entry>>,
-) -> List<List<Entry>> {
-  claim listed.size == old listed.size
-  claim every entry: Entry {
-    (takes.is_in_a_part(entry, result) or takes.is_in_a_part(entry, listed))
-      == (takes.is_in_a_part(entry, old found) or takes.is_in_a_part(entry, old listed))
-  }
-
-  var unlisted = List<List<Entry>>()
-  for of_work in take found {
-    rest = unlisted_of(of_work, chooser, edit listed)
-    if not rest.is_empty() { unlisted.push(rest) }
-  }
-
-  unlisted
-}
-
-fn unlisted_of(
-  take entries: List<Entry>,
-  chooser: Chooser,
-  edit listed: List<List<Entry>>,
-) -> List<Entry> {
-  claim listed.size == old listed.size
-  claim every entry: Entry {
-    (result.has(entry) or takes.is_in_a_part(entry, listed))
-      == ((old entries).has(entry) or takes.is_in_a_part(entry, old listed))
-  }
-
-  var rest = List<Entry>()
-  for at, entry in take entries {
-    invariant every each: Entry {
-      (rest.has(each) or takes.is_in_a_part(each, listed))
-        == ((old entries)[..at].has(each) or takes.is_in_a_part(each, old listed))
-    }
-
-    match chooser.row_of(entry) {
-      some(row) => listed[row].push(entry)
-      none => rest.push(entry)
-    }
-  }
-
-  rest
 }
 
 fn drafts_of_row(row: Row, entries: [Entry]) -> List<Draft> {

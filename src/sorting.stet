@@ -9,3 +9,7 @@ fn sortable(word: Str) -> Text {
   if word.bytes.all(byte => byte.is_digit()) { return word.pad_start(8, '0') }
   identity.in_english(word) else word
 }
+
+pub fn positions_of<K: Key + Copy>(keys: [K]) -> Map<K, Int> {
+  Map.of_pairs(List.filled_by(keys.size, at => (keys[at], at)))
+}
