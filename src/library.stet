@@ -1,35 +1,18 @@
 // Regroups the export's tracks into composers, works and performances.
 import ./albums
-import ./alone
 import ./composers { Composer }
 import ./credits
 import ./discs
+import ./drafts { Draft, are_unlisted, is_in_a_draft, is_in_a_performance }
 import ./export { Track }
 import ./grouping
-import ./lineups
 import ./matching
-import ./movements { Span }
-import ./naming
-import ./performances { Basis, Performance, Work }
-import ./placing
-import ./search
+import ./performances { Performance }
 import ./sheets { Mistake, Refused, Sheet }
 import ./sorting
-import ./takes { Entry, Take }
+import ./takes { Entry }
 import ./titles
 import ./works { Row }
-
-// A work before it has its place in the list.
-type Draft {
-  title: Text,
-  other_titles: List<Text> = [],  // from the list, for searches
-  takes: List<Take>,
-  plan: movements.Plan,
-  basis: Basis = :albums,
-}
-  claim @plan.spans.size == @takes.size
-  claim every at, each in @takes { @basis.places(@plan.outline, each, @plan.spans[at]) }
-  claim if @basis is :listed(_) { takes.know_what_follows(@takes) }
 
 // Returns every performance, in order of composer and then of work. A list with any mistake is
 // refused whole.
@@ -92,8 +75,8 @@ pub fn regroup(take tracks: List<Track>, list: Sheet<Row> = Sheet {}) -> List<Pe
       is_in_a_performance(entry, all) == is_in_a_group(entry, groups[..done])
     }
 
-    drafts = drafts_of(entries, rows.get(composer.key) else [], edit mistakes)
-    all.append(performances_of(composer, drafts, edit id))
+    drafted = drafts_of(entries, rows.get(composer.key) else [], edit mistakes)
+    all.append(performances_of(composer, drafted, edit id))
   }
 
   if not mistakes.is_empty() { fail sheets.refusal(mistakes) }
@@ -145,18 +128,6 @@ spec fn has_ids_in(all: [Performance], start: Int, end: Int) -> Bool {
 
 spec fn is_in_a_group(entry: Entry, groups: [(Composer, List<Entry>)]) -> Bool {
   any group in groups { group.1.has(entry) }
-}
-
-spec fn is_in_a_draft(entry: Entry, drafts: [Draft]) -> Bool {
-  any draft in drafts { takes.is_in_a_take(entry, draft.takes) }
-}
-
-spec fn are_unlisted(drafts: [Draft]) -> Bool {
-  every draft in drafts { draft.basis is :albums }
-}
-
-spec fn is_in_a_performance(entry: Entry, all: [Performance]) -> Bool {
-  any each in all { each.tracks.entries.has(entry) }
 }
 
 fn entries_by_composer(
@@ -214,20 +185,20 @@ fn entries_by_composer(
 // Each work takes the next id.
 fn performances_of(
   composer: Composer,
-  take drafts: List<Draft>,
+  take drafted: List<Draft>,
   edit id: Int,
 ) -> List<Performance> {
   claim every entry: Entry {
-    is_in_a_performance(entry, result) == is_in_a_draft(entry, old drafts)
+    is_in_a_performance(entry, result) == is_in_a_draft(entry, old drafted)
   }
 
   claim old id <= id and has_ids_in(result, old id, id)
-  claim if are_unlisted(old drafts) {
+  claim if are_unlisted(old drafted) {
     every each in result { each.work.basis is :albums }
   }
 
   var all = List<Performance>()
-  for draft in take drafts {
+  for draft in take drafted {
     all.append(draft.into_performances(composer, id))
     id += 1
   }
@@ -235,28 +206,7 @@ fn performances_of(
   all
 }
 
-fn Draft.into_performances(take self, composer: Composer, id: Size) -> List<Performance> {
-  claim every entry: Entry {
-    is_in_a_performance(entry, result) == takes.is_in_a_take(entry, old @takes)
-  }
-
-  claim every each in result { each.work.id == id and each.work == result[0].work }
-  claim every each in result { each.work.basis == old @basis }
-
-  Draft { title, other_titles, takes: found, plan, basis } = take self
-  from_list = (composer.other_names + other_titles).join(" ")
-  keywords = search.keywords("{composer.name} {naming.spellings_of(found)} {from_list}")
-  work = Frozen.of(Work { id, composer, title, outline: plan.outline, basis, keywords })
-  var all = List<Performance>()
-  for at, each in take found {
-    invariant every made in all { made.work == work }
-
-    all.push(Performance(work, each, plan.spans[at]))
-  }
-
-  all
-}
-
+// One composer's works, in the order that they're listed.
 fn drafts_of(take entries: List<Entry>, rows: [Row], edit mistakes: List<Mistake>) -> List<Draft> {
   claim every entry: Entry { is_in_a_draft(entry, result) == (old entries).has(entry) }
   claim mistakes.size >= old mistakes.size and if rows.is_empty() { mistakes == old mistakes }
@@ -265,116 +215,18 @@ fn drafts_of(take entries: List<Entry>, rows: [Row], edit mistakes: List<Mistake
   matcher = matching.Matcher(entries, rows)
   mistakes.append(matcher.second_rows(rows))
   found = grouping.by_work(entries, matcher, rows.size)
-  var drafts = found.unlisted.flat_map(of_work => drafts_of_work(takes_of(of_work)))
-  spec unlisted = drafts
+  var all = found.unlisted.flat_map(of_work => drafts.of_unlisted(of_work))
+  spec unlisted = all
   for at, row in rows {
-    invariant if at == 0 { drafts == unlisted }  // It keeps the proof quick.
+    invariant if at == 0 { all == unlisted }  // It keeps the proof quick.
     invariant every entry: Entry {
-      is_in_a_draft(entry, drafts)
+      is_in_a_draft(entry, all)
         == (is_in_a_draft(entry, unlisted) or takes.is_in_a_part(entry, found.listed[..at]))
     }
 
-    drafts.append(drafts_of_row(row, found.listed[at]))
+    all.append(drafts.of_row(row, found.listed[at]))
   }
 
-  drafts.sort_by(draft => sorting.sort_key(draft.title))
-  drafts
-}
-
-// Unnumbered tracks may be several performances, if a numbered one shows that the work is shorter.
-fn takes_of(entries: [Entry]) -> List<Take> {
-  claim every entry: Entry { takes.is_in_a_take(entry, result) == entries.has(entry) }
-
-  lineup = lineups.lineup_of(entries)
-  all = takes.split(entries, lineup)
-  numbered = entries.count(entry => entry.title.numeral is not none)
-  if numbered == 0 or numbered == entries.size { return all }
-  movement_count = movements.count_numbered(all) else return all
-  takes.split(entries, lineup, takes.Cutting { movement_count })
-}
-
-fn drafts_of_row(row: Row, entries: [Entry]) -> List<Draft> {
-  claim every entry: Entry { is_in_a_draft(entry, result) == entries.has(entry) }
-
-  if entries.is_empty() { return [] }
-  all = takes.with_next_titles(
-    takes.split(entries, lineups.lineup_of(entries, row.titles), placing.cutting_for(row))
-  )
-  plan = movements.Plan {
-    outline: movements.Outline.of_names(row.movements.map(movement => movement.names[0])),
-    spans: all.map(each => placing.spans_of(row, each)),
-  }
-
-  var drafts = List<Draft>()
-  for position, movement in row.movements {
-    invariant every entry: Entry {
-      if is_in_a_draft(entry, drafts) { takes.is_in_a_take(entry, all) }
-    }
-
-    if movement.is_played_alone { drafts.push(draft_alone(row, position, all, plan.spans)) }
-  }
-
-  basis = Basis.listed(Frozen.of(row))
-  drafts.push(Draft { title: row.titles[0], other_titles: row.titles, takes: all, plan, basis })
-  drafts
-}
-
-fn draft_alone(row: Row, position: Size, all: [Take], spans: [List<Span?>]) -> Draft {
-  claim every entry: Entry {
-    if takes.is_in_a_take(entry, result.takes) { takes.is_in_a_take(entry, all) }
-  }
-
-  var found = List<alone.Passage>()
-  for at, each in all {
-    invariant every passage in found {
-      performances.plays_through(passage.spans, 1)
-        and passage.spans.size == passage.tracks.entries.size
-        and every entry in passage.tracks.entries { takes.is_in_a_take(entry, all) }
-    }
-
-    passages = alone.passages(each, spans[at], position)
-    found.append(
-      passages.filter(passage => not placing.names_another(row, passage.tracks, position))
-    )
-  }
-
-  names = row.movements[position].names
-  Draft {
-    title: "{row.titles[0]}: {names[0]}",
-    other_titles: row.titles + names,
-    takes: found.map(passage => passage.tracks),
-    plan: movements.Plan {
-      outline: movements.Outline.of_names(names[..1]),
-      spans: found.map(passage => passage.spans),
-    },
-    basis: :alone,
-  }
-}
-
-// If all that's known of "Má vlast" is one name, "Vltava", that may be just a part of it. So it's
-// listed as "Má vlast: Vltava", apart from any tracks that are called "Má vlast".
-fn drafts_of_work(take all: List<Take>) -> List<Draft> {
-  claim are_unlisted(result)
-  claim every entry: Entry {
-    is_in_a_draft(entry, result) == takes.is_in_a_take(entry, old all)
-  }
-
-  plan = movements.plan(all)
-  if plan.outline.movements.size > 1 or plan.outline.movements[0].shown == "" {
-    return [Draft { title: naming.title_of(all), takes: all, plan }]
-  }
-
-  named = all.filter(each => names_a_movement(each))
-  title = "{naming.title_of(named)}: {plan.outline.movements[0].shown}"
-  var drafts: List<Draft> = [Draft { title, plan: movements.plan(named), takes: named }]
-  all.retain(each => not names_a_movement(each))
-  if not all.is_empty() {
-    drafts.push(Draft { title: naming.title_of(all), plan: movements.plan(all), takes: all })
-  }
-
-  drafts
-}
-
-fn names_a_movement(each: Take) -> Bool {
-  each.entries.any(entry => not entry.title.name.is_empty())
+  all.sort_by(draft => sorting.sort_key(draft.title))
+  all
 }
