@@ -1,6 +1,6 @@
 // What the rest of its album says about a track's title.
+import ./entries { Entry }
 import ./export { Album, Track }
-import ./takes { Entry }
 import ./titles { Title }
 
 // The title is what was read from its track. Its album can only have it read as a range, if another

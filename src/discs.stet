@@ -1,8 +1,6 @@
 // Finds where each disc starts and ends, so that a performance can be followed to the next one.
+import ./entries { Extent }
 import ./export { Album, Track }
-
-// The lowest and the highest track number that the export has for a disc, whatever the composer.
-pub data Extent { first: Size, last: Size }
 
 // The extent has all that the export has on this track's disc.
 pub spec fn spans_disc(extent: Extent, track: Track, all: [Track]) -> Bool {

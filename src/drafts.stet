@@ -1,13 +1,14 @@
 // Makes a work of its tracks: its name, its takes and the movements that each of them holds.
 import ./alone
 import ./composers { Composer }
+import ./entries { Entry }
 import ./lineups
 import ./movements { Span }
 import ./naming
 import ./performances { Basis, Performance, Work }
 import ./placing
 import ./search
-import ./takes { Entry, Take }
+import ./takes { Take }
 import ./works { Row }
 
 // A work before it has its place in the list.

@@ -1,5 +1,6 @@
 // Tracks for the tests of several modules, and short ways to say what becomes of them.
 import ./discs
+import ./entries { Entry }
 import ./export { Album, Track }
 import ./lengths { Gap }
 import ./library
@@ -7,7 +8,6 @@ import ./performances { Performance }
 import ./recordings
 import ./sheets { Sheet }
 import ./slots
-import ./takes { Entry }
 import ./tokens
 import ./works
 

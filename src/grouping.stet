@@ -1,9 +1,10 @@
 // Sorts one composer's tracks into works, which the station's list may name.
+import ./entries { Entry }
 import ./identity
 import ./matching { Chooser, Matcher }
 import ./sorting
 import ./subtitles
-import ./takes { Entry }
+import ./takes
 
 // The tracks of each work.
 pub data Grouping {

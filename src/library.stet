@@ -4,13 +4,14 @@ import ./composers { Composer }
 import ./credits
 import ./discs
 import ./drafts { Draft, are_unlisted, is_in_a_draft, is_in_a_performance }
+import ./entries { Entry }
 import ./export { Track }
 import ./grouping
 import ./matching
 import ./performances { Performance }
 import ./sheets { Mistake, Refused, Sheet }
 import ./sorting
-import ./takes { Entry }
+import ./takes
 import ./titles
 import ./works { Row }
 

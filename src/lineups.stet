@@ -1,6 +1,7 @@
 // Decides whether a work is a concerto, a trio, a quartet or a quintet, whose players can't change.
+import ./entries { Entry }
 import ./export { Album }
-import ./takes { Entry, Lineup }
+import ./takes { Lineup }
 import ./titles
 
 // Any album's title for the work counts, but a movement's doesn't. That may be a compilation's

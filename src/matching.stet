@@ -1,10 +1,10 @@
 // Works out which row of the station's list, if any, names the work that a track is from.
+import ./entries { Entry }
 import ./export { Album }
 import ./identity
 import ./numerals { Count }
 import ./sheets { Mistake }
 import ./subtitles { Division }
-import ./takes { Entry }
 import ./titles
 import ./works { Row }
 

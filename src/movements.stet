@@ -1,7 +1,8 @@
 // Works out which movements a work has, from all of its takes, and which of them each track holds.
+import ./entries { Entry }
 import ./numbering { Movement, Number, Place }
 import ./numerals { Count, Numeral }
-import ./takes { Entry, Take }
+import ./takes { Take }
 import ./titles { Title }
 import ./tokens
 

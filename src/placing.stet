@@ -1,8 +1,9 @@
 // Works out which of a listed work's movements each track holds. It sees only the work's row and
 // one take, with the title that follows it, so no other album has a say.
+import ./entries { Entry }
 import ./movements { Share, Span }
 import ./numerals { Count, Numeral }
-import ./takes { Entry, Take }
+import ./takes { Take }
 import ./titles { Title }
 import ./works { Row }
 

@@ -1,10 +1,10 @@
 // What's printed for the chosen performance.
 import printf
 import unicode
+import ./entries { Entry }
 import ./export { Track }
 import ./lengths { Gap }
 import ./performances { Performance }
-import ./takes { Entry }
 
 // A heading, and then a line for each track in playing order, with the time at which it starts.
 pub fn format(chosen: Performance, gap: Gap = 0) -> Text {

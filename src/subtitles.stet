@@ -1,5 +1,5 @@
 // Tells which subtitles under one catalog number are works of their own.
-import ./takes { Entry }
+import ./entries { Entry }
 import ./titles
 
 // Spring and Summer are two works, since each starts at I. A mass's Kyrie and Gloria are one, if

@@ -1,15 +1,8 @@
 // Splits a work's tracks into takes. A take is the tracks of one performance on one album.
-import ./credits
-import ./discs { Extent }
+import ./discs
+import ./entries { Entry }
 import ./export { Album, Track }
 import ./titles { Title }
-
-// A track, what was read from its title and its credits, and the extent of its disc.
-pub data Entry { track: Track, title: Title, names: List<Text>, extent: Extent }
-
-pub fn Entry.new(take track: Track, extent: Extent) -> Entry {
-  Entry { title: titles.of_track(track), names: credits.parse(track.performers), track, extent }
-}
 
 // Singers may take turns, but nobody can replace a player of a concerto or a quartet.
 pub type Lineup = changing | fixed
