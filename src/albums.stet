@@ -1,4 +1,5 @@
 // What the rest of its album says about a track's title.
+import ./discs
 import ./entries { Entry }
 import ./export { Album, Track }
 import ./titles { Title }
@@ -38,28 +39,29 @@ spec fn has_conclusion(album: Album, plain: Title, all: [Track]) -> Bool {
   }
 }
 
-// Where a track is on its album.
-data Spot { album: Album, disc: Int, number: Int, opens_disc: Bool }
-
 // It learns from every entry first, while each has the title that was read from its track alone.
 pub type Context {
   with_bare_titles: Set<Album>,
   with_marks: Set<Album>,
-  conclusions: Set<(Spot, Title)>,
+  conclusions: Map<Title, discs.Index>,  // by their plain titles
   with_conclusions: Set<Album>,
 }
 
 pub spec fn Context.is_from(self, all: [Track]) -> Bool {
   (every album in @with_bare_titles { has_bare_title(album, all) })
     and (every album in @with_marks { has_mark(album, all) })
-    and every known in @conclusions { has_conclusion(known.0.album, known.1, all) }
+    and every plain, index in @conclusions {
+      every entry: Entry {
+        if index.has(entry) { has_conclusion(entry.track.album, plain, all) }
+      }
+    }
 }
 
 pub fn Context.new() -> Context {
   Context {
     with_bare_titles: Set(),
     with_marks: Set(),
-    conclusions: Set(),
+    conclusions: Map(),
     with_conclusions: Set(),
   }
 }
@@ -69,7 +71,7 @@ pub fn Context.learn(edit self, entry: Entry) {
   if entry.title.is_bare { @with_bare_titles.add(album) }
   if entry.title.mark != "" { @with_marks.add(album) }
   if entry.title.is_conclusion {
-    @conclusions.add((spot_of(entry), entry.title.plain()))
+    @conclusions.get_or_insert(entry.title.plain(), discs.Index()).add(entry)
     @with_conclusions.add(album)
   }
 }
@@ -107,13 +109,12 @@ fn Context.telling_marks(self, entries: [Entry]) -> Map<Album, Set<Mark>> {
 
 // The tracks that are next to one with the same key and another mark.
 fn marked_apart<K: Key + Copy>(entries: [Entry], key_of: fn(Entry) -> K) -> List<Entry> {
-  by_spot = entries.group_by(entry => (spot_of(entry), key_of(entry)))
+  by_key = entries.group_by(key_of)
   var found = Set<Entry>()
-  for (_, key), here in by_spot {
-    next = spots_after(here[0]).flat_map(spot => by_spot.get((spot, key)) else [])
-    if next.is_empty() { continue }
-    both = here + next
-    if both.any(entry => entry.title.mark != here[0].title.mark) { found.extend(both) }
+  for _, alike in take by_key {
+    for running in discs.Index(alike).neighbors() {
+      if running.any(entry => entry.title.mark != running[0].title.mark) { found.extend(running) }
+    }
   }
 
   found.keys()
@@ -129,7 +130,8 @@ fn mark_of(entry: Entry) -> Mark { Mark { work: music_of(entry).work, mark: entr
 fn Context.reread(self, edit entry: Entry, telling: Map<Album, Set<Mark>>) {
   // "Boléro" is only the start of the piece if "Boléro (fin)" is next.
   is_unfinished = @with_conclusions.has(entry.track.album)
-    and spots_after(entry).any(spot => @conclusions.has((spot, entry.title.plain())))
+    and @conclusions.get(entry.title.plain()) is some(endings)
+    and endings.has_one_after(entry)
 
   // Beside "2. Andante", "3. Allegro - 4. Allegro" is two more movements, and not a work's title.
   is_among_movements = not entry.title.is_bare and @with_bare_titles.has(entry.track.album)
@@ -143,19 +145,4 @@ fn Context.reread(self, edit entry: Entry, telling: Map<Album, Set<Mark>>) {
   }
 
   if is_unfinished { entry.title.is_excerpt = true }
-}
-
-fn spot_of(entry: Entry) -> Spot {
-  Track { album, disc, number, .. } = entry.track
-  Spot { album, disc, number, opens_disc: number == entry.extent.first }
-}
-
-// Where the next track may be. Some albums go on counting their tracks on the next disc.
-fn spots_after(entry: Entry) -> List<Spot> {
-  Track { album, disc, number, .. } = entry.track
-  if number < entry.extent.last {
-    return [Spot { album, disc, number: number + 1, opens_disc: false }]
-  }
-
-  [1, number + 1].map(next => Spot { album, disc: disc + 1, number: next, opens_disc: true })
 }

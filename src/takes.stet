@@ -1,7 +1,7 @@
 // Splits a work's tracks into takes. A take is the tracks of one performance on one album.
 import ./discs
 import ./entries { Entry }
-import ./export { Album, Track }
+import ./export { Track }
 import ./titles { Title }
 
 // Singers may take turns, but nobody can replace a player of a concerto or a quartet.
@@ -20,7 +20,7 @@ pub type Take {
 // The tracks are side by side on one album, from one year and one occasion, no two are marked as
 // different recordings, and their credits agree.
 pub spec fn is_one_performance(entries: [Entry], lineup: Lineup) -> Bool {
-  (every at in 1..entries.size { is_next(entries[at - 1], entries[at]) })
+  (every at in 1..entries.size { discs.comes_next(entries[at - 1], entries[at]) })
     and (every entry in entries {
       entry.track.album == entries[0].track.album
         and entry.track.year == entries[0].track.year
@@ -88,16 +88,6 @@ pub proof fn nothing_comes_between(made: Take, all: [Track]) {
   claim is_uninterrupted(made.entries, all)
 }
 
-// A performance only changes discs from the last track of one to the first of the next.
-spec fn is_next(earlier: Entry, later: Entry) -> Bool {
-  (before, after) = (earlier.track, later.track)
-  (after.disc == before.disc and after.number == before.number + 1)
-    or (after.disc == before.disc + 1
-      and before.number == earlier.extent.last
-      and after.number == later.extent.first
-      and (after.number == 1 or after.number == before.number + 1))
-}
-
 // Returns none unless the tracks are one performance.
 pub fn Take.of(take entries: List<Entry>, lineup: Lineup) -> Take? {
   claim (result is not none) == is_one_performance(old entries, lineup)
@@ -128,25 +118,9 @@ fn has_one_cast(entries: [Entry], lineup: Lineup) -> Bool {
 }
 
 fn follows(before: Entry, after: Entry) -> Bool {
-  is_adjacent(before, after)
+  discs.is_adjacent(before, after)
     and after.track.year == before.track.year
     and after.title.occasion == before.title.occasion
-}
-
-// Some albums go on counting their tracks on the next disc.
-fn is_adjacent(before: Entry, after: Entry) -> Bool {
-  step = after.track.number - before.track.number
-  after.track.album == before.track.album and match after.track.disc - before.track.disc {
-    0 => step == 1
-    1 => before.track.number == before.extent.last
-      and after.track.number == after.extent.first
-      and (step == 1 or after.track.number == 1)
-    else => false
-  }
-}
-
-spec fn comes_next(earlier: Entry, later: Entry) -> Bool {
-  earlier.track.album == later.track.album and is_next(earlier, later)
 }
 
 // Each take has the title of any other that starts straight after it on its album, and no title
@@ -167,7 +141,7 @@ pub spec fn know_what_follows(all: [Take]) -> Bool {
 }
 
 spec fn is_after(earlier: Take, later: Entry) -> Bool {
-  earlier.entries.last() is some(last) and comes_next(last, later)
+  earlier.entries.last() is some(last) and discs.comes_next(last, later)
 }
 
 pub fn with_next_titles(take all: List<Take>) -> List<Take> {
@@ -175,16 +149,8 @@ pub fn with_next_titles(take all: List<Take>) -> List<Take> {
   claim result.size == old all.size
     and every at, each in result { each.entries == (old all)[at].entries }
 
-  firsts = all.map(each => each.entries[0])
-  by_spot = firsts.group_by(entry => spot_of(entry))
-  prove every first in firsts {
-    by_spot.get(spot_of(first)) is some(here) and here.has(first)
-  }
-
-  prove every here in by_spot.values() {
-    every entry in here { firsts.has(entry) }
-  }
-
+  spec firsts = all.map(each => each.entries[0])
+  index = discs.Index(all.map(each => each.entries[0]))
   for at, edit each in all {
     invariant every done in all[..at] {
       every title in done.next_titles {
@@ -192,38 +158,12 @@ pub fn with_next_titles(take all: List<Take>) -> List<Take> {
       }
     }
 
-    each.next_titles = titles_after(each.entries[each.entries.size - 1], by_spot)
+    each.next_titles = index.after(each.entries[each.entries.size - 1]).map(next => next.title)
   }
 
   prove every at, first in firsts { all[at].entries.first() == first }
 
   all
-}
-
-fn spot_of(entry: Entry) -> (Album, Int, Int) {
-  (entry.track.album, entry.track.disc, entry.track.number)
-}
-
-fn titles_after(last: Entry, by_spot: Map<(Album, Int, Int), List<Entry>>) -> List<Title> {
-  claim every next: Entry {
-    if comes_next(last, next) and by_spot.get(spot_of(next)) is some(here) and here.has(next) {
-      result.has(next.title)
-    }
-  }
-
-  claim every title in result {
-    any next: Entry {
-      comes_next(last, next)
-        and next.title == title
-        and any here in by_spot.values() { here.has(next) }
-    }
-  }
-
-  (album, disc, number) = spot_of(last)
-  near = (by_spot.get((album, disc, number + 1)) else [])
-    + (by_spot.get((album, disc + 1, 1)) else [])
-    + (by_spot.get((album, disc + 1, number + 1)) else [])
-  near.filter(entry => is_adjacent(last, entry)).map(entry => entry.title)
 }
 
 pub spec fn is_in_a_take(entry: Entry, all: [Take]) -> Bool {
