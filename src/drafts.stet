@@ -1,6 +1,7 @@
 // Makes a work of its tracks: its name, its takes and the movements that each of them holds.
 import ./alone
 import ./composers { Composer }
+import ./cuts
 import ./entries { Entry }
 import ./lineups
 import ./movements { Span }
@@ -70,11 +71,11 @@ fn takes_of(entries: [Entry]) -> List<Take> {
   claim every entry: Entry { takes.is_in_a_take(entry, result) == entries.has(entry) }
 
   lineup = lineups.lineup_of(entries)
-  all = takes.split(entries, lineup)
+  all = cuts.split(entries, lineup)
   numbered = entries.count(entry => entry.title.numeral is not none)
   if numbered == 0 or numbered == entries.size { return all }
   movement_count = movements.count_numbered(all) else return all
-  takes.split(entries, lineup, takes.Cutting { movement_count })
+  cuts.split(entries, lineup, cuts.Cutting { movement_count })
 }
 
 // If all that's known of "Má vlast" is one name, "Vltava", that may be just a part of it. So it's
@@ -111,7 +112,7 @@ pub fn of_row(row: Row, entries: [Entry]) -> List<Draft> {
 
   if entries.is_empty() { return [] }
   all = takes.with_next_titles(
-    takes.split(entries, lineups.lineup_of(entries, row.titles), placing.cutting_for(row))
+    cuts.split(entries, lineups.lineup_of(entries, row.titles), placing.cutting_for(row))
   )
   plan = movements.Plan {
     outline: movements.Outline.of_names(row.movements.map(movement => movement.names[0])),

@@ -1,7 +1,8 @@
-import ./fixtures
+import ./cuts
 import ./export { Track }
+import ./fixtures
 
-fn plan_for(tracks: [Track]) -> Plan { plan(takes.split(fixtures.entries_of(tracks), :changing)) }
+fn plan_for(tracks: [Track]) -> Plan { plan(cuts.split(fixtures.entries_of(tracks), :changing)) }
 
 // Each album is given by its movements.
 fn plan_of(albums: [Str]) -> Plan {

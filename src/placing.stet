@@ -1,5 +1,6 @@
 // Works out which of a listed work's movements each track holds. It sees only the work's row and
 // one take, with the title that follows it, so no other album has a say.
+import ./cuts
 import ./entries { Entry }
 import ./movements { Share, Span }
 import ./numerals { Count, Numeral }
@@ -259,8 +260,8 @@ fn share_of(label: Label) -> Share {
 }
 
 // "Adagio | Allegro | Adagio | Allegro" is one performance, though its titles come round again.
-pub fn cutting_for(row: Row) -> takes.Cutting {
+pub fn cutting_for(row: Row) -> cuts.Cutting {
   keys = row.movements.flat_map(movement => Set.of(movement.ways.flatten()).keys())
   shortest_repeat = if Set.of(keys).size < keys.size { row.movements.size } else { 1 }
-  takes.Cutting { movement_count: row.movements.size, shortest_repeat, has_names: row.has_names() }
+  cuts.Cutting { movement_count: row.movements.size, shortest_repeat, has_names: row.has_names() }
 }

@@ -1,3 +1,4 @@
+import ./export { Track }
 import ./fixtures { symphony }
 
 const kleiber = "Wiener Philharmoniker; Carlos Kleiber"
