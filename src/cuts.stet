@@ -1,13 +1,17 @@
 // Splits a work's tracks into takes.
 import ./entries { Entry }
+import ./numerals { Count, Numeral }
 import ./takes { Lineup, Take, is_in_a_part, is_in_a_take }
+import ./titles { Title }
 
-// What's known of a work that changes where a take ends.
-pub data Cutting {
-  movement_count: Int? = none,
-  shortest_repeat: Size = 1,  // Titles that come round sooner aren't another performance.
-  has_names: Bool = false,    // The list names the movements, so variations are counted apart.
-}
+// Whether the station's list names a work's movements, and if so, whether two of them share a name.
+pub type Names = unlisted | distinct | shared
+
+// What's known of a work that changes where a take ends. The count is from its row, or from an
+// album that numbers every movement. `round_starts` says how the two decide about titles that come
+// round.
+pub data Cutting { movement_count: Int? = none, names: Names = :unlisted }
+  where names is :unlisted or movement_count is not none
 
 // The entries all belong to one work, and none repeats another's row.
 pub fn split(entries: [Entry], lineup: Lineup, cutting: Cutting = Cutting {}) -> List<Take> {
@@ -30,49 +34,41 @@ fn by_album(entries: [Entry]) -> List<List<Entry>> {
   groups.values()
 }
 
+// Each rule cuts the runs that the one before it left.
 fn split_album(album: [Entry], lineup: Lineup, cutting: Cutting) -> List<Take> {
   claim every entry: Entry { is_in_a_take(entry, result) == album.has(entry) }
 
-  linked = chains(album)
-  recorded = linked.flat_map(chain => split_rivals(chain))
-  prove every entry: Entry { is_in_a_part(entry, recorded) == is_in_a_part(entry, linked) }
-  played = recorded.flat_map(run => split_repeats(run, cutting))
-  prove every entry: Entry { is_in_a_part(entry, played) == is_in_a_part(entry, recorded) }
-  runs = played.flat_map(run => split_restarts(run, cutting.has_names))
-  prove every entry: Entry { is_in_a_part(entry, runs) == is_in_a_part(entry, played) }
+  var runs = chains(album)
+  runs = cut_each(runs, run => rival_starts(run))
+  runs = cut_each(runs, run => round_starts(run, cutting))
+  runs = cut_each(runs, run => restarts(run, cutting.names))
   runs.flat_map(run => split_casts(run, lineup))
 }
 
-fn split_casts(run: [Entry], lineup: Lineup) -> List<Take> {
-  claim every entry: Entry { is_in_a_take(entry, result) == run.has(entry) }
+// Cuts each run before the tracks whose positions `starts_in` returns.
+fn cut_each(take runs: List<List<Entry>>, starts_in: fn([Entry]) -> Set<Int>) -> List<List<Entry>> {
+  claim every entry: Entry { is_in_a_part(entry, result) == is_in_a_part(entry, old runs) }
 
-  var found = List<Take>(), rest = run
-  while not rest.is_empty() {
-    invariant every entry: Entry {
-      (is_in_a_take(entry, found) or rest.has(entry)) == run.has(entry)
-    }
-
-    size = longest_cast(rest, lineup)
-    found.push(Take.of(copy rest[..size], lineup) else panic("these tracks have one cast"))
-    rest = rest[size..]
+  var parts = List<List<Entry>>()
+  for run in take runs {
+    starts = starts_in(run)
+    if starts.is_empty() { parts.push(run) } else { parts.append(cut_at(run, starts)) }
   }
 
-  found
+  parts
 }
 
-// The most tracks from the start whose credits agree. A later track may bring two players together,
-// so this can't stop at the first one who's replaced.
-fn longest_cast(run: [Entry], lineup: Lineup) -> Size {
-  var core = copy run[0].names, everyone = Set<Text>(), fullest = 0, longest: Size = 1
-  for at, entry in run {
-    core.retain(name => entry.names.has(name))
-    if core.size < 2 and entry.names != run[0].names { break }
-    everyone.extend(entry.names)
-    fullest = max(fullest, entry.names.size)
-    if lineup is :changing or fullest == everyone.size { longest = at + 1 }
+fn cut_at(take run: List<Entry>, starts: Set<Int>) -> List<List<Entry>> {
+  claim every entry: Entry { is_in_a_part(entry, result) == (old run).has(entry) }
+
+  var parts = List<List<Entry>>(), part = List<Entry>()
+  for at, entry in take run {
+    if starts.has(at) { parts.push(replace(edit part, [])) }
+    part.push(entry)
   }
 
-  longest
+  parts.push(part)
+  parts
 }
 
 // Links each track to the one before it. Two albums with one title and no id share track numbers,
@@ -121,69 +117,69 @@ fn can_link(before: Entry, after: Entry) -> Bool {
     and (before.names == after.names or before.names.count(name => after.names.has(name)) >= 2)
 }
 
-// Starts another take at a track that's marked as another recording than one before it.
-fn split_rivals(run: [Entry]) -> List<List<Entry>> {
-  claim every entry: Entry { is_in_a_part(entry, result) == run.has(entry) }
-
-  var parts = List<List<Entry>>(), part = List<Entry>()
-  for entry in run {
-    if entry.title.is_one_of_several
-        and part.last_where(earlier => earlier.title.is_one_of_several) is some(marked)
-        and marked.title.is_rival_of(entry.title) {
-      parts.push(replace(edit part, []))
-    }
-
-    part.push(entry)
-  }
-
-  parts.push(part)
-  parts
-}
-
-// Splits a run of titles that's played several times over.
-fn split_repeats(run: [Entry], cutting: Cutting) -> List<List<Entry>> {
-  claim every entry: Entry { is_in_a_part(entry, result) == run.has(entry) }
-
-  starts = repeats_in(run, cutting)
-  var parts = List<List<Entry>>(), part = List<Entry>()
+// A take starts at a track that's marked as another recording than the marked one before it.
+fn rival_starts(run: [Entry]) -> Set<Int> {
+  var starts = Set<Int>(), last_marked: Int? = none
   for at, entry in run {
-    if starts.has(at) { parts.push(replace(edit part, [])) }
-    part.push(entry)
+    if not entry.title.is_one_of_several { continue }
+    if last_marked is some(before) and run[before].title.is_rival_of(entry.title) { starts.add(at) }
+    last_marked = at
   }
 
-  parts.push(part)
-  parts
+  starts
 }
 
-// The positions at which the work starts again.
-fn repeats_in(run: [Entry], cutting: Cutting) -> Set<Int> {
-  labels = run.map(
-    entry => (entry.title.book?.number, entry.title.section, entry.title.numeral, entry.title.name)
-  )
-  periods = List.filled_by(run.size, at => at + 1).filter(size => {
-    size >= min(cutting.shortest_repeat, run.size)
-      and run.size % size == 0
-      and labels[size..] == labels[..run.size - size]
+// What a title says about its movement.
+data Label { book: Count?, section: Count?, numeral: Numeral?, name: Text }
+
+// A take starts at each round of titles that are played several times over.
+// - Where a row's movements share a name, as in "Adagio | Allegro | Adagio | Allegro", a round is
+//   never shorter than the work.
+// - Numerals, acts and books that come round start again as soon as that allows.
+// - Names alone may come round within a work, so they make the longest round that the work has room
+//   for, or else the shortest that there is. If its length isn't known, only a change of cast cuts.
+fn round_starts(run: [Entry], cutting: Cutting) -> Set<Int> {
+  labels = run.map(entry => {
+    Title { book, section, numeral, name, .. } = entry.title
+    Label { book: book?.number, section, numeral, name }
   })
 
-  // Tracks that all have one title are more likely to be movements that nobody named.
-  var period = periods.first() else panic("a run repeats after its own length")
-  if period == 1 { return Set() }
+  sizes = round_sizes(labels).filter(size => size == run.size or cutting.allows_round(size))
+  var size = sizes.first() else panic("a run repeats after its own length")
 
-  // Names alone may come round within a work, as in Largo, Allegro, Largo, Allegro.
-  if labels.all(label => label.2 is none and (label.0, label.1) == (labels[0].0, labels[0].1)) {
-    count = cutting.movement_count else return recasts_in(run, period)
-    period = periods.last_where(size => size <= count) else period
+  // Tracks that all have one title are more likely to be movements that nobody named.
+  if size == 1 { return Set() }
+
+  if differ_only_in_names(labels) {
+    count = cutting.movement_count else return recast_starts(run, size)
+    size = sizes.last_where(each => each <= count) else size
   }
 
-  Set.of(List.filled_by(run.size / period - 1, round => (round + 1) * period))
+  Set.of(List.filled_by(run.size / size - 1, round => (round + 1) * size))
+}
+
+// Each length after which the labels repeat to the end, shortest first.
+fn round_sizes(labels: [Label]) -> List<Int> {
+  List
+    .filled_by(labels.size, at => at + 1)
+    .filter(size => labels.size % size == 0 and labels[size..] == labels[..labels.size - size])
+}
+
+fn Cutting.allows_round(self, size: Int) -> Bool {
+  @names is not :shared or (@movement_count is some(count) and size >= count)
+}
+
+fn differ_only_in_names(labels: [Label]) -> Bool {
+  labels.all(label => {
+    label.numeral is none and label.book == labels[0].book and label.section == labels[0].section
+  })
 }
 
 // The starts of the rounds in which one performer takes another's place.
-fn recasts_in(run: [Entry], period: Size) -> Set<Int> {
+fn recast_starts(run: [Entry], round_size: Size) -> Set<Int> {
   var starts = Set<Int>(), everyone = Set<Text>()
-  for start in 0..run.size by period {
-    cast = Set.of(run[start..start + period].flat_map(entry => entry.names))
+  for start in 0..run.size by round_size {
+    cast = Set.of(run[start..start + round_size].flat_map(entry => entry.names))
     if not cast.has_all(everyone) and not everyone.has_all(cast) {
       starts.add(start)
       everyone.clear()
@@ -195,31 +191,74 @@ fn recasts_in(run: [Entry], period: Size) -> Set<Int> {
   starts
 }
 
-// Starts another take where the numerals go back to I, or to a movement that has been played.
-fn split_restarts(run: [Entry], has_names: Bool) -> List<List<Entry>> {
-  claim every entry: Entry { is_in_a_part(entry, result) == run.has(entry) }
+// Where a numbered track comes in its work.
+data Position { book: Int, section: Int, movement: Int, part: Int }
 
-  var parts = List<List<Entry>>()
-  var part = List<Entry>()
-  var played = List<(Bool, (Int, Int, Int, Int))>()
-  for entry in run {
-    if entry.title.numeral is some(numeral) {
-      (book, section) = (Int(entry.title.book?.number else 1), Int(entry.title.section else 1))
-      place = (book, section, Int(numeral.first), Int(numeral.part else 1))
-      is_variation = has_names and not entry.title.variation_names.is_empty()
-      goes_back = played.last() is some(last) and place < last.1
-      is_first = place == (book, 1, 1, 1) and played.last()?.0 == is_variation
-      if goes_back and (is_first or played.has((is_variation, place))) {
-        parts.push(replace(edit part, []))
+Position is Ordered
+
+fn position_of(title: Title) -> Position? {
+  numeral = try title.numeral
+  Position {
+    book: title.book?.number else 1,
+    section: title.section else 1,
+    movement: numeral.first,
+    part: numeral.part else 1,
+  }
+}
+
+// Where the list names the movements, variations are counted apart, so "Var. 1" isn't I.
+data Played { position: Position, is_variation: Bool }
+
+// A take starts where the numerals go back to I, or to a movement that has been played.
+fn restarts(run: [Entry], names: Names) -> Set<Int> {
+  var starts = Set<Int>(), played = List<Played>()
+  for at, entry in run {
+    position = position_of(entry.title) else continue
+    is_variation = names is not :unlisted and not entry.title.variation_names.is_empty()
+    now = Played { position, is_variation }
+    if played.last() is some(last) and position < last.position {
+      is_opening = position == Position { book: position.book, section: 1, movement: 1, part: 1 }
+      if (is_opening and is_variation == last.is_variation) or played.has(now) {
+        starts.add(at)
         played.clear()
       }
-
-      played.push((is_variation, place))
     }
 
-    part.push(entry)
+    played.push(now)
   }
 
-  parts.push(part)
-  parts
+  starts
+}
+
+// Credits that aren't one performance's are divided from the start, each take as long as it can be.
+fn split_casts(run: [Entry], lineup: Lineup) -> List<Take> {
+  claim every entry: Entry { is_in_a_take(entry, result) == run.has(entry) }
+
+  var found = List<Take>(), rest = run
+  while not rest.is_empty() {
+    invariant every entry: Entry {
+      (is_in_a_take(entry, found) or rest.has(entry)) == run.has(entry)
+    }
+
+    size = longest_cast(rest, lineup)
+    found.push(Take.of(copy rest[..size], lineup) else panic("these tracks have one cast"))
+    rest = rest[size..]
+  }
+
+  found
+}
+
+// The most tracks from the start whose credits agree. A later track may bring two players together,
+// so this can't stop at the first one who's replaced.
+fn longest_cast(run: [Entry], lineup: Lineup) -> Size {
+  var core = copy run[0].names, everyone = Set<Text>(), fullest = 0, longest: Size = 1
+  for at, entry in run {
+    core.retain(name => entry.names.has(name))
+    if core.size < 2 and entry.names != run[0].names { break }
+    everyone.extend(entry.names)
+    fullest = max(fullest, entry.names.size)
+    if lineup is :changing or fullest == everyone.size { longest = at + 1 }
+  }
+
+  longest
 }

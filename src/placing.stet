@@ -259,9 +259,15 @@ fn share_of(label: Label) -> Share {
   if label.part is some(part) { :part(part) } else { :whole }
 }
 
-// "Adagio | Allegro | Adagio | Allegro" is one performance, though its titles come round again.
 pub fn cutting_for(row: Row) -> cuts.Cutting {
   keys = row.movements.flat_map(movement => Set.of(movement.ways.flatten()).keys())
-  shortest_repeat = if Set.of(keys).size < keys.size { row.movements.size } else { 1 }
-  cuts.Cutting { movement_count: row.movements.size, shortest_repeat, has_names: row.has_names() }
+  names = if not row.has_names() {
+    cuts.Names.unlisted
+  } else if Set.of(keys).size < keys.size {
+    cuts.Names.shared
+  } else {
+    cuts.Names.distinct
+  }
+
+  cuts.Cutting { movement_count: row.movements.size, names }
 }
