@@ -2,21 +2,22 @@
 import ./discs
 import ./entries { Entry }
 import ./export { Album, Track }
-import ./titles { Title }
+import ./titles { Hints, Title }
 
 // The title is what was read from its track. Its album can only have it read as a range, if another
 // title there is bare, or without its mark, if a title there has one, or make it an excerpt, if its
 // conclusion is there.
 pub spec fn is_title_of(title: Title, track: Track, all: [Track]) -> Bool {
-  is_reading_of(title, track, all, false)
-    or (has_mark(track.album, all) and is_reading_of(title, track, all, true))
+  may_be_cut = has_conclusion(track.album, titles.of_track(track).plain(), all)
+  any hints: Hints {
+    may_give(track.album, hints, all)
+      and is_as_read(title, titles.of_track(track, hints), may_be_cut)
+  }
 }
 
-spec fn is_reading_of(title: Title, track: Track, all: [Track], is_one_of_several: Bool) -> Bool {
-  may_be_cut = has_conclusion(track.album, titles.of_track(track).plain(), all)
-  is_as_read(title, titles.of_track(track, false, is_one_of_several), may_be_cut)
-    or (has_bare_title(track.album, all)
-      and is_as_read(title, titles.of_track(track, true, is_one_of_several), may_be_cut))
+spec fn may_give(album: Album, hints: Hints, all: [Track]) -> Bool {
+  (if hints.is_among_movements { has_bare_title(album, all) })
+    and if hints.is_one_of_several { has_mark(album, all) }
 }
 
 spec fn is_as_read(title: Title, read: Title, may_be_cut: Bool) -> Bool {
@@ -122,7 +123,7 @@ fn marked_apart<K: Key + Copy>(entries: [Entry], key_of: fn(Entry) -> K) -> List
 
 // All that its title says apart from its mark.
 fn music_of(entry: Entry) -> Title {
-  Title { ..titles.of_track(entry.track, is_one_of_several: true).plain(), mark: "" }
+  Title { ..titles.of_track(entry.track, Hints { is_one_of_several: true }).plain(), mark: "" }
 }
 
 fn mark_of(entry: Entry) -> Mark { Mark { work: music_of(entry).work, mark: entry.title.mark } }
@@ -141,7 +142,7 @@ fn Context.reread(self, edit entry: Entry, telling: Map<Album, Set<Mark>>) {
     and telling.get(entry.track.album) is some(marks)
     and marks.has(mark_of(entry))
   if is_among_movements or is_one_of_several {
-    entry.title = titles.of_track(entry.track, is_among_movements, is_one_of_several)
+    entry.title = titles.of_track(entry.track, Hints { is_among_movements, is_one_of_several })
   }
 
   if is_unfinished { entry.title.is_excerpt = true }

@@ -74,7 +74,7 @@ fn conductors_in(credit: Str) -> List<Text> {
         names.append(names_between(closed, words.items[role + 1..at], token.start))
       }
 
-      if token.kind is :mark { is_in_brackets = token.text == "(" }
+      if token.kind is :punctuation { is_in_brackets = token.text == "(" }
     } else if is_in_brackets
         and role_at is none
         and token.text is "dir" | "direction" | "cond" | "conductor" {
@@ -115,12 +115,12 @@ fn is_inverted(written: Str) -> Bool {
 }
 
 // What's in brackets stays with its name, as in "Paul Rey (tenor / narrator)".
-fn split_names(performers: Str, marks: Str) -> List<Text> {
+fn split_names(performers: Str, dividers: Str) -> List<Text> {
   var names = List<Text>(), name = "", depth = 0
   for char in performers.chars {
     if char is '(' | '[' { depth += 1 }
     if char is ')' | ']' and depth > 0 { depth -= 1 }
-    if depth == 0 and marks.chars.has(char) {
+    if depth == 0 and dividers.chars.has(char) {
       names.push(replace(edit name, ""))
     } else {
       name.push_char(char)

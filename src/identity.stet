@@ -138,7 +138,7 @@ fn name_of(title: Tokens, positions: [Int], ordinal: Int?) -> Text {
   for at in positions {
     word = title.text(at)
     if word is "\"" | "(" | ")" { is_aside = word == "(" or (word == "\"" and not is_aside) }
-    if at < resume_at or title.items[at].kind is :mark { continue }
+    if at < resume_at or title.items[at].kind is :punctuation { continue }
 
     if title.ordinal(at) is some((number, after)) {
       words.push("no{number}")

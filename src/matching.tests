@@ -9,8 +9,8 @@ const unplaced = "can't tell which movement a track is"
 // Each performance's work and album, with a ! if it's incomplete.
 fn works_with(rows: Str, tracks: List<Track>) -> List<Text> {
   library.regroup(tracks, list_of(rows)).map(each => {
-    mark = if each.is_complete { "" } else { "!" }
-    "{each.work.title} @{each.tracks.entries[0].track.album.title}{mark}"
+    flag = if each.is_complete { "" } else { "!" }
+    "{each.work.title} @{each.tracks.entries[0].track.album.title}{flag}"
   })
 }
 

@@ -71,13 +71,16 @@ table remark_of(word: Str) -> Remark? {
   _                                      => none
 }
 
-// `is_among_movements` says that other titles on its album are bare.
-pub fn of_track(
-  track: Track,
+// What the rest of its album shows about how to read a title.
+pub data Hints {
+  // Other titles there are bare, so "3. Allegro - 4. Allegro" is two movements.
   is_among_movements: Bool = false,
+  // Its mark tells it from another recording there, so the rest of it is read without that.
   is_one_of_several: Bool = false,
-) -> Title {
-  title = parse(track.title, track.composer, is_among_movements, is_one_of_several)
+}
+
+pub fn of_track(track: Track, hints: Hints = Hints {}) -> Title {
+  title = parse(track.title, track.composer, hints)
 
   // A title such as "II. Andante" leaves it to the album to name the work.
   if not title.work.is_empty() { return title }
@@ -98,12 +101,7 @@ pub fn of_work(name: Str, composer: Str, has_movements: Bool) -> Title? {
   if is_work { title } else { none }
 }
 
-fn parse(
-  written: Str,
-  composer: Str,
-  is_among_movements: Bool = false,
-  is_one_of_several: Bool = false,
-) -> Title {
+fn parse(written: Str, composer: Str, hints: Hints = Hints {}) -> Title {
   var text = without_composer(unicode.nfkc(written), composer), remarks = List<List<Text>>()
   var is_conclusion = false
   loop {
@@ -123,7 +121,7 @@ fn parse(
     unmarked = rest
   }
 
-  var title = split(if is_one_of_several { unmarked } else { text }, is_among_movements)
+  var title = split(if hints.is_one_of_several { unmarked } else { text }, hints.is_among_movements)
 
   // An album may number its applause as though it were a movement.
   if plain_words(title.name) is [word] and remark_of(word) == :applause {
@@ -136,7 +134,7 @@ fn parse(
     ..title,
     occasion: remarks.filter(remark => says(remark, :occasion)).flatten().join(" "),
     mark: marks.join(" "),
-    is_one_of_several,
+    is_one_of_several: hints.is_one_of_several,
     is_conclusion,
     is_excerpt: title.is_excerpt
       or is_conclusion

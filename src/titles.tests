@@ -50,7 +50,7 @@ test "any text can be taken apart" (text: Text) { _ = parse(text, "") }
 
 test "any jumble of a title's parts can be taken apart" (choices: List<u8>) {
   written = choices.map(choice => fragments[choice % fragments.size].text()).join("")
-  _ = parse(written, "", is_one_of_several: each(false, true))
+  _ = parse(written, "", Hints { is_one_of_several: each(false, true) })
 }
 
 const songs = [
@@ -75,7 +75,7 @@ test "capitals never turn a song's words into a numeral" {
 }
 
 fn unmarked(written: Str) -> Text {
-  title = parse(written, "", is_one_of_several: true)
+  title = parse(written, "", Hints { is_one_of_several: true })
   "{title.work} | {title.mark}"
 }
 

@@ -2,7 +2,7 @@
 import text_search
 import unicode
 
-pub type Kind = word | number | mark
+pub type Kind = word | number | punctuation
 
 pub data Token {
   kind: Kind,
@@ -22,11 +22,11 @@ pub fn Tokens.new(title: Str) -> Tokens {
     kind = kind_of(first)
     (written, after) = match kind {
       :word | :number => unicode.split_prefix_where(rest, char => kind_of(char) == kind)
-      :mark => (rest[..first.utf8_size()], rest[first.utf8_size()..])
+      :punctuation => (rest[..first.utf8_size()], rest[first.utf8_size()..])
     }
 
     if not first.is_space() {
-      text = if kind is :mark { plain_mark(first) } else { plain_word(written) }
+      text = if kind is :punctuation { plain_punctuation(first) } else { plain_word(written) }
       is_capitalized = unicode.is_upper(first)
       items.push(Token {
         kind,
@@ -46,21 +46,21 @@ pub fn Tokens.new(title: Str) -> Tokens {
 
 fn kind_of(char: Char) -> Kind {
   if char is '0'..='9' { return :number }
-  if char == '°' or unicode.is_letter(char) { :word } else { :mark }
+  if char == '°' or unicode.is_letter(char) { :word } else { :punctuation }
 }
 
 // The French n° is the same as No.
 fn plain_word(word: Str) -> Text { text_search.fold(word).replace("°", "o") }
 
-fn plain_mark(mark: Char) -> Text {
-  match mark {
+fn plain_punctuation(char: Char) -> Text {
+  match char {
     '‐' | '–' | '—' | '−' => "-"
     '«' | '»' | '“' | '”' | '„' => "\""
     '‘' | '’' => "'"
     '[' => "("
     ']' => ")"
     '♯' => "#"
-    else => "{mark}"
+    else => "{char}"
   }
 }
 
@@ -72,7 +72,7 @@ pub fn Tokens.text(self, at: Int) -> Str {
 
 // The words and numbers, without the punctuation.
 pub fn Tokens.words(self) -> List<Text> {
-  @items.filter(token => token.kind is not :mark).map(token => token.text)
+  @items.filter(token => token.kind is not :punctuation).map(token => token.text)
 }
 
 pub fn Tokens.is_word(self, at: Int) -> Bool { @items.get(at)?.kind == :word }

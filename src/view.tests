@@ -307,8 +307,8 @@ type Seconds = Int where 0 <= it < 60
 fn Meant.keys(self) -> Text {
   minutes = if @minutes is some(count) { "{count}" } else { "" }
   seconds = @seconds else return minutes
-  mark = if @has_primes { "'" } else { ":" }
-  "{minutes}{mark}{seconds.zero_pad(2)}{if @is_closed { "\"" } else { "" }}"
+  divider = if @has_primes { "'" } else { ":" }
+  "{minutes}{divider}{seconds.zero_pad(2)}{if @is_closed { "\"" } else { "" }}"
 }
 
 // Each of these moves on from a time, even where the list has nowhere to go.

@@ -88,7 +88,7 @@ fn read_movement(written: Str) -> Movement fails BadCell {
 pub fn key_of(name: Str) -> Text {
   var key = "", is_after_number = false
   for token in Tokens(unicode.nfkc(name)).items {
-    if token.kind is :mark and token.text is not ("#" | "♭") { continue }
+    if token.kind is :punctuation and token.text is not ("#" | "♭") { continue }
     is_number = token.kind is :number or tokens.parse_roman(token.text) is not none
     if is_number and is_after_number { key.add(" ") }
     key.add(spelling.without_umlauts(token.text))
