@@ -1,5 +1,6 @@
 // Reads who plays on a track, in a form that can be compared.
 import unicode
+import ./brackets
 import ./spelling
 import ./tokens { Token, Tokens }
 
@@ -65,20 +66,19 @@ fn split_credits(performers: Str) -> List<Text> {
 // Finds the Karajan of "Berliner Philharmoniker (dir. Karajan)".
 fn conductors_in(credit: Str) -> List<Text> {
   if not credit.has('(') and not credit.has('[') { return [] }
-  closed = "{credit})"  // An export may cut a long credit short.
-  words = Tokens(closed)
-  var names = List<Text>(), is_in_brackets = false, role_at: Size? = none
-  for at, token in words.items {
-    if token.text is "(" | ")" or token.kind is :number {
-      if role_at.take() is some(role) {
-        names.append(names_between(closed, words.items[role + 1..at], token.start))
+  words = Tokens(credit)
+  var names = List<Text>()
+  for aside in brackets.asides(words) {
+    var role_at: Int? = none
+    for at in aside.open + 1..=aside.end {
+      // A name ends at a number too, as in "(cond. Davis, 1963)".
+      if at == aside.end or words.items[at].kind is :number {
+        role = role_at.take() else continue
+        end = words.items.get(at)?.start else credit.size
+        names.append(names_between(credit, words.items[role + 1..at], end))
+      } else if role_at is none and words.text(at) is "dir" | "direction" | "cond" | "conductor" {
+        role_at = at
       }
-
-      if token.kind is :punctuation { is_in_brackets = token.text == "(" }
-    } else if is_in_brackets
-        and role_at is none
-        and token.text is "dir" | "direction" | "cond" | "conductor" {
-      role_at = at
     }
   }
 

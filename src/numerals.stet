@@ -1,4 +1,5 @@
 // Finds the numeral that says which movement a track is.
+import ./brackets
 import ./catalogs { Mention }
 import ./tokens { Tokens }
 
@@ -234,11 +235,8 @@ fn with_letter(title: Tokens, take found: Found) -> Found {
 // One title can't say whose a part in brackets is, so it's read both ways.
 fn with_what_follows(title: Tokens, mentions: [Mention], found: Found) -> Found {
   read = read_on(title, mentions, found)
-  var depth = 0
-  for at in found.end..title.size() {
-    if title.text(at) == "(" { depth += 1 }
-    if title.text(at) == ")" and depth > 0 { depth -= 1 }
-    if depth > 0 and read_named_part(title, at) is some(part) {
+  for at in brackets.inside(title, found.end) {
+    if read_named_part(title, at) is some(part) {
       numeral = read_on(title, mentions, found, ignored: at).numeral
       return Found { ..read, in_part: InPart { part, numeral } }
     }

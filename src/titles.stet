@@ -1,5 +1,6 @@
 // Takes a track's title apart into a work, a movement and remarks about the recording.
 import unicode
+import ./brackets
 import ./catalogs
 import ./export { Track }
 import ./numerals { Count, InPart, Numeral }
@@ -183,14 +184,15 @@ fn before_conclusion(text: Str) -> Text? {
 fn cut_mark(text: Str) -> (Text, Text)? {
   if not text.has('(') and not text.has('[') { return none }
   title = Tokens(text)
-  var is_in_brackets = false
-  for at, token in title.items {
-    if token.text is "(" | ")" { is_in_brackets = token.text == "(" and at > 0 }
-    is_take = token.text == "take" and title.arabic(at + 1) is not none
-    if not is_in_brackets or not (is_take or is_year(token.text)) { continue }
-    end = if is_take { at + 2 } else { at + 1 }
-    mark = title.items[at..end].map(each => each.text).join(" ")
-    return (mark, without(text, title, at, end))
+  for aside in brackets.asides(title) {
+    if aside.open == 0 { continue }
+    for at in aside.open + 1..aside.end {
+      is_take = title.text(at) == "take" and title.arabic(at + 1) is not none
+      if not is_take and not is_year(title.text(at)) { continue }
+      end = if is_take { at + 2 } else { at + 1 }
+      mark = title.items[at..end].map(each => each.text).join(" ")
+      return (mark, without(text, title, at, end))
+    }
   }
 
   none
@@ -211,15 +213,9 @@ fn without(text: Str, title: Tokens, start: Int, end: Int) -> Text {
 // Returns the bytes of a remark in brackets, or of one that ends the title, as "- Live" does.
 fn find_remark(text: Str) -> (Size, Size)? {
   title = Tokens(text)
-  var open: Int? = none
-  for at, token in title.items {
-    match token.text {
-      "(" => open = at
-      ")" if open is some(first) and first > 0 and has_remark(title.items[first..at]) => {
-        return (title.items[first].start, token.start + 1)
-      }
-      ")" => open = none
-      else => {}
+  for aside in brackets.asides(title) {
+    if aside.open > 0 and aside.is_closed and has_remark(title.items[aside.open + 1..aside.end]) {
+      return (title.items[aside.open].start, title.items[aside.end].start + 1)
     }
   }
 
