@@ -1,9 +1,9 @@
 // Takes a track's title apart into a work, a movement and remarks about the recording.
 import unicode
 import ./brackets
-import ./catalogs
+import ./catalogs { Mention }
 import ./export { Track }
-import ./numerals { Count, InPart, Numeral }
+import ./numerals { Count, Found, InPart, Numeral }
 import ./spelling
 import ./tokens { Token, Tokens }
 
@@ -266,78 +266,120 @@ fn is_movement_name(text: Str, title: Tokens, divider: Int) -> Bool {
 
 const after_an_occasion = "at in from on a au en le take version performance"
 
+// What a title has before its numeral, or all of it if it has none. Positions are those of tokens.
+data Heading {
+  mentions: List<Mention>,
+  end: Int,  // The work's title and any subtitle or name stop here, before an act or a book.
+  section: Count?,
+  book: Found?,
+}
+
+// Finds the numeral first, since the work is named before it and the movement after it.
 fn split(text: Str, is_among_movements: Bool = false) -> Title {
   title = Tokens(text)
   mentions = catalogs.find_all(title)
-  found = numerals.find(title, mentions, is_among_movements)
-  limit = found?.start else title.size()
-  of_work = mentions.filter(mention => mention.end <= limit)
-
-  var work_end = limit, section: Count? = none
-  if numerals.find_section(title) is some((number, start)) and start < limit {
-    // In "Part I, Op. 5" the catalog number is the part's own, so the part is a work.
-    if of_work.all(mention => mention.end <= start) { (work_end, section) = (start, number) }
+  match numerals.find(title, mentions, is_among_movements) {
+    some(numeral) =>
+      with_numeral(text, title, heading_before(numeral.start, title, mentions), numeral)
+    none => without_numeral(text, title, heading_before(title.size(), title, mentions))
   }
+}
+
+fn heading_before(limit: Int, title: Tokens, all: [Mention]) -> Heading {
+  mentions = all.filter(mention => mention.end <= limit)
+  section = section_before(limit, title, mentions)
+  book = book_before(limit, title, all)
+  var end = section?.1 else limit
 
   // With no catalog number before it, the book stays in the work's title, to tell two works apart.
-  var book = numerals.find_book(title, mentions)
-  if book is some(found_book) {
-    if found_book.end > limit {
-      book = none
-    } else if of_work.last() is some(last) and last.end <= found_book.start {
-      work_end = min(work_end, found_book.start)
-    }
+  if book is some(found) and mentions.last() is some(last) and last.end <= found.start {
+    end = min(end, found.start)
   }
 
-  if found is some(numbered) {
-    subtitle_start = find_subtitle(title, of_work, work_end) else work_end
-    return Title {
-      work: between(text, title, 0, subtitle_start),
-      subtitle: between(text, title, subtitle_start, work_end),
-      section,
-      book: book.map(each => book_at(text, title, each)),
-      numeral: numbered.numeral,
-      in_part: numbered.in_part,
-      name: between(text, title, numbered.end, title.size()),
-      variation_names: if numerals.is_of_variation(title, numbered) {
-        [find_name(title, of_work, work_end), numbered.start].map(
-          start => between(text, title, start, title.size())
-        )
-      } else {
-        []
-      },
-      is_excerpt: numbered.has_gap,
-    }
+  Heading { mentions, end, section: section?.0, book }
+}
+
+// Returns the number of the act or the part, and where it starts. In "Part I, Op. 5" the catalog
+// number is the part's own, so the part is a work.
+fn section_before(limit: Int, title: Tokens, mentions: [Mention]) -> (Count, Int)? {
+  (number, start) = try numerals.find_section(title)
+  if start < limit and mentions.all(mention => mention.end <= start) {
+    (number, start)
+  } else {
+    none
+  }
+}
+
+fn book_before(limit: Int, title: Tokens, mentions: [Mention]) -> Found? {
+  book = try numerals.find_book(title, mentions)
+  if book.end <= limit { book } else { none }
+}
+
+// As in "Seasons, Op. 8: Spring: I. Allegro", where the heading may end in a subtitle.
+fn with_numeral(text: Str, title: Tokens, heading: Heading, found: Found) -> Title {
+  work_end = find_subtitle(title, heading) else heading.end
+  Title {
+    work: between(text, title, 0, work_end),
+    subtitle: between(text, title, work_end, heading.end),
+    section: heading.section,
+    book: heading.book.map(book => book_at(text, title, book)),
+    numeral: found.numeral,
+    in_part: found.in_part,
+    name: between(text, title, found.end, title.size()),
+    variation_names: variation_names(text, title, heading, found),
+    is_excerpt: found.has_gap,
+  }
+}
+
+// A title that has "No. 6" already says which work it is, so what follows that is just a nickname.
+fn find_subtitle(title: Tokens, heading: Heading) -> Int? {
+  if heading.mentions.any(mention => mention.has_ordinal) { return none }
+  for at in 0..heading.end {
+    if title.ordinal(at) is not none { return none }
   }
 
-  work_end = find_name(title, of_work, work_end)
+  for at in (try heading.mentions.last()).end..heading.end {
+    if title.is_divider(at) { return at }
+  }
+
+  none
+}
+
+// Makes "Pas de deux: Variation 1" and "Variation 1" of "Nutcracker: Pas de deux: Variation 1".
+fn variation_names(text: Str, title: Tokens, heading: Heading, found: Found) -> List<Text> {
+  if not numerals.is_of_variation(title, found) { return [] }
+  [find_name(title, heading), found.start].map(start => between(text, title, start, title.size()))
+}
+
+// As in "Suite, BWV 1068: Air", where all that follows the work is the movement's name.
+fn without_numeral(text: Str, title: Tokens, heading: Heading) -> Title {
+  work_end = find_name(title, heading)
 
   // "Book II: Air" is that book's Air, but "Air from Book II" is just a name.
-  var name_start = work_end
-  if book is some(found_book) and found_book.start >= work_end {
-    is_set_off =
-      between(text, title, work_end, found_book.start) == "" and not title.is_word(found_book.end)
-    if is_set_off { name_start = found_book.end } else { book = none }
+  var book = heading.book, name_start = work_end
+  if book is some(found) and found.start >= work_end {
+    is_set_off = between(text, title, work_end, found.start) == "" and not title.is_word(found.end)
+    if is_set_off { name_start = found.end } else { book = none }
   }
 
   Title {
     work: between(text, title, 0, work_end),
-    section,
+    section: heading.section,
     book: book.map(each => book_at(text, title, each)),
-    name: between(text, title, name_start, limit),
+    name: between(text, title, name_start, title.size()),
   }
 }
 
-// A movement's name comes after the catalog numbers and a divider, or else at `end`.
-fn find_name(title: Tokens, mentions: [catalogs.Mention], end: Int) -> Int {
-  for at in (mentions.last()?.end else 1)..end {
+// A movement's name comes after the catalog numbers and a divider, or else after the heading.
+fn find_name(title: Tokens, heading: Heading) -> Int {
+  for at in (heading.mentions.last()?.end else 1)..heading.end {
     if title.is_divider(at) and title.ordinal(at + 1) is none { return at }
   }
 
-  end
+  heading.end
 }
 
-fn book_at(text: Str, title: Tokens, found: numerals.Found) -> Book {
+fn book_at(text: Str, title: Tokens, found: Found) -> Book {
   Book { number: found.numeral.first, written: between(text, title, found.start, found.end) }
 }
 
@@ -352,20 +394,6 @@ pub fn without_book(work: Str) -> Text {
   book = numerals.find_book(title, catalogs.find_all(title)) else return work
   sides = [between(work, title, 0, book.start), between(work, title, book.end, title.size())]
   sides.filter(side => side != "").join(", ")
-}
-
-// A title that has "No. 6" already says which work it is, so what follows that is just a nickname.
-fn find_subtitle(title: Tokens, mentions: [catalogs.Mention], end: Int) -> Int? {
-  if mentions.any(mention => mention.has_ordinal) { return none }
-  for at in 0..end {
-    if title.ordinal(at) is not none { return none }
-  }
-
-  for at in (try mentions.last()).end..end {
-    if title.is_divider(at) { return at }
-  }
-
-  none
 }
 
 // The text of these tokens, without the punctuation that joined it to its neighbors.
