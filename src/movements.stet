@@ -3,7 +3,7 @@ import ./entries { Entry }
 import ./numbering { Movement, Number, Place }
 import ./numerals { Count, Numeral }
 import ./takes { Take }
-import ./titles { Title }
+import ./titles { Numbers, Title }
 import ./tokens
 
 // How much of a listed movement a track has. Parts are counted from 1. A fragment is a named piece
@@ -191,7 +191,7 @@ pub fn books_in(all: [Take]) -> Map<Count, List<Text>> {
 // The books that no numbered track can be from.
 fn unnumbered_books(all: [Take], books: [Count], sections: Sections) -> List<Count> {
   books.filter(book => not all.any(each => each.entries.any(entry => {
-    number_of(entry.title, sections, false) is not none
+    number_of(entry.title, sections, is_in_parts: false) is not none
       and (entry.title.book?.number else book) == book
   })))
 }
@@ -222,7 +222,8 @@ fn sections_of(all: [Take], books: [Count]) -> Sections {
   var highest = Map<Count, Count>()
   for each in all {
     for entry in each.entries {
-      Number { section, numeral, .. } = number_of(entry.title, sections, false) else continue
+      Number { section, numeral, .. } =
+        number_of(entry.title, sections, is_in_parts: false) else continue
       if section > first and numeral.first == 1 { return sections }
       highest[section] = max(highest.get(section) else 1, numeral.last)
     }
@@ -298,11 +299,7 @@ fn labels_of(each: Take, sections: Sections, ambiguous: Set<Text>) -> List<Label
 }
 
 fn number_of(title: Title, sections: Sections, is_in_parts: Bool) -> Number? {
-  var numeral = title.numeral, section = title.section
-  if is_in_parts {
-    (numeral, section) = (title.in_part?.numeral, section else title.in_part?.part)
-  }
-
+  Numbers { section, numeral } = title.numbers(is_in_parts)
   match (sections, title.book) {
     (:undivided, _) => Number { section: 1, numeral: try numeral }
     (:books, some(book)) => Number { section: book.number, numeral: try numeral, is_book: true }

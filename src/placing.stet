@@ -5,7 +5,7 @@ import ./entries { Entry }
 import ./movements { Share, Span }
 import ./numerals { Count, Numeral }
 import ./takes { Take }
-import ./titles { Title }
+import ./titles { Numbers, Title }
 import ./works { Row }
 
 // What a track's title says about its movement. `key` is empty if it has no name to go by.
@@ -147,7 +147,7 @@ fn labels_of(row: Row, played: Take) -> List<Label> {
 }
 
 fn label_of(row: Row, title: Title, is_own_name: Bool, is_in_parts: Bool) -> Label {
-  numeral = if is_in_parts { title.in_part?.numeral } else { title.numeral }
+  numeral = title.numbers(is_in_parts).numeral
   name = if is_own_name { title.work } else { title.name }
 
   // "III-IV. Scherzo" has more than its name says.
@@ -174,10 +174,9 @@ pub fn names_another(row: Row, played: Take, position: Size) -> Bool {
 fn starts_again(entries: [Entry]) -> Bool {
   is_in_parts = movements.has_parts_of_work(entries)
   entries.any(entry => {
-    title = entry.title
-    section = if is_in_parts { title.section else title.in_part?.part } else { title.section }
-    title.numeral?.first == 1
-      and ((section else 1) > 1 or title.book?.number != entries[0].title.book?.number)
+    Numbers { section, numeral } = entry.title.numbers(is_in_parts)
+    numeral?.first == 1
+      and ((section else 1) > 1 or entry.title.book?.number != entries[0].title.book?.number)
   })
 }
 

@@ -35,6 +35,16 @@ pub data Title {
 
 pub fn Title.says_movement(self) -> Bool { @numeral is not none or not @name.is_empty() }
 
+// Where a title says that its movement comes.
+pub data Numbers { section: Count?, numeral: Numeral? }
+
+// `is_in_parts` says that the part in brackets is the work's. It then stands for an act, unless the
+// title names one, and the numeral is read without it.
+pub fn Title.numbers(self, is_in_parts: Bool) -> Numbers {
+  if not is_in_parts { return Numbers { section: @section, numeral: @numeral } }
+  Numbers { section: @section else @in_part?.part, numeral: @in_part?.numeral }
+}
+
 // Whether they're marked as different recordings.
 pub fn Title.is_rival_of(self, other: Title) -> Bool {
   @is_one_of_several and other.is_one_of_several and @mark != other.mark
