@@ -26,12 +26,11 @@ pub type Outline {
 }
   claim numbering.are_in_order(@movements)
 
-// A listed work's movements, which tracks find by the list and not by these places.
+// A listed work's movements.
 pub fn Outline.of_names(names: [Text]) -> Outline {
   claim result.movements.size == names.size
 
-  movements =
-    List.filled_by(names.size, at => Movement { place: :named("", at + 1), shown: names[at] })
+  movements = names.map(shown => Movement { place: :listed, shown })
   Outline { movements, sections: :undivided }
 }
 
@@ -140,6 +139,8 @@ pub fn plan(all: [Take]) -> Plan {
 
   // One movement isn't listed as its whole work, so it needs no other acts.
   if movements.size > 1 { add_missing_acts(edit movements, all) }
+
+  // A work in one piece is held by any track that names no movement.
   if movements.is_empty() { movements.push(Movement { place: :named("", 1), shown: "" }) }
   outline = Outline { movements, sections }
   prove every number: Number {
@@ -499,7 +500,7 @@ fn add_missing_acts(edit movements: List<Movement>, all: [Take]) {
   for act in 1..(acts.keys().max() else 1) {
     if acts.has(act) { continue }
     movements.push(Movement {
-      place: :named("?", act),
+      place: :missing_act,
       shown: "act or part {tokens.format_roman(act)}",
     })
   }

@@ -6,8 +6,10 @@ import ./tokens
 // book doesn't imply those before it.
 pub data Number { section: Count, numeral: Numeral, is_book: Bool = false }
 
-// A name can come back, as in Allegro, Adagio, Allegro, so its appearances are counted.
-pub type Place = numbered(Number) | named(key: Text, appearance: Int)
+// How a track finds a movement. A name can come back, as in Allegro, Adagio, Allegro, so its
+// appearances are counted. Tracks find a listed movement by its row, and no track holds an act
+// that's missing.
+pub type Place = numbered(Number) | named(key: Text, appearance: Int) | listed | missing_act
 
 pub data Movement { place: Place, shown: Text }
 
