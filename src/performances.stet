@@ -311,14 +311,15 @@ pub fn is_whole(spans: [Span?], movement_count: Size) -> Bool {
     invariant is_unbroken(spans[..at]) and before == if at == 0 { none } else { spans[at - 1] }
 
     held = span else return false
-    if not goes_on(before, held) { return false }
+    if not comes_in_turn(before, held) { return false }
     before = held
   }
 
   before is some(last) and last.share != :part(1) and last.end == movement_count
 }
 
-fn goes_on(before: Span?, span: Span) -> Bool {
+// Whether a track with this span may follow that one, or start the work if there's none before it.
+fn comes_in_turn(before: Span?, span: Span) -> Bool {
   match span.share {
     :whole | :part(1) => before?.share != :part(1) and span.start == (before?.end else 0)
     :part(part) => part > 1 and before == Span { ..span, share: :part(part - 1) }

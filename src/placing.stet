@@ -108,7 +108,7 @@ pub fn spans_of(row: Row, played: Take) -> List<Span?> {
   }
 
   if spans[spans.size - 1] is some(last)
-      and played.next_titles.any(next => goes_on(row, played, last, next)) {
+      and played.next_titles.any(next => continues_movement(row, played, last, next)) {
     spans[spans.size - 1] = Span { ..last, share: :fragment }
   }
 
@@ -116,7 +116,7 @@ pub fn spans_of(row: Row, played: Take) -> List<Span?> {
 }
 
 // Whether `next` is a later part or piece of the movement in which the take ends.
-fn goes_on(row: Row, played: Take, last: Span, next: Title) -> Bool {
+fn continues_movement(row: Row, played: Take, last: Span, next: Title) -> Bool {
   :part(part) = last.share else return false
   if next.numeral is some(numeral) and numeral.part is some(later) and part < later {
     own = played.entries[played.entries.size - 1].title.numeral

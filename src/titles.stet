@@ -262,12 +262,12 @@ fn has_remark(in_brackets: [Token]) -> Bool {
 fn is_movement_name(text: Str, title: Tokens, divider: Int) -> Bool {
   is_after_colon = title.text(divider) == ":"
   next = title.text(divider + 2)
-  goes_on = title.is_word(divider + 2)
+  has_more_words = title.is_word(divider + 2)
     and remark_of(next) is none
     and not after_an_occasion.words().has(next)
   may_be_name = match remark_of(title.text(divider + 1)) {
-    some(:opening) => is_after_colon or goes_on
-    some(:occasion) => is_after_colon and goes_on
+    some(:opening) => is_after_colon or has_more_words
+    some(:occasion) => is_after_colon and has_more_words
     else => false
   }
 
