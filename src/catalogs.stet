@@ -47,14 +47,15 @@ const by_prefix: Map<Text, Catalog> = Map.of_pairs(
   Catalog.all.flat_map(catalog => catalog.prefixes.words().map(word => (word.text(), catalog)))
 )
 
-// `number` has one form however it was punctuated: "27/2" for Op. 27 No. 2, "16:52" for Hob.
-// XVI:52. It was written in the tokens `start..end`.
+// `number` and `piece` have one form however they were punctuated. They were written in the tokens
+// `start..end`.
 pub data Mention {
   catalog: Catalog,
-  number: Text,
+  number: Text,         // "27" for Op. 27 No. 2, and "xvi:52" for Hob. XVI:52
+  piece: Text? = none,  // which one of a set it is, such as "2" for Op. 27 No. 2
   start: Int,
   end: Int,
-  has_ordinal: Bool = false,  // It ends in "No. 2", "#2" or ",2".
+  has_ordinal: Bool = false,  // It ends in "No. 2", "#2" or ",2", and not in "/2".
 }
 
 pub fn find_all(title: Tokens) -> List<Mention> {
@@ -62,7 +63,7 @@ pub fn find_all(title: Tokens) -> List<Mention> {
   while at < title.size() {
     if read_mention(title, at) is some(mention) {
       at = mention.end
-      found.push(mention)
+      found.push(without_stray_slash(mention))
     } else {
       at += 1
     }
@@ -97,7 +98,7 @@ fn read_mention(title: Tokens, start: Int) -> Mention? {
 
   if title.is_attached(at) and title.is_attached(at + 1) and title.arabic(at + 1) is some(last) {
     if title.text(at) == "/" and catalog is not :k {
-      return Mention { catalog, number: "{number}/{last}", start, end: at + 2 }
+      return Mention { catalog, number, piece: "{last}", start, end: at + 2 }
     }
 
     // BWV 846-869 is a whole book and not its first piece. K. 331/300i is one work's two numbers.
@@ -107,8 +108,15 @@ fn read_mention(title: Tokens, start: Int) -> Mention? {
     }
   }
 
-  (member, end) = read_member(title, at) else return Mention { catalog, number, start, end: at }
-  Mention { catalog, number: "{number}/{member}", start, end, has_ordinal: true }
+  (piece, end) = read_piece(title, at) else return Mention { catalog, number, start, end: at }
+  Mention { catalog, number, piece: "{piece}", start, end, has_ordinal: true }
+}
+
+// A slash may stand where the group should be, as in "Hob./52". All that follows it is the piece.
+fn without_stray_slash(take mention: Mention) -> Mention {
+  (number, some(rest)) = mention.number.cut('/') else return mention
+  piece = if mention.piece is some(own) { "{rest}/{own}" } else { rest.text() }
+  Mention { ..mention, number, piece }
 }
 
 // The D of "Sonata in D 1st movement" is a key, and the s of "Beethoven's 5th" is neither.
@@ -150,9 +158,9 @@ fn read_numbered_group(title: Tokens, at: Int) -> (Text, Int)? {
   if title.arabic(after) is none { none } else { (group, after) }
 }
 
-// Reads which member of a set this is: the 2 of Op. 27 No. 2, "Op. 27, n° 2", "Op. 27 #2" or
+// Reads which piece of a set this is: the 2 of Op. 27 No. 2, "Op. 27, n° 2", "Op. 27 #2" or
 // "op. 27,2".
-fn read_member(title: Tokens, at: Int) -> (Int, Int)? {
+fn read_piece(title: Tokens, at: Int) -> (Int, Int)? {
   after_comma = title.skip(at, ",")
   if title.ordinal(after_comma) is some(found) { return found }
   if title.text(after_comma) == "#" { return (try title.arabic(after_comma + 1), after_comma + 2) }

@@ -1,20 +1,25 @@
+// A # comes before the number of a piece.
 fn numbers_in(title: Str) -> Text {
-  find_all(Tokens(title)).map(found => "{found.catalog.name} {found.number}").join(", ")
+  find_all(Tokens(title))
+    .map(
+      found => "{found.catalog.name} {found.number}{found.piece.map(piece => " #{piece}") else ""}"
+    )
+    .join(", ")
 }
 
 test numbers_in {
   "Symphony No. 5 in C Minor, Op. 67" => "opus 67"
   "Symphonie n°5, opus 67"            => "opus 67"
-  "Sonata, Op. 27 No. 2"              => "opus 27/2"
-  "Sonate op.27, n° 2"                => "opus 27/2"
-  "Sonate op. 27/2"                   => "opus 27/2"
-  "Sonata, Op. 27 #2"                 => "opus 27/2"
-  "Sonate op. 27,2"                   => "opus 27/2"
-  "Sonate op. 27,2. I. Adagio"        => "opus 27/2"
+  "Sonata, Op. 27 No. 2"              => "opus 27 #2"
+  "Sonate op.27, n° 2"                => "opus 27 #2"
+  "Sonate op. 27/2"                   => "opus 27 #2"
+  "Sonata, Op. 27 #2"                 => "opus 27 #2"
+  "Sonate op. 27,2"                   => "opus 27 #2"
+  "Sonate op. 27,2. I. Adagio"        => "opus 27 #2"
   "Sonate op. 27, 2"                  => "opus 27"
   "Sonate op. 27,2. Allegretto"       => "opus 27"
   "Sonata, Op. 81a"                   => "opus 81a"
-  "Nocturne, Op. posth. 72 No. 1"     => "opus 72/1"
+  "Nocturne, Op. posth. 72 No. 1"     => "opus 72 #1"
   "Nocturne, Op. posth."              => ""
   "Nocturnes, Op. 9: No. 2"           => "opus 9"
   "Suite BWV1007"                     => "bwv 1007"
@@ -38,6 +43,6 @@ test numbers_in {
   "Suite, TWV 55:a2"                  => "twv 55a:2"
   "Suite, TWV 55:A2"                  => "twv 55a+:2"
   "Symphony, MWV N 16"                => "mwv n:16"
-  "Concerto, Op. 8 No. 1, RV 269"     => "opus 8/1, rv 269"
+  "Concerto, Op. 8 No. 1, RV 269"     => "opus 8 #1, rv 269"
   "La Mer, L. 109"                    => "l 109"
 }

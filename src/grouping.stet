@@ -67,7 +67,7 @@ fn group_by_clue(take entries: List<Entry>) -> List<List<Entry>> {
   }
 
   clues = identity.identify(entries.map(entry => entry.title.work))
-  in_order = Set.of(clues.values()).keys().sorted_by(clue => (clue.rank, clue.text[..]))
+  in_order = Set.of(clues.values()).keys().sorted_by(clue => (clue.rank(), clue.text[..]))
   positions = sorting.positions_of(in_order)
   var groups = List.filled(positions.size, List<Entry>())
   for at, entry in take entries {

@@ -7,8 +7,24 @@ import ./catalogs { Catalog, Mention }
 import ./spelling
 import ./tokens { Tokens }
 
-// A lower rank is a better clue.
-pub data Clue { rank: Int, text: Text }
+// What a clue has besides its catalog number, best first.
+pub type Detail =
+  | piece    // which piece of the set it is, as a catalog number says in "Op. 18 No. 2"
+  | ordinal  // the title's own number, as in "Quartet No. 2, Op. 18", or else that piece's
+  | nothing
+
+pub type Source = catalog(Catalog, Detail) | words
+
+// `text` tells clues from one source apart, and is never taken apart again.
+pub data Clue { source: Source, text: Text }
+
+// A lower rank is a better clue. The catalog counts first, and a title's words come last.
+pub fn Clue.rank(self) -> (Int, Int) {
+  match @source {
+    :catalog(catalog, detail) => (Int(catalog), Int(detail))
+    :words => (Catalog.all.size, 0)
+  }
+}
 
 // Each title's best clue, and the best clues of the titles that have each poorer one.
 type Index {
@@ -32,7 +48,7 @@ fn Index.add(edit self, titles: [Text]) {
 fn Index.meanings(self) -> Map<Clue, Clue> {
   // Each clue leads to better ones, so those are settled before it.
   var meanings = Map<Clue, Clue>()
-  for clue in @leads_to.keys().sorted_by(clue => clue.rank) {
+  for clue in @leads_to.keys().sorted_by(clue => clue.rank()) {
     if @works_for(clue, meanings) is [only] { meanings[clue] = only }
   }
 
@@ -110,24 +126,27 @@ fn clues_in(title: Tokens) -> List<Clue> {
     .filled_by(title.size(), at => at)
     .filter(at => mentions.all(mention => at < mention.start or mention.end <= at))
   ordinal = outside.filter_map(at => title.ordinal(at)).last()?.0
-  any_member =
-    mentions.filter_map(mention => mention.number.cut('/').1.map(text => text.text())).last()
+  any_piece = mentions.filter_map(mention => mention.piece).last()
 
   var clues = List<Clue>()
   for catalog in Catalog.all {
-    mention = mentions.last_where(each => each.catalog == catalog) else continue
-    rank = 3 * Int(catalog)
-    (number, own_member) = mention.number.cut('/')
-    member = own_member.map(text => text.text()) else any_member
-    if member is some(piece) { clues.push(Clue { rank, text: "{number}/{piece}" }) }
-    if (ordinal.map(n => "{n}") else member) is some(piece) {
-      clues.push(Clue { rank: rank + 1, text: "{number} no {piece}" })
+    Mention { number, piece: own_piece, .. } =
+      mentions.last_where(each => each.catalog == catalog) else continue
+    piece = own_piece else any_piece
+    if piece is some(which) {
+      clues.push(Clue { source: :catalog(catalog, :piece), text: "{number}/{which}" })
     }
 
-    if own_member is none { clues.push(Clue { rank: rank + 2, text: number }) }
+    if (ordinal.map(n => "{n}") else piece) is some(which) {
+      clues.push(Clue { source: :catalog(catalog, :ordinal), text: "{number} no {which}" })
+    }
+
+    if own_piece is none {
+      clues.push(Clue { source: :catalog(catalog, :nothing), text: number })
+    }
   }
 
-  clues.push(Clue { rank: 3 * Catalog.all.size, text: name_of(title, outside, ordinal) })
+  clues.push(Clue { source: :words, text: name_of(title, outside, ordinal) })
   clues
 }
 

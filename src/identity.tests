@@ -20,6 +20,11 @@ test "the pieces of a set stay apart" {
   expect count_works(["Préludes, Livre I", "Préludes, Livre II"]) == 2
 }
 
+test "what follows a slash in place of a group is a piece's number" {
+  expect count_works(["Sonata No. 5, Hob./52", "Sonata No. 6, Hob./52"]) == 1
+  expect count_works(["Sonata, Hob./52 No. 1", "Sonata, Hob./52 No. 2"]) == 2
+}
+
 test "without a catalog number, the words decide" {
   expect count_works(["Boléro", "BOLERO", "Bolero, M. 81"]) == 1
   expect count_works(["Symphonie n° 1 en ré majeur « Titan »", "Symphony No. 1"]) == 1
