@@ -218,6 +218,10 @@ fn drafts_of(take entries: List<Entry>, rows: [Row], edit mistakes: List<Mistake
   found = grouping.by_work(entries, matcher, rows.size)
   var all = found.unlisted.flat_map(of_work => drafts.of_unlisted(of_work))
   spec unlisted = all
+  prove every entry: Entry {
+    is_in_a_draft(entry, unlisted) == takes.is_in_a_part(entry, found.unlisted)
+  }
+
   for at, row in rows {
     invariant if at == 0 { all == unlisted }  // It keeps the proof quick.
     invariant every entry: Entry {
@@ -228,6 +232,7 @@ fn drafts_of(take entries: List<Entry>, rows: [Row], edit mistakes: List<Mistake
     all.append(drafts.of_row(row, found.listed[at]))
   }
 
+  prove every entry: Entry { is_in_a_draft(entry, all) == found.has(entry) }
   all.sort_by(draft => sorting.sort_key(draft.title))
   all
 }
