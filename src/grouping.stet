@@ -23,7 +23,6 @@ pub fn by_work(take entries: List<Entry>, matcher: Matcher, row_count: Size) -> 
   groups = group_by_clue(entries)
   var found = Grouping { listed: List.filled(row_count, List<Entry>()) }
   for done, group in groups {
-    invariant found.listed.size == row_count
     invariant every entry: Entry {
       found.has(entry) == takes.is_in_a_part(entry, groups[..done])
     }

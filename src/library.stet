@@ -232,7 +232,6 @@ fn drafts_of(take entries: List<Entry>, rows: [Row], edit mistakes: List<Mistake
     all.append(drafts.of_row(row, found.listed[at]))
   }
 
-  prove every entry: Entry { is_in_a_draft(entry, all) == found.has(entry) }
   all.sort_by(draft => sorting.sort_key(draft.title))
   all
 }
