@@ -60,6 +60,14 @@ pub proof fn stays_known(fewer: [Movement], more: [Movement], number: Number) {
   claim if knows(fewer, number) { knows(more, number) }
 }
 
+// A number that's known holds something of each movement that it names.
+pub proof fn holds_some_of(movements: [Movement], number: Number, count: Int) {
+  require knows(movements, number), number.numeral.first <= count <= number.numeral.last
+  claim any each in movements {
+    each.is_at(number.section, count) and number.covers(each.place)
+  }
+}
+
 // The numbered movements are in the order of their numbers, and none is there twice.
 pub spec fn are_in_order(movements: [Movement]) -> Bool {
   every later in 0..movements.size {

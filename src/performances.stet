@@ -237,6 +237,10 @@ pub proof fn numerals_only_rise(
   movements_are_heard_in_order(whole, earlier, later)
   prove movements.is_span_of(whole.spans[earlier], one, all) and numbering.knows(all, one)
   prove movements.is_span_of(whole.spans[later], other, all) and numbering.knows(all, other)
+
+  // These keep the proof quick.
+  numbering.holds_some_of(all, one, one.numeral.last)
+  numbering.holds_some_of(all, other, other.numeral.first)
   ending =
     all.find_where(each => each.is_at(one.section, one.numeral.last) and one.covers(each.place))
   opening = all.find_where(
