@@ -238,20 +238,9 @@ pub proof fn numerals_only_rise(
   prove movements.is_span_of(whole.spans[earlier], one, all) and numbering.knows(all, one)
   prove movements.is_span_of(whole.spans[later], other, all) and numbering.knows(all, other)
 
-  // These keep the proof quick.
+  // The earlier track holds some of its last movement, and the later one some of its first.
   numbering.holds_some_of(all, one, one.numeral.last)
   numbering.holds_some_of(all, other, other.numeral.first)
-  ending =
-    all.find_where(each => each.is_at(one.section, one.numeral.last) and one.covers(each.place))
-  opening = all.find_where(
-    each => each.is_at(other.section, other.numeral.first) and other.covers(each.place)
-  )
-  prove ending is some(end)
-    and opening is some(start)
-    and end < start
-    and numbering.may_precede(all[end], all[start])
-    and not one.covers(all[start].place)
-    and not other.covers(all[end].place)
 }
 
 // What a presenter would notice in a listed work: a V of four, or a numeral that's missing though
